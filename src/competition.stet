@@ -1,0 +1,91 @@
+// What the secretary has written down: the rules and judges in competition.json, and the entrants
+// in entrants.csv.
+import csv
+import json { Json }
+import time
+
+pub const rules_file = "competition.json"
+pub const entrants_file = "entrants.csv"
+
+pub type Positive = Int where it >= 1
+
+pub data Judge {
+  folder: Text,
+  conflicts: List<Text> = [],  // the folders of the poets whom this judge mustn't read
+}
+
+pub data Rules {
+  closing_day: time.Date,
+  minimum_batch: Positive,
+  judges: List<Judge>,
+  // Poets can send anything, and a larger file is held without being read into memory.
+  largest_poem_bytes: Positive = 1 << 20,
+}
+
+Rules is Json
+
+pub data Entrant { names: List<Text>, contacts: List<Text> }
+
+// The entrants are keyed by the names of their folders.
+pub data Competition { rules: Rules, entrants: Map<Text, Entrant> }
+
+// A mistake that the secretary has to mend.
+pub data Mistake { file: Text, problem: Text }
+
+data Row { folder: Text, names: Text, contacts: Text }
+Row is csv.Csv
+
+pub fn parse(rules_json: [u8], entrants_csv: Str) -> Competition {
+  entrants = parse_entrants(entrants_csv)
+  rules = json.decode_strict<Rules>(rules_json) catch e { fail in_rules("{e}") }
+
+  var folders = Set<Text>()
+  for judge in rules.judges {
+    if not is_folder_name(judge.folder) { fail in_rules("\"{judge.folder}\" can't name a folder") }
+    if folders.has(judge.folder) { fail in_rules("the judge {judge.folder} is listed twice") }
+    folders.add(judge.folder)
+
+    // A misspelled conflict would keep nothing from the judge.
+    if judge.conflicts.first_where(poet => not entrants.has(poet)) is some(poet) {
+      fail in_rules("{judge.folder} has a conflict with {poet}, who isn't in {entrants_file}")
+    }
+  }
+
+  Competition { rules, entrants }
+}
+
+fn parse_entrants(text: Str) -> Map<Text, Entrant> {
+  rows = csv.decode<Row>(text, ',', csv.RecordOptions { trim_cells: true }) catch e {
+    fail in_entrants("{e}")
+  }
+
+  var entrants = Map<Text, Entrant>()
+  for row in rows {
+    entrant = Entrant { names: split_cell(row.names), contacts: split_cell(row.contacts) }
+
+    // Spreadsheets leave rows of empty cells behind.
+    if row.folder.is_empty() and entrant.names.is_empty() { continue }
+    if not is_folder_name(row.folder) { fail in_entrants("\"{row.folder}\" can't name a folder") }
+    if entrants.has(row.folder) { fail in_entrants("{row.folder} is listed twice") }
+    if entrant.names.is_empty() { fail in_entrants("{row.folder} has no name to look for") }
+    entrants[row.folder] = entrant
+  }
+
+  entrants
+}
+
+fn split_cell(cell: Str) -> List<Text> {
+  cell.split(';').filter(part => not part.is_blank()).map(part => copy part.trim())
+}
+
+fn is_folder_name(name: Str) -> Bool {
+  not (name.is_empty() or name.starts_with(".") or name.has('/') or name.has('\0'))
+}
+
+fn in_rules(problem: Str) -> Mistake { Mistake { file: rules_file, problem } }
+fn in_entrants(problem: Str) -> Mistake { Mistake { file: entrants_file, problem } }
+
+// Returns the fewest new entries that may be released together today.
+pub fn Rules.smallest_batch(self, today: time.Date) -> Positive {
+  if today < @closing_day { @minimum_batch } else { 1 }
+}
