@@ -1,0 +1,78 @@
+import ./competition { Entrant }
+
+fn doubts_in(poem: [u8]) -> List<Doubt> {
+  entrant = Entrant {
+    names: ["Tegid ap Siôn", "Llwyd Łaski", "李白"],
+    contacts: [
+      "bardd99@example.org",
+      "01632 960123",
+      "3 Stryd Fawr, Caernarfon, LL55 4UR",
+      "https://www.cerddi.example",
+    ],
+  }
+
+  Screen(entrant).doubts(poem)
+}
+
+test "a poem that gives nothing away raises no doubt" {
+  poem = each(
+    "Y môr yn fawr,\r\n\ta'r nos yn hir.\r\n",
+    "\u{feff}Mae'r bore'n sionc, a'r tegidau'n llwydo",
+    "Dafydd ap Gwilym, 1350",
+    "* * *",
+  )
+  expect doubts_in(poem) == []
+}
+
+test "a name is found however it's written" {
+  poem = each(
+    "gan Tegid ap Siôn",
+    "TEGID",
+    "(sion)",
+    "Sio\u{302}n's song",
+    "tegidapsion2027",
+    "T e g i d",
+    "Te-\ngid",
+    "Teg\u{ad}id",
+    "Ｔｅｇｉｄ",
+  )
+  expect doubts_in(poem) == [:name("Tegid ap Siôn")]
+}
+
+test "a name is found after a mutation" {
+  expect doubts_in(each("gan Degid", "fy Nhegid", "a Thegid")) == [:name("Tegid ap Siôn")]
+  expect doubts_in("i Lwyd") == [:name("Llwyd Łaski")]
+}
+
+test "names from other languages are found" {
+  expect doubts_in("laski") == [:name("Llwyd Łaski")]
+  expect doubts_in("作者李白也") == [:name("李白")]
+}
+
+test "contact details are found however they're written" {
+  expect doubts_in(each("Bardd99@Example.org", "bardd99 at example"))
+    == [:contact("bardd99@example.org")]
+  expect doubts_in(each("01632960123", "+44 (0)1632 960 123", "ffôn 96-01-23"))
+    == [:contact("01632 960123")]
+  expect doubts_in(each("3, Stryd Fawr", "yng Nghaernarfon", "ll554ur"))
+    == [:contact("3 Stryd Fawr, Caernarfon, LL55 4UR")]
+  expect doubts_in("gweler cerddi.example") == [:contact("https://www.cerddi.example")]
+}
+
+test "what can't be checked as plain text is doubtful" {
+  expect doubts_in([0xff, 0xfe, 'Y', 0, ' ', 0]) == [:not_plain_text]
+  expect doubts_in(['m', 0xf4, 'r']) == [:not_plain_text]
+  expect doubts_in(each("Y\0 \0m\0", "\{\\rtf1 Y môr}", "%PDF-1.4", "\n<HTML>"))
+    == [:not_plain_text]
+  expect doubts_in(each("", " \n", "\u{feff}")) == [:blank]
+}
+
+test "a signature is found whatever is around it" (before: List<u8>, after: List<u8>) {
+  expect doubts_in(concat([before, "\nSiôn\n", after])).has(:name("Tegid ap Siôn"))
+}
+
+test "any name with a letter in it is found" (name: Text, contact: Text) {
+  listed = "{name}x"
+  screen = Screen(Entrant { names: [listed], contacts: [contact] })
+  expect screen.doubts("Y môr\n{listed}\n").has(:name(listed))
+}

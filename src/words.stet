@@ -1,0 +1,69 @@
+// Reduces a text to its words, so that case, accents, spacing and punctuation make no difference.
+import text_search
+import unicode
+
+// `letters` is all of the words run together, and `edges` has the offsets at which they start and
+// end, in order.
+pub type Words { pub readonly letters: Text, edges: List<Size> }
+
+type Kind =
+  | letter
+  | digit
+  | ideograph  // of a script that needn't put spaces between its words
+  | separator
+  | invisible  // an accent, a soft hyphen or the like, which doesn't end a word
+
+fn kind_of(c: Char) -> Kind {
+  if c is 'a'..='z' { return :letter }
+  if c is '0'..='9' { return :digit }
+  if Int(c) < 128 { return :separator }
+  if unicode.is_default_ignorable(c) { return :invisible }
+  match unicode.category(c) {
+    :lowercase_letter | :uppercase_letter | :titlecase_letter => :letter
+    :decimal_number => :digit
+    :other_letter => :ideograph
+    :nonspacing_mark | :spacing_mark | :enclosing_mark => :invisible
+    else => :separator
+  }
+}
+
+pub fn Words.new(text: Str) -> Words {
+  var letters = "", edges = List<Size>(), previous = Kind.separator
+  for c in text_search.fold(unicode.nfkd(text)).chars {
+    kind = kind_of(c)
+    if kind is :invisible { continue }
+    if kind is not :separator {
+      if kind != previous or kind is :ideograph { edges.push(letters.size) }
+      letters.push_char(c)
+    }
+
+    previous = kind
+  }
+
+  edges.push(letters.size)
+  Words { letters, edges }
+}
+
+// Returns each run of `length` words in a row, with nothing between them.
+pub fn Words.runs(self, length: Size) -> List<Text> {
+  var runs = List<Text>()
+  for end in length..@edges.size { runs.push(@letters[@edges[end - length]..@edges[end]]) }
+  runs
+}
+
+// Returns whether some whole words in a row spell `letters`.
+pub fn Words.spell(self, letters: Str) -> Bool {
+  // Nearly every search ends with the first test, which is the quick one.
+  if letters.is_empty() or not @letters.contains(letters) { return false }
+  @edges.any(start => @letters[start..].starts_with(letters) and @is_edge(start + letters.size))
+}
+
+fn Words.is_edge(self, offset: Int) -> Bool {
+  @edges.get(@edges.partition_point(edge => edge < offset)) == offset
+}
+
+expect Words("Mae'r DŴR  yn-oer, 2x").runs(1) == ["mae", "r", "dwr", "yn", "oer", "2", "x"]
+expect Words("un dau tri").runs(2) == ["undau", "dautri"]
+expect Words("... ").runs(1).is_empty()
+expect Words("a Gwen Tomos").spell("gwentomos")
+expect not Words("gwenyn, awen").spell("gwen")
