@@ -1,0 +1,34 @@
+// Poems that several modules' tests share.
+
+pub const sea = """
+  Mae'r llanw'n dod yn araf dros y traeth,
+  a'r gwylanod yn troi uwch ben y cei.
+  Ni ddaw y cychod adref gyda'r nos,
+  ond erys golau bach yn ffenest tŷ.
+  """
+
+// `sea` with two words changed.
+pub const sea_revised = """
+  Mae'r llanw'n dod yn dawel dros y traeth,
+  a'r gwylanod yn troi uwch ben y cei.
+  Ni ddaw y llongau adref gyda'r nos,
+  ond erys golau bach yn ffenest tŷ.
+  """
+
+// Half of `sea`, with a new ending.
+pub const sea_rewritten = """
+  Mae'r llanw'n dod yn araf dros y traeth,
+  a'r gwylanod yn troi uwch ben y cei.
+  Cerddaf innau heibio'r hen oleudy gwag
+  heb gofio pwy a'i cododd ar y graig.
+  """
+
+pub const hill = """
+  Mae'r niwl yn drwm ar ochr y mynydd,
+  a'r defaid yn swatio dan y wal.
+  Daw'r bugail heibio gyda'i gi
+  cyn i'r eira gau y bwlch.
+  """
+
+// Returns a poem that's unrelated to those with other numbers.
+pub fn verse(number: Int) -> Text { "pennill {number} llinell {number} diwedd {number}\n" }
