@@ -1,0 +1,157 @@
+// One poet's entries, and how they follow the files in that poet's folder.
+import codec
+import sha256
+import ./likeness { Fingerprint, Likeness }
+import ./screening { Doubt, Screen }
+
+// A file in the poet's folder.
+pub data Upload { file: Text, text: List<u8> }
+
+// A text that was accepted. A text that the poet sent later has a higher `arrival`.
+pub data Draft { file: Text, text: List<u8>, arrival: Int }
+
+// A poem. A withdrawn one keeps its last draft, so that it's known again if it comes back.
+pub data Entry { current: Draft, earlier: List<Draft> = [], is_withdrawn: Bool = false }
+
+// Where an entry is in its portfolio.
+pub type Position = Size
+
+// A text that the secretary has to look at. `resembles` has the entries that it may or may not
+// revise, and is empty if that's clear.
+pub data Held {
+  file: Text,
+  digest: Text,
+  arrival: Int,
+  doubts: List<Doubt>,
+  resembles: List<Position> = [],
+}
+
+pub type Kinship = new_entry | revises(Position)
+type Guess = sure(Kinship) | unsure(List<Position>)
+
+// An entry's number is tied to its position, so entries are never dropped or reordered.
+pub type Portfolio {
+  pub readonly entries: List<Entry> = [],
+  held: List<Held> = [],
+  arrivals: Int = 0,
+}
+
+pub fn Portfolio.new() -> Portfolio { Portfolio {} }
+
+// Brings the entries up to date with a settled folder. `uploads` are oldest first, and `unread`
+// names the files that are there but couldn't be read.
+pub fn Portfolio.take_in(edit self, uploads: [Upload], unread: [Text], screen: Screen) {
+  for edit entry in @entries { entry.follow_renames(uploads) }
+  new_texts = uploads.filter(upload => not @has_text(upload.text))
+  @sort(new_texts, screen)
+
+  // While a file's new text is held or can't be read, its accepted text stands.
+  undecided = new_texts.filter(upload => not @has_text(upload.text)).map(upload => upload.file)
+  for edit entry in @entries { entry.drop_missing_drafts(uploads, undecided + unread) }
+}
+
+fn Portfolio.has_text(self, text: [u8]) -> Bool {
+  @entries.any(entry => entry.has_draft(draft => draft.text == text))
+}
+
+// Makes each upload a new entry or a revision, or else holds it.
+fn Portfolio.sort(edit self, uploads: [Upload], screen: Screen) {
+  was_held = replace(edit @held, [])
+  if uploads.is_empty() { return }
+  var fingerprints = @entries.map(entry => entry.drafts().map(draft => Fingerprint(draft.text)))
+  for upload in uploads {
+    if @has_text(upload.text) { continue }  // It's a copy of one that was just accepted.
+
+    // A text keeps its turn while it's held, so that it can't displace a later draft.
+    digest = digest_of(upload.text)
+    @arrivals += 1
+    arrival = was_held.first_where(held => held.digest == digest)?.arrival else @arrivals
+
+    fingerprint = Fingerprint(upload.text)
+    likenesses = fingerprints.map(drafts => closest(fingerprint, drafts))
+    doubts = screen.doubts(upload.text)
+    held = Held { file: upload.file, digest, arrival, doubts }
+    draft = Draft { file: upload.file, text: upload.text, arrival }
+    match guess_kinship(likenesses, @live_entry_named(upload.file)) {
+      :unsure(resembles) => @held.push(Held { ..held, resembles })
+      :sure(_) if not doubts.is_empty() => @held.push(held)
+      :sure(:new_entry) => {
+        @entries.push(Entry { current: draft })
+        fingerprints.push([fingerprint])
+      }
+      :sure(:revises(position)) => {
+        @entries[position].add_draft(draft)
+        fingerprints[position].push(fingerprint)
+      }
+    }
+  }
+}
+
+fn digest_of(text: [u8]) -> Text { codec.hex(sha256.sha256(text)) }
+
+fn closest(poem: Fingerprint, drafts: [Fingerprint]) -> Likeness {
+  drafts.map(draft => poem.likeness(draft)).max_by(likeness => Int(likeness)) else :unrelated
+}
+
+fn Portfolio.live_entry_named(self, file: Str) -> Position? {
+  @entries.find_where(entry => {
+    not entry.is_withdrawn and entry.has_draft(draft => draft.file == file)
+  })
+}
+
+// `likenesses` compares a text with each entry, and `overwritten` is the entry whose file it has
+// replaced. A wrong guess would lose a poem or enter one twice, so a near thing is left unsure.
+fn guess_kinship(likenesses: [Likeness], overwritten: Position?) -> Guess {
+  var same = List<Position>(), alike = List<Position>()
+  for position, likeness in likenesses {
+    if likeness is :same_poem { same.push(position) }
+    if likeness is not :unrelated or position == overwritten { alike.push(position) }
+  }
+
+  if overwritten is some(position) {
+    is_revision = same.has(position) or (same.is_empty() and likenesses[position] is :related)
+    return if is_revision { :sure(:revises(position)) } else { :unsure(alike) }
+  }
+
+  if same is [position] { return :sure(:revises(position)) }
+  if alike.is_empty() { :sure(:new_entry) } else { :unsure(alike) }
+}
+
+// Oldest first.
+fn Entry.drafts(self) -> List<Draft> { @earlier + [@current] }
+
+fn Entry.has_draft(self, test: fn(Draft) -> Bool) -> Bool { test(@current) or @earlier.any(test) }
+
+fn Entry.add_draft(edit self, draft: Draft) {
+  var drafts: List<Draft> = if @is_withdrawn { [] } else { @drafts() }
+  drafts.push(draft)
+  drafts.sort_by(each => each.arrival)
+  @set_drafts(drafts)
+}
+
+fn Entry.set_drafts(edit self, take drafts: List<Draft>) {
+  latest = drafts.pop()
+  @is_withdrawn = latest is none
+  @earlier = drafts
+  if latest is some(draft) { @current = draft }
+}
+
+fn Entry.follow_renames(edit self, uploads: [Upload]) {
+  @current.follow_rename(uploads)
+  for edit draft in @earlier { draft.follow_rename(uploads) }
+
+  // A withdrawn entry is back if its text is.
+  if uploads.any(upload => upload.text == @current.text) { @is_withdrawn = false }
+}
+
+fn Draft.follow_rename(edit self, uploads: [Upload]) {
+  if uploads.any(upload => upload.file == @file and upload.text == @text) { return }
+  if uploads.first_where(upload => upload.text == @text) is some(upload) { @file = upload.file }
+}
+
+fn Entry.drop_missing_drafts(edit self, uploads: [Upload], undecided: [Text]) {
+  if @is_withdrawn { return }
+  @set_drafts(@drafts().filter(draft => {
+    undecided.has(draft.file) or uploads.any(upload => upload.text == draft.text)
+  }))
+}

@@ -1,0 +1,110 @@
+import ./competition { Entrant }
+import ./samples { hill, sea, sea_revised, sea_rewritten }
+import ./screening { Screen }
+
+const signed = "{sea}\nGwen"
+
+fn gwen() -> Screen { Screen(Entrant { names: ["Gwen Tomos"], contacts: [] }) }
+
+fn Portfolio.see(edit self, files: [(Str, Str)], unread: [Text] = []) {
+  @take_in(files.map(((file, text)) => Upload { file, text: copy text.bytes }), unread, gwen())
+}
+
+fn with_files(files: [(Str, Str)]) -> Portfolio {
+  var portfolio = Portfolio()
+  portfolio.see(files)
+  portfolio
+}
+
+fn Portfolio.texts(self) -> List<Text> {
+  @entries.map(entry => if entry.is_withdrawn {
+    "withdrawn"
+  } else {
+    entry.current.text.utf8_lossy()
+  })
+}
+
+test "a different poem is a second entry, and a copy isn't" {
+  portfolio = with_files([("a", sea), ("b", hill), ("a copy", sea)])
+  expect portfolio.texts() == [sea, hill] and portfolio.held.is_empty()
+}
+
+test "a revision replaces its poem, whatever its file is called" {
+  var portfolio = with_files([("a", sea), ("b", hill)])
+  match each(0..3) {
+    0 => portfolio.see([("b", hill), ("a", sea_revised)])
+    1 => portfolio.see([("b", hill), ("a2", sea_revised)])
+    else => portfolio.see([("a", sea), ("b", hill), ("a2", sea_revised)])
+  }
+
+  expect portfolio.texts() == [sea_revised, hill]
+}
+
+test "a heavy rewrite is a revision under the same name, and is held under another" {
+  var portfolio = with_files([("a", sea)])
+  portfolio.see([("a", sea), ("b", sea_rewritten)])
+  expect portfolio.texts() == [sea] and portfolio.held.map(held => held.resembles) == [[0]]
+  portfolio.see([("a", sea_rewritten)])
+  expect portfolio.texts() == [sea_rewritten] and portfolio.held.is_empty()
+}
+
+test "a different poem that overwrites an entry is held" {
+  var portfolio = with_files([("a", sea)])
+  portfolio.see([("a", hill)])
+  expect portfolio.texts() == [sea] and portfolio.held.map(held => held.resembles) == [[0]]
+}
+
+test "the name of a withdrawn or renamed entry is free for a new one" {
+  var portfolio = with_files([("a", sea)])
+  if each(true, false) {
+    portfolio.see([])
+    portfolio.see([("a", hill)])
+    expect portfolio.texts() == ["withdrawn", hill]
+  } else {
+    portfolio.see([("old", sea), ("a", hill)])
+    expect portfolio.texts() == [sea, hill]
+  }
+}
+
+test "swapping two files' names changes nothing" {
+  var portfolio = with_files([("a", sea), ("b", hill)])
+  portfolio.see([("a", hill), ("b", sea)])
+  expect portfolio.texts() == [sea, hill] and portfolio.entries[0].current.file == "b"
+}
+
+test "renaming or touching an earlier draft doesn't bring it back" {
+  var portfolio = with_files([("a", sea), ("a2", sea_revised)])
+  portfolio.see([("a2", sea_revised), ("old", sea)])
+  expect portfolio.texts() == [sea_revised]
+}
+
+test "an entry is withdrawn when its last draft is removed" {
+  var portfolio = with_files([("a", sea), ("a2", sea_revised)])
+  portfolio.see([("a", sea)])
+  expect portfolio.texts() == [sea]
+  portfolio.see([])
+  expect portfolio.texts() == ["withdrawn"]
+}
+
+test "a withdrawn poem that comes back is the same entry" {
+  var portfolio = with_files([("a", sea)])
+  portfolio.see([])
+  text = each(sea, sea_revised)
+  portfolio.see([("b", text)])
+  expect portfolio.texts() == [text]
+}
+
+test "a doubtful poem is held until it's mended" {
+  var portfolio = with_files([("a", signed)])
+  expect portfolio.texts().is_empty() and portfolio.held[0].doubts == [:name("Gwen Tomos")]
+  portfolio.see([("a", sea)])
+  expect portfolio.texts() == [sea] and portfolio.held.is_empty()
+}
+
+test "the accepted text stands while its file is held or unreadable" {
+  var portfolio = with_files([("a", sea)])
+  portfolio.see([("a", signed)])
+  expect portfolio.texts() == [sea] and portfolio.held.size == 1
+  portfolio.see([], unread: ["a"])
+  expect portfolio.texts() == [sea] and portfolio.held.is_empty()
+}
