@@ -46,8 +46,9 @@ pub fn Portfolio.take_in(edit self, uploads: [Upload], unread: [Text], screen: S
   @sort(new_texts, screen)
 
   // While a file's new text is held or can't be read, its accepted text stands.
-  undecided = new_texts.filter(upload => not @has_text(upload.text)).map(upload => upload.file)
-  for edit entry in @entries { entry.drop_missing_drafts(uploads, undecided + unread) }
+  undecided =
+    new_texts.filter(upload => not @has_text(upload.text)).map(upload => upload.file) + unread
+  for edit entry in @entries { entry.drop_missing_drafts(uploads, undecided) }
 }
 
 fn Portfolio.has_text(self, text: [u8]) -> Bool {
