@@ -89,3 +89,8 @@ fn in_entrants(problem: Str) -> Mistake { Mistake { file: entrants_file, problem
 pub fn Rules.smallest_batch(self, today: time.Date) -> Positive {
   if today < @closing_day { @minimum_batch } else { 1 }
 }
+
+pub fn Rules.may_read(self, judge: Str, poet: Str) -> Bool {
+  @judges.any(listed => listed.folder == judge)
+    and not @judges.any(listed => listed.folder == judge and listed.conflicts.has(poet))
+}

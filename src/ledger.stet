@@ -1,4 +1,5 @@
 // Which number each entry has, and which numbers each judge has been given.
+import bytes { Bytes }
 import ./portfolio { Position }
 
 pub data EntryId { poet: Text, position: Position }
@@ -14,6 +15,8 @@ pub type Ledger {
   claim every method {
     every id, number in old @numbers { @numbers.get(id) == number }
   }
+
+pub Ledger is Bytes
 
 pub fn Ledger.new() -> Ledger { Ledger {} }
 

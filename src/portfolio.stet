@@ -1,4 +1,5 @@
 // One poet's entries, and how they follow the files in that poet's folder.
+import bytes { Bytes }
 import codec
 import sha256
 import ./likeness { Fingerprint, Likeness }
@@ -36,6 +37,8 @@ pub type Portfolio {
   arrivals: Int = 0,
 }
 
+pub Portfolio is Bytes
+
 pub fn Portfolio.new() -> Portfolio { Portfolio {} }
 
 // Brings the entries up to date with a settled folder. `uploads` are oldest first, and `unread`
@@ -49,6 +52,12 @@ pub fn Portfolio.take_in(edit self, uploads: [Upload], unread: [Text], screen: S
   undecided =
     new_texts.filter(upload => not @has_text(upload.text)).map(upload => upload.file) + unread
   for edit entry in @entries { entry.drop_missing_drafts(uploads, undecided) }
+}
+
+// An accepted text is screened again whenever it's to be shown, since the secretary may have
+// listed more of the poet's details.
+pub fn Portfolio.is_cleared(self, text: [u8], screen: Screen) -> Bool {
+  screen.doubts(text).is_empty()
 }
 
 fn Portfolio.has_text(self, text: [u8]) -> Bool {

@@ -1,0 +1,103 @@
+// All that's remembered about a competition, and the decision of what each judge should have.
+import bytes { Bytes }
+import time
+import ./competition { Competition, Rules }
+import ./ledger { EntryId, Ledger }
+import ./portfolio { Portfolio }
+import ./screening { Screen }
+
+// The portfolios are keyed by the names of the poets' folders.
+pub type Register { pub portfolios: Map<Text, Portfolio> = Map(), pub readonly ledger: Ledger }
+
+pub Register is Bytes { is_saved = true }
+
+pub fn Register.new() -> Register { Register { ledger: Ledger() } }
+
+// An entry that nothing holds back.
+data Cleared { id: EntryId, text: List<u8> }
+
+// A poem that's in the judges' hands, and the folders of those who should have a copy.
+pub data Released { id: EntryId, number: Int, text: List<u8>, judges: List<Text> }
+
+// `text` is exactly the current draft of an entry that hasn't been withdrawn. Its poet is listed,
+// and the secretary has no doubt about it left to settle.
+spec fn may_show(
+  portfolios: Map<Text, Portfolio>,
+  competition: Competition,
+  id: EntryId,
+  text: [u8],
+) -> Bool {
+  portfolios.get(id.poet) is some(portfolio)
+    and portfolio.entries.get(id.position) is some(entry)
+    and not entry.is_withdrawn
+    and entry.current.text == text
+    and competition.entrants.get(id.poet) is some(entrant)
+    and portfolio.is_cleared(text, Screen(entrant))
+}
+
+// Releases any batch that's due, and returns all that the judges should now have, by number.
+// `settled` has the poets whose folders were just read. The others may be withdrawing something, so
+// their poems don't join a batch.
+pub fn Register.release(
+  edit self,
+  competition: Competition,
+  today: time.Date,
+  settled: Set<Text>,
+) -> List<Released> {
+  claim every poem in result { may_show(@portfolios, competition, poem.id, poem.text) }
+  claim every poem in result { @ledger.numbers.get(poem.id) == poem.number }
+  claim every poem in result {
+    every judge in competition.rules.judges {
+      if judge.conflicts.has(poem.id.poet) { not poem.judges.has(judge.folder) }
+    }
+  }
+
+  claim every id, number in (old @ledger).numbers { @ledger.numbers.get(id) == number }
+  claim if today < competition.rules.closing_day {
+    @ledger.numbers.size == (old @ledger).numbers.size
+      or @ledger.numbers.size >= (old @ledger).numbers.size + competition.rules.minimum_batch
+  }
+
+  rules = competition.rules
+  cleared = cleared_entries(@portfolios, competition)
+  ready = cleared.map(entry => entry.id).filter(id => settled.has(id.poet))
+  @ledger.number_batch(ready, rules.smallest_batch(today))
+  for judge in rules.judges {
+    allowed = ready.filter(id => rules.may_read(judge.folder, id.poet))
+    numbers = allowed.filter_map(id => @ledger.numbers.get(id))
+    @ledger.hand_out(judge.folder, numbers, rules.smallest_batch(today))
+  }
+
+  var released = List<Released>()
+  for entry in cleared {
+    number = @ledger.numbers.get(entry.id) else continue
+    judges = readers(rules, @ledger, entry.id.poet, number)
+    released.push(Released { id: entry.id, number, text: entry.text, judges })
+  }
+
+  // Copies are written in this order, which would otherwise group them by poet and by arrival.
+  released.sort_by(poem => poem.number)
+  released
+}
+
+fn cleared_entries(portfolios: Map<Text, Portfolio>, competition: Competition) -> List<Cleared> {
+  claim every entry in result { may_show(portfolios, competition, entry.id, entry.text) }
+
+  var cleared = List<Cleared>()
+  for poet, portfolio in portfolios {
+    screen = Screen(competition.entrants.get(poet) else continue)
+    for position, entry in portfolio.entries {
+      if not entry.is_withdrawn and portfolio.is_cleared(entry.current.text, screen) {
+        cleared.push(Cleared { id: EntryId { poet, position }, text: entry.current.text })
+      }
+    }
+  }
+
+  cleared
+}
+
+fn readers(rules: Rules, ledger: Ledger, poet: Str, number: Int) -> List<Text> {
+  rules.judges
+    .map(judge => judge.folder)
+    .filter(judge => rules.may_read(judge, poet) and ledger.has_given(judge, number))
+}
