@@ -1,0 +1,72 @@
+import file_details
+import io
+import system { FakeDisk }
+import ./ledger { EntryId }
+import ./register { Released }
+
+with Fs, Disk, FileInfo, FileControl = FakeDisk.new()
+
+fn top() -> io.Folder { io.Folder.open_or_create("c") }
+
+fn poem(number: Int, text: [u8], judges: [Text] = ["menna"]) -> Released {
+  Released { id: EntryId { poet: "gwen", position: 0 }, number, text, judges }
+}
+
+fn names(judge: Str) -> List<Text> { top().list_names("judges/{judge}") }
+
+test "a copy has its poem's bytes, a neutral time and no write permission" (text: List<u8>) {
+  deliver(top(), "menna", [poem(1, text), poem(2, "dau", ["alun"])])
+  expect names("menna") == ["poem-1.txt"] and top().read("judges/menna/poem-1.txt") == text
+  expect file_details.metadata_in(top(), "judges/menna/poem-1.txt") is some(details)
+    and "{details.modified.moment()}".starts_with("2000-01-01")
+    and details.mode == 0o444
+}
+
+test "a copy that was changed is put right, and a link isn't followed" {
+  deliver(top(), "menna", [poem(1, "un")])
+  top().save("other", "xx")
+  top().remove("judges/menna/poem-1.txt")
+  match each(0..3) {
+    0 => {}
+    1 => {
+      top().save("judges/menna/poem-1.txt", "UN")
+      set_neutral_times(top(), "judges/menna/poem-1.txt")
+    }
+    else => file_details.make_symlink("../../other", "c/judges/menna/poem-1.txt")
+  }
+
+  deliver(top(), "menna", [poem(1, "un")])
+  expect top().read("judges/menna/poem-1.txt") == "un" and top().read("other") == "xx"
+}
+
+test "a delivery with nothing new changes nothing" {
+  folder = top()  // Opening it syncs it, which counts as a change.
+  deliver(folder, "menna", [poem(1, "un")])
+  changes = Fs.changes_tried
+  deliver(folder, "menna", [poem(1, "un")])
+  expect Fs.changes_tried == changes
+}
+
+test "a full disk delivers none of a batch" {
+  deliver(top(), "menna", [])
+  Fs.free_bytes = 3
+  expect deliver(top(), "menna", [poem(1, "un"), poem(2, "dau")]) fails io.Error { .. }
+  expect not any_exist(top())
+
+  var troubles = List<io.Error>()
+  take_back(top(), [], edit troubles)
+  expect names("menna").is_empty() and troubles.is_empty()
+}
+
+test "copies are taken back from every folder, even if one fails, and notes are left" {
+  for judge in ["alun", "menna"] {
+    deliver(top(), judge, [poem(1, "un", ["alun", "menna"]), poem(2, "dau", ["alun", "menna"])])
+  }
+
+  top().save("judges/menna/poem-1 notes.txt", "da iawn")
+  file_details.chmod("c/judges/alun", 0o500)
+  var troubles = List<io.Error>()
+  take_back(top(), [poem(2, "dau", ["alun", "menna"])], edit troubles)
+  expect names("menna") == ["poem-1 notes.txt", "poem-2.txt"]
+  expect troubles.map(trouble => trouble.reason) == [:denied]
+}
