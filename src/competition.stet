@@ -2,6 +2,7 @@
 // in entrants.csv.
 import csv
 import json { Json }
+import system
 import time
 
 pub const rules_file = "competition.json"
@@ -31,6 +32,10 @@ pub data Competition { rules: Rules, entrants: Map<Text, Entrant> }
 
 // A mistake that the secretary has to mend.
 pub data Mistake { file: Text, problem: Text }
+
+pub Mistake is Shown {
+  fn text(self) -> LogLine { system.unquoted_line("{@file}: {@problem}") }
+}
 
 data Row { folder: Text, names: Text, contacts: Text }
 Row is csv.Csv

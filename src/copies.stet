@@ -53,17 +53,18 @@ fn remove_others(folder: io.Folder, keep: Set<Text>, edit troubles: List<io.Erro
     folder.remove(name, durable: false) catch e { troubles.push(e) }
   }
 
-  if not unwanted.is_empty() { folder.sync() }
-
   // An interrupted delivery may have left a poem here that has since been withdrawn.
   if names.has(staging_folder) { folder.remove_tree(staging_folder) }
+
+  // This is needed even if nothing was removed, since an earlier run may have failed to sync.
+  folder.sync()
 }
 
 // Writes the judge's copies that are missing or out of date, in the order of `released`.
 pub fn deliver(top: io.Folder, judge: Str, released: [Released]) {
   path = "{judges_folder}/{judge}"
-  if not top.exists(judges_folder) { top.make_folders(judges_folder) }
-  if not top.exists(path) { top.make_folders(path, mode: 0o750) }
+  top.make_folders(judges_folder)
+  top.make_folders(path, mode: 0o750)
   folder = top.subfolder(path)
 
   theirs = released.filter(poem => poem.judges.has(judge))

@@ -40,11 +40,12 @@ test "a copy that was changed is put right, and a link isn't followed" {
 }
 
 test "a delivery with nothing new changes nothing" {
-  folder = top()  // Opening it syncs it, which counts as a change.
-  deliver(folder, "menna", [poem(1, "un")])
-  changes = Fs.changes_tried
-  deliver(folder, "menna", [poem(1, "un")])
-  expect Fs.changes_tried == changes
+  deliver(top(), "menna", [poem(1, "un")])
+  before = file_details.metadata_in(top(), "judges/menna/poem-1.txt")
+  Fs.time += 1_000_000_000
+  deliver(top(), "menna", [poem(1, "un")])
+  after = file_details.metadata_in(top(), "judges/menna/poem-1.txt")
+  expect after?.inode == before?.inode and after?.changed == before?.changed
 }
 
 test "a full disk delivers none of a batch" {

@@ -1,0 +1,41 @@
+// The secretary's private folder, where the register is kept.
+import bytes
+import io
+import ./competition { Mistake }
+import ./copies
+import ./register { Register }
+
+// While an Office is open, no other run can use the register or change the judges' folders.
+pub type Office { folder: Path, lock: io.Lock, saved: List<u8> = [] }
+
+const register_file = "secretary/register"
+
+pub fn Office.open(folder: Path) -> Office {
+  if not io.exists("{folder}/secretary") { io.make_private_folders("{folder}/secretary") }
+  Office { folder, lock: io.lock("{folder}/secretary/lock") }
+}
+
+pub fn Office.load(edit self) -> Register {
+  @saved = io.read("{@folder}/secretary/register") catch io.Error { reason: :missing, .. } {
+    // Starting afresh would give every poem a new number.
+    if copies.any_exist(io.Folder.open_to_read(@folder)) {
+      fail Mistake { file: register_file, problem: "it's missing, but the judges have copies" }
+    }
+
+    return Register()
+  }
+
+  bytes.try_decode<Register>(@saved)
+    else fail Mistake { file: register_file, problem: "it's damaged" }
+}
+
+// The register survives a power failure once this returns.
+pub fn Office.save(edit self, register: Register) {
+  encoded = bytes.encode(register)
+  if encoded != @saved { io.save_private("{@folder}/secretary/register", encoded) }
+  @saved = encoded
+
+  // An earlier run may have been killed between writing these and syncing them.
+  io.sync("{@folder}/secretary")
+  io.sync(@folder)
+}
