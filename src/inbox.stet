@@ -64,8 +64,10 @@ fn Inbox.sight(self, last: read Sighting?, take listing: Listing, edit has_news:
   Sighting { listing, since: now }
 }
 
-// Returns the poets whose folders are there, or were at an earlier look.
-pub fn Inbox.poets(self) -> List<Text> { @folders.keys() }
+// Returns the names of the folders that have something in them, or can't be read.
+pub fn Inbox.poets(self) -> List<Text> {
+  @folders.keys().filter(poet => @folders[poet].listing is not :files([]))
+}
 
 // Returns none unless both files have settled. Half of a list of names would let a name through.
 pub fn Inbox.read_settings(self, top: io.Folder) -> Competition? {

@@ -29,6 +29,7 @@ fn run_once(folder: Path, settle_time: Duration) -> u8 {
   outcome = round.run(folder, inbox, local.to_local(Clock.now()).date)
     else return io.report(1, "blind-copies: the settings are being changed, so nothing was done")
 
+  Console.line("{outcome.tally}")
   for trouble in outcome.troubles { Log.line("blind-copies: {trouble}") }
   if outcome.troubles.is_empty() { 0 } else { 1 }
 }

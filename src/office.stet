@@ -39,3 +39,9 @@ pub fn Office.save(edit self, register: Register) {
   io.sync("{@folder}/secretary")
   io.sync(@folder)
 }
+
+pub fn Office.save_report(self, report: Str) {
+  path: Path = "{@folder}/secretary/report.txt"
+  had = io.read(path) catch io.Error { reason: :missing, .. } { [] }
+  if had != report.bytes { io.save_private(path, report) }
+}

@@ -60,6 +60,18 @@ pub fn Portfolio.is_cleared(self, text: [u8], screen: Screen) -> Bool {
   screen.doubts(text).is_empty()
 }
 
+// Returns the texts that weren't accepted, and the entries that are no longer cleared.
+pub fn Portfolio.questions(self, screen: Screen) -> List<Held> {
+  var questions = copy @held
+  for entry in @entries {
+    Draft { file, text, arrival } = entry.current
+    if entry.is_withdrawn or @is_cleared(text, screen) { continue }
+    questions.push(Held { file, digest: digest_of(text), arrival, doubts: screen.doubts(text) })
+  }
+
+  questions
+}
+
 fn Portfolio.has_text(self, text: [u8]) -> Bool {
   @entries.any(entry => entry.has_draft(draft => draft.text == text))
 }

@@ -1,14 +1,17 @@
 // One round of work: take in what has settled, and bring the judges' folders up to date.
 import io
 import time
+import ./competition { Competition }
 import ./copies
 import ./inbox { Inbox }
 import ./office { Office }
 import ./portfolio { Portfolio }
+import ./register { Register }
+import ./report { Problem, Report, Tally }
 import ./screening { Screen }
 
 // `troubles` has what couldn't be done in the judges' folders. The next round tries again.
-pub data Outcome { troubles: List<io.Error> }
+pub data Outcome { tally: Tally, troubles: List<io.Error> }
 
 // Returns none, and does nothing, while the settings are changing.
 pub fn run(folder: Path, inbox: Inbox, today: time.Date) -> Outcome? {
@@ -20,16 +23,7 @@ pub fn run(folder: Path, inbox: Inbox, today: time.Date) -> Outcome? {
   competition = try inbox.read_settings(top)
   var register = office.load()
 
-  var settled = Set<Text>()
-  for poet, entrant in competition.entrants {
-    contents = inbox.read_folder(top, poet, competition.rules.largest_poem_bytes)
-    if contents is :settled(uploads, unread) {
-      edit portfolio = register.portfolios.get_or_insert(poet, Portfolio())
-      portfolio.take_in(uploads, unread.map(each => each.file), Screen(entrant))
-      settled.add(poet)
-    }
-  }
-
+  (settled, problems) = take_in(top, inbox, competition, edit register)
   released = register.release(competition, today, settled)
 
   // Copies are taken back first, so that a full disk can't hold up a withdrawal.
@@ -40,5 +34,35 @@ pub fn run(folder: Path, inbox: Inbox, today: time.Date) -> Outcome? {
     copies.deliver(top, judge.folder, released) catch e { troubles.push(e) }
   }
 
-  Outcome { troubles }
+  Report { tally, text } = report.write(competition, register, released, problems, troubles)
+  office.save_report(text)
+  Outcome { tally, troubles }
+}
+
+// Returns the poets whose folders were read, and what couldn't be.
+fn take_in(
+  top: io.Folder,
+  inbox: Inbox,
+  competition: Competition,
+  edit register: Register,
+) -> (Set<Text>, List<Problem>) {
+  var settled = Set<Text>(), problems = List<Problem>()
+  for poet in inbox.poets() {
+    if not competition.entrants.has(poet) { problems.push(:unlisted(poet)) }
+  }
+
+  for poet, entrant in competition.entrants {
+    match inbox.read_folder(top, poet, competition.rules.largest_poem_bytes) {
+      :changing => {}
+      :unreadable(reason) => problems.push(:unreadable(poet, "{reason}"))
+      :settled(uploads, unread) => {
+        edit portfolio = register.portfolios.get_or_insert(poet, Portfolio())
+        portfolio.take_in(uploads, unread.map(each => each.file), Screen(entrant))
+        settled.add(poet)
+        for each in unread { problems.push(:unread(poet, each.file, each.obstacle)) }
+      }
+    }
+  }
+
+  (settled, problems)
 }
