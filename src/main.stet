@@ -4,21 +4,44 @@ import io
 import system
 import tasks
 import zone
+import ./competition
 import ./inbox { Inbox }
+import ./office { Office }
+import ./portfolio { Kinship, Refusal }
+import ./register { UnknownCode }
 import ./round
 
 // Passes the poems in FOLDER/entries to FOLDER/judges, under numbers that hide who wrote them.
 type Command =
   | once(folder: cli.File, Timing)  // deal with what's there now, and exit
+  // let a held poem through, by its code in the report
+  | approve(folder: cli.File, code: Text, Ruling)
 
 data Timing {
   settle: SettleTime = 30s,  // how long a folder has to be still before it's read
 }
 
+data Ruling {
+  is_new: Bool,            // it's a separate entry
+  revises: EntryOrdinal?,  // it's a revision of this one of its poet's entries
+} where not (is_new and revises is not none), "--new and --revises can't both be right"
+
+type EntryOrdinal = Size where it >= 1
 type SettleTime = Duration where it > 0s, "has to be above zero"
 
 Command is cli.Cli
 Timing is cli.Cli { settle as "--settle DURATION" }
+Ruling is cli.Cli { is_new as "--new", revises as "--revises ENTRY" }
+
+fn Ruling.kinship(self) -> Kinship? {
+  if @revises is some(ordinal) {
+    :revises(ordinal - 1)
+  } else if @is_new {
+    :new_entry
+  } else {
+    none
+  }
+}
 
 fn run_once(folder: Path, settle_time: Duration) -> u8 {
   local = zone.local(system.time_zone())
@@ -34,9 +57,27 @@ fn run_once(folder: Path, settle_time: Duration) -> u8 {
   if outcome.troubles.is_empty() { 0 } else { 1 }
 }
 
+fn approve(folder: Path, code: Str, ruling: Kinship?) -> u8 {
+  settings =
+    competition.parse(io.read("{folder}/competition.json"), io.read_text("{folder}/entrants.csv"))
+  var office = Office.open(folder)
+  var register = office.load()
+  path = register.approve(settings, code, ruling) catch e {
+    return match e {
+      UnknownCode(_) => io.report(1, "blind-copies: nothing is held as {code}, so see the report")
+      Refusal(refusal) => io.report(1, "blind-copies: {refusal.message}")
+    }
+  }
+
+  office.save(register)
+  Console.line("approved {path}")
+  0
+}
+
 fn run(command: Command) -> u8 {
   match command {
     :once(folder, timing) => run_once(folder.path(), timing.settle)
+    :approve(folder, code, ruling) => approve(folder.path(), code, ruling.kinship())
   }
 }
 

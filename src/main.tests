@@ -95,6 +95,12 @@ fn report() -> Text {
   read_file("c/secretary/report.txt") else panic("there's no report")
 }
 
+fn code_for(path: Str) -> Text {
+  text = report()
+  line = text.lines().first_where(line => line.contains(path) and line.contains("held as "))
+  copy (line?.cut_text("held as ").1 else panic("it isn't held")).first_bytes(12)
+}
+
 test "the report says where each poem is, and what's held and why" with scenarios {
   with_competition(() => {
     once()
@@ -112,8 +118,8 @@ test "the report says where each poem is, and what's held and why" with scenario
       For the secretary
         stranger: not in entrants.csv, so nothing of theirs is shown
         tegid/hir.txt: larger than largest_poem_bytes
-        gwen/b\u{fffd}.txt: held: has all or part of the name "Gwen Tomos"; has all or part of the contact "gwen@example.org"
-        mair/mynydd.txt: held: may revise entry 1 (mynydd.txt)
+        gwen/b\u{fffd}.txt: held as {code_for("gwen/b")}: has all or part of the name "Gwen Tomos"; has all or part of the contact "gwen@example.org"
+        mair/mynydd.txt: held as {code_for("mair/")}: may revise entry 1 (mynydd.txt)
 
       Entries
         gwen, entry 1: a.txt, waiting for a batch
@@ -134,6 +140,60 @@ test "the report shows a poem that was taken back, and one that nobody may judge
     once()
     expect report().contains("tegid, entry 1: mor.txt is {name}, held\n")
     expect report().contains("gwen/a.txt: there's no judge who may read it\n")
+  })
+}
+
+test "an approved poem goes out unchanged, unless the poet has changed it since" with scenarios {
+  with_competition(() => {
+    write_file("c/entries/tegid/mor.txt", "{sea}\nTegid")
+    once()
+    stale = code_for("tegid/")
+    expect run_command("approve c {stale}") == CommandResult { stdout: "approved tegid/mor.txt\n" }
+    signed = "{sea}\nTegid ap Siôn"
+    write_file("c/entries/tegid/mor.txt", signed)
+    once()
+    expect has_exactly("menna", []) and run_command("approve c {stale}").exit_code == 1
+
+    expect run_command("approve c {code_for("tegid/")}").exit_code == 0
+    once()
+    expect has_exactly("menna", [signed, hill])
+  })
+}
+
+test "a poem that overwrites another keeps the number only if it's a revision" with scenarios {
+  with_competition(() => {
+    once()
+    name = name_of(sea)
+    write_file("c/entries/tegid/mor.txt", verse(1))
+    once()
+    approve = "approve c {code_for("tegid/")}"
+    expect run_command(approve).stderr.contains("add --new or --revises")
+    expect run_command("{approve} --new --revises 1").exit_code == 2
+    expect has_exactly("menna", [sea, hill])
+
+    is_new = each(true, false)
+    expect run_command(approve + if is_new { " --new" } else { " --revises 1" }).exit_code == 0
+    once()
+    expect if is_new { has_exactly("menna", [hill]) } else { name_of(verse(1)) == name }
+  })
+}
+
+test "approvals that are made at the same time as a round are all kept" with scenarios {
+  with_competition(() => {
+    write_file("c/entries/tegid/mor.txt", "{sea}\nTegid")
+    write_file("c/entries/mair/mynydd.txt", "{hill}\nMair")
+    once()
+    write_file("c/entries/gwen/a.txt", verse(1))
+    commands: List<Text> = [
+      "approve c {code_for("tegid/")}",
+      "approve c {code_for("mair/")}",
+      "once c --settle 1ms",
+    ]
+    results = simulate(only: [], () => tasks.map_index(3, at => run_command(commands[at])))
+    expect results.all(result => result.exit_code == 0)
+    move_clock(10 * 24h)  // A round between the two approvals leaves the second short of a batch.
+    once()
+    expect has_exactly("alun", ["{sea}\nTegid", "{hill}\nMair"])
   })
 }
 

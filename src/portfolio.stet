@@ -35,6 +35,9 @@ pub type Portfolio {
   pub readonly entries: List<Entry> = [],
   held: List<Held> = [],
   arrivals: Int = 0,
+  // The secretary's decisions, by the digests of their texts. A ruling is dropped once it's used.
+  waived: Map<Text, List<Doubt>> = Map(),
+  rulings: Map<Text, Kinship> = Map(),
 }
 
 pub Portfolio is Bytes
@@ -57,7 +60,43 @@ pub fn Portfolio.take_in(edit self, uploads: [Upload], unread: [Text], screen: S
 // An accepted text is screened again whenever it's to be shown, since the secretary may have
 // listed more of the poet's details.
 pub fn Portfolio.is_cleared(self, text: [u8], screen: Screen) -> Bool {
-  screen.doubts(text).is_empty()
+  // Every doubt about a cleared text is one that the secretary has waived for that text.
+  claim result == every doubt in screen.doubts(text) { @has_waived(text, doubt) }
+
+  @open_doubts(text, screen).is_empty()
+}
+
+fn Portfolio.open_doubts(self, text: [u8], screen: Screen) -> List<Doubt> {
+  screen.doubts(text).filter(doubt => not @has_waived(text, doubt))
+}
+
+fn Portfolio.has_waived(self, text: [u8], doubt: Doubt) -> Bool {
+  @waived.get(digest_of(text)) is some(waived) and waived.has(doubt)
+}
+
+pub table Refusal | message: LogLine {
+  needs_ruling    | "it may be a revision, so add --new or --revises ENTRY"
+  already_sorted  | "it's already an entry, so leave out --new and --revises"
+  no_such_entry   | "that poet has no such entry"
+}
+
+// Waives the doubts about a text from `questions`. The next `take_in` accepts it.
+pub fn Portfolio.approve(edit self, held: Held, ruling: Kinship?) {
+  if ruling is some(kinship) {
+    if not @held.has(held) { fail Refusal.already_sorted }
+    if kinship is :revises(position) and position >= @entries.size { fail Refusal.no_such_entry }
+    @rulings[held.digest] = kinship
+  } else if not held.resembles.is_empty() {
+    fail Refusal.needs_ruling
+  }
+
+  @waived.get_or_insert(held.digest, []).extend(held.doubts)
+}
+
+// Returns what the secretary types to approve this text. It changes with the text and with the
+// reasons for holding it, so an approval can't apply to something that the secretary hasn't seen.
+pub fn Held.code(self, poet: Str) -> Text {
+  copy digest_of("{poet}/{@digest} {@doubts} {@resembles}").first_bytes(12)
 }
 
 // Returns the texts that weren't accepted, and the entries that are no longer cleared.
@@ -65,8 +104,11 @@ pub fn Portfolio.questions(self, screen: Screen) -> List<Held> {
   var questions = copy @held
   for entry in @entries {
     Draft { file, text, arrival } = entry.current
-    if entry.is_withdrawn or @is_cleared(text, screen) { continue }
-    questions.push(Held { file, digest: digest_of(text), arrival, doubts: screen.doubts(text) })
+    if entry.is_withdrawn { continue }
+    doubts = @open_doubts(text, screen)
+    if not doubts.is_empty() {
+      questions.push(Held { file, digest: digest_of(text), arrival, doubts })
+    }
   }
 
   questions
@@ -90,11 +132,18 @@ fn Portfolio.sort(edit self, uploads: [Upload], screen: Screen) {
     arrival = was_held.first_where(held => held.digest == digest)?.arrival else @arrivals
 
     fingerprint = Fingerprint(upload.text)
-    likenesses = fingerprints.map(drafts => closest(fingerprint, drafts))
-    doubts = screen.doubts(upload.text)
+    guess: Guess = if @rulings.get(digest) is some(kinship) {
+      :sure(kinship)
+    } else {
+      likenesses = fingerprints.map(drafts => closest(fingerprint, drafts))
+      guess_kinship(likenesses, @live_entry_named(upload.file))
+    }
+
+    doubts = @open_doubts(upload.text, screen)
     held = Held { file: upload.file, digest, arrival, doubts }
     draft = Draft { file: upload.file, text: upload.text, arrival }
-    match guess_kinship(likenesses, @live_entry_named(upload.file)) {
+    if doubts.is_empty() { _ = @rulings.swap_remove(digest) }
+    match guess {
       :unsure(resembles) => @held.push(Held { ..held, resembles })
       :sure(_) if not doubts.is_empty() => @held.push(held)
       :sure(:new_entry) => {

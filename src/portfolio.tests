@@ -108,3 +108,38 @@ test "the accepted text stands while its file is held or unreadable" {
   portfolio.see([], unread: ["a"])
   expect portfolio.texts() == [sea] and portfolio.held.is_empty()
 }
+
+test "an approval covers one text, and only the doubts that were raised" {
+  var portfolio = with_files([("a", signed)])
+  portfolio.approve(copy portfolio.held[0], none)
+  portfolio.see([("a", signed)])
+  expect portfolio.texts() == [signed] and portfolio.is_cleared(signed, gwen())
+  expect not portfolio.is_cleared("{signed} Tomos", gwen())
+
+  wider = Screen(Entrant { names: ["Gwen Tomos"], contacts: ["Y Cei"] })
+  expect portfolio.questions(wider).map(held => held.doubts) == [[:contact("Y Cei")]]
+  expect portfolio.approve(portfolio.questions(wider)[0], :new_entry) fails :already_sorted
+  portfolio.approve(portfolio.questions(wider)[0], none)
+  expect portfolio.is_cleared(signed, wider)
+}
+
+test "a draft that's approved late doesn't displace a later one" {
+  var portfolio = with_files([("a", signed), ("a2", sea_revised)])
+  portfolio.approve(copy portfolio.held[0], none)
+  portfolio.see([("a", signed), ("a2", sea_revised)])
+  expect portfolio.texts() == [sea_revised] and portfolio.held.is_empty()
+}
+
+test "the secretary rules on a text that may be a revision" {
+  files: [(Str, Str)] = [("a", sea), ("b", sea_rewritten)]
+  var portfolio = with_files(files)
+  held = copy portfolio.held[0]
+  expect portfolio.approve(held, none) fails :needs_ruling
+  expect portfolio.approve(held, :revises(1)) fails :no_such_entry
+
+  is_new = each(true, false)
+  portfolio.approve(held, if is_new { :new_entry } else { :revises(0) })
+  portfolio.see(files)
+  expect portfolio.texts().size == (if is_new { 2 } else { 1 })
+  expect portfolio.texts().last() == sea_rewritten and portfolio.rulings.is_empty()
+}

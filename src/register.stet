@@ -3,7 +3,7 @@ import bytes { Bytes }
 import time
 import ./competition { Competition, Rules }
 import ./ledger { EntryId, Ledger }
-import ./portfolio { Portfolio }
+import ./portfolio { Kinship, Portfolio }
 import ./screening { Screen }
 
 // The portfolios are keyed by the names of the poets' folders.
@@ -12,6 +12,21 @@ pub type Register { pub portfolios: Map<Text, Portfolio> = Map(), pub readonly l
 pub Register is Bytes { is_saved = true }
 
 pub fn Register.new() -> Register { Register { ledger: Ledger() } }
+
+pub data UnknownCode {}
+
+// Approves the held text that has this code in the report, and returns its path.
+pub fn Register.approve(edit self, competition: Competition, code: Str, ruling: Kinship?) -> Text {
+  for poet, entrant in competition.entrants {
+    edit portfolio = @portfolios.get(poet) else continue
+    questions = portfolio.questions(Screen(entrant))
+    held = questions.first_where(question => question.code(poet) == code) else continue
+    portfolio.approve(held, ruling)
+    return "{poet}/{held.file}"
+  }
+
+  fail UnknownCode {}
+}
 
 // An entry that nothing holds back.
 data Cleared { id: EntryId, text: List<u8> }

@@ -100,7 +100,7 @@ fn describe_held(poet: Str, held: Held, portfolio: Portfolio) -> Text {
     "may revise entry {ordinal(position)} ({portfolio.entries[position].current.file})"
   })
 
-  "{poet}/{held.file}: held: {reasons.join("; ")}"
+  "{poet}/{held.file}: held as {held.code(poet)}: {reasons.join("; ")}"
 }
 
 fn describe_doubt(doubt: Doubt) -> Text {
