@@ -16,6 +16,8 @@ type Command =
   | once(folder: cli.File, Timing)  // deal with what's there now, and exit
   // let a held poem through, by its code in the report
   | approve(folder: cli.File, code: Text, Ruling)
+  // make a new entry of a file that was taken for a revision
+  | separate(folder: cli.File, poet: Text, file: Text)
 
 data Timing {
   settle: SettleTime = 30s,  // how long a folder has to be still before it's read
@@ -74,10 +76,22 @@ fn approve(folder: Path, code: Str, ruling: Kinship?) -> u8 {
   0
 }
 
+fn separate(folder: Path, poet: Str, file: Str) -> u8 {
+  var office = Office.open(folder)
+  var register = office.load()
+  edit portfolio =
+    register.portfolios.get(poet) else return io.report(1, "blind-copies: {poet} has no entries")
+  portfolio.separate(file) catch refusal { return io.report(1, "blind-copies: {refusal.message}") }
+  office.save(register)
+  Console.line("{file} is now a separate entry")
+  0
+}
+
 fn run(command: Command) -> u8 {
   match command {
     :once(folder, timing) => run_once(folder.path(), timing.settle)
     :approve(folder, code, ruling) => approve(folder.path(), code, ruling.kinship())
+    :separate(folder, poet, file) => separate(folder.path(), poet, file)
   }
 }
 

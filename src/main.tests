@@ -178,6 +178,23 @@ test "a poem that overwrites another keeps the number only if it's a revision" w
   })
 }
 
+test "a second entry that was taken for a revision can be separated" with scenarios {
+  with_competition(() => {
+    once()
+    name = name_of(sea)
+    write_file("c/entries/tegid/mor2.txt", sea_revised)
+    write_file("c/entries/mair/b.txt", verse(1))
+    once()
+    expect run_command("separate c tegid mor2.txt").exit_code == 0
+    once()
+    expect has_exactly("menna", [sea, sea_revised, hill, verse(1)]) and name_of(sea) == name
+
+    for wrong in ["tegid mor2.txt", "tegid other.txt", "nobody mor.txt"] {
+      expect run_command("separate c {wrong}").exit_code == 1
+    }
+  })
+}
+
 test "approvals that are made at the same time as a round are all kept" with scenarios {
   with_competition(() => {
     write_file("c/entries/tegid/mor.txt", "{sea}\nTegid")

@@ -78,6 +78,7 @@ pub table Refusal | message: LogLine {
   needs_ruling    | "it may be a revision, so add --new or --revises ENTRY"
   already_sorted  | "it's already an entry, so leave out --new and --revises"
   no_such_entry   | "that poet has no such entry"
+  not_a_draft     | "that file isn't one of several drafts of an entry"
 }
 
 // Waives the doubts about a text from `questions`. The next `take_in` accepts it.
@@ -91,6 +92,17 @@ pub fn Portfolio.approve(edit self, held: Held, ruling: Kinship?) {
   }
 
   @waived.get_or_insert(held.digest, []).extend(held.doubts)
+}
+
+// Makes a new entry of a file that was mistaken for a draft. The other drafts keep the old entry.
+pub fn Portfolio.separate(edit self, file: Str) {
+  position = @live_entry_named(file) else fail Refusal.not_a_draft
+  var drafts = @entries[position].drafts()
+  if drafts.size < 2 { fail Refusal.not_a_draft }
+  draft =
+    drafts.remove(drafts.find_where(each => each.file == file) else panic("it was just found"))
+  @entries[position].set_drafts(drafts)
+  @entries.push(Entry { current: draft })
 }
 
 // Returns what the secretary types to approve this text. It changes with the text and with the
