@@ -64,6 +64,13 @@ fn Inbox.sight(self, last: read Sighting?, take listing: Listing, edit has_news:
   Sighting { listing, since: now }
 }
 
+// Returns when the next look could find that something has settled.
+pub fn Inbox.next_settling(self) -> MonotonicTime? {
+  var starts = @folders.filter_map((_, seen) => if seen.is_settled { none } else { seen.since })
+  if @settings is some(seen) and not seen.is_settled { starts.push(seen.since) }
+  (try starts.min()) + @settle_time
+}
+
 // Returns the names of the folders that have something in them, or can't be read.
 pub fn Inbox.poets(self) -> List<Text> {
   @folders.keys().filter(poet => @folders[poet].listing is not :files([]))

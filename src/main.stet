@@ -1,6 +1,7 @@
 // blind-copies: passes a competition's poems to its judges under numbers. README.md is the manual.
 import cli
 import io
+import sockets
 import system
 import tasks
 import zone
@@ -10,10 +11,14 @@ import ./office { Office }
 import ./portfolio { Kinship, Refusal }
 import ./register { UnknownCode }
 import ./round
+import ./watcher
 
 // Passes the poems in FOLDER/entries to FOLDER/judges, under numbers that hide who wrote them.
 type Command =
-  | once(folder: cli.File, Timing)  // deal with what's there now, and exit
+  // keep the judges' folders up to date, until stopped
+  | watch(folder: cli.File, Timing)
+  // deal with what's there now, and exit
+  | once(folder: cli.File, Timing)
   // let a held poem through, by its code in the report
   | approve(folder: cli.File, code: Text, Ruling)
   // make a new entry of a file that was taken for a revision
@@ -43,6 +48,19 @@ fn Ruling.kinship(self) -> Kinship? {
   } else {
     none
   }
+}
+
+// How long a round that's under way has to finish, after a signal.
+const grace = 1m
+
+fn watch(folder: Path, settle_time: Duration) -> u8 {
+  local = zone.local(system.time_zone())
+  _ = sockets.until_signal(
+    [:int, :term, :hup],
+    grace,
+    () => watcher.run(folder, settle_time, local),
+  )
+  0
 }
 
 fn run_once(folder: Path, settle_time: Duration) -> u8 {
@@ -89,6 +107,7 @@ fn separate(folder: Path, poet: Str, file: Str) -> u8 {
 
 fn run(command: Command) -> u8 {
   match command {
+    :watch(folder, timing) => watch(folder.path(), timing.settle)
     :once(folder, timing) => run_once(folder.path(), timing.settle)
     :approve(folder, code, ruling) => approve(folder.path(), code, ruling.kinship())
     :separate(folder, poet, file) => separate(folder.path(), poet, file)

@@ -1,7 +1,7 @@
 // These tests run the real main on a simulated machine, where the date is 1 March 2027.
 import server/scenarios {
   CommandResult, main_host, move_clock, power_loss, read_file, remove_file, run_command,
-  set_disk_fault, write_file,
+  set_disk_fault, start_command, wait, write_file,
 }
 import tasks
 import ./samples { hill, sea, sea_revised, verse }
@@ -288,5 +288,61 @@ test "two runs at once agree on the numbers" with scenarios {
   with_competition(() => {
     _ = simulate(only: [], () => tasks.map_index(2, _ => once()))
     expect has_exactly("menna", [sea, hill]) and copies_of("alun") == copies_of("menna")
+  })
+}
+
+test "the watcher acts when a folder has settled, and stops at SIGTERM" with scenarios {
+  with_competition(() => {
+    watcher = start_command("watch c --settle 5s")
+    wait(4s)
+    expect has_exactly("menna", [])
+    wait(3s)
+    expect has_exactly("menna", [sea, hill])
+
+    remove_file("c/entries/mair/mynydd.txt")
+
+    // This upload takes longer than the settling time, but never pauses for that long.
+    for line_count in 1..=4 {
+      write_file("c/entries/tegid/mor.txt", sea_revised.lines()[..line_count].join("\n"))
+      wait(3s)
+      expect copies_of("menna").values().has(sea)
+    }
+
+    wait(5s)
+    expect has_exactly("menna", [sea_revised])
+    watcher.signal(:term)
+    expect watcher.wait_for_exit(1s) == 0
+  })
+}
+
+test "the watcher notices an approval, and closing day" with scenarios {
+  with_competition(() => {
+    write_file("c/entries/tegid/mor.txt", "{sea}\nTegid")
+    _ = start_command("watch c --settle 5s")
+    wait(10s)
+    expect run_command("approve c {code_for("tegid/")}").exit_code == 0
+    wait(3s)
+    expect copies_of("menna").size == 2
+
+    write_file("c/entries/mair/b.txt", verse(1))
+    wait(2m)
+    expect copies_of("menna").size == 2
+    move_clock(9 * 24h)
+    wait(62s)
+    expect copies_of("menna").size == 3
+  })
+}
+
+test "the watcher reports a mistake in the settings, and goes on when it's mended" with scenarios {
+  with_competition(() => {
+    write_file("c/entrants.csv", "{entrants}\nmair,Mair,")
+    watcher = start_command("watch c --settle 5s")
+    wait(3m)
+    message = "the work is held up: entrants.csv: mair is listed twice\n"
+    expect report() == message and watcher.stderr().count(message) == 1
+    write_file("c/entrants.csv", entrants)
+    wait(8s)
+    expect has_exactly("menna", [sea, hill])
+    expect run_command("watch elsewhere").exit_code == 1
   })
 }

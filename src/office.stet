@@ -8,7 +8,7 @@ import ./register { Register }
 // While an Office is open, no other run can use the register or change the judges' folders.
 pub type Office { folder: Path, lock: io.Lock, saved: List<u8> = [] }
 
-const register_file = "secretary/register"
+pub const register_file = "secretary/register"
 
 pub fn Office.open(folder: Path) -> Office {
   if not io.exists("{folder}/secretary") { io.make_private_folders("{folder}/secretary") }

@@ -32,3 +32,41 @@ copy_of c/entries/tegid/mynydd.txt
 test "$(ls -A c/judges/menna | grep -c '^poem-[0-9]\{5\}\.txt$')" = 2
 test "$(ls -A c/judges/menna | wc -l)" = 2
 test -z "$(ls -A c/judges/alun)"
+
+# wait_for TEST...: waits up to twenty seconds for the test to pass.
+wait_for() {
+  for _ in $(seq 200); do
+    if "$@" > /dev/null; then return; fi
+    sleep 0.1
+  done
+  echo "still not true: $*"
+  exit 1
+}
+
+"$PROGRAM" watch c --settle 200ms &
+watcher=$!
+trap 'kill $watcher 2> /dev/null || true' EXIT
+poem=c/entries/tegid/mynydd.txt
+copy=$(copy_of $poem)
+
+# A file that's open isn't taken, however long its writer pauses.
+exec 3>> $poem
+echo "a'r defaid" >&3
+wait_for grep 'mynydd.txt: still open for writing' c/secretary/report.txt
+test "$(cat "$copy")" = 'Mae niwl ar y mynydd heno'
+exec 3>&-
+wait_for cmp -s $poem "$copy"
+
+# A signed revision waits for the secretary.
+echo Tegid >> $poem
+wait_for grep 'held as' c/secretary/report.txt
+if grep -q Tegid "$copy"; then echo "a name got through"; exit 1; fi
+"$PROGRAM" approve c "$(sed -n 's/.*held as \([0-9a-f]*\):.*/\1/p' c/secretary/report.txt)"
+wait_for cmp -s $poem "$copy"
+
+rm -r c/entries/tegid
+wait_for test ! -e "$copy"
+
+kill -TERM $watcher
+wait $watcher
+trap - EXIT

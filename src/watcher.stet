@@ -1,0 +1,86 @@
+// The event loop. The system's events only say when to look, and what's found decides the rest, so
+// a lost event delays the work but can't change it.
+import file_watch
+import io
+import system
+import tasks
+import zone { Zone }
+import ./inbox { Inbox }
+import ./office { Office }
+import ./round
+
+// A round is run at least this often. That notices closing day, retries what failed, mends copies
+// and covers disks that send no events.
+const round_interval = 1m
+
+// Events are gathered for this long, so that a long upload doesn't cause a look at every write.
+const gathering_time = 1s
+
+type Watcher {
+  folder: Path,
+  local: Zone,
+  inbox: Inbox,
+  next_round: MonotonicTime,
+  last_logged: Text = "",
+}
+
+// Runs until the task is canceled, or the competition's folder goes away.
+pub fn run(folder: Path, settle_time: Duration, local: Zone) {
+  // The watch begins before the first look, so that nothing can change unseen between the two.
+  var events = file_watch.watch_tree_filtered(folder, ["/judges"], is_too_deep)
+  var watcher = Watcher { folder, local, inbox: Inbox(settle_time), next_round: Clock.monotonic() }
+  _ = watcher.inbox.look(io.Folder.open_to_read(folder))
+  Log.line("watching {folder.display()}")
+
+  while not tasks.is_canceled() {
+    // A signal mustn't leave the judges with part of a batch.
+    tasks.uncanceled(forever, () => watcher.work() catch e { watcher.report_failure("{e}") })
+    _ = tasks.sleep(min(gathering_time, settle_time))
+
+    wake = min(watcher.next_round, watcher.inbox.next_settling() else watcher.next_round)
+    patience = max(wake - Clock.monotonic(), 1ms)
+    changes = tasks.limit_waits(patience, () => events.next_skipping(is_too_deep)) catch e {
+      if e.reason is :closed { fail e }
+      if e.reason is not :canceled { Log.line("changes may be noticed late: {e}") }
+      continue
+    }
+
+    for change in changes else [] {
+      if change.kind is :watch_ended { fail io.error(folder, :missing) }
+
+      // This is how another run's approval arrives.
+      if change.name == office.register_file.bytes { watcher.next_round = Clock.monotonic() }
+    }
+  }
+}
+
+// Nothing below a poet's folder is read, and a poet mustn't be able to use up the system's watches.
+fn is_too_deep(path: [u8], is_folder: Bool) -> Bool {
+  is_folder and path.count(byte => byte == '/') >= 2
+}
+
+fn Watcher.work(edit self) {
+  is_due = Clock.monotonic() >= @next_round
+  if is_due { @next_round = Clock.monotonic() + round_interval }
+  has_news = @inbox.look(io.Folder.open_to_read(@folder))
+  if not (has_news or is_due) { return }
+
+  outcome = round.run(@folder, @inbox, @local.to_local(Clock.now()).date) else return
+  lines = ["{outcome.tally}"] + outcome.troubles.map(trouble => "{trouble}")
+  @log_if_new(lines.join("; "))
+}
+
+// The secretary reads the report and may never see the log, so a failure goes in both.
+fn Watcher.report_failure(edit self, failure: Str) {
+  message = "the work is held up: {failure}"
+  Office.open(@folder).save_report("{message}\n") catch e {
+    return @log_if_new("{message}; nor can the report be saved: {e}")
+  }
+
+  @log_if_new(message)
+}
+
+fn Watcher.log_if_new(edit self, message: Str) {
+  if message != @last_logged { Log.line(system.unquoted_line(message)) }
+  @last_logged = message
+}
