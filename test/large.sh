@@ -1,0 +1,42 @@
+#!/bin/sh
+# Runs a competition far larger than a real one through the built program, $PROGRAM: 2,000 poets
+# with two poems each, one poem of the largest size, one poet with 300 poems, and three judges.
+set -eu
+
+python3 - <<'END'
+import json, os, random
+random.seed(1)
+syllables = "ba ce di fo gw llŷ ma ne rhô su twy chwa ddu".split()
+def poem(lines):
+    word = lambda: "".join(random.choices(syllables, k=3))
+    return "".join(" ".join(word() for _ in range(7)) + "\n" for _ in range(lines)).encode()
+
+rows = ["folder,names,contacts"]
+for poet in range(2000):
+    os.makedirs(f"c/entries/p{poet}")
+    rows.append(f"p{poet},Elin Prys Jones,elin{poet}@example.org;01632 96{poet:04}")
+    for number in range(300 if poet == 0 else 2):
+        with open(f"c/entries/p{poet}/{number}.txt", "wb") as out:
+            out.write(poem(40))
+with open("c/entries/p1/0.txt", "wb") as out:
+    text = poem(20000)[:1 << 20].decode(errors="ignore").encode()
+    out.write(text.ljust(1 << 20))
+with open("c/entrants.csv", "w") as out:
+    out.write("\n".join(rows))
+judges = [{"folder": "a"}, {"folder": "b"}, {"folder": "c", "conflicts": ["p0"]}]
+with open("c/competition.json", "w") as out:
+    json.dump({"closing_day": "9999-01-01", "minimum_batch": 10, "judges": judges}, out)
+END
+
+digests() { sha256sum "$@" | cut -d ' ' -f 1 | sort; }
+
+"$PROGRAM" once c --settle 10ms
+test "$(digests c/judges/a/*)" = "$(digests c/entries/*/*)"
+test "$(ls c/judges/c | wc -l)" = 3998
+
+ls c/judges/a > before
+echo 'un llinell arall' >> c/entries/p7/0.txt
+rm -r c/entries/p0
+"$PROGRAM" once c --settle 10ms
+test "$(digests c/judges/a/*)" = "$(digests c/entries/*/*)"
+test -z "$(ls c/judges/a | comm -23 - before)"
