@@ -1,7 +1,7 @@
 // These tests run the real main on a simulated machine, where the date is 1 March 2027.
 import server/scenarios {
-  CommandResult, main_host, move_clock, power_loss, read_file, remove_file, run_command,
-  set_disk_fault, start_command, wait, write_file,
+  CommandResult, main_host, move_clock, power_loss, read_file, read_file_bytes, remove_file,
+  run_command, set_disk_fault, start_command, wait, write_file,
 }
 import tasks
 import ./samples { hill, sea, sea_revised, verse }
@@ -344,5 +344,16 @@ test "the watcher reports a mistake in the settings, and goes on when it's mende
     wait(8s)
     expect has_exactly("menna", [sea, hill])
     expect run_command("watch elsewhere").exit_code == 1
+  })
+}
+
+test "an idle watcher doesn't keep saving the register" with scenarios {
+  with_competition(() => {
+    write_file("c/entries/gwen/a.txt", "{verse(1)}Gwen")
+    _ = start_command("watch c --settle 5s")
+    wait(10s)
+    saved = read_file_bytes("c/secretary/register")
+    wait(3m)
+    expect read_file_bytes("c/secretary/register") == saved
   })
 }

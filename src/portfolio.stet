@@ -140,8 +140,7 @@ fn Portfolio.sort(edit self, uploads: [Upload], screen: Screen) {
 
     // A text keeps its turn while it's held, so that it can't displace a later draft.
     digest = digest_of(upload.text)
-    @arrivals += 1
-    arrival = was_held.first_where(held => held.digest == digest)?.arrival else @arrivals
+    arrival = was_held.first_where(held => held.digest == digest)?.arrival else @next_arrival()
 
     fingerprint = Fingerprint(upload.text)
     guess: Guess = if @rulings.get(digest) is some(kinship) {
@@ -168,6 +167,11 @@ fn Portfolio.sort(edit self, uploads: [Upload], screen: Screen) {
       }
     }
   }
+}
+
+fn Portfolio.next_arrival(edit self) -> Int {
+  @arrivals += 1
+  @arrivals
 }
 
 fn digest_of(text: [u8]) -> Text { codec.hex(sha256.sha256(text)) }
