@@ -33,7 +33,7 @@ data Ruling {
   revises: EntryOrdinal?,  // it's a revision of this one of its poet's entries
 } where not (is_new and revises is not none), "--new and --revises can't both be right"
 
-type EntryOrdinal = Size where it >= 1
+type EntryOrdinal = Int where it >= 1
 type SettleTime = Duration where it > 0s, "has to be above zero"
 
 Command is cli.Cli

@@ -27,7 +27,7 @@ pub data Held {
   resembles: List<Position> = [],
 }
 
-pub type Kinship = new_entry | revises(Position)
+pub type Kinship = new_entry | revises(position: Int)
 type Guess = sure(Kinship) | unsure(List<Position>)
 
 // An entry's number is tied to its position, so entries are never dropped or reordered.
@@ -85,7 +85,10 @@ pub table Refusal | message: LogLine {
 pub fn Portfolio.approve(edit self, held: Held, ruling: Kinship?) {
   if ruling is some(kinship) {
     if not @held.has(held) { fail Refusal.already_sorted }
-    if kinship is :revises(position) and position >= @entries.size { fail Refusal.no_such_entry }
+    if kinship is :revises(position) and not 0 <= position < @entries.size {
+      fail Refusal.no_such_entry
+    }
+
     @rulings[held.digest] = kinship
   } else if not held.resembles.is_empty() {
     fail Refusal.needs_ruling
