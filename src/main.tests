@@ -357,3 +357,96 @@ test "an idle watcher doesn't keep saving the register" with scenarios {
     expect read_file_bytes("c/secretary/register") == saved
   })
 }
+
+// What follows is a model of the spec's rules, which calls none of the program's code. A story has
+// three poets with two poems each, and only alun's conflicts change.
+type Poet = gwen | tegid | mair
+data Poem { poet: Poet, is_second: Bool }
+
+type Step =
+  | send(Poem)  // enters it, or revises it in the same file
+  | send_renamed(Poem)
+  | send_signed(Poem)
+  | withdraw(Poem)
+  | toggle_conflict(Poet)
+
+type Story = List<(Step, Step)> where it.size <= 10
+
+type Model {
+  files: Map<Poem, Text> = Map(),
+  fit_texts: Map<Poem, Text> = Map(),  // the latest unsigned text that the program could have read
+  conflicts: Set<Poet> = Set(),
+  sent: Int = 0,
+  names: Map<Poem, Text> = Map(),
+  seen: Set<(Text, Poem)> = Set(),  // what each judge has ever had
+}
+
+fn Poem.body(self) -> Text {
+  base = 100 * Int(@poet) + (if @is_second { 50 } else { 0 })
+  List.filled_by(5, line => verse(base + line)).join("")
+}
+
+fn Model.write(edit self, poem: Poem, ending: Str) {
+  @sent += 1
+  path = @files.get_or_insert(poem, "c/entries/{poem.poet.name}/{@sent}.txt")
+  write_file(path, "{poem.body()}drafft {@sent}\n{ending}")
+}
+
+fn Model.remove(edit self, poem: Poem) {
+  if @files.swap_remove(poem) is some(path) { remove_file(path) }
+  _ = @fit_texts.swap_remove(poem)
+}
+
+fn Model.apply(edit self, step: Step) {
+  match step {
+    :send(poem) => @write(poem, "")
+    :send_renamed(poem) => {
+      @remove(poem)
+      @write(poem, "")
+    }
+    :send_signed(poem) => @write(poem, poem.poet.name)
+    :withdraw(poem) => @remove(poem)
+    :toggle_conflict(poet) => if not @conflicts.swap_remove(poet) { @conflicts.add(poet) }
+  }
+}
+
+fn Model.run_and_check(edit self, is_closed: Bool) {
+  conflicts = @conflicts.map(poet => "\"{poet.name}\"").join(", ")
+  write_file("c/competition.json", rules.replace(`"gwen"`, conflicts))
+  once()
+  for poem, path in @files {
+    text = read_file(path) else panic("the program never removes a poet's file")
+    if text.ends_with("\n") { @fit_texts[poem] = text }
+  }
+
+  for judge in ["menna", "alun"] {
+    allowed = @fit_texts.keys().filter(poem => judge == "menna" or not @conflicts.has(poem.poet))
+    copies = copies_of(judge)
+    was_seen = @seen.size
+    for name, text in copies {
+      poem = allowed.first_where(each => @fit_texts[each] == text) else panic("{judge} has {text}")
+      expect @names.get_or_insert(poem, name) == name
+      @seen.add((judge, poem))
+    }
+
+    expect is_closed or @seen.size - was_seen != 1
+    expect copies.size == allowed.count(poem => is_closed or @seen.has((judge, poem)))
+  }
+
+  expect Set.of(@names.values()).size == @names.size
+}
+
+test "any story keeps the rules, and closing day releases the rest" (story: Story) with scenarios {
+  with_competition(() => {
+    for file in ["tegid/mor.txt", "mair/mynydd.txt"] { remove_file("c/entries/{file}") }
+    var model = Model {}
+    for (first, second) in story {
+      model.apply(first)
+      model.apply(second)
+      model.run_and_check(is_closed: false)
+    }
+
+    move_clock(9 * 24h)
+    model.run_and_check(is_closed: true)
+  })
+}
