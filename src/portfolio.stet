@@ -47,6 +47,15 @@ pub fn Portfolio.new() -> Portfolio { Portfolio {} }
 // Brings the entries up to date with a settled folder. `uploads` are oldest first, and `unread`
 // names the files that are there but couldn't be read.
 pub fn Portfolio.take_in(edit self, uploads: [Upload], unread: [Text], screen: Screen) {
+  // An entry is withdrawn unless its text, or a file of its name, is still in the folder.
+  claim every entry in @entries {
+    entry.is_withdrawn
+      or unread.has(entry.current.file)
+      or uploads.any(
+        upload => upload.text == entry.current.text or upload.file == entry.current.file
+      )
+  }
+
   for edit entry in @entries { entry.follow_renames(uploads) }
   new_texts = uploads.filter(upload => not @has_text(upload.text))
   @sort(new_texts, screen)
@@ -240,6 +249,10 @@ fn Draft.follow_rename(edit self, uploads: [Upload]) {
 }
 
 fn Entry.drop_missing_drafts(edit self, uploads: [Upload], undecided: [Text]) {
+  claim @is_withdrawn
+    or undecided.has(@current.file)
+    or uploads.any(upload => upload.text == @current.text)
+
   if @is_withdrawn { return }
   @set_drafts(@drafts().filter(draft => {
     undecided.has(draft.file) or uploads.any(upload => upload.text == draft.text)

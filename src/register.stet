@@ -67,6 +67,7 @@ pub fn Register.release(
     }
   }
 
+  claim result.map(poem => poem.number).is_sorted()
   claim every id, number in (old @ledger).numbers { @ledger.numbers.get(id) == number }
   claim if today < competition.rules.closing_day {
     @ledger.numbers.size == (old @ledger).numbers.size
