@@ -61,6 +61,13 @@ test "a link, a large file and an open file aren't read" {
       == [:being_written, :not_a_file, :too_large]
 }
 
+test "a file that's denied doesn't hide the rest of its folder" {
+  io.save("c/entries/gwen/b.txt", "dau")
+  file_details.chmod("c/entries/gwen/a.txt", 0)
+  expect settled().gwen()
+    == :settled([upload("b.txt", "dau")], [Unread { file: "a.txt", obstacle: :failed(:denied) }])
+}
+
 test "a removed folder is empty once it has settled, but one that can't be read isn't" {
   var inbox = settled()
   io.remove_tree("c/entries/gwen")
