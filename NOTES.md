@@ -4,6 +4,7 @@
 - **Should closing day itself be batched?** The spec asks for full batches only *before* closing day, so from its first minute each poem goes out as soon as it settles, and a judge who watches can see that day's order of arrival. To avoid that, set `closing_day` to the day after the deadline.
 - **Should late entries be refused?** The spec doesn't say, so entries, revisions and withdrawals are all still taken after closing day.
 - **Should a batch need several poets?** The minimum counts poems, so one poet can fill a batch.
+- **How long may a withdrawn poem be kept?** Its last text stays in the secretary's register, so that it gets its number back if it returns.
 
 ## Rules that must always hold
 1. A judge reads exactly the bytes that the poet sent, or nothing.
@@ -13,3 +14,31 @@
 5. A poem keeps its number through every revision, and no other poem ever gets that number.
 6. A withdrawn poem is left in no judge's folder.
 7. No judge has a poem by a poet with whom they've declared a conflict.
+
+## Other rules
+**Holding**
+- Any word of a listed name holds a poem, whatever its case, accents, spacing or Welsh mutation. Single letters and particles such as "ap" don't. So a poet called Haf will have her summer poems held.
+- So does a listed contact, a line of an address, the part of an e-mail address before the @, or a phone number's last six digits. Only the poet's own details are looked for.
+- A blank file is held, and so is one that isn't plain UTF-8 text. If it's approved, it goes out unchanged.
+- An approval covers that text and the doubts shown. If the secretary later lists a name that's in a released poem, the copies are taken back until it's approved.
+- Nothing is shown from a folder that isn't in entrants.csv, so removing a row takes back that poet's copies.
+- Links, subfolders, files that are open for writing, and files over `largest_poem_bytes` in competition.json (1 MiB unless it's set) are reported and not read.
+- Names that begin with . or ~$, or end in ~, .tmp, .part, .filepart or .crdownload, are ignored.
+
+**Revisions and withdrawals**
+- A new file revises an entry if 60% of their pairs of neighboring words match, and that's true of no other entry. It's a second entry if it shares under 20% of the shorter text's pairs with each one. Otherwise it's held.
+- A file that's overwritten is a revision from 20% up, unless it has become a near match for another entry. Otherwise it's held.
+- An exact copy or a rename changes nothing.
+- The draft that was sent last is the one that's judged, or of those that arrive together, the one modified last. If it's removed, the one before it returns.
+- While an overwritten file is held or can't be read, its last accepted text stands. So do the entries of a folder that can't be read.
+- A revision, or a withdrawn poem that comes back, goes at once to the judges who had it.
+- A poet's folder settles as a whole. Until it has, its withdrawals wait, and its poems join no batch.
+
+**Judges**
+- The minimum applies to each judge too, including a new judge or one whose conflict is lifted. A smaller share waits for more poems, or for closing day.
+- A judge who declares a conflict, or is taken off the list, loses those copies.
+- A copy that's changed or removed is put back within a minute. Any other file named poem-DIGITS.txt is removed, and the rest are left alone.
+- A crash can leave part of a batch in a judge's folder, and the next run adds the rest.
+
+**Stopping the work**
+- Nothing is released or withdrawn while a settings file is changing, is open for writing or has a mistake, such as a conflict with an unlisted poet. The same goes if entries/ is missing, or the register is damaged or lost. The watcher says what's wrong in the report, and goes on when it's mended.
