@@ -1,4 +1,5 @@
 // These tests run the real main on a simulated machine, where the date is 1 March 2027.
+import io
 import server/scenarios {
   CommandResult, main_host, move_clock, power_loss, read_file, read_file_bytes, remove_file,
   run_command, set_disk_fault, start_command, wait, write_file,
@@ -344,6 +345,20 @@ test "the watcher reports a mistake in the settings, and goes on when it's mende
     wait(8s)
     expect has_exactly("menna", [sea, hill])
     expect run_command("watch elsewhere").exit_code == 1
+  })
+}
+
+test "nothing is withdrawn while entries/ is away, and the work resumes with it" with scenarios {
+  with_competition(() => {
+    _ = start_command("watch c --settle 5s")
+    wait(10s)
+    before = report()
+    main_host().run_function(() => io.rename("c/entries", "c/away"))
+    wait(10s)
+    expect report().starts_with("the work is held up") and has_exactly("menna", [sea, hill])
+    main_host().run_function(() => io.rename("c/away", "c/entries"))
+    wait(3s)
+    expect report() == before
   })
 }
 

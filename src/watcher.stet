@@ -21,6 +21,7 @@ type Watcher {
   local: Zone,
   inbox: Inbox,
   next_round: MonotonicTime,
+  has_look_failed: Bool = false,
   last_logged: Text = "",
 }
 
@@ -62,8 +63,14 @@ fn is_too_deep(path: [u8], is_folder: Bool) -> Bool {
 fn Watcher.work(edit self) {
   is_due = Clock.monotonic() >= @next_round
   if is_due { @next_round = Clock.monotonic() + round_interval }
-  has_news = @inbox.look(io.Folder.open_to_read(@folder))
-  if not (has_news or is_due) { return }
+  has_news = @inbox.look(io.Folder.open_to_read(@folder)) catch e {
+    @has_look_failed = true
+    fail e
+  }
+
+  // A look that failed may have missed news, and has left its failure in the report.
+  has_recovered = replace(edit @has_look_failed, false)
+  if not (has_news or is_due or has_recovered) { return }
 
   outcome = round.run(@folder, @inbox, @local.to_local(Clock.now()).date) else return
   lines = ["{outcome.tally}"] + outcome.troubles.map(trouble => "{trouble}")
