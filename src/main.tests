@@ -238,6 +238,63 @@ test "a mistake in the settings stops everything" with scenarios {
   })
 }
 
+// Starts with one judge and no batching. Each poem is a path below entries/, and its text.
+fn with_entrants(list: Str, poems: [(Str, Str)], scene: fn()) {
+  unbatched = `{"closing_day": "2099-03-01", "minimum_batch": 1, "judges": [{"folder": "menna"}]}`
+  files: [(Str, [u8])] = [("c/competition.json", unbatched), ("c/entrants.csv", list)]
+  scenarios.run(main, autostart: false, files: files, () => {
+    for (path, text) in poems { write_file("c/entries/{path}", text) }
+    scene()
+  })
+}
+
+fn expect_round(released: Int, held: Int) {
+  tally = "{released} released, 0 waiting for a batch, {held} for the secretary\n"
+  expect run_command("once c --settle 10ms") == CommandResult { stdout: tally }
+}
+
+const tide = "Mae'r llanw'n dod yn araf dros y traeth\n"
+const mist = "Niwl ar y mynydd, a'r defaid dan y wal\n"
+const leaves = "Dail yr hydref sy'n disgyn fesul un\n"
+
+test "the first of two phone numbers in a contact holds a poem" with scenarios {
+  list = """
+    folder,names,contacts
+    gwen,Gwen Tomos,01632 960123 / 07700 900456
+    tegid,Tegid Huws,"01632 960777, 07700 900888"
+    mair,Mair Prys,01632 960555 07700 900222
+    """
+  poems: [(Str, Str)] = [
+    ("gwen/a.txt", "{tide}01632 960123\n"),
+    ("tegid/a.txt", "{mist}+44 1632 960777\n"),
+    ("mair/a.txt", "{leaves}960555\n"),
+    ("mair/b.txt", "{tide}1 Mawrth 2027\n"),
+  ]
+  with_entrants(list, poems, () => {
+    expect_round(released: 1, held: 3)
+    expect has_exactly("menna", ["{tide}1 Mawrth 2027\n"])
+  })
+}
+
+test "an e-mail address holds a poem when its contact has more in it" with scenarios {
+  list = """
+    folder,names,contacts
+    gwen,Gwen Tomos,Gwen Tomos <awen77@example.org>
+    tegid,Tegid Huws,e-bost: bardd9@example.org
+    mair,Mair Prys,"01632 960555, odlau3@example.org"
+    """
+  poems: [(Str, Str)] = [
+    ("gwen/a.txt", "{tide}awen77@example.org\n"),
+    ("tegid/a.txt", "{mist}bardd9@example.org\n"),
+    ("mair/a.txt", "{leaves}odlau3\n"),
+    ("mair/b.txt", mist),
+  ]
+  with_entrants(list, poems, () => {
+    expect_round(released: 1, held: 3)
+    expect has_exactly("menna", [mist])
+  })
+}
+
 test "a lost or damaged register doesn't renumber the poems" with scenarios {
   with_competition(() => {
     once()
