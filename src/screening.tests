@@ -76,3 +76,81 @@ test "any name with a letter in it is found" (name: Text, contact: Text) {
   screen = Screen(Entrant { names: [listed], contacts: [contact] })
   expect screen.doubts("Y môr\n{listed}\n").has(:name(listed))
 }
+
+// A secretary copies details as the poet gave them, so a cell can have several in any layout.
+type Detail = phone(area: u16, local: u32) | email(User) | remark(Remark)
+
+table User | spelling: Str {
+  plain    | "awen77"
+  dotted   | "Odlau.Llŷn"
+  tagged   | "y_bardd+cerddi"
+  hyphened | "o'r-bala"
+}
+
+table Remark | spelling: Str {
+  label      | "e-bost"
+  name       | "Gwen Tomos"
+  address    | "3 Stryd Fawr, LL55 4UR"
+  handle     | "@trydar"
+}
+
+// What comes after a detail.
+table Gap  | spelling: Str {
+  space    | " "
+  no_break | "\u{a0}"
+  line     | "\n"
+  comma    | ","
+  slash    | "/"
+  colon    | ":"
+  dash     | "—"
+  sentence | ". "
+  opening  | " <"
+  closing  | ")"
+  quote    | " '"
+  word     | " neu "
+}
+
+type Cell = List<(Detail, Gap)> where it.size <= 5
+
+fn Detail.spelling(self) -> Text {
+  match self {
+    :phone(area, local) => "(0{area}) {Int(local).zero_pad(6)}"
+    :email(user) => "{user.spelling}@example.org"
+    :remark(remark) => remark.spelling
+  }
+}
+
+fn spell_cell(cell: Cell) -> Text {
+  cell.map(((detail, gap)) => "{detail.spelling()}{gap.spelling}").join("")
+}
+
+// Returns the ways in which a poet might sign with this.
+fn Detail.signatures(self) -> List<Text> {
+  match self {
+    :phone(_, _) => {
+      digits = Text.from_chars(@spelling().char_list().filter(c => c.is_digit()))
+      [@spelling(), digits]
+        + List.filled_by(digits.size - 5, at => { "{digits[at..at + 3]}-{digits[at + 3..at + 6]}" })
+    }
+    :email(user) => [@spelling(), user.spelling]
+    :remark(_) => []
+  }
+}
+
+test "every number and e-mail address in a contact is found, in any layout" (cell: Cell) {
+  contact = spell_cell(cell)
+  screen = Screen(Entrant { names: [], contacts: [contact] })
+  for signature in cell.flat_map(((detail, _)) => detail.signatures()) {
+    expect screen.doubts("Y môr\n{signature}\n") == [:contact(contact)]
+  }
+
+  expect screen.doubts("Y môr neu'r mynydd\n1 Mawrth 2027, example.org\n") == []
+}
+
+test "so is one that's listed among the names" (cell: Cell) {
+  name = "Gwen Tomos {spell_cell(cell)}"
+  screen = Screen(Entrant { names: [name], contacts: [] })
+  for signature in cell.flat_map(((detail, _)) => detail.signatures()) {
+    expect screen.doubts("Y môr\n{signature}\n") == [:name(name)]
+  }
+}
