@@ -18,7 +18,9 @@
 ## Other rules
 **Holding**
 - Any word of a listed name holds a poem, whatever its case, accents, spacing or Welsh mutation. Single letters and particles such as "ap" don't. So a poet called Haf will have her summer poems held.
-- So does a listed contact, a line of an address, the part of an e-mail address before the @, or a phone number's last six digits. Only the poet's own details are looked for.
+- So does a listed contact, or a line of an address. Only the poet's own details are looked for.
+- So does each e-mail address in a contact, whatever stands around it, or the part of it before the @, or the two words on either side of the @ together.
+- So do any six digits in a row from a contact or a name, disregarding spaces and punctuation in both.
 - A blank file is held, and so is one that isn't plain UTF-8 text. If it's approved, it goes out unchanged.
 - An approval covers that text and the doubts shown. If the secretary later lists a name that's in a released poem, the copies are taken back until it's approved.
 - Nothing is shown from a folder that isn't in entrants.csv, so removing a row takes back that poet's copies.

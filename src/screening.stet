@@ -1,5 +1,6 @@
 // Looks in a poem for anything that could tell a judge who wrote it. A false alarm only costs the
 // secretary a minute, so every choice here leans toward raising a doubt.
+import unicode
 import ./competition { Entrant }
 import ./words { Words }
 
@@ -10,7 +11,7 @@ pub type Doubt =
   | blank
 
 // A listed name or contact, and the spellings that would give it away.
-type Clue { doubt: Doubt, phrases: List<Text>, numbers: List<Text> = [] }
+type Clue { doubt: Doubt, phrases: List<Text>, numbers: List<Text> }
 
 pub type Screen { clues: List<Clue> }
 
@@ -50,30 +51,68 @@ fn is_plain_text(poem: [u8]) -> Bool {
 // Parts of a name that say nothing on their own.
 const particles: List<Text> = ["ap", "ab", "ferch", "merch", "yr", "the", "de", "van", "von"]
 
-// A whole name gives the poet away, and so does any word of it.
+// A whole name gives the poet away, and so does any word of it, or a phone number put beside it.
 fn name_clue(name: Str) -> Clue {
   words = Words(name)
   parts = words.runs(1).filter(part => part.char_count() > 1 and not particles.has(part))
-  Clue { doubt: :name(name), phrases: with_mutations([words.letters] + parts) }
+  Clue {
+    doubt: :name(name),
+    phrases: with_mutations([words.letters] + parts),
+    numbers: numbers_in(name),
+  }
 }
 
-// A phone number is known by its local part, whichever codes are put before it.
-const local_digits = 6
-
-// A contact gives the poet away, and so does a line of an address or the user of an e-mail address.
+// A contact gives the poet away, and so does each phone number or e-mail address that's in it.
 fn contact_clue(contact: Str) -> Clue {
+  phrases = spellings_of(contact) + email_spellings_in(contact)
+  Clue { doubt: :contact(contact), phrases: with_mutations(phrases), numbers: numbers_in(contact) }
+}
+
+// Returns the whole contact, each line of an address, and the user of an e-mail address.
+fn spellings_of(contact: Str) -> List<Text> {
   lowered = contact.lower_ascii()
   bare = lowered.trim_prefix("https://").trim_prefix("http://").trim_prefix("www.")
   var phrases = bare.split_in(ascii_set(",\n")).map(line => Words(line).letters)
-  whole = Words(bare).letters
-  phrases.push_unique(whole)
+  phrases.push_unique(Words(bare).letters)
   if bare.cut('@') is (user, some(_)) { phrases.push(Words(user).letters) }
+  phrases
+}
 
-  numbers = whole.bytes
-    .split_where(byte => not byte.is_digit())
-    .filter(digits => digits.size >= local_digits)
-    .map(digits => digits.last_items(local_digits).utf8_lossy())
-  Clue { doubt: :contact(contact), phrases: with_mutations(phrases), numbers }
+fn email_spellings_in(contact: Str) -> List<Text> {
+  text = unicode.nfkc(contact)
+  pieces = text.split('@').list()
+  var phrases = List<Text>()
+  for at in 1..pieces.size {
+    (_, user) = unicode.split_suffix_where(pieces[at - 1], is_in_address)
+    (domain, _) = unicode.split_prefix_where(pieces[at], is_in_address)
+    if not user.is_empty() { phrases.append(spellings_of("{user}@{domain}")) }
+
+    // In "e-bost-awen@example.org" there's no telling where the address starts. Wherever it does,
+    // it has the words on either side of the @.
+    (_, left) = unicode.split_suffix_where(pieces[at - 1].trim(), words.is_in_word)
+    (right, _) = unicode.split_prefix_where(pieces[at].trim(), words.is_in_word)
+    if not left.is_empty() { phrases.push(Words("{left}@{right}").letters) }
+  }
+
+  phrases
+}
+
+// Other marks are legal in an address, but in a list they're far likelier to stand beside one.
+fn is_in_address(c: Char) -> Bool { words.is_in_word(c) or c is '.' | '_' | '-' | '+' | '\'' }
+
+const telling_digits = 6
+
+// Returns every six digits in a row, since there's no telling where one phone number ends and the
+// next begins.
+fn numbers_in(listed: Str) -> List<Text> {
+  var numbers = List<Text>()
+  for digits in Words(listed).letters.char_list().split_where(c => not unicode.is_digit(c)) {
+    for end in telling_digits..=digits.size {
+      numbers.push(Text.from_chars(digits[end - telling_digits..end]))
+    }
+  }
+
+  numbers
 }
 
 // Welsh changes a word's first letter after certain words, as in "gan Degid" and "fy Nhegid".

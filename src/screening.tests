@@ -59,6 +59,25 @@ test "contact details are found however they're written" {
   expect doubts_in("gweler cerddi.example") == [:contact("https://www.cerddi.example")]
 }
 
+fn is_held_by(contact: Str, poem: Str) -> Bool {
+  not Screen(Entrant { names: [], contacts: [contact] }).doubts(poem).is_empty()
+}
+
+test is_held_by {
+  "01632 960123 / 07700 900456", "(01632) 9"               => true
+  "01632 960123 / 07700 900456", "123-077"                 => true
+  "01632 960123 / 07700 900456", "01632"                   => false
+  "01632 960123", "960 a 123"                              => false
+  "960 neu 123", "960123"                                  => false
+  "e-bost-awen77@example.org-gwaith", "awen77@example.org" => true
+  "e-bost: awen77 @ example.org", "awen77@example.org"     => true
+  "e-bost：awen77＠example.org", "awen77"                  => true
+  "e-bost: awen77@example.org", "e-bost"                   => false
+  "e-bost: gwen.haf@example.org", "haf"                    => false
+  "e-bost: awen77@example.org", "bardd77@example.org"      => false
+  "dilynwch fi ar @gwenbardd", "ar y traeth"               => false
+}
+
 test "what can't be checked as plain text is doubtful" {
   expect doubts_in([0xff, 0xfe, 'Y', 0, ' ', 0]) == [:not_plain_text]
   expect doubts_in(['m', 0xf4, 'r']) == [:not_plain_text]

@@ -27,6 +27,8 @@ fn kind_of(c: Char) -> Kind {
   }
 }
 
+pub fn is_in_word(c: Char) -> Bool { kind_of(c.lower_ascii()) is not :separator }
+
 pub fn Words.new(text: Str) -> Words {
   var letters = "", edges = List<Size>(), previous = Kind.separator
   for c in text_search.fold(unicode.nfkd(text)).chars {
