@@ -295,6 +295,24 @@ test "an e-mail address holds a poem when its contact has more in it" with scena
   })
 }
 
+test "details in another column stop the work" with scenarios {
+  list = "folder,names,contacts,email\ngwen,Gwen Tomos,,awen77@example.org\n"
+  with_entrants(list, [("gwen/a.txt", "{tide}awen77@example.org\n")], () => {
+    result = run_command("once c --settle 10ms")
+    expect result.exit_code == 1 and result.stdout == "" and result.stderr.contains("email")
+    expect has_exactly("menna", [])
+  })
+}
+
+test "so do details in a row of their own" with scenarios {
+  list = "folder,names,contacts\ngwen,Gwen Tomos,\n,,awen77@example.org\n"
+  with_entrants(list, [("gwen/a.txt", "{tide}awen77@example.org\n")], () => {
+    result = run_command("once c --settle 10ms")
+    expect result.exit_code == 1 and result.stderr.contains("awen77@example.org")
+    expect has_exactly("menna", [])
+  })
+}
+
 test "a lost or damaged register doesn't renumber the poems" with scenarios {
   with_competition(() => {
     once()
