@@ -51,3 +51,38 @@ test "the minimum applies until the day before closing day" {
   (day, smallest) = each(("2027-02-28", 3), ("2027-03-01", 1), ("9999-12-31", 1))
   expect rules.smallest_batch(time.Date.read(day) else panic("that's a date")) == smallest
 }
+
+type Heading = folder | names | contacts | email | unnamed
+
+// Up to three more columns go anywhere among the usual ones. Each row is a poet's or is left
+// empty, and then has something more put in some of its cells.
+type Extras = List<(Heading, u8)> where it.size <= 3
+type Rows = List<(Bool, List<u8>)> where it.size <= 3
+
+test "a list is refused unless all that's in it is read" (extras: Extras, rows: Rows) {
+  var headings: List<Heading> = [:folder, :names, :contacts]
+  for (heading, at) in extras { headings.insert(Int(at) % (headings.size + 1), heading) }
+
+  var lines: List<List<Text>> = [
+    headings.map(each => if each is :unnamed { "" } else { each.name }),
+  ]
+  for number, (is_poet, filled) in rows {
+    var cells = List<Text>.filled(headings.size, "")
+    var columns = filled.first_items(2).map(at => Int(at) % headings.size)
+    if is_poet {
+      columns += [Heading.folder, :names].filter_map(each => headings.find(each))
+    }
+
+    for column in columns { cells[column] = "cell {number}-{column}" }
+    lines.push(cells)
+  }
+
+  entrants = parse_entrants(lines.map(cells => cells.join(",")).join("\n")) catch _ {
+    // Empty columns and rows are never the reason.
+    expect rows.any(((_, filled)) => not filled.is_empty())
+    return
+  }
+
+  read = entrants.keys() + entrants.values().flat_map(each => each.names + each.contacts)
+  expect read.sorted() == lines[1..].flatten().filter(cell => not cell.is_empty()).sorted()
+}
