@@ -8,7 +8,7 @@
 
 ## Rules that must always hold
 1. A judge reads exactly the bytes that the poet sent, or nothing.
-2. No poem with its poet's listed name or contact details reaches a judge, unless the secretary has approved that very text.
+2. No poem with its poet's listed name or contact details reaches a judge, however the list was laid out, unless the secretary has approved that very text.
 3. A copy's name, its times and its place in its batch say nothing about who sent it or when.
 4. Before closing day, no judge is given fewer new poems at once than the minimum batch.
 5. A poem keeps its number through every revision, and no other poem ever gets that number.
@@ -44,3 +44,4 @@
 
 **Stopping the work**
 - Nothing is released or withdrawn while a settings file is changing, is open for writing or has a mistake, such as a conflict with an unlisted poet. The same goes if entries/ is missing, or the register is damaged or lost. The watcher says what's wrong in the report, and goes on when it's mended.
+- It's a mistake for entrants.csv to have anything in a column besides its three, or a contact in a row with no folder or name. An empty column or row is harmless.

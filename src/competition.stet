@@ -60,16 +60,16 @@ pub fn parse(rules_json: [u8], entrants_csv: Str) -> Competition {
 }
 
 fn parse_entrants(text: Str) -> Map<Text, Entrant> {
-  rows = csv.decode<Row>(text, ',', csv.RecordOptions { trim_cells: true }) catch e {
-    fail in_entrants("{e}")
-  }
-
   var entrants = Map<Text, Entrant>()
-  for row in rows {
+  for row in read_rows(text) {
     entrant = Entrant { names: split_cell(row.names), contacts: split_cell(row.contacts) }
 
     // Spreadsheets leave rows of empty cells behind.
-    if row.folder.is_empty() and entrant.names.is_empty() { continue }
+    if row.folder.is_empty() and entrant.names.is_empty() {
+      contact = entrant.contacts.first() else continue
+      fail in_entrants("\"{contact}\" is in a row with no folder or name")
+    }
+
     if not is_folder_name(row.folder) { fail in_entrants("\"{row.folder}\" can't name a folder") }
     if entrants.has(row.folder) { fail in_entrants("{row.folder} is listed twice") }
     if entrant.names.is_empty() { fail in_entrants("{row.folder} has no name to look for") }
@@ -77,6 +77,34 @@ fn parse_entrants(text: Str) -> Map<Text, Entrant> {
   }
 
   entrants
+}
+
+// Refuses a list with anything in another column, since it may be a detail that should be looked
+// for.
+fn read_rows(text: Str) -> List<Row> {
+  options = csv.Options {
+    header_rules: csv.HeaderRules { duplicate_names: :first },
+    max_row_bytes: text.size,
+  }
+
+  rows = csv.decode_with<Row>(text, options, records: csv.RecordOptions {
+    trim_cells: true,
+  }) catch e {
+    fail in_entrants("{e}")
+  }
+
+  lines = csv.rows(text, ',') catch e { fail in_entrants("{e}") }
+  headings = lines[0].map(heading => copy heading.trim())
+  known = csv.column_names<Row>().filter_map(name => headings.find(name))
+  for column, heading in headings {
+    if not known.has(column) and lines[1..].any(cells => not cells[column].is_blank()) {
+      fail in_entrants(
+        "column {column + 1} (\"{heading}\") isn't read, so move what's in it to names or contacts"
+      )
+    }
+  }
+
+  rows
 }
 
 fn split_cell(cell: Str) -> List<Text> {

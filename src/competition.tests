@@ -11,6 +11,11 @@ fn problem_in(rules: Str, rows: Str) -> Text {
   "none"
 }
 
+fn problem_in_list(list: Str) -> Text {
+  _ = parse_entrants(list) catch e { return e.problem }
+  "none"
+}
+
 test "a cell can list several names or contacts, and empty rows are skipped" {
   rows = "gwen, Gwen Tomos; Awen Llŷn ;,\"gwen@example.org;3 Stryd Fawr, Nefyn\"\r\n,,\r\n"
   read = parse(rules_with(`{"folder": "menna", "conflicts": ["gwen"]}`), "\u{feff}{header}{rows}")
@@ -40,6 +45,14 @@ test "each entrant is listed once, with a name" {
   expect problem_in(rules_with(""), "gwen, ; ,\n") == "entrants.csv: gwen has no name to look for"
   expect problem_in(rules_with(""), ",Gwen,\n") == `entrants.csv: "" can't name a folder`
   expect problem_in(rules_with(""), "gwen,Gwen\n").starts_with("entrants.csv: ")
+}
+
+test "another column is refused by its name and place, unless it's empty" {
+  heading = each("email", "", "contacts")
+  list = "folder,names,contacts,{heading}\ngwen,Gwen,, \n\n"
+  expect parse_entrants(list).keys() == ["gwen"]
+  problem = "column 4 (\"{heading}\") isn't read, so move what's in it to names or contacts"
+  expect problem_in_list("{list}mair,Mair,,odlau3@example.org\n") == problem
 }
 
 test "a batch has at least one poem" {
