@@ -313,6 +313,21 @@ test "so do details in a row of their own" with scenarios {
   })
 }
 
+const only_gwen = "folder,names,contacts\ngwen,Gwen Tomos,\n"
+
+test "a whole name inside a longer word holds a poem, and a part of one doesn't" with scenarios {
+  bees = "Gwenyn yn suo drwy'r prynhawn\n"
+  poems: [(Str, Str)] = [
+    ("gwen/a.txt", "{tide}www.gwentomospoetry.com\n"),
+    ("gwen/b.txt", "{mist}@gwentomosbardd\n"),
+    ("gwen/c.txt", bees),
+  ]
+  with_entrants(only_gwen, poems, () => {
+    expect_round(released: 1, held: 2)
+    expect has_exactly("menna", [bees])
+  })
+}
+
 test "a lost or damaged register doesn't renumber the poems" with scenarios {
   with_competition(() => {
     once()
