@@ -173,3 +173,32 @@ test "so is one that's listed among the names" (cell: Cell) {
     expect screen.doubts("Y môr\n{signature}\n") == [:name(name)]
   }
 }
+
+table Listing   | spelling: Str {
+  alone         | "Siân Parry-Jones"
+  surname_first | "Parry-Jones, Siân"
+  with_pen_name | "Siân Parry-Jones (Awen Llŷn)"
+  after_slash   | "Awen Llŷn / Siân Parry-Jones"
+  after_comma   | "Awen Llŷn, Siân Parry-Jones"
+}
+
+table Run    | spelling: Str {
+  plain      | "sianparryjones"
+  capitals   | "SIÂNPARRYJONES"
+  decomposed | "Sia\u{302}nParryJones"
+  hyphened   | "sianparry-jones"
+}
+
+test "a whole name is found in any word" (listing: Listing, run: Run, before: Text, after: Text) {
+  screen = Screen(Entrant { names: [listing.spelling], contacts: [] })
+  for (left, right) in [("", "bardd"), ("cerddi", ""), ("y", "x")] {
+    poem = "{before}{left}{run.spelling}{right}{after}"
+    expect screen.doubts(poem).has(:name(listing.spelling))
+  }
+}
+
+test "a part of a name isn't, nor one that spans two longer words" {
+  screen = Screen(Entrant { names: ["Gwen Tomos", "Haf", "Non, Llŷn"], contacts: [] })
+  poem = each("gwenyn", "hafan", "canon", "olwentomos", "Ogwen tomosaidd", "Ogwen\ntomosaidd")
+  expect screen.doubts(poem) == []
+}
