@@ -11,7 +11,12 @@ pub type Doubt =
   | blank
 
 // A listed name or contact, and the spellings that would give it away.
-type Clue { doubt: Doubt, phrases: List<Text>, numbers: List<Text> }
+type Clue {
+  doubt: Doubt,
+  phrases: List<Text>,           // found as whole words
+  numbers: List<Text>,           // found anywhere
+  whole_names: List<Text> = [],  // found inside a longer word
+}
 
 pub type Screen { clues: List<Clue> }
 
@@ -29,13 +34,22 @@ pub fn Screen.doubts(self, poem: [u8]) -> List<Doubt> {
   if not is_plain_text(poem) { doubts.push(:not_plain_text) }
   if text.trim_prefix("\u{feff}").is_blank() { doubts.push(:blank) }
   for clue in @clues {
-    if clue.phrases.any(phrase => words.spell(phrase))
-        or clue.numbers.any(number => words.letters.contains(number)) {
-      doubts.push_unique(clue.doubt)
-    }
+    if clue.is_in(text, words) { doubts.push_unique(clue.doubt) }
   }
 
   doubts
+}
+
+fn Clue.is_in(self, text: Str, words: Words) -> Bool {
+  @phrases.any(phrase => words.spell(phrase))
+    or @numbers.any(number => words.letters.contains(number))
+    // Nearly every search ends with the first test, which is the quick one.
+    or @whole_names.any(name => words.letters.contains(name) and is_inside_word(name, text))
+}
+
+// Only a space ends a word here, since a web address can keep a name's hyphen.
+fn is_inside_word(letters: Str, text: Str) -> Bool {
+  unicode.split_where(text, c => c.is_space()).any(word => Words(word).letters.contains(letters))
 }
 
 // These formats are written in ASCII, but can carry an author and dates that a reader doesn't see.
@@ -59,7 +73,19 @@ fn name_clue(name: Str) -> Clue {
     doubt: :name(name),
     phrases: with_mutations([words.letters] + parts),
     numbers: numbers_in(name),
+    whole_names: whole_names_in(name),
   }
+}
+
+// Returns the names of two or more words, each run together. A secretary may list one as
+// "Tomos, Gwen", or two as "Gwen Tomos (Awen Llŷn)".
+fn whole_names_in(listed: Str) -> List<Text> {
+  pieces = listed.split_in(ascii_set(",/()\n")).map(piece => copy piece)
+  (pieces + [listed, pieces.reversed().join(" ")])
+    .map(name => Words(name).runs(1))
+    // Bare initials, such as "B.A.", would be found in nearly every poem.
+    .filter(parts => parts.size >= 2 and parts.any(part => part.char_count() > 1))
+    .map(parts => parts.join(""))
 }
 
 // A contact gives the poet away, and so does each phone number or e-mail address that's in it.

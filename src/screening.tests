@@ -202,3 +202,9 @@ test "a part of a name isn't, nor one that spans two longer words" {
   poem = each("gwenyn", "hafan", "canon", "olwentomos", "Ogwen tomosaidd", "Ogwen\ntomosaidd")
   expect screen.doubts(poem) == []
 }
+
+test "an initial counts toward a whole name, but initials alone aren't one" {
+  screen = Screen(Entrant { names: ["G. Tomos, B.A.", "E. N."], contacts: [] })
+  expect screen.doubts("@gtomosbardd") == [:name("G. Tomos, B.A.")]
+  expect screen.doubts("Aderyn bach heno") == []
+}
