@@ -5,7 +5,7 @@ import server/scenarios {
   run_command, set_disk_fault, start_command, wait, write_file,
 }
 import tasks
-import ./samples { hill, sea, sea_revised, verse }
+import ./samples { heading, hill, sail, sea, sea_revised, verse, wave }
 
 const rules = """
   \{"closing_day": "2027-03-10", "minimum_batch": 2,
@@ -325,6 +325,37 @@ test "a whole name inside a longer word holds a poem, and a part of one doesn't"
   with_entrants(only_gwen, poems, () => {
     expect_round(released: 1, held: 2)
     expect has_exactly("menna", [bees])
+  })
+}
+
+test "a second couplet under the same heading is held, and a mended one isn't" with scenarios {
+  first = "{heading}\n\n{wave}"
+  with_entrants(only_gwen, [("gwen/ton.txt", first)], () => {
+    expect_round(released: 1, held: 0)
+    name = name_of(first)
+
+    second = "{heading}\n\n{sail}"
+    write_file("c/entries/gwen/hwyl.txt", second)
+    expect_round(released: 1, held: 1)
+    expect has_exactly("menna", [first]) and report().contains("may revise entry 1 (ton.txt)")
+
+    mended = first.replace("mêl", "fêl")
+    write_file("c/entries/gwen/ton2.txt", mended)
+    expect_round(released: 1, held: 1)
+    expect name_of(mended) == name
+
+    expect run_command("approve c {code_for("gwen/hwyl")} --new").exit_code == 0
+    expect_round(released: 2, held: 0)
+    expect has_exactly("menna", [mended, second])
+  })
+}
+
+test "a new draft with another title is a revision" with scenarios {
+  retitled = "Hiraeth\n\n{wave}\n{sail}"
+  poems: [(Str, Str)] = [("gwen/a.txt", "Y Môr\n\n{wave}\n{sail}"), ("gwen/b.txt", retitled)]
+  with_entrants(only_gwen, poems, () => {
+    expect_round(released: 1, held: 0)
+    expect has_exactly("menna", [retitled])
   })
 }
 

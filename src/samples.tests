@@ -30,5 +30,16 @@ pub const hill = """
   cyn i'r eira gau y bwlch.
   """
 
+// It's longer than a couplet, so two couplets under it are a 60% match.
+pub const heading = """
+  Eisteddfod Gadeiriol Dyffryn Nantlle 2027
+  Adran Llenyddiaeth, agored i bob oed
+  Cystadleuaeth rhif 12: Cwpled ar y testun Y Môr
+  Ffugenw: Morfran y Glannau
+  """
+
+pub const wave = "Daw'r don i dorri'n dawel\nar ro mân dan awyr mêl.\n"
+pub const sail = "Hwyl goch ymhell o gychod\nyw'r haf na fyn eto ddod.\n"
+
 // Returns a poem that's unrelated to those with other numbers.
 pub fn verse(number: Int) -> Text { "pennill {number} llinell {number} diwedd {number}\n" }
