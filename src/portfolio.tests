@@ -1,5 +1,5 @@
 import ./competition { Entrant }
-import ./samples { hill, sea, sea_revised, sea_rewritten }
+import ./samples { hill, sea, sea_revised, sea_rewritten, verse }
 import ./screening { Screen }
 
 const signed = "{sea}\nGwen"
@@ -142,4 +142,49 @@ test "the secretary rules on a text that may be a revision" {
   portfolio.see(files)
   expect portfolio.texts().size == (if is_new { 2 } else { 1 })
   expect portfolio.texts().last() == sea_rewritten and portfolio.rulings.is_empty()
+}
+
+// The numbers of lines in the paragraphs that a poet puts above and below each poem.
+data Frame { above: Paragraphs, below: Paragraphs }
+type Paragraphs = List<LineCount> where it.size <= 2
+type LineCount = Int where 1 <= it <= 12
+
+// A poem, and how its file was saved.
+data Sheet { lines: PoemLines, is_double_spaced: Bool, style: Style }
+type PoemLines = Int where 2 <= it <= 5
+
+table Style | start: Str | line_end: Str | blank_line: Str {
+  unix      | ""         | "\n"          | "\n"
+  windows   | "\u{feff}" | "\r\n"        | "\r\n"
+  old_mac   | ""         | "\r"          | "\r"
+  padded    | "\n"       | " \n"         | "\t\u{a0}\n\n"
+}
+
+fn verses(first: Int, count: Size) -> Text {
+  List.filled_by(count, at => verse(first + at)).join("")
+}
+
+// Poems with different numbers have no line in common.
+fn Frame.around(self, sheet: Sheet, number: Int) -> Text {
+  poem = verses(1000 * number, sheet.lines)
+  paragraphs = List.filled_by(@above.size, at => verses(100 + 20 * at, @above[at]))
+    + [if sheet.is_double_spaced { poem.replace("\n", "\n|") } else { poem }]
+    + List.filled_by(@below.size, at => verses(200 + 20 * at, @below[at]))
+  style = sheet.style
+  style.start + paragraphs.join("|").replace("\n", style.line_end).replace("|", style.blank_line)
+}
+
+test "no heading or footer lets a new poem replace another" (frame: Frame, a: Sheet, b: Sheet) {
+  first = frame.around(a, 1)
+  second = frame.around(b, 2)
+  var portfolio = with_files([("a", first)])
+  portfolio.see([("a", first), ("b", second)])
+  expect (portfolio.texts(), portfolio.held.map(held => held.resembles))
+    == if portfolio.held.is_empty() { ([first, second], []) } else { ([first], [[0]]) }
+}
+
+test "nor does one keep a mended word from being a revision" (frame: Frame, a: Sheet, b: Style) {
+  first = frame.around(a, 1)
+  mended = frame.around(Sheet { ..a, style: b }, 1).replace("llinell 1000", "cwpled 1000")
+  expect with_files([("a", first), ("b", mended)]).texts() == [mended]
 }
