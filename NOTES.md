@@ -14,6 +14,7 @@
 5. A poem keeps its number through every revision, and no other poem ever gets that number.
 6. A withdrawn poem is left in no judge's folder.
 7. No judge has a poem by a poet with whom they've declared a conflict.
+8. A shared heading or footer, set off by a blank line, never lets a new file's poem of two or more lines replace another without the secretary's say.
 
 ## Other rules
 **Holding**
@@ -30,7 +31,9 @@
 
 **Revisions and withdrawals**
 - A new file revises an entry if 60% of their pairs of neighboring words match, and that's true of no other entry. It's a second entry if it shares under 20% of the shorter text's pairs with each one. Otherwise it's held.
-- A file that's overwritten is a revision from 20% up, unless it has become a near match for another entry. Otherwise it's held.
+- Before a new file counts as a 60% match with a draft, the paragraphs that both have word for word are set aside, whatever their case, accents and punctuation. If each text has two or more lines left, and those share under 20% of the shorter remainder's pairs, the match is only a doubtful one.
+- A file that's overwritten is a revision from 20% up, heading included, unless it has become a near match for another entry. Otherwise it's held.
+- A draft that has been accepted isn't sorted again.
 - An exact copy or a rename changes nothing.
 - The draft that was sent last is the one that's judged, or of those that arrive together, the one modified last. If it's removed, the one before it returns.
 - While an overwritten file is held or can't be read, its last accepted text stands. So do the entries of a folder that can't be read.

@@ -1,4 +1,4 @@
-import ./samples { hill, sea, sea_revised, sea_rewritten, verse }
+import ./samples { heading, hill, sail, sea, sea_revised, sea_rewritten, verse, wave }
 
 fn compare(first: [u8], second: [u8]) -> Likeness {
   Fingerprint(first).likeness(Fingerprint(second))
@@ -24,4 +24,30 @@ test "poems that share only common words are unrelated" {
 test "likeness is the same in both directions" (first: List<u8>, second: List<u8>) {
   longer = concat([first, " ", second])
   expect compare(first, longer) == compare(longer, first)
+}
+
+// Returns how a new file compares with a draft, when these two are under the same heading.
+fn under_heading(first: Str, second: Str) -> Likeness {
+  Fingerprint("{heading}\n{first}").likeness_as_new_file(Fingerprint("{heading}\n{second}"))
+}
+
+test "a match is doubtful only if each text has two lines of its own" {
+  expect under_heading("\n{wave}", "\n{sail}") == :related
+  expect under_heading("\n{wave}", "\n{sail.lines()[0]}") == :same_poem
+  expect under_heading("\n{wave.lines()[0]}", "\n{sail}") == :same_poem
+  expect under_heading("\n{wave}", "\n{wave}\n{sail}") == :same_poem
+}
+
+test "and only if those share under a fifth of the shorter one's pairs" {
+  expect under_heading("\na b c\nd e f", "\na b u v\nw x y z") == :same_poem
+  expect under_heading("\na b c\nd e f g", "\na b u v\nw x y z") == :related
+}
+
+test "a paragraph is shared whatever its case and punctuation" {
+  shouted = Fingerprint("{heading.upper_ascii().replace(",", "")}\n\n{wave}")
+  expect shouted.likeness_as_new_file(Fingerprint("{heading}\n\n{sail}")) == :related
+}
+
+test "a heading with no blank line after it is part of the poem" {
+  expect under_heading(wave, sail) == :same_poem
 }

@@ -158,8 +158,9 @@ fn Portfolio.sort(edit self, uploads: [Upload], screen: Screen) {
     guess: Guess = if @rulings.get(digest) is some(kinship) {
       :sure(kinship)
     } else {
-      likenesses = fingerprints.map(drafts => closest(fingerprint, drafts))
-      guess_kinship(likenesses, @live_entry_named(upload.file))
+      overwritten = @live_entry_named(upload.file)
+      likenesses = fingerprints.map(drafts => closest(fingerprint, drafts, overwritten is none))
+      guess_kinship(likenesses, overwritten)
     }
 
     doubts = @open_doubts(upload.text, screen)
@@ -188,8 +189,17 @@ fn Portfolio.next_arrival(edit self) -> Int {
 
 fn digest_of(text: [u8]) -> Text { codec.hex(sha256.sha256(text)) }
 
-fn closest(poem: Fingerprint, drafts: [Fingerprint]) -> Likeness {
-  drafts.map(draft => poem.likeness(draft)).max_by(likeness => Int(likeness)) else :unrelated
+fn closest(poem: Fingerprint, drafts: [Fingerprint], is_new_file: Bool) -> Likeness {
+  var best = Likeness.unrelated
+  for draft in drafts {
+    match if is_new_file { poem.likeness_as_new_file(draft) } else { poem.likeness(draft) } {
+      :same_poem => return :same_poem
+      :related => best = :related
+      :unrelated => {}
+    }
+  }
+
+  best
 }
 
 fn Portfolio.live_entry_named(self, file: Str) -> Position? {

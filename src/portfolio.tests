@@ -1,5 +1,5 @@
 import ./competition { Entrant }
-import ./samples { hill, sea, sea_revised, sea_rewritten, verse }
+import ./samples { heading, hill, sail, sea, sea_revised, sea_rewritten, verse, wave }
 import ./screening { Screen }
 
 const signed = "{sea}\nGwen"
@@ -142,6 +142,31 @@ test "the secretary rules on a text that may be a revision" {
   portfolio.see(files)
   expect portfolio.texts().size == (if is_new { 2 } else { 1 })
   expect portfolio.texts().last() == sea_rewritten and portfolio.rulings.is_empty()
+}
+
+const headed_wave = "{heading}\n\n{wave}"
+const headed_sail = "{heading}\n\n{sail}"
+
+test "a heading still counts when a file is overwritten" {
+  var portfolio = with_files([("a", headed_wave)])
+  portfolio.see([("a", headed_sail)])
+  expect portfolio.texts() == [headed_sail] and portfolio.held.is_empty()
+}
+
+test "drafts that were accepted aren't sorted again" {
+  files: [(Str, Str)] = [("a", headed_wave), ("b", headed_sail)]
+  var portfolio = with_files(files)
+  portfolio.approve(copy portfolio.held[0], :revises(0))
+  for _ in 0..2 { portfolio.see(files) }
+  expect portfolio.texts() == [headed_sail] and portfolio.held.is_empty()
+}
+
+test "of two entries under one heading, a new draft revises its own" {
+  var portfolio = with_files([("a", headed_wave), ("b", headed_sail)])
+  portfolio.approve(copy portfolio.held[0], :new_entry)
+  mended = headed_sail.replace("goch", "las")
+  portfolio.see([("a", headed_wave), ("b", headed_sail), ("c", mended)])
+  expect portfolio.texts() == [headed_wave, mended] and portfolio.held.is_empty()
 }
 
 // The numbers of lines in the paragraphs that a poet puts above and below each poem.
