@@ -169,6 +169,22 @@ test "of two entries under one heading, a new draft revises its own" {
   expect portfolio.texts() == [headed_wave, mended] and portfolio.held.is_empty()
 }
 
+test "a new poem doesn't replace another by matching its unfinished draft" {
+  unfinished = "{heading}\n\n{each("", "Y Môr", wave.lines()[0])}"
+  var portfolio = with_files([("form", unfinished), ("a", headed_wave)])
+  expect portfolio.texts() == [headed_wave]
+  portfolio.see([("form", unfinished), ("a", headed_wave), ("b", headed_sail)])
+  expect portfolio.texts() == [headed_wave] and portfolio.held.map(held => held.resembles) == [[0]]
+}
+
+test "but one that matches an earlier draft's own lines is a revision" {
+  var portfolio = with_files([("a", headed_wave), ("b", headed_sail)])
+  portfolio.approve(copy portfolio.held[0], :revises(0))
+  mended = headed_wave.replace("mêl", "fêl")
+  portfolio.see([("a", headed_wave), ("b", headed_sail), ("c", mended)])
+  expect portfolio.texts() == [mended] and portfolio.held.is_empty()
+}
+
 // The numbers of lines in the paragraphs that a poet puts above and below each poem.
 data Frame { above: Paragraphs, below: Paragraphs }
 type Paragraphs = List<LineCount> where it.size <= 2
