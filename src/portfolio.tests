@@ -206,8 +206,8 @@ fn verses(first: Int, count: Size) -> Text {
 }
 
 // Poems with different numbers have no line in common.
-fn Frame.around(self, sheet: Sheet, number: Int) -> Text {
-  poem = verses(1000 * number, sheet.lines)
+fn Frame.around(self, sheet: Sheet, number: Int, unwritten: Size = 0) -> Text {
+  poem = verses(1000 * number, sheet.lines - unwritten)
   paragraphs = List.filled_by(@above.size, at => verses(100 + 20 * at, @above[at]))
     + [if sheet.is_double_spaced { poem.replace("\n", "\n|") } else { poem }]
     + List.filled_by(@below.size, at => verses(200 + 20 * at, @below[at]))
@@ -224,7 +224,23 @@ test "no heading or footer lets a new poem replace another" (frame: Frame, a: Sh
     == if portfolio.held.is_empty() { ([first, second], []) } else { ([first], [[0]]) }
 }
 
-test "nor does one keep a mended word from being a revision" (frame: Frame, a: Sheet, b: Style) {
+test "that holds whatever earlier draft the other has" (frame: Frame, a: Sheet, b: Sheet) {
+  first = frame.around(a, 1)
+  second = frame.around(b, 2)
+  for unwritten in 1..=a.lines {
+    files: [(Str, Str)] = [("draft", frame.around(a, 1, unwritten)), ("a", first), ("b", second)]
+    var portfolio = with_files(files[..2])
+    was_entered = portfolio.texts().has(first)
+    portfolio.see(files)
+    expect portfolio.texts().has(first) == was_entered
+  }
+}
+
+test "no heading or footer keeps a mended word from being a revision" (
+  frame: Frame,
+  a: Sheet,
+  b: Style,
+) {
   first = frame.around(a, 1)
   mended = frame.around(Sheet { ..a, style: b }, 1).replace("llinell 1000", "cwpled 1000")
   expect with_files([("a", first), ("b", mended)]).texts() == [mended]
