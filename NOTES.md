@@ -32,6 +32,7 @@
 **Revisions and withdrawals**
 - A new file revises an entry if 60% of their pairs of neighboring words match, and that's true of no other entry. It's a second entry if it shares under 20% of the shorter text's pairs with each one. Otherwise it's held.
 - Before a new file counts as a 60% match with a draft, the paragraphs that both have word for word are set aside, whatever their case, accents and punctuation. If each text has two or more lines left, and those share under 20% of the shorter remainder's pairs, the match is only a doubtful one.
+- So is a match with an earlier draft, if the new file differs in that way from the current one, and its remainder is unrelated to the earlier draft too.
 - A file that's overwritten is a revision from 20% up, heading included, unless it has become a near match for another entry. Otherwise it's held.
 - A draft that has been accepted isn't sorted again.
 - An exact copy or a rename changes nothing.

@@ -26,24 +26,30 @@ pub fn Fingerprint.likeness(self, other: Fingerprint) -> Likeness {
 }
 
 // A heading can outweigh a short poem, so a new file has to match a draft by more than that.
-pub fn Fingerprint.likeness_as_new_file(self, draft: Fingerprint) -> Likeness {
+// `current` is the text that it would replace, of which `draft` may be an unfinished start.
+pub fn Fingerprint.likeness_as_new_file(self, draft: Fingerprint, current: [u8]) -> Likeness {
   likeness = @likeness(draft)
-  if likeness is :same_poem and are_different_poems(@text, draft.text) {
-    :related
-  } else {
-    likeness
-  }
+  if likeness is not :same_poem { return likeness }
+  is_doubtful = is_another_poem(@text, draft.text, draft.text)
+    or (current != draft.text.bytes and is_another_poem(@text, current.utf8_lossy(), draft.text))
+  if is_doubtful { :related } else { :same_poem }
 }
 
 // One line that differs may be just a new title.
 const fewest_poem_lines = 2
 
-// Returns whether two unrelated poems are left, once the paragraphs that both have are set aside.
-fn are_different_poems(first: Str, second: Str) -> Bool {
-  (ours, theirs) = (paragraphs_of(first), paragraphs_of(second))
+// Sets aside the paragraphs that `text` and `other` both have. Returns whether that leaves a poem
+// in each, and the one in `text` is unrelated both to the other and to its `draft`.
+fn is_another_poem(text: Str, other: Str, draft: Str) -> Bool {
+  (ours, theirs) = (paragraphs_of(text), paragraphs_of(other))
   (our_rest, their_rest) = (lines_outside(ours, theirs), lines_outside(theirs, ours))
   min(our_rest.size, their_rest.size) >= fewest_poem_lines
-    and Fingerprint(our_rest.join("\n")).likeness(Fingerprint(their_rest.join("\n"))) is :unrelated
+    and are_unrelated(our_rest, their_rest)
+    and are_unrelated(our_rest, lines_outside(paragraphs_of(draft), theirs))
+}
+
+fn are_unrelated(first: [Text], second: [Text]) -> Bool {
+  Fingerprint(first.join("\n")).likeness(Fingerprint(second.join("\n"))) is :unrelated
 }
 
 // Paragraphs are compared by their `wording`, which leaves out case, accents and punctuation.

@@ -26,9 +26,13 @@ test "likeness is the same in both directions" (first: List<u8>, second: List<u8
   expect compare(first, longer) == compare(longer, first)
 }
 
+fn compare_new(file: Str, draft: Str) -> Likeness {
+  Fingerprint(file).likeness_as_new_file(Fingerprint(draft), draft)
+}
+
 // Returns how a new file compares with a draft, when these two are under the same heading.
 fn under_heading(first: Str, second: Str) -> Likeness {
-  Fingerprint("{heading}\n{first}").likeness_as_new_file(Fingerprint("{heading}\n{second}"))
+  compare_new("{heading}\n{first}", "{heading}\n{second}")
 }
 
 test "a match is doubtful only if each text has two lines of its own" {
@@ -44,8 +48,8 @@ test "and only if those share under a fifth of the shorter one's pairs" {
 }
 
 test "a paragraph is shared whatever its case and punctuation" {
-  shouted = Fingerprint("{heading.upper_ascii().replace(",", "")}\n\n{wave}")
-  expect shouted.likeness_as_new_file(Fingerprint("{heading}\n\n{sail}")) == :related
+  shouted = "{heading.upper_ascii().replace(",", "")}\n\n{wave}"
+  expect compare_new(shouted, "{heading}\n\n{sail}") == :related
 }
 
 test "a heading with no blank line after it is part of the poem" {

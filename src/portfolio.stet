@@ -159,7 +159,10 @@ fn Portfolio.sort(edit self, uploads: [Upload], screen: Screen) {
       :sure(kinship)
     } else {
       overwritten = @live_entry_named(upload.file)
-      likenesses = fingerprints.map(drafts => closest(fingerprint, drafts, overwritten is none))
+      likenesses = List.filled_by(@entries.size, position => {
+        @entries[position].likeness(fingerprint, fingerprints[position], overwritten is none)
+      })
+
       guess_kinship(likenesses, overwritten)
     }
 
@@ -189,10 +192,17 @@ fn Portfolio.next_arrival(edit self) -> Int {
 
 fn digest_of(text: [u8]) -> Text { codec.hex(sha256.sha256(text)) }
 
-fn closest(poem: Fingerprint, drafts: [Fingerprint], is_new_file: Bool) -> Likeness {
+// Returns the poem's closest match with any of `drafts`, which are this entry's.
+fn Entry.likeness(self, poem: Fingerprint, drafts: [Fingerprint], is_new_file: Bool) -> Likeness {
   var best = Likeness.unrelated
   for draft in drafts {
-    match if is_new_file { poem.likeness_as_new_file(draft) } else { poem.likeness(draft) } {
+    likeness = if is_new_file {
+      poem.likeness_as_new_file(draft, @current.text)
+    } else {
+      poem.likeness(draft)
+    }
+
+    match likeness {
       :same_poem => return :same_poem
       :related => best = :related
       :unrelated => {}
