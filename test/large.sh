@@ -40,3 +40,16 @@ rm -r c/entries/p0
 "$PROGRAM" once c --settle 10ms
 test "$(digests c/judges/a/*)" = "$(digests c/entries/*/*)"
 test -z "$(ls c/judges/a | comm -23 - before)"
+
+# A new draft of the largest poem, and then another poem that shares all but two of its lines.
+ls c/judges/a > before
+head -c 1000000 c/entries/p1/0.txt | sed '$d' > body
+rm c/entries/p1/0.txt
+{ cat body; printf '\nun dau tri\npedwar pump\n'; } > c/entries/p1/draft.txt
+"$PROGRAM" once c --settle 10ms
+{ cat body; printf '\nchwech saith\nwyth naw deg\n'; } > c/entries/p1/other.txt
+"$PROGRAM" once c --settle 10ms
+grep -q 'p1/other.txt: held as .*: may revise entry' c/secretary/report.txt
+rm c/entries/p1/other.txt
+test "$(digests c/judges/a/*)" = "$(digests c/entries/*/*)"
+test "$(ls c/judges/a)" = "$(cat before)"
