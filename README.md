@@ -39,12 +39,32 @@ A poet's folder is read once it has been still for 30 seconds, or for `--settle 
 |-|-|-|
 | entries/POET/ | that poet | A UTF-8 text file for each poem. Change it or add a new draft to revise, and remove every draft to withdraw |
 | judges/JUDGE/ | that judge | Read-only copies such as poem-48213.txt, all dated 1 January 2000 |
-| competition.json, entrants.csv | the secretary | As above. Semicolons separate a poet's names or contacts |
+| competition.json, entrants.csv | the secretary | As above. Semicolons separate a poet's names or contacts. Anything in another column is a mistake, and stops the work |
 | secretary/ | the secretary | report.txt, which says what's held and whose each number is, and the register, which needs backing up |
 
 The program makes secretary/ private, and closes each judge's folder to all but its owner and group. The other permissions are yours to set: **give a judge their own folder and nothing else.**
 
 It can't recognize a poet's style or an acrostic, or take back a copy that a judge has saved under another name. A judge who keeps watch sees when a batch or a revision comes, and so does one who reads the files' birth times or inode numbers, which Linux doesn't let a program set. Those don't show the order of arrival within a batch. NOTES.md has the finer rules.
+
+## What's found, and what isn't
+A poem is held for these details of its own poet, whatever their case, accents, spacing or punctuation. If a released poem turns out to have one, it's taken back until it's approved.
+
+| Listed | Found | Not found |
+|-|-|-|
+| A name | Any word of it, mutated or not. All of a name of two or more words, even inside a longer word, as in gwentomospoetry.com | A part of it inside a longer word, as in "gwenyn", or "gwentomosbardd" when only Gwen Mair Tomos is listed. A single letter, or a particle such as "ap". A nickname or a misspelling |
+| A phone number | Any six digits in a row from a contact | Fewer digits, unless they're the whole contact. A number that's written in words, or with letters among its digits |
+| An e-mail address | The address or the part before its @, whatever stands around it in the contact | Its domain alone. The part before the @ inside a longer word, or on its own if a label is joined to it in the list, as in e-bost-awen@example.org |
+| Any other contact | All of it, or a part between commas or line breaks | Anything less, such as a web address or a handle without the label that's listed before it |
+
+So list each form of a name, and each web address or handle, on its own between semicolons.
+
+## Revision or second entry?
+A new file revises an entry if it's a close match, and is held as "may revise entry 1" if that's doubtful. A heading or footer that two poems share doesn't make one a revision of the other, within these limits:
+- A heading with no blank line after it counts as part of the poem. So does a footer with none before it, and a paragraph that differs by even one word.
+- A text with fewer than two lines of its own can still replace another, or be replaced. So can one whose own lines have a fifth of their pairs of words in common with the other's.
+- When a file is overwritten, the heading counts toward the match. Send a second entry in a new file.
+
+The report shows which file revises which, and `separate` undoes a wrong match. Drafts that have been accepted aren't sorted again.
 
 ## What's proved
 These are about the decision of what each judge should have.
@@ -59,4 +79,4 @@ These are about the decision of what each judge should have.
 It's also proved that a round saves the register before it writes any copy.
 
 ## What's only tested
-That poems do get released, and everything that touches the disk: settling, reading the poems, writing and removing copies, and their times. The tests run the whole program on a simulated machine, against a model of the rules and through kills, power cuts, disk errors and runs at the same time. The scripts in test/ run it on a real disk, with up to 4,300 poems, where an idle round takes under half a second.
+That poems do get released; finding names and contacts, refusing a list with details that wouldn't be read, and telling a second entry from a revision, all of which are tried on generated layouts; and everything that touches the disk: settling, reading the poems, writing and removing copies, and their times. The tests run the whole program on a simulated machine, against a model of the rules and through kills, power cuts, disk errors and runs at the same time. The scripts in test/ run it on a real disk, with up to 4,300 poems, where an idle round takes about half a second.
