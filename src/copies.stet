@@ -34,6 +34,11 @@ pub fn any_exist(top: io.Folder) -> Bool {
   })
 }
 
+// Returns those of `numbers` that have a copy in the judge's folder.
+pub fn find(top: io.Folder, judge: Str, numbers: Set<Int>) -> Set<Int> {
+  numbers.filter(number => top.stat("{judges_folder}/{judge}/{copy_name(number)}")?.kind == :file)
+}
+
 // Removes every copy that its judge shouldn't have. A failure doesn't stop the other removals, and
 // is added to `troubles`.
 pub fn take_back(top: io.Folder, released: [Released], edit troubles: List<io.Error>) {

@@ -7,7 +7,9 @@ pub data EntryId { poet: Text, position: Position }
 pub type Ledger {
   pub readonly numbers: Map<EntryId, Int> = Map(),
   owners: Map<Int, EntryId> = Map(),
+  // By judge. A batch is in `sending` until it's known to have arrived.
   given: Map<Text, Set<Int>> = Map(),
+  sending: Map<Text, Set<Int>> = Map(),
 }
   // No two entries have the same number.
   claim every id, number in @numbers { @owners.get(number) == id }
@@ -45,19 +47,46 @@ pub fn Ledger.number_batch(edit self, ready: [EntryId], smallest_batch: Int) {
 
 spec fn is_full_or_empty(batch: Int, smallest: Int) -> Bool { batch == 0 or batch >= smallest }
 
+// Returns whether a copy is known to have reached the judge, now or at any time before.
 pub fn Ledger.has_given(self, judge: Str, number: Int) -> Bool {
   @given.get(judge) is some(given) and given.has(number)
 }
 
-spec fn Ledger.count_given(self, judge: Str) -> Int { @given.get(judge)?.size else 0 }
+pub fn Ledger.is_sending(self, judge: Str, number: Int) -> Bool {
+  @sending.get(judge) is some(batch) and batch.has(number)
+}
 
-// Gives the judge those of `numbers` that are new to them, if they make a large enough batch. A
-// judge's conflicts can leave too little of a full batch, and that waits for the next one.
-pub fn Ledger.hand_out(edit self, judge: Str, numbers: [Int], smallest_batch: Int) {
-  claim is_full_or_empty(@count_given(judge) - (old self).count_given(judge), smallest_batch)
+// Returns the batch that's on its way to the judge, which is empty if there's none.
+pub fn Ledger.batch_for(self, judge: Str) -> Set<Int> { copy @sending.get(judge) else Set() }
 
-  var given = copy @given.get(judge) else Set()
-  had = given.size
-  given.extend(numbers)
-  if given.size - had >= smallest_batch { @given[judge] = given }
+// Chooses the judge's batch from `numbers`. A judge's conflicts can leave too little of a full
+// batch, and so can withdrawals after a delivery has failed. That waits for the next one.
+//
+// `arrived` has the copies that an unconfirmed delivery left in the judge's folder.
+pub fn Ledger.hand_out(
+  edit self,
+  judge: Str,
+  numbers: Set<Int>,
+  arrived: Set<Int>,
+  smallest_batch: Int,
+) {
+  claim is_full_or_empty(@batch_for(judge).size, smallest_batch)
+
+  unconfirmed = @batch_for(judge)
+  @given.get_or_insert(judge, Set()).add_all(unconfirmed.intersection(arrived))
+
+  unseen = numbers.difference(@given[judge])
+  batch = if unseen.size >= smallest_batch { unseen } else { unconfirmed.intersection(numbers) }
+  if batch.size >= smallest_batch {
+    @sending[judge] = batch
+  } else {
+    _ = @sending.swap_remove(judge)
+  }
+}
+
+// Records that the judge's batch has been delivered, and returns whether there was one.
+pub fn Ledger.confirm(edit self, judge: Str) -> Bool {
+  batch = @sending.swap_remove(judge) else return false
+  @given.get_or_insert(judge, Set()).add_all(batch)
+  true
 }

@@ -396,6 +396,82 @@ test "whatever fails, a revision and a withdrawal are finished by the next run" 
   })
 }
 
+// Starts with a minimum of three, and three poems from gwen that are waiting for menna.
+fn with_three_poems(scene: fn()) {
+  files: [(Str, [u8])] = [
+    (
+      "c/competition.json",
+      `{"closing_day": "2027-03-10", "minimum_batch": 3, "judges": [{"folder": "menna"}]}`,
+    ),
+    ("c/entrants.csv", only_gwen),
+  ]
+  scenarios.run(main, autostart: false, files: files, () => {
+    send([1, 2, 3])
+    scene()
+  })
+}
+
+fn send(numbers: [Int]) {
+  for number in numbers { write_file("c/entries/gwen/{number}.txt", verse(number)) }
+}
+
+fn withdraw(numbers: [Int]) {
+  for number in numbers { remove_file("c/entries/gwen/{number}.txt") }
+}
+
+fn has_verses(numbers: [Int]) -> Bool { has_exactly("menna", numbers.map(number => verse(number))) }
+
+fn fail_to_deliver() {
+  write_file("c/judges/menna", "a plain file")
+  expect run_command("once c").exit_code == 1
+  remove_file("c/judges/menna")
+}
+
+test "what's left of a batch that wasn't delivered waits for another" with scenarios {
+  with_three_poems(() => {
+    fail_to_deliver()
+    withdraw([1, 2])
+    once()
+    expect has_verses([])
+
+    // The two come back, or a new batch comes, or closing day does.
+    sent: List<Int> = each([1, 2], [4, 5, 6], [])
+    if sent.is_empty() { move_clock(9 * 24h) } else { send(sent) }
+    once()
+    expect has_verses(sent + [3])
+  })
+}
+
+test "a batch that wasn't delivered goes out in the next round" with scenarios {
+  with_three_poems(() => {
+    fail_to_deliver()
+    once()
+    expect has_verses([1, 2, 3])
+  })
+}
+
+test "a copy that the judge removes is put back, though its batch has shrunk" with scenarios {
+  with_three_poems(() => {
+    once()
+    for name, _ in copies_of("menna") { remove_file("c/judges/menna/{name}") }
+    withdraw([1, 2])
+    once()
+    expect has_verses([3])
+  })
+}
+
+test "whatever fails, a batch that has shrunk since brings nothing new" with scenarios {
+  with_three_poems(() => {
+    _ = simulate(() => run_command("once c --settle 1s"))
+    if each(true, false) { power_loss() }
+    had = copies_of("menna").values()
+    gone = each(1..=3)
+    withdraw([gone])
+    once()
+    expect has_exactly("menna", had.filter(text => text != verse(gone)))
+  })
+}
+
 test "a full disk doesn't hold up a withdrawal" with scenarios {
   with_competition(() => {
     once()

@@ -52,12 +52,14 @@ spec fn may_show(
 
 // Releases any batch that's due, and returns all that the judges should now have, by number.
 // `settled` has the poets whose folders were just read. The others may be withdrawing something, so
-// their poems don't join a batch.
+// their poems don't join a batch. `arrived` has the judges who can be delivered to, each with
+// what's in their folder of a batch that wasn't confirmed.
 pub fn Register.release(
   edit self,
   competition: Competition,
   today: time.Date,
   settled: Set<Text>,
+  arrived: Map<Text, Set<Int>>,
 ) -> List<Released> {
   claim every poem in result { may_show(@portfolios, competition, poem.id, poem.text) }
   claim every poem in result { @ledger.numbers.get(poem.id) == poem.number }
@@ -78,10 +80,10 @@ pub fn Register.release(
   cleared = cleared_entries(@portfolios, competition)
   ready = cleared.map(entry => entry.id).filter(id => settled.has(id.poet))
   @ledger.number_batch(ready, rules.smallest_batch(today))
-  for judge in rules.judges {
-    allowed = ready.filter(id => rules.may_read(judge.folder, id.poet))
-    numbers = allowed.filter_map(id => @ledger.numbers.get(id))
-    @ledger.hand_out(judge.folder, numbers, rules.smallest_batch(today))
+  for judge, found in arrived {
+    allowed = ready.filter(id => rules.may_read(judge, id.poet))
+    numbers = Set.of(allowed.filter_map(id => @ledger.numbers.get(id)))
+    @ledger.hand_out(judge, numbers, found, rules.smallest_batch(today))
   }
 
   var released = List<Released>()
@@ -95,6 +97,9 @@ pub fn Register.release(
   released.sort_by(poem => poem.number)
   released
 }
+
+// Records that the judge has all that was released to them, and returns whether that's news.
+pub fn Register.confirm(edit self, judge: Str) -> Bool { @ledger.confirm(judge) }
 
 fn cleared_entries(portfolios: Map<Text, Portfolio>, competition: Competition) -> List<Cleared> {
   claim every entry in result { may_show(portfolios, competition, entry.id, entry.text) }
@@ -115,5 +120,6 @@ fn cleared_entries(portfolios: Map<Text, Portfolio>, competition: Competition) -
 fn readers(rules: Rules, ledger: Ledger, poet: Str, number: Int) -> List<Text> {
   rules.judges
     .map(judge => judge.folder)
-    .filter(judge => rules.may_read(judge, poet) and ledger.has_given(judge, number))
+    .filter(judge => rules.may_read(judge, poet))
+    .filter(judge => ledger.has_given(judge, number) or ledger.is_sending(judge, number))
 }

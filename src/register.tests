@@ -30,7 +30,13 @@ fn Office.receive(edit self, poet: Str, texts: [Text]) {
   @register.portfolios.get_or_insert(poet, Portfolio()).take_in(uploads, [], screen)
 }
 
-fn Office.release(edit self) -> List<Released> { @register.release(@competition, @today, @settled) }
+// Every delivery succeeds.
+fn Office.release(edit self) -> List<Released> {
+  arrived = Map.of(@competition.rules.judges, judge => (judge.folder, Set<Int>()))
+  released = @register.release(@competition, @today, @settled, arrived)
+  for judge, _ in arrived { _ = @register.confirm(judge) }
+  released
+}
 
 // Returns how many poems menna and alun should have.
 fn Office.counts(edit self) -> (Int, Int) {

@@ -24,15 +24,26 @@ pub fn run(folder: Path, inbox: Inbox, today: time.Date) -> Outcome? {
   var register = office.load()
 
   (settled, problems) = take_in(top, inbox, competition, edit register)
-  released = register.release(competition, today, settled)
+  var troubles = List<io.Error>()
+  arrived = find_arrivals(top, competition, register, edit troubles)
+  released = register.release(competition, today, settled, arrived)
 
   // Copies are taken back first, so that a full disk can't hold up a withdrawal.
-  var troubles = List<io.Error>()
   copies.take_back(top, released, edit troubles)
   office.save(register)
-  for judge in competition.rules.judges {
-    copies.deliver(top, judge.folder, released) catch e { troubles.push(e) }
+
+  var has_sent_batch = false
+  for judge, _ in arrived {
+    copies.deliver(top, judge, released) catch e {
+      troubles.push(e)
+      continue
+    }
+
+    if register.confirm(judge) { has_sent_batch = true }
   }
+
+  // This can't wait for the next round, by when a judge may have read a copy and removed it.
+  if has_sent_batch { office.save(register) }
 
   Report { tally, text } = report.write(competition, register, released, problems, troubles)
   office.save_report(text)
@@ -65,4 +76,25 @@ fn take_in(
   }
 
   (settled, problems)
+}
+
+// Returns what each judge has of a batch that an earlier round didn't finish. A judge is left out
+// if there's no telling, and gets nothing in this round.
+fn find_arrivals(
+  top: io.Folder,
+  competition: Competition,
+  register: Register,
+  edit troubles: List<io.Error>,
+) -> Map<Text, Set<Int>> {
+  var arrived = Map<Text, Set<Int>>()
+  for judge in competition.rules.judges {
+    found = copies.find(top, judge.folder, register.ledger.batch_for(judge.folder)) catch e {
+      troubles.push(e)
+      continue
+    }
+
+    arrived[judge.folder] = found
+  }
+
+  arrived
 }
