@@ -49,7 +49,7 @@
 - A judge who declares a conflict, or is taken off the list, loses those copies.
 - A copy that's changed or removed is put back within a minute. Any other file named poem-DIGITS.txt is removed, and the rest are left alone.
 - A poem counts as given to a judge only once it has reached their folder. If a batch isn't delivered and then falls below the minimum, what's left waits like any smaller share.
-- A crash can leave part of a batch in a judge's folder. The next run adds the rest if the batch is still full, and otherwise the judge keeps that part and the rest waits.
+- A delivery that fails takes back the new copies that it had made. A crash, or a disk that won't remove them, can leave part of a batch in a judge's folder. The next run adds the rest if the batch is still full, and otherwise the judge keeps that part and the rest waits.
 
 **Stopping the work**
 - Nothing is released or withdrawn while a settings file is changing, is open for writing or has a mistake, such as a conflict with an unlisted poet. The same goes if entries/ is missing, or the register is damaged or lost. The watcher says what's wrong in the report, and goes on when it's mended.

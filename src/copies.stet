@@ -101,8 +101,31 @@ fn write_copies(folder: io.Folder, poems: [Released]) {
 
   names = poems.map(poem => copy_name(poem.number))
   staging.sync_all(names)
-  for name in names { staging.rename(name, name, durable: false, into: folder) }
+
+  // A judge can block a name that's in use, by making it a folder. Those go first, so that it
+  // can't stop a batch partway.
+  in_use = Set.of(folder.list_names())
+  for name in names.filter(name => in_use.has(name)) { move_in(staging, folder, name) }
+  move_in_all_or_none(staging, folder, names.filter(name => not in_use.has(name)))
   folder.remove(staging_folder)  // This also syncs the new names.
+}
+
+fn move_in(staging: io.Folder, folder: io.Folder, name: Str) {
+  staging.rename(name, name, durable: false, into: folder)
+}
+
+// Even a rename can fail on a full disk, if the folder has to grow.
+fn move_in_all_or_none(staging: io.Folder, folder: io.Folder, names: [Text]) {
+  for at, name in names {
+    move_in(staging, folder, name) catch e {
+      // If these fail too, the next round finds what's left, as it does after a crash.
+      for moved in names[..at] {
+        folder.remove(moved, durable: false) catch _ {}
+      }
+
+      fail e
+    }
+  }
 }
 
 // A file's change time can't be set, but setting its other times renews it. Doing that to every

@@ -59,6 +59,26 @@ test "a full disk delivers none of a batch" {
   expect names("menna").is_empty() and troubles.is_empty()
 }
 
+test "whichever change to the disk fails, a batch is delivered whole or not at all" {
+  deliver(top(), "menna", [poem(2, "dau")])
+  Fs.failing_changes = [each(0..50)]
+  poems = [poem(1, "un"), poem(2, "DAU"), poem(3, "tri"), poem(4, "pedwar")]
+  earlier_changes = Fs.changes_tried
+  deliver(top(), "menna", poems) catch _ {}
+  expect Fs.changes_tried - earlier_changes < 50  // So every change has had its turn to fail.
+  Fs.failing_changes = []
+  copies = names("menna").filter(name => is_copy_name(name))
+  expect copies == ["poem-2.txt"] or copies.size == 4
+}
+
+test "a judge who puts a folder in place of a copy doesn't get a glimpse of part of a batch" {
+  top().make_folders("judges/menna/poem-2.txt/nodiadau")
+  batch = [poem(1, "un"), poem(2, "dau"), poem(3, "tri")]
+  expect deliver(top(), "menna", batch) fails io.Error { .. }
+  expect names("menna") == [staging_folder, "poem-2.txt"]
+  expect top().list_names("judges/menna/{staging_folder}").size == 3
+}
+
 test "copies are taken back from every folder, even if one fails, and notes are left" {
   for judge in ["alun", "menna"] {
     deliver(top(), judge, [poem(1, "un", ["alun", "menna"]), poem(2, "dau", ["alun", "menna"])])
