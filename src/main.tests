@@ -573,6 +573,7 @@ test "an idle watcher doesn't keep saving the register" with scenarios {
 // What follows is a model of the spec's rules, which calls none of the program's code. A story has
 // three poets with two poems each, and only alun's conflicts change.
 type Poet = gwen | tegid | mair
+type Judge = menna | alun
 data Poem { poet: Poet, is_second: Bool }
 
 type Step =
@@ -581,6 +582,7 @@ type Step =
   | send_signed(Poem)
   | withdraw(Poem)
   | toggle_conflict(Poet)
+  | toggle_blocked(Judge)  // puts a plain file in place of the judge's folder, or removes it
 
 type Story = List<(Step, Step)> where it.size <= 10
 
@@ -590,7 +592,9 @@ type Model {
   conflicts: Set<Poet> = Set(),
   sent: Int = 0,
   names: Map<Poem, Text> = Map(),
-  seen: Set<(Text, Poem)> = Set(),  // what each judge has ever had
+  blocked: Set<Judge> = Set(),
+  numbered: Set<Poem> = Set(),
+  seen: Set<(Judge, Poem)> = Set(),  // what each judge has ever had
 }
 
 fn Poem.body(self) -> Text {
@@ -619,21 +623,33 @@ fn Model.apply(edit self, step: Step) {
     :send_signed(poem) => @write(poem, poem.poet.name)
     :withdraw(poem) => @remove(poem)
     :toggle_conflict(poet) => if not @conflicts.swap_remove(poet) { @conflicts.add(poet) }
+    :toggle_blocked(judge) => {
+      main_host().run_function(() => io.remove_tree("c/judges/{judge.name}"))
+      if not @blocked.swap_remove(judge) {
+        @blocked.add(judge)
+        write_file("c/judges/{judge.name}", "a plain file")
+      }
+    }
   }
 }
 
 fn Model.run_and_check(edit self, is_closed: Bool) {
   conflicts = @conflicts.map(poet => "\"{poet.name}\"").join(", ")
   write_file("c/competition.json", rules.replace(`"gwen"`, conflicts))
-  once()
+  expect run_command("once c").exit_code == (if @blocked.is_empty() { 0 } else { 1 })
   for poem, path in @files {
     text = read_file(path) else panic("the program never removes a poet's file")
     if text.ends_with("\n") { @fit_texts[poem] = text }
   }
 
-  for judge in ["menna", "alun"] {
-    allowed = @fit_texts.keys().filter(poem => judge == "menna" or not @conflicts.has(poem.poet))
-    copies = copies_of(judge)
+  unnumbered = @fit_texts.keys().filter(poem => not @numbered.has(poem))
+  if is_closed or unnumbered.size >= 2 { @numbered.extend(unnumbered) }
+
+  for judge in Judge.all {
+    if @blocked.has(judge) { continue }
+    allowed = @fit_texts.keys().filter(poem => judge is :menna or not @conflicts.has(poem.poet))
+    due = allowed.filter(poem => @numbered.has(poem) and not @seen.has((judge, poem)))
+    copies = copies_of(judge.name)
     was_seen = @seen.size
     for name, text in copies {
       poem = allowed.first_where(each => @fit_texts[each] == text) else panic("{judge} has {text}")
@@ -642,6 +658,7 @@ fn Model.run_and_check(edit self, is_closed: Bool) {
     }
 
     expect is_closed or @seen.size - was_seen != 1
+    expect @seen.size - was_seen == (if is_closed or due.size >= 2 { due.size } else { 0 })
     expect copies.size == allowed.count(poem => is_closed or @seen.has((judge, poem)))
   }
 
@@ -658,6 +675,7 @@ test "any story keeps the rules, and closing day releases the rest" (story: Stor
       model.run_and_check(is_closed: false)
     }
 
+    for judge in model.blocked.keys() { model.apply(:toggle_blocked(judge)) }
     move_clock(9 * 24h)
     model.run_and_check(is_closed: true)
   })
