@@ -28,6 +28,7 @@ const five_digit_numbers = 90_000
 // Numbers those of `ready` that have no number yet, if they make a large enough batch.
 pub fn Ledger.number_batch(edit self, ready: [EntryId], smallest_batch: Int) {
   claim is_full_or_empty(@numbers.size - (old @numbers).size, smallest_batch)
+  claim every judge: Text { @is_same_for(judge, old self) }
 
   batch = Set.of(ready.filter(id => not @numbers.has(id))).keys()
   if batch.size < smallest_batch { return }
@@ -59,6 +60,39 @@ pub fn Ledger.is_sending(self, judge: Str, number: Int) -> Bool {
 // Returns the batch that's on its way to the judge, which is empty if there's none.
 pub fn Ledger.batch_for(self, judge: Str) -> Set<Int> { copy @sending.get(judge) else Set() }
 
+// Rule 4, for one judge, from the ledger that `was` to this one.
+pub spec fn Ledger.follows_batch_rule(
+  self,
+  was: Ledger,
+  judge: Str,
+  arrived: Set<Int>,
+  smallest_batch: Int,
+) -> Bool {
+  // Nothing more counts as given, but what was sent and has been found in their folder.
+  counts_arrivals = every number: Int {
+    @has_given(judge, number)
+      == (was.has_given(judge, number) or (was.is_sending(judge, number) and arrived.has(number)))
+  }
+
+  // What they already have can't pad out a batch, except in finishing the one that it came in.
+  is_new = every number: Int {
+    not (@is_sending(judge, number) and @has_given(judge, number))
+  }
+
+  is_retry = every number: Int {
+    if @is_sending(judge, number) { was.is_sending(judge, number) }
+  }
+
+  counts_arrivals
+    and (is_new or is_retry)
+    and is_full_or_empty(@sending.get(judge)?.size else 0, smallest_batch)
+}
+
+pub spec fn Ledger.is_same_for(self, judge: Str, was: Ledger) -> Bool {
+  identical(@given.get(judge), was.given.get(judge))
+    and identical(@sending.get(judge), was.sending.get(judge))
+}
+
 // Chooses the judge's batch from `numbers`. A judge's conflicts can leave too little of a full
 // batch, and so can withdrawals after a delivery has failed. That waits for the next one.
 //
@@ -70,7 +104,13 @@ pub fn Ledger.hand_out(
   arrived: Set<Int>,
   smallest_batch: Int,
 ) {
-  claim is_full_or_empty(@batch_for(judge).size, smallest_batch)
+  claim @follows_batch_rule(old self, judge, arrived, smallest_batch)
+  claim every number: Int {
+    if @is_sending(judge, number) { numbers.has(number) }
+  }
+
+  claim every other: Text { other == judge or @is_same_for(other, old self) }
+  claim identical(@numbers, old @numbers)
 
   unconfirmed = @batch_for(judge)
   @given.get_or_insert(judge, Set()).add_all(unconfirmed.intersection(arrived))
@@ -86,6 +126,14 @@ pub fn Ledger.hand_out(
 
 // Records that the judge's batch has been delivered, and returns whether there was one.
 pub fn Ledger.confirm(edit self, judge: Str) -> Bool {
+  claim every number: Int {
+    @has_given(judge, number)
+      == ((old self).has_given(judge, number) or (old self).is_sending(judge, number))
+  }
+
+  claim every number: Int { not @is_sending(judge, number) }
+  claim every other: Text { other == judge or @is_same_for(other, old self) }
+
   batch = @sending.swap_remove(judge) else return false
   @given.get_or_insert(judge, Set()).add_all(batch)
   true

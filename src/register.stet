@@ -76,26 +76,37 @@ pub fn Register.release(
       or @ledger.numbers.size >= (old @ledger).numbers.size + competition.rules.minimum_batch
   }
 
+  // A judge has only what they've had before, and the whole of a batch that's large enough.
+  claim every poem in result {
+    every judge in poem.judges {
+      @ledger.has_given(judge, poem.number) or @ledger.is_sending(judge, poem.number)
+    }
+  }
+
+  claim every judge, found in arrived {
+    smallest = if today < competition.rules.closing_day {
+      competition.rules.minimum_batch
+    } else {
+      1
+    }
+
+    @ledger.follows_batch_rule(old @ledger, judge, found, smallest)
+  }
+
+  claim every judge, _ in arrived {
+    every number: Int {
+      if @ledger.is_sending(judge, number) {
+        any poem in result { poem.number == number and poem.judges.has(judge) }
+      }
+    }
+  }
+
   rules = competition.rules
   cleared = cleared_entries(@portfolios, competition)
   ready = cleared.map(entry => entry.id).filter(id => settled.has(id.poet))
   @ledger.number_batch(ready, rules.smallest_batch(today))
-  for judge, found in arrived {
-    allowed = ready.filter(id => rules.may_read(judge, id.poet))
-    numbers = Set.of(allowed.filter_map(id => @ledger.numbers.get(id)))
-    @ledger.hand_out(judge, numbers, found, rules.smallest_batch(today))
-  }
-
-  var released = List<Released>()
-  for entry in cleared {
-    number = @ledger.numbers.get(entry.id) else continue
-    judges = readers(rules, @ledger, entry.id.poet, number)
-    released.push(Released { id: entry.id, number, text: entry.text, judges })
-  }
-
-  // Copies are written in this order, which would otherwise group them by poet and by arrival.
-  released.sort_by(poem => poem.number)
-  released
+  hand_out(edit @ledger, rules, ready, arrived, rules.smallest_batch(today))
+  assign(cleared, rules, @ledger)
 }
 
 // Records that the judge has all that was released to them, and returns whether that's news.
@@ -117,7 +128,83 @@ fn cleared_entries(portfolios: Map<Text, Portfolio>, competition: Competition) -
   cleared
 }
 
+// Chooses each judge's batch from those of `ready` that have numbers.
+fn hand_out(
+  edit ledger: Ledger,
+  rules: Rules,
+  ready: [EntryId],
+  arrived: Map<Text, Set<Int>>,
+  smallest_batch: Int,
+) {
+  claim identical(ledger.numbers, (old ledger).numbers)
+  claim every judge, found in arrived {
+    ledger.follows_batch_rule(old ledger, judge, found, smallest_batch)
+  }
+
+  claim every judge, _ in arrived { sends_only(ledger, judge, rules, ready) }
+
+  for judge, found in arrived {
+    invariant every other: Text {
+      if _rest.has(other) { ledger.is_same_for(other, old ledger) }
+    }
+
+    invariant every done, _ in arrived { _rest.has(done) or sends_only(ledger, done, rules, ready) }
+
+    allowed = ready.filter(id => rules.may_read(judge, id.poet))
+    numbers = Set.of(allowed.filter_map(id => ledger.numbers.get(id)))
+    prove every number in numbers {
+      any id in allowed { ledger.numbers.get(id) == number }
+    }
+
+    ledger.hand_out(judge, numbers, found, smallest_batch)
+  }
+}
+
+spec fn sends_only(ledger: Ledger, judge: Str, rules: Rules, ready: [EntryId]) -> Bool {
+  every number: Int {
+    if ledger.is_sending(judge, number) {
+      any id in ready {
+        ledger.numbers.get(id) == number and rules.may_read(judge, id.poet)
+      }
+    }
+  }
+}
+
+// Returns the cleared entries that have numbers, each with the judges who should have it.
+fn assign(cleared: [Cleared], rules: Rules, ledger: Ledger) -> List<Released> {
+  claim every poem in result {
+    ledger.numbers.get(poem.id) == poem.number
+      and poem.judges == readers(rules, ledger, poem.id.poet, poem.number)
+      and any entry in cleared { entry.id == poem.id and entry.text == poem.text }
+  }
+
+  claim every entry in cleared {
+    if ledger.numbers.has(entry.id) {
+      any poem in result { poem.id == entry.id }
+    }
+  }
+
+  claim result.map(poem => poem.number).is_sorted()
+
+  var released = List<Released>()
+  for entry in cleared {
+    number = ledger.numbers.get(entry.id) else continue
+    judges = readers(rules, ledger, entry.id.poet, number)
+    released.push(Released { id: entry.id, number, text: entry.text, judges })
+  }
+
+  // Copies are written in this order, which would otherwise group them by poet and by arrival.
+  released.sort_by(poem => poem.number)
+  released
+}
+
 fn readers(rules: Rules, ledger: Ledger, poet: Str, number: Int) -> List<Text> {
+  claim every judge: Text {
+    result.has(judge)
+      == (rules.may_read(judge, poet)
+        and (ledger.has_given(judge, number) or ledger.is_sending(judge, number)))
+  }
+
   rules.judges
     .map(judge => judge.folder)
     .filter(judge => rules.may_read(judge, poet))
