@@ -28,15 +28,22 @@ const five_digit_numbers = 90_000
 // Numbers those of `ready` that have no number yet, if they make a large enough batch.
 pub fn Ledger.number_batch(edit self, ready: [EntryId], smallest_batch: Int) {
   claim is_full_or_empty(@numbers.size - (old @numbers).size, smallest_batch)
+  claim if smallest_batch <= 1 {
+    every id in ready { @numbers.has(id) }
+  }
+
   claim every judge: Text { @is_same_for(judge, old self) }
 
   batch = Set.of(ready.filter(id => not @numbers.has(id))).keys()
+  prove every id in ready { @numbers.has(id) or batch.has(id) }
   if batch.size < smallest_batch { return }
 
   // Numbers are drawn at random, so their order says nothing. At least half are always free.
   choices = max(five_digit_numbers, 2 * (@owners.size + batch.size))
   for done, id in batch {
     invariant @numbers.size == (old @numbers).size + done
+    invariant every earlier in 0..done { @numbers.has(batch[earlier]) }
+    invariant every had, _ in old @numbers { @numbers.has(had) }
     invariant every later in done..batch.size { not @numbers.has(batch[later]) }
 
     var number = lowest_number + Random.below(choices)
@@ -105,6 +112,10 @@ pub fn Ledger.hand_out(
   smallest_batch: Int,
 ) {
   claim @follows_batch_rule(old self, judge, arrived, smallest_batch)
+  claim if smallest_batch <= 1 {
+    every number in numbers { @has_given(judge, number) or @is_sending(judge, number) }
+  }
+
   claim every number: Int {
     if @is_sending(judge, number) { numbers.has(number) }
   }

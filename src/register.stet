@@ -50,6 +50,16 @@ spec fn may_show(
     and portfolio.is_cleared(text, Screen(entrant))
 }
 
+spec fn has_text_to_show(
+  portfolios: Map<Text, Portfolio>,
+  competition: Competition,
+  id: EntryId,
+) -> Bool {
+  portfolios.get(id.poet) is some(portfolio)
+    and portfolio.entries.get(id.position) is some(entry)
+    and may_show(portfolios, competition, id, entry.current.text)
+}
+
 // Releases any batch that's due, and returns all that the judges should now have, by number.
 // `settled` has the poets whose folders were just read. The others may be withdrawing something, so
 // their poems don't join a batch. `arrived` has the judges who can be delivered to, each with
@@ -101,6 +111,19 @@ pub fn Register.release(
     }
   }
 
+  // From closing day, nothing that may be shown is kept from a judge who may read it.
+  claim if today >= competition.rules.closing_day {
+    every id: EntryId {
+      if settled.has(id.poet) and has_text_to_show(@portfolios, competition, id) {
+        any poem in result {
+          poem.id == id and every judge, _ in arrived {
+            poem.judges.has(judge) == competition.rules.may_read(judge, id.poet)
+          }
+        }
+      }
+    }
+  }
+
   rules = competition.rules
   cleared = cleared_entries(@portfolios, competition)
   ready = cleared.map(entry => entry.id).filter(id => settled.has(id.poet))
@@ -114,11 +137,32 @@ pub fn Register.confirm(edit self, judge: Str) -> Bool { @ledger.confirm(judge) 
 
 fn cleared_entries(portfolios: Map<Text, Portfolio>, competition: Competition) -> List<Cleared> {
   claim every entry in result { may_show(portfolios, competition, entry.id, entry.text) }
+  claim every id: EntryId {
+    if has_text_to_show(portfolios, competition, id) {
+      any entry in result { entry.id == id }
+    }
+  }
 
   var cleared = List<Cleared>()
   for poet, portfolio in portfolios {
+    invariant every id: EntryId {
+      if has_text_to_show(portfolios, competition, id) and not _rest.has(id.poet) {
+        any entry in cleared { entry.id == id }
+      }
+    }
+
     screen = Screen(competition.entrants.get(poet) else continue)
+    spec earlier = cleared
     for position, entry in portfolio.entries {
+      invariant every each in earlier { cleared.has(each) }
+      invariant every id: EntryId {
+        if has_text_to_show(portfolios, competition, id)
+            and id.poet == poet
+            and id.position < position {
+          any each in cleared { each.id == id }
+        }
+      }
+
       if not entry.is_withdrawn and portfolio.is_cleared(entry.current.text, screen) {
         cleared.push(Cleared { id: EntryId { poet, position }, text: entry.current.text })
       }
@@ -142,6 +186,9 @@ fn hand_out(
   }
 
   claim every judge, _ in arrived { sends_only(ledger, judge, rules, ready) }
+  claim if smallest_batch <= 1 {
+    every judge, _ in arrived { sends_all(ledger, judge, rules, ready) }
+  }
 
   for judge, found in arrived {
     invariant every other: Text {
@@ -149,6 +196,10 @@ fn hand_out(
     }
 
     invariant every done, _ in arrived { _rest.has(done) or sends_only(ledger, done, rules, ready) }
+
+    invariant if smallest_batch <= 1 {
+      every done, _ in arrived { _rest.has(done) or sends_all(ledger, done, rules, ready) }
+    }
 
     allowed = ready.filter(id => rules.may_read(judge, id.poet))
     numbers = Set.of(allowed.filter_map(id => ledger.numbers.get(id)))
@@ -166,6 +217,14 @@ spec fn sends_only(ledger: Ledger, judge: Str, rules: Rules, ready: [EntryId]) -
       any id in ready {
         ledger.numbers.get(id) == number and rules.may_read(judge, id.poet)
       }
+    }
+  }
+}
+
+spec fn sends_all(ledger: Ledger, judge: Str, rules: Rules, ready: [EntryId]) -> Bool {
+  every id in ready {
+    if rules.may_read(judge, id.poet) and ledger.numbers.get(id) is some(number) {
+      ledger.has_given(judge, number) or ledger.is_sending(judge, number)
     }
   }
 }
