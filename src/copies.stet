@@ -16,6 +16,8 @@ const neutral_time = FileTime.from_seconds(946_728_000)
 
 pub fn copy_name(number: Int) -> Text { "poem-{number}.txt" }
 
+fn folder_of(judge: Str) -> Text { "{judges_folder}/{judge}" }
+
 fn is_copy_name(name: Str) -> Bool {
   name.strip_prefix("poem-")?.strip_suffix(".txt") is some(digits)
     and not digits.is_empty()
@@ -30,31 +32,69 @@ fn judges_on_disk(top: io.Folder) -> List<Text> {
 
 pub fn any_exist(top: io.Folder) -> Bool {
   judges_on_disk(top).any(judge => {
-    top.list_names("{judges_folder}/{judge}").any(name => is_copy_name(name))
+    top.list_names(folder_of(judge)).any(name => is_copy_name(name))
   })
 }
 
 // Returns those of `numbers` that have a copy in the judge's folder.
 pub fn find(top: io.Folder, judge: Str, numbers: Set<Int>) -> Set<Int> {
-  numbers.filter(number => top.stat("{judges_folder}/{judge}/{copy_name(number)}")?.kind == :file)
+  numbers.filter(number => top.stat("{folder_of(judge)}/{copy_name(number)}")?.kind == :file)
 }
 
 // Removes every copy that its judge shouldn't have. A failure doesn't stop the other removals, and
 // is added to `troubles`.
 pub fn take_back(top: io.Folder, released: [Released], edit troubles: List<io.Error>) {
-  for judge in judges_on_disk(top) {
-    theirs = released.filter(poem => poem.judges.has(judge))
-    keep = Set.of(theirs.map(poem => copy_name(poem.number)))
-    remove_others(top.subfolder("{judges_folder}/{judge}"), keep, edit troubles) catch e {
-      troubles.push(e)
+  claim before take_back_from(_, _, poems, _) { poems == released }
+  claim if succeeds {
+    any judges_on_disk(_) returned judges {
+      every name in judges { take_back_from(judge: name) called }
     }
+  }
+
+  on_disk = judges_on_disk(top)
+  for at, judge in on_disk {
+    invariant every done in on_disk[..at] { take_back_from(judge: done) called }
+
+    take_back_from(top, judge, released, edit troubles) catch e { troubles.push(e) }
   }
 }
 
-fn remove_others(folder: io.Folder, keep: Set<Text>, edit troubles: List<io.Error>) {
+spec fn is_due_to(judge: Str, name: Str, released: [Released]) -> Bool {
+  any poem in released { poem.judges.has(judge) and copy_name(poem.number) == name }
+}
+
+fn take_back_from(top: io.Folder, judge: Str, released: [Released], edit troubles: List<io.Error>) {
+  claim before io.Folder.subfolder(_, path) { path == folder_of(judge) }
+  claim before io.Folder.remove(_, name, _) {
+    is_copy_name(name) and not is_due_to(judge, name, released)
+  }
+
+  // Unless it reports trouble, every other copy that it found has been removed.
+  claim if succeeds and troubles.size == (old troubles).size {
+    any io.Folder.list_names(_, _) returned found {
+      every name in found {
+        not is_copy_name(name)
+          or is_due_to(judge, name, released)
+          or io.Folder.remove(path: name) returned _
+      }
+    }
+  }
+
+  folder = top.subfolder(folder_of(judge))
+  theirs = released.filter(poem => poem.judges.has(judge))
+  keep = Set.of(theirs.map(poem => copy_name(poem.number)))
   names = folder.list_names()
   unwanted = names.filter(name => is_copy_name(name) and not keep.has(name))
-  for name in unwanted {
+  prove every name in names {
+    not is_copy_name(name) or is_due_to(judge, name, released) or unwanted.has(name)
+  }
+
+  for at, name in unwanted {
+    invariant troubles.size >= (old troubles).size
+    invariant if troubles.size == (old troubles).size {
+      every done in unwanted[..at] { io.Folder.remove(path: done) returned _ }
+    }
+
     folder.remove(name, durable: false) catch e { troubles.push(e) }
   }
 
@@ -67,13 +107,37 @@ fn remove_others(folder: io.Folder, keep: Set<Text>, edit troubles: List<io.Erro
 
 // Writes the judge's copies that are missing or out of date, in the order of `released`.
 pub fn deliver(top: io.Folder, judge: Str, released: [Released]) {
-  path = "{judges_folder}/{judge}"
+  claim before stage(_, poem) { released.has(poem) and poem.judges.has(judge) }
+  claim before write_copies(folder, _) {
+    any io.Folder.subfolder(_, path) returned opened {
+      path == folder_of(judge) and opened.name == folder.name
+    }
+  }
+
+  claim if succeeds {
+    every each in released {
+      not each.judges.has(judge)
+        or has_true_copy(poem: each) returned true
+        or move_in(name: copy_name(each.number)) returned _
+    }
+  }
+
+  path = folder_of(judge)
   top.make_folders(judges_folder)
   top.make_folders(path, mode: 0o750)
   folder = top.subfolder(path)
 
   theirs = released.filter(poem => poem.judges.has(judge))
-  due = theirs.filter(poem => not has_true_copy(folder, poem))
+  var due = List<Released>()
+  for at, poem in theirs {
+    invariant every each in due { theirs.has(each) }
+    invariant every each in theirs[..at] {
+      due.has(each) or has_true_copy(poem: each) returned true
+    }
+
+    if not has_true_copy(folder, poem) { due.push(poem) }
+  }
+
   if not due.is_empty() { write_copies(folder, due) }
   if not due.is_empty() or folder.stat()?.modified != neutral_time {
     even_out_times(folder, theirs)
@@ -81,6 +145,12 @@ pub fn deliver(top: io.Folder, judge: Str, released: [Released]) {
 }
 
 fn has_true_copy(folder: io.Folder, poem: Released) -> Bool {
+  claim if succeeds and result {
+    any io.Folder.read(_, path, _) returned text {
+      path == copy_name(poem.number) and text == poem.text
+    }
+  }
+
   name = copy_name(poem.number)
   stat = folder.stat(name) else return false
   if stat.kind is not :file or stat.size != poem.text.size or stat.modified != neutral_time {
@@ -91,13 +161,13 @@ fn has_true_copy(folder: io.Folder, poem: Released) -> Bool {
 }
 
 fn write_copies(folder: io.Folder, poems: [Released]) {
+  claim if succeeds {
+    every poem in poems { move_in(name: copy_name(poem.number)) returned _ }
+  }
+
   folder.make_folders(staging_folder, mode: 0o700, durable: false)
   staging = folder.subfolder(staging_folder)
-  for poem in poems {
-    file = staging.create_new(copy_name(poem.number), none)
-    file.add(poem.text)
-    file_details.set_metadata(file, mode: 0o444, modified: neutral_time, accessed: neutral_time)
-  }
+  for poem in poems { stage(staging, poem) }
 
   names = poems.map(poem => copy_name(poem.number))
   staging.sync_all(names)
@@ -105,9 +175,25 @@ fn write_copies(folder: io.Folder, poems: [Released]) {
   // A judge can block a name that's in use, by making it a folder. Those go first, so that it
   // can't stop a batch partway.
   in_use = Set.of(folder.list_names())
-  for name in names.filter(name => in_use.has(name)) { move_in(staging, folder, name) }
+  for at, name in names {
+    invariant every done in names[..at] { not in_use.has(done) or move_in(name: done) returned _ }
+
+    if in_use.has(name) { move_in(staging, folder, name) }
+  }
+
   move_in_all_or_none(staging, folder, names.filter(name => not in_use.has(name)))
   folder.remove(staging_folder)  // This also syncs the new names.
+}
+
+fn stage(staging: io.Folder, poem: Released) {
+  // A copy is a new file that's named by its number, and its poem is all that's written to it.
+  claim before io.Folder.create_new(_, name, _, _, _) { name == copy_name(poem.number) }
+  claim before io.File.add(_, bytes) { bytes == poem.text and not io.File.add called }
+  claim if succeeds { io.File.add returned _ }
+
+  file = staging.create_new(copy_name(poem.number), none)
+  file.add(poem.text)
+  file_details.set_metadata(file, mode: 0o444, modified: neutral_time, accessed: neutral_time)
 }
 
 fn move_in(staging: io.Folder, folder: io.Folder, name: Str) {
@@ -116,7 +202,15 @@ fn move_in(staging: io.Folder, folder: io.Folder, name: Str) {
 
 // Even a rename can fail on a full disk, if the folder has to grow.
 fn move_in_all_or_none(staging: io.Folder, folder: io.Folder, names: [Text]) {
+  claim if succeeds {
+    every each in names { move_in(name: each) returned _ }
+  }
+
+  claim if succeeds { io.Folder.remove never called }
+
   for at, name in names {
+    invariant every done in names[..at] { move_in(name: done) returned _ }
+
     move_in(staging, folder, name) catch e {
       // If these fail too, the next round finds what's left, as it does after a crash.
       for moved in names[..at] {
