@@ -6,12 +6,29 @@ import system
 import tasks
 import zone
 import ./competition
+import ./copies
 import ./inbox { Inbox }
 import ./office { Office }
 import ./portfolio { Kinship, Refusal }
-import ./register { UnknownCode }
+import ./register { Register, UnknownCode }
 import ./round
 import ./watcher
+
+// Only a round decides what the judges should have, and changes their folders.
+claim never uses Register.release except [round.run]
+claim never uses Register.confirm except [round.run]
+claim never uses copies.deliver except [round.run]
+claim never uses copies.take_back except [round.run]
+
+claim never uses files except [
+  files.read,
+  io.Folder.open_to_edit,
+  copies.deliver,
+  copies.take_back,
+  Office.open,
+  Office.save,
+  Office.save_report,
+]
 
 // Passes the poems in FOLDER/entries to FOLDER/judges, under numbers that hide who wrote them.
 type Command =

@@ -15,8 +15,36 @@ pub data Outcome { tally: Tally, troubles: List<io.Error> }
 
 // Returns none, and does nothing, while the settings are changing.
 pub fn run(folder: Path, inbox: Inbox, today: time.Date) -> Outcome? {
+  // There's one decision, made from today's date, the settings that were just read, and what was
+  // found in the judges' folders.
+  claim before Register.release(_, settings, day, _, found) {
+    day == today
+      and not Register.release called
+      and (last Inbox.read_settings returned some(read) and identical(read, settings))
+      and (last find_arrivals returned looked and identical(looked, found))
+  }
+
+  // The judges' folders are made to match it.
+  claim before copies.take_back(_, poems, _) {
+    last Register.release returned decided and decided == poems
+  }
+
+  claim before copies.deliver(_, judge, poems) {
+    (last Register.release returned decided and decided == poems)
+      and (last find_arrivals returned looked and looked.has(judge))
+  }
+
+  claim if succeeds and result is not none { copies.take_back returned _ }
+
   // No judge sees a number that a crash could take back.
-  claim before copies.deliver(_, _, _) { Office.save returned _ }
+  claim before copies.deliver(_, _, poems) {
+    any Office.save(_, saved) returned _ {
+      every poem in poems { saved.ledger.numbers.get(poem.id) == poem.number }
+    }
+  }
+
+  // A batch doesn't count as given unless its delivery succeeded.
+  claim before Register.confirm(_, judge) { copies.deliver(judge: judge) returned _ }
 
   top = io.Folder.open_to_edit(folder)
   var office = Office.open(folder)
