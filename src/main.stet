@@ -10,7 +10,7 @@ import ./copies
 import ./inbox { Inbox }
 import ./office { Office }
 import ./portfolio { Kinship, Refusal }
-import ./register { Register, UnknownCode }
+import ./register { Register, UnknownCode, UnknownPoet }
 import ./round
 import ./watcher
 
@@ -114,9 +114,13 @@ fn approve(folder: Path, code: Str, ruling: Kinship?) -> u8 {
 fn separate(folder: Path, poet: Str, file: Str) -> u8 {
   var office = Office.open(folder)
   var register = office.load()
-  edit portfolio =
-    register.portfolios.get(poet) else return io.report(1, "blind-copies: {poet} has no entries")
-  portfolio.separate(file) catch refusal { return io.report(1, "blind-copies: {refusal.message}") }
+  register.separate(poet, file) catch e {
+    return match e {
+      UnknownPoet(_) => io.report(1, "blind-copies: {poet} has no entries")
+      Refusal(refusal) => io.report(1, "blind-copies: {refusal.message}")
+    }
+  }
+
   office.save(register)
   Console.line("{file} is now a separate entry")
   0

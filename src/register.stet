@@ -3,15 +3,31 @@ import bytes { Bytes }
 import time
 import ./competition { Competition, Rules }
 import ./ledger { EntryId, Ledger }
-import ./portfolio { Kinship, Portfolio }
+import ./portfolio { Kinship, Portfolio, Upload }
 import ./screening { Screen }
 
 // The portfolios are keyed by the names of the poets' folders.
-pub type Register { pub portfolios: Map<Text, Portfolio> = Map(), pub readonly ledger: Ledger }
+pub type Register {
+  pub readonly portfolios: Map<Text, Portfolio> = Map(),
+  pub readonly ledger: Ledger,
+}
 
 pub Register is Bytes { is_saved = true }
 
 pub fn Register.new() -> Register { Register { ledger: Ledger() } }
+
+// Brings the poet's entries up to date with their folder, which has settled.
+pub fn Register.take_in(edit self, poet: Str, uploads: [Upload], unread: [Text], screen: Screen) {
+  @portfolios.get_or_insert(poet, Portfolio()).take_in(uploads, unread, screen)
+}
+
+pub data UnknownPoet {}
+
+// Makes a new entry of a file that was mistaken for a draft.
+pub fn Register.separate(edit self, poet: Str, file: Str) {
+  edit portfolio = @portfolios.get(poet) else fail UnknownPoet {}
+  portfolio.separate(file)
+}
 
 pub data UnknownCode {}
 

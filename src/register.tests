@@ -1,7 +1,7 @@
 import bytes
 import time
 import ./competition { Competition, Entrant, Judge, Rules }
-import ./portfolio { Portfolio, Upload }
+import ./portfolio { Upload }
 import ./samples { sea, sea_revised, verse }
 import ./screening { Screen }
 
@@ -27,7 +27,7 @@ fn Office.new() -> Office {
 fn Office.receive(edit self, poet: Str, texts: [Text]) {
   uploads = List.filled_by(texts.size, at => Upload { file: "{at}", text: copy texts[at].bytes })
   screen = Screen(@competition.entrants[poet])
-  @register.portfolios.get_or_insert(poet, Portfolio()).take_in(uploads, [], screen)
+  @register.take_in(poet, uploads, [], screen)
 }
 
 // Every delivery succeeds.

@@ -5,7 +5,6 @@ import ./competition { Competition }
 import ./copies
 import ./inbox { Inbox }
 import ./office { Office }
-import ./portfolio { Portfolio }
 import ./register { Register }
 import ./report { Problem, Report, Tally }
 import ./screening { Screen }
@@ -95,8 +94,7 @@ fn take_in(
       :changing => {}
       :unreadable(reason) => problems.push(:unreadable(poet, "{reason}"))
       :settled(uploads, unread) => {
-        edit portfolio = register.portfolios.get_or_insert(poet, Portfolio())
-        portfolio.take_in(uploads, unread.map(each => each.file), Screen(entrant))
+        register.take_in(poet, uploads, unread.map(each => each.file), Screen(entrant))
         settled.add(poet)
         for each in unread { problems.push(:unread(poet, each.file, each.obstacle)) }
       }
