@@ -20,6 +20,9 @@ claim never uses Register.confirm except [round.run]
 claim never uses copies.deliver except [round.run]
 claim never uses copies.take_back except [round.run]
 
+// A fresh register would number every poem again.
+claim never uses Register.new except [Office.load]
+
 claim never uses files except [
   files.read,
   io.Folder.open_to_edit,

@@ -16,6 +16,8 @@ pub fn Office.open(folder: Path) -> Office {
 }
 
 pub fn Office.load(edit self) -> Register {
+  claim before Register.new() { last copies.any_exist returned false }
+
   @saved = io.read("{@folder}/secretary/register") catch io.Error { reason: :missing, .. } {
     // Starting afresh would give every poem a new number.
     if copies.any_exist(io.Folder.open_to_read(@folder)) {

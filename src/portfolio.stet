@@ -30,7 +30,6 @@ pub data Held {
 pub type Kinship = new_entry | revises(position: Int)
 type Guess = sure(Kinship) | unsure(List<Position>)
 
-// An entry's number is tied to its position, so entries are never dropped or reordered.
 pub type Portfolio {
   pub readonly entries: List<Entry> = [],
   held: List<Held> = [],
@@ -38,6 +37,34 @@ pub type Portfolio {
   // The secretary's decisions, by the digests of their texts. A ruling is dropped once it's used.
   waived: Map<Text, List<Doubt>> = Map(),
   rulings: Map<Text, Kinship> = Map(),
+}
+  // An entry's number is tied to its position, so entries are never dropped or reordered.
+  claim every pub method { keeps_positions(old @entries, @entries) }
+
+// Every position is still there, and none of them has gained a text that another one had.
+pub spec fn keeps_positions(was: [Entry], now: [Entry]) -> Bool {
+  now.size >= was.size and every position in 0..was.size {
+    every text: List<u8> {
+      if now[position].holds(text) and not was[position].holds(text) {
+        every other in was { not other.holds(text) }
+      }
+    }
+  }
+}
+
+spec fn Entry.holds(self, text: [u8]) -> Bool {
+  @current.text == text or any draft in @earlier { draft.text == text }
+}
+
+// Every position is still there, and any text that one has gained is from `uploads`.
+spec fn gains_only(was: [Entry], now: [Entry], uploads: [Upload]) -> Bool {
+  now.size >= was.size and every position in 0..was.size {
+    every text: List<u8> {
+      if now[position].holds(text) and not was[position].holds(text) {
+        any upload in uploads { upload.text == text }
+      }
+    }
+  }
 }
 
 pub Portfolio is Bytes
@@ -139,15 +166,21 @@ pub fn Portfolio.questions(self, screen: Screen) -> List<Held> {
 }
 
 fn Portfolio.has_text(self, text: [u8]) -> Bool {
+  claim result == any entry in @entries { entry.holds(text) }
+
   @entries.any(entry => entry.has_draft(draft => draft.text == text))
 }
 
 // Makes each upload a new entry or a revision, or else holds it.
 fn Portfolio.sort(edit self, uploads: [Upload], screen: Screen) {
+  claim gains_only(old @entries, @entries, uploads)
+
   was_held = replace(edit @held, [])
   if uploads.is_empty() { return }
   var fingerprints = @entries.map(entry => entry.drafts().map(draft => Fingerprint(draft.text)))
   for upload in uploads {
+    invariant gains_only(old @entries, @entries, uploads)
+
     if @has_text(upload.text) { continue }  // It's a copy of one that was just accepted.
 
     // A text keeps its turn while it's held, so that it can't displace a later draft.
@@ -173,15 +206,29 @@ fn Portfolio.sort(edit self, uploads: [Upload], screen: Screen) {
     match guess {
       :unsure(resembles) => @held.push(Held { ..held, resembles })
       :sure(_) if not doubts.is_empty() => @held.push(held)
-      :sure(:new_entry) => {
-        @entries.push(Entry { current: draft })
-        fingerprints.push([fingerprint])
-      }
-      :sure(:revises(position)) => {
-        @entries[position].add_draft(draft)
-        fingerprints[position].push(fingerprint)
+      :sure(kinship) => {
+        @accept(draft, kinship)
+        match kinship {
+          :new_entry => fingerprints.push([fingerprint])
+          :revises(position) => fingerprints[position].push(fingerprint)
+        }
       }
     }
+  }
+}
+
+fn Portfolio.accept(edit self, draft: Draft, kinship: Kinship) {
+  // A new entry never takes another's position, even a withdrawn one's.
+  claim if kinship is :new_entry { @entries == old @entries + [Entry { current: draft }] }
+  claim if kinship is :revises(revised) {
+    @entries.size == (old @entries).size and every position, entry in old @entries {
+      position == revised or @entries[position] == entry
+    }
+  }
+
+  match kinship {
+    :new_entry => @entries.push(Entry { current: draft })
+    :revises(position) => @entries[position].add_draft(draft)
   }
 }
 
@@ -221,6 +268,11 @@ fn Portfolio.live_entry_named(self, file: Str) -> Position? {
 // `likenesses` compares a text with each entry, and `overwritten` is the entry whose file it has
 // replaced. A wrong guess would lose a poem or enter one twice, so a near thing is left unsure.
 fn guess_kinship(likenesses: [Likeness], overwritten: Position?) -> Guess {
+  // A text never takes the number of a poem that it's unrelated to.
+  claim if result is :sure(:revises(revised)) {
+    likenesses.get(revised) is some(:related | :same_poem)
+  }
+
   var same = List<Position>(), alike = List<Position>()
   for position, likeness in likenesses {
     if likeness is :same_poem { same.push(position) }
@@ -242,6 +294,10 @@ fn Entry.drafts(self) -> List<Draft> { @earlier + [@current] }
 fn Entry.has_draft(self, test: fn(Draft) -> Bool) -> Bool { test(@current) or @earlier.any(test) }
 
 fn Entry.add_draft(edit self, draft: Draft) {
+  claim every text: List<u8> {
+    if @holds(text) { (old self).holds(text) or text == draft.text }
+  }
+
   var drafts: List<Draft> = if @is_withdrawn { [] } else { @drafts() }
   drafts.push(draft)
   drafts.sort_by(each => each.arrival)
@@ -249,6 +305,12 @@ fn Entry.add_draft(edit self, draft: Draft) {
 }
 
 fn Entry.set_drafts(edit self, take drafts: List<Draft>) {
+  claim every text: List<u8> {
+    if @holds(text) {
+      (old self).holds(text) or any draft in old drafts { draft.text == text }
+    }
+  }
+
   latest = drafts.pop()
   @is_withdrawn = latest is none
   @earlier = drafts
@@ -256,6 +318,8 @@ fn Entry.set_drafts(edit self, take drafts: List<Draft>) {
 }
 
 fn Entry.follow_renames(edit self, uploads: [Upload]) {
+  claim every text: List<u8> { @holds(text) == (old self).holds(text) }
+
   @current.follow_rename(uploads)
   for edit draft in @earlier { draft.follow_rename(uploads) }
 
@@ -272,6 +336,9 @@ fn Entry.drop_missing_drafts(edit self, uploads: [Upload], undecided: [Text]) {
   claim @is_withdrawn
     or undecided.has(@current.file)
     or uploads.any(upload => upload.text == @current.text)
+  claim every text: List<u8> {
+    if @holds(text) { (old self).holds(text) }
+  }
 
   if @is_withdrawn { return }
   @set_drafts(@drafts().filter(draft => {

@@ -3,7 +3,7 @@ import bytes { Bytes }
 import time
 import ./competition { Competition, Rules }
 import ./ledger { EntryId, Ledger }
-import ./portfolio { Kinship, Portfolio, Upload }
+import ./portfolio { Kinship, Portfolio, Upload, keeps_positions }
 import ./screening { Screen }
 
 // The portfolios are keyed by the names of the poets' folders.
@@ -11,6 +11,16 @@ pub type Register {
   pub readonly portfolios: Map<Text, Portfolio> = Map(),
   pub readonly ledger: Ledger,
 }
+  // No poet's entries are dropped or reordered, and their numbers never change.
+  claim every method {
+    every poet, was in old @portfolios {
+      @portfolios.get(poet) is some(now) and keeps_positions(was.entries, now.entries)
+    }
+  }
+  claim every method {
+    every id, number in (old @ledger).numbers { @ledger.numbers.get(id) == number }
+  }
+  claim every method except [release, confirm] { identical(@ledger, old @ledger) }
 
 pub Register is Bytes { is_saved = true }
 
@@ -96,7 +106,6 @@ pub fn Register.release(
   }
 
   claim result.map(poem => poem.number).is_sorted()
-  claim every id, number in (old @ledger).numbers { @ledger.numbers.get(id) == number }
   claim if today < competition.rules.closing_day {
     @ledger.numbers.size == (old @ledger).numbers.size
       or @ledger.numbers.size >= (old @ledger).numbers.size + competition.rules.minimum_batch
