@@ -9,7 +9,7 @@ import ./competition
 import ./copies
 import ./inbox { Inbox }
 import ./office { Office }
-import ./portfolio { Kinship, Refusal }
+import ./portfolio { Kinship, Portfolio, Refusal }
 import ./register { Register, UnknownCode, UnknownPoet }
 import ./round
 import ./watcher
@@ -19,6 +19,9 @@ claim never uses Register.release except [round.run]
 claim never uses Register.confirm except [round.run]
 claim never uses copies.deliver except [round.run]
 claim never uses copies.take_back except [round.run]
+
+// Only the approve command approves anything.
+claim never uses Portfolio.approve except [approve]
 
 // A fresh register would number every poem again.
 claim never uses Register.new except [Office.load]
@@ -130,6 +133,11 @@ fn separate(folder: Path, poet: Str, file: Str) -> u8 {
 }
 
 fn run(command: Command) -> u8 {
+  // A text is approved only by the code that the secretary typed, and only one at a time.
+  claim before Register.approve(_, _, code, _) {
+    command is :approve(_, typed, _) and typed == code and not Register.approve called
+  }
+
   match command {
     :watch(folder, timing) => watch(folder.path(), timing.settle)
     :once(folder, timing) => run_once(folder.path(), timing.settle)

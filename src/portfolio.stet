@@ -40,6 +40,15 @@ pub type Portfolio {
 }
   // An entry's number is tied to its position, so entries are never dropped or reordered.
   claim every pub method { keeps_positions(old @entries, @entries) }
+  // Only an approval adds to the secretary's decisions.
+  claim every method except [approve] { identical(@waived, old @waived) }
+  claim every method except [approve] {
+    every digest, kinship in @rulings { (old @rulings).get(digest) == kinship }
+  }
+
+pub spec fn Portfolio.waives(self, digest: Str, doubt: Doubt) -> Bool {
+  @waived.get(digest) is some(waived) and waived.has(doubt)
+}
 
 // Every position is still there, and none of them has gained a text that another one had.
 pub spec fn keeps_positions(was: [Entry], now: [Entry]) -> Bool {
@@ -107,6 +116,8 @@ fn Portfolio.open_doubts(self, text: [u8], screen: Screen) -> List<Doubt> {
 }
 
 fn Portfolio.has_waived(self, text: [u8], doubt: Doubt) -> Bool {
+  claim result == @waives(digest_of(text), doubt)
+
   @waived.get(digest_of(text)) is some(waived) and waived.has(doubt)
 }
 
@@ -119,6 +130,14 @@ pub table Refusal | message: LogLine {
 
 // Waives the doubts about a text from `questions`. The next `take_in` accepts it.
 pub fn Portfolio.approve(edit self, held: Held, ruling: Kinship?) {
+  claim every digest: Text {
+    every doubt: Doubt {
+      @waives(digest, doubt)
+        == ((old self).waives(digest, doubt)
+          or (succeeds and digest == held.digest and held.doubts.has(doubt)))
+    }
+  }
+
   if ruling is some(kinship) {
     if not @held.has(held) { fail Refusal.already_sorted }
     if kinship is :revises(position) and not 0 <= position < @entries.size {
@@ -175,6 +194,12 @@ fn Portfolio.has_text(self, text: [u8]) -> Bool {
 fn Portfolio.sort(edit self, uploads: [Upload], screen: Screen) {
   claim gains_only(old @entries, @entries, uploads)
 
+  // A text is only accepted as what the secretary ruled it to be, or on a guess that was sure.
+  claim before Portfolio.accept(_, draft, kinship) {
+    (old @rulings).get(digest_of(draft.text)) == kinship
+      or (last guess_kinship returned :sure(guessed) and guessed == kinship)
+  }
+
   was_held = replace(edit @held, [])
   if uploads.is_empty() { return }
   var fingerprints = @entries.map(entry => entry.drafts().map(draft => Fingerprint(draft.text)))
@@ -218,6 +243,8 @@ fn Portfolio.sort(edit self, uploads: [Upload], screen: Screen) {
 }
 
 fn Portfolio.accept(edit self, draft: Draft, kinship: Kinship) {
+  claim identical(@rulings, old @rulings)
+
   // A new entry never takes another's position, even a withdrawn one's.
   claim if kinship is :new_entry { @entries == old @entries + [Entry { current: draft }] }
   claim if kinship is :revises(revised) {

@@ -4,7 +4,7 @@ import time
 import ./competition { Competition, Rules }
 import ./ledger { EntryId, Ledger }
 import ./portfolio { Kinship, Portfolio, Upload, keeps_positions }
-import ./screening { Screen }
+import ./screening { Doubt, Screen }
 
 // The portfolios are keyed by the names of the poets' folders.
 pub type Register {
@@ -21,10 +21,24 @@ pub type Register {
     every id, number in (old @ledger).numbers { @ledger.numbers.get(id) == number }
   }
   claim every method except [release, confirm] { identical(@ledger, old @ledger) }
+  // Only an approval waives a doubt.
+  claim every method except [approve] {
+    every waiver: Waiver { @has(waiver) == (old self).has(waiver) }
+  }
+
+spec data Waiver { poet: Text, digest: Text, doubt: Doubt }
+
+spec fn Register.has(self, waiver: Waiver) -> Bool {
+  @portfolios.get(waiver.poet) is some(portfolio) and portfolio.waives(waiver.digest, waiver.doubt)
+}
 
 pub Register is Bytes { is_saved = true }
 
-pub fn Register.new() -> Register { Register { ledger: Ledger() } }
+pub fn Register.new() -> Register {
+  claim result.portfolios.is_empty()
+
+  Register { ledger: Ledger() }
+}
 
 // Brings the poet's entries up to date with their folder, which has settled.
 pub fn Register.take_in(edit self, poet: Str, uploads: [Upload], unread: [Text], screen: Screen) {
@@ -43,6 +57,19 @@ pub data UnknownCode {}
 
 // Approves the held text that has this code in the report, and returns its path.
 pub fn Register.approve(edit self, competition: Competition, code: Str, ruling: Kinship?) -> Text {
+  // It waives only the doubts that the report shows under that code, and only for that text.
+  claim every waiver: Waiver {
+    if @has(waiver) and not (old self).has(waiver) {
+      (old @portfolios).get(waiver.poet) is some(was)
+        and competition.entrants.get(waiver.poet) is some(entrant)
+        and any held in was.questions(Screen(entrant)) {
+          held.code(waiver.poet) == code
+            and held.digest == waiver.digest
+            and held.doubts.has(waiver.doubt)
+        }
+    }
+  }
+
   for poet, entrant in competition.entrants {
     edit portfolio = @portfolios.get(poet) else continue
     questions = portfolio.questions(Screen(entrant))
