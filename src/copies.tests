@@ -1,6 +1,7 @@
 import file_details
 import io
-import system { FakeDisk }
+import system { FakeDisk, FileTime }
+import unix { Metadata }
 import ./ledger { EntryId }
 import ./register { Released }
 
@@ -46,6 +47,53 @@ test "a delivery with nothing new changes nothing" {
   deliver(top(), "menna", [poem(1, "un")])
   after = file_details.metadata_in(top(), "judges/menna/poem-1.txt")
   expect after?.inode == before?.inode and after?.changed == before?.changed
+}
+
+fn details_of(path: Str) -> Metadata {
+  file_details.metadata_in(top(), "judges/{path}") else panic("there's no {path}")
+}
+
+test "no time tells a new or revised copy from the others, even after a failed delivery" {
+  deliver(top(), "menna", [poem(1, "un"), poem(2, "dau")])
+  Fs.time += 60_000_000_000
+  poems = [poem(1, "un"), poem(2, each("dau", "DAU")), poem(3, "tri")]
+  Fs.failing_changes = [each(0..50)]
+  deliver(top(), "menna", poems) catch _ {}
+  Fs.failing_changes = []
+
+  Fs.time += 60_000_000_000
+  var troubles = List<io.Error>()
+  take_back(top(), poems, edit troubles)
+  deliver(top(), "menna", poems)
+  for name in names("menna") {
+    details = details_of("menna/{name}")
+    expect details.modified == neutral_time
+    expect details.changed == details_of("menna/poem-1.txt").changed
+  }
+}
+
+test "a copy that's been given another date gets the neutral one back" {
+  deliver(top(), "menna", [poem(1, "un")])
+  file_details.set_metadata(top(), "judges/menna/poem-1.txt", modified: FileTime.from_seconds(9))
+  deliver(top(), "menna", [poem(1, "un")])
+  expect details_of("menna/poem-1.txt").modified == neutral_time
+}
+
+test "a batch is made in the order of its numbers, and not by poet or arrival" {
+  ids: [(Str, Size)] = [("mair", 1), ("tegid", 0), ("gwen", 2), ("mair", 0)]
+  poems = List.filled_by(4, at => {
+    Released { ..poem(at, "cerdd"), id: EntryId { poet: ids[at].0, position: ids[at].1 } }
+  })
+
+  deliver(top(), "menna", poems)
+  expect names("menna").map(name => details_of("menna/{name}").inode).is_sorted()
+}
+
+test "a judge's folder is closed to others, and copies that are being made to the judge too" {
+  deliver(top(), "menna", [])
+  Fs.free_bytes = 3
+  expect deliver(top(), "menna", [poem(1, "un"), poem(2, "dau")]) fails io.Error { .. }
+  expect details_of("menna").mode == 0o750 and details_of("menna/{staging_folder}").mode == 0o700
 }
 
 test "a full disk delivers none of a batch" {
