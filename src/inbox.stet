@@ -100,6 +100,11 @@ pub type Contents =
   | settled(uploads: List<Upload>, unread: List<Unread>)  // The uploads are oldest first.
 
 pub fn Inbox.read_folder(self, top: io.Folder, poet: Str, largest_poem_bytes: Int) -> Contents {
+  // Each text is exactly what was read from that file of that poet's.
+  claim if succeeds and result is :settled(found, _) {
+    every upload in found { was_read(poet, upload) }
+  }
+
   // A folder that was never seen has been missing for as long as the settings have been watched.
   var listing = Listing.files([])
   if @folders.get(poet) is some(sighting) {
@@ -115,6 +120,8 @@ pub fn Inbox.read_folder(self, top: io.Folder, poet: Str, largest_poem_bytes: In
   entries = top.subfolder(entries_folder)
   var uploads = List<Upload>(), unread = List<Unread>()
   for mark in marks.sorted_by(mark => mark.modified) {
+    invariant every upload in uploads { was_read(poet, upload) }
+
     text = read_poem(entries, poet, mark, largest_poem_bytes) catch obstacle {
       unread.push(Unread { file: mark.name, obstacle })
       continue
@@ -126,10 +133,18 @@ pub fn Inbox.read_folder(self, top: io.Folder, poet: Str, largest_poem_bytes: In
   if list_folder(entries, poet) == listing { :settled(uploads, unread) } else { :changing }
 }
 
+spec fn was_read(poet: Str, upload: Upload) -> Bool {
+  any io.Folder.read(_, path, _) returned text {
+    path == path_of(poet, upload.file) and text == upload.text
+  }
+}
+
+fn path_of(poet: Str, file: Str) -> Text { "{poet}/{file}" }
+
 fn read_poem(entries: io.Folder, poet: Str, mark: Mark, largest_poem_bytes: Int) -> List<u8> {
   if mark.kind is not :file { fail Obstacle.not_a_file }
   if mark.is_open_for_writing { fail Obstacle.being_written }
-  entries.read("{poet}/{mark.name}", largest_poem_bytes) catch e {
+  entries.read(path_of(poet, mark.name), largest_poem_bytes) catch e {
     fail if e.reason is :too_large { Obstacle.too_large } else { Obstacle.failed(e.reason) }
   }
 }

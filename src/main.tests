@@ -161,6 +161,25 @@ test "an approved poem goes out unchanged, unless the poet has changed it since"
   })
 }
 
+type AnyBytes = List<u8> where it.size <= 20
+
+test "whatever is around a poem, the judge gets its very bytes" (start: AnyBytes, end: AnyBytes)
+    with scenarios {
+  with_entrants(only_gwen, [], () => {
+    text = concat([start, each("", "\u{feff} \r\n"), sea, " \r\n", end])
+    write_file("c/entries/gwen/a.txt", text)
+    once()
+    if report().contains("held as ") {
+      expect run_command("approve c {code_for("gwen/")}").exit_code == 0
+      once()
+    }
+
+    paths =
+      main_host().edit_disk(disk => disk.files.keys()).filter(path => path.starts_with("c/judges/"))
+    expect paths.filter_map(path => read_file_bytes(path)) == [text]
+  })
+}
+
 test "a poem that overwrites another keeps the number only if it's a revision" with scenarios {
   with_competition(() => {
     once()

@@ -65,11 +65,11 @@ spec fn Entry.holds(self, text: [u8]) -> Bool {
   @current.text == text or any draft in @earlier { draft.text == text }
 }
 
-// Every position is still there, and any text that one has gained is from `uploads`.
+// Every position is still there, and any text that's new to an entry is from `uploads`.
 spec fn gains_only(was: [Entry], now: [Entry], uploads: [Upload]) -> Bool {
-  now.size >= was.size and every position in 0..was.size {
+  now.size >= was.size and every position, entry in now {
     every text: List<u8> {
-      if now[position].holds(text) and not was[position].holds(text) {
+      if entry.holds(text) and not (position < was.size and was[position].holds(text)) {
         any upload in uploads { upload.text == text }
       }
     }
@@ -91,6 +91,9 @@ pub fn Portfolio.take_in(edit self, uploads: [Upload], unread: [Text], screen: S
         upload => upload.text == entry.current.text or upload.file == entry.current.file
       )
   }
+
+  // No text is made up or altered on the way in.
+  claim gains_only(old @entries, @entries, uploads)
 
   for edit entry in @entries { entry.follow_renames(uploads) }
   new_texts = uploads.filter(upload => not @has_text(upload.text))

@@ -14,12 +14,13 @@ pub data Outcome { tally: Tally, troubles: List<io.Error> }
 
 // Returns none, and does nothing, while the settings are changing.
 pub fn run(folder: Path, inbox: Inbox, today: time.Date) -> Outcome? {
-  // There's one decision, made from today's date, the settings that were just read, and what was
-  // found in the judges' folders.
-  claim before Register.release(_, settings, day, _, found) {
+  // There's one decision, made from today's date, the settings and poems that were just read, and
+  // what was found in the judges' folders.
+  claim before Register.release(_, settings, day, poets, found) {
     day == today
       and not Register.release called
       and (last Inbox.read_settings returned some(read) and identical(read, settings))
+      and (last take_in returned taken and identical(taken.0, poets))
       and (last find_arrivals returned looked and identical(looked, found))
   }
 
@@ -84,12 +85,26 @@ fn take_in(
   competition: Competition,
   edit register: Register,
 ) -> (Set<Text>, List<Problem>) {
+  // A poet's entries follow what was just read from their own folder.
+  claim before Register.take_in(_, owner, texts, _, _) {
+    any Inbox.read_folder(_, _, name, _) returned :settled(read, _) {
+      name == owner and read == texts
+    }
+  }
+
+  // Only a folder that has been taken in can fill a batch.
+  claim if succeeds {
+    every name in result.0 { Register.take_in(poet: name) called }
+  }
+
   var settled = Set<Text>(), problems = List<Problem>()
   for poet in inbox.poets() {
     if not competition.entrants.has(poet) { problems.push(:unlisted(poet)) }
   }
 
   for poet, entrant in competition.entrants {
+    invariant every name in settled { Register.take_in(poet: name) called }
+
     match inbox.read_folder(top, poet, competition.rules.largest_poem_bytes) {
       :changing => {}
       :unreadable(reason) => problems.push(:unreadable(poet, "{reason}"))
