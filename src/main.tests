@@ -1,9 +1,11 @@
 // These tests run the real main on a simulated machine, where the date is 1 March 2027.
+import file_details
 import io
 import server/scenarios {
   CommandResult, main_host, move_clock, power_loss, read_file, read_file_bytes, remove_file,
   run_command, set_disk_fault, start_command, wait, write_file,
 }
+import system { FileTime }
 import tasks
 import ./samples { heading, hill, sail, sea, sea_revised, verse, wave }
 
@@ -158,6 +160,29 @@ test "an approved poem goes out unchanged, unless the poet has changed it since"
     expect run_command("approve c {code_for("tegid/")}").exit_code == 0
     once()
     expect has_exactly("menna", [signed, hill])
+  })
+}
+
+test "a code doesn't approve a doubt that was raised after it was shown" with scenarios {
+  with_competition(() => {
+    write_file("c/entries/tegid/mor.txt", "{sea}\nTegid")
+    once()
+    shown = code_for("tegid/")
+    write_file("c/entrants.csv", entrants.replace("Siôn", "Siôn; Bardd y Traeth"))
+    once()
+    expect run_command("approve c {shown}").exit_code == 1
+    once()
+    expect has_exactly("menna", [])
+  })
+}
+
+test "a code doesn't approve the same text from another poet" with scenarios {
+  list = "folder,names,contacts\ngwen,Haf,\nmair,Haf,\n"
+  with_entrants(list, [("gwen/a.txt", sail), ("mair/a.txt", sail)], () => {
+    expect_round(released: 0, held: 2)
+    expect run_command("approve c {code_for("mair/")}").stdout == "approved mair/a.txt\n"
+    expect_round(released: 1, held: 1)
+    expect report().contains("gwen/a.txt: held as")
   })
 }
 
@@ -479,6 +504,34 @@ test "a copy that the judge removes is put back, though its batch has shrunk" wi
   })
 }
 
+test "a batch stays unconfirmed while the judge's folder can't be read" with scenarios {
+  with_three_poems(() => {
+    // This leaves things as a crash does that comes just before a delivery is recorded.
+    fail_to_deliver()
+    unconfirmed = read_file_bytes("c/secretary/register") else panic("it was just saved")
+    once()
+    write_file("c/secretary/register", unconfirmed)
+
+    main_host().run_function(() => file_details.chmod("c/judges/menna", 0))
+    withdraw([1])
+    expect run_command("once c").exit_code == 1
+    main_host().run_function(() => file_details.chmod("c/judges/menna", 0o750))
+    once()
+    expect has_verses([2, 3])
+  })
+}
+
+test "a signal doesn't stop the watcher partway through a round" with scenarios {
+  with_three_poems(() => {
+    set_disk_fault(:slow(1s))
+    watcher = start_command("watch c --settle 5s")
+    wait(5500ms + each(0..10) * 1s)
+    watcher.signal(:term)
+    expect watcher.wait_for_exit(1m) == 0
+    expect has_verses([1, 2, 3]) and report().starts_with("3 released")
+  })
+}
+
 test "whatever fails, a batch that has shrunk since brings nothing new" with scenarios {
   with_three_poems(() => {
     _ = simulate(() => run_command("once c --settle 1s"))
@@ -578,14 +631,23 @@ test "nothing is withdrawn while entries/ is away, and the work resumes with it"
   })
 }
 
+fn register_time() -> FileTime? {
+  main_host().run_function(() => io.stat("c/secretary/register")?.modified)
+}
+
 test "an idle watcher doesn't keep saving the register" with scenarios {
   with_competition(() => {
     write_file("c/entries/gwen/a.txt", "{verse(1)}Gwen")
+    if each(true, false) {
+      write_file("c/judges/alun", "a plain file, so the batch is tried again")
+    }
+
     _ = start_command("watch c --settle 5s")
     wait(10s)
     saved = read_file_bytes("c/secretary/register")
+    saved_at = register_time()
     wait(3m)
-    expect read_file_bytes("c/secretary/register") == saved
+    expect read_file_bytes("c/secretary/register") == saved and register_time() == saved_at
   })
 }
 
