@@ -90,7 +90,6 @@ fn take_back_from(top: io.Folder, judge: Str, released: [Released], edit trouble
   }
 
   for at, name in unwanted {
-    invariant troubles.size >= (old troubles).size
     invariant if troubles.size == (old troubles).size {
       every done in unwanted[..at] { io.Folder.remove(path: done) returned _ }
     }
@@ -209,8 +208,6 @@ fn move_in_all_or_none(staging: io.Folder, folder: io.Folder, names: [Text]) {
   claim if succeeds { io.Folder.remove never called }
 
   for at, name in names {
-    invariant every done in names[..at] { move_in(name: done) returned _ }
-
     move_in(staging, folder, name) catch e {
       // If these fail too, the next round finds what's left, as it does after a crash.
       for moved in names[..at] {

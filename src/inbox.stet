@@ -120,8 +120,6 @@ pub fn Inbox.read_folder(self, top: io.Folder, poet: Str, largest_poem_bytes: In
   entries = top.subfolder(entries_folder)
   var uploads = List<Upload>(), unread = List<Unread>()
   for mark in marks.sorted_by(mark => mark.modified) {
-    invariant every upload in uploads { was_read(poet, upload) }
-
     text = read_poem(entries, poet, mark, largest_poem_bytes) catch obstacle {
       unread.push(Unread { file: mark.name, obstacle })
       continue

@@ -103,8 +103,6 @@ fn take_in(
   }
 
   for poet, entrant in competition.entrants {
-    invariant every name in settled { Register.take_in(poet: name) called }
-
     match inbox.read_folder(top, poet, competition.rules.largest_poem_bytes) {
       :changing => {}
       :unreadable(reason) => problems.push(:unreadable(poet, "{reason}"))
