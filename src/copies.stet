@@ -196,6 +196,8 @@ fn stage(staging: io.Folder, poem: Released) {
 }
 
 fn move_in(staging: io.Folder, folder: io.Folder, name: Str) {
+  claim if succeeds { io.Folder.rename(from: name, to: name) returned _ }
+
   staging.rename(name, name, durable: false, into: folder)
 }
 

@@ -185,7 +185,15 @@ pub fn Register.release(
 }
 
 // Records that the judge has all that was released to them, and returns whether that's news.
-pub fn Register.confirm(edit self, judge: Str) -> Bool { @ledger.confirm(judge) }
+pub fn Register.confirm(edit self, judge: Str) -> Bool {
+  claim every other: Text { other == judge or @ledger.is_same_for(other, old @ledger) }
+  claim every number: Int {
+    @ledger.has_given(judge, number)
+      == ((old @ledger).has_given(judge, number) or (old @ledger).is_sending(judge, number))
+  }
+
+  @ledger.confirm(judge)
+}
 
 fn cleared_entries(portfolios: Map<Text, Portfolio>, competition: Competition) -> List<Cleared> {
   claim every entry in result { may_show(portfolios, competition, entry.id, entry.text) }
