@@ -42,6 +42,12 @@ pub fn Register.new() -> Register {
 
 // Brings the poet's entries up to date with their folder, which has settled.
 pub fn Register.take_in(edit self, poet: Str, uploads: [Upload], unread: [Text], screen: Screen) {
+  claim Portfolio.take_in(uploads: uploads, unread: unread) called
+  claim before Portfolio.take_in(_, texts, _, _) { texts == uploads }
+  claim every other: Text {
+    other == poet or identical(@portfolios.get(other), (old @portfolios).get(other))
+  }
+
   @portfolios.get_or_insert(poet, Portfolio()).take_in(uploads, unread, screen)
 }
 
