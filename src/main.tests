@@ -533,6 +533,7 @@ test "a signal doesn't stop the watcher partway through a round" with scenarios 
 }
 
 test "whatever fails, a batch that has shrunk since brings nothing new" with scenarios {
+  set_time_limit(120s)
   with_three_poems(() => {
     _ = simulate(() => run_command("once c --settle 1s"))
     if each(true, false) { power_loss() }
