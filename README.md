@@ -67,16 +67,31 @@ A new file revises an entry if it's a close match, and is held as "may revise en
 The report shows which file revises which, and `separate` undoes a wrong match. Drafts that have been accepted aren't sorted again.
 
 ## What's proved
-These are about the decision of what each judge should have.
-- A released text is, byte for byte, the current draft of an entry that isn't withdrawn and whose poet is listed.
+**What each judge should have**
+- A released text is, byte for byte, the current draft of an entry that isn't withdrawn and whose poet is listed. Every text that an entry gains is what was read from a file in that poet's folder.
 - Screening raised no doubt about that text, apart from those that the secretary waived for it. That screening finds names and contacts is only tested.
+- Only the `approve` command waives a doubt or rules on a revision. It waives just the doubts of the held text that has the code that was typed. Texts are told apart by SHA-256, and that a code changes with its text, poet and doubts is only tested.
 - No poem is assigned to a judge who has declared a conflict with its poet.
-- An entry's number never changes, and no two entries share one. Matching a revision to its entry is only tested.
-- Before closing day, a round numbers either no new entries or at least the minimum. Each judge's share is also none or at least the minimum that the ledger is given. That it's given the right one, and that the copies follow the ledger, is only tested.
-- Poems are handed over for delivery in the order of their numbers. That the numbers are random is only tested.
+- An entry's number never changes, and no two entries share one. Entries are never dropped or reordered, and a new one never takes an old one's place. A text joins an entry only if the secretary ruled so, or it was guessed to be a revision, which it never is of an entry that it was measured as unrelated to. Measuring that is only tested.
+- Before closing day, a round numbers either no new entries or at least `minimum_batch`. Each judge's batch is also none or at least that many, and has nothing that they've had before, unless it's all from a batch whose delivery wasn't confirmed.
+- A poem counts as given only if its delivery succeeded, or it was sent and then found in the judge's folder. Finding it there is only tested.
+- From closing day, each cleared entry in a settled folder is assigned to every judge who may read it, unless that judge's folder couldn't be checked. That a full batch goes out before then is only tested.
+- Poems are handed over for delivery in the order of their numbers. That the numbers are random, and that the copies are made in that order, is only tested.
 - Once a folder has been read, an entry is withdrawn unless its text, or a file of its name, is still there.
 
-It's also proved that a round saves the register before it writes any copy.
+**That the copies follow that decision**
+- A round decides once, from the date that it's given and the settings that it has just read, and uses that decision for both removing and writing copies. Nothing else writes a file, apart from the code that keeps secretary/.
+- Each copy that's made for a judge is of a poem that's assigned to them. It's named by the poem's number, and the poem's bytes are all that's written to it.
+- If a delivery succeeds, each of the judge's poems was found there with the right bytes, or was moved in.
+- A round that finishes has tried to take copies back from every judge's folder that it found. Where that met no trouble, each copy that it listed and that isn't assigned to that judge has been removed. Finding the folders, and telling a copy by its name, is only tested.
+- A copy's number is saved in the register before the copy is written.
+
+These last proofs stop at the calls that the program makes. What the disk does with them, in a crash or while someone else changes the folder, is only tested.
+
+## What's checked at run time
+When the register is read, it's refused if two entries share a number.
 
 ## What's only tested
-That poems do get released; finding names and contacts, refusing a list with details that wouldn't be read, and telling a second entry from a revision, all of which are tried on generated layouts; and everything that touches the disk: settling, reading the poems, writing and removing copies, and their times. The tests run the whole program on a simulated machine, against a model of the rules and through kills, power cuts, disk errors and runs at the same time. The scripts in test/ run it on a real disk, with up to 4,300 poems, where an idle round takes about half a second.
+Besides what's named above: reading the settings and the date, settling, the copies' times and permissions, and taking back part of a batch when its delivery fails. Finding names and contacts, refusing a list with details that wouldn't be read, and telling a second entry from a revision are all tried on generated layouts.
+
+The tests run the whole program on a simulated machine, against a model of the rules and through kills, power cuts, disk errors, blocked judges' folders and runs at the same time. The scripts in test/ run it on a real disk, with up to 4,300 poems, where an idle round takes under a second.
