@@ -73,6 +73,23 @@ test "a poem is released, revised and withdrawn under one number" with scenarios
   })
 }
 
+test "a folder that goes away and comes back has the same draft judged" with scenarios {
+  with_competition(() => {
+    once()
+    wait(1m)
+    write_file("c/entries/tegid/mor2.txt", sea_revised)
+    once()
+    before = copies_of("menna")
+
+    main_host().run_function(() => io.rename("c/entries/tegid", "c/away"))
+    once()
+    expect has_exactly("menna", [hill])
+    main_host().run_function(() => io.rename("c/away", "c/entries/tegid"))
+    once()
+    expect has_exactly("menna", [sea_revised, hill]) and copies_of("menna") == before
+  })
+}
+
 test "a short batch waits for closing day, by the local date" with scenarios {
   with_competition(() => {
     once()
