@@ -245,3 +245,50 @@ test "no heading or footer keeps a mended word from being a revision" (
   mended = frame.around(Sheet { ..a, style: b }, 1).replace("llinell 1000", "cwpled 1000")
   expect with_files([("a", first), ("b", mended)]).texts() == [mended]
 }
+
+// Each draft of a poem moves on by a line, so its first and its last may have nothing in common.
+data Sending { is_second_poem: Bool, is_signed: Bool }
+type History = List<Sending> where it.size <= 12
+
+fn Portfolio.see_all(edit self, files: [(Text, Text)]) {
+  @see(files.map(((file, text)) => (file[..], text[..])))
+}
+
+// Returns what's judged once the secretary has let every held text through.
+fn Portfolio.approve_all(edit self, files: [(Text, Text)]) -> List<Text> {
+  for held in copy @held {
+    @approve(held, held.resembles.first().map(position => Kinship.revises(position)))
+  }
+
+  @see_all(files)
+  @texts()
+}
+
+test "files that go away and come back change nothing" (history: History) {
+  var stayed = Portfolio(), files = List<(Text, Text)>(), next_lines = [0, 1000]
+  for sending in history {
+    edit line = next_lines[if sending.is_second_poem { 1 } else { 0 }]
+    line += 1
+    files.push(("{line}", verses(line, 4) + (if sending.is_signed { "Gwen" } else { "" })))
+    stayed.see_all(files)
+  }
+
+  stayed.see_all(files)
+  var returned = copy stayed
+  returned.see([])
+  expect returned.texts().all(text => text == "withdrawn")
+  returned.see_all(files)
+  expect returned.texts() == stayed.texts()
+  expect returned.held.map(held => held.file) == stayed.held.map(held => held.file)
+  expect returned.approve_all(files) == stayed.approve_all(files)
+}
+
+test "of drafts that come back together, the one that was modified last is judged" {
+  var portfolio = with_files([("a", sea), ("b", sea_revised)])
+  left: [(Str, Str)] = each([], [("a", sea)], [("b", sea_revised)])
+  portfolio.see(left)
+  portfolio.see([])
+  (older, newer) = each((sea, sea_revised), (sea_revised, sea))
+  portfolio.see([("c", older), ("d", newer), ("copy", older)])
+  expect portfolio.texts() == [newer] and portfolio.entries[0].earlier.size == 1
+}
