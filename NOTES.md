@@ -9,7 +9,7 @@
 - **Should closing day itself be batched?** The spec asks for full batches only *before* closing day, so from its first minute each poem goes out as soon as it settles, and a judge who watches can see that day's order of arrival. To avoid that, set `closing_day` to the day after the deadline.
 - **Should late entries be refused?** The spec doesn't say, so entries, revisions and withdrawals are all still taken after closing day.
 - **Should a batch need several poets?** The minimum counts poems, so one poet can fill a batch.
-- **How long may a withdrawn poem be kept?** Its last text stays in the secretary's register, so that it gets its number back if it returns.
+- **How long may a withdrawn poem be kept?** The drafts that it last had stay in the secretary's register, so that it gets its number back if it returns.
 
 ## Rules that must always hold
 1. A judge reads exactly the bytes that the poet sent, or nothing.
@@ -41,7 +41,7 @@
 - A file that's overwritten is a revision from 20% up, heading included, unless it has become a near match for another entry. Otherwise it's held.
 - A draft that has been accepted isn't sorted again.
 - An exact copy or a rename changes nothing.
-- The draft that was sent last is the one that's judged, or of those that arrive together, the one modified last. If it's removed, the one before it returns.
+- The draft that was sent last is the one that's judged, or of those that arrive together, the one modified last. If it's removed, the one before it returns. The drafts of a withdrawn poem count as sent when they come back.
 - While an overwritten file is held or can't be read, its last accepted text stands. So do the entries of a folder that can't be read.
 - A revision, or a withdrawn poem that comes back, goes at once to the judges who had it.
 - A poet's folder settles as a whole. Until it has, its withdrawals wait, and its poems join no batch.

@@ -11,7 +11,7 @@ pub data Upload { file: Text, text: List<u8> }
 // A text that was accepted. A text that the poet sent later has a higher `arrival`.
 pub data Draft { file: Text, text: List<u8>, arrival: Int }
 
-// A poem. A withdrawn one keeps its last draft, so that it's known again if it comes back.
+// A poem. A withdrawn one keeps its last drafts, so that they're known again if they come back.
 pub data Entry { current: Draft, earlier: List<Draft> = [], is_withdrawn: Bool = false }
 
 // Where an entry is in its portfolio.
@@ -65,12 +65,12 @@ spec fn Entry.holds(self, text: [u8]) -> Bool {
   @current.text == text or any draft in @earlier { draft.text == text }
 }
 
-// Every position is still there, and any text that's new to an entry is from `uploads`.
-spec fn gains_only(was: [Entry], now: [Entry], uploads: [Upload]) -> Bool {
+// Every position is still there, and any text that's new to an entry is one of `texts`.
+spec fn gains_only(was: [Entry], now: [Entry], texts: [List<u8>]) -> Bool {
   now.size >= was.size and every position, entry in now {
     every text: List<u8> {
       if entry.holds(text) and not (position < was.size and was[position].holds(text)) {
-        any upload in uploads { upload.text == text }
+        texts.has(text)
       }
     }
   }
@@ -93,15 +93,18 @@ pub fn Portfolio.take_in(edit self, uploads: [Upload], unread: [Text], screen: S
   }
 
   // No text is made up or altered on the way in.
-  claim gains_only(old @entries, @entries, uploads)
+  claim gains_only(old @entries, @entries, uploads.map(upload => upload.text))
 
-  for edit entry in @entries { entry.follow_renames(uploads) }
-  new_texts = uploads.filter(upload => not @has_text(upload.text))
+  arrived = @as_drafts(uploads.filter(upload => not @is_entered(upload.text)))
+  new_texts = arrived.filter(draft => not @has_text(draft.text))
+  for edit entry in @entries {
+    if entry.is_withdrawn { entry.bring_back(arrived) } else { entry.follow_renames(uploads) }
+  }
+
   @sort(new_texts, screen)
 
   // While a file's new text is held or can't be read, its accepted text stands.
-  undecided =
-    new_texts.filter(upload => not @has_text(upload.text)).map(upload => upload.file) + unread
+  undecided = new_texts.filter(draft => not @has_text(draft.text)).map(draft => draft.file) + unread
   for edit entry in @entries { entry.drop_missing_drafts(uploads, undecided) }
 }
 
@@ -193,9 +196,31 @@ fn Portfolio.has_text(self, text: [u8]) -> Bool {
   @entries.any(entry => entry.has_draft(draft => draft.text == text))
 }
 
-// Makes each upload a new entry or a revision, or else holds it.
-fn Portfolio.sort(edit self, uploads: [Upload], screen: Screen) {
-  claim gains_only(old @entries, @entries, uploads)
+fn Portfolio.is_entered(self, text: [u8]) -> Bool {
+  @entries.any(entry => not entry.is_withdrawn and entry.has_draft(draft => draft.text == text))
+}
+
+// Gives each upload its turn. A text keeps its turn while it's held, so that it can't displace a
+// later draft.
+fn Portfolio.as_drafts(edit self, uploads: [Upload]) -> List<Draft> {
+  claim identical(@entries, old @entries)
+  claim every draft in result {
+    any upload in uploads { upload.file == draft.file and upload.text == draft.text }
+  }
+
+  var drafts = List<Draft>()
+  for upload in uploads {
+    digest = digest_of(upload.text)
+    arrival = @held.first_where(held => held.digest == digest)?.arrival else @next_arrival()
+    drafts.push(Draft { file: upload.file, text: upload.text, arrival })
+  }
+
+  drafts
+}
+
+// Makes each draft a new entry or a revision, or else holds it.
+fn Portfolio.sort(edit self, drafts: [Draft], screen: Screen) {
+  claim gains_only(old @entries, @entries, drafts.map(draft => draft.text))
 
   // A text is only accepted as what the secretary ruled it to be, or on a guess that was sure.
   claim before Portfolio.accept(_, draft, kinship) {
@@ -203,23 +228,20 @@ fn Portfolio.sort(edit self, uploads: [Upload], screen: Screen) {
       or (last guess_kinship returned :sure(guessed) and guessed == kinship)
   }
 
-  was_held = replace(edit @held, [])
-  if uploads.is_empty() { return }
+  @held.clear()
+  if drafts.is_empty() { return }
   var fingerprints = @entries.map(entry => entry.drafts().map(draft => Fingerprint(draft.text)))
-  for upload in uploads {
-    invariant gains_only(old @entries, @entries, uploads)
+  for draft in drafts {
+    invariant gains_only(old @entries, @entries, drafts.map(each => each.text))
 
-    if @has_text(upload.text) { continue }  // It's a copy of one that was just accepted.
+    if @has_text(draft.text) { continue }  // It's a copy of one that was just accepted.
 
-    // A text keeps its turn while it's held, so that it can't displace a later draft.
-    digest = digest_of(upload.text)
-    arrival = was_held.first_where(held => held.digest == digest)?.arrival else @next_arrival()
-
-    fingerprint = Fingerprint(upload.text)
+    digest = digest_of(draft.text)
+    fingerprint = Fingerprint(draft.text)
     guess: Guess = if @rulings.get(digest) is some(kinship) {
       :sure(kinship)
     } else {
-      overwritten = @live_entry_named(upload.file)
+      overwritten = @live_entry_named(draft.file)
       likenesses = List.filled_by(@entries.size, position => {
         @entries[position].likeness(fingerprint, fingerprints[position], overwritten is none)
       })
@@ -227,9 +249,8 @@ fn Portfolio.sort(edit self, uploads: [Upload], screen: Screen) {
       guess_kinship(likenesses, overwritten)
     }
 
-    doubts = @open_doubts(upload.text, screen)
-    held = Held { file: upload.file, digest, arrival, doubts }
-    draft = Draft { file: upload.file, text: upload.text, arrival }
+    doubts = @open_doubts(draft.text, screen)
+    held = Held { file: draft.file, digest, arrival: draft.arrival, doubts }
     if doubts.is_empty() { _ = @rulings.swap_remove(digest) }
     match guess {
       :unsure(resembles) => @held.push(Held { ..held, resembles })
@@ -330,7 +351,6 @@ fn Entry.add_draft(edit self, draft: Draft) {
 
   var drafts: List<Draft> = if @is_withdrawn { [] } else { @drafts() }
   drafts.push(draft)
-  drafts.sort_by(each => each.arrival)
   @set_drafts(drafts)
 }
 
@@ -341,10 +361,19 @@ fn Entry.set_drafts(edit self, take drafts: List<Draft>) {
     }
   }
 
-  latest = drafts.pop()
-  @is_withdrawn = latest is none
+  @is_withdrawn = drafts.is_empty()
+  drafts.sort_by(draft => draft.arrival)
+  @current = drafts.pop() else return
   @earlier = drafts
-  if latest is some(draft) { @current = draft }
+}
+
+// A withdrawn entry is back if any of its drafts is. Those take new turns, like any that arrive.
+fn Entry.bring_back(edit self, arrived: [Draft]) {
+  claim every text: List<u8> {
+    if @holds(text) { (old self).holds(text) }
+  }
+
+  @set_drafts(@drafts().filter_map(had => arrived.first_where(draft => draft.text == had.text)))
 }
 
 fn Entry.follow_renames(edit self, uploads: [Upload]) {
@@ -352,9 +381,6 @@ fn Entry.follow_renames(edit self, uploads: [Upload]) {
 
   @current.follow_rename(uploads)
   for edit draft in @earlier { draft.follow_rename(uploads) }
-
-  // A withdrawn entry is back if its text is.
-  if uploads.any(upload => upload.text == @current.text) { @is_withdrawn = false }
 }
 
 fn Draft.follow_rename(edit self, uploads: [Upload]) {
