@@ -118,7 +118,7 @@ fn report() -> Text {
 fn code_for(path: Str) -> Text {
   text = report()
   line = text.lines().first_where(line => line.contains(path) and line.contains("held as "))
-  copy (line?.cut_text("held as ").1 else panic("it isn't held")).first_bytes(12)
+  copy (line?.cut_text("held as ").1 else panic("it isn't held")).cut(':').0
 }
 
 test "the report says where each poem is, and what's held and why" with scenarios {
@@ -200,6 +200,23 @@ test "a code doesn't approve the same text from another poet" with scenarios {
     expect run_command("approve c {code_for("mair/")}").stdout == "approved mair/a.txt\n"
     expect_round(released: 1, held: 1)
     expect report().contains("gwen/a.txt: held as")
+  })
+}
+
+// Returns a line of spaces and tabs, which a reader doesn't see.
+fn hidden(number: Int) -> Text { number.to_radix(2, 48).replace("0", " ").replace("1", "\t") }
+
+test "a code doesn't approve another text that was made to share it" with scenarios {
+  // These two were found in seconds, by a search for hashes that start with the same 12 digits.
+  harmless = "{sea}\nMae gwên ar y don\n{hidden(144390702889105)}\n"
+  signed = "{sea}\ngan Gwen Tomos\n{hidden(279164300018006)}\n"
+  with_entrants(only_gwen, [("gwen/a.txt", harmless)], () => {
+    expect_round(released: 0, held: 1)
+    shown = code_for("gwen/")
+    write_file("c/entries/gwen/a.txt", signed)
+    expect_round(released: 0, held: 1)
+    expect run_command("approve c {shown}").exit_code == 1
+    expect_round(released: 0, held: 1)
   })
 }
 
