@@ -123,6 +123,17 @@ test "an approval covers one text, and only the doubts that were raised" {
   expect portfolio.is_cleared(signed, wider)
 }
 
+// A search for two texts with one code takes about the square root of the number of codes.
+test "there are too many codes for a poet to find two texts that share one" (poem: List<u8>) {
+  codes = List.filled_by(64, variant => {
+    digest = digest_of(concat([poem, "{variant}"]))
+    Held { file: "a", digest, arrival: 1, doubts: [:name("Gwen Tomos")] }.code("gwen")
+  })
+
+  varied_digits = List.filled_by(codes[0].size, at => Set.of(codes.map(code => code[at])).size)
+  expect varied_digits.count(values => values > 8) >= 32
+}
+
 test "a draft that's approved late doesn't displace a later one" {
   var portfolio = with_files([("a", signed), ("a2", sea_revised)])
   portfolio.approve(copy portfolio.held[0], none)
