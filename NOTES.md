@@ -2,7 +2,6 @@
 
 ## Open questions
 - **Is it all right for a crash to leave part of a batch?** Copies are moved in one at a time, so a crash among them is an exception to rule 4, and so is adding the rest. Avoiding that would mean replacing a judge's whole folder, with their notes in it. After a crash, what arrived is told from the folder, so copies that the judge has removed by then count as new again.
-- **Should approval codes be longer?** They have 12 hex digits, so a poet who set out to could make two held texts with the same doubts and the same code, and swap them before the secretary approves one.
 - **Should a different poem that overwrites a file be held when the heading is the same?** A shared heading should never let one poem replace another, but overwriting was to work as before. So there the heading still counts, and the new poem takes the old one's number.
 - **Is 20% the right bar once a heading is set aside?** Two poems that share 20% to 60% of their own pairs are held if they have no heading, but a long shared one can make them a revision.
 - **Should a web address or a handle be picked out of a longer contact,** as an e-mail address is? With "gwefan: cerddi.example" listed, "cerddi.example" alone isn't found.

@@ -169,10 +169,13 @@ pub fn Portfolio.separate(edit self, file: Str) {
   @entries.push(Entry { current: draft })
 }
 
+// With many fewer, a poet could search for a harmless text and a signed one that share a code.
+const code_digits = 32
+
 // Returns what the secretary types to approve this text. It changes with the text and with the
 // reasons for holding it, so an approval can't apply to something that the secretary hasn't seen.
 pub fn Held.code(self, poet: Str) -> Text {
-  copy digest_of("{poet}/{@digest} {@doubts} {@resembles}").first_bytes(12)
+  copy digest_of("{poet}/{@digest} {@doubts} {@resembles}").first_bytes(code_digits)
 }
 
 // Returns the texts that weren't accepted, and the entries that are no longer cleared.
