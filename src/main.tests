@@ -7,6 +7,7 @@ import server/scenarios {
 }
 import system { FileTime }
 import tasks
+import unix { SignalKind }
 import ./samples { heading, hill, sail, sea, sea_revised, verse, wave }
 
 const rules = """
@@ -563,6 +564,24 @@ test "a signal doesn't stop the watcher partway through a round" with scenarios 
     watcher.signal(:term)
     expect watcher.wait_for_exit(1m) == 0
     expect has_verses([1, 2, 3]) and report().starts_with("3 released")
+  })
+}
+
+test "no signal stops a round that has begun, or begins one" with scenarios {
+  with_three_poems(() => {
+    set_disk_fault(:slow(1s), optional: true)
+    is_watch = each(false, true)
+    command = start_command(if is_watch { "watch c --settle 5s" } else { "once c --settle 5s" })
+    signal_time = each(2s, 5500ms, 7500ms, 9500ms, 11500ms)
+    wait(signal_time)
+    signal: SignalKind = each(:int, :term, :hup)
+    command.signal(signal)
+    expect command.wait_for_exit(1m) == (if is_watch { 0 } else { signal.exit_code() })
+    if signal_time < 5s {
+      expect has_verses([]) and read_file("c/secretary/report.txt") is none
+    } else {
+      expect has_verses([1, 2, 3]) and report().starts_with("3 released")
+    }
   })
 }
 
