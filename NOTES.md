@@ -54,4 +54,5 @@
 
 **Stopping the work**
 - Nothing is released or withdrawn while a settings file is changing, is open for writing or has a mistake, such as a conflict with an unlisted poet. The same goes if entries/ is missing, or the register is damaged or lost. The watcher says what's wrong in the report, and goes on when it's mended.
+- Ctrl-C, SIGTERM and SIGHUP give a round that has begun a minute to finish. A second Ctrl-C ends it as a crash would.
 - It's a mistake for entrants.csv to have anything in a column besides its three, or a contact in a row with no folder or name. An empty column or row is harmless.

@@ -4,6 +4,7 @@ import io
 import sockets
 import system
 import tasks
+import unix { SignalKind }
 import zone
 import ./competition
 import ./copies
@@ -73,24 +74,33 @@ fn Ruling.kinship(self) -> Kinship? {
   }
 }
 
+const stop_signals: List<SignalKind> = [:int, :term, :hup]
+
 // How long a round that's under way has to finish, after a signal.
 const grace = 1m
 
 fn watch(folder: Path, settle_time: Duration) -> u8 {
   local = zone.local(system.time_zone())
-  _ = sockets.until_signal(
-    [:int, :term, :hup],
-    grace,
-    () => watcher.run(folder, settle_time, local),
-  )
+  _ = sockets.until_signal(stop_signals, grace, () => watcher.run(folder, settle_time, local))
   0
 }
 
 fn run_once(folder: Path, settle_time: Duration) -> u8 {
+  (exit_code, received) = sockets.until_signal(stop_signals, grace, () => {
+    var inbox = Inbox(settle_time)
+    _ = inbox.look(io.Folder.open_to_read(folder))
+    if tasks.sleep(settle_time) is not :woke { return 1 }
+
+    // A signal mustn't leave the judges with part of a batch.
+    tasks.uncanceled(forever, () => run_round(folder, edit inbox))
+  })
+
+  if received is some(signal) { Signals.exit_with_signal(signal) }
+  exit_code
+}
+
+fn run_round(folder: Path, edit inbox: Inbox) -> u8 {
   local = zone.local(system.time_zone())
-  var inbox = Inbox(settle_time)
-  _ = inbox.look(io.Folder.open_to_read(folder))
-  _ = tasks.sleep(settle_time)
   _ = inbox.look(io.Folder.open_to_read(folder))
   outcome = round.run(folder, inbox, local.to_local(Clock.now()).date)
     else return io.report(1, "blind-copies: the settings are being changed, so nothing was done")
