@@ -303,6 +303,16 @@ test "a judge who's taken off the list keeps no copies" with scenarios {
   })
 }
 
+test "a judge's folder that the secretary made is closed to the other judges" with scenarios {
+  with_competition(() => {
+    main_host().run_function(() => io.make_folders("c/judges/menna"))
+    main_host().run_function(() => file_details.chmod("c/judges/menna", 0o755))
+    once()
+    mode = main_host().run_function(() => file_details.metadata("c/judges/menna", false)?.mode)
+    expect mode == 0o750 and has_exactly("menna", [sea, hill])
+  })
+}
+
 test "a mistake in the settings stops everything" with scenarios {
   with_competition(() => {
     write_file("c/entrants.csv", "{entrants}\nmair,Mair,")
