@@ -96,6 +96,25 @@ test "a judge's folder is closed to others, and copies that are being made to th
   expect details_of("menna").mode == 0o750 and details_of("menna/{staging_folder}").mode == 0o700
 }
 
+// The program's own user can still work in it.
+type FolderMode = Int where 0o700 <= it <= 0o777
+
+test "whatever its mode, a folder is closed to others before it gets a copy" (mode: FolderMode) {
+  deliver(top(), "menna", [poem(1, "un")])
+  set_group = each(0, 0o2000)
+  file_details.chmod("c/judges/menna", set_group | mode)
+  poems: List<Released> = each([poem(1, "un")], [poem(1, "un"), poem(2, "dau")])
+  Fs.failing_changes = [each(0..30)]
+  deliver(top(), "menna", poems) catch _ {}
+  Fs.failing_changes = []
+  expect details_of("menna").mode % 8 == 0 or not names("menna").has("poem-2.txt")
+
+  var troubles = List<io.Error>()
+  take_back(top(), poems, edit troubles)
+  deliver(top(), "menna", poems)
+  expect details_of("menna").mode == set_group | (mode & 0o770)
+}
+
 test "a full disk delivers none of a batch" {
   deliver(top(), "menna", [])
   Fs.free_bytes = 3
