@@ -42,7 +42,7 @@ A poet's folder is read once it has been still for 30 seconds, or for `--settle 
 | competition.json, entrants.csv | the secretary | As above. Semicolons separate a poet's names or contacts. Anything in another column is a mistake, and stops the work |
 | secretary/ | the secretary | report.txt, which says what's held and whose each number is, and the register, which needs backing up |
 
-The program makes secretary/ private, and closes each judge's folder to all but its owner and group. The other permissions are yours to set: **give a judge their own folder and nothing else.**
+The program keeps its files in secretary/ private, and closes each judge's folder to all but its owner and group. If it isn't allowed to close one, it reports that and delivers nothing there until you do, by `chmod o=`. The other permissions are yours to set: **give a judge their own folder and nothing else.**
 
 It can't recognize a poet's style or an acrostic, or take back a copy that a judge has saved under another name. A judge who keeps watch sees when a batch or a revision comes, and so does one who reads the files' birth times or inode numbers, which Linux doesn't let a program set. Those don't show the order of arrival within a batch. NOTES.md has the finer rules.
 

@@ -125,6 +125,7 @@ pub fn deliver(top: io.Folder, judge: Str, released: [Released]) {
   top.make_folders(judges_folder)
   top.make_folders(path, mode: 0o750)
   folder = top.subfolder(path)
+  close_to_others(folder)
 
   theirs = released.filter(poem => poem.judges.has(judge))
   var due = List<Released>()
@@ -141,6 +142,12 @@ pub fn deliver(top: io.Folder, judge: Str, released: [Released]) {
   if not due.is_empty() or folder.stat()?.modified != neutral_time {
     even_out_times(folder, theirs)
   }
+}
+
+// The secretary may have made the folder, and the other judges mustn't be able to read it.
+fn close_to_others(folder: io.Folder) {
+  mode = file_details.metadata_of(folder).mode
+  if mode & 0o007 != 0 { file_details.set_metadata(folder, mode: mode & 0o7770) }
 }
 
 fn has_true_copy(folder: io.Folder, poem: Released) -> Bool {
