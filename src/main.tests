@@ -8,7 +8,7 @@ import server/scenarios {
 import system { FileTime }
 import tasks
 import unix { SignalKind }
-import ./samples { heading, hill, sail, sea, sea_revised, verse, wave }
+import ./samples { heading, hill, nonsense, sail, sea, sea_revised, verse, wave }
 
 const rules = """
   \{"closing_day": "2027-03-10", "minimum_batch": 2,
@@ -414,6 +414,19 @@ test "a whole name inside a longer word holds a poem, and a part of one doesn't"
   with_entrants(only_gwen, poems, () => {
     expect_round(released: 1, held: 2)
     expect has_exactly("menna", [bees])
+  })
+}
+
+test "one word of a name in Arabic letters holds a poem" with scenarios {
+  list = "folder,names,contacts\nahmed,Ahmed Ali; أحمد علي,\n"
+  with_entrants(list, [("ahmed/a.txt", "{tide}أحمد\n")], () => expect_round(released: 0, held: 1))
+}
+
+test "a second poem in Hebrew letters doesn't replace the first" with scenarios {
+  poems = [1, 2].map(seed => nonsense("אבגדהוזחטיכלמנסעפצקרשת", seed))
+  with_entrants(only_gwen, [("gwen/a.txt", poems[0]), ("gwen/b.txt", poems[1])], () => {
+    expect_round(released: 2, held: 0)
+    expect has_exactly("menna", poems)
   })
 }
 

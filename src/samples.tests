@@ -1,4 +1,5 @@
 // Poems that several modules' tests share.
+import random
 
 pub const sea = """
   Mae'r llanw'n dod yn araf dros y traeth,
@@ -43,3 +44,15 @@ pub const sail = "Hwyl goch ymhell o gychod\nyw'r haf na fyn eto ddod.\n"
 
 // Returns a poem that's unrelated to those with other numbers.
 pub fn verse(number: Int) -> Text { "pennill {number} llinell {number} diwedd {number}\n" }
+
+// Returns 24 lines of words that are drawn from these letters.
+pub fn nonsense(alphabet: Str, seed: Int) -> Text {
+  letters = alphabet.char_list()
+  var rng = random.new(u64.wrap(seed)), poem = ""
+  for word in 1..=24 * 6 {
+    for _ in 0..5 { poem.push_char(letters[rng.below(letters.size)]) }
+    poem.add(if word % 6 == 0 { "\n" } else { " " })
+  }
+
+  poem
+}
