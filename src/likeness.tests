@@ -1,4 +1,6 @@
-import ./samples { heading, hill, sail, sea, sea_revised, sea_rewritten, verse, wave }
+import ./samples {
+  Alphabet, heading, hill, nonsense, sail, sea, sea_revised, sea_rewritten, verse, wave,
+}
 
 fn compare(first: [u8], second: [u8]) -> Likeness {
   Fingerprint(first).likeness(Fingerprint(second))
@@ -19,6 +21,13 @@ test "poems that share only common words are unrelated" {
   expect compare(sea, hill) == :unrelated
   expect compare(verse(1), verse(2)) == :unrelated
   expect compare("***", "---") == :unrelated
+}
+
+test "in any alphabet, poems are compared by their words" (alphabet: Alphabet, seed: u16) {
+  poem = nonsense(alphabet.letters, seed)
+  other = nonsense(alphabet.letters, Int(seed) + 1)
+  expect compare(poem, other) == :unrelated
+  expect compare(poem, poem.replace(poem.lines()[0], other.lines()[0])) == :same_poem
 }
 
 test "likeness is the same in both directions" (first: List<u8>, second: List<u8>) {

@@ -56,3 +56,14 @@ pub fn nonsense(alphabet: Str, seed: Int) -> Text {
 
   poem
 }
+
+pub table Alphabet | letters: Str {
+  latin            | "abcdefghilmnoprstuwy"
+  cyrillic         | "абвгдежзиклмнопрстуф"
+  hebrew           | "אבגדהוזחטיכלמנסעפצקרשת"
+  arabic           | "ابتجحدرزسشصطعفقكلمنهوي"
+  devanagari       | "कखगघचछजटडणतथदनपबमयरलवसह"
+  thai             | "กขคงจชซดตถทนบปผพมยรลวสห"
+  hangul           | "가나다라마바사아자차고노도로모보소오"
+  hiragana         | "あいうえおかきくけこさしすせそたちつてと"
+}

@@ -1,4 +1,5 @@
 import ./competition { Entrant }
+import ./samples { Alphabet, nonsense }
 
 fn doubts_in(poem: [u8]) -> List<Doubt> {
   entrant = Entrant {
@@ -47,6 +48,18 @@ test "a name is found after a mutation" {
 test "names from other languages are found" {
   expect doubts_in("laski") == [:name("Llwyd Łaski")]
   expect doubts_in("作者李白也") == [:name("李白")]
+}
+
+test "in any alphabet, each word of a name is found" (alphabet: Alphabet, seed: u16) {
+  text = nonsense(alphabet.letters, seed)
+  name = text.lines()[0]
+  screen = Screen(Entrant { names: [name], contacts: [] })
+  for word in name.split(' ') { expect screen.doubts("Y môr\n{word}\n") == [:name(name)] }
+}
+
+test "a name is found with a prefix or an ending, in scripts that join those on" {
+  (name, poem) = each(("أحمد", "لأحمد"), ("דוד", "לדוד"), ("민준", "민준이"), ("สมชาย", "โดยสมชาย"))
+  expect Screen(Entrant { names: [name], contacts: [] }).doubts(poem) == [:name(name)]
 }
 
 test "contact details are found however they're written" {
