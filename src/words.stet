@@ -3,13 +3,14 @@ import text_search
 import unicode
 
 // `letters` is all of the words run together, and `edges` has the offsets at which they start and
-// end, in order.
-pub type Words { pub readonly letters: Text, edges: List<Size> }
+// end, in order. `seams` has those too, and each place where one may start without a space.
+pub type Words { pub readonly letters: Text, edges: List<Size>, seams: List<Size> }
 
 type Kind =
   | letter
   | digit
-  | ideograph  // of a script that needn't put spaces between its words
+  | caseless   // of a script such as Arabic or Thai, which may join one word to another
+  | ideograph  // a word in itself
   | separator
   | invisible  // an accent, a soft hyphen or the like, which doesn't end a word
 
@@ -21,7 +22,7 @@ fn kind_of(c: Char) -> Kind {
   match unicode.category(c) {
     :lowercase_letter | :uppercase_letter | :titlecase_letter => :letter
     :decimal_number => :digit
-    :other_letter => :ideograph
+    :other_letter => if unicode.script(c) is :han { :ideograph } else { :caseless }
     :nonspacing_mark | :spacing_mark | :enclosing_mark => :invisible
     else => :separator
   }
@@ -30,12 +31,13 @@ fn kind_of(c: Char) -> Kind {
 pub fn is_in_word(c: Char) -> Bool { kind_of(c.lower_ascii()) is not :separator }
 
 pub fn Words.new(text: Str) -> Words {
-  var letters = "", edges = List<Size>(), previous = Kind.separator
+  var letters = "", edges = List<Size>(), seams = List<Size>(), previous = Kind.separator
   for c in text_search.fold(unicode.nfkd(text)).chars {
     kind = kind_of(c)
     if kind is :invisible { continue }
     if kind is not :separator {
       if kind != previous or kind is :ideograph { edges.push(letters.size) }
+      if kind != previous or kind is :ideograph | :caseless { seams.push(letters.size) }
       letters.push_char(c)
     }
 
@@ -43,7 +45,8 @@ pub fn Words.new(text: Str) -> Words {
   }
 
   edges.push(letters.size)
-  Words { letters, edges }
+  seams.push(letters.size)
+  Words { letters, edges, seams }
 }
 
 // Returns each run of `length` words in a row, with nothing between them.
@@ -57,11 +60,11 @@ pub fn Words.runs(self, length: Size) -> List<Text> {
 pub fn Words.spell(self, letters: Str) -> Bool {
   // Nearly every search ends with the first test, which is the quick one.
   if letters.is_empty() or not @letters.contains(letters) { return false }
-  @edges.any(start => @letters[start..].starts_with(letters) and @is_edge(start + letters.size))
+  @seams.any(start => @letters[start..].starts_with(letters) and @is_seam(start + letters.size))
 }
 
-fn Words.is_edge(self, offset: Int) -> Bool {
-  @edges.get(@edges.partition_point(edge => edge < offset)) == offset
+fn Words.is_seam(self, offset: Int) -> Bool {
+  @seams.get(@seams.partition_point(seam => seam < offset)) == offset
 }
 
 expect Words("Mae'r DŴR  yn-oer, 2x").runs(1) == ["mae", "r", "dwr", "yn", "oer", "2", "x"]
