@@ -417,6 +417,16 @@ test "a whole name inside a longer word holds a poem, and a part of one doesn't"
   })
 }
 
+test "a name holds a poem when it's written without its hyphen or apostrophe" with scenarios {
+  list = "folder,names,contacts\nsian,Siân Parry-Jones,\nsean,Sean O'Brien,\nmari,Mari-Ann Huws,\n"
+  poems: [(Str, Str)] = [
+    ("sian/a.txt", "{tide}S. ParryJones\n"),
+    ("sean/a.txt", "{mist}S. OBrien\n"),
+    ("mari/a.txt", "{leaves}Mariann\n"),
+  ]
+  with_entrants(list, poems, () => expect_round(released: 0, held: 3))
+}
+
 test "one word of a name in Arabic letters holds a poem" with scenarios {
   list = "folder,names,contacts\nahmed,Ahmed Ali; أحمد علي,\n"
   with_entrants(list, [("ahmed/a.txt", "{tide}أحمد\n")], () => expect_round(released: 0, held: 1))
