@@ -221,3 +221,37 @@ test "an initial counts toward a whole name, but initials alone aren't one" {
   expect screen.doubts("@gtomosbardd") == [:name("G. Tomos, B.A.")]
   expect screen.doubts("Aderyn bach heno") == []
 }
+
+table Joint  | spelling: Str {
+  nothing    | ""
+  space      | " "
+  hyphen     | "-"
+  apostrophe | "’"
+}
+
+const name_words: List<Text> = ["Anna", "Mair", "van", "der", "O", "Brien"]
+
+test "spacing and punctuation don't hide a part of a name" (listed: [Joint; 6], signed: Joint) {
+  var name = ""
+  for at, word in name_words {
+    name.add(word + (if listed[at] is :nothing { " " } else { listed[at].spelling }))
+  }
+
+  screen = Screen(Entrant { names: [name], contacts: [] })
+  for first in 0..name_words.size {
+    for second in 0..name_words.size {
+      if first == second { continue }
+      stretch = name_words[min(first, second)..=max(first, second)]
+      for part in [[name_words[first], name_words[second]].join("|"), stretch.join("|")] {
+        // A part is held with any joints if it's held with spaces.
+        expect screen.doubts(part.replace("|", signed.spelling))
+          == screen.doubts(part.replace("|", " "))
+      }
+    }
+  }
+}
+
+test "each part of a name in Chinese characters is found" {
+  screen = Screen(Entrant { names: ["山田 太郎"], contacts: [] })
+  expect screen.doubts(each("山田", "作者太郎也")) == [:name("山田 太郎")]
+}
