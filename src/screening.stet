@@ -68,13 +68,36 @@ const particles: List<Text> = ["ap", "ab", "ferch", "merch", "yr", "the", "de", 
 // A whole name gives the poet away, and so does any word of it, or a phone number put beside it.
 fn name_clue(name: Str) -> Clue {
   words = Words(name)
-  parts = words.runs(1).filter(part => part.char_count() > 1 and not particles.has(part))
   Clue {
     doubt: :name(name),
-    phrases: with_mutations([words.letters] + parts),
+    phrases: with_mutations([words.letters] + telling_parts(words.runs(1))),
     numbers: numbers_in(name),
     whole_names: whole_names_in(name),
   }
+}
+
+// Returns each word of a name that says something, and the ways to run it together with the others,
+// as "OBrien" and "ParryJones" do.
+fn telling_parts(name: [Text]) -> List<Text> {
+  var parts = List<Text>()
+  for first, word in name {
+    for last in first..name.size {
+      if name[first..=last].any(each => is_telling(each)) {
+        parts.push(name[first..=last].join(""))
+      }
+
+      if last > first and (is_telling(word) or is_telling(name[last])) {
+        parts.extend([word + name[last], name[last] + word])
+      }
+    }
+  }
+
+  parts
+}
+
+fn is_telling(word: Str) -> Bool {
+  is_initial = word.char_list() is [letter] and unicode.script(letter) is not :han
+  not (is_initial or particles.has(word))
 }
 
 // Returns the names of two or more words, each run together. A secretary may list one as
@@ -171,12 +194,12 @@ const mutations: List<(Text, Text)> = [
 ]
 
 fn with_mutations(phrases: [Text]) -> List<Text> {
-  var forms = copy phrases
+  var forms = Set.of(phrases)
   for phrase in phrases {
     for (plain, mutated) in mutations {
-      if phrase.strip_prefix(plain) is some(rest) { forms.push_unique("{mutated}{rest}") }
+      if phrase.strip_prefix(plain) is some(rest) { forms.add("{mutated}{rest}") }
     }
   }
 
-  forms
+  forms.keys()
 }
