@@ -384,6 +384,21 @@ test "an e-mail address holds a poem when its contact has more in it" with scena
   })
 }
 
+test "so does a web address, a handle or a street that's listed after a label" with scenarios {
+  list = """
+    folder,names,contacts
+    gwen,Gwen Tomos,gwefan: cerddi.example
+    tegid,Tegid Huws,Instagram @odlau77
+    mair,Mair Prys,"Cyfeiriad: 3 Stryd Fawr, Nefyn"
+    """
+  poems: [(Str, Str)] = [
+    ("gwen/a.txt", "{tide}cerddi.example\n"),
+    ("tegid/a.txt", "{mist}@odlau77\n"),
+    ("mair/a.txt", "{leaves}3 Stryd Fawr\n"),
+  ]
+  with_entrants(list, poems, () => expect_round(released: 0, held: 3))
+}
+
 test "details in another column stop the work" with scenarios {
   list = "folder,names,contacts,email\ngwen,Gwen Tomos,,awen77@example.org\n"
   with_entrants(list, [("gwen/a.txt", "{tide}awen77@example.org\n")], () => {
