@@ -89,6 +89,10 @@ test is_held_by {
   "e-bost: gwen.haf@example.org", "haf"                    => false
   "e-bost: awen77@example.org", "bardd77@example.org"      => false
   "dilynwch fi ar @gwenbardd", "ar y traeth"               => false
+  "instagram@odlau77", "@odlau77"                          => true
+  "gwefan: cerddi.example", "gwefan y cerddi"              => false
+  "lluniau.example/in/awen", "in"                          => false
+  "Blwch P.O. 12", "pan bo'r nos"                          => false
 }
 
 test "what can't be checked as plain text is doubtful" {
@@ -110,7 +114,7 @@ test "any name with a letter in it is found" (name: Text, contact: Text) {
 }
 
 // A secretary copies details as the poet gave them, so a cell can have several in any layout.
-type Detail = phone(area: u16, local: u32) | email(User) | remark(Remark)
+type Detail = phone(area: u16, local: u32) | email(User) | site(Site) | remark(Remark)
 
 table User | spelling: Str {
   plain    | "awen77"
@@ -119,11 +123,18 @@ table User | spelling: Str {
   hyphened | "o'r-bala"
 }
 
+table Site      | spelling: Str                    | signature: Str {
+  bare          | "cerddi.example"                 | "www.cerddi.example"
+  full          | "https://www.odlau-mân.example/" | "odlau-mân.example"
+  profile       | "lluniau.example/u/bardd_9"      | "@bardd_9"
+  handle        | "@trydar"                        | "trydar"
+  dotted_handle | "@y.prifardd"                    | "@y.prifardd"
+}
+
 table Remark | spelling: Str {
   label      | "e-bost"
   name       | "Gwen Tomos"
   address    | "3 Stryd Fawr, LL55 4UR"
-  handle     | "@trydar"
 }
 
 // What comes after a detail.
@@ -148,6 +159,7 @@ fn Detail.spelling(self) -> Text {
   match self {
     :phone(area, local) => "(0{area}) {Int(local).zero_pad(6)}"
     :email(user) => "{user.spelling}@example.org"
+    :site(site) => site.spelling
     :remark(remark) => remark.spelling
   }
 }
@@ -165,11 +177,12 @@ fn Detail.signatures(self) -> List<Text> {
         + List.filled_by(digits.size - 5, at => { "{digits[at..at + 3]}-{digits[at + 3..at + 6]}" })
     }
     :email(user) => [@spelling(), user.spelling]
+    :site(site) => [site.spelling, site.signature]
     :remark(_) => []
   }
 }
 
-test "every number and e-mail address in a contact is found, in any layout" (cell: Cell) {
+test "every number, handle and address in a contact is found, in any layout" (cell: Cell) {
   contact = spell_cell(cell)
   screen = Screen(Entrant { names: [], contacts: [contact] })
   for signature in cell.flat_map(((detail, _)) => detail.signatures()) {
@@ -179,7 +192,13 @@ test "every number and e-mail address in a contact is found, in any layout" (cel
   expect screen.doubts("Y môr neu'r mynydd\n1 Mawrth 2027, example.org\n") == []
 }
 
-test "so is one that's listed among the names" (cell: Cell) {
+test "a label doesn't hide what follows it" (remark: Remark, before: Cell, after: Cell) {
+  label = each("cyfeiriad: ", "Ffugenw:", "Tŷ haf ：")
+  contact = "{spell_cell(before)},{label}{remark.spelling},{spell_cell(after)}"
+  expect remark.spelling.split(',').all(line => is_held_by(contact, line))
+}
+
+test "any of those that's listed among the names is found too" (cell: Cell) {
   name = "Gwen Tomos {spell_cell(cell)}"
   screen = Screen(Entrant { names: [name], contacts: [] })
   for signature in cell.flat_map(((detail, _)) => detail.signatures()) {
