@@ -4,7 +4,6 @@
 - **Is it all right for a crash to leave part of a batch?** Copies are moved in one at a time, so a crash among them is an exception to rule 4, and so is adding the rest. Avoiding that would mean replacing a judge's whole folder, with their notes in it. After a crash, what arrived is told from the folder, so copies that the judge has removed by then count as new again.
 - **Should a different poem that overwrites a file be held when the heading is the same?** A shared heading should never let one poem replace another, but overwriting was to work as before. So there the heading still counts, and the new poem takes the old one's number.
 - **Is 20% the right bar once a heading is set aside?** Two poems that share 20% to 60% of their own pairs are held if they have no heading, but a long shared one can make them a revision.
-- **Should a web address or a handle be picked out of a longer contact,** as an e-mail address is? With "gwefan: cerddi.example" listed, "cerddi.example" alone isn't found.
 - **Should closing day itself be batched?** The spec asks for full batches only *before* closing day, so from its first minute each poem goes out as soon as it settles, and a judge who watches can see that day's order of arrival. To avoid that, set `closing_day` to the day after the deadline.
 - **Should late entries be refused?** The spec doesn't say, so entries, revisions and withdrawals are all still taken after closing day.
 - **Should a batch need several poets?** The minimum counts poems, so one poet can fill a batch.

@@ -111,17 +111,19 @@ fn whole_names_in(listed: Str) -> List<Text> {
     .map(parts => parts.join(""))
 }
 
-// A contact gives the poet away, and so does each phone number or e-mail address that's in it.
+// A contact gives the poet away, and so does each phone number, address or handle that's in it.
 fn contact_clue(contact: Str) -> Clue {
-  phrases = spellings_of(contact) + email_spellings_in(contact)
+  phrases = spellings_of(contact) + email_spellings_in(contact) + site_spellings_in(contact)
   Clue { doubt: :contact(contact), phrases: with_mutations(phrases), numbers: numbers_in(contact) }
 }
 
-// Returns the whole contact, each line of an address, and the user of an e-mail address.
+// Returns the whole contact, each line of an address with and without its label, and the user of an
+// e-mail address.
 fn spellings_of(contact: Str) -> List<Text> {
-  lowered = contact.lower_ascii()
+  lowered = unicode.nfkc(contact).lower_ascii()
   bare = lowered.trim_prefix("https://").trim_prefix("http://").trim_prefix("www.")
-  var phrases = bare.split_in(ascii_set(",\n")).map(line => Words(line).letters)
+  lines = bare.split_in(ascii_set(",\n")).list()
+  var phrases = (lines + lines.filter_map(line => line.cut(':').1)).map(line => Words(line).letters)
   phrases.push_unique(Words(bare).letters)
   if bare.cut('@') is (user, some(_)) { phrases.push(Words(user).letters) }
   phrases
@@ -144,6 +146,34 @@ fn email_spellings_in(contact: Str) -> List<Text> {
   }
 
   phrases
+}
+
+// Returns each handle, the host of each web address, and the end of its path, which may be a
+// handle.
+fn site_spellings_in(contact: Str) -> List<Text> {
+  text = unicode.nfkc(contact)
+  var phrases = List<Text>()
+  for word in unicode.split_where(text, c => not (is_in_address(c) or c is '@' | '/')) {
+    var has_host = false
+    pieces = word.split('/').filter(piece => not piece.is_empty())
+    for at, piece in pieces {
+      if piece.cut('@') is (user, some(rest)) {
+        // An e-mail address's domain says nothing on its own.
+        is_email = user.char_list().last() is some(c) and words.is_in_word(c) and is_host(rest)
+        if not is_email { phrases.append(spellings_of(rest)) }
+      } else if is_host(piece) or (has_host and at == pieces.size - 1) {
+        phrases.append(spellings_of(piece))
+        has_host = true
+      }
+    }
+  }
+
+  phrases
+}
+
+// Initials, such as "P.O.", aren't a host.
+fn is_host(word: Str) -> Bool {
+  word.trim_chars(".").cut_last('.') is (_, some(ending)) and ending.size >= 2
 }
 
 // Other marks are legal in an address, but in a list they're far likelier to stand beside one.

@@ -89,6 +89,7 @@ test is_held_by {
   "e-bost: gwen.haf@example.org", "haf"                    => false
   "e-bost: awen77@example.org", "bardd77@example.org"      => false
   "dilynwch fi ar @gwenbardd", "ar y traeth"               => false
+  "insta-@y.prifardd", "@y.prifardd"                       => true
   "instagram@odlau77", "@odlau77"                          => true
   "gwefan: cerddi.example", "gwefan y cerddi"              => false
   "lluniau.example/in/awen", "in"                          => false
