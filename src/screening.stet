@@ -148,20 +148,22 @@ fn email_spellings_in(contact: Str) -> List<Text> {
   phrases
 }
 
-// Returns each handle, the host of each web address, and the end of its path, which may be a
+// A shorter part of a path, such as /in/ or /u/, is the site's own.
+const shortest_handle = 3
+
+// Returns each handle, the host of each web address, and each part of its path that may be a
 // handle.
 fn site_spellings_in(contact: Str) -> List<Text> {
   text = unicode.nfkc(contact)
   var phrases = List<Text>()
   for word in unicode.split_where(text, c => not (is_in_address(c) or c is '@' | '/')) {
     var has_host = false
-    pieces = word.split('/').filter(piece => not piece.is_empty())
-    for at, piece in pieces {
+    for piece in word.split('/') {
       if piece.cut('@') is (user, some(rest)) {
         // An e-mail address's domain says nothing on its own.
         is_email = user.char_list().last() is some(c) and words.is_in_word(c) and is_host(rest)
         if not is_email { phrases.append(spellings_of(rest)) }
-      } else if is_host(piece) or (has_host and at == pieces.size - 1) {
+      } else if is_host(piece) or (has_host and piece.size >= shortest_handle) {
         phrases.append(spellings_of(piece))
         has_host = true
       }

@@ -77,23 +77,24 @@ fn is_held_by(contact: Str, poem: Str) -> Bool {
 }
 
 test is_held_by {
-  "01632 960123 / 07700 900456", "(01632) 9"               => true
-  "01632 960123 / 07700 900456", "123-077"                 => true
-  "01632 960123 / 07700 900456", "01632"                   => false
-  "01632 960123", "960 a 123"                              => false
-  "960 neu 123", "960123"                                  => false
-  "e-bost-awen77@example.org-gwaith", "awen77@example.org" => true
-  "e-bost: awen77 @ example.org", "awen77@example.org"     => true
-  "e-bost：awen77＠example.org", "awen77"                  => true
-  "e-bost: awen77@example.org", "e-bost"                   => false
-  "e-bost: gwen.haf@example.org", "haf"                    => false
-  "e-bost: awen77@example.org", "bardd77@example.org"      => false
-  "dilynwch fi ar @gwenbardd", "ar y traeth"               => false
-  "insta-@y.prifardd", "@y.prifardd"                       => true
-  "instagram@odlau77", "@odlau77"                          => true
-  "gwefan: cerddi.example", "gwefan y cerddi"              => false
-  "lluniau.example/in/awen", "in"                          => false
-  "Blwch P.O. 12", "pan bo'r nos"                          => false
+  "01632 960123 / 07700 900456", "(01632) 9"                    => true
+  "01632 960123 / 07700 900456", "123-077"                      => true
+  "01632 960123 / 07700 900456", "01632"                        => false
+  "01632 960123", "960 a 123"                                   => false
+  "960 neu 123", "960123"                                       => false
+  "e-bost-awen77@example.org-gwaith", "awen77@example.org"      => true
+  "e-bost: awen77 @ example.org", "awen77@example.org"          => true
+  "e-bost：awen77＠example.org", "awen77"                       => true
+  "e-bost: awen77@example.org", "e-bost"                        => false
+  "e-bost: gwen.haf@example.org", "haf"                         => false
+  "e-bost: awen77@example.org", "bardd77@example.org"           => false
+  "dilynwch fi ar @gwenbardd", "ar y traeth"                    => false
+  "insta-@y.prifardd", "@y.prifardd"                            => true
+  "lluniau.example/u/bardd_9/https://odlau.example", "@bardd_9" => true
+  "instagram@odlau77", "@odlau77"                               => true
+  "gwefan: cerddi.example", "gwefan y cerddi"                   => false
+  "lluniau.example/in/awen", "in"                               => false
+  "Blwch P.O. 12", "pan bo'r nos"                               => false
 }
 
 test "what can't be checked as plain text is doubtful" {
