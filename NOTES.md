@@ -22,7 +22,7 @@
 ## Other rules
 **Holding**
 - Any word of a listed name holds a poem, whatever its case, accents, spacing or Welsh mutation. Single letters and particles such as "ap" don't. So a poet called Haf will have her summer poems held.
-- So do any two of its words, or a stretch of them, that are run together. Each Chinese character counts as a word.
+- So do any two of its words, or a stretch of them, that are run together, if they're within ten words in the list. Each Chinese character counts as a word.
 - So does a name of two or more words that's all inside one longer word, which only a space ends. Bare initials, such as "G. T.", aren't such a name. A name that's listed with commas, slashes or brackets is also looked for piece by piece, and with its pieces reversed, as "Tomos, Gwen" needs.
 - So does a listed contact, or a line of an address. Only the poet's own details are looked for.
 - So does each e-mail address in a contact, whatever stands around it, or the part of it before the @, or the two words on either side of the @ together.

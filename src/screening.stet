@@ -76,12 +76,15 @@ fn name_clue(name: Str) -> Clue {
   }
 }
 
+// Words that are further apart aren't run together, so that a long note among the names isn't slow.
+const longest_name = 10
+
 // Returns each word of a name that says something, and the ways to run it together with the others,
 // as "OBrien" and "ParryJones" do.
 fn telling_parts(name: [Text]) -> List<Text> {
   var parts = List<Text>()
   for first, word in name {
-    for last in first..name.size {
+    for last in first..min(name.size, first + longest_name) {
       if name[first..=last].any(each => is_telling(each)) {
         parts.push(name[first..=last].join(""))
       }

@@ -272,6 +272,11 @@ test "spacing and punctuation don't hide a part of a name" (listed: [Joint; 6], 
   }
 }
 
+test "a long note among the names is no trouble" {
+  name = "Gwen Tomos {nonsense("abcdefg", 1).repeat(20)}"
+  expect Screen(Entrant { names: [name], contacts: [] }).doubts("TomosGwen") == [:name(name)]
+}
+
 test "each part of a name in Chinese characters is found" {
   screen = Screen(Entrant { names: ["山田 太郎"], contacts: [] })
   expect screen.doubts(each("山田", "作者太郎也")) == [:name("山田 太郎")]
