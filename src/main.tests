@@ -477,6 +477,21 @@ test "a second couplet under the same heading is held, and a mended one isn't" w
   })
 }
 
+test "a second couplet is held when its lines end in paragraph marks" with scenarios {
+  first = "{heading}\n\n{wave}".replace("\n", "\u{2029}")
+  second = "{heading}\n\n{sail}".replace("\n", "\u{2029}")
+  with_entrants(only_gwen, [("gwen/a.txt", first), ("gwen/b.txt", second)], () => {
+    expect_round(released: 1, held: 1)
+    expect has_exactly("menna", [first])
+  })
+}
+
+test "a line of an address is found when a bare CR ends it in the list" with scenarios {
+  list = "folder,names,contacts\ngwen,Gwen Tomos,\"3 Stryd Fawr\rNefyn\"\n"
+  poems: [(Str, Str)] = [("gwen/a.txt", "{tide}3 Stryd Fawr\n")]
+  with_entrants(list, poems, () => expect_round(released: 0, held: 1))
+}
+
 test "a new draft with another title is a revision" with scenarios {
   retitled = "Hiraeth\n\n{wave}\n{sail}"
   poems: [(Str, Str)] = [("gwen/a.txt", "Y Môr\n\n{wave}\n{sail}"), ("gwen/b.txt", retitled)]
