@@ -1,5 +1,5 @@
 import ./samples {
-  Alphabet, heading, hill, nonsense, sail, sea, sea_revised, sea_rewritten, verse, wave,
+  Alphabet, LineBreak, heading, hill, nonsense, sail, sea, sea_revised, sea_rewritten, verse, wave,
 }
 
 fn compare(first: [u8], second: [u8]) -> Likeness {
@@ -63,4 +63,10 @@ test "a paragraph is shared whatever its case and punctuation" {
 
 test "a heading with no blank line after it is part of the poem" {
   expect under_heading(wave, sail) == :same_poem
+}
+
+test "any line break sets a heading off" (ours: LineBreak, theirs: LineBreak) {
+  file = "{heading}\n\n{wave}".replace("\n", ours.spelling)
+  draft = "{heading}\n\n{sail}".replace("\n", theirs.spelling)
+  expect compare_new(file, draft) == :related
 }

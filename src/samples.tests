@@ -67,3 +67,15 @@ pub table Alphabet | letters: Str {
   hangul           | "가나다라마바사아자차고노도로모보소오"
   hiragana         | "あいうえおかきくけこさしすせそたちつてと"
 }
+
+// All that Unicode says must end a line.
+pub table LineBreak   | spelling: Str {
+  lf                  | "\n"
+  cr                  | "\r"
+  cr_lf               | "\r\n"
+  vertical_tab        | "\u{b}"
+  form_feed           | "\u{c}"
+  next_line           | "\u{85}"
+  line_separator      | "\u{2028}"
+  paragraph_separator | "\u{2029}"
+}

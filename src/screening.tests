@@ -1,5 +1,5 @@
 import ./competition { Entrant }
-import ./samples { Alphabet, nonsense }
+import ./samples { Alphabet, LineBreak, nonsense }
 
 fn doubts_in(poem: [u8]) -> List<Doubt> {
   entrant = Entrant {
@@ -95,6 +95,12 @@ test is_held_by {
   "gwefan: cerddi.example", "gwefan y cerddi"                   => false
   "lluniau.example/in/awen", "in"                               => false
   "Blwch P.O. 12", "pan bo'r nos"                               => false
+}
+
+test "any line break parts two names, or the lines of an address" (gap: LineBreak) {
+  expect is_held_by("3 Stryd Fawr{gap.spelling}Nefyn", each("3 Stryd Fawr", "Nefyn"))
+  name = "Gwen Tomos{gap.spelling}Awen Llŷn"
+  expect Screen(Entrant { names: [name], contacts: [] }).doubts("@awenllynbardd") == [:name(name)]
 }
 
 test "what can't be checked as plain text is doubtful" {
