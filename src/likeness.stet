@@ -57,8 +57,7 @@ type Paragraph { lines: List<Text>, wording: Text }
 
 fn paragraphs_of(text: Str) -> List<Paragraph> {
   unix = text.replace("\r\n", "\n")
-  unicode
-    .split_where(unix, c => c is '\n' | '\r' | '\u{2028}')
+  unicode.split_where(unix, words.is_line_break)
     .map(line => copy line)
     .split_where(line => line.is_blank())
     .filter(lines => not lines.is_empty())

@@ -106,7 +106,9 @@ fn is_telling(word: Str) -> Bool {
 // Returns the names of two or more words, each run together. A secretary may list one as
 // "Tomos, Gwen", or two as "Gwen Tomos (Awen Llŷn)".
 fn whole_names_in(listed: Str) -> List<Text> {
-  pieces = listed.split_in(ascii_set(",/()\n")).map(piece => copy piece)
+  pieces = unicode
+    .split_where(listed, c => c is ',' | '/' | '(' | ')' or words.is_line_break(c))
+    .map(piece => copy piece)
   (pieces + [listed, pieces.reversed().join(" ")])
     .map(name => Words(name).runs(1))
     // Bare initials, such as "B.A.", would be found in nearly every poem.
@@ -125,7 +127,7 @@ fn contact_clue(contact: Str) -> Clue {
 fn spellings_of(contact: Str) -> List<Text> {
   lowered = unicode.nfkc(contact).lower_ascii()
   bare = lowered.trim_prefix("https://").trim_prefix("http://").trim_prefix("www.")
-  lines = bare.split_in(ascii_set(",\n")).list()
+  lines = unicode.split_where(bare, c => c == ',' or words.is_line_break(c))
   var phrases = (lines + lines.filter_map(line => line.cut(':').1)).map(line => Words(line).letters)
   phrases.push_unique(Words(bare).letters)
   if bare.cut('@') is (user, some(_)) { phrases.push(Words(user).letters) }

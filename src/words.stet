@@ -30,6 +30,8 @@ fn kind_of(c: Char) -> Kind {
 
 pub fn is_in_word(c: Char) -> Bool { kind_of(c.lower_ascii()) is not :separator }
 
+pub fn is_line_break(c: Char) -> Bool { c is '\n'..='\r' | '\u{85}' | '\u{2028}' | '\u{2029}' }
+
 pub fn Words.new(text: Str) -> Words {
   var letters = "", edges = List<Size>(), seams = List<Size>(), previous = Kind.separator
   for c in text_search.fold(unicode.nfkd(text)).chars {
