@@ -748,6 +748,15 @@ test "nothing is withdrawn while entries/ is away, and the work resumes with it"
   })
 }
 
+test "the watcher waits for an entries/ that's away when it starts" with scenarios {
+  with_competition(() => {
+    main_host().run_function(() => io.rename("c/entries", "c/away"))
+    watcher = start_command("watch c --settle 5s")
+    wait(10s)
+    expect watcher.exit_code() is none
+  })
+}
+
 fn register_time() -> FileTime? {
   main_host().run_function(() => io.stat("c/secretary/register")?.modified)
 }
