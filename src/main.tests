@@ -757,6 +757,26 @@ test "the watcher waits for an entries/ that's away when it starts" with scenari
   })
 }
 
+test "whatever is missing, and whenever, the watcher says so and then goes on" with scenarios {
+  with_competition(() => {
+    once()
+    name = each("entries", "entrants.csv", "competition.json", "secretary/register")
+    path = Path.inside("c", name) else panic("that's inside it")
+    is_missing_at_start = each(true, false)
+    if is_missing_at_start { main_host().run_function(() => io.rename(path, "away")) }
+    _ = start_command("watch c --settle 5s")
+    wait(10s)
+    if not is_missing_at_start { main_host().run_function(() => io.rename(path, "away")) }
+    wait(70s)
+    expect report().starts_with("the work is held up") and report().contains(name)
+
+    main_host().run_function(() => io.rename("away", path))
+    remove_file("c/entries/mair/mynydd.txt")
+    wait(10s)
+    expect has_exactly("menna", [sea]) and report().starts_with("1 released")
+  })
+}
+
 fn register_time() -> FileTime? {
   main_host().run_function(() => io.stat("c/secretary/register")?.modified)
 }
