@@ -30,7 +30,6 @@ pub fn run(folder: Path, settle_time: Duration, local: Zone) {
   // The watch begins before the first look, so that nothing can change unseen between the two.
   var events = file_watch.watch_tree_filtered(folder, ["/judges"], is_too_deep)
   var watcher = Watcher { folder, local, inbox: Inbox(settle_time), next_round: Clock.monotonic() }
-  _ = watcher.inbox.look(io.Folder.open_to_read(folder))
   Log.line("watching {folder.display()}")
 
   while not tasks.is_canceled() {
