@@ -777,6 +777,21 @@ test "whatever is missing, and whenever, the watcher says so and then goes on" w
   })
 }
 
+test "a competition's folder that's mistyped or removed isn't made again" with scenarios {
+  with_competition(() => {
+    expect run_command("separate cc tegid mor.txt").exit_code == 1
+    expect not main_host().run_function(() => io.exists("cc"))
+
+    watcher = start_command("watch c --settle 5s")
+    wait(10s)
+    main_host().run_function(() => io.remove("c/competition.json"))
+    wait(500ms)
+    main_host().run_function(() => io.remove_tree("c"))
+    expect watcher.wait_for_exit(10s) == 1
+    expect not main_host().run_function(() => io.exists("c"))
+  })
+}
+
 fn register_time() -> FileTime? {
   main_host().run_function(() => io.stat("c/secretary/register")?.modified)
 }
