@@ -1,5 +1,6 @@
 // The secretary's private folder, where the register is kept.
 import bytes
+import file_details
 import io
 import ./competition { Mistake }
 import ./copies
@@ -11,7 +12,11 @@ pub type Office { folder: Path, lock: io.Lock, saved: List<u8> = [] }
 pub const register_file = "secretary/register"
 
 pub fn Office.open(folder: Path) -> Office {
-  if not io.exists("{folder}/secretary") { io.make_private_folders("{folder}/secretary") }
+  // This fails if the competition's own folder is missing, and doesn't make it.
+  if not io.exists("{folder}/secretary") {
+    file_details.make_folder("{folder}/secretary", 0o700) catch io.Error { reason: :exists, .. } {}
+  }
+
   Office { folder, lock: io.lock("{folder}/secretary/lock") }
 }
 
