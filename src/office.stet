@@ -38,6 +38,11 @@ pub fn Office.load(edit self) -> Register {
 
 // The register survives a power failure once this returns.
 pub fn Office.save(edit self, register: Register) {
+  claim if succeeds {
+    @saved == bytes.encode(register)
+      and (@saved == old @saved or any io.save_private(_, written) returned _ { written == @saved })
+  }
+
   encoded = bytes.encode(register)
   if encoded != @saved { io.save_private("{@folder}/secretary/register", encoded) }
   @saved = encoded

@@ -36,6 +36,13 @@ pub fn run(folder: Path, inbox: Inbox, today: time.Date) -> Outcome? {
 
   claim if succeeds and result is not none { copies.take_back returned _ }
 
+  // No judge is passed over, unless their folder couldn't be checked.
+  claim if succeeds and result is not none {
+    any find_arrivals returned looked {
+      every name, _ in looked { copies.deliver(judge: name) called }
+    }
+  }
+
   // No judge sees a number that a crash could take back.
   claim before copies.deliver(_, _, poems) {
     any Office.save(_, saved) returned _ {
@@ -62,6 +69,8 @@ pub fn run(folder: Path, inbox: Inbox, today: time.Date) -> Outcome? {
 
   var has_sent_batch = false
   for judge, _ in arrived {
+    invariant every done, _ in arrived { _rest.has(done) or copies.deliver(judge: done) called }
+
     copies.deliver(top, judge, released) catch e {
       troubles.push(e)
       continue
@@ -125,6 +134,9 @@ fn find_arrivals(
   register: Register,
   edit troubles: List<io.Error>,
 ) -> Map<Text, Set<Int>> {
+  claim troubles.size > (old troubles).size
+    or every judge in competition.rules.judges { result.has(judge.folder) }
+
   var arrived = Map<Text, Set<Int>>()
   for judge in competition.rules.judges {
     found = copies.find(top, judge.folder, register.ledger.batch_for(judge.folder)) catch e {
