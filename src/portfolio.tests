@@ -284,8 +284,9 @@ test "files that go away and come back change nothing" (history: History) {
     stayed.see_all(files)
   }
 
-  stayed.see_all(files)
+  // A held text is sorted again in each round, so the two get the same number of those.
   var returned = copy stayed
+  stayed.see_all(files)
   returned.see([])
   expect returned.texts().all(text => text == "withdrawn")
   returned.see_all(files)
