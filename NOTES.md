@@ -3,7 +3,11 @@
 ## Open questions
 - **Is it all right for a crash to leave part of a batch?** Copies are moved in one at a time, so a crash among them is an exception to rule 4, and so is adding the rest. Avoiding that would mean replacing a judge's whole folder, with their notes in it. After a crash, what arrived is told from the folder, so copies that the judge has removed by then count as new again.
 - **Should a different poem that overwrites a file be held when the heading is the same?** A shared heading should never let one poem replace another, but overwriting was to work as before. So there the heading still counts, and the new poem takes the old one's number.
-- **Is 20% the right bar once a heading is set aside?** Two poems that share 20% to 60% of their own pairs are held if they have no heading, but a long shared one can make them a revision.
+- **Is 20% the right bar once a heading is set aside?** Two poems that share 20% to 60% of their own pairs are held if they have no heading, but a long shared one can make them a revision, which is an exception to rule 8. It can do the same to one-line poems, when no blank line follows it, or when each poem's title is in the heading's paragraph. Setting aside shared lines, and not only whole paragraphs, would catch the last two.
+- **Should the report list a folder that won't settle?** If something keeps changing a file there, such as a sync program's log, that poet's entries and withdrawals wait with no word of it, and `once` still exits with 0.
+- **Should only some kinds of file be entries?** Any plain text is one, so a stray desktop.ini or a.txt:Zone.Identifier goes to the judges and counts toward a batch. The alternative is to hold whatever isn't named .txt.
+- **Should an out-of-date register stop the work?** After an older backup is restored, poems that were numbered since get new numbers, with no warning. So do a poet's poems if their folder is renamed. Stopping at any copy with an unknown number would catch the first, but would let a judge stop the work.
+- **Should more of a name or an address be looked for?** With Gwen Mair Tomos listed, "gwentomosbardd" isn't found. Nor is a mutated name inside a longer word, as in "cerddidegidhuws", or a postcode that's listed with no comma before it. Looking for less than the whole would hold more poems.
 - **Should closing day itself be batched?** The spec asks for full batches only *before* closing day, so from its first minute each poem goes out as soon as it settles, and a judge who watches can see that day's order of arrival. To avoid that, set `closing_day` to the day after the deadline.
 - **Should late entries be refused?** The spec doesn't say, so entries, revisions and withdrawals are all still taken after closing day.
 - **Should a batch need several poets?** The minimum counts poems, so one poet can fill a batch.
@@ -30,7 +34,7 @@
 - A blank file is held, and so is one that isn't plain UTF-8 text. If it's approved, it goes out unchanged.
 - An approval covers that text and the doubts shown. If the secretary later lists a name that's in a released poem, the copies are taken back until it's approved.
 - Nothing is shown from a folder that isn't in entrants.csv, so removing a row takes back that poet's copies.
-- Links, subfolders, files that are open for writing, and files over `largest_poem_bytes` in competition.json (1 MiB unless it's set) are reported and not read.
+- Links, subfolders, files that are open for writing, and files over `largest_poem_bytes` in competition.json (1 MiB unless it's set) are reported and not read. Linux only tells root that another user's file is open, so otherwise an upload that stalls for the settling time is read as it stands.
 - Names that begin with . or ~$, or end in ~, .tmp, .part, .filepart or .crdownload, are ignored.
 
 **Revisions and withdrawals**

@@ -65,26 +65,26 @@ A new file revises an entry if it's a close match, and is held as "may revise en
 - A text with fewer than two lines of its own can still replace another, or be replaced. So can one whose own lines have a fifth of their pairs of words in common with the other's.
 - When a file is overwritten, the heading counts toward the match. Send a second entry in a new file.
 
-The report shows which file revises which, and `separate` undoes a wrong match. Drafts that have been accepted aren't sorted again.
+The report shows which file revises which, and `separate` undoes a wrong match, unless the file was overwritten. Drafts that have been accepted aren't sorted again.
 
 ## What's proved
 **What each judge should have**
-- A released text is, byte for byte, the current draft of an entry that isn't withdrawn and whose poet is listed. Every text that an entry gains is what was read from a file in that poet's folder.
+- A released text is, byte for byte, the current draft of an entry that isn't withdrawn and whose poet is listed. Every text that an entry gains is what was read from a file in that poet's folder. Which draft is the current one is only tested.
 - Screening raised no doubt about that text, apart from those that the secretary waived for it. That screening finds names and contacts is only tested.
 - Only the `approve` command waives a doubt or rules on a revision. It waives just the doubts of the held text that has the code that was typed. Texts are told apart by SHA-256, and that a code changes with its text, poet and doubts is only tested.
 - No poem is assigned to a judge who has declared a conflict with its poet.
 - An entry's number never changes, and no two entries share one. Entries are never dropped or reordered, and a new one never takes an old one's place. A text joins an entry only if the secretary ruled so, or it was guessed to be a revision, which it never is of an entry that it was measured as unrelated to. Measuring that is only tested.
 - Before closing day, a round numbers either no new entries or at least `minimum_batch`. Each judge's batch is also none or at least that many, and has nothing that they've had before, unless it's all from a batch whose delivery wasn't confirmed.
 - A poem counts as given only if its delivery succeeded, or it was sent and then found in the judge's folder. Finding it there is only tested.
-- From closing day, each cleared entry in a settled folder is assigned to every judge who may read it, unless that judge's folder couldn't be checked. That a full batch goes out before then is only tested.
+- From closing day, each cleared entry in a settled folder is assigned to every judge who may read it, unless that judge's folder couldn't be checked. That only a conflict keeps a listed judge from reading a poem is only tested, and so is that a full batch goes out before closing day.
 - Poems are handed over for delivery in the order of their numbers. That the numbers are random, and that the copies are made in that order, is only tested.
-- Once a folder has been read, an entry is withdrawn unless its text, or a file of its name, is still there.
+- Once a folder has been read, an entry is withdrawn if neither its text nor a file of its name is still there. That the others stay, and that a withdrawn one can come back, is only tested.
 
 **That the copies follow that decision**
 - A round decides once, from the date that it's given and the settings that it has just read, and uses that decision for both removing and writing copies. Nothing else writes a file, apart from the code that keeps secretary/.
 - Each copy that's made for a judge is of a poem that's assigned to them. It's named by the poem's number, and the poem's bytes are all that's written to it.
 - If a delivery succeeds, each of the judge's poems was found there with the right bytes, or was moved in.
-- A round that finishes has tried to take copies back from every judge's folder that it found. Where that met no trouble, each copy that it listed and that isn't assigned to that judge has been removed. Finding the folders, and telling a copy by its name, is only tested.
+- A round that finishes has tried to deliver to each judge whose folder it could check. It has also tried to take copies back from every judge's folder that it found. Where that met no trouble, each copy that it listed and that isn't assigned to that judge has been removed. Finding the folders, and telling a copy by its name, is only tested.
 - A copy's number is saved in the register before the copy is written.
 
 These last proofs stop at the calls that the program makes. What the disk does with them, in a crash or while someone else changes the folder, is only tested.
@@ -93,6 +93,6 @@ These last proofs stop at the calls that the program makes. What the disk does w
 When the register is read, it's refused if two entries share a number.
 
 ## What's only tested
-Besides what's named above: reading the settings and the date, settling, the copies' times and permissions, and taking back part of a batch when its delivery fails. Finding names and contacts, refusing a list with details that wouldn't be read, and telling a second entry from a revision are all tried on generated layouts.
+Besides what's named above: reading the settings, the date and the register, settling, the copies' times and permissions, and taking back part of a batch when its delivery fails. Finding names and contacts, refusing a list with details that wouldn't be read, and telling a second entry from a revision are all tried on generated layouts.
 
-The tests run the whole program on a simulated machine, against a model of the rules and through kills, power cuts, disk errors, blocked judges' folders and runs at the same time. The scripts in test/ run it on a real disk, with up to 4,300 poems, where an idle round takes under a second.
+The tests run the whole program on a simulated machine, against a model of the rules and through signals, kills, power cuts, disk errors, blocked judges' folders and runs at the same time. The scripts in test/ run it on a real disk, with up to 4,300 poems, where an idle round takes under a second.
