@@ -1,27 +1,25 @@
 # Notes
 
 ## Open questions
-- **Is it all right for a crash to leave part of a batch?** Copies are moved in one at a time, so a crash among them is an exception to rule 4, and so is adding the rest. Avoiding that would mean replacing a judge's whole folder, with their notes in it. After a crash, what arrived is told from the folder, so copies that the judge has removed by then count as new again.
-- **Should a different poem that overwrites a file be held when the heading is the same?** A shared heading should never let one poem replace another, but overwriting was to work as before. So there the heading still counts, and the new poem takes the old one's number.
-- **Is 20% the right bar once a heading is set aside?** Two poems that share 20% to 60% of their own pairs are held if they have no heading, but a long shared one can make them a revision, which is an exception to rule 8. It can do the same to one-line poems, when no blank line follows it, or when each poem's title is in the heading's paragraph. Setting aside shared lines, and not only whole paragraphs, would catch the last two.
 - **Should the report list a folder that won't settle?** If something keeps changing a file there, such as a sync program's log, that poet's entries and withdrawals wait with no word of it, and `once` still exits with 0.
 - **Should only some kinds of file be entries?** Any plain text is one, so a stray desktop.ini or a.txt:Zone.Identifier goes to the judges and counts toward a batch. The alternative is to hold whatever isn't named .txt.
 - **Should an out-of-date register stop the work?** After an older backup is restored, poems that were numbered since get new numbers, with no warning. So do a poet's poems if their folder is renamed. Stopping at any copy with an unknown number would catch the first, but would let a judge stop the work.
 - **Should more of a name or an address be looked for?** With Gwen Mair Tomos listed, "gwentomosbardd" isn't found. Nor is a mutated name inside a longer word, as in "cerddidegidhuws", or a postcode that's listed with no comma before it. Looking for less than the whole would hold more poems.
-- **Should closing day itself be batched?** The spec asks for full batches only *before* closing day, so from its first minute each poem goes out as soon as it settles, and a judge who watches can see that day's order of arrival. To avoid that, set `closing_day` to the day after the deadline.
-- **Should late entries be refused?** The spec doesn't say, so entries, revisions and withdrawals are all still taken after closing day.
-- **Should a batch need several poets?** The minimum counts poems, so one poet can fill a batch.
-- **How long may a withdrawn poem be kept?** The drafts that it last had stay in the secretary's register, so that it gets its number back if it returns.
 
 ## Rules that must always hold
 1. A judge reads exactly the bytes that the poet sent, or nothing.
 2. No poem with its poet's listed name or contact details reaches a judge, however the list was laid out, unless the secretary has approved that very text.
 3. A copy's name, its times and its place in its batch say nothing about who sent it or when.
-4. Before closing day, no judge is given fewer new poems at once than the minimum batch.
+4. Before closing day, no judge is given fewer new poems at once than the minimum batch. The exception is that a crash, or a disk that won't undo a failed delivery, may leave part of a batch, and the rest may then follow.
 5. A poem keeps its number through every revision, and no other poem ever gets that number.
 6. A withdrawn poem is left in no judge's folder.
 7. No judge has a poem by a poet with whom they've declared a conflict.
-8. A shared heading or footer, set off by a blank line, never lets a new file's poem of two or more lines replace another without the secretary's say.
+8. A shared heading or footer never lets one poem replace another without the secretary's say, except where:
+   - the new poem overwrites the other's file;
+   - no blank line sets the heading or footer off from the poem;
+   - its paragraph isn't the same in both, as when each poem's title is in it;
+   - either poem is only one line long; or
+   - the poems' own lines share 20% or more of their pairs of words.
 
 ## Other rules
 **Holding**
@@ -47,14 +45,16 @@
 - The draft that was sent last is the one that's judged, or of those that arrive together, the one modified last. If it's removed, the one before it returns. The drafts of a withdrawn poem count as sent when they come back.
 - While an overwritten file is held or can't be read, its last accepted text stands. So do the entries of a folder that can't be read.
 - A revision, or a withdrawn poem that comes back, goes at once to the judges who had it.
+- A withdrawn poem's last drafts are kept for as long as the register is, so that it gets its number back if it returns.
 - A poet's folder settles as a whole. Until it has, its withdrawals wait, and its poems join no batch.
 
 **Judges**
+- The minimum counts poems, so one poet may fill a batch.
 - The minimum applies to each judge too, including a new judge or one whose conflict is lifted. A smaller share waits for more poems, or for closing day.
 - A judge who declares a conflict, or is taken off the list, loses those copies.
 - A copy that's changed or removed is put back within a minute. Any other file named poem-DIGITS.txt is removed, and the rest are left alone.
 - A poem counts as given to a judge only once it has reached their folder. If a batch isn't delivered and then falls below the minimum, what's left waits like any smaller share.
-- A delivery that fails takes back the new copies that it had made. A crash, or a disk that won't remove them, can leave part of a batch in a judge's folder. The next run adds the rest if the batch is still full, and otherwise the judge keeps that part and the rest waits.
+- A delivery that fails takes back the new copies that it had made. A crash, or a disk that won't remove them, can leave part of a batch in a judge's folder. The next run adds the rest if the batch is still full, and otherwise the judge keeps that part and the rest waits. What arrived is told from the folder, so copies that the judge has removed by then count as new again.
 
 **Stopping the work**
 - Nothing is released or withdrawn while a settings file is changing, is open for writing or has a mistake, such as a conflict with an unlisted poet. The same goes if entries/ is missing, or the register is damaged or lost. The watcher says what's wrong in the report, and goes on when it's mended.

@@ -32,7 +32,9 @@ cat demo/secretary/report.txt
 | `approve FOLDER CODE` | Lets a held text through, by its code in the report. If it may be a revision, add `--new`, or `--revises 2` for that poet's entry 2 |
 | `separate FOLDER POET FILE` | Makes a new entry of a file that was wrongly taken for a revision |
 
-A poet's folder is read once it has been still for 30 seconds, or for `--settle DURATION`. Changes to the two settings files are picked up in the same way. `approve` and `separate` can be run beside the watcher, and take effect in the next round. Closing day goes by the machine's time zone, or by TZ.
+A poet's folder is read once it has been still for 30 seconds, or for `--settle DURATION`. Changes to the two settings files are picked up in the same way. `approve` and `separate` can be run beside the watcher, and take effect in the next round.
+
+Closing day goes by the machine's time zone, or by TZ. From its first minute each poem goes out as soon as it settles, so a judge who watches can see that day's order of arrival. To avoid that, set `closing_day` to the day after the deadline. Entries, revisions and withdrawals are all still taken after it.
 
 ## The folders
 | In FOLDER | Who should have access | What it has |
@@ -43,6 +45,8 @@ A poet's folder is read once it has been still for 30 seconds, or for `--settle 
 | secretary/ | the secretary | report.txt, which says what's held and whose each number is, and the register, which needs backing up |
 
 The program keeps its files in secretary/ private, and closes each judge's folder to all but its owner and group. If it isn't allowed to close one, it reports that and delivers nothing there until you do, by `chmod o=`. The other permissions are yours to set: **give a judge their own folder and nothing else.**
+
+**Don't rename a poet's folder.** Their poems would be withdrawn, and entered again under new numbers.
 
 It can't recognize a poet's style or an acrostic, or take back a copy that a judge has saved under another name. A judge who keeps watch sees when a batch or a revision comes, and so does one who reads the files' birth times or inode numbers, which Linux doesn't let a program set. Those don't show the order of arrival within a batch. NOTES.md has the finer rules.
 
@@ -57,7 +61,9 @@ A poem is held for these details of its own poet, whatever their case, accents, 
 | A web address or an @handle | The handle, the address's host or a part of its path, wherever it is in the contact | One that's inside a longer word, or has a label joined to it in the list. A part of a path that's under three letters |
 | Any other contact | All of it, or a part between commas or line breaks, with or without a label that ends in a colon | Anything less, such as a postcode that has no comma before it |
 
-So list each form of a name, and anything else that should be looked for, on its own between semicolons.
+Lookalike letters aren't found, such as small capitals or a Cyrillic "е" in a Latin name.
+
+List each form of a name, and anything else that should be looked for, on its own between semicolons.
 
 ## Revision or second entry?
 A new file revises an entry if it's a close match, and is held as "may revise entry 1" if that's doubtful. A heading or footer that two poems share doesn't make one a revision of the other, within these limits:
