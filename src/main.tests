@@ -1,4 +1,5 @@
 // These tests run the real main on a simulated machine, where the date is 1 March 2027.
+import codec
 import file_details
 import io
 import server/scenarios {
@@ -327,9 +328,11 @@ test "a mistake in the settings stops everything" with scenarios {
   })
 }
 
+const unbatched =
+  `{"closing_day": "2099-03-01", "minimum_batch": 1, "judges": [{"folder": "menna"}]}`
+
 // Starts with one judge and no batching. Each poem is a path below entries/, and its text.
 fn with_entrants(list: Str, poems: [(Str, Str)], scene: fn()) {
-  unbatched = `{"closing_day": "2099-03-01", "minimum_batch": 1, "judges": [{"folder": "menna"}]}`
   files: [(Str, [u8])] = [("c/competition.json", unbatched), ("c/entrants.csv", list)]
   scenarios.run(main, autostart: false, files: files, () => {
     for (path, text) in poems { write_file("c/entries/{path}", text) }
@@ -337,8 +340,8 @@ fn with_entrants(list: Str, poems: [(Str, Str)], scene: fn()) {
   })
 }
 
-fn expect_round(released: Int, held: Int) {
-  tally = "{released} released, 0 waiting for a batch, {held} for the secretary\n"
+fn expect_round(released: Int, held: Int, waiting: Int = 0) {
+  tally = "{released} released, {waiting} waiting for a batch, {held} for the secretary\n"
   expect run_command("once c --settle 10ms") == CommandResult { stdout: tally }
 }
 
@@ -498,6 +501,74 @@ test "a new draft with another title is a revision" with scenarios {
   with_entrants(only_gwen, poems, () => {
     expect_round(released: 1, held: 0)
     expect has_exactly("menna", [retitled])
+  })
+}
+
+// Starts with a minimum of two, and `tide` from gwen.
+fn with_half_a_batch(scene: fn()) {
+  list = "folder,names,contacts\ngwen,Gwen Tomos,\ntegid,Tegid Huws,\n"
+  with_entrants(list, [("gwen/mor.txt", tide)], () => {
+    write_file("c/competition.json", unbatched.replace(": 1,", ": 2,"))
+    scene()
+  })
+}
+
+test "a stray file isn't judged, and doesn't fill a batch" with scenarios {
+  with_half_a_batch(() => {
+    write_file("c/entries/gwen/Desktop.ini", "[.ShellClassInfo]\r\nIconResource=shell32.dll,3\r\n")
+    write_file("c/entries/gwen/mor.txt:Zone.Identifier", "[ZoneTransfer]\r\nZoneId=3\r\n")
+    write_file("c/entries/tegid/Thumbs.db", "thumbnail cache\n")
+    expect_round(released: 0, held: 0, waiting: 1)
+
+    write_file("c/entries/gwen/sync.log", "uploaded one file, no errors\n")
+    write_file("c/entries/gwen/mor.bak", tide)
+    expect_round(released: 0, held: 1, waiting: 1)
+    expect report().contains("gwen/sync.log: held as {code_for("gwen/")}: isn't named .txt\n")
+
+    write_file("c/entries/tegid/MYNYDD.TXT", mist)
+    expect_round(released: 2, held: 1)
+    expect has_exactly("menna", [tide, mist])
+  })
+}
+
+test "a poem that isn't named .txt goes out once it's approved or renamed" with scenarios {
+  with_entrants(only_gwen, [("gwen/mor", tide)], () => {
+    expect_round(released: 0, held: 1)
+    if each(true, false) {
+      expect run_command("approve c {code_for("gwen/")}").exit_code == 0
+    } else {
+      main_host().run_function(() => io.rename("c/entries/gwen/mor", "c/entries/gwen/mor.Txt"))
+    }
+
+    expect_round(released: 1, held: 0)
+    expect has_exactly("menna", [tide])
+  })
+}
+
+// This was saved while any file could be an entry. It has gwen's desktop.ini, her "mor" and her
+// signed a.txt, which was approved.
+const earlier_register = """
+  gpzo8PJiRGd3ZW6FD6B/qJW3XOyr7WBiWEA5OGIxMjI5YjhjZTQ3NTdlMDVhMmQzZWZlMDEyODhhOWQwN2RlMWUzZjVi
+  OGVhMWNhNjg0OTA5ZGIyMjkxZDEyYcHfMEpHd2VuIFRvbW9zA2CjA79iLXXqoIPKm9jzqf0CUlsuU2hlbGxDbGFzc0lu
+  Zm9dCktkZXNrdG9wLmluaQBgg8qb2POp/QNHWSBtw7RyCkNtb3IAYIPKm9jzqf0BSWdhbiBHd2VuCkVhLnR4dABghLo5
+  nU54Uh12ZoKSVkXdRGd3ZW4AGkp5AYKSVkXdRGd3ZW4BGsiDAYKSVkXdRGd3ZW4CGol7AWJFbWVubmFjGkp5ARrIgwEa
+  iXsBZhpKeQGCklZF3URnd2VuABrIgwGCklZF3URnd2VuARqJewGCklZF3URnd2VuAmA=
+  """
+
+test "an earlier register keeps its numbers and approvals, but not a stray entry" with scenarios {
+  poems: [(Str, Str)] = [
+    ("gwen/desktop.ini", "[.ShellClassInfo]\n"),
+    (each("gwen/mor", "gwen/mor.bak"), "Y môr\n"),
+    ("gwen/a.txt", "gan Gwen\n"),
+  ]
+  with_entrants(only_gwen, poems, () => {
+    saved = codec.from_base64(earlier_register) else panic("that's base64")
+    write_file("c/secretary/register", saved)
+    write_file("c/judges/menna/poem-96586.txt", "[.ShellClassInfo]\n")
+    expect_round(released: 2, held: 0)
+    expect copies_of("menna")
+      == Map.of_pairs([("poem-99272.txt", "Y môr\n"), ("poem-97161.txt", "gan Gwen\n")])
+    expect report().contains("desktop.ini is poem-96586.txt, withdrawn\n")
   })
 }
 
