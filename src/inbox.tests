@@ -52,6 +52,18 @@ test "files come oldest first, and scratch files are left out" {
   expect settled().gwen() == :settled([upload("b.txt", "dau"), upload("a.txt", "un")], [])
 }
 
+test "a file that Windows makes is left out, in any case" (capitals: [Bool; 24]) {
+  var name = ""
+  for at, c in each("desktop.ini", "thumbs.db", "a.txt:zone.identifier").char_list() {
+    name.add(if capitals[at] { "{c}".upper_ascii() } else { "{c}" })
+  }
+
+  io.save("c/entries/gwen/{name}", "x")
+  io.save("c/entries/gwen/{name}.txt", "dau")
+  expect settled().gwen() is :settled(uploads, [])
+    and Set.of(uploads) == Set.of([upload("a.txt", "un"), upload("{name}.txt", "dau")])
+}
+
 test "a link, a large file and an open file aren't read" {
   file_details.make_symlink("../../entrants.csv", "c/entries/gwen/link")
   io.save("c/entries/gwen/long", "un dau tri pedwar")

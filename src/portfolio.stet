@@ -95,6 +95,14 @@ pub fn Portfolio.take_in(edit self, uploads: [Upload], unread: [Text], screen: S
   // No text is made up or altered on the way in.
   claim gains_only(old @entries, @entries, uploads.map(upload => upload.text))
 
+  // A text only gets in from a .txt file, or once the secretary has approved it.
+  claim every text: List<u8> {
+    if @has_text(text) and not (old self).has_text(text) {
+      @waived.has(digest_of(text))
+        or any upload in uploads { upload.text == text and is_named_txt(upload.file) }
+    }
+  }
+
   arrived = @as_drafts(uploads.filter(upload => not @is_entered(upload.text)))
   new_texts = arrived.filter(draft => not @has_text(draft.text))
   for edit entry in @entries {
@@ -290,6 +298,8 @@ fn Portfolio.next_arrival(edit self) -> Int {
   @arrivals += 1
   @arrivals
 }
+
+fn is_named_txt(file: Str) -> Bool { file.lower_ascii().ends_with(".txt") }
 
 fn digest_of(text: [u8]) -> Text { codec.hex(sha256.sha256(text)) }
 

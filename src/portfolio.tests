@@ -6,8 +6,10 @@ const signed = "{sea}\nGwen"
 
 fn gwen() -> Screen { Screen(Entrant { names: ["Gwen Tomos"], contacts: [] }) }
 
+// Adds .txt to each name.
 fn Portfolio.see(edit self, files: [(Str, Str)], unread: [Text] = []) {
-  @take_in(files.map(((file, text)) => Upload { file, text: copy text.bytes }), unread, gwen())
+  uploads = files.map(((name, text)) => Upload { file: "{name}.txt", text: copy text.bytes })
+  @take_in(uploads, unread.map(name => "{name}.txt"), gwen())
 }
 
 fn with_files(files: [(Str, Str)]) -> Portfolio {
@@ -69,7 +71,7 @@ test "the name of a withdrawn or renamed entry is free for a new one" {
 test "swapping two files' names changes nothing" {
   var portfolio = with_files([("a", sea), ("b", hill)])
   portfolio.see([("a", hill), ("b", sea)])
-  expect portfolio.texts() == [sea, hill] and portfolio.entries[0].current.file == "b"
+  expect portfolio.texts() == [sea, hill] and portfolio.entries[0].current.file == "b.txt"
 }
 
 test "renaming or touching an earlier draft doesn't bring it back" {
@@ -303,4 +305,44 @@ test "of drafts that come back together, the one that was modified last is judge
   (older, newer) = each((sea, sea_revised), (sea_revised, sea))
   portfolio.see([("c", older), ("d", newer), ("copy", older)])
   expect portfolio.texts() == [newer] and portfolio.entries[0].earlier.size == 1
+}
+
+table Ending | spelling: Str | is_txt: Bool {
+  lower      | ".txt"        | true
+  upper      | ".TXT"        | true
+  mixed      | ".log.tXt"    | true
+  bare       | ""            | false
+  dotless    | "txt"         | false
+  backup     | ".txt.bak"    | false
+  spaced     | ".txt "       | false
+}
+
+// What's in the folder in one round, and which poem the secretary then approves if it's held.
+data Visit { files: Files, approved: PoemNumber? }
+type Files = List<(PoemNumber, Ending)> where it.size <= 4
+type PoemNumber = Int where 1 <= it <= 3
+
+test "a text is entered once it has been named .txt or approved" (visits: List<Visit>) {
+  var portfolio = Portfolio(), admitted = Set<Int>()
+  for visit in visits {
+    uploads = visit.files.map(((poem, ending)) => {
+      Upload { file: "{poem}{ending.spelling}", text: verse(poem).into_bytes() }
+    })
+
+    portfolio.take_in(uploads, [], gwen())
+    for (poem, ending) in visit.files {
+      if ending.is_txt { admitted.add(poem) }
+    }
+
+    for poem in 1..=3 {
+      is_there = visit.files.any(file => file.0 == poem)
+      held = copy portfolio.held.first_where(each => each.digest == digest_of(verse(poem)))
+      expect portfolio.texts().has(verse(poem)) == (is_there and admitted.has(poem))
+      expect (held is not none) == (is_there and not admitted.has(poem))
+      if visit.approved == poem and held is some(question) {
+        portfolio.approve(question, none)
+        admitted.add(poem)
+      }
+    }
+  }
 }
