@@ -2,7 +2,6 @@
 
 ## Open questions
 - **Should the report list a folder that won't settle?** If something keeps changing a file there, such as a sync program's log, that poet's entries and withdrawals wait with no word of it, and `once` still exits with 0.
-- **Should only some kinds of file be entries?** Any plain text is one, so a stray desktop.ini or a.txt:Zone.Identifier goes to the judges and counts toward a batch. The alternative is to hold whatever isn't named .txt.
 - **Should an out-of-date register stop the work?** After an older backup is restored, poems that were numbered since get new numbers, with no warning. So do a poet's poems if their folder is renamed. Stopping at any copy with an unknown number would catch the first, but would let a judge stop the work.
 - **Should more of a name or an address be looked for?** With Gwen Mair Tomos listed, "gwentomosbardd" isn't found. Nor is a mutated name inside a longer word, as in "cerddidegidhuws", or a postcode that's listed with no comma before it. Looking for less than the whole would hold more poems.
 
@@ -20,6 +19,7 @@
    - its paragraph isn't the same in both, as when each poem's title is in it;
    - either poem is only one line long; or
    - the poems' own lines share 20% or more of their pairs of words.
+9. No new text reaches a judge or counts toward a batch unless it came in a .txt file or the secretary approved it.
 
 ## Other rules
 **Holding**
@@ -33,7 +33,8 @@
 - An approval covers that text and the doubts shown. If the secretary later lists a name that's in a released poem, the copies are taken back until it's approved.
 - Nothing is shown from a folder that isn't in entrants.csv, so removing a row takes back that poet's copies.
 - Links, subfolders, files that are open for writing, and files over `largest_poem_bytes` in competition.json (1 MiB unless it's set) are reported and not read. Linux only tells root that another user's file is open, so otherwise an upload that stalls for the settling time is read as it stands.
-- Names that begin with . or ~$, or end in ~, .tmp, .part, .filepart or .crdownload, are ignored.
+- Names that begin with . or ~$, or end in ~, .tmp, .part, .filepart or .crdownload, are ignored. So are desktop.ini, Thumbs.db and names that end in :Zone.Identifier, in any case, and one that's already an entry is withdrawn.
+- A new text that's only in files whose names don't end in .txt, in any case, is held until it's approved or renamed. Once a text has been accepted its name doesn't matter, even if it's withdrawn and comes back, but each revision is a new text.
 
 **Revisions and withdrawals**
 - A new file revises an entry if 60% of their pairs of neighboring words match, and that's true of no other entry. It's a second entry if it shares under 20% of the shorter text's pairs with each one. Otherwise it's held.

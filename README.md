@@ -39,7 +39,7 @@ Closing day goes by the machine's time zone, or by TZ. From its first minute eac
 ## The folders
 | In FOLDER | Who should have access | What it has |
 |-|-|-|
-| entries/POET/ | that poet | A UTF-8 text file for each poem. Change it or add a new draft to revise, and remove every draft to withdraw |
+| entries/POET/ | that poet | A UTF-8 file for each poem, which is held unless it's named .txt. Change it or add a new draft to revise, and remove every draft to withdraw |
 | judges/JUDGE/ | that judge | Read-only copies such as poem-48213.txt, all dated 1 January 2000 |
 | competition.json, entrants.csv | the secretary | As above. Semicolons separate a poet's names or contacts. Anything in another column is a mistake, and stops the work |
 | secretary/ | the secretary | report.txt, which says what's held and whose each number is, and the register, which needs backing up |
@@ -76,7 +76,8 @@ The report shows which file revises which, and `separate` undoes a wrong match, 
 ## What's proved
 **What each judge should have**
 - A released text is, byte for byte, the current draft of an entry that isn't withdrawn and whose poet is listed. Every text that an entry gains is what was read from a file in that poet's folder. Which draft is the current one is only tested.
-- Screening raised no doubt about that text, apart from those that the secretary waived for it. That screening finds names and contacts is only tested.
+- A new text is entered only if it was in a .txt file, or the secretary approved it. Telling a .txt file by its name, and ignoring desktop.ini and the like, is only tested.
+- Screening raised no doubt about a released text, apart from those that the secretary waived for it. That screening finds names and contacts is only tested.
 - Only the `approve` command waives a doubt or rules on a revision. It waives just the doubts of the held text that has the code that was typed. Texts are told apart by SHA-256, and that a code changes with its text, poet and doubts is only tested.
 - No poem is assigned to a judge who has declared a conflict with its poet.
 - An entry's number never changes, and no two entries share one. Entries are never dropped or reordered, and a new one never takes an old one's place. A text joins an entry only if the secretary ruled so, or it was guessed to be a revision, which it never is of an entry that it was measured as unrelated to. Measuring that is only tested.

@@ -180,9 +180,12 @@ fn mark_of(folder: io.Folder, name: Str) -> Mark? {
 
 const scratch_endings: List<Text> = ["~", ".tmp", ".part", ".filepart", ".crdownload"]
 
-// Editors and upload programs make these files.
+// Editors, upload programs and Windows make these files.
 fn is_scratch(name: Str) -> Bool {
+  lowered = name.lower_ascii()
   name.starts_with(".")
     or name.starts_with("~$")
     or scratch_endings.any(ending => name.ends_with(ending))
+    or lowered is "desktop.ini" | "thumbs.db"
+    or lowered.ends_with(":zone.identifier")
 }

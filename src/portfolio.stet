@@ -260,7 +260,8 @@ fn Portfolio.sort(edit self, drafts: [Draft], screen: Screen) {
       guess_kinship(likenesses, overwritten)
     }
 
-    doubts = @open_doubts(draft.text, screen)
+    var doubts = @open_doubts(draft.text, screen)
+    if @may_be_stray(draft.text, drafts) { doubts.push(:not_named_txt) }
     held = Held { file: draft.file, digest, arrival: draft.arrival, doubts }
     if doubts.is_empty() { _ = @rulings.swap_remove(digest) }
     match guess {
@@ -275,6 +276,12 @@ fn Portfolio.sort(edit self, drafts: [Draft], screen: Screen) {
       }
     }
   }
+}
+
+// A new text may be a log or the like, unless one of the files that have it is named as a poem.
+fn Portfolio.may_be_stray(self, text: [u8], drafts: [Draft]) -> Bool {
+  not drafts.any(draft => draft.text == text and is_named_txt(draft.file))
+    and not @has_waived(text, :not_named_txt)
 }
 
 fn Portfolio.accept(edit self, draft: Draft, kinship: Kinship) {

@@ -25,7 +25,9 @@ fn Office.new() -> Office {
 }
 
 fn Office.receive(edit self, poet: Str, texts: [Text]) {
-  uploads = List.filled_by(texts.size, at => Upload { file: "{at}", text: copy texts[at].bytes })
+  uploads =
+    List.filled_by(texts.size, at => { Upload { file: "{at}.txt", text: copy texts[at].bytes } })
+
   screen = Screen(@competition.entrants[poet])
   @register.take_in(poet, uploads, [], screen)
 }

@@ -109,6 +109,7 @@ fn describe_doubt(doubt: Doubt) -> Text {
     :contact(contact) => "has all or part of the contact \"{contact}\""
     :not_plain_text => "isn't plain UTF-8 text, so it can't be checked"
     :blank => "is blank"
+    :not_named_txt => "isn't named .txt"
   }
 }
 

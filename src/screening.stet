@@ -9,6 +9,7 @@ pub type Doubt =
   | contact(Text)  // as it's listed
   | not_plain_text
   | blank
+  | not_named_txt  // This is about a new text's files, so a Screen never raises it.
 
 // A listed name or contact, and the spellings that would give it away.
 type Clue {
