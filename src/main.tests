@@ -584,6 +584,52 @@ test "a lost or damaged register doesn't renumber the poems" with scenarios {
   })
 }
 
+fn back_up() -> List<u8> {
+  read_file_bytes("c/secretary/register") else panic("there's no register")
+}
+
+fn restore(backup: [u8]) { write_file("c/secretary/register", backup) }
+
+test "an older register stops the work, until it's replaced or the copies go" with scenarios {
+  with_entrants(only_gwen, [("gwen/a.txt", tide), ("gwen/b.txt", leaves)], () => {
+    once()
+    older = back_up()
+    write_file("c/entries/gwen/c.txt", mist)
+    once()
+    newer = back_up()
+    before = copies_of("menna")
+    path = "judges/menna/{name_of(mist)}"
+
+    restore(older)
+    remove_file("c/entries/gwen/b.txt")
+    result = run_command("once c")
+    expect result.exit_code == 1 and result.stdout == ""
+    expect result.stderr.contains("out of date") and result.stderr.contains(path)
+    expect copies_of("menna") == before and back_up() == older
+
+    is_replaced = each(true, false)
+    if is_replaced { restore(newer) } else { remove_file("c/{path}") }
+    expect_round(released: 2, held: 0)
+    expect has_exactly("menna", [tide, mist]) and before[name_of(tide)] == tide
+    if is_replaced { expect before[name_of(mist)] == mist }
+  })
+}
+
+test "an unknown copy stops the work only while it has a poet's bytes" with scenarios {
+  with_half_a_batch(() => {
+    expect_round(released: 0, held: 0, waiting: 1)
+    write_file("c/entries/tegid/mynydd.txt", mist)
+    write_file("c/judges/menna/poem-48213.txt", mist)
+    result = run_command("once c --settle 10ms")
+    expect result.exit_code == 1 and result.stdout == ""
+    expect result.stderr.contains("poem-48213.txt")
+
+    write_file("c/judges/menna/poem-48213.txt", "Nodiadau'r beirniad\n")
+    expect_round(released: 2, held: 0)
+    expect has_exactly("menna", [tide, mist])
+  })
+}
+
 test "whatever fails, copies are whole and keep their numbers" with scenarios {
   with_competition(() => {
     _ = simulate(() => run_command("once c --settle 1s"))
@@ -677,9 +723,9 @@ test "a batch stays unconfirmed while the judge's folder can't be read" with sce
   with_three_poems(() => {
     // This leaves things as a crash does that comes just before a delivery is recorded.
     fail_to_deliver()
-    unconfirmed = read_file_bytes("c/secretary/register") else panic("it was just saved")
+    unconfirmed = back_up()
     once()
-    write_file("c/secretary/register", unconfirmed)
+    restore(unconfirmed)
 
     main_host().run_function(() => file_details.chmod("c/judges/menna", 0))
     withdraw([1])
