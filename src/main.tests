@@ -630,6 +630,146 @@ test "an unknown copy stops the work only while it has a poet's bytes" with scen
   })
 }
 
+// Starts with `tide` released. Then `mist` is released from this file of tegid's, and the register
+// is put back as it was before that.
+fn with_older_register(file: Str, scene: fn()) {
+  with_half_a_batch(() => {
+    write_file("c/entries/gwen/dail.txt", leaves)
+    once()
+    is_sent_before_backup = each(false, true)
+    if is_sent_before_backup { write_file("c/entries/tegid/{file}", mist) }
+    once()
+    older = back_up()
+
+    write_file("c/entries/tegid/{file}", mist)
+    write_file("c/competition.json", unbatched)
+    once()
+    if report().contains("held as ") {
+      expect run_command("approve c {code_for("tegid/")}").exit_code == 0
+      once()
+    }
+
+    restore(older)
+    scene()
+  })
+}
+
+// Changes a file in the poet's folder twice in each second.
+fn keep_writing(poet: Str, seconds: Int) {
+  for count in 0..2 * seconds {
+    write_file("c/entries/{poet}/sync.log", "{count}")
+    wait(500ms)
+  }
+}
+
+fn once_while_writing(poet: Str) -> CommandResult {
+  command = start_command("once c --settle 1s")
+  keep_writing(poet, 3)
+  exit_code = command.wait_for_exit(1m) else panic("it never ended")
+  CommandResult { exit_code, stdout: command.stdout(), stderr: command.stderr() }
+}
+
+type Circumstance = plain | renamed | redrafted | changing | unlisted | signed | twinned
+
+test "an older register is noticed, whatever has become of the poet's file" with scenarios {
+  with_older_register(each("mynydd.txt", "mynydd"), () => {
+    list = read_file("c/entrants.csv") else panic("it was just written")
+    circumstance = each(Circumstance.all)
+    match circumstance {
+      :plain | :changing => {}
+      :renamed => {
+        main_host().run_function(() => io.remove_tree("c/entries/tegid"))
+        write_file("c/entries/tegid/niwl.txt", mist)
+      }
+      :redrafted => write_file("c/entries/tegid/niwl.txt", "{mist}heno\n")
+      :unlisted => write_file("c/entrants.csv", only_gwen)
+      :signed => write_file("c/entrants.csv", list.replace("Huws", "Niwl"))
+      :twinned => write_file("c/judges/menna/poem-007.txt", mist)
+    }
+
+    had = copies_of("menna")
+    result = if circumstance is :changing {
+      once_while_writing("tegid")
+    } else {
+      run_command("once c")
+    }
+
+    expect result.exit_code == 1 and result.stderr.contains("out of date")
+    for name, text in had { expect result.stderr.contains(name) == (text == mist) }
+    expect copies_of("menna") == had and had.values().has(mist)
+  })
+}
+
+test "so is one whose waiting poem has been overwritten by a held text" with scenarios {
+  with_half_a_batch(() => {
+    once()
+    write_file("c/judges/menna/poem-48213.txt", tide)
+    write_file("c/entries/gwen/mor.txt", "{tide}Gwen\n")
+    write_file("c/entries/tegid/mynydd.txt", mist)
+    expect run_command("once c").stderr.contains("out of date")
+    expect copies_of("menna").keys() == ["poem-48213.txt"]
+  })
+}
+
+test "whatever fails, an older register changes no copy" with scenarios {
+  set_time_limit(120s)
+  with_older_register(each("mynydd.txt", "mynydd"), () => {
+    before = copies_of("menna")
+    _ = simulate(() => run_command("once c --settle 1s"))
+    expect run_command("once c").stderr.contains("out of date") and copies_of("menna") == before
+  })
+}
+
+test "no poem gets a number while a judge's folder can't be checked" with scenarios {
+  with_competition(() => {
+    once()
+    write_file("c/entries/gwen/a.txt", verse(1))
+    write_file("c/judges/alun/poem-48213.txt", verse(1))
+    write_file("c/entries/tegid/mor.txt", sea_revised)
+    remove_file("c/entries/mair/mynydd.txt")
+    move_clock(9 * 24h)
+    main_host().run_function(() => file_details.chmod("c/judges/alun", each(0, 0o600)))
+    expect run_command("once c").exit_code == 1 and has_exactly("menna", [sea_revised])
+    expect report().contains("judges/alun: can't be checked, so no new poem gets a number\n")
+
+    main_host().run_function(() => file_details.chmod("c/judges/alun", 0o750))
+    expect run_command("once c").stderr.contains("out of date")
+  })
+}
+
+test "the watcher reports an older register, and goes on when the copy is removed" with scenarios {
+  with_older_register("mynydd.txt", () => {
+    path = "judges/menna/{name_of(mist)}"
+    _ = start_command("watch c --settle 5s")
+    wait(10s)
+    expect report().starts_with("the work is held up") and report().contains(path)
+    remove_file("c/{path}")
+    wait(1m)
+    expect report().starts_with("3 released") and has_exactly("menna", [tide, leaves, mist])
+  })
+}
+
+test "nothing that a judge has been given, or could guess, stops the work" with scenarios {
+  with_competition(() => {
+    write_file("c/entries/gwen/gwag.txt", "")
+    write_file("c/entries/gwen/bwlch.txt", "\u{feff} \n")
+    once()
+    write_file("c/entries/tegid/mor2.txt", sea_revised)
+    write_file("c/entries/gwen/a.txt", verse(1))
+    if each(true, false) {
+      write_file("c/entrants.csv", entrants.replace("mair,", "non,"))
+    }
+
+    write_file("c/judges/eleri/poem-1.txt", verse(1))  // She isn't a listed judge.
+    texts: List<Text> = [sea, sea_revised, hill, "", "\u{feff} \n", verse(2), verse(1).trim()]
+    for at, text in texts { write_file("c/judges/menna/poem-{at}.txt", text) }
+    main_host().run_function(() => file_details.chmod("c/judges/menna/poem-5.txt", 0))
+    once()
+    expect copies_of("menna") == copies_of("alun") and copies_of("eleri").is_empty()
+    expect copies_of("menna").values().has(sea_revised)
+  })
+}
+
 test "whatever fails, copies are whole and keep their numbers" with scenarios {
   with_competition(() => {
     _ = simulate(() => run_command("once c --settle 1s"))
@@ -1024,18 +1164,58 @@ fn Model.run_and_check(edit self, is_closed: Bool) {
   expect Set.of(@names.values()).size == @names.size
 }
 
+fn Model.follow(edit self, story: Story) {
+  for (first, second) in story {
+    @apply(first)
+    @apply(second)
+    @run_and_check(is_closed: false)
+  }
+}
+
 test "any story keeps the rules, and closing day releases the rest" (story: Story) with scenarios {
   with_competition(() => {
     for file in ["tegid/mor.txt", "mair/mynydd.txt"] { remove_file("c/entries/{file}") }
     var model = Model {}
-    for (first, second) in story {
-      model.apply(first)
-      model.apply(second)
-      model.run_and_check(is_closed: false)
-    }
-
+    model.follow(story)
     for judge in model.blocked.keys() { model.apply(:toggle_blocked(judge)) }
     move_clock(9 * 24h)
     model.run_and_check(is_closed: true)
+  })
+}
+
+test "whichever backup is restored, no poem is renumbered" (early: Story, late: Story)
+    with scenarios {
+  with_competition(() => {
+    for file in ["tegid/mor.txt", "mair/mynydd.txt"] { remove_file("c/entries/{file}") }
+    var model = Model {}
+    model.run_and_check(is_closed: false)
+    model.follow(early)
+    backup = back_up()
+    known = copy model.numbered
+    model.follow(late)
+
+    restore(backup)
+    before = Judge.all.map(judge => copies_of(judge.name))
+    var unknown = List<Text>(), telling = List<Text>()
+    for judge in Judge.all {
+      for poem, name in model.names {
+        if known.has(poem) { continue }
+        text = copies_of(judge.name).get(name) else continue
+        unknown.push(name)
+        if read_file(model.files[poem]) == text { telling.push("judges/{judge.name}/{name}") }
+      }
+    }
+
+    message = run_command("once c").stderr
+    after = Judge.all.map(judge => copies_of(judge.name))
+    expect telling.all(path => message.contains(path))
+    if message.contains("out of date") { expect not unknown.is_empty() and after == before }
+    for poem, name in model.names {
+      if before.any(had => had.has(name)) {
+        expect after.all(
+          has => has.all((now, text) => now == name or text != model.fit_texts[poem])
+        )
+      }
+    }
   })
 }
