@@ -1,8 +1,9 @@
 # Notes
 
 ## Open questions
+- **Should new poems wait while a listed judge's folder can't be read?** Rule 10 can't be kept otherwise, so they do, even after closing day. A judge who closes their own folder to the program therefore delays new poems for everyone, until it's opened or they're taken off the list. The report says so, and the other judges' revisions and withdrawals go on.
+- **Should a text that two poets both sent count toward an out-of-date register?** If one poet's has a number and the other's hasn't, a judge who copies it to an unknown number does stop the work. Rule 10 asks for that, so it's kept.
 - **Should the report list a folder that won't settle?** If something keeps changing a file there, such as a sync program's log, that poet's entries and withdrawals wait with no word of it, and `once` still exits with 0.
-- **Should an out-of-date register stop the work?** After an older backup is restored, poems that were numbered since get new numbers, with no warning. So do a poet's poems if their folder is renamed. Stopping at any copy with an unknown number would catch the first, but would let a judge stop the work.
 - **Should more of a name or an address be looked for?** With Gwen Mair Tomos listed, "gwentomosbardd" isn't found. Nor is a mutated name inside a longer word, as in "cerddidegidhuws", or a postcode that's listed with no comma before it. Looking for less than the whole would hold more poems.
 
 ## Rules that must always hold
@@ -20,6 +21,7 @@
    - either poem is only one line long; or
    - the poems' own lines share 20% or more of their pairs of words.
 9. No new text reaches a judge or counts toward a batch unless it came in a .txt file or the secretary approved it.
+10. No poem, unless blank, gets a number while a listed judge has its very bytes under one that the register doesn't know.
 
 ## Other rules
 **Holding**
@@ -53,11 +55,13 @@
 - The minimum counts poems, so one poet may fill a batch.
 - The minimum applies to each judge too, including a new judge or one whose conflict is lifted. A smaller share waits for more poems, or for closing day.
 - A judge who declares a conflict, or is taken off the list, loses those copies.
-- A copy that's changed or removed is put back within a minute. Any other file named poem-DIGITS.txt is removed, and the rest are left alone.
+- A copy that's changed or removed is put back within a minute. Any other file named poem-DIGITS.txt is removed, unless it shows that the register is out of date, and the rest are left alone.
 - A poem counts as given to a judge only once it has reached their folder. If a batch isn't delivered and then falls below the minimum, what's left waits like any smaller share.
 - A delivery that fails takes back the new copies that it had made. A crash, or a disk that won't remove them, can leave part of a batch in a judge's folder. The next run adds the rest if the batch is still full, and otherwise the judge keeps that part and the rest waits. What arrived is told from the folder, so copies that the judge has removed by then count as new again.
 
 **Stopping the work**
-- Nothing is released or withdrawn while a settings file is changing, is open for writing or has a mistake, such as a conflict with an unlisted poet. The same goes if entries/ is missing, or the register is damaged or lost. The watcher says what's wrong in the report, and goes on when it's mended.
+- Nothing is released or withdrawn while a settings file is changing, is open for writing or has a mistake, such as a conflict with an unlisted poet. The same goes if entries/ is missing, or the register is damaged, lost or out of date. The watcher says what's wrong in the report, and goes on when it's mended.
+- The register is out of date if a listed judge has a copy under a number that it doesn't know, with exactly the bytes of a poet's file that isn't blank and has no number yet. That includes a file that's held, or in a folder that's changing or unlisted, and the accepted text of a waiting entry whose file has been overwritten. A revision has its poem's number once it's accepted.
+- Only a round looks for that, so `approve` and `separate` still work, and change no copy.
 - Ctrl-C, SIGTERM and SIGHUP give a round that has begun a minute to finish. A second Ctrl-C ends it as a crash would.
 - It's a mistake for entrants.csv to have anything in a column besides its three, or a contact in a row with no folder or name. An empty column or row is harmless.

@@ -50,6 +50,17 @@ The program keeps its files in secretary/ private, and closes each judge's folde
 
 It can't recognize a poet's style or an acrostic, or take back a copy that a judge has saved under another name. A judge who keeps watch sees when a batch or a revision comes, and so does one who reads the files' birth times or inode numbers, which Linux doesn't let a program set. Those don't show the order of arrival within a batch. NOTES.md has the finer rules.
 
+## Restoring the register
+If a listed judge has a poem that the restored register has no number for, the work stops before any copy changes. The message says that the register is "out of date", and names each such copy. Restore a newer register, or remove those copies and accept new numbers for their poems.
+
+That's told by comparing the judges' copies with the poets' files, byte for byte. So **an old register can go unnoticed**, and a poem's copies are then removed and it gets a new number, if:
+- the poet has since changed or removed the file, or it can't be read;
+- no listed judge has a copy, as when the poem is withdrawn or held, or the judges have moved theirs;
+- the poem is blank; or
+- the old register takes it for a revision, because it doesn't have your `--new` or `separate`. It then replaces that entry.
+
+Approvals that were made since the backup are lost too, so those poems are held again.
+
 ## What's found, and what isn't
 A poem is held for these details of its own poet, whatever their case, accents, spacing or punctuation. If a released poem turns out to have one, it's taken back until it's approved.
 
@@ -81,9 +92,10 @@ The report shows which file revises which, and `separate` undoes a wrong match, 
 - Only the `approve` command waives a doubt or rules on a revision. It waives just the doubts of the held text that has the code that was typed. Texts are told apart by SHA-256, and that a code changes with its text, poet and doubts is only tested.
 - No poem is assigned to a judge who has declared a conflict with its poet.
 - An entry's number never changes, and no two entries share one. Entries are never dropped or reordered, and a new one never takes an old one's place. A text joins an entry only if the secretary ruled so, or it was guessed to be a revision, which it never is of an entry that it was measured as unrelated to. Measuring that is only tested.
+- A round decides nothing until its register has passed the check for being out of date, and numbers nothing if that check had to skip a judge. The check itself is only tested.
 - Before closing day, a round numbers either no new entries or at least `minimum_batch`. Each judge's batch is also none or at least that many, and has nothing that they've had before, unless it's all from a batch whose delivery wasn't confirmed.
 - A poem counts as given only if its delivery succeeded, or it was sent and then found in the judge's folder. Finding it there is only tested.
-- From closing day, each cleared entry in a settled folder is assigned to every judge who may read it, unless that judge's folder couldn't be checked. That only a conflict keeps a listed judge from reading a poem is only tested, and so is that a full batch goes out before closing day.
+- From closing day, each cleared entry in a settled folder is assigned to every judge who may read it, unless that judge's folder couldn't be checked, or the entry has no number yet and any listed judge's couldn't. That only a conflict keeps a listed judge from reading a poem is only tested, and so is that a full batch goes out before closing day.
 - Poems are handed over for delivery in the order of their numbers. That the numbers are random, and that the copies are made in that order, is only tested.
 - Once a folder has been read, an entry is withdrawn if neither its text nor a file of its name is still there. That the others stay, and that a withdrawn one can come back, is only tested.
 
@@ -91,7 +103,7 @@ The report shows which file revises which, and `separate` undoes a wrong match, 
 - A round decides once, from the date that it's given and the settings that it has just read, and uses that decision for both removing and writing copies. Nothing else writes a file, apart from the code that keeps secretary/.
 - Each copy that's made for a judge is of a poem that's assigned to them. It's named by the poem's number, and the poem's bytes are all that's written to it.
 - If a delivery succeeds, each of the judge's poems was found there with the right bytes, or was moved in.
-- A round that finishes has tried to deliver to each judge whose folder it could check. It has also tried to take copies back from every judge's folder that it found. Where that met no trouble, each copy that it listed and that isn't assigned to that judge has been removed. Finding the folders, and telling a copy by its name, is only tested.
+- A round that finishes has tried to deliver to each judge whose folder it could check. It has also tried to take copies back from every judge's folder that it found, but for any that the check of the register had to skip. Where that met no trouble, each copy that it listed and that isn't assigned to that judge has been removed. Finding the folders, and telling a copy by its name, is only tested.
 - A copy's number is saved in the register before the copy is written.
 
 These last proofs stop at the calls that the program makes. What the disk does with them, in a crash or while someone else changes the folder, is only tested.
@@ -102,4 +114,4 @@ When the register is read, it's refused if two entries share a number.
 ## What's only tested
 Besides what's named above: reading the settings, the date and the register, settling, the copies' times and permissions, and taking back part of a batch when its delivery fails. Finding names and contacts, refusing a list with details that wouldn't be read, and telling a second entry from a revision are all tried on generated layouts.
 
-The tests run the whole program on a simulated machine, against a model of the rules and through signals, kills, power cuts, disk errors, blocked judges' folders and runs at the same time. The scripts in test/ run it on a real disk, with up to 4,300 poems, where an idle round takes under a second.
+The tests run the whole program on a simulated machine, against a model of the rules and through signals, kills, power cuts, disk errors, blocked judges' folders, restored registers and runs at the same time. The scripts in test/ run it on a real disk, with up to 4,300 poems, where an idle round takes under a second.

@@ -41,20 +41,53 @@ pub fn find(top: io.Folder, judge: Str, numbers: Set<Int>) -> Set<Int> {
   numbers.filter(number => top.stat("{folder_of(judge)}/{copy_name(number)}")?.kind == :file)
 }
 
+// Returns the names of the judge's copies that aren't among `known`.
+pub fn list_unknown(top: io.Folder, judge: Str, known: Set<Text>) -> List<Text> {
+  names = top.list_names(folder_of(judge)) catch e {
+    // Nothing can have been delivered to what isn't a folder.
+    if e.reason is :missing | :not_folder | :link | :invalid { return [] }
+    fail e
+  }
+
+  names.filter(name => is_copy_name(name) and not known.has(name))
+}
+
+// Returns the paths of those of the judge's files that have exactly one of `texts`.
+pub fn find_texts(top: io.Folder, judge: Str, names: [Text], texts: Set<List<u8>>) -> List<Text> {
+  sizes = Set.of(texts.map(text => text.size))
+  names.map(name => "{folder_of(judge)}/{name}").filter(path => {
+    stat = top.stat(path) else return false
+    if stat.kind is not :file or not sizes.has(stat.size) { return false }
+
+    // Anyone may read a copy that was delivered, so one that's private is the judge's own.
+    text = top.read(path, stat.size) catch io.Error { reason: :denied, .. } { return false }
+    texts.has(text)
+  })
+}
+
 // Removes every copy that its judge shouldn't have. A failure doesn't stop the other removals, and
-// is added to `troubles`.
-pub fn take_back(top: io.Folder, released: [Released], edit troubles: List<io.Error>) {
+// is added to `troubles`. The `unchecked` judges are left for a later round, since one of their
+// copies may be all that shows that the register is out of date.
+pub fn take_back(
+  top: io.Folder,
+  released: [Released],
+  edit troubles: List<io.Error>,
+  unchecked: Set<Text> = Set(),
+) {
   claim before take_back_from(_, _, poems, _) { poems == released }
   claim if succeeds {
     any judges_on_disk(_) returned judges {
-      every name in judges { take_back_from(judge: name) called }
+      every name in judges { unchecked.has(name) or take_back_from(judge: name) called }
     }
   }
 
   on_disk = judges_on_disk(top)
   for at, judge in on_disk {
-    invariant every done in on_disk[..at] { take_back_from(judge: done) called }
+    invariant every done in on_disk[..at] {
+      unchecked.has(done) or take_back_from(judge: done) called
+    }
 
+    if unchecked.has(judge) { continue }
     take_back_from(top, judge, released, edit troubles) catch e { troubles.push(e) }
   }
 }

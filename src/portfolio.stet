@@ -201,6 +201,11 @@ pub fn Portfolio.questions(self, screen: Screen) -> List<Held> {
   questions
 }
 
+// Returns the entry that has this text as one of its drafts.
+pub fn Portfolio.position_of(self, text: [u8]) -> Position? {
+  @entries.find_where(entry => entry.has_draft(draft => draft.text == text))
+}
+
 fn Portfolio.has_text(self, text: [u8]) -> Bool {
   claim result == any entry in @entries { entry.holds(text) }
 

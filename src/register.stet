@@ -87,6 +87,19 @@ pub fn Register.approve(edit self, competition: Competition, code: Str, ruling: 
   fail UnknownCode {}
 }
 
+// Returns whether the text is a draft of one of this poet's entries that has a number.
+pub fn Register.has_number(self, poet: Str, text: [u8]) -> Bool {
+  @portfolios.get(poet)?.position_of(text) is some(position)
+    and @ledger.numbers.has(EntryId { poet, position })
+}
+
+// Returns the texts that `release` could give a number to.
+pub fn Register.awaiting_numbers(self, competition: Competition) -> Set<List<u8>> {
+  unnumbered =
+    cleared_entries(@portfolios, competition).filter(entry => not @ledger.numbers.has(entry.id))
+  Set.of(unnumbered.map(entry => entry.text))
+}
+
 // An entry that nothing holds back.
 data Cleared { id: EntryId, text: List<u8> }
 
@@ -122,13 +135,15 @@ spec fn has_text_to_show(
 // Releases any batch that's due, and returns all that the judges should now have, by number.
 // `settled` has the poets whose folders were just read. The others may be withdrawing something, so
 // their poems don't join a batch. `arrived` has the judges who can be delivered to, each with
-// what's in their folder of a batch that wasn't confirmed.
+// what's in their folder of a batch that wasn't confirmed. `may_number` is false while a judge may
+// have a poem under a number that this register doesn't know.
 pub fn Register.release(
   edit self,
   competition: Competition,
   today: time.Date,
   settled: Set<Text>,
   arrived: Map<Text, Set<Int>>,
+  may_number: Bool,
 ) -> List<Released> {
   claim every poem in result { may_show(@portfolios, competition, poem.id, poem.text) }
   claim every poem in result { @ledger.numbers.get(poem.id) == poem.number }
@@ -139,6 +154,7 @@ pub fn Register.release(
   }
 
   claim result.map(poem => poem.number).is_sorted()
+  claim may_number or identical(@ledger.numbers, (old @ledger).numbers)
   claim if today < competition.rules.closing_day {
     @ledger.numbers.size == (old @ledger).numbers.size
       or @ledger.numbers.size >= (old @ledger).numbers.size + competition.rules.minimum_batch
@@ -172,7 +188,9 @@ pub fn Register.release(
   // From closing day, nothing that may be shown is kept from a judge who may read it.
   claim if today >= competition.rules.closing_day {
     every id: EntryId {
-      if settled.has(id.poet) and has_text_to_show(@portfolios, competition, id) {
+      if settled.has(id.poet)
+          and has_text_to_show(@portfolios, competition, id)
+          and (may_number or @ledger.numbers.has(id)) {
         any poem in result {
           poem.id == id and every judge, _ in arrived {
             poem.judges.has(judge) == competition.rules.may_read(judge, id.poet)
@@ -185,7 +203,7 @@ pub fn Register.release(
   rules = competition.rules
   cleared = cleared_entries(@portfolios, competition)
   ready = cleared.map(entry => entry.id).filter(id => settled.has(id.poet))
-  @ledger.number_batch(ready, rules.smallest_batch(today))
+  if may_number { @ledger.number_batch(ready, rules.smallest_batch(today)) }
   hand_out(edit @ledger, rules, ready, arrived, rules.smallest_batch(today))
   assign(cleared, rules, @ledger)
 }

@@ -35,7 +35,7 @@ fn Office.receive(edit self, poet: Str, texts: [Text]) {
 // Every delivery succeeds.
 fn Office.release(edit self) -> List<Released> {
   arrived = Map.of(@competition.rules.judges, judge => (judge.folder, Set<Int>()))
-  released = @register.release(@competition, @today, @settled, arrived)
+  released = @register.release(@competition, @today, @settled, arrived, may_number: true)
   for judge, _ in arrived { _ = @register.confirm(judge) }
   released
 }

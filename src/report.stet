@@ -9,11 +9,12 @@ import ./portfolio { Entry, Held, Portfolio, Position }
 import ./register { Register, Released }
 import ./screening { Doubt, Screen }
 
-// Something in the poets' folders that wasn't taken in.
+// Something in the poets' folders that wasn't taken in, or that keeps new poems waiting.
 pub type Problem =
   | unlisted(poet: Text)
   | unreadable(poet: Text, reason: Text)
   | unread(poet: Text, file: Text, obstacle: Obstacle)
+  | unchecked(judge: Text)
 
 pub data Tally { released: Int = 0, waiting: Int = 0, needs_attention: Int = 0 }
 
@@ -83,6 +84,7 @@ fn describe_problem(problem: Problem) -> Text {
     :unlisted(poet) => "{poet}: not in {competition.entrants_file}, so nothing of theirs is shown"
     :unreadable(poet, reason) => "{poet}: the folder can't be read: {reason}"
     :unread(poet, file, obstacle) => "{poet}/{file}: {describe_obstacle(obstacle)}"
+    :unchecked(judge) => "judges/{judge}: can't be checked, so no new poem gets a number"
   }
 }
 

@@ -8,6 +8,7 @@ import ./office { Office }
 import ./register { Register }
 import ./report { Problem, Report, Tally }
 import ./screening { Screen }
+import ./staleness
 
 // `troubles` has what couldn't be done in the judges' folders. The next round tries again.
 pub data Outcome { tally: Tally, troubles: List<io.Error> }
@@ -16,7 +17,7 @@ pub data Outcome { tally: Tally, troubles: List<io.Error> }
 pub fn run(folder: Path, inbox: Inbox, today: time.Date) -> Outcome? {
   // There's one decision, made from today's date, the settings and poems that were just read, and
   // what was found in the judges' folders.
-  claim before Register.release(_, settings, day, poets, found) {
+  claim before Register.release(_, settings, day, poets, found, _) {
     day == today
       and not Register.release called
       and (last Inbox.read_settings returned some(read) and identical(read, settings))
@@ -24,9 +25,20 @@ pub fn run(folder: Path, inbox: Inbox, today: time.Date) -> Outcome? {
       and (last find_arrivals returned looked and identical(looked, found))
   }
 
-  // The judges' folders are made to match it.
-  claim before copies.take_back(_, poems, _) {
-    last Register.release returned decided and decided == poems
+  // Nothing is decided by a register that's found to be out of date, and nothing is numbered by one
+  // that may be.
+  claim before Register.release(deciding, settings, _, _, _, may_number) {
+    any staleness.check(_, _, listed, checked, _) returned skipped {
+      identical(checked, deciding)
+        and identical(listed, settings)
+        and may_number == skipped.is_empty()
+    }
+  }
+
+  // The judges' folders are made to match the decision.
+  claim before copies.take_back(_, poems, _, left) {
+    (last Register.release returned decided and decided == poems)
+      and (last staleness.check returned skipped and identical(skipped, left))
   }
 
   claim before copies.deliver(_, judge, poems) {
@@ -58,13 +70,15 @@ pub fn run(folder: Path, inbox: Inbox, today: time.Date) -> Outcome? {
   competition = try inbox.read_settings(top)
   var register = office.load()
 
+  // This comes before the check, so that a new revision counts as having its poem's number.
   (settled, problems) = take_in(top, inbox, competition, edit register)
   var troubles = List<io.Error>()
+  unchecked = staleness.check(top, inbox, competition, register, edit troubles)
   arrived = find_arrivals(top, competition, register, edit troubles)
-  released = register.release(competition, today, settled, arrived)
+  released = register.release(competition, today, settled, arrived, unchecked.is_empty())
 
   // Copies are taken back first, so that a full disk can't hold up a withdrawal.
-  copies.take_back(top, released, edit troubles)
+  copies.take_back(top, released, edit troubles, unchecked)
   office.save(register)
 
   var has_sent_batch = false
@@ -82,7 +96,8 @@ pub fn run(folder: Path, inbox: Inbox, today: time.Date) -> Outcome? {
   // This can't wait for the next round, by when a judge may have read a copy and removed it.
   if has_sent_batch { office.save(register) }
 
-  Report { tally, text } = report.write(competition, register, released, problems, troubles)
+  all_problems = problems + unchecked.keys().map(judge => Problem.unchecked(judge))
+  Report { tally, text } = report.write(competition, register, released, all_problems, troubles)
   office.save_report(text)
   Outcome { tally, troubles }
 }

@@ -33,13 +33,15 @@ pub fn Screen.doubts(self, poem: [u8]) -> List<Doubt> {
   words = Words(text)
   var doubts = List<Doubt>()
   if not is_plain_text(poem) { doubts.push(:not_plain_text) }
-  if text.trim_prefix("\u{feff}").is_blank() { doubts.push(:blank) }
+  if is_blank(poem) { doubts.push(:blank) }
   for clue in @clues {
     if clue.is_in(text, words) { doubts.push_unique(clue.doubt) }
   }
 
   doubts
 }
+
+pub fn is_blank(poem: [u8]) -> Bool { poem.utf8()?.trim_prefix("\u{feff}").is_blank() == true }
 
 fn Clue.is_in(self, text: Str, words: Words) -> Bool {
   @phrases.any(phrase => words.spell(phrase))

@@ -53,3 +53,12 @@ grep -q 'p1/other.txt: held as .*: may revise entry' c/secretary/report.txt
 rm c/entries/p1/other.txt
 test "$(digests c/judges/a/*)" = "$(digests c/entries/*/*)"
 test "$(ls c/judges/a)" = "$(cat before)"
+
+# A register from before any of that knows none of the copies, and each of them is named.
+mkdir -p empty/entries
+cp c/competition.json c/entrants.csv empty
+"$PROGRAM" once empty --settle 10ms
+cp empty/secretary/register c/secretary/register
+if "$PROGRAM" once c --settle 10ms 2> message; then echo "an old register was used"; exit 1; fi
+test "$(grep -o 'judges/[abc]/poem-[0-9]*.txt' message | sort)" = "$(cd c; ls judges/*/* | sort)"
+test "$(ls c/judges/a)" = "$(cat before)"
