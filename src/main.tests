@@ -711,6 +711,20 @@ test "so is one whose waiting poem has been overwritten by a held text" with sce
   })
 }
 
+test "so is one that would take a separated poem for a revision again" with scenarios {
+  with_entrants(only_gwen, [("gwen/a.txt", sea)], () => {
+    once()
+    older = back_up()
+    write_file("c/entries/gwen/b.txt", sea_revised)
+    once()
+    expect run_command("separate c gwen b.txt").exit_code == 0
+    once()
+    before = copies_of("menna")
+    restore(older)
+    expect run_command("once c").stderr.contains("out of date") and copies_of("menna") == before
+  })
+}
+
 test "whatever fails, an older register changes no copy" with scenarios {
   set_time_limit(120s)
   with_older_register(each("mynydd.txt", "mynydd"), () => {
