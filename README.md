@@ -57,7 +57,7 @@ That's told by comparing the judges' copies with the poets' files, byte for byte
 - the poet has since changed or removed the file, or it can't be read;
 - no listed judge has a copy, as when the poem is withdrawn or held, or the judges have moved theirs;
 - the poem is blank; or
-- the old register takes it for a revision, because it doesn't have your `--new` or `separate`. It then replaces that entry.
+- the old register already has it as a revision, which you've separated since. It then replaces that entry again.
 
 Approvals that were made since the backup are lost too, so those poems are held again.
 

@@ -133,20 +133,22 @@ pub fn Inbox.read_folder(self, top: io.Folder, poet: Str, largest_poem_bytes: In
 
 // Returns what's in the poet's files just now, settled or not, so it's only fit for comparing.
 // It leaves out those that can't be read, unless that's the machine's fault and not the poet's.
-pub fn peek(top: io.Folder, poet: Str, largest_poem_bytes: Int) -> List<List<u8>> {
-  var texts = List<List<u8>>()
+pub fn peek(top: io.Folder, poet: Str, largest_poem_bytes: Int) -> List<Upload> {
+  var uploads = List<Upload>()
   entries = top.subfolder(entries_folder)
   match list_folder(entries, poet) {
     :unreadable(reason) => if is_machine_fault(reason) { fail entries.error(poet, reason) }
     :files(marks) => for mark in marks {
-      texts.push(entries.read(path_of(poet, mark.name), largest_poem_bytes) catch e {
+      text = entries.read(path_of(poet, mark.name), largest_poem_bytes) catch e {
         if is_machine_fault(e.reason) { fail e }
         continue
-      })
+      }
+
+      uploads.push(Upload { file: mark.name, text })
     }
   }
 
-  texts
+  uploads
 }
 
 fn is_machine_fault(reason: FsError) -> Bool {

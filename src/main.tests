@@ -768,7 +768,9 @@ test "nothing that a judge has been given, or could guess, stops the work" with 
     write_file("c/entries/gwen/gwag.txt", "")
     write_file("c/entries/gwen/bwlch.txt", "\u{feff} \n")
     once()
-    write_file("c/entries/tegid/mor2.txt", sea_revised)
+    file = each("mor.txt", "mor2.txt")
+    write_file("c/entries/tegid/{file}", sea_revised)
+    if file == "mor2.txt" { once() }
     write_file("c/entries/gwen/a.txt", verse(1))
     if each(true, false) {
       write_file("c/entrants.csv", entrants.replace("mair,", "non,"))

@@ -206,6 +206,11 @@ pub fn Portfolio.position_of(self, text: [u8]) -> Position? {
   @entries.find_where(entry => entry.has_draft(draft => draft.text == text))
 }
 
+// Returns whether the upload has the text of a draft, or has overwritten one.
+pub fn Portfolio.knows(self, upload: Upload) -> Bool {
+  @has_text(upload.text) or @live_entry_named(upload.file) is not none
+}
+
 fn Portfolio.has_text(self, text: [u8]) -> Bool {
   claim result == any entry in @entries { entry.holds(text) }
 

@@ -28,7 +28,7 @@ pub fn run(folder: Path, inbox: Inbox, today: time.Date) -> Outcome? {
   // Nothing is decided by a register that's found to be out of date, and nothing is numbered by one
   // that may be.
   claim before Register.release(deciding, settings, _, _, _, may_number) {
-    any staleness.check(_, _, listed, checked, _) returned skipped {
+    any staleness.check(_, _, listed, _, checked, _) returned skipped {
       identical(checked, deciding)
         and identical(listed, settings)
         and may_number == skipped.is_empty()
@@ -68,12 +68,12 @@ pub fn run(folder: Path, inbox: Inbox, today: time.Date) -> Outcome? {
   top = io.Folder.open_to_edit(folder)
   var office = Office.open(folder)
   competition = try inbox.read_settings(top)
-  var register = office.load()
+  loaded = office.load()
+  var register = copy loaded
 
-  // This comes before the check, so that a new revision counts as having its poem's number.
   (settled, problems) = take_in(top, inbox, competition, edit register)
   var troubles = List<io.Error>()
-  unchecked = staleness.check(top, inbox, competition, register, edit troubles)
+  unchecked = staleness.check(top, inbox, competition, loaded, register, edit troubles)
   arrived = find_arrivals(top, competition, register, edit troubles)
   released = register.release(competition, today, settled, arrived, unchecked.is_empty())
 

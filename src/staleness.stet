@@ -9,10 +9,12 @@ import ./screening
 
 // Fails if a listed judge has a poem that has no number yet, under one that the register doesn't
 // know. Returns the judges whose folders couldn't be checked, and adds the reasons to `troubles`.
+// `register` has taken in the settled folders since it was `loaded`.
 pub fn check(
   top: io.Folder,
   inbox: Inbox,
   competition: Competition,
+  loaded: Register,
   register: Register,
   edit troubles: List<io.Error>,
 ) -> Set<Text> {
@@ -31,7 +33,7 @@ pub fn check(
   // Nearly every round ends here, without reading the poets' files again.
   if unknown.is_empty() { return unchecked }
 
-  texts = unnumbered_texts(top, inbox, competition, register)
+  texts = unnumbered_texts(top, inbox, competition, loaded, register)
   var stale = List<Text>()
   for judge, names in unknown {
     stale += copies.find_texts(top, judge, names, texts) catch e {
@@ -50,6 +52,7 @@ fn unnumbered_texts(
   top: io.Folder,
   inbox: Inbox,
   competition: Competition,
+  loaded: Register,
   register: Register,
 ) -> Set<List<u8>> {
   // An entry can get a number while its text is in no file, as when that has been overwritten.
@@ -58,8 +61,10 @@ fn unnumbered_texts(
   // A copy that's removed now would be missed later, so this can't wait for a folder to settle or
   // to be listed.
   for poet in inbox.poets() {
-    for text in peek(top, poet, competition.rules.largest_poem_bytes) {
-      if not register.has_number(poet, text) { texts.add(text) }
+    for upload in peek(top, poet, competition.rules.largest_poem_bytes) {
+      // A new file that has just been taken for a revision may be an entry in a newer register.
+      is_known = loaded.portfolios.get(poet)?.knows(upload) == true
+      if not (is_known and register.has_number(poet, upload.text)) { texts.add(upload.text) }
     }
   }
 
