@@ -975,6 +975,23 @@ test "the watcher acts when a folder has settled, and stops at SIGTERM" with sce
   })
 }
 
+fn still_changing(poet: Str) -> Text {
+  "  {poet}: still changing, so its entries and withdrawals are waiting\n"
+}
+
+test "a folder that doesn't settle is reported, and its withdrawal waits" with scenarios {
+  with_entrants(only_gwen, [("gwen/a.txt", tide)], () => {
+    once()
+    remove_file("c/entries/gwen/a.txt")
+    tally = "1 released, 0 waiting for a batch, 1 for the secretary\n"
+    expect once_while_writing("gwen") == CommandResult { stdout: tally }
+    expect report().contains(still_changing("gwen")) and has_exactly("menna", [tide])
+
+    remove_file("c/entries/gwen/sync.log")
+    expect_round(released: 0, held: 0)
+  })
+}
+
 test "the watcher notices an approval, and closing day" with scenarios {
   with_competition(() => {
     write_file("c/entries/tegid/mor.txt", "{sea}\nTegid")
