@@ -654,17 +654,24 @@ fn with_older_register(file: Str, scene: fn()) {
   })
 }
 
-// Changes a file in the poet's folder twice in each second.
-fn keep_writing(poet: Str, seconds: Int) {
-  for count in 0..2 * seconds {
-    write_file("c/entries/{poet}/sync.log", "{count}")
-    wait(500ms)
+// Calls `change` twice in each settling time, until `time` has passed.
+fn keep_changing(time: Duration, settle_time: Duration, change: fn()) {
+  var left = time
+  while left > 0s {
+    change()
+    step = min(left, settle_time / 2)
+    wait(step)
+    left -= step
   }
+}
+
+fn write_log(poet: Str) {
+  write_file("c/entries/{poet}/sync.log", "uploaded one file\n")
 }
 
 fn once_while_writing(poet: Str) -> CommandResult {
   command = start_command("once c --settle 1s")
-  keep_writing(poet, 3)
+  keep_changing(3s, 1s, () => write_log(poet))
   exit_code = command.wait_for_exit(1m) else panic("it never ended")
   CommandResult { exit_code, stdout: command.stdout(), stderr: command.stderr() }
 }
@@ -989,6 +996,56 @@ test "a folder that doesn't settle is reported, and its withdrawal waits" with s
 
     remove_file("c/entries/gwen/sync.log")
     expect_round(released: 0, held: 0)
+  })
+}
+
+test "once names just the listed folders that didn't settle" with scenarios {
+  with_competition(() => {
+    busy = each("tegid", "gwen", "stranger")
+    expect once_while_writing(busy).exit_code == 0
+    expect report().count("still changing") == (if busy == "stranger" { 0 } else { 1 })
+    expect report().contains(still_changing(busy)) == (busy != "stranger")
+  })
+}
+
+type SettleSeconds = Int where 4 <= it <= 200
+type Seconds = Int where 0 <= it <= 100
+
+test "the watcher reports a folder after ten settling times, until it settles" (
+  settle: SettleSeconds,
+  quiet: Seconds,
+) with scenarios {
+  with_competition(() => {
+    settle_time = settle * 1s
+    _ = start_command("watch c --settle {settle}s")
+    wait(settle_time + 3s + quiet * 1s)
+
+    // The second time, the count has to start again.
+    for _ in 0..2 {
+      keep_changing(settle_time * 10 - 1s, settle_time, () => write_log("tegid"))
+      expect not report().contains("still changing")
+      keep_changing(61s, settle_time, () => write_log("tegid"))
+      expect report().contains(still_changing("tegid"))
+      expect report().starts_with("2 released, 0 waiting for a batch, 1 for the secretary")
+
+      remove_file("c/entries/tegid/sync.log")
+      wait(settle_time + 3s)
+      expect report().starts_with("2 released, 0 waiting for a batch, 0 for the secretary")
+    }
+  })
+}
+
+test "so it does with settings that never settle, which hold up everything" with scenarios {
+  with_competition(() => {
+    _ = start_command("watch c --settle 5s")
+    wait(10s)
+    before = report()
+    keep_changing(49s, 5s, () => write_file("c/entrants.csv", entrants))
+    expect report() == before
+    keep_changing(61s, 5s, () => write_file("c/entrants.csv", entrants))
+    expect report() == "the work is held up: the settings are still changing\n"
+    wait(8s)
+    expect report() == before
   })
 }
 
