@@ -3,7 +3,6 @@
 ## Open questions
 - **Should new poems wait while a listed judge's folder can't be read?** Rule 10 can't be kept otherwise, so they do, even after closing day. A judge who closes their own folder to the program therefore delays new poems for everyone, until it's opened or they're taken off the list. The report says so, and the other judges' revisions and withdrawals go on.
 - **Should a text that two poets both sent count toward an out-of-date register?** If one poet's has a number and the other's hasn't, a judge who copies it to an unknown number does stop the work. Rule 10 asks for that, so it's kept.
-- **Should the report list a folder that won't settle?** If something keeps changing a file there, such as a sync program's log, that poet's entries and withdrawals wait with no word of it, and `once` still exits with 0.
 - **Should more of a name or an address be looked for?** With Gwen Mair Tomos listed, "gwentomosbardd" isn't found. Nor is a mutated name inside a longer word, as in "cerddidegidhuws", or a postcode that's listed with no comma before it. Looking for less than the whole would hold more poems.
 
 ## Rules that must always hold
@@ -50,6 +49,7 @@
 - A revision, or a withdrawn poem that comes back, goes at once to the judges who had it.
 - A withdrawn poem's last drafts are kept for as long as the register is, so that it gets its number back if it returns.
 - A poet's folder settles as a whole. Until it has, its withdrawals wait, and its poems join no batch.
+- The report lists a listed poet's folder as "still changing", for the secretary, if it didn't settle during `once`, which still exits with 0. `watch` lists it within a minute of its going ten settling times without settling, until it settles.
 
 **Judges**
 - The minimum counts poems, so one poet may fill a batch.
@@ -60,7 +60,7 @@
 - A delivery that fails takes back the new copies that it had made. A crash, or a disk that won't remove them, can leave part of a batch in a judge's folder. The next run adds the rest if the batch is still full, and otherwise the judge keeps that part and the rest waits. What arrived is told from the folder, so copies that the judge has removed by then count as new again.
 
 **Stopping the work**
-- Nothing is released or withdrawn while a settings file is changing, is open for writing or has a mistake, such as a conflict with an unlisted poet. The same goes if entries/ is missing, or the register is damaged, lost or out of date. The watcher says what's wrong in the report, and goes on when it's mended.
+- Nothing is released or withdrawn while a settings file is changing, is open for writing or has a mistake, such as a conflict with an unlisted poet. The same goes if entries/ is missing, or the register is damaged, lost or out of date. The watcher says what's wrong in the report, and goes on when it's mended. Of settings that keep changing, it says so after ten settling times.
 - The register is out of date if a listed judge has a copy under a number that it doesn't know, with exactly the bytes of a poet's file that isn't blank and has no number yet. That includes a file that's held, or in a folder that's changing or unlisted, and the accepted text of a waiting entry whose file has been overwritten. A revision that overwrites its file has its poem's number at once, and one in a new file from the round after it's accepted.
 - Only a round looks for that, so `approve` and `separate` still work, and change no copy.
 - Ctrl-C, SIGTERM and SIGHUP give a round that has begun a minute to finish. A second Ctrl-C ends it as a crash would.

@@ -32,7 +32,7 @@ cat demo/secretary/report.txt
 | `approve FOLDER CODE` | Lets a held text through, by its code in the report. If it may be a revision, add `--new`, or `--revises 2` for that poet's entry 2 |
 | `separate FOLDER POET FILE` | Makes a new entry of a file that was wrongly taken for a revision |
 
-A poet's folder is read once it has been still for 30 seconds, or for `--settle DURATION`. Changes to the two settings files are picked up in the same way. `approve` and `separate` can be run beside the watcher, and take effect in the next round.
+A poet's folder is read once it has been still for 30 seconds, or for `--settle DURATION`. If something keeps changing it, such as a sync program's log, that poet's entries and withdrawals wait, and the report says so. Changes to the two settings files are picked up in the same way. `approve` and `separate` can be run beside the watcher, and take effect in the next round.
 
 Closing day goes by the machine's time zone, or by TZ. From its first minute each poem goes out as soon as it settles, so a judge who watches can see that day's order of arrival. To avoid that, set `closing_day` to the day after the deadline. Entries, revisions and withdrawals are all still taken after it.
 

@@ -25,17 +25,26 @@ data Mark {
 
 type Listing = files(List<Mark>) | unreadable(FsError)
 
-data Sighting { listing: Listing, since: MonotonicTime, is_settled: Bool = false }
+data Sighting {
+  listing: Listing,
+  since: MonotonicTime,
+  due: MonotonicTime,  // when it's overdue, unless it has settled by then
+  is_settled: Bool = false,
+  is_overdue: Bool = false,
+}
 
 pub type Inbox {
   settle_time: Duration,
+  patience: Duration,  // how long something can go without settling, before that's reported
   settings: Sighting? = none,
   folders: Map<Text, Sighting> = Map(),
 }
 
-pub fn Inbox.new(settle_time: Duration) -> Inbox { Inbox { settle_time } }
+pub fn Inbox.new(settle_time: Duration, patience: Duration) -> Inbox {
+  Inbox { settle_time, patience }
+}
 
-// Notes what has changed, and returns whether anything has just settled.
+// Notes what has changed, and returns whether anything has just settled or become overdue.
 pub fn Inbox.look(edit self, top: io.Folder) -> Bool {
   var has_news = false
   settings = @sight(@settings, list_settings(top), edit has_news)
@@ -55,21 +64,34 @@ pub fn Inbox.look(edit self, top: io.Folder) -> Bool {
 
 fn Inbox.sight(self, last: read Sighting?, take listing: Listing, edit has_news: Bool) -> Sighting {
   now = Clock.monotonic()
-  if last is some(was) and was.listing == listing {
-    is_settled = now - was.since >= @settle_time
-    if is_settled and not was.is_settled { has_news = true }
-    return Sighting { listing, since: was.since, is_settled }
-  }
-
-  Sighting { listing, since: now }
+  was = last else return Sighting { listing, since: now, due: now + @patience }
+  since = if was.listing == listing { was.since } else { now }
+  due = if was.is_settled { now + @patience } else { was.due }
+  is_settled = now - since >= @settle_time
+  is_overdue = not is_settled and now >= due
+  if (is_settled and not was.is_settled) or (is_overdue and not was.is_overdue) { has_news = true }
+  Sighting { listing, since, due, is_settled, is_overdue }
 }
 
-// Returns when the next look could find that something has settled.
-pub fn Inbox.next_settling(self) -> MonotonicTime? {
-  var starts = @folders.filter_map((_, seen) => if seen.is_settled { none } else { seen.since })
-  if @settings is some(seen) and not seen.is_settled { starts.push(seen.since) }
-  (try starts.min()) + @settle_time
+// Returns when the next look could find that something has settled or become overdue.
+pub fn Inbox.next_news(self) -> MonotonicTime? {
+  var times = @folders.filter_map((_, seen) => seen.next_news(@settle_time))
+  if @settings?.next_news(@settle_time) is some(time) { times.push(time) }
+  times.min()
 }
+
+fn Sighting.next_news(self, settle_time: Duration) -> MonotonicTime? {
+  if @is_settled { return none }
+  if @is_overdue { @since + settle_time } else { min(@since + settle_time, @due) }
+}
+
+// Returns whether a folder that was found to be changing should be reported. With no patience, so
+// should one that only changed after the last look.
+pub fn Inbox.is_overdue(self, poet: Str) -> Bool {
+  @patience == 0s or @folders.get(poet)?.is_overdue == true
+}
+
+pub fn Inbox.are_settings_overdue(self) -> Bool { @settings?.is_overdue == true }
 
 // Returns the names of the folders that have something in them, or can't be read.
 pub fn Inbox.poets(self) -> List<Text> {

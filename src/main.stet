@@ -87,7 +87,7 @@ fn watch(folder: Path, settle_time: Duration) -> u8 {
 
 fn run_once(folder: Path, settle_time: Duration) -> u8 {
   (exit_code, received) = sockets.until_signal(stop_signals, grace, () => {
-    var inbox = Inbox(settle_time)
+    var inbox = Inbox(settle_time, patience: 0s)
     _ = inbox.look(io.Folder.open_to_read(folder))
     if tasks.sleep(settle_time) is not :woke { return 1 }
 

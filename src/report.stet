@@ -12,6 +12,7 @@ import ./screening { Doubt, Screen }
 // Something in the poets' folders that wasn't taken in, or that keeps new poems waiting.
 pub type Problem =
   | unlisted(poet: Text)
+  | changing(poet: Text)
   | unreadable(poet: Text, reason: Text)
   | unread(poet: Text, file: Text, obstacle: Obstacle)
   | unchecked(judge: Text)
@@ -82,6 +83,7 @@ fn section(title: Str, lines: [Text]) -> Text {
 fn describe_problem(problem: Problem) -> Text {
   match problem {
     :unlisted(poet) => "{poet}: not in {competition.entrants_file}, so nothing of theirs is shown"
+    :changing(poet) => "{poet}: still changing, so its entries and withdrawals are waiting"
     :unreadable(poet, reason) => "{poet}: the folder can't be read: {reason}"
     :unread(poet, file, obstacle) => "{poet}/{file}: {describe_obstacle(obstacle)}"
     :unchecked(judge) => "judges/{judge}: can't be checked, so no new poem gets a number"

@@ -128,7 +128,7 @@ fn take_in(
 
   for poet, entrant in competition.entrants {
     match inbox.read_folder(top, poet, competition.rules.largest_poem_bytes) {
-      :changing => {}
+      :changing => if inbox.is_overdue(poet) { problems.push(:changing(poet)) }
       :unreadable(reason) => problems.push(:unreadable(poet, "{reason}"))
       :settled(uploads, unread) => {
         register.take_in(poet, uploads, unread.map(each => each.file), Screen(entrant))

@@ -16,6 +16,9 @@ const round_interval = 1m
 // Events are gathered for this long, so that a long upload doesn't cause a look at every write.
 const gathering_time = 1s
 
+// What has gone this many settling times without settling is reported.
+const overdue_settling_times = 10
+
 type Watcher {
   folder: Path,
   local: Zone,
@@ -29,7 +32,8 @@ type Watcher {
 pub fn run(folder: Path, settle_time: Duration, local: Zone) {
   // The watch begins before the first look, so that nothing can change unseen between the two.
   var events = file_watch.watch_tree_filtered(folder, ["/judges"], is_too_deep)
-  var watcher = Watcher { folder, local, inbox: Inbox(settle_time), next_round: Clock.monotonic() }
+  inbox = Inbox(settle_time, patience: settle_time * overdue_settling_times)
+  var watcher = Watcher { folder, local, inbox, next_round: Clock.monotonic() }
   Log.line("watching {folder.display()}")
 
   while not tasks.is_canceled() {
@@ -37,7 +41,7 @@ pub fn run(folder: Path, settle_time: Duration, local: Zone) {
     tasks.uncanceled(forever, () => watcher.work() catch e { watcher.report_failure("{e}") })
     _ = tasks.sleep(min(gathering_time, settle_time))
 
-    wake = min(watcher.next_round, watcher.inbox.next_settling() else watcher.next_round)
+    wake = min(watcher.next_round, watcher.inbox.next_news() else watcher.next_round)
     patience = max(wake - Clock.monotonic(), 1ms)
     changes = tasks.limit_waits(patience, () => events.next_skipping(is_too_deep)) catch e {
       if e.reason is :closed { fail e }
@@ -71,7 +75,11 @@ fn Watcher.work(edit self) {
   has_recovered = replace(edit @has_look_failed, false)
   if not (has_news or is_due or has_recovered) { return }
 
-  outcome = round.run(@folder, @inbox, @local.to_local(Clock.now()).date) else return
+  outcome = round.run(@folder, @inbox, @local.to_local(Clock.now()).date) else {
+    if @inbox.are_settings_overdue() { @report_failure("the settings are still changing") }
+    return
+  }
+
   lines = ["{outcome.tally}"] + outcome.troubles.map(trouble => "{trouble}")
   @log_if_new(lines.join("; "))
 }
