@@ -435,6 +435,17 @@ test "a whole name inside a longer word holds a poem, and a part of one doesn't"
   })
 }
 
+const gwen_and_tegid = "folder,names,contacts\ngwen,Gwen Mair Tomos,\ntegid,Tegid Huws,\n"
+
+test "so does one that's mutated, or has lost its middle name" with scenarios {
+  poems: [(Str, Str)] = [
+    ("gwen/a.txt", "{tide}@gwentomosbardd\n"),
+    ("gwen/c.txt", "Gwenyn yn suo drwy'r prynhawn\n"),
+    ("tegid/a.txt", "{mist}cerddidegidhuws\n"),
+  ]
+  with_entrants(gwen_and_tegid, poems, () => expect_round(released: 1, held: 2))
+}
+
 test "a name holds a poem when it's written without its hyphen or apostrophe" with scenarios {
   list = "folder,names,contacts\nsian,Siân Parry-Jones,\nsean,Sean O'Brien,\nmari,Mari-Ann Huws,\n"
   poems: [(Str, Str)] = [
