@@ -237,16 +237,57 @@ test "a whole name is found in any word" (listing: Listing, run: Run, before: Te
   }
 }
 
+// `signed` has the forms that it could take in a handle.
+table Forename | spelling: Str | signed: Str {
+  gwen         | "Gwen"        | "gwen wen ngwen"
+  tegid        | "Tegid"       | "tegid degid nhegid thegid"
+  llyr         | "Llŷr"        | "llyr lyr"
+  elin         | "Elin"        | "elin helin"
+  hyphened     | "Mari-Ann"    | "mariann fariann"
+}
+
+table Surname | spelling: Str | signed: Str {
+  plain       | "Tomos"       | "tomos"
+  patronymic  | "ap Siôn"     | "sion"
+  hyphened    | "Parry-Jones" | "parryjones jones"
+  irish       | "O'Brien"     | "obrien brien"
+}
+
+test "so are its first and last words, and the mutations of both" (
+  forename: Forename,
+  surname: Surname,
+) {
+  middle = each("", "Haf ", "H. ", "Haf Non ")
+  given = "{forename.spelling} {middle}"
+  name = each(
+    "{given}{surname.spelling}",
+    "R.S. {given}{surname.spelling} B.A.",
+    "{surname.spelling}, {given}",
+    "Awen Eryri ({given}{surname.spelling})",
+  )
+
+  screen = Screen(Entrant { names: [name], contacts: [] })
+  endings = surname.signed.words().map(word => copy word)
+    + (if name.starts_with("R.S.") { [] } else { [Words(middle + surname.spelling).letters] })
+  for start in forename.signed.words() {
+    for ending in endings {
+      expect screen.doubts("cerddi{start}{ending}bardd") == [:name(name)]
+    }
+
+    expect screen.doubts("cerddi{start}bardd") == []
+  }
+}
+
 test "a part of a name isn't, nor one that spans two longer words" {
   screen = Screen(Entrant { names: ["Gwen Tomos", "Haf", "Non, Llŷn"], contacts: [] })
-  poem = each("gwenyn", "hafan", "canon", "olwentomos", "Ogwen tomosaidd", "Ogwen\ntomosaidd")
+  poem = each("gwenyn", "hafan", "canon", "olentomos", "Ogwen tomosaidd", "Ogwen\ntomosaidd")
   expect screen.doubts(poem) == []
 }
 
 test "an initial counts toward a whole name, but initials alone aren't one" {
   screen = Screen(Entrant { names: ["G. Tomos, B.A.", "E. N."], contacts: [] })
   expect screen.doubts("@gtomosbardd") == [:name("G. Tomos, B.A.")]
-  expect screen.doubts("Aderyn bach heno") == []
+  expect screen.doubts(each("Aderyn bach heno", "tomosaidd")) == []
 }
 
 table Joint  | spelling: Str {
