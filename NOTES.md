@@ -26,7 +26,7 @@
 **Holding**
 - Any word of a listed name holds a poem, whatever its case, accents, spacing or Welsh mutation. Single letters and particles such as "ap" don't. So a poet called Haf will have her summer poems held.
 - So do any two of its words, or a stretch of them, that are run together, if they're within ten words in the list. Each Chinese character counts as a word.
-- So does a name of two or more words that's all inside one longer word, which only a space ends. Bare initials, such as "G. T.", aren't such a name. A name that's listed with commas, slashes or brackets is also looked for piece by piece, and with its pieces reversed, as "Tomos, Gwen" needs.
+- So does a name of two or more words that's all inside one longer word, which only a space ends, and so do its first and last words together, leaving out initials and particles. Either may begin with a mutation, so "olwentomos" holds Gwen Tomos's poem. "Parry-Jones" counts both as one word and as two. Bare initials, such as "G. T.", aren't such a name. A name that's listed with commas, slashes or brackets is also looked for piece by piece, and with its pieces reversed, as "Tomos, Gwen" needs.
 - So does a listed contact, or a line of an address. Only the poet's own details are looked for.
 - So does each e-mail address in a contact, whatever stands around it, or the part of it before the @, or the two words on either side of the @ together.
 - So do any six digits in a row from a contact or a name, disregarding spaces and punctuation in both.

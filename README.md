@@ -66,7 +66,7 @@ A poem is held for these details of its own poet, whatever their case, accents, 
 
 | Listed | Found | Not found |
 |-|-|-|
-| A name | Any word of it, mutated or not, and words of it that are run together, as in OBrien or ParryJones. All of a name of two or more words, even inside a longer word, as in gwentomospoetry.com | A part of it that has other letters joined on, as in "gwenyn", or "gwentomosbardd" when only Gwen Mair Tomos is listed. A single letter, or a particle such as "ap". A nickname or a misspelling |
+| A name | Any word of it, mutated or not, and words of it that are run together, as in OBrien or ParryJones. All of a name of two or more words, or its first and last, mutated or not, even inside a longer word, as in gwentomospoetry.com | Any other part of it that has letters joined on, as in "gwenyn", or "gwenmairbardd" for Gwen Mair Tomos. A single letter, or a particle such as "ap". A nickname or a misspelling |
 | A phone number | Any six digits in a row from a contact | Fewer digits, unless they're the whole contact. A number that's written in words, or with letters among its digits |
 | An e-mail address | The address or the part before its @, whatever stands around it in the contact | Its domain alone. The part before the @ inside a longer word, or on its own if a label is joined to it in the list, as in e-bost-awen@example.org |
 | A web address or an @handle | The handle, the address's host or a part of its path, wherever it is in the contact | One that's inside a longer word, or has a label joined to it in the list. A part of a path that's under three letters |

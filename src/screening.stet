@@ -106,17 +106,41 @@ fn is_telling(word: Str) -> Bool {
   not (is_initial or particles.has(word))
 }
 
-// Returns the names of two or more words, each run together. A secretary may list one as
-// "Tomos, Gwen", or two as "Gwen Tomos (Awen Llŷn)".
+// Returns the names of two or more words, whole and shortened, each run together. A secretary may
+// list one as "Tomos, Gwen", or two as "Gwen Tomos (Awen Llŷn)".
 fn whole_names_in(listed: Str) -> List<Text> {
   pieces = unicode
     .split_where(listed, c => c is ',' | '/' | '(' | ')' or words.is_line_break(c))
     .map(piece => copy piece)
   (pieces + [listed, pieces.reversed().join(" ")])
-    .map(name => Words(name).runs(1))
+    .flat_map(name => [Words(name).runs(1)] + first_and_last_words(name))
     // Bare initials, such as "B.A.", would be found in nearly every poem.
     .filter(parts => parts.size >= 2 and parts.any(part => part.char_count() > 1))
-    .map(parts => parts.join(""))
+    .flat_map(parts => {
+      // The mutation of "G. Tomos" would be just "Tomos".
+      starts = with_mutations(parts[..1]).filter(start => not start.is_empty())
+      starts.map(start => start + parts[1..].join(""))
+    })
+}
+
+// Leaves out initials and particles. "Parry-Jones" counts both as two words and as one.
+fn first_and_last_words(name: Str) -> List<List<Text>> {
+  telling = Words(name).runs(1).filter(word => is_telling(word))
+  if telling.size < 2 { return [] }
+  spaced = unicode
+    .split_where(name, c => c.is_space())
+    .map(word => Words(word))
+    .filter(word => word.runs(1).any(part => is_telling(part)))
+    .map(word => word.letters)
+
+  var pairs = List<List<Text>>()
+  for first in [telling[0], spaced[0]] {
+    for last in [telling[telling.size - 1], spaced[spaced.size - 1]] {
+      pairs.push_unique([first, last])
+    }
+  }
+
+  pairs
 }
 
 // A contact gives the poet away, and so does each phone number, address or handle that's in it.

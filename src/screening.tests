@@ -274,7 +274,9 @@ test "so are its first and last words, and the mutations of both" (
       expect screen.doubts("cerddi{start}{ending}bardd") == [:name(name)]
     }
 
-    expect screen.doubts("cerddi{start}bardd") == []
+    // After a comma, "Mari-Ann" is a name of two words in itself.
+    is_whole = name.ends_with(", Mari-Ann ") or name.ends_with(", Mari-Ann H. ")
+    expect screen.doubts("cerddi{start}bardd").is_empty() != is_whole
   }
 }
 
