@@ -446,6 +446,11 @@ test "so does one that's mutated, or has lost its middle name" with scenarios {
   with_entrants(gwen_and_tegid, poems, () => expect_round(released: 1, held: 2))
 }
 
+test "a name holds a poem when it has a symbol beside it" with scenarios {
+  poems: [(Str, Str)] = [("gwen/b.txt", "{leaves}Gwen™\n")]
+  with_entrants(gwen_and_tegid, poems, () => expect_round(released: 0, held: 1))
+}
+
 test "a name holds a poem when it's written without its hyphen or apostrophe" with scenarios {
   list = "folder,names,contacts\nsian,Siân Parry-Jones,\nsean,Sean O'Brien,\nmari,Mari-Ann Huws,\n"
   poems: [(Str, Str)] = [
