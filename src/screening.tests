@@ -1,3 +1,4 @@
+import unicode
 import ./competition { Entrant }
 import ./samples { Alphabet, LineBreak, nonsense }
 
@@ -113,6 +114,39 @@ test "what can't be checked as plain text is doubtful" {
 
 test "a signature is found whatever is around it" (before: List<u8>, after: List<u8>) {
   expect doubts_in(concat([before, "\nSiôn\n", after])).has(:name("Tegid ap Siôn"))
+}
+
+// Returns all that Unicode doesn't class as a letter, a digit, a mark, a space or a control, and
+// the small raised letters and those that serve as signs.
+fn all_symbols() -> List<Char> {
+  var symbols: List<Char> = ['ª', 'º', 'µ', 'ℓ', 'ℹ', '\u{2126}']
+  for code in 0..0x20000 {
+    c = Char.of(u32(code)) else continue
+    class = unicode.category(c).label
+    if class[0] is 'S' | 'P' or class is "No" | "Nl" | "Lm" { symbols.push(c) }
+  }
+
+  symbols
+}
+
+test "no symbol hides a detail that it's beside, in the poem or in the list" {
+  plain = Screen(Entrant { names: ["Gwen Tomos"], contacts: ["awen77"] })
+  for symbol in all_symbols() {
+    for poem in ["Gwen{symbol}", "{symbol}Gwen", "ygwen{symbol}tomosbardd"] {
+      expect plain.doubts(poem) == [:name("Gwen Tomos")]
+    }
+
+    expect plain.doubts("{symbol}awen77{symbol}") == [:contact("awen77")]
+    (name, contact) = ("{symbol}Gwen{symbol}", "Nefyn{symbol}")
+    expect Screen(Entrant { names: [name], contacts: [contact] }).doubts("Gwen, Nefyn")
+      == [:name(name), :contact(contact)]
+  }
+}
+
+test "a name that's spelled in symbols is found too" {
+  poem = each("Ⓣⓔⓖⓘⓓ", "ᵀᵉᵍⁱᵈ", "Teg\u{2170}d", "℡ Ⓣⓔⓖⓘⓓ™")
+  expect doubts_in(poem) == [:name("Tegid ap Siôn")]
+  expect doubts_in("tegidau™") == []
 }
 
 test "any name with a letter in it is found" (name: Text, contact: Text) {
