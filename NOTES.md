@@ -30,6 +30,7 @@
 - So does a listed contact, or a line of an address. Only the poet's own details are looked for.
 - So does each e-mail address in a contact, whatever stands around it, or the part of it before the @, or the two words on either side of the @ together.
 - So do any six digits in a row from a contact or a name, disregarding spaces and punctuation in both.
+- A symbol such as ™ beside a name or a contact doesn't hide it, in the poem or in the list.
 - A blank file is held, and so is one that isn't plain UTF-8 text. If it's approved, it goes out unchanged.
 - An approval covers that text and the doubts shown. If the secretary later lists a name that's in a released poem, the copies are taken back until it's approved.
 - Nothing is shown from a folder that isn't in entrants.csv, so removing a row takes back that poet's copies.

@@ -62,7 +62,7 @@ That's told by comparing the judges' copies with the poets' files, byte for byte
 Approvals that were made since the backup are lost too, so those poems are held again.
 
 ## What's found, and what isn't
-A poem is held for these details of its own poet, whatever their case, accents, spacing or punctuation. If a released poem turns out to have one, it's taken back until it's approved.
+A poem is held for these details of its own poet, whatever their case, accents, spacing or punctuation, and whatever symbols stand beside them. If a released poem turns out to have one, it's taken back until it's approved.
 
 | Listed | Found | Not found |
 |-|-|-|

@@ -22,20 +22,25 @@ type Clue {
 pub type Screen { clues: List<Clue> }
 
 pub fn Screen.new(entrant: Entrant) -> Screen {
-  Screen {
-    clues: entrant.names.map(name => name_clue(name))
-      + entrant.contacts.map(contact => contact_clue(contact)),
+  var clues = List<Clue>()
+  for name in entrant.names {
+    for reading in words.readings(name) { clues.push(name_clue(reading, :name(name))) }
   }
+
+  for contact in entrant.contacts {
+    for reading in words.readings(contact) { clues.push(contact_clue(reading, :contact(contact))) }
+  }
+
+  Screen { clues }
 }
 
 pub fn Screen.doubts(self, poem: [u8]) -> List<Doubt> {
-  text = poem.utf8_lossy()
-  words = Words(text)
+  readings = words.readings(poem.utf8_lossy()).map(text => (text, Words(text)))
   var doubts = List<Doubt>()
   if not is_plain_text(poem) { doubts.push(:not_plain_text) }
   if is_blank(poem) { doubts.push(:blank) }
   for clue in @clues {
-    if clue.is_in(text, words) { doubts.push_unique(clue.doubt) }
+    if readings.any(((text, words)) => clue.is_in(text, words)) { doubts.push_unique(clue.doubt) }
   }
 
   doubts
@@ -69,10 +74,10 @@ fn is_plain_text(poem: [u8]) -> Bool {
 const particles: List<Text> = ["ap", "ab", "ferch", "merch", "yr", "the", "de", "van", "von"]
 
 // A whole name gives the poet away, and so does any word of it, or a phone number put beside it.
-fn name_clue(name: Str) -> Clue {
+fn name_clue(name: Str, doubt: Doubt) -> Clue {
   words = Words(name)
   Clue {
-    doubt: :name(name),
+    doubt,
     phrases: with_mutations([words.letters] + telling_parts(words.runs(1))),
     numbers: numbers_in(name),
     whole_names: whole_names_in(name),
@@ -144,9 +149,9 @@ fn first_and_last_words(name: Str) -> List<List<Text>> {
 }
 
 // A contact gives the poet away, and so does each phone number, address or handle that's in it.
-fn contact_clue(contact: Str) -> Clue {
+fn contact_clue(contact: Str, doubt: Doubt) -> Clue {
   phrases = spellings_of(contact) + email_spellings_in(contact) + site_spellings_in(contact)
-  Clue { doubt: :contact(contact), phrases: with_mutations(phrases), numbers: numbers_in(contact) }
+  Clue { doubt, phrases: with_mutations(phrases), numbers: numbers_in(contact) }
 }
 
 // Returns the whole contact, each line of an address with and without its label, and the user of an

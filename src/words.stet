@@ -32,6 +32,27 @@ pub fn is_in_word(c: Char) -> Bool { kind_of(c.lower_ascii()) is not :separator 
 
 pub fn is_line_break(c: Char) -> Bool { c is '\n'..='\r' | '\u{85}' | '\u{2028}' | '\u{2029}' }
 
+// A symbol such as ™ is read as letters, which join the word beside it. Returns the text, and then
+// the text without such symbols if it has any. Those that stand for one letter may spell a name, as
+// in Ⓖⓦⓔⓝ™, so there's also a reading that keeps just them.
+pub fn readings(text: Str) -> List<Text> {
+  var found: List<Text> = [text]
+  if not text.chars.any(c => letters_in_symbol(c) > 0) { return found }
+  for most_kept in 0..=1 {
+    chars = text.chars.map(c => if letters_in_symbol(c) > most_kept { '*' } else { c })
+    found.push_unique(Text.from_chars(chars))
+  }
+
+  found
+}
+
+fn letters_in_symbol(c: Char) -> Int {
+  // Unicode classes these signs, and many of its "letterlike symbols", as letters.
+  is_sign = c is 'ª' | 'º' | 'µ' | '\u{2100}'..='\u{214f}'
+  if Int(c) < 128 or (is_in_word(c) and not is_sign) { return 0 }
+  Words("{c}").letters.char_count()
+}
+
 pub fn Words.new(text: Str) -> Words {
   var letters = "", edges = List<Size>(), seams = List<Size>(), previous = Kind.separator
   for c in text_search.fold(unicode.nfkd(text)).chars {
