@@ -402,6 +402,20 @@ test "so does a web address, a handle or a street that's listed after a label" w
   with_entrants(list, poems, () => expect_round(released: 0, held: 3))
 }
 
+test "so does a postcode or a town that's listed with no comma between them" with scenarios {
+  list = "folder,names,contacts\ngwen,Gwen Tomos,\"3 Stryd Fawr, Nefyn LL53 6HD\"\n"
+  district = "Hwyl goch ymhell o gychod\nLL53\n"
+  poems: [(Str, Str)] = [
+    ("gwen/a.txt", "{tide}ll536hd\n"),
+    ("gwen/b.txt", "{leaves}Nefyn\n"),
+    ("gwen/c.txt", district),
+  ]
+  with_entrants(list, poems, () => {
+    expect_round(released: 1, held: 2)
+    expect has_exactly("menna", [district])
+  })
+}
+
 test "details in another column stop the work" with scenarios {
   list = "folder,names,contacts,email\ngwen,Gwen Tomos,,awen77@example.org\n"
   with_entrants(list, [("gwen/a.txt", "{tide}awen77@example.org\n")], () => {
