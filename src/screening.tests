@@ -95,6 +95,11 @@ test is_held_by {
   "instagram@odlau77", "@odlau77"                               => true
   "gwefan: cerddi.example", "gwefan y cerddi"                   => false
   "lluniau.example/in/awen", "in"                               => false
+  "Nefyn LL53 6HD", "NefynLL536HD"                              => true
+  "Nefyn LL53", "Nefyn"                                         => false
+  "Nefyn LL53 6HDX", "Nefyn"                                    => false
+  "Nefyn XLL53 6HD", "Nefyn"                                    => false
+  "ab12cd@example.org", "example.org"                           => false
   "Blwch P.O. 12", "pan bo'r nos"                               => false
 }
 
@@ -238,6 +243,18 @@ test "a label doesn't hide what follows it" (remark: Remark, before: Cell, after
   label = each("cyfeiriad: ", "Ffugenw:", "Tŷ haf ：")
   contact = "{spell_cell(before)},{label}{remark.spelling},{spell_cell(after)}"
   expect remark.spelling.split(',').all(line => is_held_by(contact, line))
+}
+
+test "a postcode is read as if it had commas around it" (before: Gap, after: Gap, rest: Cell) {
+  district = each("M1", "M60", "CR2", "LL53", "W1A", "ec1a", "ＬＬ５３")
+  for postcode in ["", " ", "  ", "\u{a0}", "-"].map(space => "{district}{space}6Hd") {
+    contact = "Tŷ Gwyn, Nefyn{before.spelling}{postcode}{after.spelling}Cymru,{spell_cell(rest)}"
+    with_commas = contact.replace(postcode, ",{postcode},")
+    expect is_held_by(contact, "{district} 6HD") and not is_held_by(contact, district)
+    for poem in ["Nefyn", "Cymru", "Gwyn", "Nefyn neu", "6HD"] {
+      expect is_held_by(contact, poem) == is_held_by(with_commas, poem)
+    }
+  }
 }
 
 test "any of those that's listed among the names is found too" (cell: Cell) {
