@@ -3,7 +3,6 @@
 ## Open questions
 - **Should new poems wait while a listed judge's folder can't be read?** Rule 10 can't be kept otherwise, so they do, even after closing day. A judge who closes their own folder to the program therefore delays new poems for everyone, until it's opened or they're taken off the list. The report says so, and the other judges' revisions and withdrawals go on.
 - **Should a text that two poets both sent count toward an out-of-date register?** If one poet's has a number and the other's hasn't, a judge who copies it to an unknown number does stop the work. Rule 10 asks for that, so it's kept.
-- **Should more of a name or an address be looked for?** With Gwen Mair Tomos listed, "gwentomosbardd" isn't found. Nor is a mutated name inside a longer word, as in "cerddidegidhuws", or a postcode that's listed with no comma before it. Looking for less than the whole would hold more poems.
 
 ## Rules that must always hold
 1. A judge reads exactly the bytes that the poet sent, or nothing.
@@ -27,7 +26,7 @@
 - Any word of a listed name holds a poem, whatever its case, accents, spacing or Welsh mutation. Single letters and particles such as "ap" don't. So a poet called Haf will have her summer poems held.
 - So do any two of its words, or a stretch of them, that are run together, if they're within ten words in the list. Each Chinese character counts as a word.
 - So does a name of two or more words that's all inside one longer word, which only a space ends, and so do its first and last words together, leaving out initials and particles. Either may begin with a mutation, so "olwentomos" holds Gwen Tomos's poem. "Parry-Jones" counts both as one word and as two. Bare initials, such as "G. T.", aren't such a name. A name that's listed with commas, slashes or brackets is also looked for piece by piece, and with its pieces reversed, as "Tomos, Gwen" needs.
-- So does a listed contact, or a line of an address. Only the poet's own details are looked for.
+- So does a listed contact, or a line of an address. A whole British postcode in a contact is also read as if it had commas around it. Only the poet's own details are looked for.
 - So does each e-mail address in a contact, whatever stands around it, or the part of it before the @, or the two words on either side of the @ together.
 - So do any six digits in a row from a contact or a name, disregarding spaces and punctuation in both.
 - A symbol such as ™ beside a name or a contact doesn't hide it, in the poem or in the list.

@@ -150,7 +150,10 @@ fn first_and_last_words(name: Str) -> List<List<Text>> {
 
 // A contact gives the poet away, and so does each phone number, address or handle that's in it.
 fn contact_clue(contact: Str, doubt: Doubt) -> Clue {
-  phrases = spellings_of(contact) + email_spellings_in(contact) + site_spellings_in(contact)
+  phrases = spellings_of(contact)
+    + spellings_of(with_commas_around_postcodes(contact))
+    + email_spellings_in(contact)
+    + site_spellings_in(contact)
   Clue { doubt, phrases: with_mutations(phrases), numbers: numbers_in(contact) }
 }
 
@@ -164,6 +167,49 @@ fn spellings_of(contact: Str) -> List<Text> {
   phrases.push_unique(Words(bare).letters)
   if bare.cut('@') is (user, some(_)) { phrases.push(Words(user).letters) }
   phrases
+}
+
+fn with_commas_around_postcodes(contact: Str) -> Text {
+  var chars = unicode.nfkc(contact).char_list()
+  shape = chars.map(c => shape_of(c))
+  for start in reverse 0..shape.size {
+    if start > 0 and is_word_shape(shape[start - 1]) { continue }
+    size = postcode_size(shape[start..]) else continue
+    chars.insert(start + size, ',')
+    chars.insert(start, ',')
+  }
+
+  Text.from_chars(chars)
+}
+
+// An @ counts as part of a word, since "ab12cd@example.org" has no postcode.
+fn shape_of(c: Char) -> u8 {
+  match c.lower_ascii() {
+    'a'..='z' => 'A'
+    '0'..='9' => '9'
+    else => if c.is_space() or c == '-' {
+      ' '
+    } else if words.is_in_word(c) or c == '@' {
+      'x'
+    } else {
+      '.'
+    }
+  }
+}
+
+fn is_word_shape(shape: u8) -> Bool { shape is 'A' | '9' | 'x' }
+
+// The first half of a British postcode has one of these shapes.
+const district_shapes: List<Text> = ["A9", "A99", "A9A", "AA9", "AA99", "AA9A"]
+
+// Returns the length of the whole postcode that `shape` starts with, if there is one.
+fn postcode_size(shape: [u8]) -> Size? {
+  for district in district_shapes {
+    rest = shape.strip_prefix(district)?.trim_start().strip_prefix("9AA") else continue
+    if rest.is_empty() or not is_word_shape(rest[0]) { return shape.size - rest.size }
+  }
+
+  none
 }
 
 fn email_spellings_in(contact: Str) -> List<Text> {
