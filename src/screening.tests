@@ -236,7 +236,9 @@ test "every number, handle and address in a contact is found, in any layout" (ce
     expect screen.doubts("Y môr\n{signature}\n") == [:contact(contact)]
   }
 
-  expect screen.doubts("Y môr neu'r mynydd\n1 Mawrth 2027, example.org\n") == []
+  // What follows a postcode can be a line of its own.
+  link = if cell.has((:remark(:address), :word)) { "a" } else { "neu" }
+  expect screen.doubts("Y môr {link}'r mynydd\n1 Mawrth 2027, example.org\n") == []
 }
 
 test "a label doesn't hide what follows it" (remark: Remark, before: Cell, after: Cell) {
