@@ -242,6 +242,9 @@ fn Portfolio.as_drafts(edit self, uploads: [Upload]) -> List<Draft> {
 // Makes each draft a new entry or a revision, or else holds it.
 fn Portfolio.sort(edit self, drafts: [Draft], screen: Screen) {
   claim gains_only(old @entries, @entries, drafts.map(draft => draft.text))
+  claim every text: List<u8> {
+    if @has_text(text) and not (old self).has_text(text) { not @may_be_stray(text, drafts) }
+  }
 
   // A text is only accepted as what the secretary ruled it to be, or on a guess that was sure.
   claim before Portfolio.accept(_, draft, kinship) {
@@ -254,6 +257,9 @@ fn Portfolio.sort(edit self, drafts: [Draft], screen: Screen) {
   var fingerprints = @entries.map(entry => entry.drafts().map(draft => Fingerprint(draft.text)))
   for draft in drafts {
     invariant gains_only(old @entries, @entries, drafts.map(each => each.text))
+    invariant every text: List<u8> {
+      if @has_text(text) and not (old self).has_text(text) { not @may_be_stray(text, drafts) }
+    }
 
     if @has_text(draft.text) { continue }  // It's a copy of one that was just accepted.
 
