@@ -18,6 +18,9 @@ pub fn check(
   register: Register,
   edit troubles: List<io.Error>,
 ) -> Set<Text> {
+  // New poems are never kept waiting in silence.
+  claim if succeeds { result.is_empty() or troubles.size > (old troubles).size }
+
   var unknown = Map<Text, List<Text>>(), unchecked = Set<Text>()
   known = Set.of(register.ledger.numbers.map((_, number) => copies.copy_name(number)))
   for judge in competition.rules.judges {
