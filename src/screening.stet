@@ -150,10 +150,9 @@ fn first_and_last_words(name: Str) -> List<List<Text>> {
 
 // A contact gives the poet away, and so does each phone number, address or handle that's in it.
 fn contact_clue(contact: Str, doubt: Doubt) -> Clue {
-  phrases = spellings_of(contact)
-    + spellings_of(with_commas_around_postcodes(contact))
-    + email_spellings_in(contact)
-    + site_spellings_in(contact)
+  var phrases = spellings_of(contact) + email_spellings_in(contact) + site_spellings_in(contact)
+  parted = with_commas_around_postcodes(contact)
+  if parted != contact { phrases.append(spellings_of(parted)) }
   Clue { doubt, phrases: with_mutations(phrases), numbers: numbers_in(contact) }
 }
 

@@ -46,10 +46,12 @@ pub fn readings(text: Str) -> List<Text> {
   found
 }
 
-fn letters_in_symbol(c: Char) -> Int {
+inline fn letters_in_symbol(c: Char) -> Int {
+  if Int(c) < 128 { return 0 }
+
   // Unicode classes these signs, and many of its "letterlike symbols", as letters.
   is_sign = c is 'ª' | 'º' | 'µ' | '\u{2100}'..='\u{214f}'
-  if Int(c) < 128 or (is_in_word(c) and not is_sign) { return 0 }
+  if is_in_word(c) and not is_sign { return 0 }
   Words("{c}").letters.char_count()
 }
 
