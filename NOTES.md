@@ -62,6 +62,7 @@
 **Stopping the work**
 - Nothing is released or withdrawn while a settings file is changing, is open for writing or has a mistake, such as a conflict with an unlisted poet. The same goes if entries/ is missing, or the register is damaged, lost or out of date. The watcher says what's wrong in the report, and goes on when it's mended. Of settings that keep changing, it says so after ten settling times.
 - The register is out of date if a listed judge has a copy under a number that it doesn't know, with exactly the bytes of a poet's file that isn't blank and has no number yet. That includes a file that's held, or in a folder that's changing or unlisted, and the accepted text of a waiting entry whose file has been overwritten. A revision that overwrites its file has its poem's number at once, and one in a new file from the round after it's accepted.
-- Only a round looks for that, so `approve` and `separate` still work, and change no copy.
+- If a listed judge's folder can't be checked for such copies, the report says so, nothing is removed from it, and no new poem gets a number. An unknown copy that the program isn't allowed to read counts as the judge's own, and is removed. A disk error while the poets' files are being compared ends the round, with nothing changed.
+- Only a round makes that check, so `approve` and `separate` still work, and change no copy.
 - Ctrl-C, SIGTERM and SIGHUP give a round that has begun a minute to finish. A second Ctrl-C ends it as a crash would.
 - It's a mistake for entrants.csv to have anything in a column besides its three, or a contact in a row with no folder or name. An empty column or row is harmless.
