@@ -1,8 +1,7 @@
 # Notes
 
 ## Open questions
-- **Should new poems wait while a listed judge's folder can't be read?** Rule 10 can't be kept otherwise, so they do, even after closing day. A judge who closes their own folder to the program therefore delays new poems for everyone, until it's opened or they're taken off the list. The report says so, and the other judges' revisions and withdrawals go on.
-- **Should a text that two poets both sent count toward an out-of-date register?** If one poet's has a number and the other's hasn't, a judge who copies it to an unknown number does stop the work. Rule 10 asks for that, so it's kept.
+- **After the close, should a poet who swaps their file for a revision under another name lose their entry?** They've removed every accepted draft, which still withdraws a poem, so they do. The revision is held as late. Approving it, or putting the judged text back, returns the poem under its number.
 
 ## Rules that must always hold
 1. A judge reads exactly the bytes that the poet sent, or nothing.
@@ -19,7 +18,9 @@
    - either poem is only one line long; or
    - the poems' own lines share 20% or more of their pairs of words.
 9. No new text reaches a judge or counts toward a batch unless it came in a .txt file or the secretary approved it.
-10. No poem, unless blank, gets a number while a listed judge has its very bytes under one that the register doesn't know.
+10. No poem, unless blank, gets a number while a listed judge has its very bytes under one that the register doesn't know. So new poems wait while a listed judge's folder can't be checked, even after closing day. A text that two poets sent counts too, if either one's has no number.
+11. While entries are closed, nothing that a poet does adds a poem or changes the text that's judged under a number, unless the secretary approves that very text.
+12. Closing never takes an accepted entry away, or keeps its poet from withdrawing it.
 
 ## Other rules
 **Holding**
@@ -44,12 +45,23 @@
 - A file that's overwritten is a revision from 20% up, heading included, unless it has become a near match for another entry. Otherwise it's held.
 - A draft that has been accepted isn't sorted again.
 - An exact copy or a rename changes nothing.
-- The draft that was sent last is the one that's judged, or of those that arrive together, the one modified last. If it's removed, the one before it returns. The drafts of a withdrawn poem count as sent when they come back.
+- While entries are open, the draft that was sent last is the one that's judged, or of those that arrive together, the one modified last. If it's removed, the one before it returns. The drafts of a withdrawn poem count as sent when they come back.
 - While an overwritten file is held or can't be read, its last accepted text stands. So do the entries of a folder that can't be read.
 - A revision, or a withdrawn poem that comes back, goes at once to the judges who had it.
 - A withdrawn poem's last drafts are kept for as long as the register is, so that it gets its number back if it returns.
 - A poet's folder settles as a whole. Until it has, its withdrawals wait, and its poems join no batch.
 - The report lists a listed poet's folder as "still changing", for the secretary, if it didn't settle during `once`, which still exits with 0. `watch` lists it within a minute of its going ten settling times without settling, until it settles.
+
+**Closing**
+- The close is at the end of `close`'s own round, so after its settling time. What was last read from a folder that's changing, unreadable or unlisted stands.
+- An entry's judged text is its current draft at the close, even if it's waiting for a batch, or screening has taken it back. Any other text that would become an entry or change one is late, whatever its file's date.
+- If the judged draft is removed, it stands while an earlier one remains, and the latest of those is held as late. Each draft that comes back of a withdrawn poem is held as late, unless the judged text is back too. A poem that was withdrawn at the close has no judged text.
+- `approve` takes no `--new` or `--revises` for a late text that's already a draft of an entry.
+- A text that was held at the close isn't late, even if it goes away and comes back, or was approved too recently to have been taken in. If its reasons lapse without approval, it's late from then on.
+- A late text that's approved becomes the judged text, even over one that was sent after it. That approval lets it in once, so it's late again if it has been replaced and would return.
+- A late text's code is only good for that close.
+- `separate` leaves each of the two entries with a judged text. A judged draft whose file has been removed doesn't count as one of the several drafts that it needs.
+- While closed, the report's second line says when that was, even if the work is held up, so long as the register can be read. After `reopen`, the report changes in the next round, and a late text stays held until its folder has been read.
 
 **Judges**
 - The minimum counts poems, so one poet may fill a batch.
@@ -60,9 +72,9 @@
 - A delivery that fails takes back the new copies that it had made. A crash, or a disk that won't remove them, can leave part of a batch in a judge's folder. The next run adds the rest if the batch is still full, and otherwise the judge keeps that part and the rest waits. What arrived is told from the folder, so copies that the judge has removed by then count as new again.
 
 **Stopping the work**
-- Nothing is released or withdrawn while a settings file is changing, is open for writing or has a mistake, such as a conflict with an unlisted poet. The same goes if entries/ is missing, or the register is damaged, lost or out of date. The watcher says what's wrong in the report, and goes on when it's mended. Of settings that keep changing, it says so after ten settling times.
+- Nothing is released, withdrawn or closed while a settings file is changing, is open for writing or has a mistake, such as a conflict with an unlisted poet. The same goes if entries/ is missing, or the register is damaged, lost or out of date. The watcher says what's wrong in the report, and goes on when it's mended. Of settings that keep changing, it says so after ten settling times.
 - The register is out of date if a listed judge has a copy under a number that it doesn't know, with exactly the bytes of a poet's file that isn't blank and has no number yet. That includes a file that's held, or in a folder that's changing or unlisted, and the accepted text of a waiting entry whose file has been overwritten. A revision that overwrites its file has its poem's number at once, and one in a new file from the round after it's accepted.
 - If a listed judge's folder can't be checked for such copies, the report says so, nothing is removed from it, and no new poem gets a number. An unknown copy that the program isn't allowed to read counts as the judge's own, and is removed. A disk error while the poets' files are being compared ends the round, with nothing changed.
-- Only a round makes that check, so `approve` and `separate` still work, and change no copy.
+- Only a round makes that check, so `approve`, `separate` and `reopen` still work, and change no copy.
 - Ctrl-C, SIGTERM and SIGHUP give a round that has begun a minute to finish. A second Ctrl-C ends it as a crash would.
 - It's a mistake for entrants.csv to have anything in a column besides its three, or a contact in a row with no folder or name. An empty column or row is harmless.
