@@ -11,7 +11,7 @@ import ./copies
 import ./inbox { Inbox }
 import ./office { Office }
 import ./portfolio { Kinship, Portfolio, Refusal }
-import ./register { Register, UnknownCode, UnknownPoet }
+import ./register { AlreadyClosed, NotClosed, Register, UnknownCode, UnknownPoet }
 import ./round
 import ./watcher
 
@@ -43,6 +43,10 @@ type Command =
   | watch(folder: cli.File, Timing)
   // deal with what's there now, and exit
   | once(folder: cli.File, Timing)
+  // do the same, and then hold whatever comes later for the secretary
+  | close(folder: cli.File, Timing)
+  // undo a close
+  | reopen(folder: cli.File)
   // let a held poem through, by its code in the report
   | approve(folder: cli.File, code: Text, Ruling)
   // make a new entry of a file that was taken for a revision
@@ -85,29 +89,53 @@ fn watch(folder: Path, settle_time: Duration) -> u8 {
   0
 }
 
-fn run_once(folder: Path, settle_time: Duration) -> u8 {
+fn run_once(folder: Path, settle_time: Duration, is_closing: Bool) -> u8 {
   (exit_code, received) = sockets.until_signal(stop_signals, grace, () => {
     var inbox = Inbox(settle_time, patience: 0s)
     _ = inbox.look(io.Folder.open_to_read(folder))
     if tasks.sleep(settle_time) is not :woke { return 1 }
 
     // A signal mustn't leave the judges with part of a batch.
-    tasks.uncanceled(forever, () => run_round(folder, edit inbox))
+    tasks.uncanceled(forever, () => run_round(folder, edit inbox, is_closing))
   })
 
   if received is some(signal) { Signals.exit_with_signal(signal) }
   exit_code
 }
 
-fn run_round(folder: Path, edit inbox: Inbox) -> u8 {
+fn run_round(folder: Path, edit inbox: Inbox, is_closing: Bool) -> u8 {
   local = zone.local(system.time_zone())
   _ = inbox.look(io.Folder.open_to_read(folder))
-  outcome = round.run(folder, inbox, local.to_local(Clock.now()).date)
+  outcome = round.run(folder, inbox, Clock.now(), local, is_closing)
     else return io.report(1, "blind-copies: the settings are being changed, so nothing was done")
 
   Console.line("{outcome.tally}")
+  if is_closing { Console.line("entries are closed") }
   for trouble in outcome.troubles { Log.line("blind-copies: {trouble}") }
   if outcome.troubles.is_empty() { 0 } else { 1 }
+}
+
+fn close(folder: Path, settle_time: Duration) -> u8 {
+  // The round would refuse too, but only after the settling time, and if nothing else stopped it.
+  if is_closed(folder) { fail AlreadyClosed {} }
+  run_once(folder, settle_time, is_closing: true)
+}
+
+fn is_closed(folder: Path) -> Bool {
+  var office = Office.open(folder)
+  office.load().closed_at is not none
+}
+
+fn reopen(folder: Path) -> u8 {
+  var office = Office.open(folder)
+  var register = office.load()
+  register.reopen() catch NotClosed(_) {
+    return io.report(1, "blind-copies: the entries are not closed")
+  }
+
+  office.save(register)
+  Console.line("entries are open")
+  0
 }
 
 fn approve(folder: Path, code: Str, ruling: Kinship?) -> u8 {
@@ -150,7 +178,9 @@ fn run(command: Command) -> u8 {
 
   match command {
     :watch(folder, timing) => watch(folder.path(), timing.settle)
-    :once(folder, timing) => run_once(folder.path(), timing.settle)
+    :once(folder, timing) => run_once(folder.path(), timing.settle, is_closing: false)
+    :close(folder, timing) => close(folder.path(), timing.settle)
+    :reopen(folder) => reopen(folder.path())
     :approve(folder, code, ruling) => approve(folder.path(), code, ruling.kinship())
     :separate(folder, poet, file) => separate(folder.path(), poet, file)
   }

@@ -599,6 +599,7 @@ test "an earlier register keeps its numbers and approvals, but not a stray entry
     expect copies_of("menna")
       == Map.of_pairs([("poem-99272.txt", "Y môr\n"), ("poem-97161.txt", "gan Gwen\n")])
     expect report().contains("desktop.ini is poem-96586.txt, withdrawn\n")
+    expect not is_reported_closed()
   })
 }
 
@@ -1186,6 +1187,116 @@ test "an idle watcher doesn't keep saving the register" with scenarios {
     saved_at = register_time()
     wait(3m)
     expect read_file_bytes("c/secretary/register") == saved and register_time() == saved_at
+  })
+}
+
+fn close_entries() {
+  result = run_command("close c")
+  expect result.exit_code == 0 and result.stdout.ends_with("\nentries are closed\n")
+}
+
+fn reopen_entries() {
+  expect run_command("reopen c") == CommandResult { stdout: "entries are open\n" }
+}
+
+fn is_reported_closed() -> Bool {
+  report().lines().get(1)?.starts_with("Entries closed") == true
+}
+
+test "close does a round, and the report gives its local time until reopen" with scenarios {
+  with_competition(() => {
+    tally = "2 released, 0 waiting for a batch, 0 for the secretary"
+    expect run_command("TZ=EET-2 close c --settle 1m")
+      == CommandResult { stdout: "{tally}\nentries are closed\n" }
+    expect has_exactly("menna", [sea, hill])
+    expect report().starts_with("{tally}\nEntries closed at 2027-03-01 11:01\n\nEntries\n")
+
+    move_clock(24h)
+    once()
+    expect report().starts_with("{tally}\nEntries closed at 2027-03-01 09:01\n")
+    reopen_entries()
+    once()
+    expect report().starts_with("{tally}\n\nEntries\n")
+  })
+}
+
+test "closing again changes nothing, and nor does reopening what's open" with scenarios {
+  with_competition(() => {
+    expect run_command("reopen c")
+      == CommandResult { exit_code: 1, stderr: "blind-copies: the entries are not closed\n" }
+    close_entries()
+    before = (back_up(), report(), copies_of("menna"))
+    remove_file(each("c/entries/mair/mynydd.txt", "c/entrants.csv"))
+    expect run_command("close c")
+      == CommandResult { exit_code: 1, stderr: "blind-copies: the entries are already closed\n" }
+    expect (back_up(), report(), copies_of("menna")) == before
+  })
+}
+
+type Stoppage = mistake | changing_settings | no_entries | older_register | full_disk | signal
+
+test "nothing is closed while the work is stopped" with scenarios {
+  with_competition(() => {
+    once()
+    before = back_up()
+    write_file("c/entries/gwen/a.txt", verse(1))
+    command = start_command("close c --settle 5s")
+    stoppage = each(Stoppage.all)
+    if stoppage is :mistake { write_file("c/entrants.csv", "{entrants}\nmair,Mair,") }
+    wait(1s)
+    match stoppage {
+      :mistake => {}
+      :changing_settings => write_file("c/entrants.csv", entrants)
+      :no_entries => main_host().run_function(() => io.rename("c/entries", "c/away"))
+      :older_register => write_file("c/judges/menna/poem-1.txt", verse(1))
+      :full_disk => set_disk_fault(:full)
+      :signal => command.signal(:term)
+    }
+
+    expect command.wait_for_exit(1m) == (if stoppage is :signal { 143 } else { 1 })
+    expect command.stdout() == "" and back_up() == before
+  })
+}
+
+test "trouble with a judge's folder doesn't prevent the close" with scenarios {
+  with_competition(() => {
+    once()
+    if each(true, false) {
+      main_host().run_function(() => file_details.chmod("c/judges/alun", 0))
+    } else {
+      main_host().run_function(() => io.remove_tree("c/judges/alun"))
+      write_file("c/judges/alun", "a plain file")
+    }
+
+    result = run_command("close c")
+    expect result.exit_code == 1 and result.stdout.ends_with("\nentries are closed\n")
+    expect result.stderr.contains("alun") and is_reported_closed()
+    reopen_entries()
+  })
+}
+
+test "of two closes at once, just one succeeds" with scenarios {
+  with_competition(() => {
+    results = simulate(only: [], () => tasks.map_index(2, _ => run_command("close c")))
+    expect results.count(result => result.exit_code == 0) == 1
+    expect results.count(result => result.stderr.contains("already closed")) == 1
+  })
+}
+
+test "the watcher reports the close, even while the work is held up" with scenarios {
+  with_competition(() => {
+    _ = start_command("watch c --settle 5s")
+    close_entries()
+    wait(2m)
+    expect is_reported_closed()
+    write_file("c/entrants.csv", "{entrants}\nmair,Mair,")
+    wait(10s)
+    expect report().starts_with("the work is held up") and is_reported_closed()
+
+    write_file("c/secretary/register", "rubbish")
+    write_file("c/entrants.csv", entrants)
+    wait(10s)
+    expect report() == "the work is held up: secretary/register: it's damaged\n"
   })
 }
 

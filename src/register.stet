@@ -10,6 +10,7 @@ import ./screening { Doubt, Screen }
 pub type Register {
   pub readonly portfolios: Map<Text, Portfolio> = Map(),
   pub readonly ledger: Ledger,
+  pub readonly closed_at: Moment? = none,
 }
   // No poet's entries are dropped or reordered, and their numbers never change.
   claim every method {
@@ -49,6 +50,24 @@ pub fn Register.take_in(edit self, poet: Str, uploads: [Upload], unread: [Text],
   }
 
   @portfolios.get_or_insert(poet, Portfolio()).take_in(uploads, unread, screen)
+}
+
+pub data AlreadyClosed {}
+
+pub AlreadyClosed is Shown {
+  fn text(self) -> LogLine { "the entries are already closed" }
+}
+
+pub fn Register.close(edit self, now: Moment) {
+  if @closed_at is not none { fail AlreadyClosed {} }
+  @closed_at = now
+}
+
+pub data NotClosed {}
+
+pub fn Register.reopen(edit self) {
+  if @closed_at is none { fail NotClosed {} }
+  @closed_at = none
 }
 
 pub data UnknownPoet {}

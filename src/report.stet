@@ -1,6 +1,7 @@
 // The secretary's report. It ties numbers to poets, so it's only ever saved in the private folder.
 import io
 import printf
+import zone { Zone }
 import ./competition { Competition }
 import ./copies
 import ./inbox { Obstacle }
@@ -33,6 +34,7 @@ pub fn write(
   released: [Released],
   problems: [Problem],
   troubles: [io.Error],
+  local: Zone,
 ) -> Report {
   var attention = problems.map(problem => describe_problem(problem))
   for trouble in troubles { attention.push("A judge's folder is out of date: {trouble}") }
@@ -68,10 +70,17 @@ pub fn write(
   }
 
   tally = Tally { released: released.size, waiting, needs_attention: attention.size }
+  top = heading("{tally}", register.closed_at, local)
   Report {
     tally,
-    text: "{tally}\n{section("For the secretary", attention)}{section("Entries", entries)}",
+    text: top + section("For the secretary", attention) + section("Entries", entries),
   }
+}
+
+// Returns the lines that every report starts with, even one that only says what's wrong.
+pub fn heading(summary: Str, closed_at: Moment?, local: Zone) -> Text {
+  at = closed_at else return "{summary}\n"
+  "{summary}\nEntries closed at {local.format("%Y-%m-%d %H:%M", at)}\n"
 }
 
 // Poets choose their files' names, which mustn't be able to add a line or control a terminal.

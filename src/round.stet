@@ -1,6 +1,6 @@
 // One round of work: take in what has settled, and bring the judges' folders up to date.
 import io
-import time
+import zone { Zone }
 import ./competition { Competition }
 import ./copies
 import ./inbox { Inbox }
@@ -13,12 +13,13 @@ import ./staleness
 // `troubles` has what couldn't be done in the judges' folders. The next round tries again.
 pub data Outcome { tally: Tally, troubles: List<io.Error> }
 
-// Returns none, and does nothing, while the settings are changing.
-pub fn run(folder: Path, inbox: Inbox, today: time.Date) -> Outcome? {
+// Returns none, and does nothing, while the settings are changing. If `is_closing`, the entries are
+// closed once what has settled has been taken in.
+pub fn run(folder: Path, inbox: Inbox, now: Moment, local: Zone, is_closing: Bool) -> Outcome? {
   // There's one decision, made from today's date, the settings and poems that were just read, and
   // what was found in the judges' folders.
   claim before Register.release(_, settings, day, poets, found, _) {
-    day == today
+    day == local.to_local(now).date
       and not Register.release called
       and (last Inbox.read_settings returned some(read) and identical(read, settings))
       and (last take_in returned taken and identical(taken.0, poets))
@@ -72,9 +73,12 @@ pub fn run(folder: Path, inbox: Inbox, today: time.Date) -> Outcome? {
   var register = copy loaded
 
   (settled, problems) = take_in(top, inbox, competition, edit register)
+  if is_closing { register.close(now) }
+
   var troubles = List<io.Error>()
   unchecked = staleness.check(top, inbox, competition, loaded, register, edit troubles)
   arrived = find_arrivals(top, competition, register, edit troubles)
+  today = local.to_local(now).date
   released = register.release(competition, today, settled, arrived, unchecked.is_empty())
 
   // Copies are taken back first, so that a full disk can't hold up a withdrawal.
@@ -97,7 +101,8 @@ pub fn run(folder: Path, inbox: Inbox, today: time.Date) -> Outcome? {
   if has_sent_batch { office.save(register) }
 
   all_problems = problems + unchecked.keys().map(judge => Problem.unchecked(judge))
-  Report { tally, text } = report.write(competition, register, released, all_problems, troubles)
+  Report { tally, text } =
+    report.write(competition, register, released, all_problems, troubles, local)
   office.save_report(text)
   Outcome { tally, troubles }
 }

@@ -7,6 +7,7 @@ import tasks
 import zone { Zone }
 import ./inbox { Inbox }
 import ./office { Office }
+import ./report
 import ./round
 
 // A round is run at least this often. That notices closing day, retries what failed, mends copies
@@ -75,7 +76,7 @@ fn Watcher.work(edit self) {
   has_recovered = replace(edit @has_look_failed, false)
   if not (has_news or is_due or has_recovered) { return }
 
-  outcome = round.run(@folder, @inbox, @local.to_local(Clock.now()).date) else {
+  outcome = round.run(@folder, @inbox, Clock.now(), @local, is_closing: false) else {
     if @inbox.are_settings_overdue() { @report_failure("the settings are still changing") }
     return
   }
@@ -87,11 +88,19 @@ fn Watcher.work(edit self) {
 // The secretary reads the report and may never see the log, so a failure goes in both.
 fn Watcher.report_failure(edit self, failure: Str) {
   message = "the work is held up: {failure}"
-  Office.open(@folder).save_report("{message}\n") catch e {
+  @save_failure(message) catch e {
     return @log_if_new("{message}; nor can the report be saved: {e}")
   }
 
   @log_if_new(message)
+}
+
+fn Watcher.save_failure(self, message: Str) {
+  var office = Office.open(@folder)
+
+  // The register may be just what's wrong, and the message still has to get through.
+  closed_at = office.load().closed_at catch _ { none }
+  office.save_report(report.heading(message, closed_at, @local))
 }
 
 fn Watcher.log_if_new(edit self, message: Str) {
