@@ -1233,6 +1233,102 @@ test "closing again changes nothing, and nor does reopening what's open" with sc
   })
 }
 
+const siglo = "{tide}a'r cychod bach yn siglo yn y bae\n"
+const cysgu = "{tide}a'r cychod bach yn cysgu yn y bae\n"
+
+fn expect_close(tally: Str) {
+  expect run_command("close c --settle 10ms")
+    == CommandResult { stdout: "{tally}\nentries are closed\n" }
+}
+
+test "late poems and revisions are held, until the entries are reopened" with scenarios {
+  poems: [(Str, Str)] = [
+    ("gwen/mor.txt", siglo),
+    ("tegid/niwl.txt", mist),
+    ("tegid/seren.txt", "Seren fach uwch y cwm yn crynu\nTegid Huws\n"),
+  ]
+  with_entrants("{only_gwen}tegid,Tegid Huws,\n", poems, () => {
+    write_file("c/competition.json", unbatched.replace(": 1,", ": 2,").replace("2099", "2020"))
+    expect_close("2 released, 0 waiting for a batch, 1 for the secretary")
+    name = name_of(siglo)
+
+    write_file("c/entries/gwen/mor.txt", cysgu)
+    write_file("c/entries/tegid/dail.txt", leaves)
+    expect_round(released: 2, held: 3)
+    expect report().contains("gwen/mor.txt: held as {code_for("gwen/")}: came after the close\n")
+    expect run_command("close c --settle 10ms").stderr.contains("already")
+
+    write_file("c/competition.json", unbatched)
+    write_file("c/entries/tegid/copi.txt", mist)
+    expect_round(released: 2, held: 3)
+    expect has_exactly("menna", [siglo, mist]) and name_of(siglo) == name
+
+    reopen_entries()
+    expect_round(released: 3, held: 1)
+    expect has_exactly("menna", [cysgu, mist, leaves]) and name_of(cysgu) == name
+  })
+}
+
+test "a late poem fills no batch, and a small batch still waits for closing day" with scenarios {
+  with_half_a_batch(() => {
+    expect_close("0 released, 1 waiting for a batch, 0 for the secretary")
+    write_file("c/entries/tegid/niwl.txt", mist)
+    expect_round(released: 0, held: 1, waiting: 1)
+
+    write_file("c/entries/gwen/mor.txt", "{tide}heno\n")
+    write_file("c/competition.json", unbatched.replace(": 1,", ": 2,").replace("2099", "2020"))
+    expect_round(released: 1, held: 2)
+    expect has_exactly("menna", [tide])
+  })
+}
+
+test "a poet who's first listed after the close is late, beside any other reason" with scenarios {
+  with_entrants(only_gwen, [("tegid/a.txt", "{mist}Tegid\n")], () => {
+    close_entries()
+    write_file("c/entrants.csv", gwen_and_tegid)
+    expect_round(released: 0, held: 1)
+    expect report().contains(": came after the close; has all or part of the name")
+    expect run_command("approve c {code_for("tegid/")}").exit_code == 0
+    expect_round(released: 1, held: 0)
+  })
+}
+
+test "a code from before the close works, unless the text has become late" with scenarios {
+  with_entrants(only_gwen, [("gwen/mor", tide)], () => {
+    once()
+    shown = code_for("gwen/")
+    close_entries()
+    if each(true, false) {
+      main_host().run_function(() => io.rename("c/entries/gwen/mor", "c/entries/gwen/mor.txt"))
+      expect_round(released: 0, held: 1)
+      expect run_command("approve c {shown}").exit_code == 1
+      expect run_command("approve c {code_for("gwen/")}").exit_code == 0
+    } else {
+      expect run_command("approve c {shown}").exit_code == 0
+    }
+
+    expect_round(released: 1, held: 0)
+  })
+}
+
+test "what was last read stands, if a folder can't be taken in at the close" with scenarios {
+  with_entrants(only_gwen, [("gwen/mor.txt", siglo)], () => {
+    once()
+    write_file("c/entries/gwen/mor.txt", cysgu)
+    command = start_command("close c --settle 1s")
+    if each(true, false) {
+      keep_changing(3s, 1s, () => write_file("c/entries/gwen/mor.txt", cysgu))
+    } else {
+      main_host().run_function(() => file_details.chmod("c/entries/gwen", 0))
+    }
+
+    expect command.wait_for_exit(1m) == 0 and is_reported_closed()
+    main_host().run_function(() => file_details.chmod("c/entries/gwen", 0o755))
+    expect_round(released: 1, held: 1)
+    expect has_exactly("menna", [siglo])
+  })
+}
+
 type Stoppage = mistake | changing_settings | no_entries | older_register | full_disk | signal
 
 test "nothing is closed while the work is stopped" with scenarios {

@@ -2,6 +2,7 @@
 import bytes { Bytes }
 import codec
 import sha256
+import ./deadline { Deadline }
 import ./likeness { Fingerprint, Likeness }
 import ./screening { Doubt, Screen }
 
@@ -25,6 +26,7 @@ pub data Held {
   arrival: Int,
   doubts: List<Doubt>,
   resembles: List<Position> = [],
+  missed_close: Moment? = none,  // when the entries were closed, if it's late
 }
 
 pub type Kinship = new_entry | revises(position: Int)
@@ -37,6 +39,7 @@ pub type Portfolio {
   // The secretary's decisions, by the digests of their texts. A ruling is dropped once it's used.
   waived: Map<Text, List<Doubt>> = Map(),
   rulings: Map<Text, Kinship> = Map(),
+  deadline: Deadline? = none,  // while the entries are closed
 }
   // An entry's number is tied to its position, so entries are never dropped or reordered.
   claim every pub method { keeps_positions(old @entries, @entries) }
@@ -78,7 +81,28 @@ spec fn gains_only(was: [Entry], now: [Entry], texts: [List<u8>]) -> Bool {
 
 pub Portfolio is Bytes
 
-pub fn Portfolio.new() -> Portfolio { Portfolio {} }
+pub fn Portfolio.new(closed_at: Moment? = none) -> Portfolio {
+  Portfolio { deadline: closed_at.map(at => Deadline(at)) }
+}
+
+pub fn Portfolio.close(edit self, now: Moment) {
+  on_time = @held.filter(held => held.missed_close is none)
+  approved = on_time.filter(held => @has_approved(held))
+  @deadline = Deadline(now, on_time.map(held => held.digest), approved.map(held => held.digest))
+
+  // A folder that hasn't been read since an earlier close mustn't keep the codes from that one.
+  for edit held in @held {
+    if held.missed_close is not none { held.missed_close = now }
+  }
+}
+
+// A text stays held from its approval until its folder is next taken in.
+fn Portfolio.has_approved(self, held: Held) -> Bool {
+  held.doubts.all(doubt => @waived.get(held.digest)?.has(doubt) == true)
+    and (held.resembles.is_empty() or @rulings.has(held.digest))
+}
+
+pub fn Portfolio.reopen(edit self) { @deadline = none }
 
 // Brings the entries up to date with a settled folder. `uploads` are oldest first, and `unread`
 // names the files that are there but couldn't be read.
@@ -114,6 +138,21 @@ pub fn Portfolio.take_in(edit self, uploads: [Upload], unread: [Text], screen: S
   // While a file's new text is held or can't be read, its accepted text stands.
   undecided = new_texts.filter(draft => not @has_text(draft.text)).map(draft => draft.file) + unread
   for edit entry in @entries { entry.drop_missing_drafts(uploads, undecided) }
+  @end_exceptions()
+}
+
+// An approval lets a text in once, and a text that has become late stays late.
+fn Portfolio.end_exceptions(edit self) {
+  edit deadline = @deadline else return
+  if not deadline.has_exceptions() { return }
+  for entry in @entries {
+    if entry.is_withdrawn { continue }
+    for draft in entry.drafts() { deadline.forget(digest_of(draft.text)) }
+  }
+
+  for held in @held {
+    if held.missed_close is not none { deadline.forget(held.digest) }
+  }
 }
 
 // An accepted text is screened again whenever it's to be shown, since the secretary may have
@@ -142,7 +181,7 @@ pub table Refusal | message: LogLine {
   not_a_draft     | "that file isn't one of several drafts of an entry"
 }
 
-// Waives the doubts about a text from `questions`. The next `take_in` accepts it.
+// Waives the doubts about a text from `questions`, and any lateness. The next `take_in` accepts it.
 pub fn Portfolio.approve(edit self, held: Held, ruling: Kinship?) {
   claim every digest: Text {
     every doubt: Doubt {
@@ -164,6 +203,22 @@ pub fn Portfolio.approve(edit self, held: Held, ruling: Kinship?) {
   }
 
   @waived.get_or_insert(held.digest, []).extend(held.doubts)
+  if edit @deadline is some(deadline) and @held.has(held) { deadline.approve(held.digest) }
+  if held.missed_close is not none { @renew_turn(held) }
+}
+
+// Gives a late text a new turn, so that it becomes the judged one. What was sent after it and
+// hasn't been approved moves too, and so is still the later draft if the entries are reopened.
+fn Portfolio.renew_turn(edit self, approved: Held) {
+  deadline = @deadline else return
+  @held.sort_by(held => held.arrival)
+  for edit held in @held {
+    is_behind = held.arrival > approved.arrival and not deadline.approved.has(held.digest)
+    if held.digest == approved.digest or is_behind {
+      @arrivals += 1
+      held.arrival = @arrivals
+    }
+  }
 }
 
 // Makes a new entry of a file that was mistaken for a draft. The other drafts keep the old entry.
@@ -183,7 +238,8 @@ const code_digits = 32
 // Returns what the secretary types to approve this text. It changes with the text and with the
 // reasons for holding it, so an approval can't apply to something that the secretary hasn't seen.
 pub fn Held.code(self, poet: Str) -> Text {
-  copy digest_of("{poet}/{@digest} {@doubts} {@resembles}").first_bytes(code_digits)
+  lateness = @missed_close.map(at => " after {at.ms()}") else ""
+  copy digest_of("{poet}/{@digest} {@doubts} {@resembles}{lateness}").first_bytes(code_digits)
 }
 
 // Returns the texts that weren't accepted, and the entries that are no longer cleared.
@@ -278,11 +334,13 @@ fn Portfolio.sort(edit self, drafts: [Draft], screen: Screen) {
 
     var doubts = @open_doubts(draft.text, screen)
     if @may_be_stray(draft.text, drafts) { doubts.push(:not_named_txt) }
-    held = Held { file: draft.file, digest, arrival: draft.arrival, doubts }
-    if doubts.is_empty() { _ = @rulings.swap_remove(digest) }
+    missed_close = @missed_close(digest, not doubts.is_empty() or guess is :unsure(_))
+    is_free = doubts.is_empty() and missed_close is none
+    held = Held { file: draft.file, digest, arrival: draft.arrival, doubts, missed_close }
+    if is_free { _ = @rulings.swap_remove(digest) }
     match guess {
       :unsure(resembles) => @held.push(Held { ..held, resembles })
-      :sure(_) if not doubts.is_empty() => @held.push(held)
+      :sure(_) if not is_free => @held.push(held)
       :sure(kinship) => {
         @accept(draft, kinship)
         match kinship {
@@ -292,6 +350,12 @@ fn Portfolio.sort(edit self, drafts: [Draft], screen: Screen) {
       }
     }
   }
+}
+
+// Returns when the entries were closed, if that makes this text late.
+fn Portfolio.missed_close(self, digest: Str, has_other_reasons: Bool) -> Moment? {
+  deadline = try @deadline
+  if deadline.is_missed_by(digest, has_other_reasons) { deadline.at } else { none }
 }
 
 // A new text may be a log or the like, unless one of the files that have it is named as a poem.

@@ -346,3 +346,142 @@ test "a text is entered once it has been named .txt or approved" (visits: List<V
     }
   }
 }
+
+const noon = Moment.from_seconds(1_803_902_400)
+
+fn closed_with(files: [(Str, Str)]) -> Portfolio {
+  var portfolio = with_files(files)
+  portfolio.close(noon)
+  portfolio
+}
+
+fn Portfolio.late_files(self) -> List<Text> {
+  @held.filter(held => held.missed_close is not none).map(held => held.file.trim_suffix(".txt"))
+}
+
+fn Portfolio.let_in(edit self, text: Str, ruling: Kinship? = none) {
+  held = @questions(gwen()).first_where(each => each.digest == digest_of(text))
+  @approve(copy held else panic("it isn't held"), ruling)
+}
+
+// Each is a revision of `sea`, and of the others.
+fn sea_draft(number: Int) -> Text { "{sea}\n{number}" }
+
+test "a late poem or revision is held until it's approved" {
+  var portfolio = closed_with([("a", sea)])
+  files: [(Str, Str)] =
+    each([("a", sea_revised), ("c", hill)], [("a", sea), ("b", sea_revised), ("c", hill)])
+
+  for _ in 0..2 { portfolio.see(files) }
+  expect portfolio.texts() == [sea] and portfolio.late_files().size == 2
+  portfolio.let_in(sea_revised)
+  portfolio.see(files)
+  expect portfolio.texts() == [sea_revised] and portfolio.late_files() == ["c"]
+  portfolio.let_in(hill)
+  portfolio.see(files)
+  expect portfolio.texts() == [sea_revised, hill] and portfolio.held.is_empty()
+}
+
+test "a late text that may be a revision still needs a ruling" {
+  files: [(Str, Str)] = [("a", sea), ("b", sea_rewritten)]
+  var portfolio = closed_with(files[..1])
+  portfolio.see(files)
+  expect portfolio.late_files() == ["b"] and portfolio.let_in(sea_rewritten) fails :needs_ruling
+  is_new = each(true, false)
+  portfolio.let_in(sea_rewritten, if is_new { :new_entry } else { :revises(0) })
+  portfolio.see(files)
+  expect portfolio.texts() == if is_new { [sea, sea_rewritten] } else { [sea_rewritten] }
+}
+
+test "the late text that was approved last is judged, until reopening lets a later one in" {
+  files: [(Str, Str)] = [("a", sea), ("1", sea_draft(1)), ("2", sea_draft(2)), ("3", sea_draft(3))]
+  var portfolio = closed_with(files[..1])
+  portfolio.see(files)
+  (first, second) = each((1, 2), (2, 1))
+  portfolio.let_in(sea_draft(first))
+  if each(true, false) { portfolio.see(files) }
+  portfolio.let_in(sea_draft(second))
+  portfolio.see(files.reversed())
+  expect portfolio.texts() == [sea_draft(second)] and portfolio.late_files() == ["3"]
+
+  portfolio.reopen()
+  portfolio.see(files)
+  expect portfolio.texts() == [sea_draft(3)] and portfolio.held.is_empty()
+}
+
+test "a text that was held at the close is approved as before, and keeps its turn" {
+  files: [(Str, Str)] = [("a", signed), ("a2", sea_revised), ("b", "{hill}\nGwen")]
+  var portfolio = with_files(files)
+  shown = copy portfolio.held
+  is_approved_first = each(true, false)
+  if is_approved_first {
+    for held in shown { portfolio.approve(held, none) }
+  }
+
+  portfolio.close(noon)
+  if not is_approved_first {
+    portfolio.see(files)
+    expect portfolio.held == shown
+    for held in shown { portfolio.approve(held, none) }
+  }
+
+  portfolio.see(files)
+  expect portfolio.texts() == [sea_revised, "{hill}\nGwen"] and portfolio.held.is_empty()
+}
+
+test "it's still on time if it goes away and comes back" {
+  var portfolio = closed_with([("a", signed)])
+  portfolio.see([])
+  portfolio.see([("b", signed)])
+  expect portfolio.held.size == 1 and portfolio.late_files().is_empty()
+}
+
+test "but it's late for good once its reasons have lapsed" {
+  var portfolio = closed_with([("a", signed)])
+  nameless = Screen(Entrant { names: ["Awen"], contacts: [] })
+  portfolio.take_in([Upload { file: "a.txt", text: copy signed.bytes }], [], nameless)
+  expect portfolio.texts().is_empty() and portfolio.late_files() == ["a"]
+  portfolio.see([("a", signed)])
+  expect portfolio.texts().is_empty() and portfolio.late_files() == ["a"]
+}
+
+test "so is a doubtful match that the poet makes into a sure one" {
+  var portfolio = closed_with([("a", sea), ("b", sea_rewritten)])
+  portfolio.see([("a", sea_rewritten)])
+  expect portfolio.texts() == [sea] and portfolio.late_files() == ["a"]
+}
+
+test "an approval from before the close doesn't let in a text that comes after it" {
+  var portfolio = with_files([("a", signed)])
+  portfolio.let_in(signed)
+  if each(true, false) { portfolio.see([("a", signed)]) }
+  portfolio.see([("a", sea)])
+  portfolio.close(noon)
+  portfolio.see([("a", signed)])
+  expect portfolio.texts() == [sea] and portfolio.late_files() == ["a"]
+}
+
+test "an approval lets a late text in only once" {
+  var portfolio = closed_with([("a", sea)])
+  for text in [sea_draft(1), sea_draft(2)] {
+    portfolio.see([("a", text)])
+    portfolio.let_in(text)
+    portfolio.see([("a", text)])
+  }
+
+  portfolio.see([("a", each(sea, sea_draft(1)))])
+  expect portfolio.texts() == [sea_draft(2)] and portfolio.late_files() == ["a"]
+}
+
+test "neither a code nor an approval lasts from one close to the next" {
+  var portfolio = closed_with([])
+  portfolio.see([("a", sea)])
+  code = portfolio.held[0].code("gwen")
+  if each(true, false) { portfolio.let_in(sea) }
+  portfolio.reopen()
+  if each(true, false) { portfolio.see([]) }
+  portfolio.close(noon + 1s)
+  expect portfolio.held.all(held => held.code("gwen") != code)
+  portfolio.see([("a", sea)])
+  expect portfolio.late_files() == ["a"] and portfolio.held[0].code("gwen") != code
+}

@@ -49,7 +49,7 @@ pub fn Register.take_in(edit self, poet: Str, uploads: [Upload], unread: [Text],
     other == poet or identical(@portfolios.get(other), (old @portfolios).get(other))
   }
 
-  @portfolios.get_or_insert(poet, Portfolio()).take_in(uploads, unread, screen)
+  @portfolios.get_or_insert(poet, Portfolio(@closed_at)).take_in(uploads, unread, screen)
 }
 
 pub data AlreadyClosed {}
@@ -61,6 +61,7 @@ pub AlreadyClosed is Shown {
 pub fn Register.close(edit self, now: Moment) {
   if @closed_at is not none { fail AlreadyClosed {} }
   @closed_at = now
+  for _, edit portfolio in @portfolios { portfolio.close(now) }
 }
 
 pub data NotClosed {}
@@ -68,6 +69,7 @@ pub data NotClosed {}
 pub fn Register.reopen(edit self) {
   if @closed_at is none { fail NotClosed {} }
   @closed_at = none
+  for _, edit portfolio in @portfolios { portfolio.reopen() }
 }
 
 pub data UnknownPoet {}

@@ -109,9 +109,11 @@ fn describe_obstacle(obstacle: Obstacle) -> Text {
 }
 
 fn describe_held(poet: Str, held: Held, portfolio: Portfolio) -> Text {
-  reasons = held.doubts.map(doubt => describe_doubt(doubt)) + held.resembles.map(position => {
+  var reasons = held.doubts.map(doubt => describe_doubt(doubt)) + held.resembles.map(position => {
     "may revise entry {ordinal(position)} ({portfolio.entries[position].current.file})"
   })
+
+  if held.missed_close is not none { reasons.insert(0, "came after the close") }
 
   "{poet}/{held.file}: held as {held.code(poet)}: {reasons.join("; ")}"
 }
