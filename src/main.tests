@@ -1329,6 +1329,28 @@ test "what was last read stands, if a folder can't be taken in at the close" wit
   })
 }
 
+test "after the close, a poem is withdrawn, screened and judged under its number" with scenarios {
+  with_competition(() => {
+    close_entries()
+    before = copies_of("menna")
+    remove_file("c/entries/tegid/mor.txt")
+    write_file("c/entrants.csv", entrants.replace("Huws", "Bugail"))
+    expect_round(released: 0, held: 1)
+    expect has_exactly("menna", []) and not report().contains("came after the close")
+
+    write_file("c/entries/tegid/eto", sea)
+    if each(true, false) {
+      expect run_command("approve c {code_for("mair/")}").exit_code == 0
+    } else {
+      write_file("c/entrants.csv", entrants)
+    }
+
+    write_file("c/competition.json", rules.replace("alun", "eleri"))
+    expect_round(released: 2, held: 0)
+    expect copies_of("menna") == before and copies_of("eleri") == before
+  })
+}
+
 type Stoppage = mistake | changing_settings | no_entries | older_register | full_disk | signal
 
 test "nothing is closed while the work is stopped" with scenarios {

@@ -10,10 +10,16 @@ import ./screening { Doubt, Screen }
 pub data Upload { file: Text, text: List<u8> }
 
 // A text that was accepted. A text that the poet sent later has a higher `arrival`.
-pub data Draft { file: Text, text: List<u8>, arrival: Int }
+// After the close, a judged draft can outlast its file, and then has no hold on that name.
+pub data Draft { file: Text, text: List<u8>, arrival: Int, is_removed: Bool = false }
 
 // A poem. A withdrawn one keeps its last drafts, so that they're known again if they come back.
-pub data Entry { current: Draft, earlier: List<Draft> = [], is_withdrawn: Bool = false }
+pub data Entry {
+  current: Draft,
+  earlier: List<Draft> = [],
+  is_withdrawn: Bool = false,
+  was_withdrawn_after_close: Bool = false,  // so that `current` is still its judged text
+}
 
 // Where an entry is in its portfolio.
 pub type Position = Size
@@ -89,6 +95,7 @@ pub fn Portfolio.close(edit self, now: Moment) {
   on_time = @held.filter(held => held.missed_close is none)
   approved = on_time.filter(held => @has_approved(held))
   @deadline = Deadline(now, on_time.map(held => held.digest), approved.map(held => held.digest))
+  for edit entry in @entries { entry.was_withdrawn_after_close = false }
 
   // A folder that hasn't been read since an earlier close mustn't keep the codes from that one.
   for edit held in @held {
@@ -129,16 +136,42 @@ pub fn Portfolio.take_in(edit self, uploads: [Upload], unread: [Text], screen: S
 
   arrived = @as_drafts(uploads.filter(upload => not @is_entered(upload.text)))
   new_texts = arrived.filter(draft => not @has_text(draft.text))
+  old_texts = arrived.filter(draft => @has_text(draft.text))
   for edit entry in @entries {
-    if entry.is_withdrawn { entry.bring_back(arrived) } else { entry.follow_renames(uploads) }
+    if not entry.is_withdrawn {
+      entry.follow_renames(uploads)
+    } else if @deadline is some(deadline) {
+      entry.bring_back_after_close(arrived, deadline)
+    } else {
+      entry.bring_back(arrived)
+    }
   }
 
   @sort(new_texts, screen)
 
   // While a file's new text is held or can't be read, its accepted text stands.
-  undecided = new_texts.filter(draft => not @has_text(draft.text)).map(draft => draft.file) + unread
-  for edit entry in @entries { entry.drop_missing_drafts(uploads, undecided) }
+  undecided = arrived.filter(draft => not @is_entered(draft.text)).map(draft => draft.file) + unread
+  for edit entry in @entries { entry.drop_missing_drafts(uploads, undecided, @deadline) }
+  @hold_late_drafts(old_texts, uploads, screen)
   @end_exceptions()
+}
+
+// Holds the accepted drafts that only the close keeps from being judged. `returned` has those of
+// withdrawn entries.
+fn Portfolio.hold_late_drafts(edit self, returned: [Draft], uploads: [Upload], screen: Screen) {
+  missed_close = @deadline?.at else return
+  var late = returned.filter(draft => not @is_entered(draft.text))
+  for entry in @entries {
+    if entry.is_withdrawn or not entry.current.is_removed { continue }
+    next = entry.earlier.last() else continue
+    if next.is_among(uploads) { late.push(next) }
+  }
+
+  for draft in late {
+    Draft { file, text, arrival, .. } = draft
+    doubts = @open_doubts(text, screen)
+    @held.push(Held { file, digest: digest_of(text), arrival, doubts, missed_close })
+  }
 }
 
 // An approval lets a text in once, and a text that has become late stays late.
@@ -192,7 +225,8 @@ pub fn Portfolio.approve(edit self, held: Held, ruling: Kinship?) {
   }
 
   if ruling is some(kinship) {
-    if not @held.has(held) { fail Refusal.already_sorted }
+    is_draft = @entries.any(entry => entry.has_draft(draft => digest_of(draft.text) == held.digest))
+    if is_draft or not @held.has(held) { fail Refusal.already_sorted }
     if kinship is :revises(position) and not 0 <= position < @entries.size {
       fail Refusal.no_such_entry
     }
@@ -225,9 +259,9 @@ fn Portfolio.renew_turn(edit self, approved: Held) {
 pub fn Portfolio.separate(edit self, file: Str) {
   position = @live_entry_named(file) else fail Refusal.not_a_draft
   var drafts = @entries[position].drafts()
-  if drafts.size < 2 { fail Refusal.not_a_draft }
+  if drafts.count(each => not each.is_removed) < 2 { fail Refusal.not_a_draft }
   draft =
-    drafts.remove(drafts.find_where(each => each.file == file) else panic("it was just found"))
+    drafts.remove(drafts.find_where(each => each.is_named(file)) else panic("it was just found"))
   @entries[position].set_drafts(drafts)
   @entries.push(Entry { current: draft })
 }
@@ -246,7 +280,7 @@ pub fn Held.code(self, poet: Str) -> Text {
 pub fn Portfolio.questions(self, screen: Screen) -> List<Held> {
   var questions = copy @held
   for entry in @entries {
-    Draft { file, text, arrival } = entry.current
+    Draft { file, text, arrival, .. } = entry.current
     if entry.is_withdrawn { continue }
     doubts = @open_doubts(text, screen)
     if not doubts.is_empty() {
@@ -412,7 +446,7 @@ fn Entry.likeness(self, poem: Fingerprint, drafts: [Fingerprint], is_new_file: B
 
 fn Portfolio.live_entry_named(self, file: Str) -> Position? {
   @entries.find_where(entry => {
-    not entry.is_withdrawn and entry.has_draft(draft => draft.file == file)
+    not entry.is_withdrawn and entry.has_draft(draft => draft.is_named(file))
   })
 }
 
@@ -476,6 +510,24 @@ fn Entry.bring_back(edit self, arrived: [Draft]) {
   @set_drafts(@drafts().filter_map(had => arrived.first_where(draft => draft.text == had.text)))
 }
 
+// After the close, it's only back if its judged text is, or one that the secretary has approved.
+// The other drafts keep their old turns.
+fn Entry.bring_back_after_close(edit self, arrived: [Draft], deadline: Deadline) {
+  back = @drafts().filter_map(had => {
+    draft = try arrived.first_where(each => each.text == had.text)
+    Draft { ..draft, arrival: had.arrival }
+  })
+
+  approved = arrived.filter(draft => {
+    @has_draft(had => had.text == draft.text) and deadline.approved.has(digest_of(draft.text))
+  })
+
+  judged = approved.max_by(draft => draft.arrival)
+    else back.first_where(draft => @was_withdrawn_after_close and draft.text == @current.text)
+    else return
+  self = Entry { current: judged, earlier: back.filter(draft => draft.text != judged.text) }
+}
+
 fn Entry.follow_renames(edit self, uploads: [Upload]) {
   claim every text: List<u8> { @holds(text) == (old self).holds(text) }
 
@@ -484,11 +536,27 @@ fn Entry.follow_renames(edit self, uploads: [Upload]) {
 }
 
 fn Draft.follow_rename(edit self, uploads: [Upload]) {
-  if uploads.any(upload => upload.file == @file and upload.text == @text) { return }
-  if uploads.first_where(upload => upload.text == @text) is some(upload) { @file = upload.file }
+  found = uploads.first_where(upload => upload.file == @file and upload.text == @text)
+    else uploads.first_where(upload => upload.text == @text)
+    else return
+  @file = found.file
+  @is_removed = false
 }
 
-fn Entry.drop_missing_drafts(edit self, uploads: [Upload], undecided: [Text]) {
+fn Draft.is_named(self, file: Str) -> Bool { @file == file and not @is_removed }
+
+fn Draft.is_among(self, uploads: [Upload]) -> Bool { uploads.any(upload => upload.text == @text) }
+
+fn Draft.stands(self, uploads: [Upload], undecided: [Text]) -> Bool {
+  undecided.any(file => @is_named(file)) or @is_among(uploads)
+}
+
+fn Entry.drop_missing_drafts(
+  edit self,
+  uploads: [Upload],
+  undecided: [Text],
+  deadline: read Deadline?,
+) {
   claim @is_withdrawn
     or undecided.has(@current.file)
     or uploads.any(upload => upload.text == @current.text)
@@ -497,7 +565,20 @@ fn Entry.drop_missing_drafts(edit self, uploads: [Upload], undecided: [Text]) {
   }
 
   if @is_withdrawn { return }
-  @set_drafts(@drafts().filter(draft => {
-    undecided.has(draft.file) or uploads.any(upload => upload.text == draft.text)
-  }))
+  var left = @earlier.filter(draft => draft.stands(uploads, undecided))
+  if not @current.stands(uploads, undecided) {
+    next = left.last() else {
+      @is_withdrawn = true
+      @was_withdrawn_after_close = deadline is not none
+      return
+    }
+
+    if deadline is some(closed) and not closed.approved.has(digest_of(next.text)) {
+      @current.is_removed = true
+    } else {
+      @current = left.remove(left.size - 1)
+    }
+  }
+
+  @earlier = left
 }

@@ -485,3 +485,102 @@ test "neither a code nor an approval lasts from one close to the next" {
   portfolio.see([("a", sea)])
   expect portfolio.late_files() == ["a"] and portfolio.held[0].code("gwen") != code
 }
+
+fn closed_with_two_drafts() -> Portfolio { closed_with([("a", sea), ("b", sea_revised)]) }
+
+test "renaming or copying a judged text changes nothing" {
+  var portfolio = closed_with_two_drafts()
+  portfolio.see([("c", sea_revised), ("d", sea_revised), ("b", sea)])
+  expect portfolio.texts() == [sea_revised] and portfolio.held.is_empty()
+}
+
+type Outcome = approved | put_back | reopened | withdrawn
+
+test "a judged draft that's removed stands, and the one before it is late" {
+  var portfolio = closed_with([("0", sea_draft(0)), ("a", sea), ("b", sea_revised)])
+  left: [(Str, Str)] = [("0", sea_draft(0)), ("a", sea)]
+  for _ in 0..2 { portfolio.see(left) }
+  expect portfolio.texts() == [sea_revised] and portfolio.late_files() == ["a"]
+  expect portfolio.let_in(sea, :new_entry) fails :already_sorted
+
+  outcome = each(Outcome.all)
+  if outcome is :approved { portfolio.let_in(sea) }
+  if outcome is :reopened { portfolio.reopen() }
+  (files, judged): (List<(Str, Str)>, Str) = match outcome {
+    :approved | :reopened => (copy left, sea)
+    :put_back => (left + [("c", sea_revised)], sea_revised)
+    :withdrawn => ([], "withdrawn")
+  }
+
+  portfolio.see(files)
+  expect portfolio.texts() == [judged] and portfolio.held.is_empty()
+}
+
+test "an earlier draft is late even if it was itself approved after the close" {
+  files: [(Str, Str)] = [("1", sea_draft(1)), ("2", sea_draft(2))]
+  var portfolio = closed_with([])
+  for count in 1..=2 {
+    portfolio.see(files[..count])
+    portfolio.let_in(sea_draft(count))
+    portfolio.see(files[..count])
+  }
+
+  portfolio.see(files[..1])
+  expect portfolio.texts() == [sea_draft(2)] and portfolio.late_files() == ["1"]
+}
+
+test "a removed draft's name is free, and doesn't keep its poem from being withdrawn" {
+  var portfolio = closed_with_two_drafts()
+  portfolio.see([("a", sea)])
+  expect portfolio.separate(each("a.txt", "b.txt")) fails :not_a_draft
+  portfolio.see([("b", hill)])
+  expect portfolio.texts() == ["withdrawn"] and portfolio.held.map(held => held.resembles) == [[]]
+}
+
+test "a late revision in another file doesn't keep its poem from being withdrawn" {
+  var portfolio = closed_with([("a", sea)])
+  portfolio.see([("b", sea_revised)])
+  expect portfolio.texts() == ["withdrawn"] and portfolio.late_files() == ["b"]
+  portfolio.let_in(sea_revised)
+  portfolio.see([("b", sea_revised)])
+  expect portfolio.texts() == [sea_revised]
+}
+
+test "a poem that's withdrawn after the close comes back with its judged text, and no other" {
+  var portfolio = closed_with_two_drafts()
+  portfolio.see([])
+  if each(true, false) {
+    portfolio.see([("a", sea)])
+    expect portfolio.texts() == ["withdrawn"] and portfolio.late_files() == ["a"]
+  }
+
+  portfolio.see([("c", sea_revised), ("a", sea)])
+  expect portfolio.texts() == [sea_revised] and portfolio.held.is_empty()
+}
+
+test "a poem that was withdrawn at the close is late when it comes back" {
+  files: [(Str, Str)] = [("a", sea), ("b", sea_revised)]
+  var portfolio = with_files(files)
+  if each(true, false) { portfolio.close(noon - 1h) }
+  portfolio.see([])
+  portfolio.reopen()
+  portfolio.close(noon)
+  portfolio.see(files)
+  before = copy portfolio
+  portfolio.see(files)
+  expect portfolio == before
+  expect portfolio.texts() == ["withdrawn"] and portfolio.late_files() == ["a", "b"]
+
+  text = each(sea, sea_revised)
+  portfolio.let_in(text)
+  for seen in [files, files[..0], files] { portfolio.see(seen) }
+  expect portfolio.texts() == [text] and portfolio.held.is_empty()
+}
+
+test "drafts that are separated after the close are both judged" {
+  var portfolio = closed_with_two_drafts()
+  portfolio.separate(each("a.txt", "b.txt"))
+  portfolio.see([])
+  portfolio.see([("a", sea), ("b", sea_revised)])
+  expect portfolio.texts().sorted() == [sea, sea_revised] and portfolio.held.is_empty()
+}
