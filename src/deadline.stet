@@ -16,8 +16,10 @@ pub fn Deadline.new(at: Moment, held: [Text] = [], approved: [Text] = []) -> Dea
 
 // `has_other_reasons` says whether the text would be held if the entries were open.
 pub fn Deadline.is_missed_by(self, digest: Str, has_other_reasons: Bool) -> Bool {
-  not @approved.has(digest) and not (has_other_reasons and @on_time.has(digest))
+  not @approved.has(digest) and not (has_other_reasons and @is_on_time(digest))
 }
+
+pub fn Deadline.is_on_time(self, digest: Str) -> Bool { @on_time.has(digest) }
 
 pub fn Deadline.approve(edit self, digest: Str) { @approved.add(digest) }
 

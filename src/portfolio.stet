@@ -225,8 +225,9 @@ pub fn Portfolio.approve(edit self, held: Held, ruling: Kinship?) {
   }
 
   if ruling is some(kinship) {
-    is_draft = @entries.any(entry => entry.has_draft(draft => digest_of(draft.text) == held.digest))
-    if is_draft or not @held.has(held) { fail Refusal.already_sorted }
+    is_late_draft = held.missed_close is not none
+      and @entries.any(entry => entry.has_draft(draft => digest_of(draft.text) == held.digest))
+    if is_late_draft or not @held.has(held) { fail Refusal.already_sorted }
     if kinship is :revises(position) and not 0 <= position < @entries.size {
       fail Refusal.no_such_entry
     }
@@ -237,8 +238,10 @@ pub fn Portfolio.approve(edit self, held: Held, ruling: Kinship?) {
   }
 
   @waived.get_or_insert(held.digest, []).extend(held.doubts)
-  if edit @deadline is some(deadline) and @held.has(held) { deadline.approve(held.digest) }
-  if held.missed_close is not none { @renew_turn(held) }
+  if edit @deadline is some(deadline) and @held.has(held) {
+    deadline.approve(held.digest)
+    if not deadline.is_on_time(held.digest) { @renew_turn(held) }
+  }
 }
 
 // Gives a late text a new turn, so that it becomes the judged one. What was sent after it and

@@ -157,6 +157,14 @@ test "the secretary rules on a text that may be a revision" {
   expect portfolio.texts().last() == sea_rewritten and portfolio.rulings.is_empty()
 }
 
+test "a held text takes a ruling, though a copy of it was accepted in the same round" {
+  var portfolio = with_files([("a", hill)])
+  portfolio.see([("a", sea), ("b", sea)])
+  portfolio.approve(copy portfolio.held[0], :new_entry)
+  portfolio.see([("a", sea), ("b", sea)])
+  expect portfolio.texts() == ["withdrawn", sea] and portfolio.held.is_empty()
+}
+
 const headed_wave = "{heading}\n\n{wave}"
 const headed_sail = "{heading}\n\n{sail}"
 
@@ -449,6 +457,18 @@ test "so is a doubtful match that the poet makes into a sure one" {
   var portfolio = closed_with([("a", sea), ("b", sea_rewritten)])
   portfolio.see([("a", sea_rewritten)])
   expect portfolio.texts() == [sea] and portfolio.late_files() == ["a"]
+}
+
+test "a late text that turns out to need a ruling is judged once it has one" {
+  files: [(Str, Str)] = [("a", sea), ("b", sea_rewritten), ("c", sea_revised)]
+  var portfolio = closed_with([])
+  portfolio.see(files)
+  for (_, text) in files { portfolio.let_in(text) }
+  portfolio.see(files)
+  expect portfolio.texts() == [sea_revised] and portfolio.late_files().is_empty()
+  portfolio.let_in(sea_rewritten, :revises(0))
+  portfolio.see(files)
+  expect portfolio.texts() == [sea_rewritten]
 }
 
 test "an approval from before the close doesn't let in a text that comes after it" {
