@@ -1401,6 +1401,60 @@ test "of two closes at once, just one succeeds" with scenarios {
   })
 }
 
+test "beside the watcher, what's sent around the close is either judged or late" with scenarios {
+  with_competition(() => {
+    _ = start_command("watch c --settle 1s")
+    wait(5s)
+    delay = each(0..6) * 1s
+    simulate(only: [], () => {
+      command = start_command("close c --settle 4s")
+      wait(delay)
+      write_file("c/entries/tegid/mor.txt", sea_revised)
+      expect command.wait_for_exit(1m) == 0
+    })
+
+    at_close = copies_of("menna")
+    wait(2m)
+    expect copies_of("menna") == at_close and is_reported_closed()
+    expect report().contains("came after the close") == at_close.values().has(sea)
+
+    reopen_entries()
+    wait(3s)
+    expect has_exactly("menna", [sea_revised, hill]) and not is_reported_closed()
+  })
+}
+
+test "restoring a register from before the close reopens the entries" with scenarios {
+  with_competition(() => {
+    once()
+    older = back_up()
+    close_entries()
+    write_file("c/entries/tegid/mor.txt", sea_revised)
+    restore(older)
+    once()
+    expect has_exactly("menna", [sea_revised, hill]) and not is_reported_closed()
+  })
+}
+
+test "whatever fails, a close that succeeded lasts, and any other can be run again" with scenarios {
+  set_time_limit(120s)
+  with_half_a_batch(() => {
+    // A fault can make a folder unreadable, and then only what was read before is on time.
+    once()
+    write_file("c/competition.json", unbatched)
+    result = simulate(() => run_command("close c --settle 1s"))
+    if each(true, false) { power_loss() }
+    if not result.stdout.contains("entries are closed") {
+      again = run_command("close c")
+      expect again.exit_code == 0 or again.stderr.contains("already closed")
+    }
+
+    write_file("c/entries/gwen/mor.txt", "{tide}heno\n")
+    expect_round(released: 1, held: 1)
+    expect has_exactly("menna", [tide]) and is_reported_closed()
+  })
+}
+
 test "the watcher reports the close, even while the work is held up" with scenarios {
   with_competition(() => {
     _ = start_command("watch c --settle 5s")
@@ -1437,6 +1491,7 @@ type Story = List<(Step, Step)> where it.size <= 10
 type Model {
   files: Map<Poem, Text> = Map(),
   fit_texts: Map<Poem, Text> = Map(),  // the latest unsigned text that the program could have read
+  is_closed: Bool = false,             // While it is, only an approval adds to those.
   conflicts: Set<Poet> = Set(),
   sent: Int = 0,
   names: Map<Poem, Text> = Map(),
@@ -1481,17 +1536,19 @@ fn Model.apply(edit self, step: Step) {
   }
 }
 
-fn Model.run_and_check(edit self, is_closed: Bool) {
+fn Model.run_and_check(edit self, is_closing_day: Bool) {
   conflicts = @conflicts.map(poet => "\"{poet.name}\"").join(", ")
   write_file("c/competition.json", rules.replace(`"gwen"`, conflicts))
   expect run_command("once c").exit_code == (if @blocked.is_empty() { 0 } else { 1 })
   for poem, path in @files {
     text = read_file(path) else panic("the program never removes a poet's file")
-    if text.ends_with("\n") { @fit_texts[poem] = text }
+    if text.ends_with("\n") and not @is_closed { @fit_texts[poem] = text }
+    expect report().contains("{path.trim_prefix("c/entries/")}: held as")
+      == (@fit_texts.get(poem) != text)
   }
 
   unnumbered = @fit_texts.keys().filter(poem => not @numbered.has(poem))
-  if is_closed or unnumbered.size >= 2 { @numbered.extend(unnumbered) }
+  if is_closing_day or unnumbered.size >= 2 { @numbered.extend(unnumbered) }
 
   for judge in Judge.all {
     if @blocked.has(judge) { continue }
@@ -1505,9 +1562,9 @@ fn Model.run_and_check(edit self, is_closed: Bool) {
       @seen.add((judge, poem))
     }
 
-    expect is_closed or @seen.size - was_seen != 1
-    expect @seen.size - was_seen == (if is_closed or due.size >= 2 { due.size } else { 0 })
-    expect copies.size == allowed.count(poem => is_closed or @seen.has((judge, poem)))
+    expect is_closing_day or @seen.size - was_seen != 1
+    expect @seen.size - was_seen == (if is_closing_day or due.size >= 2 { due.size } else { 0 })
+    expect copies.size == allowed.count(poem => is_closing_day or @seen.has((judge, poem)))
   }
 
   expect Set.of(@names.values()).size == @names.size
@@ -1517,7 +1574,7 @@ fn Model.follow(edit self, story: Story) {
   for (first, second) in story {
     @apply(first)
     @apply(second)
-    @run_and_check(is_closed: false)
+    @run_and_check(is_closing_day: false)
   }
 }
 
@@ -1528,7 +1585,39 @@ test "any story keeps the rules, and closing day releases the rest" (story: Stor
     model.follow(story)
     for judge in model.blocked.keys() { model.apply(:toggle_blocked(judge)) }
     move_clock(9 * 24h)
-    model.run_and_check(is_closed: true)
+    model.run_and_check(is_closing_day: true)
+  })
+}
+
+fn Model.approve(edit self, poem: Poem) {
+  path = @files.get(poem) else return
+  text = read_file(path) else panic("the program never removes a poet's file")
+  if @fit_texts.get(poem) == text { return }
+  expect run_command("approve c {code_for(path.trim_prefix("c/entries/"))}").exit_code == 0
+  @fit_texts[poem] = text
+}
+
+// Each step is followed by a round, and then perhaps by an approval.
+type LateStory = List<(Step, Poem?)> where it.size <= 8
+
+test "after any story, a close holds the rest back until reopening" (early: Story, late: LateStory)
+    with scenarios {
+  with_competition(() => {
+    for file in ["tegid/mor.txt", "mair/mynydd.txt"] { remove_file("c/entries/{file}") }
+    var model = Model {}
+    model.follow(early)
+    expect run_command("close c").stdout.ends_with("entries are closed\n")
+    model.is_closed = true
+    for (step, approved) in late {
+      model.apply(step)
+      model.run_and_check(is_closing_day: false)
+      model.approve(approved else continue)
+      model.run_and_check(is_closing_day: false)
+    }
+
+    reopen_entries()
+    model.is_closed = false
+    model.run_and_check(is_closing_day: false)
   })
 }
 
@@ -1537,7 +1626,7 @@ test "whichever backup is restored, no poem is renumbered" (early: Story, late: 
   with_competition(() => {
     for file in ["tegid/mor.txt", "mair/mynydd.txt"] { remove_file("c/entries/{file}") }
     var model = Model {}
-    model.run_and_check(is_closed: false)
+    model.run_and_check(is_closing_day: false)
     model.follow(early)
     backup = back_up()
     known = copy model.numbered

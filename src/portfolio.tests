@@ -604,3 +604,104 @@ test "drafts that are separated after the close are both judged" {
   portfolio.see([("a", sea), ("b", sea_revised)])
   expect portfolio.texts().sorted() == [sea, sea_revised] and portfolio.held.is_empty()
 }
+
+// How the files a to d change before a round, and which held text is then approved.
+data Turn { changes: Changes, approved: Small }
+type Changes = List<Change> where it.size <= 3
+type Change = write(FileName, Version) | remove(FileName)
+type FileName = a | b | c | d
+type Turns = List<Turn> where it.size <= 10
+type Small = Int where 0 <= it <= 2
+
+// Neighboring drafts of a poem are a sure match, and the others a doubtful one.
+data Version { is_second_poem: Bool, draft: Small }
+
+fn Version.text(self) -> Text {
+  verses((if @is_second_poem { 1000 } else { 0 }) + @draft, 4)
+    + (if @is_second_poem and @draft == 1 { "Gwen" } else { "" })
+}
+
+// `files` are oldest first.
+fn Turn.apply(self, edit files: List<(Text, Text)>) {
+  for change in @changes {
+    :write(name, _) | :remove(name) = change
+    files.retain(file => file.0 != name.name)
+    if change is :write(_, version) { files.push((copy name.name, version.text())) }
+  }
+}
+
+// Returns what was approved, if anything.
+fn Portfolio.answer(edit self, turn: Turn) -> Held? {
+  held = copy try @held.get(turn.approved)
+  @approve(held, held.resembles.first().map(position => Kinship.revises(position)))
+  held
+}
+
+test "whatever a poet does after the close, only an approval changes what's judged" (
+  before: Turns,
+  after: Turns,
+) {
+  var portfolio = Portfolio(), approved = Set<Text>(), judged = Map<Int, Text>()
+  var files = List<(Text, Text)>()
+  for turn in before {
+    turn.apply(edit files)
+    portfolio.see_all(files)
+    approved = Set()
+    if portfolio.answer(turn) is some(held) { approved.add(held.digest) }
+  }
+
+  for position, text in portfolio.texts() {
+    if text != "withdrawn" { judged[position] = text }
+  }
+
+  portfolio.close(noon)
+  for turn in after {
+    turn.apply(edit files)
+    was = copy portfolio.entries
+    portfolio.see_all(files)
+    for position, text in portfolio.texts() {
+      if text != "withdrawn" and judged.get(position) != text {
+        expect approved.swap_remove(digest_of(text))
+        judged[position] = text
+      }
+
+      // Its judged text keeps a poem in, and with none of its texts or files it's withdrawn.
+      if files.any(file => file.1 == judged.get(position)) { expect text != "withdrawn" }
+      is_there = was.get(position)?.has_draft(draft => {
+        files.any(file => draft.text == file.1.bytes or draft.file == "{file.0}.txt")
+      })
+
+      if is_there == false {
+        expect text == "withdrawn" or files.any(file => file.1 == text)
+      }
+    }
+
+    // No text is passed over in silence.
+    for (_, text) in files {
+      expect portfolio.is_entered(text)
+        or portfolio.held.any(held => held.digest == digest_of(text))
+    }
+
+    // A round with no news leaves nothing to save, or the watcher would wake itself for ever.
+    var idle = copy portfolio
+    for _ in 0..2 { idle.see_all(files) }
+    rested = copy idle
+    idle.see_all(files)
+    expect idle == rested
+
+    held = portfolio.answer(turn) else continue
+    approved.add(held.digest)
+    if held.missed_close is not none and approved.size == 1 {
+      var next = copy portfolio
+      next.see_all(files)
+
+      // An entry that has just been made can raise a question of its own, as it can while open.
+      if next.held.first_where(each => each.digest == held.digest) is some(again) {
+        expect again.missed_close is none and held.resembles.is_empty()
+        expect not again.resembles.is_empty()
+      } else {
+        expect next.texts().any(text => digest_of(text) == held.digest)
+      }
+    }
+  }
+}

@@ -36,7 +36,7 @@ test "$(ls c/judges/c | wc -l)" = 3998
 
 ls c/judges/a > before
 echo 'un llinell arall' >> c/entries/p7/0.txt
-rm -r c/entries/p0
+mv c/entries/p0 withdrawn
 "$PROGRAM" once c --settle 10ms
 test "$(digests c/judges/a/*)" = "$(digests c/entries/*/*)"
 test -z "$(ls c/judges/a | comm -23 - before)"
@@ -51,6 +51,21 @@ rm c/entries/p1/0.txt
 "$PROGRAM" once c --settle 10ms
 grep -q 'p1/other.txt: held as .*: may revise entry' c/secretary/report.txt
 rm c/entries/p1/other.txt
+test "$(digests c/judges/a/*)" = "$(digests c/entries/*/*)"
+test "$(ls c/judges/a)" = "$(cat before)"
+
+# After the close every poem is revised, and the 300 that were withdrawn come back.
+"$PROGRAM" close c --settle 10ms
+judged=$(digests c/judges/a/*)
+for poem in c/entries/*/*; do echo 'yn rhy hwyr' >> "$poem"; done
+mv withdrawn c/entries/p0
+"$PROGRAM" once c --settle 10ms
+test "$(grep -c 'came after the close$' c/secretary/report.txt)" = 4298
+test "$(digests c/judges/a/*)" = "$judged"
+
+rm -r c/entries/p0
+"$PROGRAM" reopen c
+"$PROGRAM" once c --settle 10ms
 test "$(digests c/judges/a/*)" = "$(digests c/entries/*/*)"
 test "$(ls c/judges/a)" = "$(cat before)"
 

@@ -64,6 +64,15 @@ if grep -q Tegid "$copy"; then echo "a name got through"; exit 1; fi
 "$PROGRAM" approve c "$(sed -n 's/.*held as \([0-9a-f]*\):.*/\1/p' c/secretary/report.txt)"
 wait_for cmp -s $poem "$copy"
 
+# So does any revision after the close, however old its file looks.
+"$PROGRAM" close c --settle 200ms
+echo 'yn rhy hwyr' >> $poem
+touch -d 2001-01-01 $poem
+wait_for grep 'came after the close' c/secretary/report.txt
+if grep -q hwyr "$copy"; then echo "a late revision got through"; exit 1; fi
+"$PROGRAM" approve c "$(sed -n 's/.*held as \([0-9a-f]*\):.*/\1/p' c/secretary/report.txt)"
+wait_for cmp -s $poem "$copy"
+
 rm -r c/entries/tegid
 wait_for test ! -e "$copy"
 
