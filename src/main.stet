@@ -24,6 +24,10 @@ claim never uses copies.take_back except [round.run]
 // Only the approve command approves anything.
 claim never uses Portfolio.approve except [approve]
 
+// Only a round closes the entries, and only the reopen command undoes that.
+claim never uses Portfolio.close except [round.run]
+claim never uses Portfolio.reopen except [reopen]
+
 // A fresh register would number every poem again.
 claim never uses Register.new except [Office.load]
 

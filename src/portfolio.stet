@@ -45,7 +45,7 @@ pub type Portfolio {
   // The secretary's decisions, by the digests of their texts. A ruling is dropped once it's used.
   waived: Map<Text, List<Doubt>> = Map(),
   rulings: Map<Text, Kinship> = Map(),
-  deadline: Deadline? = none,  // while the entries are closed
+  pub readonly deadline: Deadline? = none,  // while the entries are closed
 }
   // An entry's number is tied to its position, so entries are never dropped or reordered.
   claim every pub method { keeps_positions(old @entries, @entries) }
@@ -54,6 +54,31 @@ pub type Portfolio {
   claim every method except [approve] {
     every digest, kinship in @rulings { (old @rulings).get(digest) == kinship }
   }
+  claim every method except [approve, close] {
+    every digest: Text {
+      if @lets_in(digest) { (old self).lets_in(digest) }
+    }
+  }
+  claim every method except [close, reopen] { @deadline?.at == (old @deadline)?.at }
+
+// The secretary has approved this text, and it may get in though the entries are closed.
+pub spec fn Portfolio.lets_in(self, digest: Str) -> Bool {
+  @deadline is some(deadline) and deadline.approved.has(digest)
+}
+
+// While the entries are closed, this is true of every entry that the judges have or may get back.
+spec fn Entry.has_judged_text(self) -> Bool { not @is_withdrawn or @was_withdrawn_after_close }
+
+// Each judged text is one that its entry already had as such, or one that the secretary has let in.
+pub spec fn keeps_judged_texts(was: Portfolio, now: [Entry]) -> Bool {
+  every position, entry in now {
+    not entry.has_judged_text()
+      or was.lets_in(digest_of(entry.current.text))
+      or (position < was.entries.size
+        and was.entries[position].has_judged_text()
+        and was.entries[position].current.text == entry.current.text)
+  }
+}
 
 pub spec fn Portfolio.waives(self, digest: Str, doubt: Doubt) -> Bool {
   @waived.get(digest) is some(waived) and waived.has(doubt)
@@ -85,6 +110,14 @@ spec fn gains_only(was: [Entry], now: [Entry], texts: [List<u8>]) -> Bool {
   }
 }
 
+spec fn gains_nothing(was: [Entry], now: [Entry]) -> Bool {
+  now.size == was.size and every position, entry in now {
+    every text: List<u8> {
+      if entry.holds(text) { was[position].holds(text) }
+    }
+  }
+}
+
 pub Portfolio is Bytes
 
 pub fn Portfolio.new(closed_at: Moment? = none) -> Portfolio {
@@ -92,6 +125,22 @@ pub fn Portfolio.new(closed_at: Moment? = none) -> Portfolio {
 }
 
 pub fn Portfolio.close(edit self, now: Moment) {
+  claim @deadline?.at == now
+
+  // No entry is added, changed or taken away, and just those that aren't withdrawn are judged.
+  claim @entries.size == (old @entries).size and every position, was in old @entries {
+    @entries[position] == Entry { ..was, was_withdrawn_after_close: false }
+  }
+
+  // An earlier approval only counts for a text that's still held, and was on time.
+  claim every digest: Text {
+    if @lets_in(digest) {
+      any held in old @held {
+        held.digest == digest and held.missed_close is none and (old self).has_approved(held)
+      }
+    }
+  }
+
   on_time = @held.filter(held => held.missed_close is none)
   approved = on_time.filter(held => @has_approved(held))
   @deadline = Deadline(now, on_time.map(held => held.digest), approved.map(held => held.digest))
@@ -114,13 +163,23 @@ pub fn Portfolio.reopen(edit self) { @deadline = none }
 // Brings the entries up to date with a settled folder. `uploads` are oldest first, and `unread`
 // names the files that are there but couldn't be read.
 pub fn Portfolio.take_in(edit self, uploads: [Upload], unread: [Text], screen: Screen) {
-  // An entry is withdrawn unless its text, or a file of its name, is still in the folder.
+  // An entry is withdrawn unless its text, or a file of its name, is still in the folder. After the
+  // close, an earlier draft's will do.
   claim every entry in @entries {
     entry.is_withdrawn
-      or unread.has(entry.current.file)
-      or uploads.any(
-        upload => upload.text == entry.current.text or upload.file == entry.current.file
-      )
+      or entry.current.has_trace(uploads, unread)
+      or (@deadline is not none and any draft in entry.earlier { draft.has_trace(uploads, unread) })
+  }
+
+  // After the close, only an approval adds a poem or changes the text that's judged.
+  claim if old @deadline is not none { keeps_judged_texts(old self, @entries) }
+
+  // And a poem whose judged text is in the folder stays in, or comes back unless another has it.
+  claim every position, was in old @entries {
+    if was.has_judged_text() and was.current.is_among(uploads) {
+      not @entries[position].is_withdrawn
+        or (was.is_withdrawn and (old self).is_entered(was.current.text))
+    }
   }
 
   // No text is made up or altered on the way in.
@@ -137,6 +196,31 @@ pub fn Portfolio.take_in(edit self, uploads: [Upload], unread: [Text], screen: S
   arrived = @as_drafts(uploads.filter(upload => not @is_entered(upload.text)))
   new_texts = arrived.filter(draft => not @has_text(draft.text))
   old_texts = arrived.filter(draft => @has_text(draft.text))
+  @find_drafts(uploads, arrived)
+  @sort(new_texts, screen)
+  prove every draft in new_texts { uploads.map(upload => upload.text).has(draft.text) }
+  prove gains_only(old @entries, @entries, uploads.map(upload => upload.text))
+
+  // While a file's new text is held or can't be read, its accepted text stands.
+  undecided = arrived.filter(draft => not @is_entered(draft.text)).map(draft => draft.file) + unread
+  @drop_missing_drafts(uploads, undecided)
+  @hold_late_drafts(old_texts, uploads, screen)
+  @end_exceptions()
+}
+
+// Follows the drafts that have been renamed, and brings back the withdrawn entries that may return.
+fn Portfolio.find_drafts(edit self, uploads: [Upload], arrived: [Draft]) {
+  claim gains_nothing(old @entries, @entries)
+  claim if @deadline is not none { keeps_judged_texts(old self, @entries) }
+  claim every position, was in old @entries {
+    now = @entries[position]
+    if not was.is_withdrawn {
+      not now.is_withdrawn and now.current.text == was.current.text
+    } else if was.has_judged_text() and arrived.any(draft => draft.text == was.current.text) {
+      not now.is_withdrawn and arrived.any(draft => draft.text == now.current.text)
+    }
+  }
+
   for edit entry in @entries {
     if not entry.is_withdrawn {
       entry.follow_renames(uploads)
@@ -146,19 +230,33 @@ pub fn Portfolio.take_in(edit self, uploads: [Upload], unread: [Text], screen: S
       entry.bring_back(arrived)
     }
   }
+}
 
-  @sort(new_texts, screen)
+fn Portfolio.drop_missing_drafts(edit self, uploads: [Upload], undecided: [Text]) {
+  claim gains_nothing(old @entries, @entries)
+  claim if @deadline is not none { keeps_judged_texts(old self, @entries) }
+  claim every entry in @entries {
+    entry.is_withdrawn
+      or entry.current.stands(uploads, undecided)
+      or (@deadline is not none and any draft in entry.earlier { draft.stands(uploads, undecided) })
+  }
 
-  // While a file's new text is held or can't be read, its accepted text stands.
-  undecided = arrived.filter(draft => not @is_entered(draft.text)).map(draft => draft.file) + unread
+  claim every position, was in old @entries {
+    if was.current.is_among(uploads) { @entries[position].is_withdrawn == was.is_withdrawn }
+  }
+
   for edit entry in @entries { entry.drop_missing_drafts(uploads, undecided, @deadline) }
-  @hold_late_drafts(old_texts, uploads, screen)
-  @end_exceptions()
+}
+
+spec fn Draft.has_trace(self, uploads: [Upload], unread: [Text]) -> Bool {
+  unread.has(@file) or uploads.any(upload => upload.text == @text or upload.file == @file)
 }
 
 // Holds the accepted drafts that only the close keeps from being judged. `returned` has those of
 // withdrawn entries.
 fn Portfolio.hold_late_drafts(edit self, returned: [Draft], uploads: [Upload], screen: Screen) {
+  claim identical(self, Portfolio { ..old self, held: @held })
+
   missed_close = @deadline?.at else return
   var late = returned.filter(draft => not @is_entered(draft.text))
   for entry in @entries {
@@ -176,6 +274,8 @@ fn Portfolio.hold_late_drafts(edit self, returned: [Draft], uploads: [Upload], s
 
 // An approval lets a text in once, and a text that has become late stays late.
 fn Portfolio.end_exceptions(edit self) {
+  claim identical(@entries, old @entries)
+
   edit deadline = @deadline else return
   if not deadline.has_exceptions() { return }
   for entry in @entries {
@@ -221,6 +321,12 @@ pub fn Portfolio.approve(edit self, held: Held, ruling: Kinship?) {
       @waives(digest, doubt)
         == ((old self).waives(digest, doubt)
           or (succeeds and digest == held.digest and held.doubts.has(doubt)))
+    }
+  }
+
+  claim every digest: Text {
+    if @lets_in(digest) {
+      (old self).lets_in(digest) or (succeeds and digest == held.digest)
     }
   }
 
@@ -322,6 +428,10 @@ fn Portfolio.as_drafts(edit self, uploads: [Upload]) -> List<Draft> {
     any upload in uploads { upload.file == draft.file and upload.text == draft.text }
   }
 
+  claim every upload in uploads {
+    any draft in result { draft.text == upload.text }
+  }
+
   var drafts = List<Draft>()
   for upload in uploads {
     digest = digest_of(upload.text)
@@ -339,6 +449,9 @@ fn Portfolio.sort(edit self, drafts: [Draft], screen: Screen) {
     if @has_text(text) and not (old self).has_text(text) { not @may_be_stray(text, drafts) }
   }
 
+  claim if @deadline is not none { keeps_judged_texts(old self, @entries) }
+  claim takes_none_away(old @entries, @entries, drafts)
+
   // A text is only accepted as what the secretary ruled it to be, or on a guess that was sure.
   claim before Portfolio.accept(_, draft, kinship) {
     (old @rulings).get(digest_of(draft.text)) == kinship
@@ -350,6 +463,8 @@ fn Portfolio.sort(edit self, drafts: [Draft], screen: Screen) {
   var fingerprints = @entries.map(entry => entry.drafts().map(draft => Fingerprint(draft.text)))
   for draft in drafts {
     invariant gains_only(old @entries, @entries, drafts.map(each => each.text))
+    invariant if @deadline is not none { keeps_judged_texts(old self, @entries) }
+    invariant takes_none_away(old @entries, @entries, drafts)
     invariant every text: List<u8> {
       if @has_text(text) and not (old self).has_text(text) { not @may_be_stray(text, drafts) }
     }
@@ -389,6 +504,15 @@ fn Portfolio.sort(edit self, drafts: [Draft], screen: Screen) {
   }
 }
 
+// An entry that was in is still in, with the same current draft or else one of `drafts`.
+spec fn takes_none_away(was: [Entry], now: [Entry], drafts: [Draft]) -> Bool {
+  now.size >= was.size and every position, entry in was {
+    entry.is_withdrawn
+      or (not now[position].is_withdrawn
+        and (now[position].current == entry.current or drafts.has(now[position].current)))
+  }
+}
+
 // Returns when the entries were closed, if that makes this text late.
 fn Portfolio.missed_close(self, digest: Str, has_other_reasons: Bool) -> Moment? {
   deadline = try @deadline
@@ -410,6 +534,10 @@ fn Portfolio.accept(edit self, draft: Draft, kinship: Kinship) {
     @entries.size == (old @entries).size and every position, entry in old @entries {
       position == revised or @entries[position] == entry
     }
+  }
+
+  claim if kinship is :revises(revised) {
+    @entries[revised].follows((old @entries)[revised], draft)
   }
 
   match kinship {
@@ -481,14 +609,25 @@ fn Entry.drafts(self) -> List<Draft> { @earlier + [@current] }
 
 fn Entry.has_draft(self, test: fn(Draft) -> Bool) -> Bool { test(@current) or @earlier.any(test) }
 
+// The entry is in, and its current draft is the new one or else the one that it already had.
+spec fn Entry.follows(self, was: Entry, added: Draft) -> Bool {
+  not @is_withdrawn and (@current == added or (not was.is_withdrawn and @current == was.current))
+}
+
 fn Entry.add_draft(edit self, draft: Draft) {
+  claim @follows(old self, draft)
   claim every text: List<u8> {
     if @holds(text) { (old self).holds(text) or text == draft.text }
   }
 
-  var drafts: List<Draft> = if @is_withdrawn { [] } else { @drafts() }
-  drafts.push(draft)
-  @set_drafts(drafts)
+  if @is_withdrawn {
+    self = Entry { current: draft }
+  } else if draft.arrival >= @current.arrival {
+    @earlier.push(replace(edit @current, draft))
+  } else {
+    @earlier.push(draft)
+    @earlier.sort_by(each => each.arrival)
+  }
 }
 
 fn Entry.set_drafts(edit self, take drafts: List<Draft>) {
@@ -497,6 +636,8 @@ fn Entry.set_drafts(edit self, take drafts: List<Draft>) {
       (old self).holds(text) or any draft in old drafts { draft.text == text }
     }
   }
+
+  claim (old drafts).is_empty() or (not @is_withdrawn and (old drafts).has(@current))
 
   @is_withdrawn = drafts.is_empty()
   drafts.sort_by(draft => draft.arrival)
@@ -510,12 +651,28 @@ fn Entry.bring_back(edit self, arrived: [Draft]) {
     if @holds(text) { (old self).holds(text) }
   }
 
+  claim if arrived.any(draft => draft.text == (old @current).text) {
+    not @is_withdrawn and arrived.any(draft => draft.text == @current.text)
+  }
+
   @set_drafts(@drafts().filter_map(had => arrived.first_where(draft => draft.text == had.text)))
 }
 
 // After the close, it's only back if its judged text is, or one that the secretary has approved.
 // The other drafts keep their old turns.
 fn Entry.bring_back_after_close(edit self, arrived: [Draft], deadline: Deadline) {
+  claim every text: List<u8> {
+    if @holds(text) { (old self).holds(text) }
+  }
+
+  claim self == old self
+    or deadline.approved.has(digest_of(@current.text))
+    or (old @was_withdrawn_after_close and @current.text == (old @current).text)
+  claim if old @was_withdrawn_after_close
+      and arrived.any(draft => draft.text == (old @current).text) {
+    not @is_withdrawn and arrived.any(draft => draft.text == @current.text)
+  }
+
   back = @drafts().filter_map(had => {
     draft = try arrived.first_where(each => each.text == had.text)
     Draft { ..draft, arrival: had.arrival }
@@ -561,8 +718,14 @@ fn Entry.drop_missing_drafts(
   deadline: read Deadline?,
 ) {
   claim @is_withdrawn
-    or undecided.has(@current.file)
-    or uploads.any(upload => upload.text == @current.text)
+    or @current.stands(uploads, undecided)
+    or (deadline is not none and any draft in @earlier { draft.stands(uploads, undecided) })
+  claim if (old @current).is_among(uploads) { @is_withdrawn == old @is_withdrawn }
+  claim if deadline is some(closed) and @has_judged_text() {
+    (old self).has_judged_text()
+      and (@current.text == (old @current).text or closed.approved.has(digest_of(@current.text)))
+  }
+
   claim every text: List<u8> {
     if @holds(text) { (old self).holds(text) }
   }

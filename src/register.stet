@@ -3,7 +3,7 @@ import bytes { Bytes }
 import time
 import ./competition { Competition, Rules }
 import ./ledger { EntryId, Ledger }
-import ./portfolio { Kinship, Portfolio, Upload, keeps_positions }
+import ./portfolio { Kinship, Portfolio, Upload, keeps_judged_texts, keeps_positions }
 import ./screening { Doubt, Screen }
 
 // The portfolios are keyed by the names of the poets' folders.
@@ -25,6 +25,19 @@ pub type Register {
   // Only an approval waives a doubt.
   claim every method except [approve] {
     every waiver: Waiver { @has(waiver) == (old self).has(waiver) }
+  }
+  // The entries are closed for every poet or for none, and only by the secretary.
+  claim every _, portfolio in @portfolios { portfolio.deadline?.at == @closed_at }
+  claim every method except [close, reopen] { @closed_at == old @closed_at }
+  // While they are, only an approval or `separate` adds a poem or changes a judged text.
+  claim every method except [separate] {
+    old @closed_at is none or every poet, now in @portfolios {
+      if (old @portfolios).get(poet) is some(was) {
+        keeps_judged_texts(was, now.entries)
+      } else {
+        every entry in now.entries { entry.is_withdrawn and not entry.was_withdrawn_after_close }
+      }
+    }
   }
 
 spec data Waiver { poet: Text, digest: Text, doubt: Doubt }
@@ -59,9 +72,28 @@ pub AlreadyClosed is Shown {
 }
 
 pub fn Register.close(edit self, now: Moment) {
+  claim if old @closed_at is none {
+    succeeds and @closed_at == now
+  } else {
+    fails and identical(self, old self)
+  }
+
+  // Closing takes no entry away, and changes none.
+  claim every poet, was in old @portfolios {
+    @portfolios.get(poet) is some(closed) and every position, entry in was.entries {
+      closed.entries.get(position) is some(kept)
+        and kept.current == entry.current
+        and kept.is_withdrawn == entry.is_withdrawn
+    }
+  }
+
   if @closed_at is not none { fail AlreadyClosed {} }
   @closed_at = now
-  for _, edit portfolio in @portfolios { portfolio.close(now) }
+  for _, edit portfolio in @portfolios {
+    invariant every poet, done in @portfolios { _rest.has(poet) or done.deadline?.at == now }
+
+    portfolio.close(now)
+  }
 }
 
 pub data NotClosed {}
@@ -94,6 +126,19 @@ pub fn Register.approve(edit self, competition: Competition, code: Str, ruling: 
             and held.digest == waiver.digest
             and held.doubts.has(waiver.doubt)
         }
+    }
+  }
+
+  // Nor does it let in any other text after the close.
+  claim every poet, now in @portfolios {
+    every digest: Text {
+      not now.lets_in(digest)
+        or ((old @portfolios).get(poet) is some(was)
+          and (was.lets_in(digest)
+            or (competition.entrants.get(poet) is some(entrant)
+              and any held in was.questions(Screen(entrant)) {
+                held.code(poet) == code and held.digest == digest
+              })))
     }
   }
 

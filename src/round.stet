@@ -63,6 +63,12 @@ pub fn run(folder: Path, inbox: Inbox, now: Moment, local: Zone, is_closing: Boo
     }
   }
 
+  // The entries are closed only on request, and a round that finishes has saved that.
+  claim before Register.close(_, at) { is_closing and at == now }
+  claim if is_closing and succeeds and result is not none {
+    any Office.save(_, saved) returned _ { saved.closed_at == now }
+  }
+
   // A batch doesn't count as given unless its delivery succeeded.
   claim before Register.confirm(_, judge) { copies.deliver(judge: judge) returned _ }
 
