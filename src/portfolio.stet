@@ -84,6 +84,12 @@ pub spec fn Portfolio.waives(self, digest: Str, doubt: Doubt) -> Bool {
   @waived.get(digest) is some(waived) and waived.has(doubt)
 }
 
+spec fn loses_no_judged_text(was: [Entry], now: [Entry]) -> Bool {
+  now.size >= was.size and every position, entry in was {
+    if entry.has_judged_text() { now[position].has_judged_text() }
+  }
+}
+
 // Every position is still there, and none of them has gained a text that another one had.
 pub spec fn keeps_positions(was: [Entry], now: [Entry]) -> Bool {
   now.size >= was.size and every position in 0..was.size {
@@ -174,6 +180,9 @@ pub fn Portfolio.take_in(edit self, uploads: [Upload], unread: [Text], screen: S
   // After the close, only an approval adds a poem or changes the text that's judged.
   claim if old @deadline is not none { keeps_judged_texts(old self, @entries) }
 
+  // Nor does a poem lose its judged text, even by being withdrawn.
+  claim if old @deadline is not none { loses_no_judged_text(old @entries, @entries) }
+
   // And a poem whose judged text is in the folder stays in, or comes back unless another has it.
   claim every position, was in old @entries {
     if was.has_judged_text() and was.current.is_among(uploads) {
@@ -211,6 +220,7 @@ pub fn Portfolio.take_in(edit self, uploads: [Upload], unread: [Text], screen: S
 // Follows the drafts that have been renamed, and brings back the withdrawn entries that may return.
 fn Portfolio.find_drafts(edit self, uploads: [Upload], arrived: [Draft]) {
   claim gains_nothing(old @entries, @entries)
+  claim if @deadline is not none { loses_no_judged_text(old @entries, @entries) }
   claim if @deadline is not none { keeps_judged_texts(old self, @entries) }
   claim every position, was in old @entries {
     now = @entries[position]
@@ -234,6 +244,7 @@ fn Portfolio.find_drafts(edit self, uploads: [Upload], arrived: [Draft]) {
 
 fn Portfolio.drop_missing_drafts(edit self, uploads: [Upload], undecided: [Text]) {
   claim gains_nothing(old @entries, @entries)
+  claim if @deadline is not none { loses_no_judged_text(old @entries, @entries) }
   claim if @deadline is not none { keeps_judged_texts(old self, @entries) }
   claim every entry in @entries {
     entry.is_withdrawn
@@ -450,6 +461,7 @@ fn Portfolio.sort(edit self, drafts: [Draft], screen: Screen) {
   }
 
   claim if @deadline is not none { keeps_judged_texts(old self, @entries) }
+  claim loses_no_judged_text(old @entries, @entries)
   claim takes_none_away(old @entries, @entries, drafts)
 
   // A text is only accepted as what the secretary ruled it to be, or on a guess that was sure.
@@ -463,11 +475,13 @@ fn Portfolio.sort(edit self, drafts: [Draft], screen: Screen) {
   var fingerprints = @entries.map(entry => entry.drafts().map(draft => Fingerprint(draft.text)))
   for draft in drafts {
     invariant gains_only(old @entries, @entries, drafts.map(each => each.text))
-    invariant if @deadline is not none { keeps_judged_texts(old self, @entries) }
-    invariant takes_none_away(old @entries, @entries, drafts)
     invariant every text: List<u8> {
       if @has_text(text) and not (old self).has_text(text) { not @may_be_stray(text, drafts) }
     }
+
+    // A draft is only accepted after the close if it was approved, and it displaces no other entry.
+    invariant if @deadline is not none { keeps_judged_texts(old self, @entries) }
+    invariant takes_none_away(old @entries, @entries, drafts)
 
     if @has_text(draft.text) { continue }  // It's a copy of one that was just accepted.
 
@@ -665,6 +679,7 @@ fn Entry.bring_back_after_close(edit self, arrived: [Draft], deadline: Deadline)
     if @holds(text) { (old self).holds(text) }
   }
 
+  claim self == old self or not @is_withdrawn
   claim self == old self
     or deadline.approved.has(digest_of(@current.text))
     or (old @was_withdrawn_after_close and @current.text == (old @current).text)
@@ -721,9 +736,9 @@ fn Entry.drop_missing_drafts(
     or @current.stands(uploads, undecided)
     or (deadline is not none and any draft in @earlier { draft.stands(uploads, undecided) })
   claim if (old @current).is_among(uploads) { @is_withdrawn == old @is_withdrawn }
+  claim if deadline is not none { @has_judged_text() == (old self).has_judged_text() }
   claim if deadline is some(closed) and @has_judged_text() {
-    (old self).has_judged_text()
-      and (@current.text == (old @current).text or closed.approved.has(digest_of(@current.text)))
+    @current.text == (old @current).text or closed.approved.has(digest_of(@current.text))
   }
 
   claim every text: List<u8> {
