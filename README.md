@@ -1,6 +1,6 @@
 # Blind Copies for Judges
 
-A Linux watcher that passes a poetry competition's entries to its judges under random, stable numbers. It holds back poems that may name their poets, releases the rest in shuffled batches with neutral names and times, follows revisions and withdrawals, and keeps poems from judges with conflicts.
+A Linux watcher that passes a poetry competition's entries to its judges under random, stable numbers. It holds back poems that may name their poets, releases the rest in shuffled batches with neutral names and times, follows revisions and withdrawals, and keeps poems from judges with conflicts. Once the entries are closed, it holds whatever comes late for the secretary.
 
 ## Try it
 Build it with `stet release -o out/blind-copies`, and put out/ on your PATH.
@@ -25,16 +25,50 @@ ls -l demo/judges/menna
 cat demo/secretary/report.txt
 ```
 
+Two poems have gone out, and the englyn is held for Tegid's name. Until the deadline, a revision replaces the judges' copy. Then the secretary closes the entries, and decides any exceptions.
+
+```sh
+echo "a'r cychod bach yn siglo yn y bae" >> demo/entries/gwen/mor.txt
+blind-copies close demo --settle 1s    # This revision is in time.
+
+echo "dan olau'r lloer" >> demo/entries/gwen/mor.txt
+blind-copies once demo --settle 1s     # This one is held: "came after the close".
+cat demo/secretary/report.txt
+
+code=$(sed -n 's/.*mor.txt: held as \([0-9a-f]*\):.*/\1/p' demo/secretary/report.txt)
+blind-copies approve demo "$code"
+blind-copies once demo --settle 1s     # Now it's judged, under the same number.
+```
+
 | Command | What it does |
 |-|-|
 | `watch FOLDER` | Keeps the judges' folders up to date, until it's stopped |
 | `once FOLDER` | Does one round, and exits with 1 if it couldn't finish |
-| `approve FOLDER CODE` | Lets a held text through, by its code in the report. If it may be a revision, add `--new`, or `--revises 2` for that poet's entry 2 |
+| `close FOLDER` | Does one round, and closes the entries |
+| `reopen FOLDER` | Opens them again. From the next round, late texts are treated like any others |
+| `approve FOLDER CODE` | Lets a held or late text through, by its code in the report. If it may be a revision, add `--new`, or `--revises 2` for that poet's entry 2 |
 | `separate FOLDER POET FILE` | Makes a new entry of a file that was wrongly taken for a revision |
 
-A poet's folder is read once it has been still for 30 seconds, or for `--settle DURATION`. If something keeps changing it, such as a sync program's log, that poet's entries and withdrawals wait, and the report says so. Changes to the two settings files are picked up in the same way. `approve` and `separate` can be run beside the watcher, and take effect in the next round.
+A poet's folder is read once it has been still for 30 seconds, or for `--settle DURATION`. If something keeps changing it, such as a sync program's log, that poet's entries and withdrawals wait, and the report says so. Changes to the two settings files are picked up in the same way. `close` can be run beside the watcher. So can `approve`, `separate` and `reopen`, which take effect in the next round.
 
-Closing day goes by the machine's time zone, or by TZ. From its first minute each poem goes out as soon as it settles, so a judge who watches can see that day's order of arrival. To avoid that, set `closing_day` to the day after the deadline. Entries, revisions and withdrawals are all still taken after it.
+Closing day goes by the machine's time zone, or by TZ. From its first minute each poem goes out as soon as it settles, so a judge who watches can see that day's order of arrival. To avoid that, set `closing_day` to the day after the deadline. Closing day only ends the batching, so entries and revisions are still taken after it, until you run `close`.
+
+## Closing the entries
+**The deadline is when `close` is run.** No date in competition.json closes or reopens anything, and files' dates don't matter. `close` waits for the settling time, does its round, and closes at that moment, which the report's second line then gives. If a poet's folder is changing or unreadable, what was last read from it stands, so keep the watcher running up to the deadline.
+
+The entries are closed if it prints "entries are closed", even when trouble with a judge's folder makes it exit with 1. If the work is stopped, as by a mistake in the settings, nothing is closed. After a crash or a disk error, run it again, and it either closes them or says "already closed".
+
+Each entry's current draft at the close is its judged text, even if it's waiting for a batch. A late text is held, counts toward no batch, and becomes the judged text if you approve it.
+
+| After the close | What happens |
+|-|-|
+| A new poem or a revision comes, or a poem that was withdrawn at the close returns | It's late. The judges keep the judged text |
+| The judged draft is removed, and an earlier one remains | The judged text stands, and the earlier one is late |
+| Every accepted draft is removed | The poem is withdrawn, **even if a late revision is there under another name.** It returns under its number if its judged text does |
+| The judged text is renamed or copied | Nothing |
+| A text that was held at the close is still held | It isn't late, and its code still works. If its reasons lapse without approval, it's late, and has a new code |
+
+Screening, conflicts, new judges, `separate` and batches go on as before, so a small batch still waits for closing day.
 
 ## The folders
 | In FOLDER | Who should have access | What it has |
@@ -51,6 +85,8 @@ The program keeps its files in secretary/ private, and closes each judge's folde
 It can't recognize a poet's style or an acrostic, or take back a copy that a judge has saved under another name. A judge who keeps watch sees when a batch or a revision comes, and so does one who reads the files' birth times or inode numbers, which Linux doesn't let a program set. Those don't show the order of arrival within a batch. NOTES.md has the finer rules.
 
 ## Restoring the register
+**Restoring a register from before the close reopens the entries,** and the next round lets the late texts in. So back it up just after `close`, and again after you approve anything.
+
 If a listed judge has a poem that the restored register has no number for, the work stops before any copy changes. The message says that the register is "out of date", and names each such copy. Restore a newer register, or remove those copies and accept new numbers for their poems.
 
 That's told by comparing the judges' copies with the poets' files, byte for byte. So **an old register can go unnoticed**, and a poem's copies are then removed and it gets a new number, if:
@@ -97,10 +133,16 @@ The report shows which file revises which, and `separate` undoes a wrong match, 
 - A poem counts as given only if its delivery succeeded, or it was sent and then found in the judge's folder. Finding it there is only tested.
 - From closing day, each cleared entry in a settled folder is assigned to every judge who may read it, unless that judge's folder couldn't be checked, or the entry has no number yet and any listed judge's couldn't. That only a conflict keeps a listed judge from reading a poem is only tested, and so is that a full batch goes out before closing day.
 - Poems are handed over for delivery in the order of their numbers. That the numbers are random, and that the copies are made in that order, is only tested.
-- Once a folder has been read, an entry is withdrawn if neither its text nor a file of its name is still there. That the others stay, and that a withdrawn one can come back, is only tested.
+- Once a folder has been read, an entry is withdrawn if neither its text nor a file of its name is still there. While the entries are closed, that has to be so of its earlier drafts too. An entry whose current text is there stays in.
+
+**The close**
+- While the entries are closed, no poem is added and no entry's judged text changes, except by `separate`, or to a text that the secretary has approved. That includes a poem that was withdrawn at the close, and a poet who's listed later.
+- Such an approval is of the held text whose code was typed after the close, or of one that was held at the close with all its reasons already answered. Telling that they were answered is only tested. So is that an approval does let a late text in, and only once, and that late texts are reported.
+- Closing withdraws no entry and changes no entry's text. A poem that's withdrawn afterward is back once its judged text is read again, unless another entry has that text.
+- Only a round that was asked to closes the entries, and if it finishes, it has saved that. Only the `reopen` command opens them.
 
 **That the copies follow that decision**
-- A round decides once, from the date that it's given and the settings that it has just read, and uses that decision for both removing and writing copies. Nothing else writes a file, apart from the code that keeps secretary/.
+- A round decides once, from the time that it's given and the settings that it has just read, and uses that decision for both removing and writing copies. Nothing else writes a file, apart from the code that keeps secretary/.
 - Each copy that's made for a judge is of a poem that's assigned to them. It's named by the poem's number, and the poem's bytes are all that's written to it.
 - If a delivery succeeds, each of the judge's poems was found there with the right bytes, or was moved in.
 - A round that finishes has tried to deliver to each judge whose folder it could check. It has also tried to take copies back from every judge's folder that it found, but for any that the check of the register had to skip. Where that met no trouble, each copy that it listed and that isn't assigned to that judge has been removed. Finding the folders, and telling a copy by its name, is only tested.
@@ -109,9 +151,9 @@ The report shows which file revises which, and `separate` undoes a wrong match, 
 These last proofs stop at the calls that the program makes. What the disk does with them, in a crash or while someone else changes the folder, is only tested.
 
 ## What's checked at run time
-When the register is read, it's refused if two entries share a number.
+When the register is read, it's refused if two entries share a number, or it's closed for only some of the poets.
 
 ## What's only tested
-Besides what's named above: reading the settings, the date and the register, settling, the copies' times and permissions, and taking back part of a batch when its delivery fails. Finding names and contacts, refusing a list with details that wouldn't be read, and telling a second entry from a revision are all tried on generated layouts.
+Besides what's named above: reading the settings, the date and the register, settling, the copies' times and permissions, the report, and taking back part of a batch when its delivery fails. Finding names and contacts, refusing a list with details that wouldn't be read, and telling a second entry from a revision are all tried on generated layouts.
 
 The tests run the whole program on a simulated machine, against a model of the rules and through signals, kills, power cuts, disk errors, blocked judges' folders, restored registers and runs at the same time. The scripts in test/ run it on a real disk, with up to 4,300 poems, where an idle round takes under a second.
