@@ -39,6 +39,7 @@ claim never uses files except [
   Office.open,
   Office.save,
   Office.save_report,
+  Office.sync,
 ]
 
 // Passes the poems in FOLDER/entries to FOLDER/judges, under numbers that hide who wrote them.
@@ -127,6 +128,7 @@ fn close(folder: Path, settle_time: Duration) -> u8 {
 
 fn is_closed(folder: Path) -> Bool {
   var office = Office.open(folder)
+  office.sync()
   office.load().closed_at is not none
 }
 
@@ -134,6 +136,7 @@ fn reopen(folder: Path) -> u8 {
   var office = Office.open(folder)
   var register = office.load()
   register.reopen() catch NotClosed(_) {
+    office.sync()
     return io.report(1, "blind-copies: the entries are not closed")
   }
 

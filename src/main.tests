@@ -1449,9 +1449,24 @@ test "whatever fails, a close that succeeded lasts, and any other can be run aga
       expect again.exit_code == 0 or again.stderr.contains("already closed")
     }
 
+    power_loss()
     write_file("c/entries/gwen/mor.txt", "{tide}heno\n")
     expect_round(released: 1, held: 1)
     expect has_exactly("menna", [tide]) and is_reported_closed()
+  })
+}
+
+test "whatever fails, entries that are said to be open stay so" with scenarios {
+  with_entrants(only_gwen, [("gwen/mor.txt", siglo)], () => {
+    close_entries()
+    if simulate(() => run_command("reopen c")).exit_code != 0 {
+      again = run_command("reopen c")
+      expect again.exit_code == 0 or again.stderr.contains("not closed")
+    }
+
+    power_loss()
+    once()
+    expect not is_reported_closed()
   })
 }
 

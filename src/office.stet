@@ -46,8 +46,12 @@ pub fn Office.save(edit self, register: Register) {
   encoded = bytes.encode(register)
   if encoded != @saved { io.save_private("{@folder}/secretary/register", encoded) }
   @saved = encoded
+  @sync()
+}
 
-  // An earlier run may have been killed between writing these and syncing them.
+// An earlier run may have been killed between writing the register and syncing it. So this is
+// needed even if nothing has changed, before the secretary is told what the register says.
+pub fn Office.sync(self) {
   io.sync("{@folder}/secretary")
   io.sync(@folder)
 }

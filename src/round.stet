@@ -79,7 +79,12 @@ pub fn run(folder: Path, inbox: Inbox, now: Moment, local: Zone, is_closing: Boo
   var register = copy loaded
 
   (settled, problems) = take_in(top, inbox, competition, edit register)
-  if is_closing { register.close(now) }
+  if is_closing {
+    register.close(now) catch e {
+      office.sync()
+      fail e
+    }
+  }
 
   var troubles = List<io.Error>()
   unchecked = staleness.check(top, inbox, competition, loaded, register, edit troubles)
