@@ -1,7 +1,7 @@
 # Notes
 
 ## Open questions
-- **After the close, should a poet who swaps their file for a revision under another name lose their entry?** They've removed every accepted draft, which still withdraws a poem, so they do. The revision is held as late. Approving it, or putting the judged text back, returns the poem under its number.
+- **When a booklet has a poem that its judge may no longer have, should the whole booklet go?** The ticket has a booklet stay as it is, but rules 2, 5, 6 and 7 outrank that. So the file is removed, with no line in the report, and the secretary runs `booklet` again. The alternative is to cut that poem out, which would leave a file that differs from the judge's printout under the same name.
 
 ## Rules that must always hold
 1. A judge reads exactly the bytes that the poet sent, or nothing.
@@ -21,6 +21,8 @@
 10. No poem, unless blank, gets a number while a listed judge has its very bytes under one that the register doesn't know. So new poems wait while a listed judge's folder can't be checked, even after closing day. A text that two poets sent counts too, if either one's has no number.
 11. While entries are closed, nothing that a poet does adds a poem or changes the text that's judged under a number, unless the secretary approves that very text.
 12. Closing never takes an accepted entry away, or keeps its poet from withdrawing it.
+13. A new booklet has each of that judge's poems once, under its own number, and no other poem.
+14. A judge never sees a half-written booklet.
 
 ## Other rules
 **Holding**
@@ -56,6 +58,7 @@
 - The close is at the end of `close`'s own round, so after its settling time. What was last read from a folder that's changing, unreadable or unlisted stands.
 - An entry's judged text is its current draft at the close, even if it's waiting for a batch, or screening has taken it back. Any other text that would become an entry or change one is late, whatever its file's date.
 - If the judged draft is removed, it stands while an earlier one remains, and the latest of those is held as late. Each draft that comes back of a withdrawn poem is held as late, unless the judged text is back too. A poem that was withdrawn at the close has no judged text.
+- A poet who swaps their file for a revision under another name has removed every accepted draft, so the poem is withdrawn, and the revision is held as late. Approving it, or putting the judged text back, returns the poem under its number.
 - `approve` takes no `--new` or `--revises` for a late text that's already a draft of an entry.
 - A text that was held at the close isn't late, even if it goes away and comes back, or was approved too recently to have been taken in. If its reasons lapse without approval, it's late from then on.
 - A late text that's approved becomes the judged text, even over one that was sent after it. That approval lets it in once, so it's late again if it has been replaced and would return.
@@ -67,13 +70,20 @@
 - The minimum counts poems, so one poet may fill a batch.
 - The minimum applies to each judge too, including a new judge or one whose conflict is lifted. A smaller share waits for more poems, or for closing day.
 - A judge who declares a conflict, or is taken off the list, loses those copies.
-- A copy that's changed or removed is put back within a minute. Any other file named poem-DIGITS.txt is removed, unless it shows that the register is out of date, and the rest are left alone.
+- A copy that's changed or removed is put back within a minute. Any other file named poem-DIGITS.txt is removed, unless it shows that the register is out of date. Apart from a booklet, the rest are left alone.
 - A poem counts as given to a judge only once it has reached their folder. If a batch isn't delivered and then falls below the minimum, what's left waits like any smaller share.
 - A delivery that fails takes back the new copies that it had made. A crash, or a disk that won't remove them, can leave part of a batch in a judge's folder. The next run adds the rest if the batch is still full, and otherwise the judge keeps that part and the rest waits. What arrived is told from the folder, so copies that the judge has removed by then count as new again.
 
+**Booklets**
+- A booklet has "See poem-48213.txt", and a line break, for just the texts that screening holds as not plain UTF-8 text. That includes RTF, HTML and control characters.
+- Batches, revisions and the close leave a booklet as it is. Any round removes it once it has a poem that the judge may no longer have, as after a withdrawal, a conflict, a name that's listed later, or the poet or the judge being taken off the list. It doesn't return if the poem does.
+- It's also removed if it has a draft that has since been revised, and that would now be held for a name or a contact, or that `separate` has left out of its entry. Telling that takes a register that was saved since the booklet was made.
+- A booklet.txt that the judge has written or changed goes by the numbers that head its pages, and is left alone if it has none. One that the program isn't allowed to read is removed, and so is one that's 256 MiB larger than all the texts that have gone into booklets.
+- `booklet` checks that the judge is listed both before and after the settling time. If it can't write the booklet, it says why and exits with 1, and the report doesn't mention that.
+
 **Stopping the work**
 - Nothing is released, withdrawn or closed while a settings file is changing, is open for writing or has a mistake, such as a conflict with an unlisted poet. The same goes if entries/ is missing, or the register is damaged, lost or out of date. The watcher says what's wrong in the report, and goes on when it's mended. Of settings that keep changing, it says so after ten settling times.
-- The register is out of date if a listed judge has a copy under a number that it doesn't know, with exactly the bytes of a poet's file that isn't blank and has no number yet. That includes a file that's held, or in a folder that's changing or unlisted, and the accepted text of a waiting entry whose file has been overwritten. A revision that overwrites its file has its poem's number at once, and one in a new file from the round after it's accepted.
+- The register is out of date if a listed judge has a copy, or a page of a booklet, under a number that it doesn't know, with exactly the bytes of a poet's file that isn't blank and has no number yet. That includes a file that's held, or in a folder that's changing or unlisted, and the accepted text of a waiting entry whose file has been overwritten. A revision that overwrites its file has its poem's number at once, and one in a new file from the round after it's accepted.
 - If a listed judge's folder can't be checked for such copies, the report says so, nothing is removed from it, and no new poem gets a number. An unknown copy that the program isn't allowed to read counts as the judge's own, and is removed. A disk error while the poets' files are being compared ends the round, with nothing changed.
 - Only a round makes that check, so `approve`, `separate` and `reopen` still work, and change no copy.
 - Ctrl-C, SIGTERM and SIGHUP give a round that has begun a minute to finish. A second Ctrl-C ends it as a crash would.
