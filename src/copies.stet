@@ -14,6 +14,9 @@ const staging_folder = ".incoming"
 // Noon on 1 January 2000, which is that date in nearly every time zone.
 const neutral_time = FileTime.from_seconds(946_728_000)
 
+// Something that couldn't be done in a judge's folder.
+pub data Trouble { judge: Text, error: io.Error }
+
 pub fn copy_name(number: Int) -> Text { "poem-{number}.txt" }
 
 fn folder_of(judge: Str) -> Text { "{judges_folder}/{judge}" }
@@ -71,7 +74,7 @@ pub fn find_texts(top: io.Folder, judge: Str, names: [Text], texts: Set<List<u8>
 pub fn take_back(
   top: io.Folder,
   released: [Released],
-  edit troubles: List<io.Error>,
+  edit troubles: List<Trouble>,
   unchecked: Set<Text> = Set(),
 ) {
   claim before take_back_from(_, _, poems, _) { poems == released }
@@ -88,7 +91,9 @@ pub fn take_back(
     }
 
     if unchecked.has(judge) { continue }
-    take_back_from(top, judge, released, edit troubles) catch e { troubles.push(e) }
+    take_back_from(top, judge, released, edit troubles) catch e {
+      troubles.push(Trouble { judge, error: e })
+    }
   }
 }
 
@@ -96,7 +101,7 @@ spec fn is_due_to(judge: Str, name: Str, released: [Released]) -> Bool {
   any poem in released { poem.judges.has(judge) and copy_name(poem.number) == name }
 }
 
-fn take_back_from(top: io.Folder, judge: Str, released: [Released], edit troubles: List<io.Error>) {
+fn take_back_from(top: io.Folder, judge: Str, released: [Released], edit troubles: List<Trouble>) {
   claim before io.Folder.subfolder(_, path) { path == folder_of(judge) }
   claim before io.Folder.remove(_, name, _) {
     is_copy_name(name) and not is_due_to(judge, name, released)
@@ -127,7 +132,7 @@ fn take_back_from(top: io.Folder, judge: Str, released: [Released], edit trouble
       every done in unwanted[..at] { io.Folder.remove(path: done) returned _ }
     }
 
-    folder.remove(name, durable: false) catch e { troubles.push(e) }
+    folder.remove(name, durable: false) catch e { troubles.push(Trouble { judge, error: e }) }
   }
 
   // An interrupted delivery may have left a poem here that has since been withdrawn.

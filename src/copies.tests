@@ -62,7 +62,7 @@ test "no time tells a new or revised copy from the others, even after a failed d
   Fs.failing_changes = []
 
   Fs.time += 60_000_000_000
-  var troubles = List<io.Error>()
+  var troubles = List<Trouble>()
   take_back(top(), poems, edit troubles)
   deliver(top(), "menna", poems)
   for name in names("menna") {
@@ -109,7 +109,7 @@ test "whatever its mode, a folder is closed to others before it gets a copy" (mo
   Fs.failing_changes = []
   expect details_of("menna").mode % 8 == 0 or not names("menna").has("poem-2.txt")
 
-  var troubles = List<io.Error>()
+  var troubles = List<Trouble>()
   take_back(top(), poems, edit troubles)
   deliver(top(), "menna", poems)
   expect details_of("menna").mode == set_group | (mode & 0o770)
@@ -121,7 +121,7 @@ test "a full disk delivers none of a batch" {
   expect deliver(top(), "menna", [poem(1, "un"), poem(2, "dau")]) fails io.Error { .. }
   expect not any_exist(top())
 
-  var troubles = List<io.Error>()
+  var troubles = List<Trouble>()
   take_back(top(), [], edit troubles)
   expect names("menna").is_empty() and troubles.is_empty()
 }
@@ -153,8 +153,8 @@ test "copies are taken back from every folder, even if one fails, and notes are 
 
   top().save("judges/menna/poem-1 notes.txt", "da iawn")
   file_details.chmod("c/judges/alun", 0o500)
-  var troubles = List<io.Error>()
+  var troubles = List<Trouble>()
   take_back(top(), [poem(2, "dau", ["alun", "menna"])], edit troubles)
   expect names("menna") == ["poem-1 notes.txt", "poem-2.txt"]
-  expect troubles.map(trouble => trouble.reason) == [:denied]
+  expect troubles.map(trouble => (trouble.judge, trouble.error.reason)) == [("alun", :denied)]
 }

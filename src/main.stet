@@ -116,7 +116,7 @@ fn run_round(folder: Path, edit inbox: Inbox, is_closing: Bool) -> u8 {
 
   Console.line("{outcome.tally}")
   if is_closing { Console.line("entries are closed") }
-  for trouble in outcome.troubles { Log.line("blind-copies: {trouble}") }
+  for trouble in outcome.troubles { Log.line("blind-copies: {trouble.error}") }
   if outcome.troubles.is_empty() { 0 } else { 1 }
 }
 

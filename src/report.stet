@@ -1,9 +1,8 @@
 // The secretary's report. It ties numbers to poets, so it's only ever saved in the private folder.
-import io
 import printf
 import zone { Zone }
 import ./competition { Competition }
-import ./copies
+import ./copies { Trouble }
 import ./inbox { Obstacle }
 import ./ledger { EntryId }
 import ./portfolio { Entry, Held, Portfolio, Position }
@@ -33,11 +32,13 @@ pub fn write(
   register: Register,
   released: [Released],
   problems: [Problem],
-  troubles: [io.Error],
+  troubles: [Trouble],
   local: Zone,
 ) -> Report {
   var attention = problems.map(problem => describe_problem(problem))
-  for trouble in troubles { attention.push("A judge's folder is out of date: {trouble}") }
+  for trouble in troubles {
+    attention.push("A judge's folder is out of date: {trouble.error}")
+  }
 
   var entries = List<Text>(), waiting = 0
   out = Map.of(released, poem => (poem.id, poem.judges))

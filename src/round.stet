@@ -2,7 +2,7 @@
 import io
 import zone { Zone }
 import ./competition { Competition }
-import ./copies
+import ./copies { Trouble }
 import ./inbox { Inbox }
 import ./office { Office }
 import ./register { Register }
@@ -11,7 +11,7 @@ import ./screening { Screen }
 import ./staleness
 
 // `troubles` has what couldn't be done in the judges' folders. The next round tries again.
-pub data Outcome { tally: Tally, troubles: List<io.Error> }
+pub data Outcome { tally: Tally, troubles: List<Trouble> }
 
 // Returns none, and does nothing, while the settings are changing. If `is_closing`, the entries are
 // closed once what has settled has been taken in.
@@ -86,7 +86,7 @@ pub fn run(folder: Path, inbox: Inbox, now: Moment, local: Zone, is_closing: Boo
     }
   }
 
-  var troubles = List<io.Error>()
+  var troubles = List<Trouble>()
   unchecked = staleness.check(top, inbox, competition, loaded, register, edit troubles)
   arrived = find_arrivals(top, competition, register, edit troubles)
   today = local.to_local(now).date
@@ -101,7 +101,7 @@ pub fn run(folder: Path, inbox: Inbox, now: Moment, local: Zone, is_closing: Boo
     invariant every done, _ in arrived { _rest.has(done) or copies.deliver(judge: done) called }
 
     copies.deliver(top, judge, released) catch e {
-      troubles.push(e)
+      troubles.push(Trouble { judge, error: e })
       continue
     }
 
@@ -163,7 +163,7 @@ fn find_arrivals(
   top: io.Folder,
   competition: Competition,
   register: Register,
-  edit troubles: List<io.Error>,
+  edit troubles: List<Trouble>,
 ) -> Map<Text, Set<Int>> {
   claim troubles.size > (old troubles).size
     or every judge in competition.rules.judges { result.has(judge.folder) }
@@ -171,7 +171,7 @@ fn find_arrivals(
   var arrived = Map<Text, Set<Int>>()
   for judge in competition.rules.judges {
     found = copies.find(top, judge.folder, register.ledger.batch_for(judge.folder)) catch e {
-      troubles.push(e)
+      troubles.push(Trouble { judge: judge.folder, error: e })
       continue
     }
 

@@ -1,7 +1,7 @@
 // Notices that an older register has been put back, from the copies that it doesn't know.
 import io
 import ./competition { Competition, Mistake }
-import ./copies
+import ./copies { Trouble }
 import ./inbox { Inbox, peek }
 import ./office
 import ./register { Register }
@@ -16,7 +16,7 @@ pub fn check(
   competition: Competition,
   loaded: Register,
   register: Register,
-  edit troubles: List<io.Error>,
+  edit troubles: List<Trouble>,
 ) -> Set<Text> {
   // New poems are never kept waiting in silence.
   claim if succeeds { result.is_empty() or troubles.size > (old troubles).size }
@@ -25,7 +25,7 @@ pub fn check(
   known = Set.of(register.ledger.numbers.map((_, number) => copies.copy_name(number)))
   for judge in competition.rules.judges {
     names = copies.list_unknown(top, judge.folder, known) catch e {
-      troubles.push(e)
+      troubles.push(Trouble { judge: judge.folder, error: e })
       unchecked.add(judge.folder)
       continue
     }
@@ -40,7 +40,7 @@ pub fn check(
   var stale = List<Text>()
   for judge, names in unknown {
     stale += copies.find_texts(top, judge, names, texts) catch e {
-      troubles.push(e)
+      troubles.push(Trouble { judge, error: e })
       unchecked.add(judge)
       continue
     }

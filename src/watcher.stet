@@ -81,7 +81,7 @@ fn Watcher.work(edit self) {
     return
   }
 
-  lines = ["{outcome.tally}"] + outcome.troubles.map(trouble => "{trouble}")
+  lines = ["{outcome.tally}"] + outcome.troubles.map(trouble => "{trouble.error}")
   @log_if_new(lines.join("; "))
 }
 
