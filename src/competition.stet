@@ -123,7 +123,9 @@ pub fn Rules.smallest_batch(self, today: time.Date) -> Positive {
   if today < @closing_day { @minimum_batch } else { 1 }
 }
 
+pub fn Rules.is_judge(self, name: Str) -> Bool { @judges.any(listed => listed.folder == name) }
+
 pub fn Rules.may_read(self, judge: Str, poet: Str) -> Bool {
-  @judges.any(listed => listed.folder == judge)
+  @is_judge(judge)
     and not @judges.any(listed => listed.folder == judge and listed.conflicts.has(poet))
 }

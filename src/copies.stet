@@ -1,8 +1,9 @@
 // Makes each judge's folder match what has been released to that judge. Only files that are named
-// like copies are touched, so judges can keep their notes there.
+// like copies or the booklet are touched, so judges can keep their notes there.
 import file_details
 import io
 import system { FileTime }
+import ./booklet
 import ./register { Released }
 
 const judges_folder = "judges"
@@ -209,8 +210,7 @@ fn write_copies(folder: io.Folder, poems: [Released]) {
     every poem in poems { move_in(name: copy_name(poem.number)) returned _ }
   }
 
-  folder.make_folders(staging_folder, mode: 0o700, durable: false)
-  staging = folder.subfolder(staging_folder)
+  staging = open_staging(folder)
   for poem in poems { stage(staging, poem) }
 
   names = poems.map(poem => copy_name(poem.number))
@@ -229,14 +229,34 @@ fn write_copies(folder: io.Folder, poems: [Released]) {
   folder.remove(staging_folder)  // This also syncs the new names.
 }
 
+// Replaces the judge's booklet with one of `poems`, whose copies have just been delivered.
+pub fn write_booklet(top: io.Folder, judge: Str, poems: [Released]) {
+  folder = top.subfolder(folder_of(judge))
+  staging = open_staging(folder)
+  create_neutral_file(staging, booklet.file_name, booklet.compose(poems))
+  staging.sync(booklet.file_name)
+  move_in(staging, folder, booklet.file_name)
+  folder.remove(staging_folder)  // This also syncs the new name.
+  date_folder(folder)
+}
+
+fn open_staging(folder: io.Folder) -> io.Folder {
+  folder.make_folders(staging_folder, mode: 0o700, durable: false)
+  folder.subfolder(staging_folder)
+}
+
 fn stage(staging: io.Folder, poem: Released) {
   // A copy is a new file that's named by its number, and its poem is all that's written to it.
   claim before io.Folder.create_new(_, name, _, _, _) { name == copy_name(poem.number) }
   claim before io.File.add(_, bytes) { bytes == poem.text and not io.File.add called }
   claim if succeeds { io.File.add returned _ }
 
-  file = staging.create_new(copy_name(poem.number), none)
-  file.add(poem.text)
+  create_neutral_file(staging, copy_name(poem.number), poem.text)
+}
+
+fn create_neutral_file(staging: io.Folder, name: Str, contents: [u8]) {
+  file = staging.create_new(name, none)
+  file.add(contents)
   file_details.set_metadata(file, mode: 0o444, modified: neutral_time, accessed: neutral_time)
 }
 
@@ -270,8 +290,11 @@ fn move_in_all_or_none(staging: io.Folder, folder: io.Folder, names: [Text]) {
 // copy keeps it from telling which were the last to arrive or to be revised.
 fn even_out_times(folder: io.Folder, poems: [Released]) {
   for poem in poems { set_neutral_times(folder, copy_name(poem.number)) }
+  date_folder(folder)
+}
 
-  // Only its owner can date the folder, and that may be the judge. It tells nothing of one poem.
+// Only its owner can date the folder, and that may be the judge. It tells nothing of one poem.
+fn date_folder(folder: io.Folder) {
   set_neutral_times(folder, "") catch io.Error { reason: :denied, .. } {}
 }
 

@@ -6,13 +6,13 @@ import system
 import tasks
 import unix { SignalKind }
 import zone
-import ./competition
+import ./competition { Competition }
 import ./copies
 import ./inbox { Inbox }
 import ./office { Office }
 import ./portfolio { Kinship, Portfolio, Refusal }
 import ./register { AlreadyClosed, NotClosed, Register, UnknownCode, UnknownPoet }
-import ./round
+import ./round { NotAJudge, Printing, Purpose }
 import ./watcher
 
 // Only a round decides what the judges should have, and changes their folders.
@@ -20,6 +20,7 @@ claim never uses Register.release except [round.run]
 claim never uses Register.confirm except [round.run]
 claim never uses copies.deliver except [round.run]
 claim never uses copies.take_back except [round.run]
+claim never uses copies.write_booklet except [round.run]
 
 // Only the approve command approves anything.
 claim never uses Portfolio.approve except [approve]
@@ -36,6 +37,7 @@ claim never uses files except [
   io.Folder.open_to_edit,
   copies.deliver,
   copies.take_back,
+  copies.write_booklet,
   Office.open,
   Office.save,
   Office.save_report,
@@ -52,6 +54,8 @@ type Command =
   | close(folder: cli.File, Timing)
   // undo a close
   | reopen(folder: cli.File)
+  // do a round, and put a judge's poems in one file to print
+  | booklet(folder: cli.File, judge: Text, Timing)
   // let a held poem through, by its code in the report
   | approve(folder: cli.File, code: Text, Ruling)
   // make a new entry of a file that was taken for a revision
@@ -94,36 +98,56 @@ fn watch(folder: Path, settle_time: Duration) -> u8 {
   0
 }
 
-fn run_once(folder: Path, settle_time: Duration, is_closing: Bool) -> u8 {
+fn run_once(folder: Path, settle_time: Duration, purpose: Purpose) -> u8 {
   (exit_code, received) = sockets.until_signal(stop_signals, grace, () => {
     var inbox = Inbox(settle_time, patience: 0s)
     _ = inbox.look(io.Folder.open_to_read(folder))
     if tasks.sleep(settle_time) is not :woke { return 1 }
 
     // A signal mustn't leave the judges with part of a batch.
-    tasks.uncanceled(forever, () => run_round(folder, edit inbox, is_closing))
+    tasks.uncanceled(forever, () => run_round(folder, edit inbox, purpose))
   })
 
   if received is some(signal) { Signals.exit_with_signal(signal) }
   exit_code
 }
 
-fn run_round(folder: Path, edit inbox: Inbox, is_closing: Bool) -> u8 {
+fn run_round(folder: Path, edit inbox: Inbox, purpose: Purpose) -> u8 {
   local = zone.local(system.time_zone())
   _ = inbox.look(io.Folder.open_to_read(folder))
-  outcome = round.run(folder, inbox, Clock.now(), local, is_closing)
+  outcome = round.run(folder, inbox, Clock.now(), local, purpose)
     else return io.report(1, "blind-copies: the settings are being changed, so nothing was done")
 
   Console.line("{outcome.tally}")
-  if is_closing { Console.line("entries are closed") }
+  if purpose is :close { Console.line("entries are closed") }
   for trouble in outcome.troubles { Log.line("blind-copies: {trouble.error}") }
-  if outcome.troubles.is_empty() { 0 } else { 1 }
+  if purpose is :booklet(judge) and outcome.booklet is some(printing) { announce(judge, printing) }
+  if outcome.troubles.is_empty() and outcome.booklet is none | some(:written(_)) { 0 } else { 1 }
+}
+
+fn announce(judge: Str, printing: Printing) {
+  match printing {
+    :written(count) =>
+      Console.print("booklet for {judge}: {count} {if count == 1 { "poem" } else { "poems" }}")
+    :no_poems => Log.line("blind-copies: {judge} has no poems")
+    :prevented => Log.line("blind-copies: trouble with the folder prevented a booklet for {judge}")
+  }
+}
+
+fn booklet(folder: Path, judge: Str, settle_time: Duration) -> u8 {
+  // The round would refuse too, but only after the settling time.
+  if not read_settings(folder).rules.is_judge(judge) { fail NotAJudge { name: judge } }
+  run_once(folder, settle_time, :booklet(judge))
+}
+
+fn read_settings(folder: Path) -> Competition {
+  competition.parse(io.read("{folder}/competition.json"), io.read_text("{folder}/entrants.csv"))
 }
 
 fn close(folder: Path, settle_time: Duration) -> u8 {
   // The round would refuse too, but only after the settling time, and if nothing else stopped it.
   if is_closed(folder) { fail AlreadyClosed {} }
-  run_once(folder, settle_time, is_closing: true)
+  run_once(folder, settle_time, :close)
 }
 
 fn is_closed(folder: Path) -> Bool {
@@ -146,8 +170,7 @@ fn reopen(folder: Path) -> u8 {
 }
 
 fn approve(folder: Path, code: Str, ruling: Kinship?) -> u8 {
-  settings =
-    competition.parse(io.read("{folder}/competition.json"), io.read_text("{folder}/entrants.csv"))
+  settings = read_settings(folder)
   var office = Office.open(folder)
   var register = office.load()
   path = register.approve(settings, code, ruling) catch e {
@@ -185,9 +208,10 @@ fn run(command: Command) -> u8 {
 
   match command {
     :watch(folder, timing) => watch(folder.path(), timing.settle)
-    :once(folder, timing) => run_once(folder.path(), timing.settle, is_closing: false)
+    :once(folder, timing) => run_once(folder.path(), timing.settle, :routine)
     :close(folder, timing) => close(folder.path(), timing.settle)
     :reopen(folder) => reopen(folder.path())
+    :booklet(folder, judge, timing) => booklet(folder.path(), judge, timing.settle)
     :approve(folder, code, ruling) => approve(folder.path(), code, ruling.kinship())
     :separate(folder, poet, file) => separate(folder.path(), poet, file)
   }

@@ -1,21 +1,33 @@
 // One round of work: take in what has settled, and bring the judges' folders up to date.
 import io
+import system
 import zone { Zone }
 import ./competition { Competition }
 import ./copies { Trouble }
 import ./inbox { Inbox }
 import ./office { Office }
-import ./register { Register }
+import ./register { Register, Released }
 import ./report { Problem, Report, Tally }
 import ./screening { Screen }
 import ./staleness
 
-// `troubles` has what couldn't be done in the judges' folders. The next round tries again.
-pub data Outcome { tally: Tally, troubles: List<Trouble> }
+// A round can also close the entries, once what has settled has been taken in, or end by writing a
+// judge's booklet.
+pub type Purpose = routine | close | booklet(judge: Text)
 
-// Returns none, and does nothing, while the settings are changing. If `is_closing`, the entries are
-// closed once what has settled has been taken in.
-pub fn run(folder: Path, inbox: Inbox, now: Moment, local: Zone, is_closing: Bool) -> Outcome? {
+pub type Printing = written(poem_count: Int) | no_poems | prevented
+
+// `troubles` has what couldn't be done in the judges' folders. The next round tries again.
+pub data Outcome { tally: Tally, troubles: List<Trouble>, booklet: Printing? }
+
+pub data NotAJudge { name: Text }
+
+pub NotAJudge is Shown {
+  fn text(self) -> LogLine { system.unquoted_line("{@name} is not a judge") }
+}
+
+// Returns none, and does nothing, while the settings are changing.
+pub fn run(folder: Path, inbox: Inbox, now: Moment, local: Zone, purpose: Purpose) -> Outcome? {
   // There's one decision, made from today's date, the settings and poems that were just read, and
   // what was found in the judges' folders.
   claim before Register.release(_, settings, day, poets, found, _) {
@@ -64,8 +76,8 @@ pub fn run(folder: Path, inbox: Inbox, now: Moment, local: Zone, is_closing: Boo
   }
 
   // The entries are closed only on request, and a round that finishes has saved that.
-  claim before Register.close(_, at) { is_closing and at == now }
-  claim if is_closing and succeeds and result is not none {
+  claim before Register.close(_, at) { purpose is :close and at == now }
+  claim if purpose is :close and succeeds and result is not none {
     any Office.save(_, saved) returned _ { saved.closed_at == now }
   }
 
@@ -75,11 +87,12 @@ pub fn run(folder: Path, inbox: Inbox, now: Moment, local: Zone, is_closing: Boo
   top = io.Folder.open_to_edit(folder)
   var office = Office.open(folder)
   competition = try inbox.read_settings(top)
+  if purpose is :booklet(name) and not competition.rules.is_judge(name) { fail NotAJudge { name } }
   loaded = office.load()
   var register = copy loaded
 
   (settled, problems) = take_in(top, inbox, competition, edit register)
-  if is_closing {
+  if purpose is :close {
     register.close(now) catch e {
       office.sync()
       fail e
@@ -115,7 +128,28 @@ pub fn run(folder: Path, inbox: Inbox, now: Moment, local: Zone, is_closing: Boo
   Report { tally, text } =
     report.write(competition, register, released, all_problems, troubles, local)
   office.save_report(text)
-  Outcome { tally, troubles }
+
+  :booklet(reader) = purpose else return Outcome { tally, troubles, booklet: none }
+  booklet = print_booklet(top, reader, released, edit troubles)
+  Outcome { tally, troubles, booklet }
+}
+
+fn print_booklet(
+  top: io.Folder,
+  judge: Str,
+  released: [Released],
+  edit troubles: List<Trouble>,
+) -> Printing {
+  if troubles.any(trouble => trouble.judge == judge) { return :prevented }
+  poems = released.filter(poem => poem.judges.has(judge))
+  if poems.is_empty() { return :no_poems }
+
+  copies.write_booklet(top, judge, poems) catch e {
+    troubles.push(Trouble { judge, error: e })
+    return :prevented
+  }
+
+  :written(poems.size)
 }
 
 // Returns the poets whose folders were read, and what couldn't be.

@@ -63,7 +63,7 @@ fn is_inside_word(letters: Str, text: Str) -> Bool {
 // These formats are written in ASCII, but can carry an author and dates that a reader doesn't see.
 const document_marks: List<Text> = ["\{\\rtf", "%pdf", "%!ps", "<?xml", "<!doctype", "<html"]
 
-fn is_plain_text(poem: [u8]) -> Bool {
+pub fn is_plain_text(poem: [u8]) -> Bool {
   text = poem.utf8() else return false
   start = text.trim_prefix("\u{feff}").trim_start().first_bytes(16).lower_ascii()
   not poem.any(byte => byte < ' ' and byte is not '\t' | '\n' | '\r' | 0x0c)

@@ -76,7 +76,7 @@ fn Watcher.work(edit self) {
   has_recovered = replace(edit @has_look_failed, false)
   if not (has_news or is_due or has_recovered) { return }
 
-  outcome = round.run(@folder, @inbox, Clock.now(), @local, is_closing: false) else {
+  outcome = round.run(@folder, @inbox, Clock.now(), @local, :routine) else {
     if @inbox.are_settings_overdue() { @report_failure("the settings are still changing") }
     return
   }
