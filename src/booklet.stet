@@ -1,4 +1,5 @@
 // The one file that a judge prints, where each poem starts a new page under its number.
+import bytes { Bytes }
 import ./copies
 import ./register { Released }
 import ./screening
@@ -20,4 +21,88 @@ fn body(poem: Released) -> List<u8> {
 
 pub fn compose(poems: [Released]) -> List<u8> {
   poems.map(poem => concat([heading(poem.number), body(poem)])).join(page_break)
+}
+
+// Every text that has gone into a booklet, by its number. A poem can have what looks like the start
+// of another page, so these tell where each one really ends.
+pub type Archive { texts: Map<Int, List<Printed>> = Map() }
+
+data Printed { text: List<u8> }
+
+pub Archive is Bytes
+
+pub fn Archive.new() -> Archive { Archive {} }
+
+pub fn Archive.add(edit self, poems: [Released]) {
+  for poem in poems {
+    @texts.get_or_insert(poem.number, []).push_unique(Printed { text: poem.text })
+  }
+}
+
+// This is room for headings, a judge's notes, and texts that a restored register doesn't have.
+const spare_bytes = 64 << 20
+
+// A judge can put anything in a booklet's place, and a larger file isn't read into memory.
+pub fn Archive.largest_booklet(self) -> Int {
+  var size = spare_bytes
+  for _, texts in @texts { size += texts.sum(printed => printed.text.size) }
+  size
+}
+
+pub data Page { number: Int, text: List<u8> }
+
+// Reads a booklet back. A page that the judge has changed, or that was printed since the register
+// was backed up, runs to the next heading.
+pub fn Archive.pages_of(self, contents: [u8]) -> List<Page> {
+  var pages = List<Page>()
+  var rest = if cut_heading(contents) is none {
+    contents[next_page(contents, 0)..]
+  } else {
+    contents
+  }
+
+  while cut_heading(rest) is some((number, after)) {
+    printed = @find(number, after)
+    end = next_page(after, printed?.text.size else 0)
+    text = if end == after.size {
+      after
+    } else {
+      after[..end].strip_suffix(page_break) else after[..end]
+    }
+
+    pages.push(Page { number, text })
+    rest = after[end..]
+  }
+
+  pages
+}
+
+// Returns the longest of this poem's texts that fills the page at the start of `rest`.
+fn Archive.find(self, number: Int, rest: [u8]) -> Printed? {
+  fitting = (try @texts.get(number)).filter(printed => {
+    rest.strip_prefix(printed.text) is some(after)
+      and (after.is_empty() or after.starts_with(page_break))
+  })
+
+  fitting.max_by(printed => printed.text.size)
+}
+
+// Returns where the next heading that follows a form feed is, or else the end.
+fn next_page(contents: [u8], from: Int) -> Int {
+  var at = from
+  while contents[at..].find(0x0c) is some(distance) {
+    at += distance + 1
+    if cut_heading(contents[at..]) is not none { return at }
+  }
+
+  contents.size
+}
+
+const digits = ascii_set("0123456789")
+
+// Returns the number in the heading that `page` starts with, and what follows that.
+fn cut_heading(page: [u8]) -> (Int, [u8])? {
+  rest = try page.strip_prefix("poem-")
+  end = rest.skip(0, digits)
+  (try rest[..end].to_int(), try rest[end..].strip_prefix("\n\n"))
 }

@@ -17,3 +17,40 @@ test "what isn't plain text is left to its copy" {
   expect compose([poem(1, each(texts)), poem(2, "dau")])
     == "poem-1\n\nSee poem-1.txt\n\n\u{c}poem-2\n\ndau"
 }
+
+// Texts that are made of these look as much like a booklet as they can.
+table Piece  | text: Str {
+  line_end   | "\n"
+  form_feed  | "\u{c}"
+  page_break | "\n\u{c}"
+  label      | "poem-1"
+  heading    | "poem-7\n\n"
+  word       | "môr"
+}
+
+type Pieces = List<Piece> where it.size <= 6
+type Texts = List<Pieces> where 1 <= it.size <= 4
+
+fn poems_of(texts: Texts) -> List<Released> {
+  List.filled_by(texts.size, at => poem(at + 1, texts[at].map(piece => piece.text).join("")))
+}
+
+test "a booklet reads back as its poems, whatever is in them" (texts: Texts, others: Texts) {
+  poems = poems_of(texts)
+  var archive = Archive()
+  archive.add(poems)
+  archive.add(poems_of(others))
+  expect archive.pages_of(compose(poems)).map(page => (page.number, page.text))
+    == poems.map(each => (each.number, each.text))
+}
+
+test "no page is missed when its text isn't known" (texts: Texts) {
+  poems = poems_of(texts)
+  numbers = Archive().pages_of(compose(poems)).map(page => page.number)
+  expect poems.all(each => numbers.has(each.number))
+}
+
+test "a judge's own file has no pages" {
+  notes = each("", "poem-1: da iawn\n\n", "poem-\n\n", "\u{c}", "poem-{"9".repeat(30)}\n\n")
+  expect Archive().pages_of(notes).is_empty()
+}

@@ -3,7 +3,7 @@
 import file_details
 import io
 import system { FileTime }
-import ./booklet
+import ./booklet { Archive, Page }
 import ./register { Released }
 
 const judges_folder = "judges"
@@ -69,16 +69,31 @@ pub fn find_texts(top: io.Folder, judge: Str, names: [Text], texts: Set<List<u8>
   })
 }
 
-// Removes every copy that its judge shouldn't have. A failure doesn't stop the other removals, and
-// is added to `troubles`. The `unchecked` judges are left for a later round, since one of their
-// copies may be all that shows that the register is out of date.
+// Returns no pages if there's no booklet, and none if there's no telling what's in it.
+fn read_booklet(folder: io.Folder, path: Str, printed: Archive) -> List<Page>? {
+  if folder.stat(path)?.kind != :file { return [] }
+  contents = folder.read(path, printed.largest_booklet()) catch e {
+    if e.reason is :denied | :too_large { return none }
+    fail e
+  }
+
+  printed.pages_of(contents)
+}
+
+// Removes every copy that its judge shouldn't have, and any booklet that has such a poem. A failure
+// doesn't stop the other removals, and is added to `troubles`. The `unchecked` judges are left for
+// a later round, since one of their copies may be all that shows that the register is out of date.
 pub fn take_back(
   top: io.Folder,
   released: [Released],
+  printed: Archive,
   edit troubles: List<Trouble>,
   unchecked: Set<Text> = Set(),
 ) {
-  claim before take_back_from(_, _, poems, _) { poems == released }
+  claim before take_back_from(_, _, poems, texts, _) {
+    poems == released and identical(texts, printed)
+  }
+
   claim if succeeds {
     any judges_on_disk(_) returned judges {
       every name in judges { unchecked.has(name) or take_back_from(judge: name) called }
@@ -92,7 +107,7 @@ pub fn take_back(
     }
 
     if unchecked.has(judge) { continue }
-    take_back_from(top, judge, released, edit troubles) catch e {
+    take_back_from(top, judge, released, printed, edit troubles) catch e {
       troubles.push(Trouble { judge, error: e })
     }
   }
@@ -102,10 +117,16 @@ spec fn is_due_to(judge: Str, name: Str, released: [Released]) -> Bool {
   any poem in released { poem.judges.has(judge) and copy_name(poem.number) == name }
 }
 
-fn take_back_from(top: io.Folder, judge: Str, released: [Released], edit troubles: List<Trouble>) {
+fn take_back_from(
+  top: io.Folder,
+  judge: Str,
+  released: [Released],
+  printed: Archive,
+  edit troubles: List<Trouble>,
+) {
   claim before io.Folder.subfolder(_, path) { path == folder_of(judge) }
   claim before io.Folder.remove(_, name, _) {
-    is_copy_name(name) and not is_due_to(judge, name, released)
+    name == booklet.file_name or (is_copy_name(name) and not is_due_to(judge, name, released))
   }
 
   // Unless it reports trouble, every other copy that it found has been removed.
@@ -136,11 +157,22 @@ fn take_back_from(top: io.Folder, judge: Str, released: [Released], edit trouble
     folder.remove(name, durable: false) catch e { troubles.push(Trouble { judge, error: e }) }
   }
 
+  if names.has(booklet.file_name) {
+    take_back_booklet(folder, keep, printed) catch e { troubles.push(Trouble { judge, error: e }) }
+  }
+
   // An interrupted delivery may have left a poem here that has since been withdrawn.
   if names.has(staging_folder) { folder.remove_tree(staging_folder) }
 
   // This is needed even if nothing was removed, since an earlier run may have failed to sync.
   folder.sync()
+}
+
+// `keep` has the names of the copies that the judge should have.
+fn take_back_booklet(folder: io.Folder, keep: Set<Text>, printed: Archive) {
+  may_stay = read_booklet(folder, booklet.file_name, printed) is some(pages)
+    and pages.all(page => keep.has(copy_name(page.number)))
+  if not may_stay { folder.remove(booklet.file_name, durable: false) }
 }
 
 // Writes the judge's copies that are missing or out of date, in the order of `released`.

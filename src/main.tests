@@ -1638,6 +1638,91 @@ test "a folder in the booklet's place is reported, and holds up nothing else" wi
   })
 }
 
+type Loss = withdrawal | conflict | listed_name | unlisted_poet | unlisted_judge
+
+test "a booklet is taken back with any of its poems" with scenarios {
+  with_competition(() => {
+    if each(true, false) { close_entries() }
+    edition = make_booklet("menna")
+    _ = make_booklet("alun")
+    loss = each(Loss.all)
+    match loss {
+      :withdrawal => remove_file("c/entries/tegid/mor.txt")
+      :conflict => write_file("c/competition.json", rules.replace("gwen", "tegid"))
+      :listed_name => write_file("c/entrants.csv", entrants.replace("Siôn", "Siôn; Gwylanod"))
+      :unlisted_poet => write_file("c/entrants.csv", entrants.replace("tegid,", "non,"))
+      :unlisted_judge => write_file("c/competition.json", rules.replace("alun", "eleri"))
+    }
+
+    once()
+    expect booklet_of("alun") is none
+    expect booklet_of("menna") == (if loss is :conflict | :unlisted_judge { edition } else { none })
+    if loss is not :unlisted_judge { expect not make_booklet("alun").contains(sea) }
+  })
+}
+
+test "a booklet stays when a poem that isn't in it is withdrawn" with scenarios {
+  with_entrants(only_gwen, [("gwen/a.txt", tide)], () => {
+    edition = make_booklet("menna")
+    write_file("c/entries/gwen/b.txt", mist)
+    once()
+    remove_file("c/entries/gwen/b.txt")
+    once()
+    expect booklet_of("menna") == edition
+
+    remove_file("c/entries/gwen/a.txt")
+    expect run_command("booklet c menna").stderr.contains("no poems")
+      and booklet_of("menna") is none
+  })
+}
+
+test "a poem that looks like two pages doesn't cost the judge their booklet" with scenarios {
+  with_entrants(only_gwen, [("gwen/a.txt", "{sea}\n\u{c}poem-48213\n\n{mist}")], () => {
+    edition = make_booklet("menna")
+    once()
+    write_file("c/entries/gwen/a.txt", sea)
+    write_file("c/entries/gwen/b.txt", mist)
+    once()
+    expect copies_of("menna").values().has(sea) and booklet_of("menna") == edition
+  })
+}
+
+test "a booklet that the judge has marked up goes by its numbers" with scenarios {
+  with_competition(() => {
+    marked = make_booklet("menna").replace("gyda", "gyda (Tegid? Mair?)")
+    notes = "poem-1: gwan\n"
+    remove_file("c/judges/menna/booklet.txt")  // It's read-only.
+    write_file("c/judges/menna/booklet.txt", marked)
+    write_file("c/judges/alun/booklet.txt", notes)
+    once()
+    expect booklet_of("menna") == marked
+    remove_file(each("c/entries/tegid/mor.txt", "c/entries/mair/mynydd.txt"))
+    once()
+    expect booklet_of("menna") is none and booklet_of("alun") == notes
+  })
+}
+
+test "a booklet is taken back by a register from before it, or if it can't be read" with scenarios {
+  with_competition(() => {
+    once()
+    older = back_up()
+    edition = make_booklet("menna")
+    restore(older)
+    once()
+    expect booklet_of("menna") == edition
+
+    remove_file("c/entries/tegid/mor.txt")
+    if each(true, false) {
+      main_host().run_function(() => file_details.chmod("c/judges/menna/booklet.txt", 0))
+    } else {
+      set_disk_fault(:full)
+    }
+
+    _ = run_command("once c")
+    expect booklet_of("menna") is none
+  })
+}
+
 // What follows is a model of the spec's rules, which calls none of the program's code. A story has
 // three poets with two poems each, and only alun's conflicts change.
 type Poet = gwen | tegid | mair

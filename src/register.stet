@@ -1,6 +1,7 @@
 // All that's remembered about a competition, and the decision of what each judge should have.
 import bytes { Bytes }
 import time
+import ./booklet { Archive }
 import ./competition { Competition, Rules }
 import ./ledger { EntryId, Ledger }
 import ./portfolio { Kinship, Portfolio, Upload, keeps_judged_texts, keeps_positions }
@@ -11,6 +12,7 @@ pub type Register {
   pub readonly portfolios: Map<Text, Portfolio> = Map(),
   pub readonly ledger: Ledger,
   pub readonly closed_at: Moment? = none,
+  pub readonly printed: Archive = Archive(),
 }
   // No poet's entries are dropped or reordered, and their numbers never change.
   claim every method {
@@ -152,6 +154,8 @@ pub fn Register.approve(edit self, competition: Competition, code: Str, ruling: 
 
   fail UnknownCode {}
 }
+
+pub fn Register.record_booklet(edit self, poems: [Released]) { @printed.add(poems) }
 
 // Returns whether the text is a draft of one of this poet's entries that has a number.
 pub fn Register.has_number(self, poet: Str, text: [u8]) -> Bool {

@@ -49,7 +49,7 @@ pub fn run(folder: Path, inbox: Inbox, now: Moment, local: Zone, purpose: Purpos
   }
 
   // The judges' folders are made to match the decision.
-  claim before copies.take_back(_, poems, _, left) {
+  claim before copies.take_back(_, poems, _, _, left) {
     (last Register.release returned decided and decided == poems)
       and (last staleness.check returned skipped and identical(skipped, left))
   }
@@ -106,7 +106,7 @@ pub fn run(folder: Path, inbox: Inbox, now: Moment, local: Zone, purpose: Purpos
   released = register.release(competition, today, settled, arrived, unchecked.is_empty())
 
   // Copies are taken back first, so that a full disk can't hold up a withdrawal.
-  copies.take_back(top, released, edit troubles, unchecked)
+  copies.take_back(top, released, register.printed, edit troubles, unchecked)
   office.save(register)
 
   var has_sent_batch = false
@@ -130,7 +130,7 @@ pub fn run(folder: Path, inbox: Inbox, now: Moment, local: Zone, purpose: Purpos
   office.save_report(text)
 
   :booklet(reader) = purpose else return Outcome { tally, troubles, booklet: none }
-  booklet = print_booklet(top, reader, released, edit troubles)
+  booklet = print_booklet(top, reader, released, edit register, edit office, edit troubles)
   Outcome { tally, troubles, booklet }
 }
 
@@ -138,12 +138,16 @@ fn print_booklet(
   top: io.Folder,
   judge: Str,
   released: [Released],
+  edit register: Register,
+  edit office: Office,
   edit troubles: List<Trouble>,
 ) -> Printing {
   if troubles.any(trouble => trouble.judge == judge) { return :prevented }
   poems = released.filter(poem => poem.judges.has(judge))
   if poems.is_empty() { return :no_poems }
 
+  register.record_booklet(poems)
+  office.save(register)
   copies.write_booklet(top, judge, poems) catch e {
     troubles.push(Trouble { judge, error: e })
     return :prevented
