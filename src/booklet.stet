@@ -27,7 +27,8 @@ pub fn compose(poems: [Released]) -> List<u8> {
 // of another page, so these tell where each one really ends.
 pub type Archive { texts: Map<Int, List<Printed>> = Map() }
 
-data Printed { text: List<u8> }
+// A text is recalled if it may no longer be read under its number, though its poem still may.
+data Printed { text: List<u8>, is_recalled: Bool = false }
 
 pub Archive is Bytes
 
@@ -35,7 +36,16 @@ pub fn Archive.new() -> Archive { Archive {} }
 
 pub fn Archive.add(edit self, poems: [Released]) {
   for poem in poems {
-    @texts.get_or_insert(poem.number, []).push_unique(Printed { text: poem.text })
+    edit texts = @texts.get_or_insert(poem.number, [])
+    texts.retain(printed => printed.text != poem.text)
+    texts.push(Printed { text: poem.text })
+  }
+}
+
+pub fn Archive.recall(edit self, number: Int, is_unfit: fn([u8]) -> Bool) {
+  edit texts = @texts.get(number) else return
+  for edit printed in texts {
+    if not printed.is_recalled and is_unfit(printed.text) { printed.is_recalled = true }
   }
 }
 
@@ -49,7 +59,7 @@ pub fn Archive.largest_booklet(self) -> Int {
   size
 }
 
-pub data Page { number: Int, text: List<u8> }
+pub data Page { number: Int, text: List<u8>, is_recalled: Bool }
 
 // Reads a booklet back. A page that the judge has changed, or that was printed since the register
 // was backed up, runs to the next heading.
@@ -70,7 +80,7 @@ pub fn Archive.pages_of(self, contents: [u8]) -> List<Page> {
       after[..end].strip_suffix(page_break) else after[..end]
     }
 
-    pages.push(Page { number, text })
+    pages.push(Page { number, text, is_recalled: printed?.is_recalled == true })
     rest = after[end..]
   }
 

@@ -171,7 +171,7 @@ fn take_back_from(
 // `keep` has the names of the copies that the judge should have.
 fn take_back_booklet(folder: io.Folder, keep: Set<Text>, printed: Archive) {
   may_stay = read_booklet(folder, booklet.file_name, printed) is some(pages)
-    and pages.all(page => keep.has(copy_name(page.number)))
+    and pages.all(page => keep.has(copy_name(page.number)) and not page.is_recalled)
   if not may_stay { folder.remove(booklet.file_name, durable: false) }
 }
 

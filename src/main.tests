@@ -1676,6 +1676,65 @@ test "a booklet stays when a poem that isn't in it is withdrawn" with scenarios 
   })
 }
 
+test "a booklet is taken back for a name in a draft that has been revised" with scenarios {
+  with_competition(() => {
+    _ = make_booklet("menna")
+    write_file("c/entries/tegid/mor.txt", sea_revised)
+    if each(true, false) { once() }
+    write_file("c/entrants.csv", entrants.replace("Siôn", "Siôn; Cychod"))
+    once()
+    expect has_exactly("menna", [sea_revised, hill]) and booklet_of("menna") is none
+
+    edition = make_booklet("menna")
+    once()
+    expect booklet_of("menna") == edition
+  })
+}
+
+test "an approved text stays in a booklet after it's revised" with scenarios {
+  with_entrants(only_gwen, [("gwen/a.txt", "{sea}\nGwen")], () => {
+    once()
+    expect run_command("approve c {code_for("gwen/")}").exit_code == 0
+    edition = make_booklet("menna")
+    write_file("c/entries/gwen/a.txt", sea_revised)
+    once()
+    expect has_exactly("menna", [sea_revised]) and booklet_of("menna") == edition
+  })
+}
+
+test "a text that was recalled can be printed again once it may be read" with scenarios {
+  with_entrants(only_gwen, [("gwen/a.txt", sea)], () => {
+    _ = make_booklet("menna")
+    write_file("c/entries/gwen/b.txt", sea_revised)
+    write_file("c/entrants.csv", only_gwen.replace("Tomos", "Cychod"))
+    once()
+    expect booklet_of("menna") is none
+
+    write_file("c/entrants.csv", only_gwen)
+    remove_file("c/entries/gwen/b.txt")
+    edition = make_booklet("menna")
+    once()
+    expect edition.contains(sea) and booklet_of("menna") == edition
+  })
+}
+
+test "separate takes back just a booklet with one poem under the other's number" with scenarios {
+  with_competition(() => {
+    edition = make_booklet("alun")
+    write_file("c/entries/tegid/mor2.txt", sea_revised)
+    expect make_booklet("menna").contains(sea_revised)
+    if each(true, false) {
+      write_file("c/entries/tegid/mor2.txt", "{sea_revised}\nheno")
+      once()
+    }
+
+    expect run_command("separate c tegid mor2.txt").exit_code == 0
+    if each(true, false) { remove_file("c/entries/tegid/mor2.txt") }
+    once()
+    expect booklet_of("menna") is none and booklet_of("alun") == edition
+  })
+}
+
 test "a poem that looks like two pages doesn't cost the judge their booklet" with scenarios {
   with_entrants(only_gwen, [("gwen/a.txt", "{sea}\n\u{c}poem-48213\n\n{mist}")], () => {
     edition = make_booklet("menna")

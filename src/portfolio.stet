@@ -375,8 +375,9 @@ fn Portfolio.renew_turn(edit self, approved: Held) {
   }
 }
 
-// Makes a new entry of a file that was mistaken for a draft. The other drafts keep the old entry.
-pub fn Portfolio.separate(edit self, file: Str) {
+// Makes a new entry of a file that was mistaken for a draft. The other drafts keep the old entry,
+// whose position is returned.
+pub fn Portfolio.separate(edit self, file: Str) -> Position {
   position = @live_entry_named(file) else fail Refusal.not_a_draft
   var drafts = @entries[position].drafts()
   if drafts.count(each => not each.is_removed) < 2 { fail Refusal.not_a_draft }
@@ -384,6 +385,7 @@ pub fn Portfolio.separate(edit self, file: Str) {
     drafts.remove(drafts.find_where(each => each.is_named(file)) else panic("it was just found"))
   @entries[position].set_drafts(drafts)
   @entries.push(Entry { current: draft })
+  position
 }
 
 // With many fewer, a poet could search for a harmless text and a signed one that share a code.

@@ -599,7 +599,7 @@ test "a poem that was withdrawn at the close is late when it comes back" {
 
 test "drafts that are separated after the close are both judged" {
   var portfolio = closed_with_two_drafts()
-  portfolio.separate(each("a.txt", "b.txt"))
+  _ = portfolio.separate(each("a.txt", "b.txt"))
   portfolio.see([])
   portfolio.see([("a", sea), ("b", sea_revised)])
   expect portfolio.texts().sorted() == [sea, sea_revised] and portfolio.held.is_empty()

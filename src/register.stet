@@ -111,7 +111,11 @@ pub data UnknownPoet {}
 // Makes a new entry of a file that was mistaken for a draft.
 pub fn Register.separate(edit self, poet: Str, file: Str) {
   edit portfolio = @portfolios.get(poet) else fail UnknownPoet {}
-  portfolio.separate(file)
+  position = portfolio.separate(file)
+
+  // A booklet may have the other poem under this one's number, perhaps in a draft that's now gone.
+  number = @ledger.numbers.get(EntryId { poet, position }) else return
+  @printed.recall(number, text => portfolio.position_of(text) != position)
 }
 
 pub data UnknownCode {}
@@ -156,6 +160,20 @@ pub fn Register.approve(edit self, competition: Competition, code: Str, ruling: 
 }
 
 pub fn Register.record_booklet(edit self, poems: [Released]) { @printed.add(poems) }
+
+// A booklet keeps a text that has been revised, so that's screened again like any that's shown.
+// Only the register's own texts are, or a judge could write names on a page to see which are the
+// poet's.
+pub fn Register.screen_booklets(edit self, competition: Competition) {
+  for id, number in @ledger.numbers {
+    portfolio = @portfolios.get(id.poet) else continue
+    entrant = competition.entrants.get(id.poet) else continue
+    @printed.recall(number, text => {
+      portfolio.entries.get(id.position)?.current.text != text
+        and not portfolio.is_cleared(text, Screen(entrant))
+    })
+  }
+}
 
 // Returns whether the text is a draft of one of this poet's entries that has a number.
 pub fn Register.has_number(self, poet: Str, text: [u8]) -> Bool {

@@ -102,6 +102,7 @@ pub fn run(folder: Path, inbox: Inbox, now: Moment, local: Zone, purpose: Purpos
   var troubles = List<Trouble>()
   unchecked = staleness.check(top, inbox, competition, loaded, register, edit troubles)
   arrived = find_arrivals(top, competition, register, edit troubles)
+  register.screen_booklets(competition)
   today = local.to_local(now).date
   released = register.release(competition, today, settled, arrived, unchecked.is_empty())
 
