@@ -45,21 +45,44 @@ pub fn find(top: io.Folder, judge: Str, numbers: Set<Int>) -> Set<Int> {
   numbers.filter(number => top.stat("{folder_of(judge)}/{copy_name(number)}")?.kind == :file)
 }
 
-// Returns the names of the judge's copies that aren't among `known`.
-pub fn list_unknown(top: io.Folder, judge: Str, known: Set<Text>) -> List<Text> {
+// Returns the names of the judge's copies that aren't among `known`, and the booklet's if it has a
+// page for such a copy.
+pub fn list_unknown(top: io.Folder, judge: Str, known: Set<Text>, printed: Archive) -> List<Text> {
   names = top.list_names(folder_of(judge)) catch e {
     // Nothing can have been delivered to what isn't a folder.
     if e.reason is :missing | :not_folder | :link | :invalid { return [] }
     fail e
   }
 
-  names.filter(name => is_copy_name(name) and not known.has(name))
+  names.filter(name => if name == booklet.file_name {
+    not unknown_pages(top, judge, known, printed).is_empty()
+  } else {
+    is_copy_name(name) and not known.has(name)
+  })
 }
 
-// Returns the paths of those of the judge's files that have exactly one of `texts`.
-pub fn find_texts(top: io.Folder, judge: Str, names: [Text], texts: Set<List<u8>>) -> List<Text> {
+// As with a copy, a booklet that can't be read is the judge's own.
+fn unknown_pages(top: io.Folder, judge: Str, known: Set<Text>, printed: Archive) -> List<Page> {
+  pages = read_booklet(top, "{folder_of(judge)}/{booklet.file_name}", printed) else return []
+  pages.filter(page => not known.has(copy_name(page.number)))
+}
+
+// Returns the paths of those of the judge's files that have exactly one of `texts`, under a number
+// that isn't `known`.
+pub fn find_texts(
+  top: io.Folder,
+  judge: Str,
+  names: [Text],
+  texts: Set<List<u8>>,
+  known: Set<Text>,
+  printed: Archive,
+) -> List<Text> {
   sizes = Set.of(texts.map(text => text.size))
   names.map(name => "{folder_of(judge)}/{name}").filter(path => {
+    if path.ends_with(booklet.file_name) {
+      return unknown_pages(top, judge, known, printed).any(page => texts.has(page.text))
+    }
+
     stat = top.stat(path) else return false
     if stat.kind is not :file or not sizes.has(stat.size) { return false }
 

@@ -1782,6 +1782,26 @@ test "a booklet is taken back by a register from before it, or if it can't be re
   })
 }
 
+test "a booklet shows that the register is out of date, even with the copies gone" with scenarios {
+  with_entrants(only_gwen, [("gwen/a.txt", tide)], () => {
+    once()
+    older = back_up()
+    write_file("c/entries/gwen/b.txt", mist)
+    edition = make_booklet("menna")
+    remove_file("c/judges/menna/{name_of(mist)}")
+    restore(older)
+    result = run_command(each("once c", "booklet c menna"))
+    expect result.exit_code == 1 and result.stderr.contains("out of date")
+    expect result.stderr.ends_with(": judges/menna/booklet.txt\n")
+    expect booklet_of("menna") == edition and back_up() == older
+
+    // If the poem has been withdrawn, there's no number to save, and the booklet has to go.
+    remove_file(each("c/judges/menna/booklet.txt", "c/entries/gwen/b.txt"))
+    once()
+    expect booklet_of("menna") is none
+  })
+}
+
 // What follows is a model of the spec's rules, which calls none of the program's code. A story has
 // three poets with two poems each, and only alun's conflicts change.
 type Poet = gwen | tegid | mair

@@ -24,7 +24,7 @@ pub fn check(
   var unknown = Map<Text, List<Text>>(), unchecked = Set<Text>()
   known = Set.of(register.ledger.numbers.map((_, number) => copies.copy_name(number)))
   for judge in competition.rules.judges {
-    names = copies.list_unknown(top, judge.folder, known) catch e {
+    names = copies.list_unknown(top, judge.folder, known, register.printed) catch e {
       troubles.push(Trouble { judge: judge.folder, error: e })
       unchecked.add(judge.folder)
       continue
@@ -39,7 +39,7 @@ pub fn check(
   texts = unnumbered_texts(top, inbox, competition, loaded, register)
   var stale = List<Text>()
   for judge, names in unknown {
-    stale += copies.find_texts(top, judge, names, texts) catch e {
+    stale += copies.find_texts(top, judge, names, texts, known, register.printed) catch e {
       troubles.push(Trouble { judge, error: e })
       unchecked.add(judge)
       continue
