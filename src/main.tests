@@ -1802,6 +1802,71 @@ test "a booklet shows that the register is out of date, even with the copies gon
   })
 }
 
+test "whatever fails, a booklet is whole, and one that was announced lasts" with scenarios {
+  set_time_limit(120s)
+  with_entrants(only_gwen, [("gwen/mor.txt", siglo)], () => {
+    older = make_booklet("menna")
+    write_file("c/entries/gwen/mor.txt", cysgu)
+    once()
+    newer = booklet_from_copies("menna")
+    result = simulate(() => run_command("booklet c menna --settle 1s"))
+    if each(true, false) { power_loss() }
+    is_announced = result.stdout.contains("booklet for menna")
+    expect booklet_of("menna") == newer or (booklet_of("menna") == older and not is_announced)
+    expect make_booklet("menna") == newer
+  })
+}
+
+test "whatever fails, a withdrawal takes the booklet back by the next run" with scenarios {
+  set_time_limit(120s)
+  with_entrants(only_gwen, [("gwen/a.txt", tide), ("gwen/b.txt", mist)], () => {
+    _ = make_booklet("menna")
+    remove_file("c/entries/gwen/a.txt")
+    result = simulate(() => run_command("once c --settle 1s"))
+    power_loss()
+    if result.exit_code == 0 and has_exactly("menna", [mist]) { expect booklet_of("menna") is none }
+    once()
+    expect booklet_of("menna") is none
+  })
+}
+
+test "a judge who keeps looking never sees part of a booklet" with scenarios {
+  with_competition(() => {
+    once()
+    whole = booklet_from_copies("menna")
+    set_disk_fault(:slow(1s))
+    command = start_command("booklet c menna --settle 1s")
+    while command.exit_code() is none {
+      wait(300ms)
+      expect booklet_of("menna") is none or booklet_of("menna") == whole
+    }
+
+    expect booklet_of("menna") == whole
+  })
+}
+
+test "beside the watcher and each other, booklets don't outlast a withdrawal" with scenarios {
+  with_competition(() => {
+    _ = start_command("watch c --settle 1s")
+    wait(5s)
+    delay = each(0..5) * 1s
+    simulate(only: [], () => {
+      commands =
+        ["menna", "menna", "alun"].map(judge => start_command("booklet c {judge} --settle 3s"))
+      wait(delay)
+      remove_file("c/entries/tegid/mor.txt")
+      for command in commands { expect command.wait_for_exit(1m) == 0 }
+    })
+
+    wait(2m)
+    for judge in ["menna", "alun"] {
+      expect has_exactly(judge, [hill])
+      expect booklet_of(judge) == booklet_from_copies(judge)
+        or (booklet_of(judge) is none and delay > 0s)
+    }
+  })
+}
+
 // What follows is a model of the spec's rules, which calls none of the program's code. A story has
 // three poets with two poems each, and only alun's conflicts change.
 type Poet = gwen | tegid | mair
@@ -1814,7 +1879,8 @@ type Step =
   | send_signed(Poem)
   | withdraw(Poem)
   | toggle_conflict(Poet)
-  | toggle_blocked(Judge)  // puts a plain file in place of the judge's folder, or removes it
+  | toggle_blocked(Judge)   // puts a plain file in place of the judge's folder, or removes it
+  | ask_for_booklet(Judge)  // has the next round run by `booklet`
 
 type Story = List<(Step, Step)> where it.size <= 10
 
@@ -1828,7 +1894,11 @@ type Model {
   blocked: Set<Judge> = Set(),
   numbered: Set<Poem> = Set(),
   seen: Set<(Judge, Poem)> = Set(),  // what each judge has ever had
+  asked_for: Judge? = none,
+  booklets: Map<Judge, Edition> = Map(),
 }
+
+data Edition { text: Text, poems: List<Poem> }
 
 fn Poem.body(self) -> Text {
   base = 100 * Int(@poet) + (if @is_second { 50 } else { 0 })
@@ -1856,7 +1926,9 @@ fn Model.apply(edit self, step: Step) {
     :send_signed(poem) => @write(poem, poem.poet.name)
     :withdraw(poem) => @remove(poem)
     :toggle_conflict(poet) => if not @conflicts.swap_remove(poet) { @conflicts.add(poet) }
+    :ask_for_booklet(judge) => @asked_for = judge
     :toggle_blocked(judge) => {
+      _ = @booklets.swap_remove(judge)
       main_host().run_function(() => io.remove_tree("c/judges/{judge.name}"))
       if not @blocked.swap_remove(judge) {
         @blocked.add(judge)
@@ -1869,7 +1941,10 @@ fn Model.apply(edit self, step: Step) {
 fn Model.run_and_check(edit self, is_closing_day: Bool) {
   conflicts = @conflicts.map(poet => "\"{poet.name}\"").join(", ")
   write_file("c/competition.json", rules.replace(`"gwen"`, conflicts))
-  expect run_command("once c").exit_code == (if @blocked.is_empty() { 0 } else { 1 })
+  asked_for = @asked_for.take()
+  result = run_command(asked_for.map(judge => "booklet c {judge.name}") else "once c")
+  has_nothing_to_print = asked_for is some(reader) and copies_of(reader.name).is_empty()
+  expect result.exit_code == (if @blocked.is_empty() and not has_nothing_to_print { 0 } else { 1 })
   for poem, path in @files {
     text = read_file(path) else panic("the program never removes a poet's file")
     if text.ends_with("\n") and not @is_closed { @fit_texts[poem] = text }
@@ -1895,6 +1970,15 @@ fn Model.run_and_check(edit self, is_closing_day: Bool) {
     expect is_closing_day or @seen.size - was_seen != 1
     expect @seen.size - was_seen == (if is_closing_day or due.size >= 2 { due.size } else { 0 })
     expect copies.size == allowed.count(poem => is_closing_day or @seen.has((judge, poem)))
+
+    had = allowed.filter(poem => @seen.has((judge, poem)))
+    if asked_for == judge and not had.is_empty() {
+      @booklets[judge] = Edition { text: booklet_from_copies(judge.name), poems: had }
+    } else if @booklets.get(judge)?.poems.all(poem => had.has(poem)) == false {
+      _ = @booklets.swap_remove(judge)
+    }
+
+    expect booklet_of(judge.name) == @booklets.get(judge)?.text
   }
 
   expect Set.of(@names.values()).size == @names.size

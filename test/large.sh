@@ -34,7 +34,18 @@ digests() { sha256sum "$@" | cut -d ' ' -f 1 | sort; }
 test "$(digests c/judges/a/*)" = "$(digests c/entries/*/*)"
 test "$(ls c/judges/c | wc -l)" = 3998
 
+# Of these booklets, only a's has the poems that are then withdrawn.
 ls c/judges/a > before
+"$PROGRAM" booklet c a --settle 10ms | grep -x 'booklet for a: 4298 poems'
+"$PROGRAM" booklet c c --settle 10ms | grep -x 'booklet for c: 3998 poems'
+python3 - <<'END'
+import glob, pathlib
+copies = [pathlib.Path(path) for path in sorted(glob.glob("c/judges/a/poem-*"))]
+pages = [copy.stem.encode() + b"\n\n" + copy.read_bytes() for copy in copies]
+assert pathlib.Path("c/judges/a/booklet.txt").read_bytes() == b"\n\f".join(pages)
+END
+edition=$(digests c/judges/c/booklet.txt)
+
 echo 'un llinell arall' >> c/entries/p7/0.txt
 mv c/entries/p0 withdrawn
 "$PROGRAM" once c --settle 10ms
@@ -68,6 +79,9 @@ rm -r c/entries/p0
 "$PROGRAM" once c --settle 10ms
 test "$(digests c/judges/a/*)" = "$(digests c/entries/*/*)"
 test "$(ls c/judges/a)" = "$(cat before)"
+
+test "$(digests c/judges/c/booklet.txt)" = "$edition"
+rm -f c/judges/c/booklet.txt
 
 # A register from before any of that knows none of the copies, and each of them is named.
 mkdir -p empty/entries

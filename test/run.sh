@@ -73,8 +73,22 @@ if grep -q hwyr "$copy"; then echo "a late revision got through"; exit 1; fi
 "$PROGRAM" approve c "$(sed -n 's/.*held as \([0-9a-f]*\):.*/\1/p' c/secretary/report.txt)"
 wait_for cmp -s $poem "$copy"
 
+# A booklet is made beside the watcher, which takes it back with a withdrawn poem.
+booklet=c/judges/menna/booklet.txt
+"$PROGRAM" booklet c menna --settle 200ms
+test "$(stat -c '%a %Y' $booklet)" = '444 946728000'
+grep -q hwyr $booklet
+"$PROGRAM" booklet c alun --settle 200ms > said 2>&1 || true
+test "$(sed -n 2p said)" = 'blind-copies: alun has no poems'
+
 rm -r c/entries/tegid
 wait_for test ! -e "$copy"
+wait_for test ! -e $booklet
+
+# A huge file in its place isn't read.
+truncate -s 100G $booklet
+"$PROGRAM" once c --settle 200ms
+test ! -e $booklet
 
 kill -TERM $watcher
 wait $watcher
