@@ -113,6 +113,7 @@ pub fn take_back(
   edit troubles: List<Trouble>,
   unchecked: Set<Text> = Set(),
 ) {
+  claim every trouble in old troubles { troubles.has(trouble) }
   claim before take_back_from(_, _, poems, texts, _) {
     poems == released and identical(texts, printed)
   }
@@ -147,6 +148,7 @@ fn take_back_from(
   printed: Archive,
   edit troubles: List<Trouble>,
 ) {
+  claim every trouble in old troubles { troubles.has(trouble) }
   claim before io.Folder.subfolder(_, path) { path == folder_of(judge) }
   claim before io.Folder.remove(_, name, _) {
     name == booklet.file_name or (is_copy_name(name) and not is_due_to(judge, name, released))
@@ -160,6 +162,17 @@ fn take_back_from(
           or is_due_to(judge, name, released)
           or io.Folder.remove(path: name) returned _
       }
+    }
+  }
+
+  // The same goes for a booklet, by the poems that the judge should have.
+  claim before take_back_booklet(_, kept, _) {
+    every name: Text { kept.has(name) == is_due_to(judge, name, released) }
+  }
+
+  claim if succeeds and troubles.size == (old troubles).size {
+    any io.Folder.list_names(_, _) returned found {
+      not found.has(booklet.file_name) or take_back_booklet returned _
     }
   }
 
@@ -193,6 +206,13 @@ fn take_back_from(
 
 // `keep` has the names of the copies that the judge should have.
 fn take_back_booklet(folder: io.Folder, keep: Set<Text>, printed: Archive) {
+  claim before io.Folder.remove(_, name, _) { name == booklet.file_name }
+  claim if succeeds {
+    (io.Folder.remove returned _)
+      != (last read_booklet returned some(pages)
+        and every page in pages { keep.has(copy_name(page.number)) and not page.is_recalled })
+  }
+
   may_stay = read_booklet(folder, booklet.file_name, printed) is some(pages)
     and pages.all(page => keep.has(copy_name(page.number)) and not page.is_recalled)
   if not may_stay { folder.remove(booklet.file_name, durable: false) }
@@ -286,6 +306,27 @@ fn write_copies(folder: io.Folder, poems: [Released]) {
 
 // Replaces the judge's booklet with one of `poems`, whose copies have just been delivered.
 pub fn write_booklet(top: io.Folder, judge: Str, poems: [Released]) {
+  claim before io.Folder.create_new(place, name, _, _, _) {
+    name == booklet.file_name and any open_staging returned opened { opened.name == place.name }
+  }
+
+  claim before io.File.add(_, bytes) {
+    (last booklet.compose(poems: poems) returned contents and contents == bytes)
+      and not io.File.add called
+  }
+
+  // It only reaches this judge's folder, and only once it's whole and synced.
+  claim before move_in(_, destination, name) {
+    name == booklet.file_name
+      and io.File.add returned _
+      and (after io.File.add returned _ { io.Folder.sync(path: name) returned _ })
+      and any io.Folder.subfolder(_, path) returned opened {
+        path == folder_of(judge) and opened.name == destination.name
+      }
+  }
+
+  claim if succeeds { move_in returned _ }
+
   folder = top.subfolder(folder_of(judge))
   staging = open_staging(folder)
   create_neutral_file(staging, booklet.file_name, booklet.compose(poems))

@@ -242,6 +242,7 @@ pub fn Register.release(
   }
 
   claim result.map(poem => poem.number).is_sorted()
+  claim result.all_distinct(poem => poem.number)
   claim may_number or identical(@ledger.numbers, (old @ledger).numbers)
   claim if today < competition.rules.closing_day {
     @ledger.numbers.size == (old @ledger).numbers.size
@@ -309,6 +310,7 @@ pub fn Register.confirm(edit self, judge: Str) -> Bool {
 
 fn cleared_entries(portfolios: Map<Text, Portfolio>, competition: Competition) -> List<Cleared> {
   claim every entry in result { may_show(portfolios, competition, entry.id, entry.text) }
+  claim result.all_distinct(entry => entry.id)
   claim every id: EntryId {
     if has_text_to_show(portfolios, competition, id) {
       any entry in result { entry.id == id }
@@ -317,6 +319,8 @@ fn cleared_entries(portfolios: Map<Text, Portfolio>, competition: Competition) -
 
   var cleared = List<Cleared>()
   for poet, portfolio in portfolios {
+    invariant cleared.all_distinct(entry => entry.id)
+    invariant every each in cleared { not _rest.has(each.id.poet) }
     invariant every id: EntryId {
       if has_text_to_show(portfolios, competition, id) and not _rest.has(id.poet) {
         any entry in cleared { entry.id == id }
@@ -326,6 +330,11 @@ fn cleared_entries(portfolios: Map<Text, Portfolio>, competition: Competition) -
     screen = Screen(competition.entrants.get(poet) else continue)
     spec earlier = cleared
     for position, entry in portfolio.entries {
+      invariant cleared.all_distinct(each => each.id)
+      invariant every each in cleared {
+        earlier.has(each) or (each.id.poet == poet and each.id.position < position)
+      }
+
       invariant every each in earlier { cleared.has(each) }
       invariant every id: EntryId {
         if has_text_to_show(portfolios, competition, id)
@@ -416,16 +425,28 @@ fn assign(cleared: [Cleared], rules: Rules, ledger: Ledger) -> List<Released> {
   }
 
   claim result.map(poem => poem.number).is_sorted()
+  claim if cleared.all_distinct(entry => entry.id) { result.all_distinct(poem => poem.number) }
 
   var released = List<Released>()
-  for entry in cleared {
+  for at, entry in cleared {
+    invariant every poem in released {
+      ledger.numbers.get(poem.id) == poem.number
+        and any done in 0..at { cleared[done].id == poem.id }
+    }
+
+    invariant if cleared.all_distinct(each => each.id) {
+      released.all_distinct(poem => poem.number)
+    }
+
     number = ledger.numbers.get(entry.id) else continue
     judges = readers(rules, ledger, entry.id.poet, number)
     released.push(Released { id: entry.id, number, text: entry.text, judges })
   }
 
   // Copies are written in this order, which would otherwise group them by poet and by arrival.
+  spec unsorted = released
   released.sort_by(poem => poem.number)
+  proof permutation_distinct(unsorted, released, poem => poem.number)
   released
 }
 

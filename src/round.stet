@@ -81,6 +81,14 @@ pub fn run(folder: Path, inbox: Inbox, now: Moment, local: Zone, purpose: Purpos
     any Office.save(_, saved) returned _ { saved.closed_at == now }
   }
 
+  // A booklet is only made on request, from the same decision, for a judge who has their copies.
+  claim before print_booklet(_, judge, poems, _, _, _) {
+    (purpose is :booklet(asked) and asked == judge)
+      and (last Register.release returned decided and decided == poems)
+  }
+
+  claim before copies.write_booklet(_, name, _) { copies.deliver(judge: name) returned _ }
+
   // A batch doesn't count as given unless its delivery succeeded.
   claim before Register.confirm(_, judge) { copies.deliver(judge: judge) returned _ }
 
@@ -99,10 +107,10 @@ pub fn run(folder: Path, inbox: Inbox, now: Moment, local: Zone, purpose: Purpos
     }
   }
 
+  register.screen_booklets(competition)
   var troubles = List<Trouble>()
   unchecked = staleness.check(top, inbox, competition, loaded, register, edit troubles)
   arrived = find_arrivals(top, competition, register, edit troubles)
-  register.screen_booklets(competition)
   today = local.to_local(now).date
   released = register.release(competition, today, settled, arrived, unchecked.is_empty())
 
@@ -113,6 +121,11 @@ pub fn run(folder: Path, inbox: Inbox, now: Moment, local: Zone, purpose: Purpos
   var has_sent_batch = false
   for judge, _ in arrived {
     invariant every done, _ in arrived { _rest.has(done) or copies.deliver(judge: done) called }
+    invariant every listed in competition.rules.judges {
+      _rest.has(listed.folder)
+        or copies.deliver(judge: listed.folder) returned _
+        or any trouble in troubles { trouble.judge == listed.folder }
+    }
 
     copies.deliver(top, judge, released) catch e {
       troubles.push(Trouble { judge, error: e })
@@ -143,6 +156,22 @@ fn print_booklet(
   edit office: Office,
   edit troubles: List<Trouble>,
 ) -> Printing {
+  proved require released.map(poem => poem.number).is_sorted()
+  proved require released.all_distinct(poem => poem.number)
+
+  // It has each of the judge's poems once, lowest number first, and no others.
+  claim before copies.write_booklet(_, reader, chosen) {
+    reader == judge
+      and not chosen.is_empty()
+      and (every poem in chosen { released.has(poem) and poem.judges.has(judge) })
+      and (every poem in released { chosen.has(poem) or not poem.judges.has(judge) })
+      and chosen.map(poem => poem.number).is_sorted()
+      and chosen.all_distinct(poem => poem.number)
+      and every trouble in old troubles { trouble.judge != judge }
+  }
+
+  claim if succeeds { (result is :written(_)) == (copies.write_booklet returned _) }
+
   if troubles.any(trouble => trouble.judge == judge) { return :prevented }
   poems = released.filter(poem => poem.judges.has(judge))
   if poems.is_empty() { return :no_poems }
@@ -206,6 +235,10 @@ fn find_arrivals(
 ) -> Map<Text, Set<Int>> {
   claim troubles.size > (old troubles).size
     or every judge in competition.rules.judges { result.has(judge.folder) }
+
+  claim every judge in competition.rules.judges {
+    result.has(judge.folder) or any trouble in troubles { trouble.judge == judge.folder }
+  }
 
   var arrived = Map<Text, Set<Int>>()
   for judge in competition.rules.judges {
