@@ -1,6 +1,6 @@
 # Blind Copies for Judges
 
-A Linux watcher that passes a poetry competition's entries to its judges under random, stable numbers. It holds back poems that may name their poets, releases the rest in shuffled batches with neutral names and times, follows revisions and withdrawals, and keeps poems from judges with conflicts. Once the entries are closed, it holds whatever comes late for the secretary.
+A Linux watcher that passes a poetry competition's entries to its judges under random, stable numbers. It holds back poems that may name their poets, releases the rest in shuffled batches with neutral names and times, follows revisions and withdrawals, and keeps poems from judges with conflicts. Once the entries are closed, it holds whatever comes late for the secretary. It can put each judge's poems in one file to print.
 
 ## Try it
 Build it with `stet release -o out/blind-copies`, and put out/ on your PATH.
@@ -38,6 +38,9 @@ cat demo/secretary/report.txt
 code=$(sed -n 's/.*mor.txt: held as \([0-9a-f]*\):.*/\1/p' demo/secretary/report.txt)
 blind-copies approve demo "$code"
 blind-copies once demo --settle 1s     # Now it's judged, under the same number.
+
+blind-copies booklet demo menna --settle 1s
+cat demo/judges/menna/booklet.txt
 ```
 
 | Command | What it does |
@@ -46,10 +49,11 @@ blind-copies once demo --settle 1s     # Now it's judged, under the same number.
 | `once FOLDER` | Does one round, and exits with 1 if it couldn't finish |
 | `close FOLDER` | Does one round, and closes the entries |
 | `reopen FOLDER` | Opens them again. From the next round, late texts are treated like any others |
+| `booklet FOLDER JUDGE` | Does one round, and writes booklet.txt in that judge's folder |
 | `approve FOLDER CODE` | Lets a held or late text through, by its code in the report. If it may be a revision, add `--new`, or `--revises 2` for that poet's entry 2 |
 | `separate FOLDER POET FILE` | Makes a new entry of a file that was wrongly taken for a revision |
 
-A poet's folder is read once it has been still for 30 seconds, or for `--settle DURATION`. If something keeps changing it, such as a sync program's log, that poet's entries and withdrawals wait, and the report says so. Changes to the two settings files are picked up in the same way. `close` can be run beside the watcher. So can `approve`, `separate` and `reopen`, which take effect in the next round.
+A poet's folder is read once it has been still for 30 seconds, or for `--settle DURATION`. If something keeps changing it, such as a sync program's log, that poet's entries and withdrawals wait, and the report says so. Changes to the two settings files are picked up in the same way. `close` and `booklet` can be run beside the watcher. So can `approve`, `separate` and `reopen`, which take effect in the next round.
 
 Closing day goes by the machine's time zone, or by TZ. From its first minute each poem goes out as soon as it settles, so a judge who watches can see that day's order of arrival. To avoid that, set `closing_day` to the day after the deadline. Closing day only ends the batching, so entries and revisions are still taken after it, until you run `close`.
 
@@ -70,11 +74,22 @@ Each entry's current draft at the close is its judged text, even if it's waiting
 
 Screening, conflicts, new judges, `separate` and batches go on as before, so a small batch still waits for closing day.
 
+## Booklets
+A booklet has the poems that the judge has at that moment, lowest number first. Each starts a new page, with a line such as "poem-48213", an empty line and its text. For a poem that isn't plain UTF-8 text, it has "See poem-48213.txt".
+
+Later batches and revisions don't alter it, so **run `booklet` again after the close** if you want it to have the judged texts. That replaces any booklet.txt that's there.
+
+**A booklet is removed when its judge may no longer have one of its poems,** as after a withdrawal, a conflict or a name that you list later, or when `separate` shows that it has one poem under another's number. The report doesn't mention that. Run `booklet` again, and tell the judge if they've printed the old one.
+
+`booklet` writes nothing, and exits with 1, if the judge isn't listed or has no poems, the work is stopped, or there's trouble with that judge's folder. Trouble with another judge's folder only makes it exit with 1, so the booklet is there if it prints "booklet for".
+
+A text is never changed, so a poem that has a form feed takes more than one page, and could imitate another's heading. The copies show which numbers are real.
+
 ## The folders
 | In FOLDER | Who should have access | What it has |
 |-|-|-|
 | entries/POET/ | that poet | A UTF-8 file for each poem, which is held unless it's named .txt. Change it or add a new draft to revise, and remove every draft to withdraw |
-| judges/JUDGE/ | that judge | Read-only copies such as poem-48213.txt, all dated 1 January 2000 |
+| judges/JUDGE/ | that judge | Read-only copies such as poem-48213.txt, and any booklet.txt, all dated 1 January 2000 |
 | competition.json, entrants.csv | the secretary | As above. Semicolons separate a poet's names or contacts. Anything in another column is a mistake, and stops the work |
 | secretary/ | the secretary | report.txt, which says what's held and whose each number is, and the register, which needs backing up |
 
@@ -82,20 +97,20 @@ The program keeps its files in secretary/ private, and closes each judge's folde
 
 **Don't rename a poet's folder.** Their poems would be withdrawn, and entered again under new numbers.
 
-It can't recognize a poet's style or an acrostic, or take back a copy that a judge has saved under another name. A judge who keeps watch sees when a batch or a revision comes, and so does one who reads the files' birth times or inode numbers, which Linux doesn't let a program set. Those don't show the order of arrival within a batch. NOTES.md has the finer rules.
+It can't recognize a poet's style or an acrostic, or take back a copy that a judge has printed or saved under another name. A judge who keeps watch sees when a batch or a revision comes, and so does one who reads the files' birth times or inode numbers, which Linux doesn't let a program set. Those don't show the order of arrival within a batch. NOTES.md has the finer rules.
 
 ## Restoring the register
 **Restoring a register from before the close reopens the entries,** and the next round lets the late texts in. So back it up just after `close`, and again after you approve anything.
 
-If a listed judge has a poem that the restored register has no number for, the work stops before any copy changes. The message says that the register is "out of date", and names each such copy. Restore a newer register, or remove those copies and accept new numbers for their poems.
+If a listed judge has a poem that the restored register has no number for, the work stops before any copy changes. The message says that the register is "out of date", and names each such copy or booklet. Restore a newer register, or remove those copies and accept new numbers for their poems.
 
 That's told by comparing the judges' copies with the poets' files, byte for byte. So **an old register can go unnoticed**, and a poem's copies are then removed and it gets a new number, if:
 - the poet has since changed or removed the file, or it can't be read;
-- no listed judge has a copy, as when the poem is withdrawn or held, or the judges have moved theirs;
+- no listed judge has it in a copy or a booklet, as when the poem is withdrawn or held, or the judges have moved theirs;
 - the poem is blank; or
 - the old register already has it as a revision, which you've separated since. It then replaces that entry again.
 
-Approvals that were made since the backup are lost too, so those poems are held again.
+Approvals that were made since the backup are lost too, so those poems are held again. A booklet that was made since then is still taken back with its poems, but not for a name in a draft that has been revised, or by `separate`, so make it again.
 
 ## What's found, and what isn't
 A poem is held for these details of its own poet, whatever their case, accents, spacing or punctuation, and whatever symbols stand beside them. If a released poem turns out to have one, it's taken back until it's approved.
@@ -142,18 +157,24 @@ The report shows which file revises which, and `separate` undoes a wrong match, 
 - Only a round that was asked to closes the entries, and if it finishes, it has saved that. Only the `reopen` command opens them.
 
 **That the copies follow that decision**
-- A round decides once, from the time that it's given and the settings that it has just read, and uses that decision for both removing and writing copies. Nothing else writes a file, apart from the code that keeps secretary/.
+- A round decides once, from the time that it's given and the settings that it has just read, and uses that decision for removing and writing copies, and for any booklet. Nothing else writes a file, apart from the code that keeps secretary/.
 - Each copy that's made for a judge is of a poem that's assigned to them. It's named by the poem's number, and the poem's bytes are all that's written to it.
 - If a delivery succeeds, each of the judge's poems was found there with the right bytes, or was moved in.
 - A round that finishes has tried to deliver to each judge whose folder it could check. It has also tried to take copies back from every judge's folder that it found, but for any that the check of the register had to skip. Where that met no trouble, each copy that it listed and that isn't assigned to that judge has been removed. Finding the folders, and telling a copy by its name, is only tested.
 - A copy's number is saved in the register before the copy is written.
 
-These last proofs stop at the calls that the program makes. What the disk does with them, in a crash or while someone else changes the folder, is only tested.
+**Booklets**
+- A booklet is only written by a round that was asked for that judge's, after delivering their copies, and with no trouble noted for their folder.
+- It's made from each poem that's assigned to that judge, once, lowest number first, and from no other. Laying those out as pages is only tested.
+- It's written in the staging folder, and only moved into that judge's folder once all of it has been written and synced.
+- Where taking copies back from a folder met no trouble, its booklet has been removed if a page that was read from it has a number that isn't assigned to that judge. Reading the pages back is only tested, and so is taking one back for an old draft's name or for `separate`.
+
+The proofs about copies and booklets stop at the calls that the program makes. What the disk does with them, in a crash or while someone else changes the folder, is only tested.
 
 ## What's checked at run time
 When the register is read, it's refused if two entries share a number, or it's closed for only some of the poets.
 
 ## What's only tested
-Besides what's named above: reading the settings, the date and the register, settling, the copies' times and permissions, the report, and taking back part of a batch when its delivery fails. Finding names and contacts, refusing a list with details that wouldn't be read, and telling a second entry from a revision are all tried on generated layouts.
+Besides what's named above: reading the settings, the date and the register, settling, the times and permissions of copies and booklets, the report, and taking back part of a batch when its delivery fails. Finding names and contacts, refusing a list with details that wouldn't be read, and telling a second entry from a revision are all tried on generated layouts.
 
 The tests run the whole program on a simulated machine, against a model of the rules and through signals, kills, power cuts, disk errors, blocked judges' folders, restored registers and runs at the same time. The scripts in test/ run it on a real disk, with up to 4,300 poems, where an idle round takes under a second.
