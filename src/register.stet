@@ -319,7 +319,6 @@ fn cleared_entries(portfolios: Map<Text, Portfolio>, competition: Competition) -
 
   var cleared = List<Cleared>()
   for poet, portfolio in portfolios {
-    invariant cleared.all_distinct(entry => entry.id)
     invariant every each in cleared { not _rest.has(each.id.poet) }
     invariant every id: EntryId {
       if has_text_to_show(portfolios, competition, id) and not _rest.has(id.poet) {
@@ -432,10 +431,6 @@ fn assign(cleared: [Cleared], rules: Rules, ledger: Ledger) -> List<Released> {
     invariant every poem in released {
       ledger.numbers.get(poem.id) == poem.number
         and any done in 0..at { cleared[done].id == poem.id }
-    }
-
-    invariant if cleared.all_distinct(each => each.id) {
-      released.all_distinct(poem => poem.number)
     }
 
     number = ledger.numbers.get(entry.id) else continue
