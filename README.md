@@ -136,43 +136,49 @@ A new file revises an entry if it's a close match, and is held as "may revise en
 The report shows which file revises which, and `separate` undoes a wrong match, unless the file was overwritten. Drafts that have been accepted aren't sorted again.
 
 ## What's proved
+A *round* reads the poets' folders, decides which poems are *assigned* to each judge, and makes the judges' folders match. Three gaps are shared by the rules below:
+- **They trust the register.** Restoring an old one can undo them, and so can losing it or damaging it. See "What's checked at run time".
+- **They start from what a round has read and taken in.** That it takes in every settled folder, and every poem there, is only tested.
+- **They stop at the calls that the program makes.** What the disk does with those, in a crash or while someone else changes a folder, is only tested.
+
 **What each judge should have**
-- A released text is, byte for byte, the current draft of an entry that isn't withdrawn and whose poet is listed. Every text that an entry gains is what was read from a file in that poet's folder. Which draft is the current one is only tested.
+- A released text is, byte for byte, the current draft of an entry that isn't withdrawn and whose poet is listed. Each draft that's taken in is exactly what was read from a file in that poet's folder. Choosing the current draft, and how `separate` divides an entry's drafts, is only tested.
 - A new text is entered only if it was in a .txt file, or the secretary approved it. Telling a .txt file by its name, and ignoring desktop.ini and the like, is only tested.
-- Screening raised no doubt about a released text, apart from those that the secretary waived for it. That screening finds names and contacts is only tested.
-- Only the `approve` command waives a doubt or rules on a revision. It waives just the doubts of the held text that has the code that was typed. Texts are told apart by SHA-256, and that a code changes with its text, poet and doubts is only tested.
+- If screening finds a name, a contact or another reason to hold a text, it isn't released unless the secretary has approved that reason for that text. That screening finds names and contacts is only tested.
+- Only the `approve` command sets such a reason aside, or rules on a doubtful revision. It sets aside just the reasons that are held under the code that was typed. Texts are told apart by SHA-256. That a code changes with its text, poet and reasons is only tested.
 - No poem is assigned to a judge who has declared a conflict with its poet.
-- An entry's number never changes, and no two entries share one. Entries are never dropped or reordered, and a new one never takes an old one's place. A text joins an entry only if the secretary ruled so, or it was guessed to be a revision, which it never is of an entry that it was measured as unrelated to. Measuring that is only tested.
-- A round decides nothing until its register has passed the check for being out of date, and numbers nothing if that check had to skip a judge. The check itself is only tested.
-- Before closing day, a round numbers either no new entries or at least `minimum_batch`. Each judge's batch is also none or at least that many, and has nothing that they've had before, unless it's all from a batch whose delivery wasn't confirmed.
+- An entry's number never changes, and no two entries share one. A new entry never takes an old one's place, even a withdrawn one's.
+- A text never becomes a revision of an entry that it was measured as unrelated to, unless the secretary ruled so. The measuring is only tested.
+- A round releases nothing until its register has passed the check for being out of date, and numbers nothing if that check had to skip a judge. The check itself is only tested.
+- Before closing day, a round numbers either no new entries or at least `minimum_batch`. The same minimum holds for each judge's batch. Poems that they've had before don't count toward it, except in finishing a batch whose delivery wasn't confirmed. That a full batch does go out is only tested.
 - A poem counts as given only if its delivery succeeded, or it was sent and then found in the judge's folder. Finding it there is only tested.
-- From closing day, each cleared entry in a settled folder is assigned to every judge who may read it, unless that judge's folder couldn't be checked, or the entry has no number yet and any listed judge's couldn't. That only a conflict keeps a listed judge from reading a poem is only tested, and so is that a full batch goes out before closing day.
+- From closing day, each entry in a settled folder that isn't held or withdrawn is assigned to every judge who may read it. The exception is a listed judge's folder that can't be checked: that judge may have to wait, and so may any entry that has no number yet. That only a conflict keeps a listed judge from reading a poem is only tested.
 - Poems are handed over for delivery in the order of their numbers. That the numbers are random, and that the copies are made in that order, is only tested.
-- Once a folder has been read, an entry is withdrawn if neither its text nor a file of its name is still there. While the entries are closed, that has to be so of its earlier drafts too. An entry whose current text is there stays in.
+- Once a folder has been taken in, an entry is withdrawn if none of its drafts is still there, either by its text or by its file's name. An entry whose current text is there stays in.
 
 **The close**
 - While the entries are closed, no poem is added and no entry's judged text changes, except by `separate`, or to a text that the secretary has approved. That includes a poem that was withdrawn at the close, and a poet who's listed later.
-- Such an approval is of the held text whose code was typed after the close, or of one that was held at the close with all its reasons already answered. Telling that they were answered is only tested. So is that an approval does let a late text in, and only once, and that late texts are reported.
+- That approval is either a code that was typed after the close, or an earlier one for a text that was still held at the close. Recognizing an earlier one is only tested. So is that an approval does let a late text in, and only once, and that late texts are reported.
 - Closing withdraws no entry and changes no entry's text. A poem that's withdrawn afterward is back once its judged text is read again, unless another entry has that text.
-- Only a round that was asked to closes the entries, and if it finishes, it has saved that. Only the `reopen` command opens them.
+- Only a round that was asked to closes the entries, and if it finishes, it has saved that. While that register is kept, only the `reopen` command opens them.
 
 **That the copies follow that decision**
 - A round decides once, from the time that it's given and the settings that it has just read, and uses that decision for removing and writing copies, and for any booklet. Nothing else writes a file, apart from the code that keeps secretary/.
 - Each copy that's made for a judge is of a poem that's assigned to them. It's named by the poem's number, and the poem's bytes are all that's written to it.
 - If a delivery succeeds, each of the judge's poems was found there with the right bytes, or was moved in.
-- A round that finishes has tried to deliver to each judge whose folder it could check. It has also tried to take copies back from every judge's folder that it found, but for any that the check of the register had to skip. Where that met no trouble, each copy that it listed and that isn't assigned to that judge has been removed. Finding the folders, and telling a copy by its name, is only tested.
+- A round that finishes has tried to deliver to each listed judge, and to take copies back from every judge's folder that it found, apart from folders that it couldn't check. Unless it noted trouble, it has removed each copy that it found and that isn't assigned to that judge. Finding the folders, and telling a copy by its name, is only tested.
 - A copy's number is saved in the register before the copy is written.
 
 **Booklets**
 - A booklet is only written by a round that was asked for that judge's, after delivering their copies, and with no trouble noted for their folder.
 - It's made from each poem that's assigned to that judge, once, lowest number first, and from no other. Laying those out as pages is only tested.
-- It's written in the staging folder, and only moved into that judge's folder once all of it has been written and synced.
-- Where taking copies back from a folder met no trouble, its booklet has been removed if a page that was read from it has a number that isn't assigned to that judge. Reading the pages back is only tested, and so is taking one back for an old draft's name or for `separate`.
-
-The proofs about copies and booklets stop at the calls that the program makes. What the disk does with them, in a crash or while someone else changes the folder, is only tested.
+- It's written in a private subfolder, and only moved into that judge's folder once all of it has been written and synced.
+- When a round takes copies back without trouble, it removes the judge's booklet if it recognizes a page there whose number isn't assigned to them. Recognizing pages is only tested, and so is removing a booklet for an old draft's name or for `separate`. **A page can be missed once the judge has edited the booklet,** as by marking its heading or saving it with Windows line endings, so a withdrawn poem can stay there.
 
 ## What's checked at run time
-When the register is read, it's refused if two entries share a number, or it's closed for only some of the poets.
+When the register is read, it's refused if two entries share a number, or it's closed for only some of the poets. So is one that can't be decoded, as when it's cut short. **Other damage can go unnoticed,** and after the close, a text that has been altered in the register goes to the judges.
+
+A missing register stops the work if a judge has a copy. **If none has, the program can start afresh, with the entries open.**
 
 ## What's only tested
 Besides what's named above: reading the settings, the date and the register, settling, the times and permissions of copies and booklets, the report, and taking back part of a batch when its delivery fails. Finding names and contacts, refusing a list with details that wouldn't be read, and telling a second entry from a revision are all tried on generated layouts.
