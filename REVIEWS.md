@@ -44,3 +44,45 @@ README.md or NOTES.md allows each of these. I tried them, and each could hurt so
 - **A poet who learns another poem's number can forge its page,** by a form feed and a heading in their own text. It isn't held, and the booklet has that number twice.
 - **A poem that names another entrant goes out,** as with "i Tegid ap Siôn, fy ngŵr" in Gwen's.
 - **Restoring a register from before the close** sent a late revision to the judge, with "0 for the secretary".
+
+## 2027-01-09, a second look, at d3522d9
+The code is as it was for the review above, so that one's bugs still stand. I read all of it again, and tried the built program on large files that aren't text, editors' backups, renames of held files, about 70 more spellings of names and contacts, file names that aren't UTF-8, a booklet sent as a poem, file leases, time zones, the largest settings, a limit of 64 open files, and moving folders under the watcher. In 300 steps of random edits, with the watcher and two runs of `booklet` being killed at random, no judge was left with a wrong copy or page, and no number changed. Nothing panicked. I didn't try it as any user but root, or on a full disk.
+
+Each case starts afresh from the folder above, again with `--settle 20ms`.
+
+### Bugs, worst first
+**5. The judges keep a line that the poet has taken out, if her editor makes backups.**
+- Input: run `once`. In entries/gwen, copy mor.txt to mor.bak and add the line "dan olau'r lloer" to mor.txt, as such an editor does when it saves. Run `once`. Copy mor.txt to mor.bak again, take that line out of mor.txt, and run `once`.
+- Right answer: Menna has the text of mor.txt, which is Gwen's only .txt file and the last that she saved. NOTES.md says that "the draft that was sent last is the one that's judged". It also says that an accepted text's name doesn't matter, so two rules meet here, but nobody would want the backup judged.
+- It did: kept the line in Menna's copy, with "0 for the secretary". The list of entries has "mor.bak (revises mor.txt)".
+
+**6. Renaming a file while its revision is held withdraws the poem.**
+- Input: run `booklet . menna`. Add the line "gan Gwen" to mor.txt and run `once`, which holds the revision and leaves Menna's copy. Rename mor.txt to y-mor.txt, and run `once`.
+- Right answer: Menna keeps her copy and booklet. NOTES.md says that "a rename changes nothing", and that the last accepted text stands while an overwritten file is held.
+- It did: withdrew the poem, and removed the copy and the booklet. Under "For the secretary" there's still only the held revision. Renaming the file back doesn't restore the poem. After the close, renaming a late revision does the same to an entry that was on time, though the owner's rule on swapping files may cover that.
+
+**7. Held photos and PDFs slow every round, until a withdrawal takes minutes.**
+- Input: run `once`. Put 300 files that aren't text in Gwen's folder, by `for i in $(seq 300); do head -c 1000000 /dev/urandom > entries/gwen/llun$i.jpg; done`. Each is under `largest_poem_bytes`. Run `once` twice.
+- Right answer: the second round, with nothing new, takes a few seconds. `sha256sum` reads all of those files in one second.
+- It did: took 68 seconds, and then 75. `watch --settle 1s` then kept a core busy for as long as it ran. Beside it, one `approve` waited 58 seconds, and Tegid's withdrawal took three minutes to be reported.
+- With one PDF of 500 kB from each of 300 poets, an idle round took 43 seconds, and 52 once a hundred had been approved.
+
+**8. Some control characters pass as plain text.**
+- Input: run `printf 'Glaw \xc2\x9b2J \x7f heno\n' > entries/gwen/glaw.txt` in bash, and then `booklet . menna`. That has U+009B, which can start a terminal's command, and DEL.
+- Right answer: it's held, as it is with ESC. NOTES.md counts control characters as not plain text, and keeps them out of a booklet.
+- It did: released the poem, and put those bytes in the booklet.
+
+**Bug 4 is wider than a ~ or a %.** The line "barddllyn" also goes out if the contact is `https://example.org:8080/barddllyn`.
+
+### Gaps for the owner to decide
+README.md or NOTES.md allows each of these. I tried them, and each could hurt someone.
+- **A booklet that's made after the close can lack an entry, with no warning.** Alun had a conflict with Gwen, and two of Tegid's poems. One more came from each poet before `close`. `booklet . alun` said "0 waiting for a batch, 0 for the secretary", and left out Tegid's third, since Alun's share waits for closing day.
+- **An editor's backup defeats a withdrawal.** Gwen removed mor.txt, her only .txt file, and the judges got the old draft from mor.bak.
+- **A poet can't go back to a draft by sending it again.** After mor.txt and mor2.txt, Gwen sent mor.txt's text as terfynol.txt ("final"). The judges kept mor2.txt, and the report doesn't mention the new file.
+- **A title in the list weakens the search for a name.** A poem with "gwentomospoetry.com" is held for "Gwen Tomos", but goes out for "Mrs Gwen Tomos" or "Gwen Tomos MBE".
+- **So can the layout of a contact.** "Hafod Isaf" goes out for "Ffôn: 01632 960123 Cyfeiriad: Hafod Isaf, Nefyn", and "Bardd Llŷn" for `https://barddllyn.wordpress.com`.
+- **`approve --new` can withdraw a poem.** Gwen sent a second poem under the first one's file name. Approving it as a separate entry printed only "approved", and the next round took the first from the judges.
+- **A file that's open for writing at the close becomes late,** though it was whole, and doesn't change afterward.
+- **A withdrawn poem stays in a judge's subfolder,** such as a shortlist that they've moved the copy into.
+- **Every folder in judges/ is taken for a judge's.** A poem-11111.txt that the secretary had kept in judges/2026 was deleted, with no line in the report.
+- **A poem that's in two poets' folders goes out twice,** under two numbers, and the report doesn't point that out.
