@@ -1761,6 +1761,25 @@ test "a booklet that the judge has marked up goes by its numbers" with scenarios
   })
 }
 
+fn save_booklet(judge: Str, contents: [u8]) {
+  remove_file("c/judges/{judge}/booklet.txt")  // It's read-only.
+  write_file("c/judges/{judge}/booklet.txt", contents)
+}
+
+test "a withdrawal takes back a booklet with marked headings or Windows line endings"
+    with scenarios {
+  with_competition(() => {
+    edition = make_booklet("menna")
+    marked = each(edition.replace("\n\n", " 7/10\n\n"), edition.replace("\n", "\r\n"))
+    save_booklet("menna", marked)
+    once()
+    expect booklet_of("menna") == marked
+    remove_file("c/entries/tegid/mor.txt")
+    once()
+    expect booklet_of("menna") is none
+  })
+}
+
 test "a booklet is taken back by a register from before it, or if it can't be read" with scenarios {
   with_competition(() => {
     once()
