@@ -1640,20 +1640,23 @@ test "a folder in the booklet's place is reported, and holds up nothing else" wi
 
 type Loss = withdrawal | conflict | listed_name | unlisted_poet | unlisted_judge
 
+fn Loss.take_sea_from_alun(self) {
+  match self {
+    :withdrawal => remove_file("c/entries/tegid/mor.txt")
+    :conflict => write_file("c/competition.json", rules.replace("gwen", "tegid"))
+    :listed_name => write_file("c/entrants.csv", entrants.replace("Siôn", "Siôn; Gwylanod"))
+    :unlisted_poet => write_file("c/entrants.csv", entrants.replace("tegid,", "non,"))
+    :unlisted_judge => write_file("c/competition.json", rules.replace("alun", "eleri"))
+  }
+}
+
 test "a booklet is taken back with any of its poems" with scenarios {
   with_competition(() => {
     if each(true, false) { close_entries() }
     edition = make_booklet("menna")
     _ = make_booklet("alun")
     loss = each(Loss.all)
-    match loss {
-      :withdrawal => remove_file("c/entries/tegid/mor.txt")
-      :conflict => write_file("c/competition.json", rules.replace("gwen", "tegid"))
-      :listed_name => write_file("c/entrants.csv", entrants.replace("Siôn", "Siôn; Gwylanod"))
-      :unlisted_poet => write_file("c/entrants.csv", entrants.replace("tegid,", "non,"))
-      :unlisted_judge => write_file("c/competition.json", rules.replace("alun", "eleri"))
-    }
-
+    loss.take_sea_from_alun()
     once()
     expect booklet_of("alun") is none
     expect booklet_of("menna") == (if loss is :conflict | :unlisted_judge { edition } else { none })
@@ -1777,6 +1780,69 @@ test "a withdrawal takes back a booklet with marked headings or Windows line end
     remove_file("c/entries/tegid/mor.txt")
     once()
     expect booklet_of("menna") is none
+  })
+}
+
+// What a judge and their editor may do to a booklet, short of taking a poem's name out.
+data Marking { marks: Marks, saved_as: Format }
+type Marks = List<(Spot, Mark)> where it.size <= 3
+type Spot = top | before_name | after_name | under_name | page_end | bottom
+type Mark = score(u8) | note(Text)
+type Format = unchanged | windows | old_mac | with_bom | unpaged | utf16_le | utf16_be
+
+// `names` are those of the booklet's poems.
+fn Marking.apply(self, edition: Str, names: [Text]) -> List<u8> {
+  var text = copy edition
+  for (spot, mark) in @marks {
+    added = match mark {
+      :score(score) => "{score}"
+      :note(note) => note
+    }
+
+    match spot {
+      :top => text = added + text
+      :before_name => for name in names { text = text.replace(name, added + name) }
+      :after_name => for name in names { text = text.replace(name, name + added) }
+      :under_name => text = text.replace("\n\n", "\n{added}\n")
+      :page_end => text = text.replace("\u{c}", "{added}\u{c}")
+      :bottom => text += added
+    }
+  }
+
+  match @saved_as {
+    :unchanged => copy text.bytes
+    :windows => text.replace("\n", "\r\n").into_bytes()
+    :old_mac => text.replace("\n", "\r").into_bytes()
+    :with_bom => concat(["\u{feff}", text])
+    :unpaged => text.replace("\u{c}", "").into_bytes()
+    :utf16_le => code_units(text).flat_map(unit => copy unit.le_bytes()[..])
+    :utf16_be => code_units(text).flat_map(unit => copy unit.be_bytes()[..])
+  }
+}
+
+fn code_units(text: Str) -> List<u16> { "\u{feff}{text}".chars.map(c => u16.wrap(Int(c))) }
+
+fn entry_name(text: Str) -> Text { copy name_of(text).trim_suffix(".txt") }
+
+test "however it's marked, a booklet stays just until it has a poem that its judge may not" (
+  marking: Marking,
+  loss: Loss,
+) with scenarios {
+  with_competition(() => {
+    marked = marking.apply(make_booklet("alun"), [entry_name(sea), entry_name(hill)])
+    save_booklet("alun", marked)
+
+    // Neither a revision nor a poem that isn't in it makes any difference.
+    write_file("c/entries/mair/mynydd.txt", "{hill}\nheno")
+    for number in 1..=2 { write_file("c/entries/mair/{number}.txt", verse(number)) }
+    once()
+    remove_file("c/entries/mair/1.txt")
+    once()
+    expect read_file_bytes("c/judges/alun/booklet.txt") == marked
+
+    loss.take_sea_from_alun()
+    once()
+    expect read_file_bytes("c/judges/alun/booklet.txt") is none
   })
 }
 
