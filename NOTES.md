@@ -9,8 +9,8 @@
 3. A copy's name, its times and its place in its batch say nothing about who sent it or when.
 4. Before closing day, no judge is given fewer new poems at once than the minimum batch. The exception is that a crash, or a disk that won't undo a failed delivery, may leave part of a batch, and the rest may then follow.
 5. A poem keeps its number through every revision, and no other poem ever gets that number.
-6. A withdrawn poem is left in no judge's folder.
-7. No judge has a poem by a poet with whom they've declared a conflict.
+6. A withdrawn poem is left in no judge's folder. That includes any booklet that still has its name, however that's been marked.
+7. No judge has a poem by a poet with whom they've declared a conflict, even in such a booklet.
 8. A shared heading or footer never lets one poem replace another without the secretary's say, except where:
    - the new poem overwrites the other's file;
    - no blank line sets the heading or footer off from the poem;
@@ -78,7 +78,7 @@
 - A booklet has "See poem-48213.txt", and a line break, for just the texts that screening holds as not plain UTF-8 text. That includes RTF, HTML and control characters.
 - Batches, revisions and the close leave a booklet as it is. Any round removes it once it has a poem that the judge may no longer have, as after a withdrawal, a conflict, a name that's listed later, or the poet or the judge being taken off the list. It doesn't return if the poem does.
 - It's also removed if it has a draft that has since been revised, and that would now be held for a name or a contact, or that `separate` has left out of its entry. Telling that takes a register that was saved since the booklet was made.
-- A booklet.txt that the judge has written or changed goes by the numbers that head its pages, and is left alone if it has none. One that the program isn't allowed to read is removed, and so is one that's 64 MiB larger than all the texts that have gone into booklets.
+- A booklet.txt that the judge has written or changed has the numbers that head its pages, and each entry whose name is anywhere in it, in UTF-8 or UTF-16, even with a digit after it. It's left alone if it has neither. One that the program isn't allowed to read is removed, and so is one that's 64 MiB larger than all the texts that have gone into booklets.
 - `booklet` checks that the judge is listed both before and after the settling time. If it can't write the booklet, it says why and exits with 1, and the report doesn't mention that.
 
 **Stopping the work**

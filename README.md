@@ -81,6 +81,8 @@ Later batches and revisions don't alter it, so **run `booklet` again after the c
 
 **A booklet is removed when its judge may no longer have one of its poems,** as after a withdrawal, a conflict or a name that you list later, or when `separate` shows that it has one poem under another's number. The report doesn't mention that. Run `booklet` again, and tell the judge if they've printed the old one.
 
+**Judges should keep their marks in another file,** since the whole booklet goes, marks and all. One that a judge has changed also counts as having each entry whose name, such as poem-48213, is anywhere in it. That's the limit: **a poem whose name the judge has deleted or altered can stay** after it's withdrawn.
+
 `booklet` writes nothing, and exits with 1, if the judge isn't listed or has no poems, the work is stopped, or there's trouble with that judge's folder. Trouble with another judge's folder only makes it exit with 1, so the booklet is there if it prints "booklet for".
 
 A text is never changed, so a poem that has a form feed takes more than one page, and could imitate another's heading. The copies show which numbers are real.
@@ -110,7 +112,7 @@ That's told by comparing the judges' copies with the poets' files, byte for byte
 - the poem is blank; or
 - the old register already has it as a revision, which you've separated since. It then replaces that entry again.
 
-Approvals that were made since the backup are lost too, so those poems are held again. A booklet that was made since then is still taken back with its poems, but not for a name in a draft that has been revised, or by `separate`, so make it again.
+Approvals that were made since the backup are lost too, so those poems are held again. A booklet that was made since then is still taken back with its poems, but not for a name in a draft that has been revised, or by `separate`, or for a poem under a marked heading whose number the register doesn't know. So make it again.
 
 ## What's found, and what isn't
 A poem is held for these details of its own poet, whatever their case, accents, spacing or punctuation, and whatever symbols stand beside them. If a released poem turns out to have one, it's taken back until it's approved.
@@ -173,7 +175,7 @@ A *round* reads the poets' folders, decides which poems are *assigned* to each j
 - A booklet is only written by a round that was asked for that judge's, after delivering their copies, and with no trouble noted for their folder.
 - It's made from each poem that's assigned to that judge, once, lowest number first, and from no other. Laying those out as pages is only tested.
 - It's written in a private subfolder, and only moved into that judge's folder once all of it has been written and synced.
-- When a round takes copies back without trouble, it removes the judge's booklet if it recognizes a page there whose number isn't assigned to them. Recognizing pages is only tested, and so is removing a booklet for an old draft's name or for `separate`. **A page can be missed once the judge has edited the booklet,** as by marking its heading or saving it with Windows line endings, so a withdrawn poem can stay there.
+- When a round takes copies back without trouble, it removes the judge's booklet if it recognizes a page there whose number isn't assigned to them. Recognizing pages, and the names in a changed booklet, is only tested. So is removing a booklet for an old draft's name or for `separate`.
 
 ## What's checked at run time
 When the register is read, it's refused if two entries share a number, or it's closed for only some of the poets. So is one that can't be decoded, as when it's cut short. **Other damage can go unnoticed,** and after the close, a text that has been altered in the register goes to the judges.

@@ -12,12 +12,10 @@ fn heading(number: Int) -> Text { "poem-{number}\n\n" }
 
 // Anything but plain text could garble the other poems on a printer.
 fn body(poem: Released) -> List<u8> {
-  if screening.is_plain_text(poem.text) {
-    poem.text
-  } else {
-    "See {copies.copy_name(poem.number)}\n".into_bytes()
-  }
+  if screening.is_plain_text(poem.text) { poem.text } else { referral(poem.number).into_bytes() }
 }
+
+fn referral(number: Int) -> Text { "See {copies.copy_name(number)}\n" }
 
 pub fn compose(poems: [Released]) -> List<u8> {
   poems.map(poem => concat([heading(poem.number), body(poem)])).join(page_break)
@@ -60,6 +58,45 @@ pub fn Archive.largest_booklet(self) -> Int {
 }
 
 pub data Page { number: Int, text: List<u8>, is_recalled: Bool }
+
+// Returns a page for each poem that a booklet counts as having. A judge can change anything, so one
+// that they've changed also has a blank page for each of the `issued` numbers that it names.
+pub fn Archive.poems_in(self, contents: [u8], issued: Set<Int>) -> List<Page> {
+  pages = @pages_of(contents)
+  if @is_as_written(contents, pages) { return pages }
+  named = numbers_named_in(contents, issued)
+  pages + named.map(number => Page { number, text: [], is_recalled: false })
+}
+
+fn Archive.is_as_written(self, contents: [u8], pages: [Page]) -> Bool {
+  are_known = pages.all(page => {
+    @texts.get(page.number)?.any(printed => printed.text == page.text) == true
+      or page.text == referral(page.number)
+  })
+
+  are_known
+    and pages.map(page => concat([heading(page.number), page.text])).join(page_break) == contents
+}
+
+// A name counts whatever is beside it, even a mark that starts with a digit.
+fn numbers_named_in(contents: [u8], issued: Set<Int>) -> Set<Int> {
+  // Without its zeros, a name in UTF-16 is the same as in UTF-8.
+  text = contents.filter(byte => byte != 0)
+  highest = issued.keys().max() else return Set()
+  var named = Set<Int>(), rest = text[..]
+  while rest.cut_bytes("poem-") is (_, some(after)) {
+    var number = 0
+    for byte in after {
+      number = 10 * number + (byte.to_digit(10) else break)
+      if not 0 < number <= highest { break }
+      if issued.has(number) { named.add(number) }
+    }
+
+    rest = after
+  }
+
+  named
+}
 
 // Reads a booklet back. A page that the judge has changed, or that was printed since the register
 // was backed up, runs to the next heading.

@@ -54,3 +54,22 @@ test "a judge's own file has no pages" {
   notes = each("", "poem-1: da iawn\n\n", "poem-\n\n", "\u{c}", "poem-{"9".repeat(30)}\n\n")
   expect Archive().pages_of(notes).is_empty()
 }
+
+fn Archive.numbers_in(self, contents: [u8]) -> List<Int> {
+  Set.of(@poems_in(contents, Set.of([1, 2, 12, 48213])).map(page => page.number)).keys().sorted()
+}
+
+test "a name in a poem only counts once the booklet has been changed" {
+  poems = [poem(1, "gweler poem-48213\n"), poem(2, each("dau", "\{\\rtf1 dau}"))]
+  var archive = Archive()
+  archive.add(poems)
+  edition = compose(poems)
+  expect archive.numbers_in(edition) == [1, 2]
+  changed = each(concat(["\n", edition]), concat([edition, "\n"]), edition.replace("gw", "Gw"))
+  expect archive.numbers_in(changed) == [1, 2, 48213]
+}
+
+test "only an entry's name counts, whatever follows it" {
+  expect Archive().numbers_in("poem-48214 poem-4821 poem-048213 48213 poem-") == []
+  expect Archive().numbers_in("poem-poem-48213{"9".repeat(30)}, poem-123") == [1, 12, 48213]
+}

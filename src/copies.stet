@@ -63,8 +63,8 @@ pub fn list_unknown(top: io.Folder, judge: Str, known: Set<Text>, printed: Archi
 
 // As with a copy, a booklet that can't be read is the judge's own.
 fn unknown_pages(top: io.Folder, judge: Str, known: Set<Text>, printed: Archive) -> List<Page> {
-  pages = read_booklet(top, "{folder_of(judge)}/{booklet.file_name}", printed) else return []
-  pages.filter(page => not known.has(copy_name(page.number)))
+  contents = read_booklet(top, "{folder_of(judge)}/{booklet.file_name}", printed) else return []
+  printed.pages_of(contents).filter(page => not known.has(copy_name(page.number)))
 }
 
 // Returns the paths of those of the judge's files that have exactly one of `texts`, under a number
@@ -92,30 +92,30 @@ pub fn find_texts(
   })
 }
 
-// Returns no pages if there's no booklet, and none if there's no telling what's in it.
-fn read_booklet(folder: io.Folder, path: Str, printed: Archive) -> List<Page>? {
+// Returns no bytes if there's no booklet, and none if there's no telling what's in it.
+fn read_booklet(folder: io.Folder, path: Str, printed: Archive) -> List<u8>? {
   if folder.stat(path)?.kind != :file { return [] }
-  contents = folder.read(path, printed.largest_booklet()) catch e {
+  folder.read(path, printed.largest_booklet()) catch e {
     if e.reason is :denied | :too_large { return none }
     fail e
   }
-
-  printed.pages_of(contents)
 }
 
 // Removes every copy that its judge shouldn't have, and any booklet that has such a poem. A failure
 // doesn't stop the other removals, and is added to `troubles`. The `unchecked` judges are left for
 // a later round, since one of their copies may be all that shows that the register is out of date.
+// `issued` has every entry's number.
 pub fn take_back(
   top: io.Folder,
   released: [Released],
   printed: Archive,
+  issued: Set<Int>,
   edit troubles: List<Trouble>,
   unchecked: Set<Text> = Set(),
 ) {
   claim every trouble in old troubles { troubles.has(trouble) }
-  claim before take_back_from(_, _, poems, texts, _) {
-    poems == released and identical(texts, printed)
+  claim before take_back_from(_, _, poems, texts, numbers, _) {
+    poems == released and identical(texts, printed) and identical(numbers, issued)
   }
 
   claim if succeeds {
@@ -131,7 +131,7 @@ pub fn take_back(
     }
 
     if unchecked.has(judge) { continue }
-    take_back_from(top, judge, released, printed, edit troubles) catch e {
+    take_back_from(top, judge, released, printed, issued, edit troubles) catch e {
       troubles.push(Trouble { judge, error: e })
     }
   }
@@ -146,6 +146,7 @@ fn take_back_from(
   judge: Str,
   released: [Released],
   printed: Archive,
+  issued: Set<Int>,
   edit troubles: List<Trouble>,
 ) {
   claim every trouble in old troubles { troubles.has(trouble) }
@@ -166,7 +167,7 @@ fn take_back_from(
   }
 
   // The same goes for a booklet, by the poems that the judge should have.
-  claim before take_back_booklet(_, kept, _) {
+  claim before take_back_booklet(_, kept, _, _) {
     every name: Text { kept.has(name) == is_due_to(judge, name, released) }
   }
 
@@ -194,7 +195,9 @@ fn take_back_from(
   }
 
   if names.has(booklet.file_name) {
-    take_back_booklet(folder, keep, printed) catch e { troubles.push(Trouble { judge, error: e }) }
+    take_back_booklet(folder, keep, printed, issued) catch e {
+      troubles.push(Trouble { judge, error: e })
+    }
   }
 
   // An interrupted delivery may have left a poem here that has since been withdrawn.
@@ -205,16 +208,19 @@ fn take_back_from(
 }
 
 // `keep` has the names of the copies that the judge should have.
-fn take_back_booklet(folder: io.Folder, keep: Set<Text>, printed: Archive) {
+fn take_back_booklet(folder: io.Folder, keep: Set<Text>, printed: Archive, issued: Set<Int>) {
   claim before io.Folder.remove(_, name, _) { name == booklet.file_name }
   claim if succeeds {
     (io.Folder.remove returned _)
-      != (last read_booklet returned some(pages)
-        and every page in pages { keep.has(copy_name(page.number)) and not page.is_recalled })
+      != (last read_booklet returned some(contents)
+        and every page in printed.poems_in(contents, issued) {
+          keep.has(copy_name(page.number)) and not page.is_recalled
+        })
   }
 
-  may_stay = read_booklet(folder, booklet.file_name, printed) is some(pages)
-    and pages.all(page => keep.has(copy_name(page.number)) and not page.is_recalled)
+  may_stay = read_booklet(folder, booklet.file_name, printed) is some(contents)
+    and printed.poems_in(contents, issued)
+      .all(page => keep.has(copy_name(page.number)) and not page.is_recalled)
   if not may_stay { folder.remove(booklet.file_name, durable: false) }
 }
 

@@ -49,7 +49,7 @@ pub fn run(folder: Path, inbox: Inbox, now: Moment, local: Zone, purpose: Purpos
   }
 
   // The judges' folders are made to match the decision.
-  claim before copies.take_back(_, poems, _, _, left) {
+  claim before copies.take_back(_, poems, _, _, _, left) {
     (last Register.release returned decided and decided == poems)
       and (last staleness.check returned skipped and identical(skipped, left))
   }
@@ -115,7 +115,8 @@ pub fn run(folder: Path, inbox: Inbox, now: Moment, local: Zone, purpose: Purpos
   released = register.release(competition, today, settled, arrived, unchecked.is_empty())
 
   // Copies are taken back first, so that a full disk can't hold up a withdrawal.
-  copies.take_back(top, released, register.printed, edit troubles, unchecked)
+  issued = Set.of(register.ledger.numbers.values())
+  copies.take_back(top, released, register.printed, issued, edit troubles, unchecked)
   office.save(register)
 
   var has_sent_batch = false
