@@ -1846,6 +1846,26 @@ test "however it's marked, a booklet stays just until it has a poem that its jud
   })
 }
 
+test "however it's marked, a booklet goes for a name in a revised draft, if it has that draft" (
+  marking: Marking,
+) with scenarios {
+  signed = "{tide}Morfran"
+  with_entrants(only_gwen, [("gwen/a.txt", signed), ("gwen/b.txt", mist)], () => {
+    edition = make_booklet("menna")
+    names = [entry_name(signed), entry_name(mist)]
+    save_booklet("menna", marking.apply(edition, names))
+    write_file("c/entries/gwen/a.txt", tide)
+    write_file("c/entrants.csv", only_gwen.replace("Tomos", "Morfran"))
+    once()
+    expect read_file_bytes("c/judges/menna/booklet.txt") is none
+
+    marked = marking.apply(make_booklet("menna"), names)
+    save_booklet("menna", marked)
+    once()
+    expect read_file_bytes("c/judges/menna/booklet.txt") == marked
+  })
+}
+
 test "a booklet is taken back by a register from before it, or if it can't be read" with scenarios {
   with_competition(() => {
     once()
