@@ -77,7 +77,7 @@
 **Booklets**
 - A booklet has "See poem-48213.txt", and a line break, for just the texts that screening holds as not plain UTF-8 text. That includes RTF, HTML and control characters.
 - Batches, revisions and the close leave a booklet as it is. Any round removes it once it has a poem that the judge may no longer have, as after a withdrawal, a conflict, a name that's listed later, or the poet or the judge being taken off the list. It doesn't return if the poem does.
-- It's also removed if it has a draft that has since been revised, and that would now be held for a name or a contact, or that `separate` has left out of its entry. Telling that takes a register that was saved since the booklet was made.
+- It's also removed if it has a draft that has since been revised, and that would now be held for a name or a contact, or that `separate` has left out of its entry. Telling that takes a register that was saved since the booklet was made, and a draft whose own bytes the judge hasn't changed, apart from their line endings.
 - A booklet.txt that the judge has written or changed has the numbers that head its pages, and each entry whose name is anywhere in it, in UTF-8 or UTF-16, even with a digit after it. It's left alone if it has neither. One that the program isn't allowed to read is removed, and so is one that's 64 MiB larger than all the texts that have gone into booklets.
 - `booklet` checks that the judge is listed both before and after the settling time. If it can't write the booklet, it says why and exits with 1, and the report doesn't mention that.
 

@@ -64,9 +64,26 @@ pub data Page { number: Int, text: List<u8>, is_recalled: Bool }
 pub fn Archive.poems_in(self, contents: [u8], issued: Set<Int>) -> List<Page> {
   pages = @pages_of(contents)
   if @is_as_written(contents, pages) { return pages }
-  named = numbers_named_in(contents, issued)
-  pages + named.map(number => Page { number, text: [], is_recalled: false })
+  unbroken = without_line_ends(contents)
+  pages + numbers_named_in(contents, issued).map(number => {
+    Page { number, text: [], is_recalled: @has_recalled_text(number, unbroken) }
+  })
 }
+
+// Of the texts that a poem has had, a changed booklet has the first and longest after its name.
+fn Archive.has_recalled_text(self, number: Int, unbroken: [u8]) -> Bool {
+  texts = @texts.get(number) else return false
+  if not texts.any(printed => printed.is_recalled) { return false }
+  page = unbroken.cut_bytes("poem-{number}").1 else return false
+  found = texts.filter_map(printed => {
+    text = without_line_ends(printed.text)
+    (try page.find_bytes(text), -text.size, printed.is_recalled)
+  })
+
+  found.min() is some((_, _, true))
+}
+
+fn without_line_ends(text: [u8]) -> List<u8> { text.filter(byte => byte is not '\r' | '\n' | 0) }
 
 fn Archive.is_as_written(self, contents: [u8], pages: [Page]) -> Bool {
   are_known = pages.all(page => {

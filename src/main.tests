@@ -1794,9 +1794,10 @@ type Format = unchanged | windows | old_mac | with_bom | unpaged | utf16_le | ut
 fn Marking.apply(self, edition: Str, names: [Text]) -> List<u8> {
   var text = copy edition
   for (spot, mark) in @marks {
+    // Digits alone would make a heading of another number, which the judge may not have.
     added = match mark {
-      :score(score) => "{score}"
-      :note(note) => note
+      :score(score) => "{score}/10"
+      :note(note) => "({note})"
     }
 
     match spot {
