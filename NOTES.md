@@ -1,7 +1,7 @@
 # Notes
 
 ## Open questions
-- **When a booklet has a poem that its judge may no longer have, should the whole booklet go?** The ticket has a booklet stay as it is, but rules 2, 5, 6 and 7 outrank that. So the file is removed, with no line in the report, and the secretary runs `booklet` again. The alternative is to cut that poem out, which would leave a file that differs from the judge's printout under the same name.
+None.
 
 ## Rules that must always hold
 1. A judge reads exactly the bytes that the poet sent, or nothing.
@@ -79,6 +79,7 @@
 - Batches, revisions and the close leave a booklet as it is. Any round removes it once it has a poem that the judge may no longer have, as after a withdrawal, a conflict, a name that's listed later, or the poet or the judge being taken off the list. It doesn't return if the poem does.
 - It's also removed if it has a draft that has since been revised, and that would now be held for a name or a contact, or that `separate` has left out of its entry. Telling that takes a register that was saved since the booklet was made, and a draft whose own bytes the judge hasn't changed, apart from their line endings.
 - A booklet.txt that the judge has written or changed has the numbers that head its pages, and each entry whose name is anywhere in it, in UTF-8 or UTF-16, even with a digit after it. It's left alone if it has neither. One that the program isn't allowed to read is removed, and so is one that's 64 MiB larger than all the texts that have gone into booklets.
+- The report asks for a new booklet after any booklet.txt that a round has removed, but not one that the judge has. An empty file, secretary/JUDGE.booklet-removed, remembers that, so restoring the register doesn't affect it. If the disk refuses even that file, the booklet still goes, and only that round reports the trouble.
 - `booklet` checks that the judge is listed both before and after the settling time. If it can't write the booklet, it says why and exits with 1, and the report doesn't mention that.
 
 **Stopping the work**

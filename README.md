@@ -79,7 +79,7 @@ A booklet has the poems that the judge has at that moment, lowest number first. 
 
 Later batches and revisions don't alter it, so **run `booklet` again after the close** if you want it to have the judged texts. That replaces any booklet.txt that's there.
 
-**A booklet is removed when its judge may no longer have one of its poems,** as after a withdrawal, a conflict or a name that you list later, or when `separate` shows that it has one poem under another's number. The report doesn't mention that. Run `booklet` again, and tell the judge if they've printed the old one.
+**A booklet is removed when its judge may no longer have one of its poems,** as after a withdrawal, a conflict or a name that you list later, or when `separate` shows that it has one poem under another's number. Until you make a new one, the report has "menna: booklet.txt was removed, so run booklet again" for the secretary, whenever that judge is listed and has poems. Tell the judge too, if they've printed the old one.
 
 **Judges should keep their marks in another file,** since the whole booklet goes, marks and all. One that a judge has changed also counts as having each entry whose name, such as poem-48213, is anywhere in it. That's the limit: **a poem whose name the judge has deleted or altered can stay** after it's withdrawn.
 

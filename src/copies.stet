@@ -4,6 +4,7 @@ import file_details
 import io
 import system { FileTime }
 import ./booklet { Archive, Page }
+import ./office { Office }
 import ./register { Released }
 
 const judges_folder = "judges"
@@ -110,11 +111,12 @@ pub fn take_back(
   released: [Released],
   printed: Archive,
   issued: Set<Int>,
+  office: Office,
   edit troubles: List<Trouble>,
   unchecked: Set<Text> = Set(),
 ) {
   claim every trouble in old troubles { troubles.has(trouble) }
-  claim before take_back_from(_, _, poems, texts, numbers, _) {
+  claim before take_back_from(_, _, poems, texts, numbers, _, _) {
     poems == released and identical(texts, printed) and identical(numbers, issued)
   }
 
@@ -131,7 +133,7 @@ pub fn take_back(
     }
 
     if unchecked.has(judge) { continue }
-    take_back_from(top, judge, released, printed, issued, edit troubles) catch e {
+    take_back_from(top, judge, released, printed, issued, office, edit troubles) catch e {
       troubles.push(Trouble { judge, error: e })
     }
   }
@@ -147,6 +149,7 @@ fn take_back_from(
   released: [Released],
   printed: Archive,
   issued: Set<Int>,
+  office: Office,
   edit troubles: List<Trouble>,
 ) {
   claim every trouble in old troubles { troubles.has(trouble) }
@@ -167,8 +170,8 @@ fn take_back_from(
   }
 
   // The same goes for a booklet, by the poems that the judge should have.
-  claim before take_back_booklet(_, kept, _, _) {
-    every name: Text { kept.has(name) == is_due_to(judge, name, released) }
+  claim before take_back_booklet(_, reader, kept, _, _, _) {
+    reader == judge and every name: Text { kept.has(name) == is_due_to(judge, name, released) }
   }
 
   claim if succeeds and troubles.size == (old troubles).size {
@@ -195,7 +198,7 @@ fn take_back_from(
   }
 
   if names.has(booklet.file_name) {
-    take_back_booklet(folder, keep, printed, issued) catch e {
+    take_back_booklet(folder, judge, keep, printed, issued, office) catch e {
       troubles.push(Trouble { judge, error: e })
     }
   }
@@ -208,8 +211,18 @@ fn take_back_from(
 }
 
 // `keep` has the names of the copies that the judge should have.
-fn take_back_booklet(folder: io.Folder, keep: Set<Text>, printed: Archive, issued: Set<Int>) {
-  claim before io.Folder.remove(_, name, _) { name == booklet.file_name }
+fn take_back_booklet(
+  folder: io.Folder,
+  judge: Str,
+  keep: Set<Text>,
+  printed: Archive,
+  issued: Set<Int>,
+  office: Office,
+) {
+  claim before io.Folder.remove(_, name, _) {
+    name == booklet.file_name and Office.add_reminder(judge: judge) called
+  }
+
   claim if succeeds {
     (io.Folder.remove returned _)
       != (last read_booklet returned some(contents)
@@ -221,7 +234,20 @@ fn take_back_booklet(folder: io.Folder, keep: Set<Text>, printed: Archive, issue
   may_stay = read_booklet(folder, booklet.file_name, printed) is some(contents)
     and printed.poems_in(contents, issued)
       .all(page => keep.has(copy_name(page.number)) and not page.is_recalled)
-  if not may_stay { folder.remove(booklet.file_name, durable: false) }
+  if may_stay { return }
+
+  // The reminder comes first, so that a crash can't lose it.
+  is_new = office.add_reminder(judge) catch _ {
+    // The booklet has to go anyway, and that may make room.
+    folder.remove(booklet.file_name, durable: false)
+    _ = office.add_reminder(judge)
+    return
+  }
+
+  folder.remove(booklet.file_name, durable: false) catch e {
+    if is_new and folder.exists(booklet.file_name) { office.drop_reminder(judge) }
+    fail e
+  }
 }
 
 // Writes the judge's copies that are missing or out of date, in the order of `released`.

@@ -4,6 +4,7 @@ import system { FakeDisk, FileTime }
 import unix { Metadata }
 import ./booklet { Archive }
 import ./ledger { EntryId }
+import ./office { Office }
 import ./register { Released }
 
 with Fs, Disk, FileInfo, FileControl = FakeDisk.new()
@@ -64,7 +65,7 @@ test "no time tells a new or revised copy from the others, even after a failed d
 
   Fs.time += 60_000_000_000
   var troubles = List<Trouble>()
-  take_back(top(), poems, Archive(), Set(), edit troubles)
+  take_back(top(), poems, Archive(), Set(), Office.open("c"), edit troubles)
   deliver(top(), "menna", poems)
   for name in names("menna") {
     details = details_of("menna/{name}")
@@ -111,7 +112,7 @@ test "whatever its mode, a folder is closed to others before it gets a copy" (mo
   expect details_of("menna").mode % 8 == 0 or not names("menna").has("poem-2.txt")
 
   var troubles = List<Trouble>()
-  take_back(top(), poems, Archive(), Set(), edit troubles)
+  take_back(top(), poems, Archive(), Set(), Office.open("c"), edit troubles)
   deliver(top(), "menna", poems)
   expect details_of("menna").mode == set_group | (mode & 0o770)
 }
@@ -123,7 +124,7 @@ test "a full disk delivers none of a batch" {
   expect not any_exist(top())
 
   var troubles = List<Trouble>()
-  take_back(top(), [], Archive(), Set(), edit troubles)
+  take_back(top(), [], Archive(), Set(), Office.open("c"), edit troubles)
   expect names("menna").is_empty() and troubles.is_empty()
 }
 
@@ -155,7 +156,14 @@ test "copies are taken back from every folder, even if one fails, and notes are 
   top().save("judges/menna/poem-1 notes.txt", "da iawn")
   file_details.chmod("c/judges/alun", 0o500)
   var troubles = List<Trouble>()
-  take_back(top(), [poem(2, "dau", ["alun", "menna"])], Archive(), Set(), edit troubles)
+  take_back(
+    top(),
+    [poem(2, "dau", ["alun", "menna"])],
+    Archive(),
+    Set(),
+    Office.open("c"),
+    edit troubles,
+  )
   expect names("menna") == ["poem-1 notes.txt", "poem-2.txt"]
   expect troubles.map(trouble => (trouble.judge, trouble.error.reason)) == [("alun", :denied)]
 }

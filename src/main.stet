@@ -38,6 +38,8 @@ claim never uses files except [
   copies.deliver,
   copies.take_back,
   copies.write_booklet,
+  Office.add_reminder,
+  Office.drop_reminder,
   Office.open,
   Office.save,
   Office.save_report,

@@ -1867,6 +1867,76 @@ test "however it's marked, a booklet goes for a name in a revised draft, if it h
   })
 }
 
+fn is_reminded_of(judge: Str) -> Bool {
+  report().contains("\n  {judge}: booklet.txt was removed, so run booklet again\n")
+}
+
+test "a booklet that was removed is in the report until there's a new one" with scenarios {
+  with_competition(() => {
+    tally = "2 released, 0 waiting for a batch, 0 for the secretary\n"
+    expect run_command("booklet c alun").stdout == "{tally}booklet for alun: 2 poems\n"
+    write_file("c/competition.json", rules.replace("gwen", "tegid"))
+    for _ in 0..2 { expect_round(released: 2, held: 1) }
+    expect is_reminded_of("alun")
+
+    // Neither another judge's booklet nor the judge's own file will do.
+    write_file("c/judges/alun/booklet.txt", "Nodiadau'r beirniad\n")
+    _ = make_booklet("menna")
+    expect is_reminded_of("alun") and not is_reminded_of("menna")
+    expect run_command("booklet c alun").stdout == "{tally}booklet for alun: 1 poem\n"
+    expect report().starts_with("{tally}\nEntries\n")
+    expect_round(released: 2, held: 0)
+  })
+}
+
+test "it's only there while the judge is listed and has poems" with scenarios {
+  with_entrants(only_gwen, [("gwen/a.txt", tide)], () => {
+    _ = make_booklet("menna")
+    if each(true, false) {
+      remove_file("c/entries/gwen/a.txt")
+      expect_round(released: 0, held: 0)
+    } else {
+      write_file("c/competition.json", unbatched.replace("menna", "eleri"))
+      expect_round(released: 1, held: 0)
+    }
+
+    write_file("c/entries/gwen/a.txt", tide)
+    write_file("c/competition.json", unbatched)
+    expect_round(released: 1, held: 1)
+    expect is_reminded_of("menna")
+  })
+}
+
+test "it isn't there if the judge removed the booklet, or it couldn't be removed" with scenarios {
+  with_competition(() => {
+    _ = make_booklet("menna")
+    remove_file("c/entries/tegid/mor.txt")
+    is_stuck = each(true, false)
+    if is_stuck {
+      main_host().run_function(() => file_details.chmod("c/judges/menna", 0o550))
+    } else {
+      remove_file("c/judges/menna/booklet.txt")
+    }
+
+    expect run_command("once c").exit_code == (if is_stuck { 1 } else { 0 })
+    expect (booklet_of("menna") is not none) == is_stuck and not is_reminded_of("menna")
+  })
+}
+
+test "it outlasts a full disk, and a booklet that can't be written" with scenarios {
+  with_competition(() => {
+    _ = make_booklet("menna")
+    remove_file("c/entries/tegid/mor.txt")
+    set_disk_fault(:full)
+    expect run_command("once c").exit_code == 1 and booklet_of("menna") is none
+    set_disk_fault(:ok)
+
+    write_file("c/judges/menna/booklet.txt/nodiadau", "da iawn")
+    expect run_command("booklet c menna").exit_code == 1 and is_reminded_of("menna")
+    expect_round(released: 1, held: 1)
+  })
+}
+
 test "a booklet is taken back by a register from before it, or if it can't be read" with scenarios {
   with_competition(() => {
     once()
@@ -1936,6 +2006,19 @@ test "whatever fails, a withdrawal takes the booklet back by the next run" with 
   })
 }
 
+// A disk that refuses even an empty file can't keep a reminder, and the booklet still has to go.
+test "no crash or full disk keeps the secretary from hearing of that" with scenarios {
+  set_time_limit(120s)
+  with_entrants(only_gwen, [("gwen/a.txt", tide), ("gwen/b.txt", mist)], () => {
+    _ = make_booklet("menna")
+    remove_file("c/entries/gwen/a.txt")
+    _ = simulate(only: [:crash, :power_loss, :disk_full], () => run_command("once c --settle 1s"))
+    power_loss()
+    expect_round(released: 1, held: 1)
+    expect booklet_of("menna") is none and is_reminded_of("menna")
+  })
+}
+
 test "a judge who keeps looking never sees part of a booklet" with scenarios {
   with_competition(() => {
     once()
@@ -2002,6 +2085,7 @@ type Model {
   seen: Set<(Judge, Poem)> = Set(),  // what each judge has ever had
   asked_for: Judge? = none,
   booklets: Map<Judge, Edition> = Map(),
+  lost_booklets: Set<Judge> = Set(),
 }
 
 data Edition { text: Text, poems: List<Poem> }
@@ -2080,11 +2164,14 @@ fn Model.run_and_check(edit self, is_closing_day: Bool) {
     had = allowed.filter(poem => @seen.has((judge, poem)))
     if asked_for == judge and not had.is_empty() {
       @booklets[judge] = Edition { text: booklet_from_copies(judge.name), poems: had }
+      _ = @lost_booklets.swap_remove(judge)
     } else if @booklets.get(judge)?.poems.all(poem => had.has(poem)) == false {
       _ = @booklets.swap_remove(judge)
+      @lost_booklets.add(judge)
     }
 
     expect booklet_of(judge.name) == @booklets.get(judge)?.text
+    expect is_reminded_of(judge.name) == (@lost_booklets.has(judge) and not had.is_empty())
   }
 
   expect Set.of(@names.values()).size == @names.size

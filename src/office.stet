@@ -61,3 +61,24 @@ pub fn Office.save_report(self, report: Str) {
   had = io.read(path) catch io.Error { reason: :missing, .. } { [] }
   if had != report.bytes { io.save_private(path, report) }
 }
+
+// An empty file says that a judge's booklet was removed. Unlike the register, that can be saved on
+// a full disk, which doesn't hold up a removal.
+const reminder_ending = ".booklet-removed"
+
+// Returns the judges whose booklets have been removed, and not written again.
+pub fn Office.reminders(self) -> List<Text> {
+  io.list_names("{@folder}/secretary")
+    .filter_map(name => copy try name.strip_suffix(reminder_ending))
+}
+
+// Returns whether it's new.
+pub fn Office.add_reminder(self, judge: Str) -> Bool {
+  is_new = not io.exists(@reminder_path(judge))
+  io.save_private(@reminder_path(judge), [])
+  is_new
+}
+
+pub fn Office.drop_reminder(self, judge: Str) { io.remove(@reminder_path(judge)) }
+
+fn Office.reminder_path(self, judge: Str) -> Path { "{@folder}/secretary/{judge}{reminder_ending}" }

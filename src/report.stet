@@ -1,6 +1,7 @@
 // The secretary's report. It ties numbers to poets, so it's only ever saved in the private folder.
 import printf
 import zone { Zone }
+import ./booklet
 import ./competition { Competition }
 import ./copies { Trouble }
 import ./inbox { Obstacle }
@@ -9,13 +10,14 @@ import ./portfolio { Entry, Held, Portfolio, Position }
 import ./register { Register, Released }
 import ./screening { Doubt, Screen }
 
-// Something in the poets' folders that wasn't taken in, or that keeps new poems waiting.
+// Something in the poets' folders that wasn't taken in, or in a judge's that needs the secretary.
 pub type Problem =
   | unlisted(poet: Text)
   | changing(poet: Text)
   | unreadable(poet: Text, reason: Text)
   | unread(poet: Text, file: Text, obstacle: Obstacle)
   | unchecked(judge: Text)
+  | booklet_removed(judge: Text)
 
 pub data Tally { released: Int = 0, waiting: Int = 0, needs_attention: Int = 0 }
 
@@ -97,6 +99,7 @@ fn describe_problem(problem: Problem) -> Text {
     :unreadable(poet, reason) => "{poet}: the folder can't be read: {reason}"
     :unread(poet, file, obstacle) => "{poet}/{file}: {describe_obstacle(obstacle)}"
     :unchecked(judge) => "judges/{judge}: can't be checked, so no new poem gets a number"
+    :booklet_removed(judge) => "{judge}: {booklet.file_name} was removed, so run booklet again"
   }
 }
 

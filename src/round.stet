@@ -49,7 +49,7 @@ pub fn run(folder: Path, inbox: Inbox, now: Moment, local: Zone, purpose: Purpos
   }
 
   // The judges' folders are made to match the decision.
-  claim before copies.take_back(_, poems, _, _, _, left) {
+  claim before copies.take_back(_, poems, _, _, _, _, left) {
     (last Register.release returned decided and decided == poems)
       and (last staleness.check returned skipped and identical(skipped, left))
   }
@@ -116,7 +116,7 @@ pub fn run(folder: Path, inbox: Inbox, now: Moment, local: Zone, purpose: Purpos
 
   // Copies are taken back first, so that a full disk can't hold up a withdrawal.
   issued = Set.of(register.ledger.numbers.values())
-  copies.take_back(top, released, register.printed, issued, edit troubles, unchecked)
+  copies.take_back(top, released, register.printed, issued, office, edit troubles, unchecked)
   office.save(register)
 
   var has_sent_batch = false
@@ -139,13 +139,20 @@ pub fn run(folder: Path, inbox: Inbox, now: Moment, local: Zone, purpose: Purpos
   // This can't wait for the next round, by when a judge may have read a copy and removed it.
   if has_sent_batch { office.save(register) }
 
-  all_problems = problems + unchecked.keys().map(judge => Problem.unchecked(judge))
-  Report { tally, text } =
-    report.write(competition, register, released, all_problems, troubles, local)
-  office.save_report(text)
+  // A booklet that can't be written is no part of the report, since no later round tries again.
+  reported = copy troubles
+  var booklet: Printing? = none
+  if purpose is :booklet(reader) {
+    booklet = print_booklet(top, reader, released, edit register, edit office, edit troubles)
+  }
 
-  :booklet(reader) = purpose else return Outcome { tally, troubles, booklet: none }
-  booklet = print_booklet(top, reader, released, edit register, edit office, edit troubles)
+  owed = office.reminders().filter(judge => released.any(poem => poem.judges.has(judge)))
+  all_problems = problems
+    + unchecked.keys().map(judge => Problem.unchecked(judge))
+    + owed.map(judge => Problem.booklet_removed(judge))
+  Report { tally, text } =
+    report.write(competition, register, released, all_problems, reported, local)
+  office.save_report(text)
   Outcome { tally, troubles, booklet }
 }
 
@@ -172,6 +179,7 @@ fn print_booklet(
   }
 
   claim if succeeds { (result is :written(_)) == (copies.write_booklet returned _) }
+  claim before Office.drop_reminder(_, name) { copies.write_booklet(judge: name) returned _ }
 
   if troubles.any(trouble => trouble.judge == judge) { return :prevented }
   poems = released.filter(poem => poem.judges.has(judge))
@@ -184,6 +192,7 @@ fn print_booklet(
     return :prevented
   }
 
+  office.drop_reminder(judge)
   :written(poems.size)
 }
 
