@@ -1236,6 +1236,35 @@ test "closing again changes nothing, and nor does reopening what's open" with sc
 const siglo = "{tide}a'r cychod bach yn siglo yn y bae\n"
 const cysgu = "{tide}a'r cychod bach yn cysgu yn y bae\n"
 
+test "an editor's backup isn't judged in place of the poem" with scenarios {
+  poems: [(Str, Str)] = [
+    ("gwen/mor.txt", siglo),
+    ("tegid/niwl.txt", mist),
+    ("tegid/dail.BAK", leaves),
+    ("tegid/seren.txt.old", "Seren fach uwch y cwm yn crynu\n"),
+    ("tegid/hwyr.doc", "Hwyr y dydd a haul ar fryn\n"),
+  ]
+  with_entrants(gwen_and_tegid, poems, () => {
+    expect_round(released: 2, held: 1)
+    longer = "{siglo}dan olau'r lloer\n"
+    write_file("c/entries/gwen/mor.bak", siglo)
+    write_file("c/entries/gwen/mor.txt", longer)
+    expect_round(released: 2, held: 1)
+
+    write_file("c/entries/gwen/mor.bak", longer)
+    write_file("c/entries/gwen/mor.txt", siglo)
+    if each(true, false) {
+      write_file("c/entrants.csv", gwen_and_tegid.replace("Mair", "Lloer"))
+    }
+
+    expect_round(released: 2, held: 1)
+    expect has_exactly("menna", [siglo, mist])
+
+    remove_file("c/entries/gwen/mor.txt")
+    expect_round(released: 1, held: 1)
+  })
+}
+
 fn expect_close(tally: Str) {
   expect run_command("close c --settle 10ms")
     == CommandResult { stdout: "{tally}\nentries are closed\n" }
