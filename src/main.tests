@@ -1265,6 +1265,43 @@ test "an editor's backup isn't judged in place of the poem" with scenarios {
   })
 }
 
+type BackupKind = bak | backup | old | orig | save
+data Editor { kind: BackupKind, capitals: [Bool; 6], keeps_txt: Bool }
+
+fn Editor.backup_path(self) -> Text {
+  var path = if @keeps_txt { "c/entries/gwen/mor.txt." } else { "c/entries/gwen/mor." }
+  for at, c in @kind.name.char_list() {
+    path.add(if @capitals[at] { "{c}".upper_ascii() } else { "{c}" })
+  }
+
+  path
+}
+
+// Which of a few endings the poem has each time that it's saved, and whether a round follows.
+type Saves = List<(Ending, Bool)> where it.size <= 5
+type Ending = Int where 1 <= it <= 3
+
+test "whatever her editor backs up, the judges have what the poet last saved" (
+  editor: Editor,
+  saves: Saves,
+) with scenarios {
+  with_entrants(only_gwen, [("gwen/mor.txt", sea)], () => {
+    var saved = copy sea
+    for (ending, is_read) in saves + [(1, true)] {
+      write_file(editor.backup_path(), saved)
+      saved = "{sea}\ndiwedd {ending}"
+      write_file("c/entries/gwen/mor.txt", saved)
+      if is_read {
+        expect_round(released: 1, held: 0)
+        expect has_exactly("menna", [saved])
+      }
+    }
+
+    remove_file("c/entries/gwen/mor.txt")
+    expect_round(released: 0, held: 0)
+  })
+}
+
 fn expect_close(tally: Str) {
   expect run_command("close c --settle 10ms")
     == CommandResult { stdout: "{tally}\nentries are closed\n" }
