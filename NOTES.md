@@ -37,8 +37,8 @@ None.
 - An approval covers that text and the doubts shown. If the secretary later lists a name that's in a released poem, the copies are taken back until it's approved.
 - Nothing is shown from a folder that isn't in entrants.csv, so removing a row takes back that poet's copies.
 - Links, subfolders, files that are open for writing, and files over `largest_poem_bytes` in competition.json (1 MiB unless it's set) are reported and not read. Linux only tells root that another user's file is open, so otherwise an upload that stalls for the settling time is read as it stands.
-- Names that begin with . or ~$, or end in ~, .tmp, .part, .filepart or .crdownload, are ignored. So are desktop.ini, Thumbs.db and names that end in :Zone.Identifier, in any case, and one that's already an entry is withdrawn.
-- A new text that's only in files whose names don't end in .txt, in any case, is held until it's approved or renamed. Once a text has been accepted its name doesn't matter, even if it's withdrawn and comes back, but each revision is a new text.
+- Names that begin with . or ~$, or end in ~, .tmp, .part, .filepart or .crdownload, are ignored. So are desktop.ini, Thumbs.db and names that end in :Zone.Identifier, .bak, .backup, .old, .orig or .save, in any case. A draft that's only in such a file counts as removed.
+- A new text that's only in files whose names don't end in .txt, in any case, is held until it's approved or renamed. Once a text has been accepted any name that isn't ignored will do, even if it's withdrawn and comes back, but each revision is a new text.
 
 **Revisions and withdrawals**
 - A new file revises an entry if 60% of their pairs of neighboring words match, and that's true of no other entry. It's a second entry if it shares under 20% of the shorter text's pairs with each one. Otherwise it's held.

@@ -97,6 +97,8 @@ A text is never changed, so a poem that has a form feed takes more than one page
 
 The program keeps its files in secretary/ private, and closes each judge's folder to all but its owner and group. If it isn't allowed to close one, it reports that and delivers nothing there until you do, by `chmod o=`. The other permissions are yours to set: **give a judge their own folder and nothing else.**
 
+An editor's backups are ignored if their names end in ~, .bak, .backup, .old, .orig or .save, in any case. **A backup under any other name can count as a draft,** and be judged in place of the poem, or keep it from being withdrawn.
+
 **Don't rename a poet's folder.** Their poems would be withdrawn, and entered again under new numbers.
 
 It can't recognize a poet's style or an acrostic, or take back a copy that a judge has printed or saved under another name. A judge who keeps watch sees when a batch or a revision comes, and so does one who reads the files' birth times or inode numbers, which Linux doesn't let a program set. Those don't show the order of arrival within a batch. NOTES.md has the finer rules.

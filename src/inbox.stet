@@ -225,6 +225,7 @@ fn mark_of(folder: io.Folder, name: Str) -> Mark? {
 }
 
 const scratch_endings: List<Text> = ["~", ".tmp", ".part", ".filepart", ".crdownload"]
+const backup_endings: List<Text> = [".bak", ".backup", ".old", ".orig", ".save"]
 
 // Editors, upload programs and Windows make these files.
 fn is_scratch(name: Str) -> Bool {
@@ -232,6 +233,7 @@ fn is_scratch(name: Str) -> Bool {
   name.starts_with(".")
     or name.starts_with("~$")
     or scratch_endings.any(ending => name.ends_with(ending))
+    or backup_endings.any(ending => lowered.ends_with(ending))
     or lowered is "desktop.ini" | "thumbs.db"
     or lowered.ends_with(":zone.identifier")
 }

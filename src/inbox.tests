@@ -52,9 +52,10 @@ test "files come oldest first, and scratch files are left out" {
   expect settled().gwen() == :settled([upload("b.txt", "dau"), upload("a.txt", "un")], [])
 }
 
-test "a file that Windows makes is left out, in any case" (capitals: [Bool; 24]) {
+test "a backup or a file that Windows makes is left out, in any case" (capitals: [Bool; 24]) {
   var name = ""
-  for at, c in each("desktop.ini", "thumbs.db", "a.txt:zone.identifier").char_list() {
+  spelling = each("desktop.ini", "thumbs.db", "a.txt:zone.identifier", "a.bak", "a.txt.backup")
+  for at, c in spelling.char_list() {
     name.add(if capitals[at] { "{c}".upper_ascii() } else { "{c}" })
   }
 

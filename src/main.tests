@@ -551,7 +551,7 @@ test "a stray file isn't judged, and doesn't fill a batch" with scenarios {
     expect_round(released: 0, held: 0, waiting: 1)
 
     write_file("c/entries/gwen/sync.log", "uploaded one file, no errors\n")
-    write_file("c/entries/gwen/mor.bak", tide)
+    write_file("c/entries/gwen/mor.doc", tide)
     expect_round(released: 0, held: 1, waiting: 1)
     expect report().contains("gwen/sync.log: held as {code_for("gwen/")}: isn't named .txt\n")
 
@@ -588,7 +588,7 @@ const earlier_register = """
 test "an earlier register keeps its numbers and approvals, but not a stray entry" with scenarios {
   poems: [(Str, Str)] = [
     ("gwen/desktop.ini", "[.ShellClassInfo]\n"),
-    (each("gwen/mor", "gwen/mor.bak"), "Y môr\n"),
+    (each("gwen/mor", "gwen/mor.doc"), "Y môr\n"),
     ("gwen/a.txt", "gan Gwen\n"),
   ]
   with_entrants(only_gwen, poems, () => {
@@ -600,6 +600,24 @@ test "an earlier register keeps its numbers and approvals, but not a stray entry
       == Map.of_pairs([("poem-99272.txt", "Y môr\n"), ("poem-97161.txt", "gan Gwen\n")])
     expect report().contains("desktop.ini is poem-96586.txt, withdrawn\n")
     expect not is_reported_closed()
+  })
+}
+
+// This was saved while a backup could be a draft. It has "mor.bak (revises mor.txt)".
+const register_with_backup = """
+  hN5KnOjw8lX9gbp9YGJEZ3dlboaJSw+gf6iVt1zsq+3gYGACYKEEWUe/Yi116qAAhCdHypvY86n9AAJXdW4gZGF1IHRy
+  aSBwZWR3YXIKcHVtcApHbW9yLmJhawChBCdHypvY86n9AAFSdW4gZGF1IHRyaSBwZWR3YXIKR21vci50eHSEujmdTnhS
+  HXZigpJWRd1EZ3dlbgAazIQBYkVtZW5uYWEazIQBYhrMhAGCklZF3URnd2VuAGDg
+  """
+
+test "a draft that's already in a backup counts as removed" with scenarios {
+  poem = "un dau tri pedwar\n"
+  with_entrants(only_gwen, [("gwen/mor.bak", "{poem}pump\n")], () => {
+    restore(codec.from_base64(register_with_backup) else panic("that's base64"))
+    has_poem = each(true, false)
+    if has_poem { write_file("c/entries/gwen/mor.txt", poem) }
+    expect_round(released: if has_poem { 1 } else { 0 }, held: 0)
+    if has_poem { expect name_of(poem) == "poem-99532.txt" }
   })
 }
 
