@@ -402,6 +402,27 @@ test "so does a web address, a handle or a street that's listed after a label" w
   with_entrants(list, poems, () => expect_round(released: 0, held: 3))
 }
 
+test "so does a part of a web address that has a port, a ~ or a %" with scenarios {
+  list = """
+    folder,names,contacts
+    gwen,Gwen Tomos,https://example.org/~barddllyn
+    tegid,Tegid Huws,https://example.org:8080/hafodwen
+    nest,Nest Prys,https://example.org/si%C3%B4n/eosnefyn
+    """
+  evening = "Hwyr y dydd a haul ar fryn\n"
+  poems: [(Str, Str)] = [
+    ("gwen/mor.txt", "{tide}barddllyn\n"),
+    ("tegid/niwl.txt", "{mist}hafodwen\n"),
+    ("nest/dail.txt", "{leaves}eosnefyn\n"),
+    ("nest/seren.txt", "Seren fach uwch y cwm yn crynu\nSiôn\n"),
+    ("nest/hwyr.txt", evening),
+  ]
+  with_entrants(list, poems, () => {
+    expect_round(released: 1, held: 4)
+    expect has_exactly("menna", [evening])
+  })
+}
+
 test "so does a postcode or a town that's listed with no comma between them" with scenarios {
   list = "folder,names,contacts\ngwen,Gwen Tomos,\"3 Stryd Fawr, Nefyn LL53 6HD\"\n"
   district = "Hwyl goch ymhell o gychod\nLL53\n"
