@@ -241,6 +241,55 @@ test "every number, handle and address in a contact is found, in any layout" (ce
   expect screen.doubts("Y môr {link}'r mynydd\n1 Mawrth 2027, example.org\n") == []
 }
 
+table Origin | spelling: Str {
+  bare       | "example.org"
+  bare_port  | "www.example.org:8080"
+  bare_ipv4  | "192.0.2.1"
+  secure     | "HTTPS://example.org"
+  with_port  | "http://example.org:8080"
+  with_login | "ftp://gwestai:x@example.org"
+  one_word   | "http://localhost"
+  ipv6       | "https://[2001:db8::1]:8080"
+}
+
+// A part of a path as it's listed, and as a poet might sign with it.
+table Segment | spelling: Str              | signature: Str {
+  plain       | "barddllyn"                | "barddllyn"
+  escaped     | "si%C3%B4n"                | "Siôn"
+  as_escaped  | "ll%c5%b7r"                | "ll%c5%b7r"
+  spaced      | "eos%20nefyn"              | "Eos Nefyn"
+  all_escaped | "%D0%98%D0%B2%D0%B0%D0%BD" | "Иван"
+  latin1      | "gl%E2n"                   | "glân"
+  stray_sign  | "100%t%C3%A2n"             | "100% tân"
+  with_symbol | "awen%E2%84%A2"            | "awen"
+  bracketed   | "hafod_(wen)"              | "Hafod Wen"
+}
+
+// A part may start with any of these. They're all that an address can have, and one that it can't.
+const address_marks = "~!$&'()*+,;=:@-._🌊"
+
+type Segments = List<(Segment, u8?)> where 1 <= it.size <= 4
+
+test "each part of a path is found, whatever else the address has" (
+  origin: Origin,
+  segments: Segments,
+  before: (Remark, Gap)?,
+  after: (Gap, Cell),
+) {
+  marks = address_marks.char_list()
+  path = segments.map(((segment, mark)) => {
+    "/{mark.map(at => "{marks[Int(at) % marks.size]}") else ""}{segment.spelling}"
+  })
+
+  label = before.map(((remark, gap)) => remark.spelling + gap.spelling) else ""
+  tail = each("", "/", "?iaith=cymraeg", "#brig")
+  contact = "{label}{origin.spelling}{path.join("")}{tail}{after.0.spelling}{spell_cell(after.1)}"
+  for (segment, _) in segments { expect is_held_by(contact, "Y môr\n{segment.signature}\n") }
+
+  // The rest of an address says nothing about the poet.
+  expect not is_held_by("{origin.spelling}{path.join("")}{tail}", "iaith, cymraeg, brig")
+}
+
 test "a label doesn't hide what follows it" (remark: Remark, before: Cell, after: Cell) {
   label = each("cyfeiriad: ", "Ffugenw:", "Tŷ haf ：")
   contact = "{spell_cell(before)},{label}{remark.spelling},{spell_cell(after)}"
