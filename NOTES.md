@@ -31,6 +31,7 @@ None.
 - So does a name of two or more words that's all inside one longer word, which only a space ends, and so do its first and last words together, leaving out initials and particles. Either may begin with a mutation, so "olwentomos" holds Gwen Tomos's poem. "Parry-Jones" counts both as one word and as two. Bare initials, such as "G. T.", aren't such a name. A name that's listed with commas, slashes or brackets is also looked for piece by piece, and with its pieces reversed, as "Tomos, Gwen" needs.
 - So does a listed contact, or a line of an address. A whole British postcode in a contact is also read as if it had commas around it. Only the poet's own details are looked for.
 - So does each e-mail address in a contact, whatever stands around it, or the part of it before the @, or the two words on either side of the @ together.
+- So does each part of a web address's path, or the start of one up to a mark such as a comma. An escape that isn't UTF-8 is read as Latin-1.
 - So do any six digits in a row from a contact or a name, disregarding spaces and punctuation in both.
 - A symbol such as ™ beside a name or a contact doesn't hide it, in the poem or in the list.
 - A blank file is held, and so is one that isn't plain UTF-8 text. If it's approved, it goes out unchanged.

@@ -124,7 +124,7 @@ A poem is held for these details of its own poet, whatever their case, accents, 
 | A name | Any word of it, mutated or not, and words of it that are run together, as in OBrien or ParryJones. All of a name of two or more words, or its first and last, mutated or not, even inside a longer word, as in gwentomospoetry.com | Any other part of it that has letters joined on, as in "gwenyn", or "gwenmairbardd" for Gwen Mair Tomos. A single letter, or a particle such as "ap". A nickname or a misspelling |
 | A phone number | Any six digits in a row from a contact | Fewer digits, unless they're the whole contact. A number that's written in words, or with letters among its digits |
 | An e-mail address | The address or the part before its @, whatever stands around it in the contact | Its domain alone. The part before the @ inside a longer word, or on its own if a label is joined to it in the list, as in e-bost-awen@example.org |
-| A web address or an @handle | The handle, the address's host or a part of its path, wherever it is in the contact | One that's inside a longer word, or has a label joined to it in the list. A part of a path that's under three letters |
+| A web address or an @handle | The handle, the address's host or a part of its path, wherever it is in the contact and whatever else the address has. A part with % escapes is also found as the letters that they stand for | One that's inside a longer word, or has a label joined to it in the list. A part of a path that's under three letters. A query, such as ?user=awen. What follows a space or a semicolon, which end an address, so write those as %20 and %3B |
 | Any other contact | All of it, a whole British postcode, or a part between commas, line breaks or postcodes, with or without a label that ends in a colon | Anything less, such as half of a postcode, or a town that has no comma between it and the street |
 
 Lookalike letters aren't found, such as small capitals or a Cyrillic "е" in a Latin name.

@@ -100,6 +100,9 @@ test is_held_by {
   "Nefyn LL53 6HDX", "Nefyn"                                    => false
   "Nefyn XLL53 6HD", "Nefyn"                                    => false
   "ab12cd@example.org", "example.org"                           => false
+  "awen77@example.org/ffôn", "ffôn"                             => false
+  "https://example.org:8080/~in/awen", "8080 in"                => false
+  "example.org/gl%E2n—ffôn", "glân"                             => true
   "Blwch P.O. 12", "pan bo'r nos"                               => false
 }
 
