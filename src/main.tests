@@ -1769,6 +1769,42 @@ test "a booklet is taken back with any of its poems" with scenarios {
   })
 }
 
+fn rename(from: Str, to: Str) {
+  main_host().run_function(() => io.rename("c/entries/gwen/{from}", "c/entries/gwen/{to}"))
+}
+
+type Hindrance = signed | unrelated | late | too_large | denied
+
+test "renaming a file doesn't withdraw its poem, though its revision is held or unread"
+    with scenarios {
+  with_entrants(only_gwen, [("gwen/mor.txt", siglo)], () => {
+    write_file("c/competition.json", unbatched.replace(": 1,", `: 1, "largest_poem_bytes": 99,`))
+    edition = make_booklet("menna")
+    hindrance = each(Hindrance.all)
+    if hindrance is :late { close_entries() }
+    write_file("c/entries/gwen/mor.txt", match hindrance {
+      :signed => "{siglo}gan Gwen\n"
+      :unrelated => mist
+      :late | :denied => cysgu
+      :too_large => siglo.repeat(2)
+    })
+
+    if hindrance is :denied {
+      main_host().run_function(() => file_details.chmod("c/entries/gwen/mor.txt", 0))
+    }
+
+    expect_round(released: 1, held: 1)
+    for (from, to) in [("mor.txt", "y-mor.txt"), ("y-mor.txt", "mor"), ("mor", "mor.txt")] {
+      rename(from, to)
+      expect_round(released: 1, held: 1)
+      expect has_exactly("menna", [siglo]) and booklet_of("menna") == edition
+    }
+
+    rename("mor.txt", "mor.old")
+    expect_round(released: 0, held: 0)
+  })
+}
+
 test "a booklet stays when a poem that isn't in it is withdrawn" with scenarios {
   with_entrants(only_gwen, [("gwen/a.txt", tide)], () => {
     edition = make_booklet("menna")
