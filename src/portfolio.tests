@@ -705,3 +705,44 @@ test "whatever a poet does after the close, only an approval changes what's judg
     }
   }
 }
+
+// A shift gives each file another's name, and an ending gives it a new one.
+fn renamed(files: [(Text, Text)], names: Names) -> List<(Text, Text)> {
+  files.map(((file, text)) => ("{(Int(file[0]) + names.shift) % 4}{names.ending}", copy text))
+}
+
+data Names { shift: Small, ending: Small }
+
+// What's judged, and what's held and why.
+fn Portfolio.outcome(self) -> (List<Text>, List<Text>) {
+  (@texts(), @held.map(held => held.code("gwen")))
+}
+
+// A turn, and what the files are then called.
+type Renamings = List<(Turn, Names)> where it.size <= 10
+
+test "renaming files makes no difference, then or later" (history: Renamings, close: Small?) {
+  var written: List<(Text, Text)> = [("a", verses(0, 4)), ("b", verses(1000, 4))]
+  var names = Names { shift: 0, ending: 0 }
+  var kept = Portfolio(), moved = Portfolio()
+  kept.see_all(written)
+  moved.see_all(renamed(written, names))
+  for at, (turn, next_names) in history {
+    turn.apply(edit written)
+
+    // Each file's text is its own, since with copies there's no telling which has which name.
+    files = written.map(((file, text)) => (copy file, "{text}\n{file}"))
+    for now in [names, next_names] {
+      kept.see_all(files)
+      moved.see_all(renamed(files, now))
+      expect moved.outcome() == kept.outcome()
+    }
+
+    names = next_names
+    _ = (kept.answer(turn), moved.answer(turn))
+    if close == at {
+      kept.close(noon)
+      moved.close(noon)
+    }
+  }
+}
