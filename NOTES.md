@@ -23,6 +23,7 @@ None.
 12. Closing never takes an accepted entry away, or keeps its poet from withdrawing it.
 13. A new booklet has each of that judge's poems once, under its own number, and no other poem.
 14. A judge never sees a half-written booklet.
+15. Renaming a file never withdraws a poem, unless the new name is ignored.
 
 ## Other rules
 **Holding**
@@ -50,6 +51,8 @@ None.
 - An exact copy or a rename changes nothing.
 - While entries are open, the draft that was sent last is the one that's judged, or of those that arrive together, the one modified last. If it's removed, the one before it returns. The drafts of a withdrawn poem count as sent when they come back.
 - While an overwritten file is held or can't be read, its last accepted text stands. So do the entries of a folder that can't be read.
+- It still stands once a round has read that held or late text, while that's in the folder under any name that isn't ignored. The renamed file then counts as the overwritten one, and its old name is free. But a new text under the old name that's a 20% match still counts as overwriting the poem. If the accepted text itself comes back, the held one is sorted like any new file.
+- A file that can't be read is followed through a rename by its inode, size and date. One that's both renamed and changed between two rounds counts as a new file.
 - A revision, or a withdrawn poem that comes back, goes at once to the judges who had it.
 - A withdrawn poem's last drafts are kept for as long as the register is, so that it gets its number back if it returns.
 - A poet's folder settles as a whole. Until it has, its withdrawals wait, and its poems join no batch.
@@ -59,7 +62,7 @@ None.
 - The close is at the end of `close`'s own round, so after its settling time. What was last read from a folder that's changing, unreadable or unlisted stands.
 - An entry's judged text is its current draft at the close, even if it's waiting for a batch, or screening has taken it back. Any other text that would become an entry or change one is late, whatever its file's date.
 - If the judged draft is removed, it stands while an earlier one remains, and the latest of those is held as late. Each draft that comes back of a withdrawn poem is held as late, unless the judged text is back too. A poem that was withdrawn at the close has no judged text.
-- A poet who swaps their file for a revision under another name has removed every accepted draft, so the poem is withdrawn, and the revision is held as late. Approving it, or putting the judged text back, returns the poem under its number.
+- A poet who swaps their file for a revision that no round has read under the old name has removed every accepted draft, so the poem is withdrawn, and the revision is held as late. Approving it, or putting the judged text back, returns the poem under its number.
 - `approve` takes no `--new` or `--revises` for a late text that's already a draft of an entry.
 - A text that was held at the close isn't late, even if it goes away and comes back, or was approved too recently to have been taken in. If its reasons lapse without approval, it's late from then on.
 - A late text that's approved becomes the judged text, even over one that was sent after it. That approval lets it in once, so it's late again if it has been replaced and would return.

@@ -68,8 +68,8 @@ Each entry's current draft at the close is its judged text, even if it's waiting
 |-|-|
 | A new poem or a revision comes, or a poem that was withdrawn at the close returns | It's late. The judges keep the judged text |
 | The judged draft is removed, and an earlier one remains | The judged text stands, and the earlier one is late |
-| Every accepted draft is removed | The poem is withdrawn, **even if a late revision is there under another name.** It returns under its number if its judged text does |
-| The judged text is renamed or copied | Nothing |
+| Every accepted draft is removed | The poem is withdrawn, **even if a late revision is there,** unless a round has read that under the accepted draft's name. It returns under its number if its judged text does |
+| The judged text, or a late revision that has overwritten it, is renamed or copied | Nothing |
 | A text that was held at the close is still held | It isn't late, and its code still works. If its reasons lapse without approval, it's late, and has a new code |
 
 Screening, conflicts, new judges, `separate` and batches go on as before, so a small batch still waits for closing day.
@@ -139,6 +139,8 @@ A new file revises an entry if it's a close match, and is held as "may revise en
 
 The report shows which file revises which, and `separate` undoes a wrong match, unless the file was overwritten. Drafts that have been accepted aren't sorted again.
 
+While a revision that overwrote its poem is held, the judges keep the last accepted text, even if the poet then renames the file.
+
 ## What's proved
 A *round* reads the poets' folders, decides which poems are *assigned* to each judge, and makes the judges' folders match. Three gaps are shared by the rules below:
 - **They trust the register.** Restoring an old one can undo them, and so can losing it or damaging it. See "What's checked at run time".
@@ -158,7 +160,7 @@ A *round* reads the poets' folders, decides which poems are *assigned* to each j
 - A poem counts as given only if its delivery succeeded, or it was sent and then found in the judge's folder. Finding it there is only tested.
 - From closing day, each entry in a settled folder that isn't held or withdrawn is assigned to every judge who may read it. The exception is a listed judge's folder that can't be checked: that judge may have to wait, and so may any entry that has no number yet. That only a conflict keeps a listed judge from reading a poem is only tested.
 - Poems are handed over for delivery in the order of their numbers. That the numbers are random, and that the copies are made in that order, is only tested.
-- Once a folder has been taken in, an entry is withdrawn if none of its drafts is still there, either by its text or by its file's name. An entry whose current text is there stays in.
+- Once a folder has been taken in, an entry is withdrawn if none of its drafts is still there, either by its text or by its file's name. An entry whose current text is there stays in. Following a file that's renamed while its revision is held or can't be read is only tested.
 
 **The close**
 - While the entries are closed, no poem is added and no entry's judged text changes, except by `separate`, or to a text that the secretary has approved. That includes a poem that was withdrawn at the close, and a poet who's listed later.

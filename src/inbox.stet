@@ -7,7 +7,7 @@ import file_details
 import io
 import system { FileKind, FileTime, FsError }
 import ./competition { Competition, Mistake }
-import ./portfolio { Upload }
+import ./portfolio { Stamps, Upload }
 
 pub const entries_folder = "entries"
 
@@ -151,6 +151,12 @@ pub fn Inbox.read_folder(self, top: io.Folder, poet: Str, largest_poem_bytes: In
   }
 
   if list_folder(entries, poet) == listing { :settled(uploads, unread) } else { :changing }
+}
+
+// An inode alone won't do, since a new file can get a removed one's.
+pub fn Inbox.stamps(self, poet: Str) -> Stamps {
+  some(:files(marks)) = @folders.get(poet)?.listing else return Map()
+  Map.of(marks, mark => (copy mark.name, "{mark.inode} {mark.size} {mark.modified}"))
 }
 
 // Returns what's in the poet's files just now, settled or not, so it's only fit for comparing.

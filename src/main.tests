@@ -1805,6 +1805,22 @@ test "renaming a file doesn't withdraw its poem, though its revision is held or 
   })
 }
 
+test "a file that can't be read only keeps a poem in if it's that poem's file" with scenarios {
+  with_entrants(only_gwen, [("gwen/mor.txt", tide)], () => {
+    once()
+    is_renamed = each(true, false)
+    if is_renamed {
+      rename("mor.txt", "llun.jpg")
+    } else {
+      remove_file("c/entries/gwen/mor.txt")
+      write_file("c/entries/gwen/llun.jpg", "x".repeat(tide.size))
+    }
+
+    main_host().run_function(() => file_details.chmod("c/entries/gwen/llun.jpg", 0))
+    expect_round(released: if is_renamed { 1 } else { 0 }, held: 1)
+  })
+}
+
 test "a booklet stays when a poem that isn't in it is withdrawn" with scenarios {
   with_entrants(only_gwen, [("gwen/a.txt", tide)], () => {
     edition = make_booklet("menna")

@@ -11,7 +11,16 @@ pub data Upload { file: Text, text: List<u8> }
 
 // A text that was accepted. A text that the poet sent later has a higher `arrival`.
 // After the close, a judged draft can outlast its file, and then has no hold on that name.
-pub data Draft { file: Text, text: List<u8>, arrival: Int, is_removed: Bool = false }
+pub data Draft {
+  file: Text,
+  text: List<u8>,
+  arrival: Int,
+  is_removed: Bool = false,
+  overwritten_by: List<Text> = [],  // the digests of the held texts that were read from its file
+}
+
+// What a rename leaves alone in each of a folder's files, by name. It tells one that can't be read.
+pub type Stamps = Map<Text, Text>
 
 // A poem. A withdrawn one keeps its last drafts, so that they're known again if they come back.
 pub data Entry {
@@ -42,6 +51,7 @@ pub type Portfolio {
   pub readonly entries: List<Entry> = [],
   held: List<Held> = [],
   arrivals: Int = 0,
+  stamps: Stamps = Map(),  // from when the folder was last taken in
   // The secretary's decisions, by the digests of their texts. A ruling is dropped once it's used.
   waived: Map<Text, List<Doubt>> = Map(),
   rulings: Map<Text, Kinship> = Map(),
@@ -168,7 +178,13 @@ pub fn Portfolio.reopen(edit self) { @deadline = none }
 
 // Brings the entries up to date with a settled folder. `uploads` are oldest first, and `unread`
 // names the files that are there but couldn't be read.
-pub fn Portfolio.take_in(edit self, uploads: [Upload], unread: [Text], screen: Screen) {
+pub fn Portfolio.take_in(
+  edit self,
+  uploads: [Upload],
+  unread: [Text],
+  screen: Screen,
+  stamps: Stamps = Map(),
+) {
   // An entry is withdrawn unless its text, or a file of its name, is still in the folder. After the
   // close, an earlier draft's will do.
   claim every entry in @entries {
@@ -206,6 +222,7 @@ pub fn Portfolio.take_in(edit self, uploads: [Upload], unread: [Text], screen: S
   new_texts = arrived.filter(draft => not @has_text(draft.text))
   old_texts = arrived.filter(draft => @has_text(draft.text))
   @find_drafts(uploads, arrived)
+  @follow_overwritten_files(uploads, Leftovers { arrived, unread, stamps })
   @sort(new_texts, screen)
   prove every draft in new_texts { uploads.map(upload => upload.text).has(draft.text) }
   prove gains_only(old @entries, @entries, uploads.map(upload => upload.text))
@@ -240,6 +257,31 @@ fn Portfolio.find_drafts(edit self, uploads: [Upload], arrived: [Draft]) {
       entry.bring_back(arrived)
     }
   }
+}
+
+// The files that don't have an entered text.
+type Leftovers { arrived: [Draft], unread: [Text], stamps: read Stamps }
+
+// Follows the files that have been renamed since a held or unread text took a draft's place.
+fn Portfolio.follow_overwritten_files(edit self, uploads: [Upload], now: Leftovers) {
+  claim @entries.size == (old @entries).size
+    and every position, was in old @entries { @entries[position].is_renamed(was) }
+
+  for edit entry in @entries {
+    if entry.is_withdrawn { continue }
+    entry.current.follow_file(uploads, now, @held, @stamps)
+    for edit draft in entry.earlier { draft.follow_file(uploads, now, @held, @stamps) }
+  }
+
+  @stamps = now.stamps
+}
+
+// It has the same texts and the same standing, whatever their files are called.
+spec fn Entry.is_renamed(self, was: Entry) -> Bool {
+  @current.text == was.current.text
+    and @is_withdrawn == was.is_withdrawn
+    and @was_withdrawn_after_close == was.was_withdrawn_after_close
+    and every text: List<u8> { @holds(text) == was.holds(text) }
 }
 
 fn Portfolio.drop_missing_drafts(edit self, uploads: [Upload], undecided: [Text]) {
@@ -492,7 +534,7 @@ fn Portfolio.sort(edit self, drafts: [Draft], screen: Screen) {
     guess: Guess = if @rulings.get(digest) is some(kinship) {
       :sure(kinship)
     } else {
-      overwritten = @live_entry_named(draft.file)
+      overwritten = @live_entry_named(draft.file) else @live_entry_overwritten_by(digest)
       likenesses = List.filled_by(@entries.size, position => {
         @entries[position].likeness(fingerprint, fingerprints[position], overwritten is none)
       })
@@ -594,6 +636,12 @@ fn Entry.likeness(self, poem: Fingerprint, drafts: [Fingerprint], is_new_file: B
 fn Portfolio.live_entry_named(self, file: Str) -> Position? {
   @entries.find_where(entry => {
     not entry.is_withdrawn and entry.has_draft(draft => draft.is_named(file))
+  })
+}
+
+fn Portfolio.live_entry_overwritten_by(self, digest: Str) -> Position? {
+  @entries.find_where(entry => {
+    not entry.is_withdrawn and entry.has_draft(draft => draft.overwritten_by.has(digest))
   })
 }
 
@@ -718,6 +766,36 @@ fn Draft.follow_rename(edit self, uploads: [Upload]) {
     else return
   @file = found.file
   @is_removed = false
+}
+
+// `held` and `stamps` are from when the folder was last taken in.
+fn Draft.follow_file(edit self, uploads: [Upload], now: Leftovers, held: [Held], stamps: Stamps) {
+  claim @text == old @text
+
+  if @is_removed or @is_among(uploads) { return @overwritten_by.clear() }
+  ours = held.filter(each => each.file == @file or @overwritten_by.has(each.digest))
+  @overwritten_by = Set.of(ours.map(each => each.digest)).keys()
+
+  in_place = now.arrived.first_where(draft => draft.file == @file)
+  same_files = now.stamps.keys().filter(file => now.stamps.get(file) == stamps.get(@file))
+  if same_files.has(@file) or (in_place is some(draft) and @was_overwritten_by(draft)) { return }
+
+  // The poet may have put a copy aside, and gone on working under the old name.
+  is_being_revised = if in_place is some(draft) {
+    not held.any(each => each.digest == digest_of(draft.text))
+      and Fingerprint(draft.text).likeness(Fingerprint(@text)) is not :unrelated
+  } else {
+    now.unread.has(@file) and same_files.is_empty()
+  }
+
+  if is_being_revised { return }
+  @file = same_files.first()
+    else now.arrived.first_where(draft => @was_overwritten_by(draft))?.file
+    else return
+}
+
+fn Draft.was_overwritten_by(self, other: Draft) -> Bool {
+  @overwritten_by.any(digest => digest == digest_of(other.text))
 }
 
 fn Draft.is_named(self, file: Str) -> Bool { @file == file and not @is_removed }

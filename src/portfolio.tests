@@ -111,6 +111,56 @@ test "the accepted text stands while its file is held or unreadable" {
   expect portfolio.texts() == [sea] and portfolio.held.is_empty()
 }
 
+test "it stands while the held text is there under any name" {
+  text = each(signed, hill)
+  var portfolio = with_files([("a", sea)])
+  portfolio.see([("a", text)])
+  code = portfolio.held[0].code("gwen")
+  for names in [["a", "b"], ["b", "c"], ["d", "d2"]] {
+    portfolio.see([(names[0], text), (names[1], text)])
+    expect portfolio.texts() == [sea] and portfolio.held.all(held => held.code("gwen") == code)
+  }
+
+  portfolio.see([])
+  expect portfolio.texts() == ["withdrawn"]
+}
+
+test "changing or removing the renamed file does what it would have under the old name" {
+  var portfolio = with_files([("a", sea)])
+  portfolio.see([("a", signed)])
+  portfolio.see([("b", signed), ("a", verse(1))])
+  expect portfolio.texts() == [sea, verse(1)]
+  (text, judged) = each((sea_rewritten, sea_rewritten), (hill, sea), ("", "withdrawn"))
+  portfolio.see(if text == "" { [("a", verse(1))] } else { [("a", verse(1)), ("b", text)] })
+  expect portfolio.texts() == [judged, verse(1)]
+}
+
+test "a poet can put a copy of the held text aside, go on working, and remove either" {
+  var portfolio = with_files([("a", sea)])
+  portfolio.see([("a", signed)])
+  files: [(Str, Str)] = [("copy", signed), ("a", "{sea_revised}\nGwen")]
+  for seen in [files, files, each(files[..1], files[1..])] {
+    portfolio.see(seen)
+    expect portfolio.texts() == [sea]
+  }
+}
+
+test "a second poem that overwrote the first is free once the first is back" {
+  var portfolio = with_files([("a", sea)])
+  portfolio.see([("a", hill)])
+  if each(true, false) { portfolio.see([("b", hill)]) }
+  portfolio.see([("b", hill), ("a", sea)])
+  expect portfolio.texts() == [sea, hill] and portfolio.held.is_empty()
+}
+
+test "a held revision that was never read under the old name doesn't keep the poem in" {
+  var portfolio = with_files([("a", sea)])
+  if each(true, false) { portfolio.see([("a", sea), ("b", signed)]) }
+  if each(true, false) { portfolio.see([("a", "{sea_revised}\nGwen")]) }
+  portfolio.see([("b", signed)])
+  expect portfolio.texts() == ["withdrawn"] and portfolio.held.size == 1
+}
+
 test "an approval covers one text, and only the doubts that were raised" {
   var portfolio = with_files([("a", signed)])
   portfolio.approve(copy portfolio.held[0], none)

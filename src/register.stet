@@ -4,7 +4,7 @@ import time
 import ./booklet { Archive }
 import ./competition { Competition, Rules }
 import ./ledger { EntryId, Ledger }
-import ./portfolio { Kinship, Portfolio, Upload, keeps_judged_texts, keeps_positions }
+import ./portfolio { Kinship, Portfolio, Stamps, Upload, keeps_judged_texts, keeps_positions }
 import ./screening { Doubt, Screen }
 
 // The portfolios are keyed by the names of the poets' folders.
@@ -57,14 +57,21 @@ pub fn Register.new() -> Register {
 }
 
 // Brings the poet's entries up to date with their folder, which has settled.
-pub fn Register.take_in(edit self, poet: Str, uploads: [Upload], unread: [Text], screen: Screen) {
+pub fn Register.take_in(
+  edit self,
+  poet: Str,
+  uploads: [Upload],
+  unread: [Text],
+  screen: Screen,
+  stamps: Stamps = Map(),
+) {
   claim Portfolio.take_in(uploads: uploads, unread: unread) called
-  claim before Portfolio.take_in(_, texts, _, _) { texts == uploads }
+  claim before Portfolio.take_in(_, texts, _, _, _) { texts == uploads }
   claim every other: Text {
     other == poet or identical(@portfolios.get(other), (old @portfolios).get(other))
   }
 
-  @portfolios.get_or_insert(poet, Portfolio(@closed_at)).take_in(uploads, unread, screen)
+  @portfolios.get_or_insert(poet, Portfolio(@closed_at)).take_in(uploads, unread, screen, stamps)
 }
 
 pub data AlreadyClosed {}

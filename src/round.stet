@@ -204,7 +204,7 @@ fn take_in(
   edit register: Register,
 ) -> (Set<Text>, List<Problem>) {
   // A poet's entries follow what was just read from their own folder.
-  claim before Register.take_in(_, owner, texts, _, _) {
+  claim before Register.take_in(_, owner, texts, _, _, _) {
     any Inbox.read_folder(_, _, name, _) returned :settled(read, _) {
       name == owner and read == texts
     }
@@ -225,7 +225,8 @@ fn take_in(
       :changing => if inbox.is_overdue(poet) { problems.push(:changing(poet)) }
       :unreadable(reason) => problems.push(:unreadable(poet, "{reason}"))
       :settled(uploads, unread) => {
-        register.take_in(poet, uploads, unread.map(each => each.file), Screen(entrant))
+        unread_files = unread.map(each => each.file)
+        register.take_in(poet, uploads, unread_files, Screen(entrant), inbox.stamps(poet))
         settled.add(poet)
         for each in unread { problems.push(:unread(poet, each.file, each.obstacle)) }
       }
