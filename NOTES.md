@@ -24,6 +24,7 @@ None.
 13. A new booklet has each of that judge's poems once, under its own number, and no other poem.
 14. A judge never sees a half-written booklet.
 15. Renaming a file never withdraws a poem, unless the new name is ignored.
+16. A name that's listed later takes back a file that has it, however large.
 
 ## Other rules
 **Holding**

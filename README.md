@@ -150,7 +150,7 @@ A *round* reads the poets' folders, decides which poems are *assigned* to each j
 **What each judge should have**
 - A released text is, byte for byte, the current draft of an entry that isn't withdrawn and whose poet is listed. Each draft that's taken in is exactly what was read from a file in that poet's folder. Choosing the current draft, and how `separate` divides an entry's drafts, is only tested.
 - A new text is entered only if it was in a .txt file, or the secretary approved it. Telling a .txt file by its name, and ignoring desktop.ini and the like, is only tested.
-- If screening finds a name, a contact or another reason to hold a text, it isn't released unless the secretary has approved that reason for that text. That screening finds names and contacts is only tested.
+- If screening finds a name, a contact or another reason to hold a text, it isn't released unless the secretary has approved that reason for that text. That screening finds names and contacts is only tested. For a file that's 16 KiB or more, or isn't plain text, the reasons may be ones that screening found in an earlier round. They're filed in the register by a SHA-256 of the text and its poet's listed details.
 - Only the `approve` command sets such a reason aside, or rules on a doubtful revision. It sets aside just the reasons that are held under the code that was typed. Texts are told apart by SHA-256. That a code changes with its text, poet and reasons is only tested.
 - No poem is assigned to a judge who has declared a conflict with its poet.
 - An entry's number never changes, and no two entries share one. A new entry never takes an old one's place, even a withdrawn one's.

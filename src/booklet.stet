@@ -40,6 +40,11 @@ pub fn Archive.add(edit self, poems: [Released]) {
   }
 }
 
+pub fn Archive.unrecalled_texts(self, number: Int) -> List<[u8]> {
+  texts = @texts.get(number) else return []
+  texts.filter_map(printed => if printed.is_recalled { none } else { printed.text[..] })
+}
+
 pub fn Archive.recall(edit self, number: Int, is_unfit: fn([u8]) -> Bool) {
   edit texts = @texts.get(number) else return
   for edit printed in texts {

@@ -195,6 +195,21 @@ test "a code doesn't approve a doubt that was raised after it was shown" with sc
   })
 }
 
+test "a name that's listed later takes back a bulky file that has it" with scenarios {
+  text = each("{tide}\0Morfran", "{tide}{" ".repeat(1 << 16)}Morfran")
+  with_entrants(only_gwen, [("gwen/llun.jpg", text)], () => {
+    once()
+    expect run_command("approve c {code_for("gwen/")}").exit_code == 0
+    for _ in 0..2 { expect_round(released: 1, held: 0) }
+    write_file(
+      "c/entrants.csv",
+      each("{only_gwen.trim()}Morfran", only_gwen.replace("Tomos", "Morfran")),
+    )
+    expect_round(released: 0, held: 1)
+    expect has_exactly("menna", []) and report().contains("Morfran")
+  })
+}
+
 test "a code doesn't approve the same text from another poet" with scenarios {
   list = "folder,names,contacts\ngwen,Haf,\nmair,Haf,\n"
   with_entrants(list, [("gwen/a.txt", sail), ("mair/a.txt", sail)], () => {

@@ -1,8 +1,8 @@
 // One poet's entries, and how they follow the files in that poet's folder.
 import bytes { Bytes }
-import codec
-import sha256
+import ./bulk { digest_of, is_bulky }
 import ./deadline { Deadline }
+import ./findings { Findings }
 import ./likeness { Fingerprint, Likeness }
 import ./screening { Doubt, Screen }
 
@@ -52,6 +52,7 @@ pub type Portfolio {
   held: List<Held> = [],
   arrivals: Int = 0,
   stamps: Stamps = Map(),  // from when the folder was last taken in
+  findings: Findings = Findings(),
   // The secretary's decisions, by the digests of their texts. A ruling is dropped once it's used.
   waived: Map<Text, List<Doubt>> = Map(),
   rulings: Map<Text, Kinship> = Map(),
@@ -219,6 +220,7 @@ pub fn Portfolio.take_in(
   }
 
   arrived = @as_drafts(uploads.filter(upload => not @is_entered(upload.text)))
+  for draft in arrived { @findings.learn(draft.text, screen) }
   new_texts = arrived.filter(draft => not @has_text(draft.text))
   old_texts = arrived.filter(draft => @has_text(draft.text))
   @find_drafts(uploads, arrived)
@@ -341,17 +343,31 @@ fn Portfolio.end_exceptions(edit self) {
   }
 }
 
+// Remembers the findings for the texts that each round asks about, and forgets the rest. `printed`
+// has the poet's earlier drafts that a booklet may have.
+pub fn Portfolio.renew_findings(edit self, printed: [[u8]], screen: Screen) {
+  claim identical(self, Portfolio { ..old self, findings: @findings })
+
+  current =
+    @entries.filter_map(entry => if entry.is_withdrawn { none } else { entry.current.text[..] })
+  @findings.renew(current + printed, @held.map(held => held.digest), screen)
+}
+
 // An accepted text is screened again whenever it's to be shown, since the secretary may have
 // listed more of the poet's details.
 pub fn Portfolio.is_cleared(self, text: [u8], screen: Screen) -> Bool {
   // Every doubt about a cleared text is one that the secretary has waived for that text.
-  claim result == every doubt in screen.doubts(text) { @has_waived(text, doubt) }
+  claim result == every doubt in @findings.about(text, screen) { @has_waived(text, doubt) }
+  claim is_bulky(text) or result == every doubt in screen.doubts(text) { @has_waived(text, doubt) }
 
   @open_doubts(text, screen).is_empty()
 }
 
 fn Portfolio.open_doubts(self, text: [u8], screen: Screen) -> List<Doubt> {
-  screen.doubts(text).filter(doubt => not @has_waived(text, doubt))
+  doubts = @findings.about(text, screen)
+  if doubts.is_empty() { return [] }
+  waived = @waived.get(digest_of(text)) else return doubts
+  doubts.filter(doubt => not waived.has(doubt))
 }
 
 fn Portfolio.has_waived(self, text: [u8], doubt: Doubt) -> Bool {
@@ -579,7 +595,7 @@ fn Portfolio.missed_close(self, digest: Str, has_other_reasons: Bool) -> Moment?
 
 // A new text may be a log or the like, unless one of the files that have it is named as a poem.
 fn Portfolio.may_be_stray(self, text: [u8], drafts: [Draft]) -> Bool {
-  not drafts.any(draft => draft.text == text and is_named_txt(draft.file))
+  not drafts.any(draft => is_named_txt(draft.file) and draft.text == text)
     and not @has_waived(text, :not_named_txt)
 }
 
@@ -610,8 +626,6 @@ fn Portfolio.next_arrival(edit self) -> Int {
 }
 
 fn is_named_txt(file: Str) -> Bool { file.lower_ascii().ends_with(".txt") }
-
-fn digest_of(text: [u8]) -> Text { codec.hex(sha256.sha256(text)) }
 
 // Returns the poem's closest match with any of `drafts`, which are this entry's.
 fn Entry.likeness(self, poem: Fingerprint, drafts: [Fingerprint], is_new_file: Bool) -> Likeness {

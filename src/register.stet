@@ -168,6 +168,20 @@ pub fn Register.approve(edit self, competition: Competition, code: Str, ruling: 
 
 pub fn Register.record_booklet(edit self, poems: [Released]) { @printed.add(poems) }
 
+// Screens each bulky text that the rest of a round asks about, unless that has been done.
+pub fn Register.renew_findings(edit self, competition: Competition) {
+  for poet, entrant in competition.entrants {
+    edit portfolio = @portfolios.get(poet) else continue
+    var printed = List<[u8]>()
+    for position, entry in portfolio.entries {
+      number = @ledger.numbers.get(EntryId { poet, position }) else continue
+      printed += @printed.unrecalled_texts(number).filter(text => text != entry.current.text)
+    }
+
+    portfolio.renew_findings(printed, Screen(entrant))
+  }
+}
+
 // A booklet keeps a text that has been revised, so that's screened again like any that's shown.
 // Only the register's own texts are, or a judge could write names on a page to see which are the
 // poet's.

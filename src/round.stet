@@ -107,6 +107,7 @@ pub fn run(folder: Path, inbox: Inbox, now: Moment, local: Zone, purpose: Purpos
     }
   }
 
+  register.renew_findings(competition)
   register.screen_booklets(competition)
   var troubles = List<Trouble>()
   unchecked = staleness.check(top, inbox, competition, loaded, register, edit troubles)

@@ -19,7 +19,7 @@ type Clue {
   whole_names: List<Text> = [],  // found inside a longer word
 }
 
-pub type Screen { clues: List<Clue> }
+pub type Screen { pub readonly entrant: Entrant, clues: List<Clue> }
 
 pub fn Screen.new(entrant: Entrant) -> Screen {
   var clues = List<Clue>()
@@ -31,7 +31,7 @@ pub fn Screen.new(entrant: Entrant) -> Screen {
     for reading in words.readings(contact) { clues.push(contact_clue(reading, :contact(contact))) }
   }
 
-  Screen { clues }
+  Screen { entrant, clues }
 }
 
 pub fn Screen.doubts(self, poem: [u8]) -> List<Doubt> {
