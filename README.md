@@ -189,4 +189,4 @@ A missing register stops the work if a judge has a copy. **If none has, the prog
 ## What's only tested
 Besides what's named above: reading the settings, the date and the register, settling, the times and permissions of copies and booklets, the report, and taking back part of a batch when its delivery fails. Finding names and contacts, refusing a list with details that wouldn't be read, and telling a second entry from a revision are all tried on generated layouts.
 
-The tests run the whole program on a simulated machine, against a model of the rules and through signals, kills, power cuts, disk errors, blocked judges' folders, restored registers and runs at the same time. The scripts in test/ run it on a real disk, with up to 4,300 poems, where an idle round takes about a second, with or without booklets.
+The tests run the whole program on a simulated machine, against a model of the rules and through signals, kills, power cuts, disk errors, blocked judges' folders, restored registers and runs at the same time. The scripts in test/ run it on a real disk, with up to 4,300 poems, where an idle round takes about a second, with or without booklets. slow/photos.sh adds 300 files of a megabyte, held or approved, and a round with nothing new then takes 2 to 5 seconds. Screening those takes over a minute, when they arrive and whenever their poet's listed details change.

@@ -15,6 +15,7 @@ pub fn digest_of(text: [u8]) -> Text { codec.hex(sha256.sha256(text)) }
 // An answer is only good for the code that worked it out, since a later fix may find more.
 const screening_source: [u8] = embed "screening.stet"
 const words_source: [u8] = embed "words.stet"
-const edition: Text = digest_of(concat([screening_source, words_source]))
+const likeness_source: [u8] = embed "likeness.stet"
+const edition: Text = digest_of(concat([screening_source, words_source, likeness_source]))
 
 pub fn key_of(question: Str) -> Text { digest_of("{edition} {question}") }

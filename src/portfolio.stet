@@ -4,6 +4,7 @@ import ./bulk { digest_of, is_bulky }
 import ./deadline { Deadline }
 import ./findings { Findings }
 import ./likeness { Fingerprint, Likeness }
+import ./matcher { Answers, Matcher, Sample }
 import ./screening { Doubt, Screen }
 
 // A file in the poet's folder.
@@ -52,7 +53,9 @@ pub type Portfolio {
   held: List<Held> = [],
   arrivals: Int = 0,
   stamps: Stamps = Map(),  // from when the folder was last taken in
+  // What it took long to work out about bulky texts.
   findings: Findings = Findings(),
+  likenesses: Answers = Map(),
   // The secretary's decisions, by the digests of their texts. A ruling is dropped once it's used.
   waived: Map<Text, List<Doubt>> = Map(),
   rulings: Map<Text, Kinship> = Map(),
@@ -531,8 +534,9 @@ fn Portfolio.sort(edit self, drafts: [Draft], screen: Screen) {
   }
 
   @held.clear()
+  var matcher = Matcher(replace(edit @likenesses, Map()))
   if drafts.is_empty() { return }
-  var fingerprints = @entries.map(entry => entry.drafts().map(draft => Fingerprint(draft.text)))
+  var samples = @entries.map(entry => entry.drafts().map(draft => Sample(draft.text)))
   for draft in drafts {
     invariant gains_only(old @entries, @entries, drafts.map(each => each.text))
     invariant every text: List<u8> {
@@ -545,17 +549,12 @@ fn Portfolio.sort(edit self, drafts: [Draft], screen: Screen) {
 
     if @has_text(draft.text) { continue }  // It's a copy of one that was just accepted.
 
+    var sample = Sample(draft.text)
     digest = digest_of(draft.text)
-    fingerprint = Fingerprint(draft.text)
     guess: Guess = if @rulings.get(digest) is some(kinship) {
       :sure(kinship)
     } else {
-      overwritten = @live_entry_named(draft.file) else @live_entry_overwritten_by(digest)
-      likenesses = List.filled_by(@entries.size, position => {
-        @entries[position].likeness(fingerprint, fingerprints[position], overwritten is none)
-      })
-
-      guess_kinship(likenesses, overwritten)
+      @guess(draft.file, edit sample, edit samples, edit matcher)
     }
 
     var doubts = @open_doubts(draft.text, screen)
@@ -570,12 +569,43 @@ fn Portfolio.sort(edit self, drafts: [Draft], screen: Screen) {
       :sure(kinship) => {
         @accept(draft, kinship)
         match kinship {
-          :new_entry => fingerprints.push([fingerprint])
-          :revises(position) => fingerprints[position].push(fingerprint)
+          :new_entry => samples.push([sample])
+          :revises(position) => samples[position].push(sample)
         }
       }
     }
   }
+
+  // The next round compares what's held with all that was accepted after it. Doing that now keeps
+  // a round with nothing new quick.
+  if @held.size < drafts.size and drafts.any(draft => is_bulky(draft.text)) {
+    for draft in drafts {
+      if @has_text(draft.text) { continue }
+      var sample = Sample(draft.text)
+      _ = @guess(draft.file, edit sample, edit samples, edit matcher)
+    }
+  }
+
+  @likenesses = matcher.answers
+}
+
+// `samples` has each entry's drafts.
+fn Portfolio.guess(
+  self,
+  file: Str,
+  edit poem: Sample,
+  edit samples: [List<Sample>],
+  edit matcher: Matcher,
+) -> Guess {
+  overwritten = @live_entry_named(file) else @live_entry_overwritten_by(poem.digest)
+  var likenesses = List<Likeness>()
+  for position, entry in @entries {
+    likenesses.push(
+      matcher.closest(edit poem, edit samples[position], entry.current.text, overwritten is none)
+    )
+  }
+
+  guess_kinship(likenesses, overwritten)
 }
 
 // An entry that was in is still in, with the same current draft or else one of `drafts`.
@@ -626,26 +656,6 @@ fn Portfolio.next_arrival(edit self) -> Int {
 }
 
 fn is_named_txt(file: Str) -> Bool { file.lower_ascii().ends_with(".txt") }
-
-// Returns the poem's closest match with any of `drafts`, which are this entry's.
-fn Entry.likeness(self, poem: Fingerprint, drafts: [Fingerprint], is_new_file: Bool) -> Likeness {
-  var best = Likeness.unrelated
-  for draft in drafts {
-    likeness = if is_new_file {
-      poem.likeness_as_new_file(draft, @current.text)
-    } else {
-      poem.likeness(draft)
-    }
-
-    match likeness {
-      :same_poem => return :same_poem
-      :related => best = :related
-      :unrelated => {}
-    }
-  }
-
-  best
-}
 
 fn Portfolio.live_entry_named(self, file: Str) -> Position? {
   @entries.find_where(entry => {

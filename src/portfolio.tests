@@ -1,4 +1,5 @@
 import ./competition { Entrant }
+import ./findings { Findings }
 import ./samples { heading, hill, sail, sea, sea_revised, sea_rewritten, verse, wave }
 import ./screening { Screen }
 
@@ -795,4 +796,40 @@ test "renaming files makes no difference, then or later" (history: Renamings, cl
       moved.close(noon)
     }
   }
+}
+
+test "what's remembered of bulky files makes no difference" (turns: Turns, is_binary: [Bool; 3]) {
+  var remembering = Portfolio(), forgetting = Portfolio(), written = List<(Text, Text)>()
+  for turn in turns {
+    turn.apply(edit written)
+    files = written.map(((file, text)) => {
+      (
+        copy file,
+        if is_binary[text.bytes.sum(byte => Int(byte)) % 3] { "{text}\0" } else { copy text },
+      )
+    })
+
+    for _ in 0..2 {
+      forgetting.findings = Findings()
+      forgetting.likenesses = Map()
+      forgetting.see_all(files)
+      remembering.see_all(files)
+      expect remembering.outcome() == forgetting.outcome()
+    }
+
+    _ = (remembering.answer(turn), forgetting.answer(turn))
+  }
+}
+
+test "under one heading too, a bulky file is sorted by the draft that's current" {
+  form = "{heading}\n\n\0"
+  var portfolio = with_files([("form", form)])
+  portfolio.let_in(form)
+  portfolio.see([("form", form), ("b", "{headed_sail}\0")])
+  expect portfolio.held.map(held => held.resembles) == [[]]
+  for _ in 0..2 {
+    portfolio.see([("form", form), ("b", "{headed_sail}\0"), ("a", headed_wave)])
+  }
+
+  expect portfolio.texts() == [headed_wave] and portfolio.held.map(held => held.resembles) == [[0]]
 }

@@ -93,6 +93,6 @@ expect_idle("revised", tally(count, 0))
 gwen.rename("away")
 gwen.symlink_to("../../away")
 pathlib.Path("c/entrants.csv").write_text("folder,names,contacts\ngwen,Gwen Tomos; Morfran,\n")
-expect_idle("a name listed later", tally(count - 1, 2))
+expect_idle("a name listed later", tally(count - 1, 3))  # the file, the folder and the booklet
 assert f"gwen/{photos[0]}: held as" in report() and copies() == count - 1
 END
