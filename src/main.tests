@@ -1719,6 +1719,19 @@ test "no booklet is written while the work is stopped" with scenarios {
   })
 }
 
+test "once says in the report that the work is held up, and keeps the list of entries"
+    with scenarios {
+  with_competition(() => {
+    once()
+    entries = copy report().cut('\n').1 else panic("it has several lines")
+    write_file("c/competition.json", rules[..20])
+    result = run_command("once c")
+    reason = result.stderr.trim_prefix("blind-copies: ")
+    expect result.exit_code == 1 and reason.starts_with("competition.json")
+    expect report() == "the work is held up: {reason}{entries}"
+  })
+}
+
 type Blockage = unreadable | plain_file | stuck_copy | blocked_copy
 
 test "only trouble with the judge's own folder prevents a booklet" with scenarios {
