@@ -1732,6 +1732,83 @@ test "once says in the report that the work is held up, and keeps the list of en
   })
 }
 
+table Stop          | reason: Str {
+  mistake           | "entrants.csv: mair is listed twice"
+  cut_short         | "competition.json"
+  no_settings       | "entrants.csv"
+  changing_settings | "the settings are still changing"
+  no_entries        | "entries"
+  lost_register     | "it's missing"
+  damaged_register  | "it's damaged"
+  older_register    | "it's out of date"
+}
+
+fn Stop.begin(self) {
+  match self {
+    :mistake => write_file("c/entrants.csv", "{entrants}\nmair,Mair,")
+    :cut_short => write_file("c/competition.json", rules[..20])
+    :no_settings => remove_file("c/entrants.csv")
+    :changing_settings => {}
+    :no_entries => main_host().run_function(() => io.rename("c/entries", "c/away"))
+    :lost_register => remove_file("c/secretary/register")
+    :damaged_register => restore("rubbish")
+    :older_register => {
+      write_file("c/entries/gwen/b.txt", verse(1))
+      write_file("c/judges/menna/poem-1.txt", verse(1))
+    }
+  }
+}
+
+fn Stop.run(self, line: Str) {
+  command = start_command("{line} --settle 2s")
+  keep_changing(30s, 2s, () => if self is :changing_settings {
+    write_file("c/entrants.csv", entrants)
+  })
+
+  if line.starts_with("watch") { command.signal(:term) }
+  expect command.wait_for_exit(1m) == (if line.starts_with("watch") { 0 } else { 1 })
+}
+
+const round_commands: List<Text> = ["once c", "close c", "booklet c menna", "watch c"]
+
+test "whatever stops whichever command, the report says why and keeps its entries" with scenarios {
+  with_competition(() => {
+    write_file("c/entries/gwen/a.txt", "Gwen")
+    line = each(round_commands)
+    is_closed = line != "close c" and each(false, true)
+    if is_closed { close_entries() } else { once() }
+    was = report()
+    entries = was.cut_text("\nEntries\n").1 else panic("there are two entries")
+
+    stop = each(Stop.all)
+    stop.begin()
+    for _ in 0..2 {
+      stop.run(line)
+      now = report()
+      first = now.cut('\n').0
+      expect first.starts_with("the work is held up: ") and first.contains(stop.reason)
+      is_known = is_closed and stop is not :lost_register | :damaged_register
+      expect now
+        == "{first}\n{if is_known { "{was.lines()[1]}\n" } else { "" }}\nEntries\n{entries}"
+    }
+  })
+}
+
+test "only the watcher makes a report just to say so, and a refusal isn't a stop" with scenarios {
+  with_competition(() => {
+    if each(true, false) {
+      stop = each(Stop.mistake, Stop.no_entries, Stop.damaged_register)
+      stop.begin()
+      stop.run(each(round_commands[..3]))
+      expect read_file("c/secretary/report.txt") is none
+    } else {
+      close_entries()
+      was = report()
+      expect run_command(each("close c", "booklet c gwen")).exit_code == 1 and report() == was
+    }
+  })
+}
+
 type Blockage = unreadable | plain_file | stuck_copy | blocked_copy
 
 test "only trouble with the judge's own folder prevents a booklet" with scenarios {
