@@ -88,7 +88,8 @@ None.
 - `booklet` checks that the judge is listed both before and after the settling time. If it can't write the booklet, it says why and exits with 1, and the report doesn't mention that.
 
 **Stopping the work**
-- Nothing is released, withdrawn or closed while a settings file is changing, is open for writing or has a mistake, such as a conflict with an unlisted poet. The same goes if entries/ is missing, or the register is damaged, lost or out of date. The watcher says what's wrong in the report, and goes on when it's mended. Of settings that keep changing, it says so after ten settling times.
+- Nothing is released, withdrawn or closed while a settings file is changing, is open for writing or has a mistake, such as a conflict with an unlisted poet. The same goes if entries/ is missing, or the register is damaged, lost or out of date. The watcher goes on when it's mended. Of settings that keep changing, it says so after ten settling times.
+- While the work is stopped, the report has only the reason, the time of any close and the last list of entries. `once`, `close` and `booklet` make no report just for that. Nor do they change it when they refuse, as for "already closed" or "not a judge", or when a signal ends the settling time.
 - The register is out of date if a listed judge has a copy, or a page of a booklet, under a number that it doesn't know, with exactly the bytes of a poet's file that isn't blank and has no number yet. That includes a file that's held, or in a folder that's changing or unlisted, and the accepted text of a waiting entry whose file has been overwritten. A revision that overwrites its file has its poem's number at once, and one in a new file from the round after it's accepted.
 - If a listed judge's folder can't be checked for such copies, the report says so, nothing is removed from it, and no new poem gets a number. An unknown copy that the program isn't allowed to read counts as the judge's own, and is removed. A disk error while the poets' files are being compared ends the round, with nothing changed.
 - Only a round makes that check, so `approve`, `separate` and `reopen` still work, and change no copy.

@@ -55,6 +55,8 @@ cat demo/judges/menna/booklet.txt
 
 A poet's folder is read once it has been still for 30 seconds, or for `--settle DURATION`. If something keeps changing it, such as a sync program's log, that poet's entries and withdrawals wait, and the report says so. Changes to the two settings files are picked up in the same way. `close` and `booklet` can be run beside the watcher. So can `approve`, `separate` and `reopen`, which take effect in the next round.
 
+If the work is stopped, as by a mistake in the settings, `watch`, `once`, `close` and `booklet` head the report with "the work is held up", and why. The last list of entries stays below that, since it's the only record of whose each number is if the register is lost.
+
 Closing day goes by the machine's time zone, or by TZ. From its first minute each poem goes out as soon as it settles, so a judge who watches can see that day's order of arrival. To avoid that, set `closing_day` to the day after the deadline. Closing day only ends the batching, so entries and revisions are still taken after it, until you run `close`.
 
 ## Closing the entries
@@ -83,7 +85,7 @@ Later batches and revisions don't alter it, so **run `booklet` again after the c
 
 **Judges should keep their marks in another file,** since the whole booklet goes, marks and all. One that a judge has changed also counts as having each entry whose name, such as poem-48213, is anywhere in it. That's the limit: **a poem whose name the judge has deleted or altered can stay** after it's withdrawn.
 
-`booklet` writes nothing, and exits with 1, if the judge isn't listed or has no poems, the work is stopped, or there's trouble with that judge's folder. Trouble with another judge's folder only makes it exit with 1, so the booklet is there if it prints "booklet for".
+`booklet` writes no booklet, and exits with 1, if the judge isn't listed or has no poems, the work is stopped, or there's trouble with that judge's folder. Trouble with another judge's folder only makes it exit with 1, so the booklet is there if it prints "booklet for".
 
 A text is never changed, so a poem that has a form feed takes more than one page, and could imitate another's heading. The copies show which numbers are real.
 

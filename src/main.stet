@@ -5,13 +5,14 @@ import sockets
 import system
 import tasks
 import unix { SignalKind }
-import zone
+import zone { Zone }
 import ./competition { Competition }
 import ./copies
 import ./inbox { Inbox }
 import ./office { Office }
 import ./portfolio { Kinship, Portfolio, Refusal }
 import ./register { AlreadyClosed, NotClosed, Register, UnknownCode, UnknownPoet }
+import ./report
 import ./round { NotAJudge, Printing, Purpose }
 import ./watcher
 
@@ -101,6 +102,35 @@ fn watch(folder: Path, settle_time: Duration) -> u8 {
 }
 
 fn run_once(folder: Path, settle_time: Duration, purpose: Purpose) -> u8 {
+  {
+    refuse_early(folder, purpose)
+    settle_and_run(folder, settle_time, purpose)
+  } catch e {
+    // A refusal is no sign that anything is wrong with the competition.
+    if e is not AlreadyClosed(_) | NotAJudge(_) { report_stoppage(folder, "{e}") }
+    fail e
+  }
+}
+
+// The round would refuse too, but only after the settling time, and if nothing else stopped it.
+fn refuse_early(folder: Path, purpose: Purpose) {
+  match purpose {
+    :routine => {}
+    :close => if is_closed(folder) { fail AlreadyClosed {} }
+    :booklet(name) => if not read_settings(folder).rules.is_judge(name) { fail NotAJudge { name } }
+  }
+}
+
+// With no report, there's none to mislead the secretary, and the folder may not be a competition.
+fn report_stoppage(folder: Path, reason: Str) {
+  // If the time zone is what's wrong, the reason says so.
+  local = zone.local(system.time_zone()) catch _ { Zone.new_utc() }
+  (if office.has_report(folder) { round.report_stoppage(folder, reason, local) }) catch e {
+    Log.line("blind-copies: the report can't be saved: {e}")
+  }
+}
+
+fn settle_and_run(folder: Path, settle_time: Duration, purpose: Purpose) -> u8 {
   (exit_code, received) = sockets.until_signal(stop_signals, grace, () => {
     var inbox = Inbox(settle_time, patience: 0s)
     _ = inbox.look(io.Folder.open_to_read(folder))
@@ -117,8 +147,10 @@ fn run_once(folder: Path, settle_time: Duration, purpose: Purpose) -> u8 {
 fn run_round(folder: Path, edit inbox: Inbox, purpose: Purpose) -> u8 {
   local = zone.local(system.time_zone())
   _ = inbox.look(io.Folder.open_to_read(folder))
-  outcome = round.run(folder, inbox, Clock.now(), local, purpose)
-    else return io.report(1, "blind-copies: the settings are being changed, so nothing was done")
+  outcome = round.run(folder, inbox, Clock.now(), local, purpose) else {
+    report_stoppage(folder, report.changing_settings)
+    return io.report(1, "blind-copies: the settings are being changed, so nothing was done")
+  }
 
   Console.line("{outcome.tally}")
   if purpose is :close { Console.line("entries are closed") }
@@ -136,20 +168,8 @@ fn announce(judge: Str, printing: Printing) {
   }
 }
 
-fn booklet(folder: Path, judge: Str, settle_time: Duration) -> u8 {
-  // The round would refuse too, but only after the settling time.
-  if not read_settings(folder).rules.is_judge(judge) { fail NotAJudge { name: judge } }
-  run_once(folder, settle_time, :booklet(judge))
-}
-
 fn read_settings(folder: Path) -> Competition {
   competition.parse(io.read("{folder}/competition.json"), io.read_text("{folder}/entrants.csv"))
-}
-
-fn close(folder: Path, settle_time: Duration) -> u8 {
-  // The round would refuse too, but only after the settling time, and if nothing else stopped it.
-  if is_closed(folder) { fail AlreadyClosed {} }
-  run_once(folder, settle_time, :close)
 }
 
 fn is_closed(folder: Path) -> Bool {
@@ -211,9 +231,9 @@ fn run(command: Command) -> u8 {
   match command {
     :watch(folder, timing) => watch(folder.path(), timing.settle)
     :once(folder, timing) => run_once(folder.path(), timing.settle, :routine)
-    :close(folder, timing) => close(folder.path(), timing.settle)
+    :close(folder, timing) => run_once(folder.path(), timing.settle, :close)
     :reopen(folder) => reopen(folder.path())
-    :booklet(folder, judge, timing) => booklet(folder.path(), judge, timing.settle)
+    :booklet(folder, judge, timing) => run_once(folder.path(), timing.settle, :booklet(judge))
     :approve(folder, code, ruling) => approve(folder.path(), code, ruling.kinship())
     :separate(folder, poet, file) => separate(folder.path(), poet, file)
   }

@@ -117,6 +117,10 @@ fn report() -> Text {
   read_file("c/secretary/report.txt") else panic("there's no report")
 }
 
+fn entries_in(text: Str) -> Text {
+  "\nEntries\n{text.cut_text("\nEntries\n").1 else panic("it has no entries")}"
+}
+
 fn code_for(path: Str) -> Text {
   text = report()
   line = text.lines().first_where(line => line.contains(path) and line.contains("held as "))
@@ -1128,7 +1132,7 @@ test "so it does with settings that never settle, which hold up everything" with
     keep_changing(49s, 5s, () => write_file("c/entrants.csv", entrants))
     expect report() == before
     keep_changing(61s, 5s, () => write_file("c/entrants.csv", entrants))
-    expect report() == "the work is held up: the settings are still changing\n"
+    expect report() == "the work is held up: the settings are still changing\n{entries_in(before)}"
     wait(8s)
     expect report() == before
   })
@@ -1596,6 +1600,7 @@ test "the watcher reports the close, even while the work is held up" with scenar
     close_entries()
     wait(2m)
     expect is_reported_closed()
+    entries = entries_in(report())
     write_file("c/entrants.csv", "{entrants}\nmair,Mair,")
     wait(10s)
     expect report().starts_with("the work is held up") and is_reported_closed()
@@ -1603,7 +1608,7 @@ test "the watcher reports the close, even while the work is held up" with scenar
     write_file("c/secretary/register", "rubbish")
     write_file("c/entrants.csv", entrants)
     wait(10s)
-    expect report() == "the work is held up: secretary/register: it's damaged\n"
+    expect report() == "the work is held up: secretary/register: it's damaged\n{entries}"
   })
 }
 
@@ -1723,7 +1728,7 @@ test "once says in the report that the work is held up, and keeps the list of en
     with scenarios {
   with_competition(() => {
     once()
-    entries = copy report().cut('\n').1 else panic("it has several lines")
+    entries = entries_in(report())
     write_file("c/competition.json", rules[..20])
     result = run_command("once c")
     reason = result.stderr.trim_prefix("blind-copies: ")
@@ -1778,7 +1783,6 @@ test "whatever stops whichever command, the report says why and keeps its entrie
     is_closed = line != "close c" and each(false, true)
     if is_closed { close_entries() } else { once() }
     was = report()
-    entries = was.cut_text("\nEntries\n").1 else panic("there are two entries")
 
     stop = each(Stop.all)
     stop.begin()
@@ -1788,8 +1792,7 @@ test "whatever stops whichever command, the report says why and keeps its entrie
       first = now.cut('\n').0
       expect first.starts_with("the work is held up: ") and first.contains(stop.reason)
       is_known = is_closed and stop is not :lost_register | :damaged_register
-      expect now
-        == "{first}\n{if is_known { "{was.lines()[1]}\n" } else { "" }}\nEntries\n{entries}"
+      expect now == "{first}\n{if is_known { "{was.lines()[1]}\n" } else { "" }}{entries_in(was)}"
     }
   })
 }

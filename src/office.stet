@@ -56,10 +56,17 @@ pub fn Office.sync(self) {
   io.sync(@folder)
 }
 
+fn report_path(folder: Path) -> Path { "{folder}/secretary/report.txt" }
+
+pub fn has_report(folder: Path) -> Bool { io.exists(report_path(folder)) }
+
+// Returns no bytes if there's none.
+pub fn Office.read_report(self) -> List<u8> {
+  io.read(report_path(@folder)) catch io.Error { reason: :missing, .. } { [] }
+}
+
 pub fn Office.save_report(self, report: Str) {
-  path: Path = "{@folder}/secretary/report.txt"
-  had = io.read(path) catch io.Error { reason: :missing, .. } { [] }
-  if had != report.bytes { io.save_private(path, report) }
+  if @read_report() != report.bytes { io.save_private(report_path(@folder), report) }
 }
 
 // An empty file says that a judge's booklet was removed. Unlike the register, that can be saved on

@@ -76,12 +76,25 @@ pub fn write(
   top = heading("{tally}", register.closed_at, local)
   Report {
     tally,
-    text: top + section("For the secretary", attention) + section("Entries", entries),
+    text: top + section("For the secretary", attention) + section(entries_title, entries),
   }
 }
 
-// Returns the lines that every report starts with, even one that only says what's wrong.
-pub fn heading(summary: Str, closed_at: Moment?, local: Zone) -> Text {
+pub fn held_up(reason: Str) -> Text { "the work is held up: {reason}" }
+
+pub const changing_settings = "the settings are still changing"
+
+// Returns the report for while the work is stopped. It keeps the `last` one's list of entries,
+// which is the only record of whose each number is if the register has been lost.
+pub fn write_stoppage(reason: Str, closed_at: Moment?, local: Zone, last: [u8]) -> Text {
+  start = last.find_bytes("\n{entries_title}\n") else last.size
+  heading(held_up(reason), closed_at, local) + last[start..].utf8_lossy()
+}
+
+const entries_title = "Entries"
+
+// Returns the lines that every report starts with.
+fn heading(summary: Str, closed_at: Moment?, local: Zone) -> Text {
   at = closed_at else return "{summary}\n"
   "{summary}\nEntries closed at {local.format("%Y-%m-%d %H:%M", at)}\n"
 }

@@ -157,6 +157,15 @@ pub fn run(folder: Path, inbox: Inbox, now: Moment, local: Zone, purpose: Purpos
   Outcome { tally, troubles, booklet }
 }
 
+// Says in the report why there could be no round, since the secretary may never see the log.
+pub fn report_stoppage(folder: Path, reason: Str, local: Zone) {
+  var office = Office.open(folder)
+
+  // The register may be just what's wrong, and the reason still has to get through.
+  closed_at = office.load().closed_at catch _ { none }
+  office.save_report(report.write_stoppage(reason, closed_at, local, office.read_report()))
+}
+
 fn print_booklet(
   top: io.Folder,
   judge: Str,

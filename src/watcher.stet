@@ -6,7 +6,7 @@ import system
 import tasks
 import zone { Zone }
 import ./inbox { Inbox }
-import ./office { Office }
+import ./office
 import ./report
 import ./round
 
@@ -77,7 +77,7 @@ fn Watcher.work(edit self) {
   if not (has_news or is_due or has_recovered) { return }
 
   outcome = round.run(@folder, @inbox, Clock.now(), @local, :routine) else {
-    if @inbox.are_settings_overdue() { @report_failure("the settings are still changing") }
+    if @inbox.are_settings_overdue() { @report_failure(report.changing_settings) }
     return
   }
 
@@ -85,22 +85,13 @@ fn Watcher.work(edit self) {
   @log_if_new(lines.join("; "))
 }
 
-// The secretary reads the report and may never see the log, so a failure goes in both.
 fn Watcher.report_failure(edit self, failure: Str) {
-  message = "the work is held up: {failure}"
-  @save_failure(message) catch e {
+  message = report.held_up(failure)
+  round.report_stoppage(@folder, failure, @local) catch e {
     return @log_if_new("{message}; nor can the report be saved: {e}")
   }
 
   @log_if_new(message)
-}
-
-fn Watcher.save_failure(self, message: Str) {
-  var office = Office.open(@folder)
-
-  // The register may be just what's wrong, and the message still has to get through.
-  closed_at = office.load().closed_at catch _ { none }
-  office.save_report(report.heading(message, closed_at, @local))
 }
 
 fn Watcher.log_if_new(edit self, message: Str) {
