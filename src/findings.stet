@@ -6,15 +6,17 @@ import ./screening { Doubt, Screen }
 
 pub type Findings { doubts: Map<Text, List<Doubt>> = Map() }
   // Nothing is remembered but what screening found, under the key of that text and those details.
-  claim every method {
-    every key, found in @doubts {
-      (old @doubts).get(key) == found or any text: List<u8> {
-        any screen: Screen {
-          key == key_of(digest_of(text), screen) and found == screen.doubts(text)
-        }
+  claim every method { @adds_only_findings_to(old self) }
+
+spec fn Findings.adds_only_findings_to(self, was: Findings) -> Bool {
+  every key, found in @doubts {
+    was.doubts.get(key) == found or any text: List<u8> {
+      any screen: Screen {
+        key == key_of(digest_of(text), screen) and found == screen.doubts(text)
       }
     }
   }
+}
 
 pub Findings is Bytes
 
@@ -40,6 +42,8 @@ pub fn Findings.learn(edit self, text: [u8], screen: Screen) {
 pub fn Findings.renew(edit self, texts: [[u8]], digests: [Text], screen: Screen) {
   var keys = Set.of(digests.map(digest => key_of(digest, screen)))
   for text in texts {
+    invariant @adds_only_findings_to(old self)
+
     if is_bulky(text) { keys.add(@remember(text, screen)) }
   }
 

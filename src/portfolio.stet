@@ -796,6 +796,16 @@ fn Draft.follow_rename(edit self, uploads: [Upload]) {
 fn Draft.follow_file(edit self, uploads: [Upload], now: Leftovers, held: [Held], stamps: Stamps) {
   claim @text == old @text
 
+  // No other file can keep a poem from being withdrawn, but its own or one with a text that it had.
+  claim @file == old @file
+    or (now.stamps.has(@file) and now.stamps.get(@file) == stamps.get(old @file))
+    or any draft in now.arrived {
+      draft.file == @file and any each in held {
+        each.digest == digest_of(draft.text)
+          and (each.file == old @file or (old @overwritten_by).has(each.digest))
+      }
+    }
+
   if @is_removed or @is_among(uploads) { return @overwritten_by.clear() }
   ours = held.filter(each => each.file == @file or @overwritten_by.has(each.digest))
   @overwritten_by = Set.of(ours.map(each => each.digest)).keys()
