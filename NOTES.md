@@ -1,7 +1,7 @@
 # Notes
 
 ## Open questions
-None.
+- **Should a changed booklet count a name that the register doesn't know?** The ticket says "each entry", so it doesn't, and a judge's slip such as "poem-48231" costs them nothing. But after an older register is restored, a poem that was numbered since then can stay under a marked heading, though it's withdrawn. README.md says to make such a booklet again.
 
 ## Rules that must always hold
 1. A judge reads exactly the bytes that the poet sent, or nothing.

@@ -95,7 +95,7 @@ A text is never changed, so a poem that has a form feed takes more than one page
 | entries/POET/ | that poet | A UTF-8 file for each poem, which is held unless it's named .txt. Change it or add a new draft to revise, and remove every draft to withdraw |
 | judges/JUDGE/ | that judge | Read-only copies such as poem-48213.txt, and any booklet.txt, all dated 1 January 2000 |
 | competition.json, entrants.csv | the secretary | As above. Semicolons separate a poet's names or contacts. Anything in another column is a mistake, and stops the work |
-| secretary/ | the secretary | report.txt, which says what's held and whose each number is, and the register, which needs backing up |
+| secretary/ | the secretary | report.txt, which says what's held and whose each number is, the register, which needs backing up, and an empty file for each booklet that has to be made again |
 
 The program keeps its files in secretary/ private, and closes each judge's folder to all but its owner and group. If it isn't allowed to close one, it reports that and delivers nothing there until you do, by `chmod o=`. The other permissions are yours to set: **give a judge their own folder and nothing else.**
 
@@ -162,7 +162,7 @@ A *round* reads the poets' folders, decides which poems are *assigned* to each j
 - A poem counts as given only if its delivery succeeded, or it was sent and then found in the judge's folder. Finding it there is only tested.
 - From closing day, each entry in a settled folder that isn't held or withdrawn is assigned to every judge who may read it. The exception is a listed judge's folder that can't be checked: that judge may have to wait, and so may any entry that has no number yet. That only a conflict keeps a listed judge from reading a poem is only tested.
 - Poems are handed over for delivery in the order of their numbers. That the numbers are random, and that the copies are made in that order, is only tested.
-- Once a folder has been taken in, an entry is withdrawn if none of its drafts is still there, either by its text or by its file's name. An entry whose current text is there stays in. Following a file that's renamed while its revision is held or can't be read is only tested.
+- Once a folder has been taken in, an entry is withdrawn if none of its drafts is still there, either by its text or by its file's name. An entry whose current text is there stays in. A draft whose text has gone only takes the name of its own file, going by inode, size and date, or of one with a text that was held in its place. That it does follow every rename is only tested.
 
 **The close**
 - While the entries are closed, no poem is added and no entry's judged text changes, except by `separate`, or to a text that the secretary has approved. That includes a poem that was withdrawn at the close, and a poet who's listed later.
@@ -189,6 +189,6 @@ When the register is read, it's refused if two entries share a number, or it's c
 A missing register stops the work if a judge has a copy. **If none has, the program can start afresh, with the entries open.**
 
 ## What's only tested
-Besides what's named above: reading the settings, the date and the register, settling, the times and permissions of copies and booklets, the report, and taking back part of a batch when its delivery fails. Finding names and contacts, refusing a list with details that wouldn't be read, and telling a second entry from a revision are all tried on generated layouts.
+Besides what's named above: reading the settings, the date and the register, settling, the times and permissions of copies and booklets, the report, which includes asking for a new booklet and saying that the work is held up, and taking back part of a batch when its delivery fails. Finding names and contacts, refusing a list with details that wouldn't be read, and telling a second entry from a revision are all tried on generated layouts.
 
 The tests run the whole program on a simulated machine, against a model of the rules and through signals, kills, power cuts, disk errors, blocked judges' folders, restored registers and runs at the same time. The scripts in test/ run it on a real disk, with up to 4,300 poems, where an idle round takes about a second, with or without booklets. slow/photos.sh adds 300 files of a megabyte, held or approved, and a round with nothing new then takes 2 to 5 seconds. Screening those takes over a minute, when they arrive and whenever their poet's listed details change.
