@@ -71,7 +71,7 @@ Each entry's current draft at the close is its judged text, even if it's waiting
 | A new poem or a revision comes, or a poem that was withdrawn at the close returns | It's late. The judges keep the judged text |
 | The judged draft is removed, and an earlier one remains | The judged text stands, and the earlier one is late |
 | Every accepted draft is removed | The poem is withdrawn, **even if a late revision is there,** unless a round has read that under the accepted draft's name. It returns under its number if its judged text does |
-| The judged text, or a late revision that has overwritten it, is renamed or copied | Nothing |
+| The judged text is renamed or copied, or a late revision that has overwritten it is renamed | Nothing |
 | A text that was held at the close is still held | It isn't late, and its code still works. If its reasons lapse without approval, it's late, and has a new code |
 
 Screening, conflicts, new judges, `separate` and batches go on as before, so a small batch still waits for closing day.

@@ -806,6 +806,11 @@ fn Draft.follow_file(edit self, uploads: [Upload], now: Leftovers, held: [Held],
       }
     }
 
+  claim every digest in @overwritten_by {
+    (old @overwritten_by).has(digest)
+      or any each in held { each.digest == digest and each.file == old @file }
+  }
+
   if @is_removed or @is_among(uploads) { return @overwritten_by.clear() }
   ours = held.filter(each => each.file == @file or @overwritten_by.has(each.digest))
   @overwritten_by = Set.of(ours.map(each => each.digest)).keys()
