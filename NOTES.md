@@ -1,8 +1,5 @@
 # Notes
 
-## Open questions
-- **Should a changed booklet count a name that the register doesn't know?** The ticket says "each entry", so it doesn't, and a judge's slip such as "poem-48231" costs them nothing. But after an older register is restored, a poem that was numbered since then can stay under a marked heading, though it's withdrawn. README.md says to make such a booklet again.
-
 ## Rules that must always hold
 1. A judge reads exactly the bytes that the poet sent, or nothing.
 2. No poem with its poet's listed name or contact details reaches a judge, however the list was laid out, unless the secretary has approved that very text.
@@ -80,10 +77,10 @@
 - A delivery that fails takes back the new copies that it had made. A crash, or a disk that won't remove them, can leave part of a batch in a judge's folder. The next run adds the rest if the batch is still full, and otherwise the judge keeps that part and the rest waits. What arrived is told from the folder, so copies that the judge has removed by then count as new again.
 
 **Booklets**
-- A booklet has "See poem-48213.txt", and a line break, for just the texts that screening holds as not plain UTF-8 text. That includes RTF, HTML and control characters.
+- A booklet has "See poem-48213.txt", and a line break, for just the texts that screening holds as not plain UTF-8 text. That includes RTF, HTML and the control characters below U+0020, apart from tabs, line ends and form feeds.
 - Batches, revisions and the close leave a booklet as it is. Any round removes it once it has a poem that the judge may no longer have, as after a withdrawal, a conflict, a name that's listed later, or the poet or the judge being taken off the list. It doesn't return if the poem does.
 - It's also removed if it has a draft that has since been revised, and that would now be held for a name or a contact, or that `separate` has left out of its entry. Telling that takes a register that was saved since the booklet was made, and a draft whose own bytes the judge hasn't changed, apart from their line endings.
-- A booklet.txt that the judge has written or changed has the numbers that head its pages, and each entry whose name is anywhere in it, in UTF-8 or UTF-16, even with a digit after it. It's left alone if it has neither. One that the program isn't allowed to read is removed, and so is one that's 64 MiB larger than all the texts that have gone into booklets.
+- A booklet.txt that the judge has written or changed has the numbers that head its pages, and each entry whose name is anywhere in it, in UTF-8 or UTF-16, even with a digit after it. A name that the register doesn't know doesn't count. It's left alone if it has neither. One that the program isn't allowed to read is removed, and so is one that's 64 MiB larger than all the texts that have gone into booklets.
 - The report asks for a new booklet after any booklet.txt that a round has removed, but not one that the judge has. An empty file, secretary/JUDGE.booklet-removed, remembers that, so restoring the register doesn't affect it. If the disk refuses even that file, the booklet still goes, and only that round reports the trouble.
 - `booklet` checks that the judge is listed both before and after the settling time. If it can't write the booklet, it says why and exits with 1, and the report doesn't mention that.
 
