@@ -9,12 +9,19 @@ import server/scenarios {
 import system { FileTime }
 import tasks
 import unix { SignalKind }
-import ./samples { heading, hill, nonsense, sail, sea, sea_revised, verse, wave }
+import ./samples {
+  cysgu, heading, hill, leaves, mist, nonsense, sail, sea, sea_revised, siglo, tide, verse, wave,
+}
+
+// The settings
 
 const rules = """
   \{"closing_day": "2027-03-10", "minimum_batch": 2,
    "judges": [\{"folder": "menna"}, \{"folder": "alun", "conflicts": ["gwen"]}]}
   """
+
+const unbatched =
+  `{"closing_day": "2099-03-01", "minimum_batch": 1, "judges": [{"folder": "menna"}]}`
 
 const entrants = """
   folder,names,contacts
@@ -22,6 +29,12 @@ const entrants = """
   tegid,Tegid ap Siôn,01632 960123
   mair,Mair Huws,
   """
+
+const only_gwen = "folder,names,contacts\ngwen,Gwen Tomos,\n"
+
+const gwen_and_tegid = "folder,names,contacts\ngwen,Gwen Mair Tomos,\ntegid,Tegid Huws,\n"
+
+// Starting a competition
 
 // Starts with a full batch waiting: `sea` from tegid, and `hill` from mair.
 fn with_competition(scene: fn()) {
@@ -35,7 +48,49 @@ fn with_competition(scene: fn()) {
   scenarios.run(main, autostart: false, files: files, scene)
 }
 
+// Starts with one judge and no batching. Each poem is a path below entries/, and its text.
+fn with_entrants(list: Str, poems: [(Str, Str)], scene: fn()) {
+  files: [(Str, [u8])] = [("c/competition.json", unbatched), ("c/entrants.csv", list)]
+  scenarios.run(main, autostart: false, files: files, () => {
+    for (path, text) in poems { write_file("c/entries/{path}", text) }
+    scene()
+  })
+}
+
+// Starts with a minimum of two, and `tide` from gwen.
+fn with_half_a_batch(scene: fn()) {
+  list = "folder,names,contacts\ngwen,Gwen Tomos,\ntegid,Tegid Huws,\n"
+  with_entrants(list, [("gwen/mor.txt", tide)], () => {
+    write_file("c/competition.json", unbatched.replace(": 1,", ": 2,"))
+    scene()
+  })
+}
+
+// Running the commands
+
 fn once() { expect run_command("once c").exit_code == 0 }
+
+fn expect_round(released: Int, held: Int, waiting: Int = 0) {
+  tally = "{released} released, {waiting} waiting for a batch, {held} for the secretary\n"
+  expect run_command("once c --settle 10ms") == CommandResult { stdout: tally }
+}
+
+fn close_entries() {
+  result = run_command("close c")
+  expect result.exit_code == 0 and result.stdout.ends_with("\nentries are closed\n")
+}
+
+fn reopen_entries() {
+  expect run_command("reopen c") == CommandResult { stdout: "entries are open\n" }
+}
+
+fn make_booklet(judge: Str) -> Text {
+  expect run_command("booklet c {judge}").exit_code == 0
+  expect booklet_of(judge) == booklet_from_copies(judge)
+  booklet_from_copies(judge)
+}
+
+// What the judges have
 
 // Returns the text of each file in a judge's folder but the booklet, by its name.
 fn copies_of(judge: Str) -> Map<Text, Text> {
@@ -57,6 +112,71 @@ fn has_exactly(judge: Str, texts: [Text]) -> Bool {
 fn name_of(text: Str) -> Text {
   copies_of("menna").entry_list().first_where(each => each.value == text)?.key
     else panic("menna has no such copy")
+}
+
+fn booklet_of(judge: Str) -> Text? { read_file("c/judges/{judge}/booklet.txt") }
+
+// Returns the booklet that README.md describes, of the copies that the judge has now.
+fn booklet_from_copies(judge: Str) -> Text {
+  copies_of(judge)
+    .entry_list()
+    .sorted_by(each => (each.key.size, each.key[..]))
+    .map(each => "{each.key.trim_suffix(".txt")}\n\n{each.value}")
+    .join("\n\u{c}")
+}
+
+// What the secretary has
+
+fn report() -> Text {
+  read_file("c/secretary/report.txt") else panic("there's no report")
+}
+
+fn entries_in(text: Str) -> Text {
+  "\nEntries\n{text.cut_text("\nEntries\n").1 else panic("it has no entries")}"
+}
+
+fn code_for(path: Str) -> Text {
+  text = report()
+  line = text.lines().first_where(line => line.contains(path) and line.contains("held as "))
+  copy (line?.cut_text("held as ").1 else panic("it isn't held")).cut(':').0
+}
+
+fn is_reported_closed() -> Bool {
+  report().lines().get(1)?.starts_with("Entries closed") == true
+}
+
+fn is_reminded_of(judge: Str) -> Bool {
+  report().contains("\n  {judge}: booklet.txt was removed, so run booklet again\n")
+}
+
+fn back_up() -> List<u8> {
+  read_file_bytes("c/secretary/register") else panic("there's no register")
+}
+
+fn restore(backup: [u8]) { write_file("c/secretary/register", backup) }
+
+// Folders that don't settle
+
+// Calls `change` twice in each settling time, until `time` has passed.
+fn keep_changing(time: Duration, settle_time: Duration, change: fn()) {
+  var left = time
+  while left > 0s {
+    change()
+    step = min(left, settle_time / 2)
+    wait(step)
+    left -= step
+  }
+}
+
+fn write_log(poet: Str) {
+  write_file("c/entries/{poet}/sync.log", "uploaded one file\n")
+}
+
+fn once_while_writing(poet: Str) -> CommandResult {
+  command = start_command("once c --settle 1s")
+  keep_changing(3s, 1s, () => write_log(poet))
+  exit_code = command.wait_for_exit(1m) else panic("it never ended")
+  CommandResult { exit_code, stdout: command.stdout(), stderr: command.stderr() }
 }
 
 test "a poem is released, revised and withdrawn under one number" with scenarios {
@@ -111,20 +231,6 @@ test "signed poems and unlisted poets are held back, and don't fill a batch" wit
     once()
     expect has_exactly("menna", [])
   })
-}
-
-fn report() -> Text {
-  read_file("c/secretary/report.txt") else panic("there's no report")
-}
-
-fn entries_in(text: Str) -> Text {
-  "\nEntries\n{text.cut_text("\nEntries\n").1 else panic("it has no entries")}"
-}
-
-fn code_for(path: Str) -> Text {
-  text = report()
-  line = text.lines().first_where(line => line.contains(path) and line.contains("held as "))
-  copy (line?.cut_text("held as ").1 else panic("it isn't held")).cut(':').0
 }
 
 test "the report says where each poem is, and what's held and why" with scenarios {
@@ -347,27 +453,6 @@ test "a mistake in the settings stops everything" with scenarios {
   })
 }
 
-const unbatched =
-  `{"closing_day": "2099-03-01", "minimum_batch": 1, "judges": [{"folder": "menna"}]}`
-
-// Starts with one judge and no batching. Each poem is a path below entries/, and its text.
-fn with_entrants(list: Str, poems: [(Str, Str)], scene: fn()) {
-  files: [(Str, [u8])] = [("c/competition.json", unbatched), ("c/entrants.csv", list)]
-  scenarios.run(main, autostart: false, files: files, () => {
-    for (path, text) in poems { write_file("c/entries/{path}", text) }
-    scene()
-  })
-}
-
-fn expect_round(released: Int, held: Int, waiting: Int = 0) {
-  tally = "{released} released, {waiting} waiting for a batch, {held} for the secretary\n"
-  expect run_command("once c --settle 10ms") == CommandResult { stdout: tally }
-}
-
-const tide = "Mae'r llanw'n dod yn araf dros y traeth\n"
-const mist = "Niwl ar y mynydd, a'r defaid dan y wal\n"
-const leaves = "Dail yr hydref sy'n disgyn fesul un\n"
-
 test "the first of two phone numbers in a contact holds a poem" with scenarios {
   list = """
     folder,names,contacts
@@ -474,8 +559,6 @@ test "so do details in a row of their own" with scenarios {
   })
 }
 
-const only_gwen = "folder,names,contacts\ngwen,Gwen Tomos,\n"
-
 test "a whole name inside a longer word holds a poem, and a part of one doesn't" with scenarios {
   bees = "Gwenyn yn suo drwy'r prynhawn\n"
   poems: [(Str, Str)] = [
@@ -488,8 +571,6 @@ test "a whole name inside a longer word holds a poem, and a part of one doesn't"
     expect has_exactly("menna", [bees])
   })
 }
-
-const gwen_and_tegid = "folder,names,contacts\ngwen,Gwen Mair Tomos,\ntegid,Tegid Huws,\n"
 
 test "so does one that's mutated, or has lost its middle name" with scenarios {
   poems: [(Str, Str)] = [
@@ -571,15 +652,6 @@ test "a new draft with another title is a revision" with scenarios {
   with_entrants(only_gwen, poems, () => {
     expect_round(released: 1, held: 0)
     expect has_exactly("menna", [retitled])
-  })
-}
-
-// Starts with a minimum of two, and `tide` from gwen.
-fn with_half_a_batch(scene: fn()) {
-  list = "folder,names,contacts\ngwen,Gwen Tomos,\ntegid,Tegid Huws,\n"
-  with_entrants(list, [("gwen/mor.txt", tide)], () => {
-    write_file("c/competition.json", unbatched.replace(": 1,", ": 2,"))
-    scene()
   })
 }
 
@@ -673,12 +745,6 @@ test "a lost or damaged register doesn't renumber the poems" with scenarios {
   })
 }
 
-fn back_up() -> List<u8> {
-  read_file_bytes("c/secretary/register") else panic("there's no register")
-}
-
-fn restore(backup: [u8]) { write_file("c/secretary/register", backup) }
-
 test "an older register stops the work, until it's replaced or the copies go" with scenarios {
   with_entrants(only_gwen, [("gwen/a.txt", tide), ("gwen/b.txt", leaves)], () => {
     once()
@@ -741,28 +807,6 @@ fn with_older_register(file: Str, scene: fn()) {
     restore(older)
     scene()
   })
-}
-
-// Calls `change` twice in each settling time, until `time` has passed.
-fn keep_changing(time: Duration, settle_time: Duration, change: fn()) {
-  var left = time
-  while left > 0s {
-    change()
-    step = min(left, settle_time / 2)
-    wait(step)
-    left -= step
-  }
-}
-
-fn write_log(poet: Str) {
-  write_file("c/entries/{poet}/sync.log", "uploaded one file\n")
-}
-
-fn once_while_writing(poet: Str) -> CommandResult {
-  command = start_command("once c --settle 1s")
-  keep_changing(3s, 1s, () => write_log(poet))
-  exit_code = command.wait_for_exit(1m) else panic("it never ended")
-  CommandResult { exit_code, stdout: command.stdout(), stderr: command.stderr() }
 }
 
 type Circumstance = plain | renamed | redrafted | changing | unlisted | signed | twinned
@@ -1248,19 +1292,6 @@ test "an idle watcher doesn't keep saving the register" with scenarios {
   })
 }
 
-fn close_entries() {
-  result = run_command("close c")
-  expect result.exit_code == 0 and result.stdout.ends_with("\nentries are closed\n")
-}
-
-fn reopen_entries() {
-  expect run_command("reopen c") == CommandResult { stdout: "entries are open\n" }
-}
-
-fn is_reported_closed() -> Bool {
-  report().lines().get(1)?.starts_with("Entries closed") == true
-}
-
 test "close does a round, and the report gives its local time until reopen" with scenarios {
   with_competition(() => {
     tally = "2 released, 0 waiting for a batch, 0 for the secretary"
@@ -1290,9 +1321,6 @@ test "closing again changes nothing, and nor does reopening what's open" with sc
     expect (back_up(), report(), copies_of("menna")) == before
   })
 }
-
-const siglo = "{tide}a'r cychod bach yn siglo yn y bae\n"
-const cysgu = "{tide}a'r cychod bach yn cysgu yn y bae\n"
 
 test "an editor's backup isn't judged in place of the poem" with scenarios {
   poems: [(Str, Str)] = [
@@ -1610,23 +1638,6 @@ test "the watcher reports the close, even while the work is held up" with scenar
     wait(10s)
     expect report() == "the work is held up: secretary/register: it's damaged\n{entries}"
   })
-}
-
-fn booklet_of(judge: Str) -> Text? { read_file("c/judges/{judge}/booklet.txt") }
-
-// Returns the booklet that the ticket describes, of the copies that the judge has now.
-fn booklet_from_copies(judge: Str) -> Text {
-  copies_of(judge)
-    .entry_list()
-    .sorted_by(each => (each.key.size, each.key[..]))
-    .map(each => "{each.key.trim_suffix(".txt")}\n\n{each.value}")
-    .join("\n\u{c}")
-}
-
-fn make_booklet(judge: Str) -> Text {
-  expect run_command("booklet c {judge}").exit_code == 0
-  expect booklet_of(judge) == booklet_from_copies(judge)
-  booklet_from_copies(judge)
 }
 
 test "a booklet has a judge's poems, and outlasts later batches and revisions" with scenarios {
@@ -2130,10 +2141,6 @@ test "however it's marked, a booklet goes for a name in a revised draft, if it h
     once()
     expect read_file_bytes("c/judges/menna/booklet.txt") == marked
   })
-}
-
-fn is_reminded_of(judge: Str) -> Bool {
-  report().contains("\n  {judge}: booklet.txt was removed, so run booklet again\n")
 }
 
 test "a booklet that was removed is in the report until there's a new one" with scenarios {

@@ -42,6 +42,15 @@ pub const heading = """
 pub const wave = "Daw'r don i dorri'n dawel\nar ro mân dan awyr mêl.\n"
 pub const sail = "Hwyl goch ymhell o gychod\nyw'r haf na fyn eto ddod.\n"
 
+// Lines that are unrelated to each other.
+pub const tide = "Mae'r llanw'n dod yn araf dros y traeth\n"
+pub const mist = "Niwl ar y mynydd, a'r defaid dan y wal\n"
+pub const leaves = "Dail yr hydref sy'n disgyn fesul un\n"
+
+// Two drafts of one poem, which starts as `tide`.
+pub const siglo = "{tide}a'r cychod bach yn siglo yn y bae\n"
+pub const cysgu = "{tide}a'r cychod bach yn cysgu yn y bae\n"
+
 // Returns a poem that's unrelated to those with other numbers.
 pub fn verse(number: Int) -> Text { "pennill {number} llinell {number} diwedd {number}\n" }
 
