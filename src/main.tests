@@ -20,8 +20,22 @@ const rules = """
    "judges": [\{"folder": "menna"}, \{"folder": "alun", "conflicts": ["gwen"]}]}
   """
 
-const unbatched =
-  `{"closing_day": "2099-03-01", "minimum_batch": 1, "judges": [{"folder": "menna"}]}`
+// Replaces competition.json with one that has a single judge.
+fn write_rules(
+  minimum_batch: Int = 1,
+  closing_day: Str = "2099-03-01",
+  judge: Str = "menna",
+  largest_poem_bytes: Int? = none,
+) {
+  limit = largest_poem_bytes.map(size => ", \"largest_poem_bytes\": {size}") else ""
+  write_file(
+    "c/competition.json",
+    """
+      \{"closing_day": "{closing_day}", "minimum_batch": {minimum_batch},
+       "judges": [\{"folder": "{judge}"}]{limit}}
+      """,
+  )
+}
 
 const entrants = """
   folder,names,contacts
@@ -50,8 +64,9 @@ fn with_competition(scene: fn()) {
 
 // Starts with one judge and no batching. Each poem is a path below entries/, and its text.
 fn with_entrants(list: Str, poems: [(Str, Str)], scene: fn()) {
-  files: [(Str, [u8])] = [("c/competition.json", unbatched), ("c/entrants.csv", list)]
+  files: [(Str, [u8])] = [("c/entrants.csv", list)]
   scenarios.run(main, autostart: false, files: files, () => {
+    write_rules(minimum_batch: 1)
     for (path, text) in poems { write_file("c/entries/{path}", text) }
     scene()
   })
@@ -61,7 +76,7 @@ fn with_entrants(list: Str, poems: [(Str, Str)], scene: fn()) {
 fn with_half_a_batch(scene: fn()) {
   list = "folder,names,contacts\ngwen,Gwen Tomos,\ntegid,Tegid Huws,\n"
   with_entrants(list, [("gwen/mor.txt", tide)], () => {
-    write_file("c/competition.json", unbatched.replace(": 1,", ": 2,"))
+    write_rules(minimum_batch: 2)
     scene()
   })
 }
@@ -73,6 +88,11 @@ fn once() { expect run_command("once c").exit_code == 0 }
 fn expect_round(released: Int, held: Int, waiting: Int = 0) {
   tally = "{released} released, {waiting} waiting for a batch, {held} for the secretary\n"
   expect run_command("once c --settle 10ms") == CommandResult { stdout: tally }
+}
+
+// Approves the held file whose line in the report has `path`.
+fn approve_file(path: Str, ruling: Str = "") {
+  expect run_command("approve c {code_for(path)} {ruling}".trim()).exit_code == 0
 }
 
 fn close_entries() {
@@ -155,7 +175,11 @@ fn back_up() -> List<u8> {
 
 fn restore(backup: [u8]) { write_file("c/secretary/register", backup) }
 
-// Folders that don't settle
+// Getting in the program's way
+
+fn chmod(path: Path, mode: Int) {
+  main_host().run_function(() => file_details.chmod(path, mode))
+}
 
 // Calls `change` twice in each settling time, until `time` has passed.
 fn keep_changing(time: Duration, settle_time: Duration, change: fn()) {
@@ -286,7 +310,7 @@ test "an approved poem goes out unchanged, unless the poet has changed it since"
     once()
     expect has_exactly("menna", []) and run_command("approve c {stale}").exit_code == 1
 
-    expect run_command("approve c {code_for("tegid/")}").exit_code == 0
+    approve_file("tegid/")
     once()
     expect has_exactly("menna", [signed, hill])
   })
@@ -309,7 +333,7 @@ test "a name that's listed later takes back a bulky file that has it" with scena
   text = each("{tide}\0Morfran", "{tide}{" ".repeat(1 << 16)}Morfran")
   with_entrants(only_gwen, [("gwen/llun.jpg", text)], () => {
     once()
-    expect run_command("approve c {code_for("gwen/")}").exit_code == 0
+    approve_file("gwen/")
     for _ in 0..2 { expect_round(released: 1, held: 0) }
     write_file(
       "c/entrants.csv",
@@ -356,7 +380,7 @@ test "whatever is around a poem, the judge gets its very bytes" (start: AnyBytes
     write_file("c/entries/gwen/a.txt", text)
     once()
     if report().contains("held as ") {
-      expect run_command("approve c {code_for("gwen/")}").exit_code == 0
+      approve_file("gwen/")
       once()
     }
 
@@ -432,7 +456,7 @@ test "a judge who's taken off the list keeps no copies" with scenarios {
 test "a judge's folder that the secretary made is closed to the other judges" with scenarios {
   with_competition(() => {
     main_host().run_function(() => io.make_folders("c/judges/menna"))
-    main_host().run_function(() => file_details.chmod("c/judges/menna", 0o755))
+    chmod("c/judges/menna", 0o755)
     once()
     mode = main_host().run_function(() => file_details.metadata("c/judges/menna", false)?.mode)
     expect mode == 0o750 and has_exactly("menna", [sea, hill])
@@ -625,7 +649,7 @@ test "a second couplet under the same heading is held, and a mended one isn't" w
     expect_round(released: 1, held: 1)
     expect name_of(mended) == name
 
-    expect run_command("approve c {code_for("gwen/hwyl")} --new").exit_code == 0
+    approve_file("gwen/hwyl", "--new")
     expect_round(released: 2, held: 0)
     expect has_exactly("menna", [mended, second])
   })
@@ -677,7 +701,7 @@ test "a poem that isn't named .txt goes out once it's approved or renamed" with 
   with_entrants(only_gwen, [("gwen/mor", tide)], () => {
     expect_round(released: 0, held: 1)
     if each(true, false) {
-      expect run_command("approve c {code_for("gwen/")}").exit_code == 0
+      approve_file("gwen/")
     } else {
       main_host().run_function(() => io.rename("c/entries/gwen/mor", "c/entries/gwen/mor.Txt"))
     }
@@ -797,10 +821,10 @@ fn with_older_register(file: Str, scene: fn()) {
     older = back_up()
 
     write_file("c/entries/tegid/{file}", mist)
-    write_file("c/competition.json", unbatched)
+    write_rules(minimum_batch: 1)
     once()
     if report().contains("held as ") {
-      expect run_command("approve c {code_for("tegid/")}").exit_code == 0
+      approve_file("tegid/")
       once()
     }
 
@@ -882,11 +906,11 @@ test "no poem gets a number while a judge's folder can't be checked" with scenar
     write_file("c/entries/tegid/mor.txt", sea_revised)
     remove_file("c/entries/mair/mynydd.txt")
     move_clock(9 * 24h)
-    main_host().run_function(() => file_details.chmod("c/judges/alun", each(0, 0o600)))
+    chmod("c/judges/alun", each(0, 0o600))
     expect run_command("once c").exit_code == 1 and has_exactly("menna", [sea_revised])
     expect report().contains("judges/alun: can't be checked, so no new poem gets a number\n")
 
-    main_host().run_function(() => file_details.chmod("c/judges/alun", 0o750))
+    chmod("c/judges/alun", 0o750)
     expect run_command("once c").stderr.contains("out of date")
   })
 }
@@ -919,7 +943,7 @@ test "nothing that a judge has been given, or could guess, stops the work" with 
     write_file("c/judges/eleri/poem-1.txt", verse(1))  // She isn't a listed judge.
     texts: List<Text> = [sea, sea_revised, hill, "", "\u{feff} \n", verse(2), verse(1).trim()]
     for at, text in texts { write_file("c/judges/menna/poem-{at}.txt", text) }
-    main_host().run_function(() => file_details.chmod("c/judges/menna/poem-5.txt", 0))
+    chmod("c/judges/menna/poem-5.txt", 0)
     once()
     expect copies_of("menna") == copies_of("alun") and copies_of("eleri").is_empty()
     expect copies_of("menna").values().has(sea_revised)
@@ -953,14 +977,8 @@ test "whatever fails, a revision and a withdrawal are finished by the next run" 
 
 // Starts with a minimum of three, and three poems from gwen that are waiting for menna.
 fn with_three_poems(scene: fn()) {
-  files: [(Str, [u8])] = [
-    (
-      "c/competition.json",
-      `{"closing_day": "2027-03-10", "minimum_batch": 3, "judges": [{"folder": "menna"}]}`,
-    ),
-    ("c/entrants.csv", only_gwen),
-  ]
-  scenarios.run(main, autostart: false, files: files, () => {
+  with_entrants(only_gwen, [], () => {
+    write_rules(minimum_batch: 3, closing_day: "2027-03-10")
     send([1, 2, 3])
     scene()
   })
@@ -1023,10 +1041,10 @@ test "a batch stays unconfirmed while the judge's folder can't be read" with sce
     once()
     restore(unconfirmed)
 
-    main_host().run_function(() => file_details.chmod("c/judges/menna", 0))
+    chmod("c/judges/menna", 0)
     withdraw([1])
     expect run_command("once c").exit_code == 1
-    main_host().run_function(() => file_details.chmod("c/judges/menna", 0o750))
+    chmod("c/judges/menna", 0o750)
     once()
     expect has_verses([2, 3])
   })
@@ -1187,7 +1205,7 @@ test "the watcher notices an approval, and closing day" with scenarios {
     write_file("c/entries/tegid/mor.txt", "{sea}\nTegid")
     _ = start_command("watch c --settle 5s")
     wait(10s)
-    expect run_command("approve c {code_for("tegid/")}").exit_code == 0
+    approve_file("tegid/")
     wait(3s)
     expect copies_of("menna").size == 2
 
@@ -1400,7 +1418,7 @@ test "late poems and revisions are held, until the entries are reopened" with sc
     ("tegid/seren.txt", "Seren fach uwch y cwm yn crynu\nTegid Huws\n"),
   ]
   with_entrants("{only_gwen}tegid,Tegid Huws,\n", poems, () => {
-    write_file("c/competition.json", unbatched.replace(": 1,", ": 2,").replace("2099", "2020"))
+    write_rules(minimum_batch: 2, closing_day: "2020-03-01")
     expect_close("2 released, 0 waiting for a batch, 1 for the secretary")
     name = name_of(siglo)
 
@@ -1410,7 +1428,7 @@ test "late poems and revisions are held, until the entries are reopened" with sc
     expect report().contains("gwen/mor.txt: held as {code_for("gwen/")}: came after the close\n")
     expect run_command("close c --settle 10ms").stderr.contains("already")
 
-    write_file("c/competition.json", unbatched)
+    write_rules(minimum_batch: 1)
     write_file("c/entries/tegid/copi.txt", mist)
     expect_round(released: 2, held: 3)
     expect has_exactly("menna", [siglo, mist]) and name_of(siglo) == name
@@ -1428,7 +1446,7 @@ test "a late poem fills no batch, and a small batch still waits for closing day"
     expect_round(released: 0, held: 1, waiting: 1)
 
     write_file("c/entries/gwen/mor.txt", "{tide}heno\n")
-    write_file("c/competition.json", unbatched.replace(": 1,", ": 2,").replace("2099", "2020"))
+    write_rules(minimum_batch: 2, closing_day: "2020-03-01")
     expect_round(released: 1, held: 2)
     expect has_exactly("menna", [tide])
   })
@@ -1440,7 +1458,7 @@ test "a poet who's first listed after the close is late, beside any other reason
     write_file("c/entrants.csv", gwen_and_tegid)
     expect_round(released: 0, held: 1)
     expect report().contains(": came after the close; has all or part of the name")
-    expect run_command("approve c {code_for("tegid/")}").exit_code == 0
+    approve_file("tegid/")
     expect_round(released: 1, held: 0)
   })
 }
@@ -1454,7 +1472,7 @@ test "a code from before the close works, unless the text has become late" with 
       main_host().run_function(() => io.rename("c/entries/gwen/mor", "c/entries/gwen/mor.txt"))
       expect_round(released: 0, held: 1)
       expect run_command("approve c {shown}").exit_code == 1
-      expect run_command("approve c {code_for("gwen/")}").exit_code == 0
+      approve_file("gwen/")
     } else {
       expect run_command("approve c {shown}").exit_code == 0
     }
@@ -1471,11 +1489,11 @@ test "what was last read stands, if a folder can't be taken in at the close" wit
     if each(true, false) {
       keep_changing(3s, 1s, () => write_file("c/entries/gwen/mor.txt", cysgu))
     } else {
-      main_host().run_function(() => file_details.chmod("c/entries/gwen", 0))
+      chmod("c/entries/gwen", 0)
     }
 
     expect command.wait_for_exit(1m) == 0 and is_reported_closed()
-    main_host().run_function(() => file_details.chmod("c/entries/gwen", 0o755))
+    chmod("c/entries/gwen", 0o755)
     expect_round(released: 1, held: 1)
     expect has_exactly("menna", [siglo])
   })
@@ -1491,11 +1509,7 @@ test "after the close, a poem is withdrawn, screened and judged under its number
     expect has_exactly("menna", []) and not report().contains("came after the close")
 
     write_file("c/entries/tegid/eto", sea)
-    if each(true, false) {
-      expect run_command("approve c {code_for("mair/")}").exit_code == 0
-    } else {
-      write_file("c/entrants.csv", entrants)
-    }
+    if each(true, false) { approve_file("mair/") } else { write_file("c/entrants.csv", entrants) }
 
     write_file("c/competition.json", rules.replace("alun", "eleri"))
     expect_round(released: 2, held: 0)
@@ -1532,7 +1546,7 @@ test "trouble with a judge's folder doesn't prevent the close" with scenarios {
   with_competition(() => {
     once()
     if each(true, false) {
-      main_host().run_function(() => file_details.chmod("c/judges/alun", 0))
+      chmod("c/judges/alun", 0)
     } else {
       main_host().run_function(() => io.remove_tree("c/judges/alun"))
       write_file("c/judges/alun", "a plain file")
@@ -1593,7 +1607,7 @@ test "whatever fails, a close that succeeded lasts, and any other can be run aga
   with_half_a_batch(() => {
     // A fault can make a folder unreadable, and then only what was read before is on time.
     once()
-    write_file("c/competition.json", unbatched)
+    write_rules(minimum_batch: 1)
     result = simulate(() => run_command("close c --settle 1s"))
     if each(true, false) { power_loss() }
     if not result.stdout.contains("entries are closed") {
@@ -1897,7 +1911,7 @@ type Hindrance = signed | unrelated | late | too_large | denied
 test "renaming a file doesn't withdraw its poem, though its revision is held or unread"
     with scenarios {
   with_entrants(only_gwen, [("gwen/mor.txt", siglo)], () => {
-    write_file("c/competition.json", unbatched.replace(": 1,", `: 1, "largest_poem_bytes": 99,`))
+    write_rules(largest_poem_bytes: 99)
     edition = make_booklet("menna")
     hindrance = each(Hindrance.all)
     if hindrance is :late { close_entries() }
@@ -1908,9 +1922,7 @@ test "renaming a file doesn't withdraw its poem, though its revision is held or 
       :too_large => siglo.repeat(2)
     })
 
-    if hindrance is :denied {
-      main_host().run_function(() => file_details.chmod("c/entries/gwen/mor.txt", 0))
-    }
+    if hindrance is :denied { chmod("c/entries/gwen/mor.txt", 0) }
 
     expect_round(released: 1, held: 1)
     for (from, to) in [("mor.txt", "y-mor.txt"), ("y-mor.txt", "mor"), ("mor", "mor.txt")] {
@@ -1935,7 +1947,7 @@ test "a file that can't be read only keeps a poem in if it's that poem's file" w
       write_file("c/entries/gwen/llun.jpg", "x".repeat(tide.size))
     }
 
-    main_host().run_function(() => file_details.chmod("c/entries/gwen/llun.jpg", 0))
+    chmod("c/entries/gwen/llun.jpg", 0)
     expect_round(released: if is_renamed { 1 } else { 0 }, held: 1)
   })
 }
@@ -1973,7 +1985,7 @@ test "a booklet is taken back for a name in a draft that has been revised" with 
 test "an approved text stays in a booklet after it's revised" with scenarios {
   with_entrants(only_gwen, [("gwen/a.txt", "{sea}\nGwen")], () => {
     once()
-    expect run_command("approve c {code_for("gwen/")}").exit_code == 0
+    approve_file("gwen/")
     edition = make_booklet("menna")
     write_file("c/entries/gwen/a.txt", sea_revised)
     once()
@@ -2168,12 +2180,12 @@ test "it's only there while the judge is listed and has poems" with scenarios {
       remove_file("c/entries/gwen/a.txt")
       expect_round(released: 0, held: 0)
     } else {
-      write_file("c/competition.json", unbatched.replace("menna", "eleri"))
+      write_rules(judge: "eleri")
       expect_round(released: 1, held: 0)
     }
 
     write_file("c/entries/gwen/a.txt", tide)
-    write_file("c/competition.json", unbatched)
+    write_rules(minimum_batch: 1)
     expect_round(released: 1, held: 1)
     expect is_reminded_of("menna")
   })
@@ -2185,7 +2197,7 @@ test "it isn't there if the judge removed the booklet, or it couldn't be removed
     remove_file("c/entries/tegid/mor.txt")
     is_stuck = each(true, false)
     if is_stuck {
-      main_host().run_function(() => file_details.chmod("c/judges/menna", 0o550))
+      chmod("c/judges/menna", 0o550)
     } else {
       remove_file("c/judges/menna/booklet.txt")
     }
@@ -2219,11 +2231,7 @@ test "a booklet is taken back by a register from before it, or if it can't be re
     expect booklet_of("menna") == edition
 
     remove_file("c/entries/tegid/mor.txt")
-    if each(true, false) {
-      main_host().run_function(() => file_details.chmod("c/judges/menna/booklet.txt", 0))
-    } else {
-      set_disk_fault(:full)
-    }
+    if each(true, false) { chmod("c/judges/menna/booklet.txt", 0) } else { set_disk_fault(:full) }
 
     _ = run_command("once c")
     expect booklet_of("menna") is none
@@ -2472,7 +2480,7 @@ fn Model.approve(edit self, poem: Poem) {
   path = @files.get(poem) else return
   text = read_file(path) else panic("the program never removes a poet's file")
   if @fit_texts.get(poem) == text { return }
-  expect run_command("approve c {code_for(path.trim_prefix("c/entries/"))}").exit_code == 0
+  approve_file(path.trim_prefix("c/entries/"))
   @fit_texts[poem] = text
 }
 
