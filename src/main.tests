@@ -3,8 +3,8 @@ import codec
 import file_details
 import io
 import server/scenarios {
-  CommandResult, main_host, move_clock, power_loss, read_file, read_file_bytes, remove_file,
-  run_command, set_disk_fault, start_command, wait, write_file,
+  CommandResult, HostProcess, main_host, move_clock, power_loss, read_file, read_file_bytes,
+  remove_file, run_command, set_disk_fault, start_command, wait, write_file,
 }
 import system { FileTime }
 import tasks
@@ -1517,28 +1517,65 @@ test "after the close, a poem is withdrawn, screened and judged under its number
   })
 }
 
-type Stoppage = mistake | changing_settings | no_entries | older_register | full_disk | signal
+// What keeps a round from being done. `reason` is part of what the secretary is told, and is none
+// if that can't reach the report.
+table Stoppage      | is_in_settings: Bool | reason: Str? {
+  mistake           | true                 | "entrants.csv: mair is listed twice"
+  cut_short         | true                 | "competition.json"
+  no_settings       | true                 | "entrants.csv"
+  changing_settings | false                | "the settings are still changing"
+  no_entries        | false                | "entries"
+  lost_register     | false                | "it's missing"
+  damaged_register  | false                | "it's damaged"
+  older_register    | false                | "it's out of date"
+  full_disk         | false                | none
+  signal            | false                | none
+}
+
+// A signal has to wait for a command, and an older register only shows if a poet has `verse(1)`.
+fn Stoppage.begin(self) {
+  match self {
+    :mistake => write_file("c/entrants.csv", "{entrants}\nmair,Mair,")
+    :cut_short => write_file("c/competition.json", rules[..20])
+    :no_settings => remove_file("c/entrants.csv")
+    :changing_settings => write_file("c/entrants.csv", entrants)
+    :no_entries => main_host().run_function(() => io.rename("c/entries", "c/away"))
+    :lost_register => remove_file("c/secretary/register")
+    :damaged_register => restore("rubbish")
+    :older_register => write_file("c/judges/menna/poem-1.txt", verse(1))
+    :full_disk => set_disk_fault(:full)
+    :signal => {}
+  }
+}
+
+// Starts the command, and returns a second into its settling time, with the stoppage begun. A
+// fault in the settings comes first, or they'd only be found to be changing.
+fn Stoppage.overtake(self, line: Str) -> HostProcess {
+  if @is_in_settings { @begin() }
+  command = start_command("{line} --settle 5s")
+  wait(1s)
+  if not @is_in_settings { @begin() }
+  if self is :signal { command.signal(:term) }
+  command
+}
+
+fn Stoppage.expect_to_end(self, command: HostProcess) {
+  expect command.wait_for_exit(1m) == (if self is :signal { 143 } else { 1 })
+  expect command.stdout() == ""
+}
 
 test "nothing is closed while the work is stopped" with scenarios {
   with_competition(() => {
     once()
     before = back_up()
     write_file("c/entries/gwen/a.txt", verse(1))
-    command = start_command("close c --settle 5s")
     stoppage = each(Stoppage.all)
-    if stoppage is :mistake { write_file("c/entrants.csv", "{entrants}\nmair,Mair,") }
-    wait(1s)
+    stoppage.expect_to_end(stoppage.overtake("close c"))
     match stoppage {
-      :mistake => {}
-      :changing_settings => write_file("c/entrants.csv", entrants)
-      :no_entries => main_host().run_function(() => io.rename("c/entries", "c/away"))
-      :older_register => write_file("c/judges/menna/poem-1.txt", verse(1))
-      :full_disk => set_disk_fault(:full)
-      :signal => command.signal(:term)
+      :lost_register => expect read_file_bytes("c/secretary/register") is none
+      :damaged_register => expect back_up() == "rubbish"
+      else => expect back_up() == before
     }
-
-    expect command.wait_for_exit(1m) == (if stoppage is :signal { 143 } else { 1 })
-    expect command.stdout() == "" and back_up() == before
   })
 }
 
@@ -1732,20 +1769,15 @@ test "no booklet is written while the work is stopped" with scenarios {
     write_file("c/entries/tegid/mor.txt", sea_revised)
     write_file("c/entries/gwen/a.txt", verse(1))
     stoppage = each(Stoppage.all)
-    if stoppage is :mistake { write_file("c/competition.json", "\{\n") }
-    command = start_command("booklet c menna --settle 5s")
-    wait(1s)
-    match stoppage {
-      :mistake => expect command.stderr().contains("competition.json")
-      :changing_settings => write_file("c/entrants.csv", entrants)
-      :no_entries => main_host().run_function(() => io.rename("c/entries", "c/away"))
-      :older_register => write_file("c/judges/menna/poem-1.txt", verse(1))
-      :full_disk => set_disk_fault(:full)
-      :signal => command.signal(:term)
+    command = stoppage.overtake("booklet c menna")
+
+    // It reads the settings at once, so it needn't wait to find a fault in them.
+    if stoppage.is_in_settings and stoppage.reason is some(reason) {
+      expect command.stderr().contains(reason)
     }
 
-    expect command.wait_for_exit(1m) == (if stoppage is :signal { 143 } else { 1 })
-    expect command.stdout() == "" and booklet_of("menna") == edition
+    stoppage.expect_to_end(command)
+    expect booklet_of("menna") == edition
   })
 }
 
@@ -1762,38 +1794,10 @@ test "once says in the report that the work is held up, and keeps the list of en
   })
 }
 
-table Stop          | reason: Str {
-  mistake           | "entrants.csv: mair is listed twice"
-  cut_short         | "competition.json"
-  no_settings       | "entrants.csv"
-  changing_settings | "the settings are still changing"
-  no_entries        | "entries"
-  lost_register     | "it's missing"
-  damaged_register  | "it's damaged"
-  older_register    | "it's out of date"
-}
-
-fn Stop.begin(self) {
-  match self {
-    :mistake => write_file("c/entrants.csv", "{entrants}\nmair,Mair,")
-    :cut_short => write_file("c/competition.json", rules[..20])
-    :no_settings => remove_file("c/entrants.csv")
-    :changing_settings => {}
-    :no_entries => main_host().run_function(() => io.rename("c/entries", "c/away"))
-    :lost_register => remove_file("c/secretary/register")
-    :damaged_register => restore("rubbish")
-    :older_register => {
-      write_file("c/entries/gwen/b.txt", verse(1))
-      write_file("c/judges/menna/poem-1.txt", verse(1))
-    }
-  }
-}
-
-fn Stop.run(self, line: Str) {
+// Runs the command to its end, with the stoppage already begun.
+fn Stoppage.run(self, line: Str) {
   command = start_command("{line} --settle 2s")
-  keep_changing(30s, 2s, () => if self is :changing_settings {
-    write_file("c/entrants.csv", entrants)
-  })
+  keep_changing(30s, 2s, () => if self is :changing_settings { @begin() })
 
   if line.starts_with("watch") { command.signal(:term) }
   expect command.wait_for_exit(1m) == (if line.starts_with("watch") { 0 } else { 1 })
@@ -1809,14 +1813,15 @@ test "whatever stops whichever command, the report says why and keeps its entrie
     if is_closed { close_entries() } else { once() }
     was = report()
 
-    stop = each(Stop.all)
-    stop.begin()
+    (stoppage, reason) = each(Stoppage.all.filter_map(kind => (kind, try kind.reason)))
+    if stoppage is :older_register { write_file("c/entries/gwen/b.txt", verse(1)) }
+    stoppage.begin()
     for _ in 0..2 {
-      stop.run(line)
+      stoppage.run(line)
       now = report()
       first = now.cut('\n').0
-      expect first.starts_with("the work is held up: ") and first.contains(stop.reason)
-      is_known = is_closed and stop is not :lost_register | :damaged_register
+      expect first.starts_with("the work is held up: ") and first.contains(reason)
+      is_known = is_closed and stoppage is not :lost_register | :damaged_register
       expect now == "{first}\n{if is_known { "{was.lines()[1]}\n" } else { "" }}{entries_in(was)}"
     }
   })
@@ -1825,9 +1830,9 @@ test "whatever stops whichever command, the report says why and keeps its entrie
 test "only the watcher makes a report just to say so, and a refusal isn't a stop" with scenarios {
   with_competition(() => {
     if each(true, false) {
-      stop = each(Stop.mistake, Stop.no_entries, Stop.damaged_register)
-      stop.begin()
-      stop.run(each(round_commands[..3]))
+      stoppage: Stoppage = each(:mistake, :no_entries, :damaged_register)
+      stoppage.begin()
+      stoppage.run(each(round_commands[..3]))
       expect read_file("c/secretary/report.txt") is none
     } else {
       close_entries()
