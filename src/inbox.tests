@@ -96,7 +96,7 @@ test "losing the whole of entries/ is a failure" {
   expect inbox.look_after(1s) fails io.Error { reason: :missing, .. }
 }
 
-test "the settings have to settle too" {
+test "the settings are read only once they have settled" {
   var inbox = settled()
   expect inbox.read_settings(top())?.entrants.size == 1
   io.save("c/entrants.csv", "folder,names,contacts\n")

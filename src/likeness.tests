@@ -51,7 +51,7 @@ test "a match is doubtful only if each text has two lines of its own" {
   expect under_heading("\n{wave}", "\n{wave}\n{sail}") == :same_poem
 }
 
-test "and only if those share under a fifth of the shorter one's pairs" {
+test "a match is doubtful only if the texts' own lines share under a fifth of their pairs" {
   expect under_heading("\na b c\nd e f", "\na b u v\nw x y z") == :same_poem
   expect under_heading("\na b c\nd e f g", "\na b u v\nw x y z") == :related
 }

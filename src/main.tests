@@ -515,7 +515,8 @@ test "an e-mail address holds a poem when its contact has more in it" with scena
   })
 }
 
-test "so does a web address, a handle or a street that's listed after a label" with scenarios {
+test "a web address, a handle or a street holds a poem when it's listed after a label"
+    with scenarios {
   list = """
     folder,names,contacts
     gwen,Gwen Tomos,gwefan: cerddi.example
@@ -530,7 +531,7 @@ test "so does a web address, a handle or a street that's listed after a label" w
   with_entrants(list, poems, () => expect_round(released: 0, held: 3))
 }
 
-test "so does a part of a web address that has a port, a ~ or a %" with scenarios {
+test "a part of a web address holds a poem when the address has a port, a ~ or a %" with scenarios {
   list = """
     folder,names,contacts
     gwen,Gwen Tomos,https://example.org/~barddllyn
@@ -551,7 +552,7 @@ test "so does a part of a web address that has a port, a ~ or a %" with scenario
   })
 }
 
-test "so does a postcode or a town that's listed with no comma between them" with scenarios {
+test "a postcode or a town holds a poem when no comma is listed between them" with scenarios {
   list = "folder,names,contacts\ngwen,Gwen Tomos,\"3 Stryd Fawr, Nefyn LL53 6HD\"\n"
   district = "Hwyl goch ymhell o gychod\nLL53\n"
   poems: [(Str, Str)] = [
@@ -574,7 +575,7 @@ test "details in another column stop the work" with scenarios {
   })
 }
 
-test "so do details in a row of their own" with scenarios {
+test "details in a row of their own stop the work" with scenarios {
   list = "folder,names,contacts\ngwen,Gwen Tomos,\n,,awen77@example.org\n"
   with_entrants(list, [("gwen/a.txt", "{tide}awen77@example.org\n")], () => {
     result = run_command("once c --settle 10ms")
@@ -596,7 +597,8 @@ test "a whole name inside a longer word holds a poem, and a part of one doesn't"
   })
 }
 
-test "so does one that's mutated, or has lost its middle name" with scenarios {
+test "a name in a longer word holds a poem when it's mutated or lacks its middle name"
+    with scenarios {
   poems: [(Str, Str)] = [
     ("gwen/a.txt", "{tide}@gwentomosbardd\n"),
     ("gwen/c.txt", "Gwenyn yn suo drwy'r prynhawn\n"),
@@ -864,7 +866,8 @@ test "an older register is noticed, whatever has become of the poet's file" with
   })
 }
 
-test "so is one whose waiting poem has been overwritten by a held text" with scenarios {
+test "an older register is noticed when a held text has overwritten its waiting poem"
+    with scenarios {
   with_half_a_batch(() => {
     once()
     write_file("c/judges/menna/poem-48213.txt", tide)
@@ -875,7 +878,8 @@ test "so is one whose waiting poem has been overwritten by a held text" with sce
   })
 }
 
-test "so is one that would take a separated poem for a revision again" with scenarios {
+test "an older register is noticed if it would take a separated poem for a revision"
+    with scenarios {
   with_entrants(only_gwen, [("gwen/a.txt", sea)], () => {
     once()
     older = back_up()
@@ -1186,7 +1190,7 @@ test "the watcher reports a folder after ten settling times, until it settles" (
   })
 }
 
-test "so it does with settings that never settle, which hold up everything" with scenarios {
+test "the watcher reports settings that never settle, which hold up everything" with scenarios {
   with_competition(() => {
     _ = start_command("watch c --settle 5s")
     wait(10s)
@@ -1255,7 +1259,7 @@ test "the watcher waits for an entries/ that's away when it starts" with scenari
   })
 }
 
-test "whatever is missing, and whenever, the watcher says so and then goes on" with scenarios {
+test "whatever is missing, and whenever, the watcher reports it and then goes on" with scenarios {
   with_competition(() => {
     once()
     name = each("entries", "entrants.csv", "competition.json", "secretary/register")
@@ -1659,7 +1663,7 @@ test "whatever fails, a close that succeeded lasts, and any other can be run aga
   })
 }
 
-test "whatever fails, entries that are said to be open stay so" with scenarios {
+test "whatever fails, entries that are said to be open stay open" with scenarios {
   with_entrants(only_gwen, [("gwen/mor.txt", siglo)], () => {
     close_entries()
     if simulate(() => run_command("reopen c")).exit_code != 0 {
@@ -1827,7 +1831,8 @@ test "whatever stops whichever command, the report says why and keeps its entrie
   })
 }
 
-test "only the watcher makes a report just to say so, and a refusal isn't a stop" with scenarios {
+test "only the watcher starts a report for a stoppage, and a refusal isn't a stoppage"
+    with scenarios {
   with_competition(() => {
     if each(true, false) {
       stoppage: Stoppage = each(:mistake, :no_entries, :damaged_register)
@@ -2178,7 +2183,8 @@ test "a booklet that was removed is in the report until there's a new one" with 
   })
 }
 
-test "it's only there while the judge is listed and has poems" with scenarios {
+test "the report asks for a new booklet only while the judge is listed and has poems"
+    with scenarios {
   with_entrants(only_gwen, [("gwen/a.txt", tide)], () => {
     _ = make_booklet("menna")
     if each(true, false) {
@@ -2196,7 +2202,8 @@ test "it's only there while the judge is listed and has poems" with scenarios {
   })
 }
 
-test "it isn't there if the judge removed the booklet, or it couldn't be removed" with scenarios {
+test "the report asks for no new booklet if the judge removed it, or it's still there"
+    with scenarios {
   with_competition(() => {
     _ = make_booklet("menna")
     remove_file("c/entries/tegid/mor.txt")
@@ -2212,7 +2219,7 @@ test "it isn't there if the judge removed the booklet, or it couldn't be removed
   })
 }
 
-test "it outlasts a full disk, and a booklet that can't be written" with scenarios {
+test "the report still asks for a new booklet after a full disk or a failed write" with scenarios {
   with_competition(() => {
     _ = make_booklet("menna")
     remove_file("c/entries/tegid/mor.txt")
@@ -2292,7 +2299,7 @@ test "whatever fails, a withdrawal takes the booklet back by the next run" with 
 }
 
 // A disk that refuses even an empty file can't keep a reminder, and the booklet still has to go.
-test "no crash or full disk keeps the secretary from hearing of that" with scenarios {
+test "no crash or full disk keeps a booklet's removal out of the report" with scenarios {
   set_time_limit(120s)
   with_entrants(only_gwen, [("gwen/a.txt", tide), ("gwen/b.txt", mist)], () => {
     _ = make_booklet("menna")

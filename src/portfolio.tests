@@ -112,7 +112,7 @@ test "the accepted text stands while its file is held or unreadable" {
   expect portfolio.texts() == [sea] and portfolio.held.is_empty()
 }
 
-test "it stands while the held text is there under any name" {
+test "the accepted text stands while the held text is there under any name" {
   text = each(signed, hill)
   var portfolio = with_files([("a", sea)])
   portfolio.see([("a", text)])
@@ -126,7 +126,7 @@ test "it stands while the held text is there under any name" {
   expect portfolio.texts() == ["withdrawn"]
 }
 
-test "changing or removing the renamed file does what it would have under the old name" {
+test "changing or removing a renamed held file does what it would under its old name" {
   var portfolio = with_files([("a", sea)])
   portfolio.see([("a", signed)])
   portfolio.see([("b", signed), ("a", verse(1))])
@@ -249,7 +249,7 @@ test "a new poem doesn't replace another by matching its unfinished draft" {
   expect portfolio.texts() == [headed_wave] and portfolio.held.map(held => held.resembles) == [[0]]
 }
 
-test "but one that matches an earlier draft's own lines is a revision" {
+test "a new file that matches an earlier draft's own lines is a revision" {
   var portfolio = with_files([("a", headed_wave), ("b", headed_sail)])
   portfolio.approve(copy portfolio.held[0], :revises(0))
   mended = headed_wave.replace("mêl", "fêl")
@@ -296,7 +296,11 @@ test "no heading or footer lets a new poem replace another" (frame: Frame, a: Sh
     == if portfolio.held.is_empty() { ([first, second], []) } else { ([first], [[0]]) }
 }
 
-test "that holds whatever earlier draft the other has" (frame: Frame, a: Sheet, b: Sheet) {
+test "no heading or footer lets a new poem replace another through an earlier draft" (
+  frame: Frame,
+  a: Sheet,
+  b: Sheet,
+) {
   first = frame.around(a, 1)
   second = frame.around(b, 2)
   for unwritten in 1..=a.lines {
@@ -488,14 +492,14 @@ test "a text that was held at the close is approved as before, and keeps its tur
   expect portfolio.texts() == [sea_revised, "{hill}\nGwen"] and portfolio.held.is_empty()
 }
 
-test "it's still on time if it goes away and comes back" {
+test "a text that was held at the close is still on time if it goes away and comes back" {
   var portfolio = closed_with([("a", signed)])
   portfolio.see([])
   portfolio.see([("b", signed)])
   expect portfolio.held.size == 1 and portfolio.late_files().is_empty()
 }
 
-test "but it's late for good once its reasons have lapsed" {
+test "a text that was held at the close is late for good once its reasons have lapsed" {
   var portfolio = closed_with([("a", signed)])
   nameless = Screen(Entrant { names: ["Awen"], contacts: [] })
   portfolio.take_in([Upload { file: "a.txt", text: copy signed.bytes }], [], nameless)
@@ -504,7 +508,7 @@ test "but it's late for good once its reasons have lapsed" {
   expect portfolio.texts().is_empty() and portfolio.late_files() == ["a"]
 }
 
-test "so is a doubtful match that the poet makes into a sure one" {
+test "a doubtful match is late if the poet makes it a sure one after the close" {
   var portfolio = closed_with([("a", sea), ("b", sea_rewritten)])
   portfolio.see([("a", sea_rewritten)])
   expect portfolio.texts() == [sea] and portfolio.late_files() == ["a"]
@@ -821,7 +825,7 @@ test "what's remembered of bulky files makes no difference" (turns: Turns, is_bi
   }
 }
 
-test "under one heading too, a bulky file is sorted by the draft that's current" {
+test "a bulky file that shares a heading is compared with the draft that's current" {
   form = "{heading}\n\n\0"
   var portfolio = with_files([("form", form)])
   portfolio.let_in(form)

@@ -151,7 +151,7 @@ test "no symbol hides a detail that it's beside, in the poem or in the list" {
   }
 }
 
-test "a name that's spelled in symbols is found too" {
+test "a name that's spelled in symbols is found" {
   poem = each("Ⓣⓔⓖⓘⓓ", "ᵀᵉᵍⁱᵈ", "Teg\u{2170}d", "℡ Ⓣⓔⓖⓘⓓ™")
   expect doubts_in(poem) == [:name("Tegid ap Siôn")]
   expect doubts_in("tegidau™") == []
@@ -311,7 +311,7 @@ test "a postcode is read as if it had commas around it" (before: Gap, after: Gap
   }
 }
 
-test "any of those that's listed among the names is found too" (cell: Cell) {
+test "a number, handle or address that's listed among the names is found" (cell: Cell) {
   name = "Gwen Tomos {spell_cell(cell)}"
   screen = Screen(Entrant { names: [name], contacts: [] })
   for signature in cell.flat_map(((detail, _)) => detail.signatures()) {
@@ -358,7 +358,7 @@ table Surname | spelling: Str | signed: Str {
   irish       | "O'Brien"     | "obrien brien"
 }
 
-test "so are its first and last words, and the mutations of both" (
+test "a name's first and last words are found in any word, mutated or not" (
   forename: Forename,
   surname: Surname,
 ) {
@@ -385,7 +385,7 @@ test "so are its first and last words, and the mutations of both" (
   }
 }
 
-test "a part of a name isn't, nor one that spans two longer words" {
+test "a part of a name isn't found in a longer word, nor a name that spans two of them" {
   screen = Screen(Entrant { names: ["Gwen Tomos", "Haf", "Non, Llŷn"], contacts: [] })
   poem = each("gwenyn", "hafan", "canon", "olentomos", "Ogwen tomosaidd", "Ogwen\ntomosaidd")
   expect screen.doubts(poem) == []
