@@ -2,26 +2,24 @@
 import codec
 import file_details
 import io
+import system { FileTime }
+import tasks
+import unix { SignalKind }
 import server/scenarios {
   CommandResult, HostProcess, main_host, move_clock, power_loss, read_file, read_file_bytes,
   remove_file, run_command, set_disk_fault, start_command, wait, write_file,
 }
-import system { FileTime }
-import tasks
-import unix { SignalKind }
 import ./samples {
   cysgu, heading, hill, leaves, mist, nonsense, sail, sea, sea_revised, siglo, tide, verse, wave,
 }
 
-// The settings
-
-const rules = """
+pub const rules = """
   \{"closing_day": "2027-03-10", "minimum_batch": 2,
    "judges": [\{"folder": "menna"}, \{"folder": "alun", "conflicts": ["gwen"]}]}
   """
 
 // Replaces competition.json with one that has a single judge.
-fn write_rules(
+pub fn write_rules(
   minimum_batch: Int = 1,
   closing_day: Str = "2099-03-01",
   judge: Str = "menna",
@@ -37,21 +35,21 @@ fn write_rules(
   )
 }
 
-const entrants = """
+pub const entrants = """
   folder,names,contacts
   gwen,Gwen Tomos,gwen@example.org
   tegid,Tegid ap Siôn,01632 960123
   mair,Mair Huws,
   """
 
-const only_gwen = "folder,names,contacts\ngwen,Gwen Tomos,\n"
+pub const only_gwen = "folder,names,contacts\ngwen,Gwen Tomos,\n"
 
-const gwen_and_tegid = "folder,names,contacts\ngwen,Gwen Mair Tomos,\ntegid,Tegid Huws,\n"
+pub const gwen_and_tegid = "folder,names,contacts\ngwen,Gwen Mair Tomos,\ntegid,Tegid Huws,\n"
 
 // Starting a competition
 
 // Starts with a full batch waiting: `sea` from tegid, and `hill` from mair.
-fn with_competition(scene: fn()) {
+pub fn with_competition(scene: fn()) {
   files: [(Str, [u8])] = [
     ("c/competition.json", rules),
     ("c/entrants.csv", entrants),
@@ -63,7 +61,7 @@ fn with_competition(scene: fn()) {
 }
 
 // Starts with one judge and no batching. Each poem is a path below entries/, and its text.
-fn with_entrants(list: Str, poems: [(Str, Str)], scene: fn()) {
+pub fn with_entrants(list: Str, poems: [(Str, Str)], scene: fn()) {
   files: [(Str, [u8])] = [("c/entrants.csv", list)]
   scenarios.run(main, autostart: false, files: files, () => {
     write_rules(minimum_batch: 1)
@@ -73,7 +71,7 @@ fn with_entrants(list: Str, poems: [(Str, Str)], scene: fn()) {
 }
 
 // Starts with a minimum of two, and `tide` from gwen.
-fn with_half_a_batch(scene: fn()) {
+pub fn with_half_a_batch(scene: fn()) {
   list = "folder,names,contacts\ngwen,Gwen Tomos,\ntegid,Tegid Huws,\n"
   with_entrants(list, [("gwen/mor.txt", tide)], () => {
     write_rules(minimum_batch: 2)
@@ -83,28 +81,28 @@ fn with_half_a_batch(scene: fn()) {
 
 // Running the commands
 
-fn once() { expect run_command("once c").exit_code == 0 }
+pub fn once() { expect run_command("once c").exit_code == 0 }
 
-fn expect_round(released: Int, held: Int, waiting: Int = 0) {
+pub fn expect_round(released: Int, held: Int, waiting: Int = 0) {
   tally = "{released} released, {waiting} waiting for a batch, {held} for the secretary\n"
   expect run_command("once c --settle 10ms") == CommandResult { stdout: tally }
 }
 
 // Approves the held file whose line in the report has `path`.
-fn approve_file(path: Str, ruling: Str = "") {
+pub fn approve_file(path: Str, ruling: Str = "") {
   expect run_command("approve c {code_for(path)} {ruling}".trim()).exit_code == 0
 }
 
-fn close_entries() {
+pub fn close_entries() {
   result = run_command("close c")
   expect result.exit_code == 0 and result.stdout.ends_with("\nentries are closed\n")
 }
 
-fn reopen_entries() {
+pub fn reopen_entries() {
   expect run_command("reopen c") == CommandResult { stdout: "entries are open\n" }
 }
 
-fn make_booklet(judge: Str) -> Text {
+pub fn make_booklet(judge: Str) -> Text {
   expect run_command("booklet c {judge}").exit_code == 0
   expect booklet_of(judge) == booklet_from_copies(judge)
   booklet_from_copies(judge)
@@ -113,7 +111,7 @@ fn make_booklet(judge: Str) -> Text {
 // What the judges have
 
 // Returns the text of each file in a judge's folder but the booklet, by its name.
-fn copies_of(judge: Str) -> Map<Text, Text> {
+pub fn copies_of(judge: Str) -> Map<Text, Text> {
   var found = Map<Text, Text>()
   for path in main_host().edit_disk(disk => disk.files.keys()) {
     name = path.strip_prefix("c/judges/{judge}/") else continue
@@ -125,19 +123,19 @@ fn copies_of(judge: Str) -> Map<Text, Text> {
   found
 }
 
-fn has_exactly(judge: Str, texts: [Text]) -> Bool {
+pub fn has_exactly(judge: Str, texts: [Text]) -> Bool {
   copies_of(judge).values().sorted() == texts.sorted()
 }
 
-fn name_of(text: Str) -> Text {
+pub fn name_of(text: Str) -> Text {
   copies_of("menna").entry_list().first_where(each => each.value == text)?.key
     else panic("menna has no such copy")
 }
 
-fn booklet_of(judge: Str) -> Text? { read_file("c/judges/{judge}/booklet.txt") }
+pub fn booklet_of(judge: Str) -> Text? { read_file("c/judges/{judge}/booklet.txt") }
 
 // Returns the booklet that README.md describes, of the copies that the judge has now.
-fn booklet_from_copies(judge: Str) -> Text {
+pub fn booklet_from_copies(judge: Str) -> Text {
   copies_of(judge)
     .entry_list()
     .sorted_by(each => (each.key.size, each.key[..]))
@@ -147,42 +145,42 @@ fn booklet_from_copies(judge: Str) -> Text {
 
 // What the secretary has
 
-fn report() -> Text {
+pub fn report() -> Text {
   read_file("c/secretary/report.txt") else panic("there's no report")
 }
 
-fn entries_in(text: Str) -> Text {
+pub fn entries_in(text: Str) -> Text {
   "\nEntries\n{text.cut_text("\nEntries\n").1 else panic("it has no entries")}"
 }
 
-fn code_for(path: Str) -> Text {
+pub fn code_for(path: Str) -> Text {
   text = report()
   line = text.lines().first_where(line => line.contains(path) and line.contains("held as "))
   copy (line?.cut_text("held as ").1 else panic("it isn't held")).cut(':').0
 }
 
-fn is_reported_closed() -> Bool {
+pub fn is_reported_closed() -> Bool {
   report().lines().get(1)?.starts_with("Entries closed") == true
 }
 
-fn is_reminded_of(judge: Str) -> Bool {
+pub fn is_reminded_of(judge: Str) -> Bool {
   report().contains("\n  {judge}: booklet.txt was removed, so run booklet again\n")
 }
 
-fn back_up() -> List<u8> {
+pub fn back_up() -> List<u8> {
   read_file_bytes("c/secretary/register") else panic("there's no register")
 }
 
-fn restore(backup: [u8]) { write_file("c/secretary/register", backup) }
+pub fn restore(backup: [u8]) { write_file("c/secretary/register", backup) }
 
 // Getting in the program's way
 
-fn chmod(path: Path, mode: Int) {
+pub fn chmod(path: Path, mode: Int) {
   main_host().run_function(() => file_details.chmod(path, mode))
 }
 
 // Calls `change` twice in each settling time, until `time` has passed.
-fn keep_changing(time: Duration, settle_time: Duration, change: fn()) {
+pub fn keep_changing(time: Duration, settle_time: Duration, change: fn()) {
   var left = time
   while left > 0s {
     change()
@@ -192,11 +190,11 @@ fn keep_changing(time: Duration, settle_time: Duration, change: fn()) {
   }
 }
 
-fn write_log(poet: Str) {
+pub fn write_log(poet: Str) {
   write_file("c/entries/{poet}/sync.log", "uploaded one file\n")
 }
 
-fn once_while_writing(poet: Str) -> CommandResult {
+pub fn once_while_writing(poet: Str) -> CommandResult {
   command = start_command("once c --settle 1s")
   keep_changing(3s, 1s, () => write_log(poet))
   exit_code = command.wait_for_exit(1m) else panic("it never ended")
@@ -248,15 +246,6 @@ test "a short batch waits for closing day, by the local date" with scenarios {
   })
 }
 
-test "signed poems and unlisted poets are held back, and don't fill a batch" with scenarios {
-  with_competition(() => {
-    write_file("c/entries/tegid/mor.txt", "{sea}\ngan Degid")
-    write_file("c/entries/stranger/a.txt", verse(1))
-    once()
-    expect has_exactly("menna", [])
-  })
-}
-
 test "the report says where each poem is, and what's held and why" with scenarios {
   with_competition(() => {
     once()
@@ -296,78 +285,6 @@ test "the report shows a poem that was taken back, and one that nobody may judge
     once()
     expect report().contains("tegid, entry 1: mor.txt is {name}, held\n")
     expect report().contains("gwen/a.txt: there's no judge who may read it\n")
-  })
-}
-
-test "an approved poem goes out unchanged, unless the poet has changed it since" with scenarios {
-  with_competition(() => {
-    write_file("c/entries/tegid/mor.txt", "{sea}\nTegid")
-    once()
-    stale = code_for("tegid/")
-    expect run_command("approve c {stale}") == CommandResult { stdout: "approved tegid/mor.txt\n" }
-    signed = "{sea}\nTegid ap Siôn"
-    write_file("c/entries/tegid/mor.txt", signed)
-    once()
-    expect has_exactly("menna", []) and run_command("approve c {stale}").exit_code == 1
-
-    approve_file("tegid/")
-    once()
-    expect has_exactly("menna", [signed, hill])
-  })
-}
-
-test "a code doesn't approve a doubt that was raised after it was shown" with scenarios {
-  with_competition(() => {
-    write_file("c/entries/tegid/mor.txt", "{sea}\nTegid")
-    once()
-    shown = code_for("tegid/")
-    write_file("c/entrants.csv", entrants.replace("Siôn", "Siôn; Bardd y Traeth"))
-    once()
-    expect run_command("approve c {shown}").exit_code == 1
-    once()
-    expect has_exactly("menna", [])
-  })
-}
-
-test "a name that's listed later takes back a bulky file that has it" with scenarios {
-  text = each("{tide}\0Morfran", "{tide}{" ".repeat(1 << 16)}Morfran")
-  with_entrants(only_gwen, [("gwen/llun.jpg", text)], () => {
-    once()
-    approve_file("gwen/")
-    for _ in 0..2 { expect_round(released: 1, held: 0) }
-    write_file(
-      "c/entrants.csv",
-      each("{only_gwen.trim()}Morfran", only_gwen.replace("Tomos", "Morfran")),
-    )
-    expect_round(released: 0, held: 1)
-    expect has_exactly("menna", []) and report().contains("Morfran")
-  })
-}
-
-test "a code doesn't approve the same text from another poet" with scenarios {
-  list = "folder,names,contacts\ngwen,Haf,\nmair,Haf,\n"
-  with_entrants(list, [("gwen/a.txt", sail), ("mair/a.txt", sail)], () => {
-    expect_round(released: 0, held: 2)
-    expect run_command("approve c {code_for("mair/")}").stdout == "approved mair/a.txt\n"
-    expect_round(released: 1, held: 1)
-    expect report().contains("gwen/a.txt: held as")
-  })
-}
-
-// Returns a line of spaces and tabs, which a reader doesn't see.
-fn hidden(number: Int) -> Text { number.to_radix(2, 48).replace("0", " ").replace("1", "\t") }
-
-test "a code doesn't approve another text that was made to share it" with scenarios {
-  // These two were found in seconds, by a search for hashes that start with the same 12 digits.
-  harmless = "{sea}\nMae gwên ar y don\n{hidden(144390702889105)}\n"
-  signed = "{sea}\ngan Gwen Tomos\n{hidden(279164300018006)}\n"
-  with_entrants(only_gwen, [("gwen/a.txt", harmless)], () => {
-    expect_round(released: 0, held: 1)
-    shown = code_for("gwen/")
-    write_file("c/entries/gwen/a.txt", signed)
-    expect_round(released: 0, held: 1)
-    expect run_command("approve c {shown}").exit_code == 1
-    expect_round(released: 0, held: 1)
   })
 }
 
@@ -425,25 +342,6 @@ test "a second entry that was taken for a revision can be separated" with scenar
   })
 }
 
-test "approvals that are made at the same time as a round are all kept" with scenarios {
-  with_competition(() => {
-    write_file("c/entries/tegid/mor.txt", "{sea}\nTegid")
-    write_file("c/entries/mair/mynydd.txt", "{hill}\nMair")
-    once()
-    write_file("c/entries/gwen/a.txt", verse(1))
-    commands: List<Text> = [
-      "approve c {code_for("tegid/")}",
-      "approve c {code_for("mair/")}",
-      "once c --settle 1ms",
-    ]
-    results = simulate(only: [], () => tasks.map_index(3, at => run_command(commands[at])))
-    expect results.all(result => result.exit_code == 0)
-    move_clock(10 * 24h)  // A round between the two approvals leaves the second short of a batch.
-    once()
-    expect has_exactly("alun", ["{sea}\nTegid", "{hill}\nMair"])
-  })
-}
-
 test "a judge who's taken off the list keeps no copies" with scenarios {
   with_competition(() => {
     once()
@@ -477,95 +375,6 @@ test "a mistake in the settings stops everything" with scenarios {
   })
 }
 
-test "the first of two phone numbers in a contact holds a poem" with scenarios {
-  list = """
-    folder,names,contacts
-    gwen,Gwen Tomos,01632 960123 / 07700 900456
-    tegid,Tegid Huws,"01632 960777, 07700 900888"
-    mair,Mair Prys,01632 960555 07700 900222
-    """
-  poems: [(Str, Str)] = [
-    ("gwen/a.txt", "{tide}01632 960123\n"),
-    ("tegid/a.txt", "{mist}+44 1632 960777\n"),
-    ("mair/a.txt", "{leaves}960555\n"),
-    ("mair/b.txt", "{tide}1 Mawrth 2027\n"),
-  ]
-  with_entrants(list, poems, () => {
-    expect_round(released: 1, held: 3)
-    expect has_exactly("menna", ["{tide}1 Mawrth 2027\n"])
-  })
-}
-
-test "an e-mail address holds a poem when its contact has more in it" with scenarios {
-  list = """
-    folder,names,contacts
-    gwen,Gwen Tomos,Gwen Tomos <awen77@example.org>
-    tegid,Tegid Huws,e-bost: bardd9@example.org
-    mair,Mair Prys,"01632 960555, odlau3@example.org"
-    """
-  poems: [(Str, Str)] = [
-    ("gwen/a.txt", "{tide}awen77@example.org\n"),
-    ("tegid/a.txt", "{mist}bardd9@example.org\n"),
-    ("mair/a.txt", "{leaves}odlau3\n"),
-    ("mair/b.txt", mist),
-  ]
-  with_entrants(list, poems, () => {
-    expect_round(released: 1, held: 3)
-    expect has_exactly("menna", [mist])
-  })
-}
-
-test "a web address, a handle or a street holds a poem when it's listed after a label"
-    with scenarios {
-  list = """
-    folder,names,contacts
-    gwen,Gwen Tomos,gwefan: cerddi.example
-    tegid,Tegid Huws,Instagram @odlau77
-    mair,Mair Prys,"Cyfeiriad: 3 Stryd Fawr, Nefyn"
-    """
-  poems: [(Str, Str)] = [
-    ("gwen/a.txt", "{tide}cerddi.example\n"),
-    ("tegid/a.txt", "{mist}@odlau77\n"),
-    ("mair/a.txt", "{leaves}3 Stryd Fawr\n"),
-  ]
-  with_entrants(list, poems, () => expect_round(released: 0, held: 3))
-}
-
-test "a part of a web address holds a poem when the address has a port, a ~ or a %" with scenarios {
-  list = """
-    folder,names,contacts
-    gwen,Gwen Tomos,https://example.org/~barddllyn
-    tegid,Tegid Huws,https://example.org:8080/hafodwen
-    nest,Nest Prys,https://example.org/si%C3%B4n/eosnefyn
-    """
-  evening = "Hwyr y dydd a haul ar fryn\n"
-  poems: [(Str, Str)] = [
-    ("gwen/mor.txt", "{tide}barddllyn\n"),
-    ("tegid/niwl.txt", "{mist}hafodwen\n"),
-    ("nest/dail.txt", "{leaves}eosnefyn\n"),
-    ("nest/seren.txt", "Seren fach uwch y cwm yn crynu\nSiôn\n"),
-    ("nest/hwyr.txt", evening),
-  ]
-  with_entrants(list, poems, () => {
-    expect_round(released: 1, held: 4)
-    expect has_exactly("menna", [evening])
-  })
-}
-
-test "a postcode or a town holds a poem when no comma is listed between them" with scenarios {
-  list = "folder,names,contacts\ngwen,Gwen Tomos,\"3 Stryd Fawr, Nefyn LL53 6HD\"\n"
-  district = "Hwyl goch ymhell o gychod\nLL53\n"
-  poems: [(Str, Str)] = [
-    ("gwen/a.txt", "{tide}ll536hd\n"),
-    ("gwen/b.txt", "{leaves}Nefyn\n"),
-    ("gwen/c.txt", district),
-  ]
-  with_entrants(list, poems, () => {
-    expect_round(released: 1, held: 2)
-    expect has_exactly("menna", [district])
-  })
-}
-
 test "details in another column stop the work" with scenarios {
   list = "folder,names,contacts,email\ngwen,Gwen Tomos,,awen77@example.org\n"
   with_entrants(list, [("gwen/a.txt", "{tide}awen77@example.org\n")], () => {
@@ -582,49 +391,6 @@ test "details in a row of their own stop the work" with scenarios {
     expect result.exit_code == 1 and result.stderr.contains("awen77@example.org")
     expect has_exactly("menna", [])
   })
-}
-
-test "a whole name inside a longer word holds a poem, and a part of one doesn't" with scenarios {
-  bees = "Gwenyn yn suo drwy'r prynhawn\n"
-  poems: [(Str, Str)] = [
-    ("gwen/a.txt", "{tide}www.gwentomospoetry.com\n"),
-    ("gwen/b.txt", "{mist}@gwentomosbardd\n"),
-    ("gwen/c.txt", bees),
-  ]
-  with_entrants(only_gwen, poems, () => {
-    expect_round(released: 1, held: 2)
-    expect has_exactly("menna", [bees])
-  })
-}
-
-test "a name in a longer word holds a poem when it's mutated or lacks its middle name"
-    with scenarios {
-  poems: [(Str, Str)] = [
-    ("gwen/a.txt", "{tide}@gwentomosbardd\n"),
-    ("gwen/c.txt", "Gwenyn yn suo drwy'r prynhawn\n"),
-    ("tegid/a.txt", "{mist}cerddidegidhuws\n"),
-  ]
-  with_entrants(gwen_and_tegid, poems, () => expect_round(released: 1, held: 2))
-}
-
-test "a name holds a poem when it has a symbol beside it" with scenarios {
-  poems: [(Str, Str)] = [("gwen/b.txt", "{leaves}Gwen™\n")]
-  with_entrants(gwen_and_tegid, poems, () => expect_round(released: 0, held: 1))
-}
-
-test "a name holds a poem when it's written without its hyphen or apostrophe" with scenarios {
-  list = "folder,names,contacts\nsian,Siân Parry-Jones,\nsean,Sean O'Brien,\nmari,Mari-Ann Huws,\n"
-  poems: [(Str, Str)] = [
-    ("sian/a.txt", "{tide}S. ParryJones\n"),
-    ("sean/a.txt", "{mist}S. OBrien\n"),
-    ("mari/a.txt", "{leaves}Mariann\n"),
-  ]
-  with_entrants(list, poems, () => expect_round(released: 0, held: 3))
-}
-
-test "one word of a name in Arabic letters holds a poem" with scenarios {
-  list = "folder,names,contacts\nahmed,Ahmed Ali; أحمد علي,\n"
-  with_entrants(list, [("ahmed/a.txt", "{tide}أحمد\n")], () => expect_round(released: 0, held: 1))
 }
 
 test "a second poem in Hebrew letters doesn't replace the first" with scenarios {
@@ -664,12 +430,6 @@ test "a second couplet is held when its lines end in paragraph marks" with scena
     expect_round(released: 1, held: 1)
     expect has_exactly("menna", [first])
   })
-}
-
-test "a line of an address is found when a bare CR ends it in the list" with scenarios {
-  list = "folder,names,contacts\ngwen,Gwen Tomos,\"3 Stryd Fawr\rNefyn\"\n"
-  poems: [(Str, Str)] = [("gwen/a.txt", "{tide}3 Stryd Fawr\n")]
-  with_entrants(list, poems, () => expect_round(released: 0, held: 1))
 }
 
 test "a new draft with another title is a revision" with scenarios {
@@ -2344,215 +2104,6 @@ test "beside the watcher and each other, booklets don't outlast a withdrawal" wi
       expect has_exactly(judge, [hill])
       expect booklet_of(judge) == booklet_from_copies(judge)
         or (booklet_of(judge) is none and delay > 0s)
-    }
-  })
-}
-
-// What follows is a model of the spec's rules, which calls none of the program's code. A story has
-// three poets with two poems each, and only alun's conflicts change.
-type Poet = gwen | tegid | mair
-type Judge = menna | alun
-data Poem { poet: Poet, is_second: Bool }
-
-type Step =
-  | send(Poem)  // enters it, or revises it in the same file
-  | send_renamed(Poem)
-  | send_signed(Poem)
-  | withdraw(Poem)
-  | toggle_conflict(Poet)
-  | toggle_blocked(Judge)   // puts a plain file in place of the judge's folder, or removes it
-  | ask_for_booklet(Judge)  // has the next round run by `booklet`
-
-type Story = List<(Step, Step)> where it.size <= 10
-
-type Model {
-  files: Map<Poem, Text> = Map(),
-  fit_texts: Map<Poem, Text> = Map(),  // the latest unsigned text that the program could have read
-  is_closed: Bool = false,             // While it is, only an approval adds to those.
-  conflicts: Set<Poet> = Set(),
-  sent: Int = 0,
-  names: Map<Poem, Text> = Map(),
-  blocked: Set<Judge> = Set(),
-  numbered: Set<Poem> = Set(),
-  seen: Set<(Judge, Poem)> = Set(),  // what each judge has ever had
-  asked_for: Judge? = none,
-  booklets: Map<Judge, Edition> = Map(),
-  lost_booklets: Set<Judge> = Set(),
-}
-
-data Edition { text: Text, poems: List<Poem> }
-
-fn Poem.body(self) -> Text {
-  base = 100 * Int(@poet) + (if @is_second { 50 } else { 0 })
-  List.filled_by(5, line => verse(base + line)).join("")
-}
-
-fn Model.write(edit self, poem: Poem, ending: Str) {
-  @sent += 1
-  path = @files.get_or_insert(poem, "c/entries/{poem.poet.name}/{@sent}.txt")
-  write_file(path, "{poem.body()}drafft {@sent}\n{ending}")
-}
-
-fn Model.remove(edit self, poem: Poem) {
-  if @files.swap_remove(poem) is some(path) { remove_file(path) }
-  _ = @fit_texts.swap_remove(poem)
-}
-
-fn Model.apply(edit self, step: Step) {
-  match step {
-    :send(poem) => @write(poem, "")
-    :send_renamed(poem) => {
-      @remove(poem)
-      @write(poem, "")
-    }
-    :send_signed(poem) => @write(poem, poem.poet.name)
-    :withdraw(poem) => @remove(poem)
-    :toggle_conflict(poet) => if not @conflicts.swap_remove(poet) { @conflicts.add(poet) }
-    :ask_for_booklet(judge) => @asked_for = judge
-    :toggle_blocked(judge) => {
-      _ = @booklets.swap_remove(judge)
-      main_host().run_function(() => io.remove_tree("c/judges/{judge.name}"))
-      if not @blocked.swap_remove(judge) {
-        @blocked.add(judge)
-        write_file("c/judges/{judge.name}", "a plain file")
-      }
-    }
-  }
-}
-
-fn Model.run_and_check(edit self, is_closing_day: Bool) {
-  conflicts = @conflicts.map(poet => "\"{poet.name}\"").join(", ")
-  write_file("c/competition.json", rules.replace(`"gwen"`, conflicts))
-  asked_for = @asked_for.take()
-  result = run_command(asked_for.map(judge => "booklet c {judge.name}") else "once c")
-  has_nothing_to_print = asked_for is some(reader) and copies_of(reader.name).is_empty()
-  expect result.exit_code == (if @blocked.is_empty() and not has_nothing_to_print { 0 } else { 1 })
-  for poem, path in @files {
-    text = read_file(path) else panic("the program never removes a poet's file")
-    if text.ends_with("\n") and not @is_closed { @fit_texts[poem] = text }
-    expect report().contains("{path.trim_prefix("c/entries/")}: held as")
-      == (@fit_texts.get(poem) != text)
-  }
-
-  unnumbered = @fit_texts.keys().filter(poem => not @numbered.has(poem))
-  if is_closing_day or unnumbered.size >= 2 { @numbered.extend(unnumbered) }
-
-  for judge in Judge.all {
-    if @blocked.has(judge) { continue }
-    allowed = @fit_texts.keys().filter(poem => judge is :menna or not @conflicts.has(poem.poet))
-    due = allowed.filter(poem => @numbered.has(poem) and not @seen.has((judge, poem)))
-    copies = copies_of(judge.name)
-    was_seen = @seen.size
-    for name, text in copies {
-      poem = allowed.first_where(each => @fit_texts[each] == text) else panic("{judge} has {text}")
-      expect @names.get_or_insert(poem, name) == name
-      @seen.add((judge, poem))
-    }
-
-    expect is_closing_day or @seen.size - was_seen != 1
-    expect @seen.size - was_seen == (if is_closing_day or due.size >= 2 { due.size } else { 0 })
-    expect copies.size == allowed.count(poem => is_closing_day or @seen.has((judge, poem)))
-
-    had = allowed.filter(poem => @seen.has((judge, poem)))
-    if asked_for == judge and not had.is_empty() {
-      @booklets[judge] = Edition { text: booklet_from_copies(judge.name), poems: had }
-      _ = @lost_booklets.swap_remove(judge)
-    } else if @booklets.get(judge)?.poems.all(poem => had.has(poem)) == false {
-      _ = @booklets.swap_remove(judge)
-      @lost_booklets.add(judge)
-    }
-
-    expect booklet_of(judge.name) == @booklets.get(judge)?.text
-    expect is_reminded_of(judge.name) == (@lost_booklets.has(judge) and not had.is_empty())
-  }
-
-  expect Set.of(@names.values()).size == @names.size
-}
-
-fn Model.follow(edit self, story: Story) {
-  for (first, second) in story {
-    @apply(first)
-    @apply(second)
-    @run_and_check(is_closing_day: false)
-  }
-}
-
-test "any story keeps the rules, and closing day releases the rest" (story: Story) with scenarios {
-  with_competition(() => {
-    for file in ["tegid/mor.txt", "mair/mynydd.txt"] { remove_file("c/entries/{file}") }
-    var model = Model {}
-    model.follow(story)
-    for judge in model.blocked.keys() { model.apply(:toggle_blocked(judge)) }
-    move_clock(9 * 24h)
-    model.run_and_check(is_closing_day: true)
-  })
-}
-
-fn Model.approve(edit self, poem: Poem) {
-  path = @files.get(poem) else return
-  text = read_file(path) else panic("the program never removes a poet's file")
-  if @fit_texts.get(poem) == text { return }
-  approve_file(path.trim_prefix("c/entries/"))
-  @fit_texts[poem] = text
-}
-
-// Each step is followed by a round, and then perhaps by an approval.
-type LateStory = List<(Step, Poem?)> where it.size <= 8
-
-test "after any story, a close holds the rest back until reopening" (early: Story, late: LateStory)
-    with scenarios {
-  with_competition(() => {
-    for file in ["tegid/mor.txt", "mair/mynydd.txt"] { remove_file("c/entries/{file}") }
-    var model = Model {}
-    model.follow(early)
-    expect run_command("close c").stdout.ends_with("entries are closed\n")
-    model.is_closed = true
-    for (step, approved) in late {
-      model.apply(step)
-      model.run_and_check(is_closing_day: false)
-      model.approve(approved else continue)
-      model.run_and_check(is_closing_day: false)
-    }
-
-    reopen_entries()
-    model.is_closed = false
-    model.run_and_check(is_closing_day: false)
-  })
-}
-
-test "whichever backup is restored, no poem is renumbered" (early: Story, late: Story)
-    with scenarios {
-  with_competition(() => {
-    for file in ["tegid/mor.txt", "mair/mynydd.txt"] { remove_file("c/entries/{file}") }
-    var model = Model {}
-    model.run_and_check(is_closing_day: false)
-    model.follow(early)
-    backup = back_up()
-    known = copy model.numbered
-    model.follow(late)
-
-    restore(backup)
-    before = Judge.all.map(judge => copies_of(judge.name))
-    var unknown = List<Text>(), telling = List<Text>()
-    for judge in Judge.all {
-      for poem, name in model.names {
-        if known.has(poem) { continue }
-        text = copies_of(judge.name).get(name) else continue
-        unknown.push(name)
-        if read_file(model.files[poem]) == text { telling.push("judges/{judge.name}/{name}") }
-      }
-    }
-
-    message = run_command("once c").stderr
-    after = Judge.all.map(judge => copies_of(judge.name))
-    expect telling.all(path => message.contains(path))
-    if message.contains("out of date") { expect not unknown.is_empty() and after == before }
-    for poem, name in model.names {
-      if before.any(had => had.has(name)) {
-        expect after.all(
-          has => has.all((now, text) => now == name or text != model.fit_texts[poem])
-        )
-      }
     }
   })
 }
