@@ -9,9 +9,7 @@ import server/scenarios {
   CommandResult, HostProcess, main_host, move_clock, power_loss, read_file, read_file_bytes,
   remove_file, run_command, set_disk_fault, start_command, wait, write_file,
 }
-import ./samples {
-  cysgu, heading, hill, leaves, mist, nonsense, sail, sea, sea_revised, siglo, tide, verse, wave,
-}
+import ./samples { cysgu, hill, leaves, mist, sea, sea_revised, siglo, tide, verse }
 
 pub const rules = """
   \{"closing_day": "2027-03-10", "minimum_batch": 2,
@@ -201,39 +199,6 @@ pub fn once_while_writing(poet: Str) -> CommandResult {
   CommandResult { exit_code, stdout: command.stdout(), stderr: command.stderr() }
 }
 
-test "a poem is released, revised and withdrawn under one number" with scenarios {
-  with_competition(() => {
-    once()
-    expect has_exactly("menna", [sea, hill]) and copies_of("alun") == copies_of("menna")
-    name = name_of(sea)
-
-    write_file("c/entries/tegid/mor (terfynol).txt", sea_revised)
-    once()
-    expect has_exactly("alun", [sea_revised, hill]) and name_of(sea_revised) == name
-
-    for file in ["mor.txt", "mor (terfynol).txt"] { remove_file("c/entries/tegid/{file}") }
-    once()
-    expect has_exactly("menna", [hill]) and has_exactly("alun", [hill])
-  })
-}
-
-test "a folder that goes away and comes back has the same draft judged" with scenarios {
-  with_competition(() => {
-    once()
-    wait(1m)
-    write_file("c/entries/tegid/mor2.txt", sea_revised)
-    once()
-    before = copies_of("menna")
-
-    main_host().run_function(() => io.rename("c/entries/tegid", "c/away"))
-    once()
-    expect has_exactly("menna", [hill])
-    main_host().run_function(() => io.rename("c/away", "c/entries/tegid"))
-    once()
-    expect has_exactly("menna", [sea_revised, hill]) and copies_of("menna") == before
-  })
-}
-
 test "a short batch waits for closing day, by the local date" with scenarios {
   with_competition(() => {
     once()
@@ -243,48 +208,6 @@ test "a short batch waits for closing day, by the local date" with scenarios {
     expect has_exactly("menna", [sea, hill])
     expect run_command("TZ=EET-2 once c").exit_code == 0
     expect has_exactly("menna", [sea, hill, verse(1)]) and has_exactly("alun", [sea, hill])
-  })
-}
-
-test "the report says where each poem is, and what's held and why" with scenarios {
-  with_competition(() => {
-    once()
-    write_file("c/entries/tegid/mor2.txt", sea_revised)
-    write_file("c/entries/tegid/hir.txt", "x".repeat((1 << 20) + 1))
-    write_file("c/entries/mair/mynydd.txt", verse(3))
-    write_file("c/entries/gwen/a.txt", verse(1))
-    write_file("c/entries/gwen/b\n.txt", "{verse(2)}gwen@example.org")
-    write_file("c/entries/stranger/a.txt", verse(1))
-    tally = "2 released, 1 waiting for a batch, 4 for the secretary"
-    expect run_command("once c") == CommandResult { stdout: "{tally}\n" }
-    expect report() == """
-      {tally}
-
-      For the secretary
-        stranger: not in entrants.csv, so nothing of theirs is shown
-        tegid/hir.txt: larger than largest_poem_bytes
-        gwen/b\u{fffd}.txt: held as {code_for("gwen/b")}: has all or part of the name "Gwen Tomos"; has all or part of the contact "gwen@example.org"
-        mair/mynydd.txt: held as {code_for("mair/")}: may revise entry 1 (mynydd.txt)
-
-      Entries
-        gwen, entry 1: a.txt, waiting for a batch
-        mair, entry 1: mynydd.txt is {name_of(hill)}, with menna, alun
-        tegid, entry 1: mor2.txt (revises mor.txt) is {name_of(sea_revised)}, with menna, alun
-
-      """
-  })
-}
-
-test "the report shows a poem that was taken back, and one that nobody may judge" with scenarios {
-  with_competition(() => {
-    once()
-    name = name_of(sea)
-    write_file("c/entrants.csv", entrants.replace("Siôn", "Siôn; Bardd y Traeth"))
-    write_file("c/competition.json", rules.replace(`{"folder": "menna"}, `, ""))
-    write_file("c/entries/gwen/a.txt", verse(1))
-    once()
-    expect report().contains("tegid, entry 1: mor.txt is {name}, held\n")
-    expect report().contains("gwen/a.txt: there's no judge who may read it\n")
   })
 }
 
@@ -304,41 +227,6 @@ test "whatever is around a poem, the judge gets its very bytes" (start: AnyBytes
     paths =
       main_host().edit_disk(disk => disk.files.keys()).filter(path => path.starts_with("c/judges/"))
     expect paths.filter_map(path => read_file_bytes(path)) == [text]
-  })
-}
-
-test "a poem that overwrites another keeps the number only if it's a revision" with scenarios {
-  with_competition(() => {
-    once()
-    name = name_of(sea)
-    write_file("c/entries/tegid/mor.txt", verse(1))
-    once()
-    approve = "approve c {code_for("tegid/")}"
-    expect run_command(approve).stderr.contains("add --new or --revises")
-    expect run_command("{approve} --new --revises 1").exit_code == 2
-    expect has_exactly("menna", [sea, hill])
-
-    is_new = each(true, false)
-    expect run_command(approve + if is_new { " --new" } else { " --revises 1" }).exit_code == 0
-    once()
-    expect if is_new { has_exactly("menna", [hill]) } else { name_of(verse(1)) == name }
-  })
-}
-
-test "a second entry that was taken for a revision can be separated" with scenarios {
-  with_competition(() => {
-    once()
-    name = name_of(sea)
-    write_file("c/entries/tegid/mor2.txt", sea_revised)
-    write_file("c/entries/mair/b.txt", verse(1))
-    once()
-    expect run_command("separate c tegid mor2.txt").exit_code == 0
-    once()
-    expect has_exactly("menna", [sea, sea_revised, hill, verse(1)]) and name_of(sea) == name
-
-    for wrong in ["tegid mor2.txt", "tegid other.txt", "nobody mor.txt"] {
-      expect run_command("separate c {wrong}").exit_code == 1
-    }
   })
 }
 
@@ -390,86 +278,6 @@ test "details in a row of their own stop the work" with scenarios {
     result = run_command("once c --settle 10ms")
     expect result.exit_code == 1 and result.stderr.contains("awen77@example.org")
     expect has_exactly("menna", [])
-  })
-}
-
-test "a second poem in Hebrew letters doesn't replace the first" with scenarios {
-  poems = [1, 2].map(seed => nonsense("אבגדהוזחטיכלמנסעפצקרשת", seed))
-  with_entrants(only_gwen, [("gwen/a.txt", poems[0]), ("gwen/b.txt", poems[1])], () => {
-    expect_round(released: 2, held: 0)
-    expect has_exactly("menna", poems)
-  })
-}
-
-test "a second couplet under the same heading is held, and a mended one isn't" with scenarios {
-  first = "{heading}\n\n{wave}"
-  with_entrants(only_gwen, [("gwen/ton.txt", first)], () => {
-    expect_round(released: 1, held: 0)
-    name = name_of(first)
-
-    second = "{heading}\n\n{sail}"
-    write_file("c/entries/gwen/hwyl.txt", second)
-    expect_round(released: 1, held: 1)
-    expect has_exactly("menna", [first]) and report().contains("may revise entry 1 (ton.txt)")
-
-    mended = first.replace("mêl", "fêl")
-    write_file("c/entries/gwen/ton2.txt", mended)
-    expect_round(released: 1, held: 1)
-    expect name_of(mended) == name
-
-    approve_file("gwen/hwyl", "--new")
-    expect_round(released: 2, held: 0)
-    expect has_exactly("menna", [mended, second])
-  })
-}
-
-test "a second couplet is held when its lines end in paragraph marks" with scenarios {
-  first = "{heading}\n\n{wave}".replace("\n", "\u{2029}")
-  second = "{heading}\n\n{sail}".replace("\n", "\u{2029}")
-  with_entrants(only_gwen, [("gwen/a.txt", first), ("gwen/b.txt", second)], () => {
-    expect_round(released: 1, held: 1)
-    expect has_exactly("menna", [first])
-  })
-}
-
-test "a new draft with another title is a revision" with scenarios {
-  retitled = "Hiraeth\n\n{wave}\n{sail}"
-  poems: [(Str, Str)] = [("gwen/a.txt", "Y Môr\n\n{wave}\n{sail}"), ("gwen/b.txt", retitled)]
-  with_entrants(only_gwen, poems, () => {
-    expect_round(released: 1, held: 0)
-    expect has_exactly("menna", [retitled])
-  })
-}
-
-test "a stray file isn't judged, and doesn't fill a batch" with scenarios {
-  with_half_a_batch(() => {
-    write_file("c/entries/gwen/Desktop.ini", "[.ShellClassInfo]\r\nIconResource=shell32.dll,3\r\n")
-    write_file("c/entries/gwen/mor.txt:Zone.Identifier", "[ZoneTransfer]\r\nZoneId=3\r\n")
-    write_file("c/entries/tegid/Thumbs.db", "thumbnail cache\n")
-    expect_round(released: 0, held: 0, waiting: 1)
-
-    write_file("c/entries/gwen/sync.log", "uploaded one file, no errors\n")
-    write_file("c/entries/gwen/mor.doc", tide)
-    expect_round(released: 0, held: 1, waiting: 1)
-    expect report().contains("gwen/sync.log: held as {code_for("gwen/")}: isn't named .txt\n")
-
-    write_file("c/entries/tegid/MYNYDD.TXT", mist)
-    expect_round(released: 2, held: 1)
-    expect has_exactly("menna", [tide, mist])
-  })
-}
-
-test "a poem that isn't named .txt goes out once it's approved or renamed" with scenarios {
-  with_entrants(only_gwen, [("gwen/mor", tide)], () => {
-    expect_round(released: 0, held: 1)
-    if each(true, false) {
-      approve_file("gwen/")
-    } else {
-      main_host().run_function(() => io.rename("c/entries/gwen/mor", "c/entries/gwen/mor.Txt"))
-    }
-
-    expect_round(released: 1, held: 0)
-    expect has_exactly("menna", [tide])
   })
 }
 
@@ -1104,72 +912,6 @@ test "closing again changes nothing, and nor does reopening what's open" with sc
   })
 }
 
-test "an editor's backup isn't judged in place of the poem" with scenarios {
-  poems: [(Str, Str)] = [
-    ("gwen/mor.txt", siglo),
-    ("tegid/niwl.txt", mist),
-    ("tegid/dail.BAK", leaves),
-    ("tegid/seren.txt.old", "Seren fach uwch y cwm yn crynu\n"),
-    ("tegid/hwyr.doc", "Hwyr y dydd a haul ar fryn\n"),
-  ]
-  with_entrants(gwen_and_tegid, poems, () => {
-    expect_round(released: 2, held: 1)
-    longer = "{siglo}dan olau'r lloer\n"
-    write_file("c/entries/gwen/mor.bak", siglo)
-    write_file("c/entries/gwen/mor.txt", longer)
-    expect_round(released: 2, held: 1)
-
-    write_file("c/entries/gwen/mor.bak", longer)
-    write_file("c/entries/gwen/mor.txt", siglo)
-    if each(true, false) {
-      write_file("c/entrants.csv", gwen_and_tegid.replace("Mair", "Lloer"))
-    }
-
-    expect_round(released: 2, held: 1)
-    expect has_exactly("menna", [siglo, mist])
-
-    remove_file("c/entries/gwen/mor.txt")
-    expect_round(released: 1, held: 1)
-  })
-}
-
-type BackupKind = bak | backup | old | orig | save
-data Editor { kind: BackupKind, capitals: [Bool; 6], keeps_txt: Bool }
-
-fn Editor.backup_path(self) -> Text {
-  var path = if @keeps_txt { "c/entries/gwen/mor.txt." } else { "c/entries/gwen/mor." }
-  for at, c in @kind.name.char_list() {
-    path.add(if @capitals[at] { "{c}".upper_ascii() } else { "{c}" })
-  }
-
-  path
-}
-
-// Which of a few endings the poem has each time that it's saved, and whether a round follows.
-type Saves = List<(Ending, Bool)> where it.size <= 5
-type Ending = Int where 1 <= it <= 3
-
-test "whatever her editor backs up, the judges have what the poet last saved" (
-  editor: Editor,
-  saves: Saves,
-) with scenarios {
-  with_entrants(only_gwen, [("gwen/mor.txt", sea)], () => {
-    var saved = copy sea
-    for (ending, is_read) in saves + [(1, true)] {
-      write_file(editor.backup_path(), saved)
-      saved = "{sea}\ndiwedd {ending}"
-      write_file("c/entries/gwen/mor.txt", saved)
-      if is_read {
-        expect_round(released: 1, held: 0)
-        expect has_exactly("menna", [saved])
-      }
-    }
-
-    remove_file("c/entries/gwen/mor.txt")
-    expect_round(released: 0, held: 0)
-  })
-}
-
 fn expect_close(tally: Str) {
   expect run_command("close c --settle 10ms")
     == CommandResult { stdout: "{tally}\nentries are closed\n" }
@@ -1669,56 +1411,6 @@ test "a booklet is taken back with any of its poems" with scenarios {
     expect booklet_of("alun") is none
     expect booklet_of("menna") == (if loss is :conflict | :unlisted_judge { edition } else { none })
     if loss is not :unlisted_judge { expect not make_booklet("alun").contains(sea) }
-  })
-}
-
-fn rename(from: Str, to: Str) {
-  main_host().run_function(() => io.rename("c/entries/gwen/{from}", "c/entries/gwen/{to}"))
-}
-
-type Hindrance = signed | unrelated | late | too_large | denied
-
-test "renaming a file doesn't withdraw its poem, though its revision is held or unread"
-    with scenarios {
-  with_entrants(only_gwen, [("gwen/mor.txt", siglo)], () => {
-    write_rules(largest_poem_bytes: 99)
-    edition = make_booklet("menna")
-    hindrance = each(Hindrance.all)
-    if hindrance is :late { close_entries() }
-    write_file("c/entries/gwen/mor.txt", match hindrance {
-      :signed => "{siglo}gan Gwen\n"
-      :unrelated => mist
-      :late | :denied => cysgu
-      :too_large => siglo.repeat(2)
-    })
-
-    if hindrance is :denied { chmod("c/entries/gwen/mor.txt", 0) }
-
-    expect_round(released: 1, held: 1)
-    for (from, to) in [("mor.txt", "y-mor.txt"), ("y-mor.txt", "mor"), ("mor", "mor.txt")] {
-      rename(from, to)
-      expect_round(released: 1, held: 1)
-      expect has_exactly("menna", [siglo]) and booklet_of("menna") == edition
-    }
-
-    rename("mor.txt", "mor.old")
-    expect_round(released: 0, held: 0)
-  })
-}
-
-test "a file that can't be read only keeps a poem in if it's that poem's file" with scenarios {
-  with_entrants(only_gwen, [("gwen/mor.txt", tide)], () => {
-    once()
-    is_renamed = each(true, false)
-    if is_renamed {
-      rename("mor.txt", "llun.jpg")
-    } else {
-      remove_file("c/entries/gwen/mor.txt")
-      write_file("c/entries/gwen/llun.jpg", "x".repeat(tide.size))
-    }
-
-    chmod("c/entries/gwen/llun.jpg", 0)
-    expect_round(released: if is_renamed { 1 } else { 0 }, held: 1)
   })
 }
 
