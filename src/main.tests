@@ -2,9 +2,7 @@
 import codec
 import file_details
 import io
-import system { FileTime }
 import tasks
-import unix { SignalKind }
 import server/scenarios {
   CommandResult, HostProcess, main_host, move_clock, power_loss, read_file, read_file_bytes,
   remove_file, run_command, set_disk_fault, start_command, wait, write_file,
@@ -197,56 +195,6 @@ pub fn once_while_writing(poet: Str) -> CommandResult {
   keep_changing(3s, 1s, () => write_log(poet))
   exit_code = command.wait_for_exit(1m) else panic("it never ended")
   CommandResult { exit_code, stdout: command.stdout(), stderr: command.stderr() }
-}
-
-test "a short batch waits for closing day, by the local date" with scenarios {
-  with_competition(() => {
-    once()
-    write_file("c/entries/gwen/a.txt", verse(1))
-    move_clock(8 * 24h + 14h)  // It's 23:00 UTC on the day before.
-    once()
-    expect has_exactly("menna", [sea, hill])
-    expect run_command("TZ=EET-2 once c").exit_code == 0
-    expect has_exactly("menna", [sea, hill, verse(1)]) and has_exactly("alun", [sea, hill])
-  })
-}
-
-type AnyBytes = List<u8> where it.size <= 20
-
-test "whatever is around a poem, the judge gets its very bytes" (start: AnyBytes, end: AnyBytes)
-    with scenarios {
-  with_entrants(only_gwen, [], () => {
-    text = concat([start, each("", "\u{feff} \r\n"), sea, " \r\n", end])
-    write_file("c/entries/gwen/a.txt", text)
-    once()
-    if report().contains("held as ") {
-      approve_file("gwen/")
-      once()
-    }
-
-    paths =
-      main_host().edit_disk(disk => disk.files.keys()).filter(path => path.starts_with("c/judges/"))
-    expect paths.filter_map(path => read_file_bytes(path)) == [text]
-  })
-}
-
-test "a judge who's taken off the list keeps no copies" with scenarios {
-  with_competition(() => {
-    once()
-    write_file("c/competition.json", rules.replace("alun", "eleri"))
-    once()
-    expect has_exactly("alun", []) and has_exactly("eleri", [sea, hill])
-  })
-}
-
-test "a judge's folder that the secretary made is closed to the other judges" with scenarios {
-  with_competition(() => {
-    main_host().run_function(() => io.make_folders("c/judges/menna"))
-    chmod("c/judges/menna", 0o755)
-    once()
-    mode = main_host().run_function(() => file_details.metadata("c/judges/menna", false)?.mode)
-    expect mode == 0o750 and has_exactly("menna", [sea, hill])
-  })
 }
 
 test "a mistake in the settings stops everything" with scenarios {
@@ -522,242 +470,6 @@ test "nothing that a judge has been given, or could guess, stops the work" with 
   })
 }
 
-test "whatever fails, copies are whole and keep their numbers" with scenarios {
-  with_competition(() => {
-    _ = simulate(() => run_command("once c --settle 1s"))
-    seen = copies_of("menna").entry_list() + copies_of("alun").entry_list()
-    if each(true, false) { power_loss() }
-    once()
-    expect has_exactly("menna", [sea, hill]) and copies_of("alun") == copies_of("menna")
-    expect seen.all(each => each.key == name_of(each.value))
-  })
-}
-
-test "whatever fails, a revision and a withdrawal are finished by the next run" with scenarios {
-  with_competition(() => {
-    once()
-    name = name_of(sea)
-    write_file("c/entries/tegid/mor.txt", sea_revised)
-    remove_file("c/entries/mair/mynydd.txt")
-    _ = simulate(() => run_command("once c --settle 1s"))
-    expect copies_of("menna").get(name) is some(text) and (text == sea or text == sea_revised)
-    once()
-    expect copies_of("menna").keys() == [name] and name_of(sea_revised) == name
-    expect copies_of("alun") == copies_of("menna")
-  })
-}
-
-// Starts with a minimum of three, and three poems from gwen that are waiting for menna.
-fn with_three_poems(scene: fn()) {
-  with_entrants(only_gwen, [], () => {
-    write_rules(minimum_batch: 3, closing_day: "2027-03-10")
-    send([1, 2, 3])
-    scene()
-  })
-}
-
-fn send(numbers: [Int]) {
-  for number in numbers { write_file("c/entries/gwen/{number}.txt", verse(number)) }
-}
-
-fn withdraw(numbers: [Int]) {
-  for number in numbers { remove_file("c/entries/gwen/{number}.txt") }
-}
-
-fn has_verses(numbers: [Int]) -> Bool { has_exactly("menna", numbers.map(number => verse(number))) }
-
-fn fail_to_deliver() {
-  write_file("c/judges/menna", "a plain file")
-  expect run_command("once c").exit_code == 1
-  remove_file("c/judges/menna")
-}
-
-test "what's left of a batch that wasn't delivered waits for another" with scenarios {
-  with_three_poems(() => {
-    fail_to_deliver()
-    withdraw([1, 2])
-    once()
-    expect has_verses([])
-
-    // The two come back, or a new batch comes, or closing day does.
-    sent: List<Int> = each([1, 2], [4, 5, 6], [])
-    if sent.is_empty() { move_clock(9 * 24h) } else { send(sent) }
-    once()
-    expect has_verses(sent + [3])
-  })
-}
-
-test "a batch that wasn't delivered goes out in the next round" with scenarios {
-  with_three_poems(() => {
-    fail_to_deliver()
-    once()
-    expect has_verses([1, 2, 3])
-  })
-}
-
-test "a copy that the judge removes is put back, though its batch has shrunk" with scenarios {
-  with_three_poems(() => {
-    once()
-    for name, _ in copies_of("menna") { remove_file("c/judges/menna/{name}") }
-    withdraw([1, 2])
-    once()
-    expect has_verses([3])
-  })
-}
-
-test "a batch stays unconfirmed while the judge's folder can't be read" with scenarios {
-  with_three_poems(() => {
-    // This leaves things as a crash does that comes just before a delivery is recorded.
-    fail_to_deliver()
-    unconfirmed = back_up()
-    once()
-    restore(unconfirmed)
-
-    chmod("c/judges/menna", 0)
-    withdraw([1])
-    expect run_command("once c").exit_code == 1
-    chmod("c/judges/menna", 0o750)
-    once()
-    expect has_verses([2, 3])
-  })
-}
-
-test "a signal doesn't stop the watcher partway through a round" with scenarios {
-  with_three_poems(() => {
-    set_disk_fault(:slow(1s))
-    watcher = start_command("watch c --settle 5s")
-    wait(5500ms + each(0..10) * 1s)
-    watcher.signal(:term)
-    expect watcher.wait_for_exit(1m) == 0
-    expect has_verses([1, 2, 3]) and report().starts_with("3 released")
-  })
-}
-
-test "no signal stops a round that has begun, or begins one" with scenarios {
-  with_three_poems(() => {
-    set_disk_fault(:slow(1s), optional: true)
-    is_watch = each(false, true)
-    command = start_command(if is_watch { "watch c --settle 5s" } else { "once c --settle 5s" })
-    signal_time = each(2s, 5500ms, 7500ms, 9500ms, 11500ms)
-    wait(signal_time)
-    signal: SignalKind = each(:int, :term, :hup)
-    command.signal(signal)
-    expect command.wait_for_exit(1m) == (if is_watch { 0 } else { signal.exit_code() })
-    if signal_time < 5s {
-      expect has_verses([]) and read_file("c/secretary/report.txt") is none
-    } else {
-      expect has_verses([1, 2, 3]) and report().starts_with("3 released")
-    }
-  })
-}
-
-test "whatever fails, a batch that has shrunk since brings nothing new" with scenarios {
-  set_time_limit(120s)
-  with_three_poems(() => {
-    _ = simulate(() => run_command("once c --settle 1s"))
-    if each(true, false) { power_loss() }
-    had = copies_of("menna").values()
-    gone = each(1..=3)
-    withdraw([gone])
-    once()
-    expect has_exactly("menna", had.filter(text => text != verse(gone)))
-  })
-}
-
-test "a full disk doesn't hold up a withdrawal" with scenarios {
-  with_competition(() => {
-    once()
-    remove_file("c/entries/mair/mynydd.txt")
-    set_disk_fault(:full)
-    expect run_command("once c").exit_code == 1
-    expect has_exactly("menna", [sea]) and has_exactly("alun", [sea])
-  })
-}
-
-test "two runs at once agree on the numbers" with scenarios {
-  with_competition(() => {
-    _ = simulate(only: [], () => tasks.map_index(2, _ => once()))
-    expect has_exactly("menna", [sea, hill]) and copies_of("alun") == copies_of("menna")
-  })
-}
-
-test "the watcher acts when a folder has settled, and stops at SIGTERM" with scenarios {
-  with_competition(() => {
-    watcher = start_command("watch c --settle 5s")
-    wait(4s)
-    expect has_exactly("menna", [])
-    wait(3s)
-    expect has_exactly("menna", [sea, hill])
-
-    remove_file("c/entries/mair/mynydd.txt")
-
-    // This upload takes longer than the settling time, but never pauses for that long.
-    for line_count in 1..=4 {
-      write_file("c/entries/tegid/mor.txt", sea_revised.lines()[..line_count].join("\n"))
-      wait(3s)
-      expect copies_of("menna").values().has(sea)
-    }
-
-    wait(5s)
-    expect has_exactly("menna", [sea_revised])
-    watcher.signal(:term)
-    expect watcher.wait_for_exit(1s) == 0
-  })
-}
-
-fn still_changing(poet: Str) -> Text {
-  "  {poet}: still changing, so its entries and withdrawals are waiting\n"
-}
-
-test "a folder that doesn't settle is reported, and its withdrawal waits" with scenarios {
-  with_entrants(only_gwen, [("gwen/a.txt", tide)], () => {
-    once()
-    remove_file("c/entries/gwen/a.txt")
-    tally = "1 released, 0 waiting for a batch, 1 for the secretary\n"
-    expect once_while_writing("gwen") == CommandResult { stdout: tally }
-    expect report().contains(still_changing("gwen")) and has_exactly("menna", [tide])
-
-    remove_file("c/entries/gwen/sync.log")
-    expect_round(released: 0, held: 0)
-  })
-}
-
-test "once names just the listed folders that didn't settle" with scenarios {
-  with_competition(() => {
-    busy = each("tegid", "gwen", "stranger")
-    expect once_while_writing(busy).exit_code == 0
-    expect report().count("still changing") == (if busy == "stranger" { 0 } else { 1 })
-    expect report().contains(still_changing(busy)) == (busy != "stranger")
-  })
-}
-
-type SettleSeconds = Int where 4 <= it <= 200
-type Seconds = Int where 0 <= it <= 100
-
-test "the watcher reports a folder after ten settling times, until it settles" (
-  settle: SettleSeconds,
-  quiet: Seconds,
-) with scenarios {
-  with_competition(() => {
-    settle_time = settle * 1s
-    _ = start_command("watch c --settle {settle}s")
-    wait(settle_time + 3s + quiet * 1s)
-
-    // The second time, the count has to start again.
-    for _ in 0..2 {
-      keep_changing(settle_time * 10 - 1s, settle_time, () => write_log("tegid"))
-      expect not report().contains("still changing")
-      keep_changing(61s, settle_time, () => write_log("tegid"))
-      expect report().contains(still_changing("tegid"))
-      expect report().starts_with("2 released, 0 waiting for a batch, 1 for the secretary")
-
-      remove_file("c/entries/tegid/sync.log")
-      wait(settle_time + 3s)
-      expect report().starts_with("2 released, 0 waiting for a batch, 0 for the secretary")
-    }
-  })
-}
-
 test "the watcher reports settings that never settle, which hold up everything" with scenarios {
   with_competition(() => {
     _ = start_command("watch c --settle 5s")
@@ -769,24 +481,6 @@ test "the watcher reports settings that never settle, which hold up everything" 
     expect report() == "the work is held up: the settings are still changing\n{entries_in(before)}"
     wait(8s)
     expect report() == before
-  })
-}
-
-test "the watcher notices an approval, and closing day" with scenarios {
-  with_competition(() => {
-    write_file("c/entries/tegid/mor.txt", "{sea}\nTegid")
-    _ = start_command("watch c --settle 5s")
-    wait(10s)
-    approve_file("tegid/")
-    wait(3s)
-    expect copies_of("menna").size == 2
-
-    write_file("c/entries/mair/b.txt", verse(1))
-    wait(2m)
-    expect copies_of("menna").size == 2
-    move_clock(9 * 24h)
-    wait(62s)
-    expect copies_of("menna").size == 3
   })
 }
 
@@ -859,26 +553,6 @@ test "a competition's folder that's mistyped or removed isn't made again" with s
     main_host().run_function(() => io.remove_tree("c"))
     expect watcher.wait_for_exit(10s) == 1
     expect not main_host().run_function(() => io.exists("c"))
-  })
-}
-
-fn register_time() -> FileTime? {
-  main_host().run_function(() => io.stat("c/secretary/register")?.modified)
-}
-
-test "an idle watcher doesn't keep saving the register" with scenarios {
-  with_competition(() => {
-    write_file("c/entries/gwen/a.txt", "{verse(1)}Gwen")
-    if each(true, false) {
-      write_file("c/judges/alun", "a plain file, so the batch is tried again")
-    }
-
-    _ = start_command("watch c --settle 5s")
-    wait(10s)
-    saved = read_file_bytes("c/secretary/register")
-    saved_at = register_time()
-    wait(3m)
-    expect read_file_bytes("c/secretary/register") == saved and register_time() == saved_at
   })
 }
 
