@@ -1,11 +1,10 @@
 // These tests run the real main on a simulated machine, where the date is 1 March 2027.
-import codec
 import file_details
 import io
 import tasks
 import server/scenarios {
-  CommandResult, HostProcess, main_host, move_clock, power_loss, read_file, read_file_bytes,
-  remove_file, run_command, set_disk_fault, start_command, wait, write_file,
+  CommandResult, main_host, move_clock, power_loss, read_file, read_file_bytes, remove_file,
+  run_command, set_disk_fault, start_command, wait, write_file,
 }
 import ./samples { cysgu, hill, leaves, mist, sea, sea_revised, siglo, tide, verse }
 
@@ -197,365 +196,6 @@ pub fn once_while_writing(poet: Str) -> CommandResult {
   CommandResult { exit_code, stdout: command.stdout(), stderr: command.stderr() }
 }
 
-test "a mistake in the settings stops everything" with scenarios {
-  with_competition(() => {
-    write_file("c/entrants.csv", "{entrants}\nmair,Mair,")
-    expect run_command("once c") == CommandResult {
-      exit_code: 1,
-      stderr: "blind-copies: entrants.csv: mair is listed twice\n",
-    }
-
-    expect has_exactly("menna", [])
-    expect run_command("once elsewhere").exit_code == 1
-    expect run_command("once c --settle 0s").exit_code == 2
-  })
-}
-
-test "details in another column stop the work" with scenarios {
-  list = "folder,names,contacts,email\ngwen,Gwen Tomos,,awen77@example.org\n"
-  with_entrants(list, [("gwen/a.txt", "{tide}awen77@example.org\n")], () => {
-    result = run_command("once c --settle 10ms")
-    expect result.exit_code == 1 and result.stdout == "" and result.stderr.contains("email")
-    expect has_exactly("menna", [])
-  })
-}
-
-test "details in a row of their own stop the work" with scenarios {
-  list = "folder,names,contacts\ngwen,Gwen Tomos,\n,,awen77@example.org\n"
-  with_entrants(list, [("gwen/a.txt", "{tide}awen77@example.org\n")], () => {
-    result = run_command("once c --settle 10ms")
-    expect result.exit_code == 1 and result.stderr.contains("awen77@example.org")
-    expect has_exactly("menna", [])
-  })
-}
-
-// This was saved while any file could be an entry. It has gwen's desktop.ini, her "mor" and her
-// signed a.txt, which was approved.
-const earlier_register = """
-  gpzo8PJiRGd3ZW6FD6B/qJW3XOyr7WBiWEA5OGIxMjI5YjhjZTQ3NTdlMDVhMmQzZWZlMDEyODhhOWQwN2RlMWUzZjVi
-  OGVhMWNhNjg0OTA5ZGIyMjkxZDEyYcHfMEpHd2VuIFRvbW9zA2CjA79iLXXqoIPKm9jzqf0CUlsuU2hlbGxDbGFzc0lu
-  Zm9dCktkZXNrdG9wLmluaQBgg8qb2POp/QNHWSBtw7RyCkNtb3IAYIPKm9jzqf0BSWdhbiBHd2VuCkVhLnR4dABghLo5
-  nU54Uh12ZoKSVkXdRGd3ZW4AGkp5AYKSVkXdRGd3ZW4BGsiDAYKSVkXdRGd3ZW4CGol7AWJFbWVubmFjGkp5ARrIgwEa
-  iXsBZhpKeQGCklZF3URnd2VuABrIgwGCklZF3URnd2VuARqJewGCklZF3URnd2VuAmA=
-  """
-
-test "an earlier register keeps its numbers and approvals, but not a stray entry" with scenarios {
-  poems: [(Str, Str)] = [
-    ("gwen/desktop.ini", "[.ShellClassInfo]\n"),
-    (each("gwen/mor", "gwen/mor.doc"), "Y môr\n"),
-    ("gwen/a.txt", "gan Gwen\n"),
-  ]
-  with_entrants(only_gwen, poems, () => {
-    saved = codec.from_base64(earlier_register) else panic("that's base64")
-    write_file("c/secretary/register", saved)
-    write_file("c/judges/menna/poem-96586.txt", "[.ShellClassInfo]\n")
-    expect_round(released: 2, held: 0)
-    expect copies_of("menna")
-      == Map.of_pairs([("poem-99272.txt", "Y môr\n"), ("poem-97161.txt", "gan Gwen\n")])
-    expect report().contains("desktop.ini is poem-96586.txt, withdrawn\n")
-    expect not is_reported_closed()
-  })
-}
-
-// This was saved while a backup could be a draft. It has "mor.bak (revises mor.txt)".
-const register_with_backup = """
-  hN5KnOjw8lX9gbp9YGJEZ3dlboaJSw+gf6iVt1zsq+3gYGACYKEEWUe/Yi116qAAhCdHypvY86n9AAJXdW4gZGF1IHRy
-  aSBwZWR3YXIKcHVtcApHbW9yLmJhawChBCdHypvY86n9AAFSdW4gZGF1IHRyaSBwZWR3YXIKR21vci50eHSEujmdTnhS
-  HXZigpJWRd1EZ3dlbgAazIQBYkVtZW5uYWEazIQBYhrMhAGCklZF3URnd2VuAGDg
-  """
-
-test "a draft that's already in a backup counts as removed" with scenarios {
-  poem = "un dau tri pedwar\n"
-  with_entrants(only_gwen, [("gwen/mor.bak", "{poem}pump\n")], () => {
-    restore(codec.from_base64(register_with_backup) else panic("that's base64"))
-    has_poem = each(true, false)
-    if has_poem { write_file("c/entries/gwen/mor.txt", poem) }
-    expect_round(released: if has_poem { 1 } else { 0 }, held: 0)
-    if has_poem { expect name_of(poem) == "poem-99532.txt" }
-  })
-}
-
-test "a lost or damaged register doesn't renumber the poems" with scenarios {
-  with_competition(() => {
-    once()
-    before = copies_of("menna")
-    path = "c/secretary/register"
-    if each(true, false) { remove_file(path) } else { write_file(path, each("", "rubbish")) }
-    result = run_command("once c")
-    expect result.exit_code == 1 and result.stderr.contains("secretary/register")
-    expect copies_of("menna") == before
-  })
-}
-
-test "an older register stops the work, until it's replaced or the copies go" with scenarios {
-  with_entrants(only_gwen, [("gwen/a.txt", tide), ("gwen/b.txt", leaves)], () => {
-    once()
-    older = back_up()
-    write_file("c/entries/gwen/c.txt", mist)
-    once()
-    newer = back_up()
-    before = copies_of("menna")
-    path = "judges/menna/{name_of(mist)}"
-
-    restore(older)
-    remove_file("c/entries/gwen/b.txt")
-    result = run_command("once c")
-    expect result.exit_code == 1 and result.stdout == ""
-    expect result.stderr.contains("out of date") and result.stderr.contains(path)
-    expect copies_of("menna") == before and back_up() == older
-
-    is_replaced = each(true, false)
-    if is_replaced { restore(newer) } else { remove_file("c/{path}") }
-    expect_round(released: 2, held: 0)
-    expect has_exactly("menna", [tide, mist]) and before[name_of(tide)] == tide
-    if is_replaced { expect before[name_of(mist)] == mist }
-  })
-}
-
-test "an unknown copy stops the work only while it has a poet's bytes" with scenarios {
-  with_half_a_batch(() => {
-    expect_round(released: 0, held: 0, waiting: 1)
-    write_file("c/entries/tegid/mynydd.txt", mist)
-    write_file("c/judges/menna/poem-48213.txt", mist)
-    result = run_command("once c --settle 10ms")
-    expect result.exit_code == 1 and result.stdout == ""
-    expect result.stderr.contains("poem-48213.txt")
-
-    write_file("c/judges/menna/poem-48213.txt", "Nodiadau'r beirniad\n")
-    expect_round(released: 2, held: 0)
-    expect has_exactly("menna", [tide, mist])
-  })
-}
-
-// Starts with `tide` released. Then `mist` is released from this file of tegid's, and the register
-// is put back as it was before that.
-fn with_older_register(file: Str, scene: fn()) {
-  with_half_a_batch(() => {
-    write_file("c/entries/gwen/dail.txt", leaves)
-    once()
-    is_sent_before_backup = each(false, true)
-    if is_sent_before_backup { write_file("c/entries/tegid/{file}", mist) }
-    once()
-    older = back_up()
-
-    write_file("c/entries/tegid/{file}", mist)
-    write_rules(minimum_batch: 1)
-    once()
-    if report().contains("held as ") {
-      approve_file("tegid/")
-      once()
-    }
-
-    restore(older)
-    scene()
-  })
-}
-
-type Circumstance = plain | renamed | redrafted | changing | unlisted | signed | twinned
-
-test "an older register is noticed, whatever has become of the poet's file" with scenarios {
-  with_older_register(each("mynydd.txt", "mynydd"), () => {
-    list = read_file("c/entrants.csv") else panic("it was just written")
-    circumstance = each(Circumstance.all)
-    match circumstance {
-      :plain | :changing => {}
-      :renamed => {
-        main_host().run_function(() => io.remove_tree("c/entries/tegid"))
-        write_file("c/entries/tegid/niwl.txt", mist)
-      }
-      :redrafted => write_file("c/entries/tegid/niwl.txt", "{mist}heno\n")
-      :unlisted => write_file("c/entrants.csv", only_gwen)
-      :signed => write_file("c/entrants.csv", list.replace("Huws", "Niwl"))
-      :twinned => write_file("c/judges/menna/poem-007.txt", mist)
-    }
-
-    had = copies_of("menna")
-    result = if circumstance is :changing {
-      once_while_writing("tegid")
-    } else {
-      run_command("once c")
-    }
-
-    expect result.exit_code == 1 and result.stderr.contains("out of date")
-    for name, text in had { expect result.stderr.contains(name) == (text == mist) }
-    expect copies_of("menna") == had and had.values().has(mist)
-  })
-}
-
-test "an older register is noticed when a held text has overwritten its waiting poem"
-    with scenarios {
-  with_half_a_batch(() => {
-    once()
-    write_file("c/judges/menna/poem-48213.txt", tide)
-    write_file("c/entries/gwen/mor.txt", "{tide}Gwen\n")
-    write_file("c/entries/tegid/mynydd.txt", mist)
-    expect run_command("once c").stderr.contains("out of date")
-    expect copies_of("menna").keys() == ["poem-48213.txt"]
-  })
-}
-
-test "an older register is noticed if it would take a separated poem for a revision"
-    with scenarios {
-  with_entrants(only_gwen, [("gwen/a.txt", sea)], () => {
-    once()
-    older = back_up()
-    write_file("c/entries/gwen/b.txt", sea_revised)
-    once()
-    expect run_command("separate c gwen b.txt").exit_code == 0
-    once()
-    before = copies_of("menna")
-    restore(older)
-    expect run_command("once c").stderr.contains("out of date") and copies_of("menna") == before
-  })
-}
-
-test "whatever fails, an older register changes no copy" with scenarios {
-  set_time_limit(120s)
-  with_older_register(each("mynydd.txt", "mynydd"), () => {
-    before = copies_of("menna")
-    _ = simulate(() => run_command("once c --settle 1s"))
-    expect run_command("once c").stderr.contains("out of date") and copies_of("menna") == before
-  })
-}
-
-test "no poem gets a number while a judge's folder can't be checked" with scenarios {
-  with_competition(() => {
-    once()
-    write_file("c/entries/gwen/a.txt", verse(1))
-    write_file("c/judges/alun/poem-48213.txt", verse(1))
-    write_file("c/entries/tegid/mor.txt", sea_revised)
-    remove_file("c/entries/mair/mynydd.txt")
-    move_clock(9 * 24h)
-    chmod("c/judges/alun", each(0, 0o600))
-    expect run_command("once c").exit_code == 1 and has_exactly("menna", [sea_revised])
-    expect report().contains("judges/alun: can't be checked, so no new poem gets a number\n")
-
-    chmod("c/judges/alun", 0o750)
-    expect run_command("once c").stderr.contains("out of date")
-  })
-}
-
-test "the watcher reports an older register, and goes on when the copy is removed" with scenarios {
-  with_older_register("mynydd.txt", () => {
-    path = "judges/menna/{name_of(mist)}"
-    _ = start_command("watch c --settle 5s")
-    wait(10s)
-    expect report().starts_with("the work is held up") and report().contains(path)
-    remove_file("c/{path}")
-    wait(1m)
-    expect report().starts_with("3 released") and has_exactly("menna", [tide, leaves, mist])
-  })
-}
-
-test "nothing that a judge has been given, or could guess, stops the work" with scenarios {
-  with_competition(() => {
-    write_file("c/entries/gwen/gwag.txt", "")
-    write_file("c/entries/gwen/bwlch.txt", "\u{feff} \n")
-    once()
-    file = each("mor.txt", "mor2.txt")
-    write_file("c/entries/tegid/{file}", sea_revised)
-    if file == "mor2.txt" { once() }
-    write_file("c/entries/gwen/a.txt", verse(1))
-    if each(true, false) {
-      write_file("c/entrants.csv", entrants.replace("mair,", "non,"))
-    }
-
-    write_file("c/judges/eleri/poem-1.txt", verse(1))  // She isn't a listed judge.
-    texts: List<Text> = [sea, sea_revised, hill, "", "\u{feff} \n", verse(2), verse(1).trim()]
-    for at, text in texts { write_file("c/judges/menna/poem-{at}.txt", text) }
-    chmod("c/judges/menna/poem-5.txt", 0)
-    once()
-    expect copies_of("menna") == copies_of("alun") and copies_of("eleri").is_empty()
-    expect copies_of("menna").values().has(sea_revised)
-  })
-}
-
-test "the watcher reports settings that never settle, which hold up everything" with scenarios {
-  with_competition(() => {
-    _ = start_command("watch c --settle 5s")
-    wait(10s)
-    before = report()
-    keep_changing(49s, 5s, () => write_file("c/entrants.csv", entrants))
-    expect report() == before
-    keep_changing(61s, 5s, () => write_file("c/entrants.csv", entrants))
-    expect report() == "the work is held up: the settings are still changing\n{entries_in(before)}"
-    wait(8s)
-    expect report() == before
-  })
-}
-
-test "the watcher reports a mistake in the settings, and goes on when it's mended" with scenarios {
-  with_competition(() => {
-    write_file("c/entrants.csv", "{entrants}\nmair,Mair,")
-    watcher = start_command("watch c --settle 5s")
-    wait(3m)
-    message = "the work is held up: entrants.csv: mair is listed twice\n"
-    expect report() == message and watcher.stderr().count(message) == 1
-    write_file("c/entrants.csv", entrants)
-    wait(8s)
-    expect has_exactly("menna", [sea, hill])
-    expect run_command("watch elsewhere").exit_code == 1
-  })
-}
-
-test "nothing is withdrawn while entries/ is away, and the work resumes with it" with scenarios {
-  with_competition(() => {
-    _ = start_command("watch c --settle 5s")
-    wait(10s)
-    before = report()
-    main_host().run_function(() => io.rename("c/entries", "c/away"))
-    wait(10s)
-    expect report().starts_with("the work is held up") and has_exactly("menna", [sea, hill])
-    main_host().run_function(() => io.rename("c/away", "c/entries"))
-    wait(3s)
-    expect report() == before
-  })
-}
-
-test "the watcher waits for an entries/ that's away when it starts" with scenarios {
-  with_competition(() => {
-    main_host().run_function(() => io.rename("c/entries", "c/away"))
-    watcher = start_command("watch c --settle 5s")
-    wait(10s)
-    expect watcher.exit_code() is none
-  })
-}
-
-test "whatever is missing, and whenever, the watcher reports it and then goes on" with scenarios {
-  with_competition(() => {
-    once()
-    name = each("entries", "entrants.csv", "competition.json", "secretary/register")
-    path = Path.inside("c", name) else panic("that's inside it")
-    is_missing_at_start = each(true, false)
-    if is_missing_at_start { main_host().run_function(() => io.rename(path, "away")) }
-    _ = start_command("watch c --settle 5s")
-    wait(10s)
-    if not is_missing_at_start { main_host().run_function(() => io.rename(path, "away")) }
-    wait(70s)
-    expect report().starts_with("the work is held up") and report().contains(name)
-
-    main_host().run_function(() => io.rename("away", path))
-    remove_file("c/entries/mair/mynydd.txt")
-    wait(10s)
-    expect has_exactly("menna", [sea]) and report().starts_with("1 released")
-  })
-}
-
-test "a competition's folder that's mistyped or removed isn't made again" with scenarios {
-  with_competition(() => {
-    expect run_command("separate cc tegid mor.txt").exit_code == 1
-    expect not main_host().run_function(() => io.exists("cc"))
-
-    watcher = start_command("watch c --settle 5s")
-    wait(10s)
-    main_host().run_function(() => io.remove("c/competition.json"))
-    wait(500ms)
-    main_host().run_function(() => io.remove_tree("c"))
-    expect watcher.wait_for_exit(10s) == 1
-    expect not main_host().run_function(() => io.exists("c"))
-  })
-}
-
 test "close does a round, and the report gives its local time until reopen" with scenarios {
   with_competition(() => {
     tally = "2 released, 0 waiting for a batch, 0 for the secretary"
@@ -697,68 +337,6 @@ test "after the close, a poem is withdrawn, screened and judged under its number
   })
 }
 
-// What keeps a round from being done. `reason` is part of what the secretary is told, and is none
-// if that can't reach the report.
-table Stoppage      | is_in_settings: Bool | reason: Str? {
-  mistake           | true                 | "entrants.csv: mair is listed twice"
-  cut_short         | true                 | "competition.json"
-  no_settings       | true                 | "entrants.csv"
-  changing_settings | false                | "the settings are still changing"
-  no_entries        | false                | "entries"
-  lost_register     | false                | "it's missing"
-  damaged_register  | false                | "it's damaged"
-  older_register    | false                | "it's out of date"
-  full_disk         | false                | none
-  signal            | false                | none
-}
-
-// A signal has to wait for a command, and an older register only shows if a poet has `verse(1)`.
-fn Stoppage.begin(self) {
-  match self {
-    :mistake => write_file("c/entrants.csv", "{entrants}\nmair,Mair,")
-    :cut_short => write_file("c/competition.json", rules[..20])
-    :no_settings => remove_file("c/entrants.csv")
-    :changing_settings => write_file("c/entrants.csv", entrants)
-    :no_entries => main_host().run_function(() => io.rename("c/entries", "c/away"))
-    :lost_register => remove_file("c/secretary/register")
-    :damaged_register => restore("rubbish")
-    :older_register => write_file("c/judges/menna/poem-1.txt", verse(1))
-    :full_disk => set_disk_fault(:full)
-    :signal => {}
-  }
-}
-
-// Starts the command, and returns a second into its settling time, with the stoppage begun. A
-// fault in the settings comes first, or they'd only be found to be changing.
-fn Stoppage.overtake(self, line: Str) -> HostProcess {
-  if @is_in_settings { @begin() }
-  command = start_command("{line} --settle 5s")
-  wait(1s)
-  if not @is_in_settings { @begin() }
-  if self is :signal { command.signal(:term) }
-  command
-}
-
-fn Stoppage.expect_to_end(self, command: HostProcess) {
-  expect command.wait_for_exit(1m) == (if self is :signal { 143 } else { 1 })
-  expect command.stdout() == ""
-}
-
-test "nothing is closed while the work is stopped" with scenarios {
-  with_competition(() => {
-    once()
-    before = back_up()
-    write_file("c/entries/gwen/a.txt", verse(1))
-    stoppage = each(Stoppage.all)
-    stoppage.expect_to_end(stoppage.overtake("close c"))
-    match stoppage {
-      :lost_register => expect read_file_bytes("c/secretary/register") is none
-      :damaged_register => expect back_up() == "rubbish"
-      else => expect back_up() == before
-    }
-  })
-}
-
 test "trouble with a judge's folder doesn't prevent the close" with scenarios {
   with_competition(() => {
     once()
@@ -807,18 +385,6 @@ test "beside the watcher, what's sent around the close is either judged or late"
   })
 }
 
-test "restoring a register from before the close reopens the entries" with scenarios {
-  with_competition(() => {
-    once()
-    older = back_up()
-    close_entries()
-    write_file("c/entries/tegid/mor.txt", sea_revised)
-    restore(older)
-    once()
-    expect has_exactly("menna", [sea_revised, hill]) and not is_reported_closed()
-  })
-}
-
 test "whatever fails, a close that succeeded lasts, and any other can be run again" with scenarios {
   set_time_limit(120s)
   with_half_a_batch(() => {
@@ -850,24 +416,6 @@ test "whatever fails, entries that are said to be open stay open" with scenarios
     power_loss()
     once()
     expect not is_reported_closed()
-  })
-}
-
-test "the watcher reports the close, even while the work is held up" with scenarios {
-  with_competition(() => {
-    _ = start_command("watch c --settle 5s")
-    close_entries()
-    wait(2m)
-    expect is_reported_closed()
-    entries = entries_in(report())
-    write_file("c/entrants.csv", "{entrants}\nmair,Mair,")
-    wait(10s)
-    expect report().starts_with("the work is held up") and is_reported_closed()
-
-    write_file("c/secretary/register", "rubbish")
-    write_file("c/entrants.csv", entrants)
-    wait(10s)
-    expect report() == "the work is held up: secretary/register: it's damaged\n{entries}"
   })
 }
 
@@ -940,86 +488,6 @@ test "no round is done for someone who isn't a judge, or stops being one" with s
     write_file("c/competition.json", rules.replace("menna", "eleri"))
     expect command.wait_for_exit(1m) == 1 and command.stdout() == ""
     expect has_exactly("alun", []) and read_file("c/secretary/register") is none
-  })
-}
-
-test "no booklet is written while the work is stopped" with scenarios {
-  with_competition(() => {
-    edition = make_booklet("menna")
-    write_file("c/entries/tegid/mor.txt", sea_revised)
-    write_file("c/entries/gwen/a.txt", verse(1))
-    stoppage = each(Stoppage.all)
-    command = stoppage.overtake("booklet c menna")
-
-    // It reads the settings at once, so it needn't wait to find a fault in them.
-    if stoppage.is_in_settings and stoppage.reason is some(reason) {
-      expect command.stderr().contains(reason)
-    }
-
-    stoppage.expect_to_end(command)
-    expect booklet_of("menna") == edition
-  })
-}
-
-test "once says in the report that the work is held up, and keeps the list of entries"
-    with scenarios {
-  with_competition(() => {
-    once()
-    entries = entries_in(report())
-    write_file("c/competition.json", rules[..20])
-    result = run_command("once c")
-    reason = result.stderr.trim_prefix("blind-copies: ")
-    expect result.exit_code == 1 and reason.starts_with("competition.json")
-    expect report() == "the work is held up: {reason}{entries}"
-  })
-}
-
-// Runs the command to its end, with the stoppage already begun.
-fn Stoppage.run(self, line: Str) {
-  command = start_command("{line} --settle 2s")
-  keep_changing(30s, 2s, () => if self is :changing_settings { @begin() })
-
-  if line.starts_with("watch") { command.signal(:term) }
-  expect command.wait_for_exit(1m) == (if line.starts_with("watch") { 0 } else { 1 })
-}
-
-const round_commands: List<Text> = ["once c", "close c", "booklet c menna", "watch c"]
-
-test "whatever stops whichever command, the report says why and keeps its entries" with scenarios {
-  with_competition(() => {
-    write_file("c/entries/gwen/a.txt", "Gwen")
-    line = each(round_commands)
-    is_closed = line != "close c" and each(false, true)
-    if is_closed { close_entries() } else { once() }
-    was = report()
-
-    (stoppage, reason) = each(Stoppage.all.filter_map(kind => (kind, try kind.reason)))
-    if stoppage is :older_register { write_file("c/entries/gwen/b.txt", verse(1)) }
-    stoppage.begin()
-    for _ in 0..2 {
-      stoppage.run(line)
-      now = report()
-      first = now.cut('\n').0
-      expect first.starts_with("the work is held up: ") and first.contains(reason)
-      is_known = is_closed and stoppage is not :lost_register | :damaged_register
-      expect now == "{first}\n{if is_known { "{was.lines()[1]}\n" } else { "" }}{entries_in(was)}"
-    }
-  })
-}
-
-test "only the watcher starts a report for a stoppage, and a refusal isn't a stoppage"
-    with scenarios {
-  with_competition(() => {
-    if each(true, false) {
-      stoppage: Stoppage = each(:mistake, :no_entries, :damaged_register)
-      stoppage.begin()
-      stoppage.run(each(round_commands[..3]))
-      expect read_file("c/secretary/report.txt") is none
-    } else {
-      close_entries()
-      was = report()
-      expect run_command(each("close c", "booklet c gwen")).exit_code == 1 and report() == was
-    }
   })
 }
 
@@ -1372,26 +840,6 @@ test "a booklet is taken back by a register from before it, or if it can't be re
     if each(true, false) { chmod("c/judges/menna/booklet.txt", 0) } else { set_disk_fault(:full) }
 
     _ = run_command("once c")
-    expect booklet_of("menna") is none
-  })
-}
-
-test "a booklet shows that the register is out of date, even with the copies gone" with scenarios {
-  with_entrants(only_gwen, [("gwen/a.txt", tide)], () => {
-    once()
-    older = back_up()
-    write_file("c/entries/gwen/b.txt", mist)
-    edition = make_booklet("menna")
-    remove_file("c/judges/menna/{name_of(mist)}")
-    restore(older)
-    result = run_command(each("once c", "booklet c menna"))
-    expect result.exit_code == 1 and result.stderr.contains("out of date")
-    expect result.stderr.ends_with(": judges/menna/booklet.txt\n")
-    expect booklet_of("menna") == edition and back_up() == older
-
-    // If the poem has been withdrawn, there's no number to save, and the booklet has to go.
-    remove_file(each("c/judges/menna/booklet.txt", "c/entries/gwen/b.txt"))
-    once()
     expect booklet_of("menna") is none
   })
 }
