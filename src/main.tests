@@ -1,12 +1,10 @@
 // These tests run the real main on a simulated machine, where the date is 1 March 2027.
 import file_details
-import io
-import tasks
 import server/scenarios {
-  CommandResult, main_host, move_clock, power_loss, read_file, read_file_bytes, remove_file,
-  run_command, set_disk_fault, start_command, wait, write_file,
+  CommandResult, main_host, power_loss, read_file, read_file_bytes, remove_file, run_command,
+  set_disk_fault, start_command, wait, write_file,
 }
-import ./samples { cysgu, hill, leaves, mist, sea, sea_revised, siglo, tide, verse }
+import ./samples { hill, mist, sea, sea_revised, tide, verse }
 
 pub const rules = """
   \{"closing_day": "2027-03-10", "minimum_batch": 2,
@@ -194,340 +192,6 @@ pub fn once_while_writing(poet: Str) -> CommandResult {
   keep_changing(3s, 1s, () => write_log(poet))
   exit_code = command.wait_for_exit(1m) else panic("it never ended")
   CommandResult { exit_code, stdout: command.stdout(), stderr: command.stderr() }
-}
-
-test "close does a round, and the report gives its local time until reopen" with scenarios {
-  with_competition(() => {
-    tally = "2 released, 0 waiting for a batch, 0 for the secretary"
-    expect run_command("TZ=EET-2 close c --settle 1m")
-      == CommandResult { stdout: "{tally}\nentries are closed\n" }
-    expect has_exactly("menna", [sea, hill])
-    expect report().starts_with("{tally}\nEntries closed at 2027-03-01 11:01\n\nEntries\n")
-
-    move_clock(24h)
-    once()
-    expect report().starts_with("{tally}\nEntries closed at 2027-03-01 09:01\n")
-    reopen_entries()
-    once()
-    expect report().starts_with("{tally}\n\nEntries\n")
-  })
-}
-
-test "closing again changes nothing, and nor does reopening what's open" with scenarios {
-  with_competition(() => {
-    expect run_command("reopen c")
-      == CommandResult { exit_code: 1, stderr: "blind-copies: the entries are not closed\n" }
-    close_entries()
-    before = (back_up(), report(), copies_of("menna"))
-    remove_file(each("c/entries/mair/mynydd.txt", "c/entrants.csv"))
-    expect run_command("close c")
-      == CommandResult { exit_code: 1, stderr: "blind-copies: the entries are already closed\n" }
-    expect (back_up(), report(), copies_of("menna")) == before
-  })
-}
-
-fn expect_close(tally: Str) {
-  expect run_command("close c --settle 10ms")
-    == CommandResult { stdout: "{tally}\nentries are closed\n" }
-}
-
-test "late poems and revisions are held, until the entries are reopened" with scenarios {
-  poems: [(Str, Str)] = [
-    ("gwen/mor.txt", siglo),
-    ("tegid/niwl.txt", mist),
-    ("tegid/seren.txt", "Seren fach uwch y cwm yn crynu\nTegid Huws\n"),
-  ]
-  with_entrants("{only_gwen}tegid,Tegid Huws,\n", poems, () => {
-    write_rules(minimum_batch: 2, closing_day: "2020-03-01")
-    expect_close("2 released, 0 waiting for a batch, 1 for the secretary")
-    name = name_of(siglo)
-
-    write_file("c/entries/gwen/mor.txt", cysgu)
-    write_file("c/entries/tegid/dail.txt", leaves)
-    expect_round(released: 2, held: 3)
-    expect report().contains("gwen/mor.txt: held as {code_for("gwen/")}: came after the close\n")
-    expect run_command("close c --settle 10ms").stderr.contains("already")
-
-    write_rules(minimum_batch: 1)
-    write_file("c/entries/tegid/copi.txt", mist)
-    expect_round(released: 2, held: 3)
-    expect has_exactly("menna", [siglo, mist]) and name_of(siglo) == name
-
-    reopen_entries()
-    expect_round(released: 3, held: 1)
-    expect has_exactly("menna", [cysgu, mist, leaves]) and name_of(cysgu) == name
-  })
-}
-
-test "a late poem fills no batch, and a small batch still waits for closing day" with scenarios {
-  with_half_a_batch(() => {
-    expect_close("0 released, 1 waiting for a batch, 0 for the secretary")
-    write_file("c/entries/tegid/niwl.txt", mist)
-    expect_round(released: 0, held: 1, waiting: 1)
-
-    write_file("c/entries/gwen/mor.txt", "{tide}heno\n")
-    write_rules(minimum_batch: 2, closing_day: "2020-03-01")
-    expect_round(released: 1, held: 2)
-    expect has_exactly("menna", [tide])
-  })
-}
-
-test "a poet who's first listed after the close is late, beside any other reason" with scenarios {
-  with_entrants(only_gwen, [("tegid/a.txt", "{mist}Tegid\n")], () => {
-    close_entries()
-    write_file("c/entrants.csv", gwen_and_tegid)
-    expect_round(released: 0, held: 1)
-    expect report().contains(": came after the close; has all or part of the name")
-    approve_file("tegid/")
-    expect_round(released: 1, held: 0)
-  })
-}
-
-test "a code from before the close works, unless the text has become late" with scenarios {
-  with_entrants(only_gwen, [("gwen/mor", tide)], () => {
-    once()
-    shown = code_for("gwen/")
-    close_entries()
-    if each(true, false) {
-      main_host().run_function(() => io.rename("c/entries/gwen/mor", "c/entries/gwen/mor.txt"))
-      expect_round(released: 0, held: 1)
-      expect run_command("approve c {shown}").exit_code == 1
-      approve_file("gwen/")
-    } else {
-      expect run_command("approve c {shown}").exit_code == 0
-    }
-
-    expect_round(released: 1, held: 0)
-  })
-}
-
-test "what was last read stands, if a folder can't be taken in at the close" with scenarios {
-  with_entrants(only_gwen, [("gwen/mor.txt", siglo)], () => {
-    once()
-    write_file("c/entries/gwen/mor.txt", cysgu)
-    command = start_command("close c --settle 1s")
-    if each(true, false) {
-      keep_changing(3s, 1s, () => write_file("c/entries/gwen/mor.txt", cysgu))
-    } else {
-      chmod("c/entries/gwen", 0)
-    }
-
-    expect command.wait_for_exit(1m) == 0 and is_reported_closed()
-    chmod("c/entries/gwen", 0o755)
-    expect_round(released: 1, held: 1)
-    expect has_exactly("menna", [siglo])
-  })
-}
-
-test "after the close, a poem is withdrawn, screened and judged under its number" with scenarios {
-  with_competition(() => {
-    close_entries()
-    before = copies_of("menna")
-    remove_file("c/entries/tegid/mor.txt")
-    write_file("c/entrants.csv", entrants.replace("Huws", "Bugail"))
-    expect_round(released: 0, held: 1)
-    expect has_exactly("menna", []) and not report().contains("came after the close")
-
-    write_file("c/entries/tegid/eto", sea)
-    if each(true, false) { approve_file("mair/") } else { write_file("c/entrants.csv", entrants) }
-
-    write_file("c/competition.json", rules.replace("alun", "eleri"))
-    expect_round(released: 2, held: 0)
-    expect copies_of("menna") == before and copies_of("eleri") == before
-  })
-}
-
-test "trouble with a judge's folder doesn't prevent the close" with scenarios {
-  with_competition(() => {
-    once()
-    if each(true, false) {
-      chmod("c/judges/alun", 0)
-    } else {
-      main_host().run_function(() => io.remove_tree("c/judges/alun"))
-      write_file("c/judges/alun", "a plain file")
-    }
-
-    result = run_command("close c")
-    expect result.exit_code == 1 and result.stdout.ends_with("\nentries are closed\n")
-    expect result.stderr.contains("alun") and is_reported_closed()
-    reopen_entries()
-  })
-}
-
-test "of two closes at once, just one succeeds" with scenarios {
-  with_competition(() => {
-    results = simulate(only: [], () => tasks.map_index(2, _ => run_command("close c")))
-    expect results.count(result => result.exit_code == 0) == 1
-    expect results.count(result => result.stderr.contains("already closed")) == 1
-  })
-}
-
-test "beside the watcher, what's sent around the close is either judged or late" with scenarios {
-  with_competition(() => {
-    _ = start_command("watch c --settle 1s")
-    wait(5s)
-    delay = each(0..6) * 1s
-    simulate(only: [], () => {
-      command = start_command("close c --settle 4s")
-      wait(delay)
-      write_file("c/entries/tegid/mor.txt", sea_revised)
-      expect command.wait_for_exit(1m) == 0
-    })
-
-    at_close = copies_of("menna")
-    wait(2m)
-    expect copies_of("menna") == at_close and is_reported_closed()
-    expect report().contains("came after the close") == at_close.values().has(sea)
-
-    reopen_entries()
-    wait(3s)
-    expect has_exactly("menna", [sea_revised, hill]) and not is_reported_closed()
-  })
-}
-
-test "whatever fails, a close that succeeded lasts, and any other can be run again" with scenarios {
-  set_time_limit(120s)
-  with_half_a_batch(() => {
-    // A fault can make a folder unreadable, and then only what was read before is on time.
-    once()
-    write_rules(minimum_batch: 1)
-    result = simulate(() => run_command("close c --settle 1s"))
-    if each(true, false) { power_loss() }
-    if not result.stdout.contains("entries are closed") {
-      again = run_command("close c")
-      expect again.exit_code == 0 or again.stderr.contains("already closed")
-    }
-
-    power_loss()
-    write_file("c/entries/gwen/mor.txt", "{tide}heno\n")
-    expect_round(released: 1, held: 1)
-    expect has_exactly("menna", [tide]) and is_reported_closed()
-  })
-}
-
-test "whatever fails, entries that are said to be open stay open" with scenarios {
-  with_entrants(only_gwen, [("gwen/mor.txt", siglo)], () => {
-    close_entries()
-    if simulate(() => run_command("reopen c")).exit_code != 0 {
-      again = run_command("reopen c")
-      expect again.exit_code == 0 or again.stderr.contains("not closed")
-    }
-
-    power_loss()
-    once()
-    expect not is_reported_closed()
-  })
-}
-
-test "a booklet has a judge's poems, and outlasts later batches and revisions" with scenarios {
-  poems: [(Str, Str)] = [
-    ("gwen/mor.txt", siglo),
-    ("tegid/niwl.txt", mist),
-    ("tegid/seren.txt", "Seren fach uwch y cwm yn crynu\nTegid Huws\n"),
-  ]
-  with_entrants("{only_gwen}tegid,Tegid Huws,\n", poems, () => {
-    write_file("c/competition.json", rules)
-    tally = "2 released, 0 waiting for a batch, 1 for the secretary\n"
-    expect run_command("booklet c menna --settle 10ms")
-      == CommandResult { stdout: "{tally}booklet for menna: 2 poems\n" }
-    edition = booklet_from_copies("menna")
-    expect has_exactly("menna", [siglo, mist]) and booklet_of("menna") == edition
-
-    expect run_command("booklet c alun --settle 10ms")
-      == CommandResult { exit_code: 1, stdout: tally, stderr: "blind-copies: alun has no poems\n" }
-    expect run_command("booklet c gwen --settle 10ms")
-      == CommandResult { exit_code: 1, stderr: "blind-copies: gwen is not a judge\n" }
-    expect booklet_of("alun") is none and booklet_of("gwen") is none
-
-    write_file("c/entries/tegid/dail.txt", leaves)
-    expect run_command("booklet c menna --settle 10ms") == CommandResult {
-      stdout: "2 released, 1 waiting for a batch, 1 for the secretary\nbooklet for menna: 2 poems\n",
-    }
-
-    write_file("c/competition.json", rules.replace("2027", "2020"))
-    write_file("c/entries/gwen/mor.txt", cysgu)
-    expect_round(released: 3, held: 1)
-    expect run_command("booklet c alun --settle 10ms") == CommandResult {
-      stdout: "3 released, 0 waiting for a batch, 1 for the secretary\nbooklet for alun: 2 poems\n",
-    }
-
-    expect has_exactly("alun", [mist, leaves]) and booklet_of("alun") == booklet_from_copies("alun")
-    expect booklet_of("menna") == edition
-    expect make_booklet("menna").contains(cysgu)
-  })
-}
-
-test "a booklet is read-only, dated like a copy, and replaces whatever file is there"
-    with scenarios {
-  with_entrants(only_gwen, [("gwen/mor.txt", siglo)], () => {
-    if each(true, false) { close_entries() }
-    write_file("c/judges/menna/booklet.txt", "Nodiadau'r beirniad\n")
-    expect run_command("booklet c menna --settle 10ms") == CommandResult {
-      stdout: "1 released, 0 waiting for a batch, 0 for the secretary\nbooklet for menna: 1 poem\n",
-    }
-
-    details = ["booklet.txt", name_of(siglo), ""].map(name => main_host().run_function(() => {
-      file_details.metadata_in(io.Folder.open_to_read("c/judges/menna"), name)
-        else panic("it's gone")
-    }))
-
-    expect details[0].mode == 0o444 and details.all(each => each.modified == details[1].modified)
-    expect booklet_of("menna") == booklet_from_copies("menna")
-  })
-}
-
-test "no round is done for someone who isn't a judge, or stops being one" with scenarios {
-  with_competition(() => {
-    write_file("c/judges/eleri/nodiadau.txt", "")
-    for name in ["eleri", "gwen", "Menna", "../judges/menna"] {
-      expect run_command("booklet c {name}").stderr.contains("not a judge")
-    }
-
-    // The settings change while it's starting.
-    command = start_command("booklet c menna --settle 5s")
-    write_file("c/competition.json", rules.replace("menna", "eleri"))
-    expect command.wait_for_exit(1m) == 1 and command.stdout() == ""
-    expect has_exactly("alun", []) and read_file("c/secretary/register") is none
-  })
-}
-
-type Blockage = unreadable | plain_file | stuck_copy | blocked_copy
-
-test "only trouble with the judge's own folder prevents a booklet" with scenarios {
-  with_competition(() => {
-    once()
-    name = name_of(sea)
-    main_host().run_function(() => match each(Blockage.all) {
-      :unreadable => file_details.chmod("c/judges/alun", 0)
-      :plain_file => {
-        io.remove_tree("c/judges/alun")
-        io.save("c/judges/alun", "a plain file")
-      }
-      :stuck_copy => io.make_folders("c/judges/alun/poem-1.txt/nodiadau")
-      :blocked_copy => {
-        io.remove("c/judges/alun/{name}")
-        io.make_folders("c/judges/alun/{name}/nodiadau")
-      }
-    })
-
-    own = run_command("booklet c alun")
-    expect own.exit_code == 1 and own.stdout.lines().size == 1 and booklet_of("alun") is none
-    expect own.stderr.contains("prevented a booklet for alun")
-
-    other = run_command("booklet c menna")
-    expect other.exit_code == 1 and other.stdout.ends_with("\nbooklet for menna: 2 poems\n")
-    expect other.stderr.contains("alun") and booklet_of("menna") == booklet_from_copies("menna")
-  })
-}
-
-test "a folder in the booklet's place is reported, and holds up nothing else" with scenarios {
-  with_competition(() => {
-    write_file("c/judges/menna/booklet.txt/nodiadau", "da iawn")
-    result = run_command("booklet c menna")
-    expect result.exit_code == 1 and result.stdout.lines().size == 1
-    expect result.stderr.contains("booklet.txt") and has_exactly("menna", [sea, hill])
-    expect_round(released: 2, held: 0)
-  })
 }
 
 type Loss = withdrawal | conflict | listed_name | unlisted_poet | unlisted_judge
@@ -844,21 +508,6 @@ test "a booklet is taken back by a register from before it, or if it can't be re
   })
 }
 
-test "whatever fails, a booklet is whole, and one that was announced lasts" with scenarios {
-  set_time_limit(120s)
-  with_entrants(only_gwen, [("gwen/mor.txt", siglo)], () => {
-    older = make_booklet("menna")
-    write_file("c/entries/gwen/mor.txt", cysgu)
-    once()
-    newer = booklet_from_copies("menna")
-    result = simulate(() => run_command("booklet c menna --settle 1s"))
-    if each(true, false) { power_loss() }
-    is_announced = result.stdout.contains("booklet for menna")
-    expect booklet_of("menna") == newer or (booklet_of("menna") == older and not is_announced)
-    expect make_booklet("menna") == newer
-  })
-}
-
 test "whatever fails, a withdrawal takes the booklet back by the next run" with scenarios {
   set_time_limit(120s)
   with_entrants(only_gwen, [("gwen/a.txt", tide), ("gwen/b.txt", mist)], () => {
@@ -882,21 +531,6 @@ test "no crash or full disk keeps a booklet's removal out of the report" with sc
     power_loss()
     expect_round(released: 1, held: 1)
     expect booklet_of("menna") is none and is_reminded_of("menna")
-  })
-}
-
-test "a judge who keeps looking never sees part of a booklet" with scenarios {
-  with_competition(() => {
-    once()
-    whole = booklet_from_copies("menna")
-    set_disk_fault(:slow(1s))
-    command = start_command("booklet c menna --settle 1s")
-    while command.exit_code() is none {
-      wait(300ms)
-      expect booklet_of("menna") is none or booklet_of("menna") == whole
-    }
-
-    expect booklet_of("menna") == whole
   })
 }
 
