@@ -7,7 +7,8 @@ import file_details
 import io
 import system { FileKind, FileTime, FsError }
 import ./competition { Competition, Mistake }
-import ./portfolio { Stamps, Upload }
+import ./portfolio { Upload }
+import ./renames { Stamps }
 
 pub const entries_folder = "entries"
 

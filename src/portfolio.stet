@@ -3,8 +3,9 @@ import bytes { Bytes }
 import ./bulk { digest_of, is_bulky }
 import ./deadline { Deadline }
 import ./findings { Findings }
-import ./likeness { Fingerprint, Likeness }
+import ./likeness { Likeness }
 import ./matcher { Answers, Matcher, Sample }
+import ./renames { Stamps, Survey, is_renamed }
 import ./screening { Doubt, Screen }
 
 // A file in the poet's folder.
@@ -19,9 +20,6 @@ pub data Draft {
   is_removed: Bool = false,
   overwritten_by: List<Text> = [],  // the digests of the held texts that were read from its file
 }
-
-// What a rename leaves alone in each of a folder's files, by name. It tells one that can't be read.
-pub type Stamps = Map<Text, Text>
 
 // A poem. A withdrawn one keeps its last drafts, so that they're known again if they come back.
 pub data Entry {
@@ -115,7 +113,7 @@ pub spec fn keeps_positions(was: [Entry], now: [Entry]) -> Bool {
   }
 }
 
-spec fn Entry.holds(self, text: [u8]) -> Bool {
+pub spec fn Entry.holds(self, text: [u8]) -> Bool {
   @current.text == text or any draft in @earlier { draft.text == text }
 }
 
@@ -226,8 +224,8 @@ pub fn Portfolio.take_in(
   for draft in arrived { @findings.learn(draft.text, screen) }
   new_texts = arrived.filter(draft => not @has_text(draft.text))
   old_texts = arrived.filter(draft => @has_text(draft.text))
-  @find_drafts(uploads, arrived)
-  @follow_overwritten_files(uploads, Leftovers { arrived, unread, stamps })
+  @bring_back_entries(arrived)
+  @follow_renames(uploads, arrived, unread, stamps)
   @sort(new_texts, screen)
   prove every draft in new_texts { uploads.map(upload => upload.text).has(draft.text) }
   prove gains_only(old @entries, @entries, uploads.map(upload => upload.text))
@@ -239,8 +237,8 @@ pub fn Portfolio.take_in(
   @end_exceptions()
 }
 
-// Follows the drafts that have been renamed, and brings back the withdrawn entries that may return.
-fn Portfolio.find_drafts(edit self, uploads: [Upload], arrived: [Draft]) {
+// Brings back the withdrawn entries that may return.
+fn Portfolio.bring_back_entries(edit self, arrived: [Draft]) {
   claim gains_nothing(old @entries, @entries)
   claim if @deadline is not none { loses_no_judged_text(old @entries, @entries) }
   claim if @deadline is not none { keeps_judged_texts(old self, @entries) }
@@ -254,9 +252,8 @@ fn Portfolio.find_drafts(edit self, uploads: [Upload], arrived: [Draft]) {
   }
 
   for edit entry in @entries {
-    if not entry.is_withdrawn {
-      entry.follow_renames(uploads)
-    } else if @deadline is some(deadline) {
+    if not entry.is_withdrawn { continue }
+    if @deadline is some(deadline) {
       entry.bring_back_after_close(arrived, deadline)
     } else {
       entry.bring_back(arrived)
@@ -264,29 +261,20 @@ fn Portfolio.find_drafts(edit self, uploads: [Upload], arrived: [Draft]) {
   }
 }
 
-// The files that don't have an entered text.
-type Leftovers { arrived: [Draft], unread: [Text], stamps: read Stamps }
-
-// Follows the files that have been renamed since a held or unread text took a draft's place.
-fn Portfolio.follow_overwritten_files(edit self, uploads: [Upload], now: Leftovers) {
+// This needs `held` and `stamps` as they were when the folder was last taken in.
+fn Portfolio.follow_renames(
+  edit self,
+  uploads: [Upload],
+  arrived: [Draft],
+  unread: [Text],
+  stamps: Stamps,
+) {
   claim @entries.size == (old @entries).size
-    and every position, was in old @entries { @entries[position].is_renamed(was) }
+    and every position, was in old @entries { is_renamed(@entries[position], was) }
 
-  for edit entry in @entries {
-    if entry.is_withdrawn { continue }
-    entry.current.follow_file(uploads, now, @held, @stamps)
-    for edit draft in entry.earlier { draft.follow_file(uploads, now, @held, @stamps) }
-  }
-
-  @stamps = now.stamps
-}
-
-// It has the same texts and the same standing, whatever their files are called.
-spec fn Entry.is_renamed(self, was: Entry) -> Bool {
-  @current.text == was.current.text
-    and @is_withdrawn == was.is_withdrawn
-    and @was_withdrawn_after_close == was.was_withdrawn_after_close
-    and every text: List<u8> { @holds(text) == was.holds(text) }
+  survey = Survey { uploads, arrived, unread, stamps, last_held: @held, last_stamps: @stamps }
+  for edit entry in @entries { survey.follow_renames(edit entry) }
+  @stamps = stamps
 }
 
 fn Portfolio.drop_missing_drafts(edit self, uploads: [Upload], undecided: [Text]) {
@@ -775,66 +763,6 @@ fn Entry.bring_back_after_close(edit self, arrived: [Draft], deadline: Deadline)
     else back.first_where(draft => @was_withdrawn_after_close and draft.text == @current.text)
     else return
   self = Entry { current: judged, earlier: back.filter(draft => draft.text != judged.text) }
-}
-
-fn Entry.follow_renames(edit self, uploads: [Upload]) {
-  claim every text: List<u8> { @holds(text) == (old self).holds(text) }
-
-  @current.follow_rename(uploads)
-  for edit draft in @earlier { draft.follow_rename(uploads) }
-}
-
-fn Draft.follow_rename(edit self, uploads: [Upload]) {
-  found = uploads.first_where(upload => upload.file == @file and upload.text == @text)
-    else uploads.first_where(upload => upload.text == @text)
-    else return
-  @file = found.file
-  @is_removed = false
-}
-
-// `held` and `stamps` are from when the folder was last taken in.
-fn Draft.follow_file(edit self, uploads: [Upload], now: Leftovers, held: [Held], stamps: Stamps) {
-  claim @text == old @text
-
-  // No other file can keep a poem from being withdrawn, but its own or one with a text that it had.
-  claim @file == old @file
-    or (now.stamps.has(@file) and now.stamps.get(@file) == stamps.get(old @file))
-    or any draft in now.arrived {
-      draft.file == @file and any each in held {
-        each.digest == digest_of(draft.text)
-          and (each.file == old @file or (old @overwritten_by).has(each.digest))
-      }
-    }
-
-  claim every digest in @overwritten_by {
-    (old @overwritten_by).has(digest)
-      or any each in held { each.digest == digest and each.file == old @file }
-  }
-
-  if @is_removed or @is_among(uploads) { return @overwritten_by.clear() }
-  ours = held.filter(each => each.file == @file or @overwritten_by.has(each.digest))
-  @overwritten_by = Set.of(ours.map(each => each.digest)).keys()
-
-  in_place = now.arrived.first_where(draft => draft.file == @file)
-  same_files = now.stamps.keys().filter(file => now.stamps.get(file) == stamps.get(@file))
-  if same_files.has(@file) or (in_place is some(draft) and @was_overwritten_by(draft)) { return }
-
-  // The poet may have put a copy aside, and gone on working under the old name.
-  is_being_revised = if in_place is some(draft) {
-    not held.any(each => each.digest == digest_of(draft.text))
-      and Fingerprint(draft.text).likeness(Fingerprint(@text)) is not :unrelated
-  } else {
-    now.unread.has(@file) and same_files.is_empty()
-  }
-
-  if is_being_revised { return }
-  @file = same_files.first()
-    else now.arrived.first_where(draft => @was_overwritten_by(draft))?.file
-    else return
-}
-
-fn Draft.was_overwritten_by(self, other: Draft) -> Bool {
-  @overwritten_by.any(digest => digest == digest_of(other.text))
 }
 
 fn Draft.is_named(self, file: Str) -> Bool { @file == file and not @is_removed }

@@ -4,7 +4,8 @@ import time
 import ./booklet { Archive }
 import ./competition { Competition, Rules }
 import ./ledger { EntryId, Ledger }
-import ./portfolio { Kinship, Portfolio, Stamps, Upload, keeps_judged_texts, keeps_positions }
+import ./portfolio { Kinship, Portfolio, Upload, keeps_judged_texts, keeps_positions }
+import ./renames { Stamps }
 import ./screening { Doubt, Screen }
 
 // The portfolios are keyed by the names of the poets' folders.
