@@ -7,7 +7,7 @@ import file_details
 import io
 import system { FileKind, FileTime, FsError }
 import ./competition { Competition, Mistake }
-import ./portfolio { Upload }
+import ./entry { Upload }
 import ./renames { Stamps }
 
 pub const entries_folder = "entries"

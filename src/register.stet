@@ -3,8 +3,9 @@ import bytes { Bytes }
 import time
 import ./booklet { Archive }
 import ./competition { Competition, Rules }
+import ./entry { Upload }
 import ./ledger { EntryId, Ledger }
-import ./portfolio { Kinship, Portfolio, Upload, keeps_judged_texts, keeps_positions }
+import ./portfolio { Kinship, Portfolio, keeps_judged_texts, keeps_positions }
 import ./renames { Stamps }
 import ./screening { Doubt, Screen }
 

@@ -1,7 +1,7 @@
 import bytes
 import time
 import ./competition { Competition, Entrant, Judge, Rules }
-import ./portfolio { Upload }
+import ./entry { Upload }
 import ./samples { sea, sea_revised, verse }
 import ./screening { Screen }
 

@@ -4,9 +4,10 @@ import zone { Zone }
 import ./booklet
 import ./competition { Competition }
 import ./copies { Trouble }
+import ./entry { Entry }
 import ./inbox { Obstacle }
 import ./ledger { EntryId }
-import ./portfolio { Entry, Held, Portfolio, Position }
+import ./portfolio { Held, Portfolio, Position }
 import ./register { Register, Released }
 import ./screening { Doubt, Screen }
 
