@@ -9,8 +9,9 @@ import zone { Zone }
 import ./competition { Competition }
 import ./copies
 import ./inbox { Inbox }
+import ./kinship { Kinship }
 import ./office { Office }
-import ./portfolio { Kinship, Portfolio, Refusal }
+import ./portfolio { Portfolio, Refusal }
 import ./register { AlreadyClosed, NotClosed, Register, UnknownCode, UnknownPoet }
 import ./report
 import ./round { NotAJudge, Printing, Purpose }

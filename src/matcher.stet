@@ -1,6 +1,8 @@
-// Compares new texts with a poet's drafts. What's held is sorted again in every round, so the
+// Compares new texts with a poet's drafts. What's held is compared again in every round, so the
 // answers for bulky files are kept from one round to the next.
 import ./bulk { digest_of, is_bulky }
+import ./entry { Entry }
+import ./kinship { Kinship }
 import ./likeness { Fingerprint, Likeness }
 
 // A text whose fingerprint is only taken if it's needed.
@@ -17,26 +19,60 @@ fn Sample.fingerprint(edit self) -> edit Fingerprint {
 
 pub type Answers = Map<Text, Likeness>
 
-// `answers` has those that were asked for in this round, and `earlier` those from the last.
-pub type Matcher { earlier: Answers, pub readonly answers: Answers = Map() }
+// `asked` has the answers that were needed in this round, and `earlier` those from the last.
+type Memory { earlier: Answers, asked: Answers = Map() }
 
-pub fn Matcher.new(take earlier: Answers) -> Matcher { Matcher { earlier } }
+// `samples` has each entry's drafts.
+pub type Matcher { samples: List<List<Sample>>, memory: Memory }
+
+pub fn Matcher.new(entries: [Entry], take earlier: Answers) -> Matcher {
+  samples = entries.map(entry => entry.drafts().map(draft => Sample(draft.text)))
+  Matcher { samples, memory: Memory { earlier } }
+}
+
+// Keeps the matcher in step with the entries, when a text has been accepted.
+pub fn Matcher.add(edit self, take sample: Sample, kinship: Kinship) {
+  match kinship {
+    :new_entry => @samples.push([sample])
+    :revises(position) => @samples[position].push(sample)
+  }
+}
+
+// Returns how alike the poem is to each entry.
+pub fn Matcher.compare(
+  edit self,
+  edit poem: Sample,
+  entries: [Entry],
+  is_new_file: Bool,
+) -> List<Likeness> {
+  var likenesses = List<Likeness>()
+  for position, entry in entries {
+    edit drafts = @samples[position]
+    likenesses.push(closest(edit poem, edit drafts, entry.current.text, is_new_file, edit @memory))
+  }
+
+  likenesses
+}
+
+// Returns the answers to keep for the next round.
+pub fn Matcher.answers(take self) -> Answers { @memory.asked }
 
 // Returns the poem's closest match with any of an entry's `drafts`, of which one has the `current`
 // text.
-pub fn Matcher.closest(
-  edit self,
+fn closest(
   edit poem: Sample,
   edit drafts: [Sample],
   current: [u8],
   is_new_file: Bool,
+  edit memory: Memory,
 ) -> Likeness {
   var best = Likeness.unrelated
   for edit draft in drafts {
     has_bulk = poem.is_bulky or draft.is_bulky
-    var likeness = @answer(if has_bulk { "{poem.digest} {draft.digest}" } else { none }, () => {
-      poem.fingerprint().likeness(draft.fingerprint())
-    })
+    var likeness = memory.answer(
+      if has_bulk { "{poem.digest} {draft.digest}" } else { none },
+      () => { poem.fingerprint().likeness(draft.fingerprint()) },
+    )
 
     if likeness is :same_poem and is_new_file {
       question = if has_bulk or is_bulky(current) {
@@ -45,7 +81,7 @@ pub fn Matcher.closest(
         none
       }
 
-      likeness = @answer(
+      likeness = memory.answer(
         question,
         () => poem.fingerprint().likeness_as_new_file(draft.fingerprint(), current),
       )
@@ -62,9 +98,9 @@ pub fn Matcher.closest(
 }
 
 // With no `question`, the answer isn't worth keeping.
-fn Matcher.answer(edit self, question: Text?, work_out: fn() -> Likeness) -> Likeness {
+fn Memory.answer(edit self, question: Text?, work_out: fn() -> Likeness) -> Likeness {
   key = bulk.key_of(question else return work_out())
-  likeness = @answers.get(key) else @earlier.get(key) else work_out()
-  @answers[key] = likeness
+  likeness = @asked.get(key) else @earlier.get(key) else work_out()
+  @asked[key] = likeness
   likeness
 }

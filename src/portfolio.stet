@@ -4,10 +4,12 @@ import ./bulk { digest_of, is_bulky }
 import ./deadline { Deadline }
 import ./entry { Draft, Entry, Upload }
 import ./findings { Findings }
-import ./likeness { Likeness }
+import ./kinship { Guess, Kinship, guess_kinship }
 import ./matcher { Answers, Matcher, Sample }
 import ./renames { Stamps, Survey, is_renamed }
 import ./screening { Doubt, Screen }
+
+part portfolio/admission
 
 // Where an entry is in its portfolio.
 pub type Position = Size
@@ -22,9 +24,6 @@ pub data Held {
   resembles: List<Position> = [],
   missed_close: Moment? = none,  // when the entries were closed, if it's late
 }
-
-pub type Kinship = new_entry | revises(position: Int)
-type Guess = sure(Kinship) | unsure(List<Position>)
 
 pub type Portfolio {
   pub readonly entries: List<Entry> = [],
@@ -199,7 +198,7 @@ pub fn Portfolio.take_in(
   old_texts = arrived.filter(draft => @has_text(draft.text))
   @bring_back_entries(arrived)
   @follow_renames(uploads, arrived, unread, stamps)
-  @sort(new_texts, screen)
+  @admit(new_texts, screen)
   prove every draft in new_texts { uploads.map(upload => upload.text).has(draft.text) }
   prove gains_only(old @entries, @entries, uploads.map(upload => upload.text))
 
@@ -475,138 +474,10 @@ fn Portfolio.as_drafts(edit self, uploads: [Upload]) -> List<Draft> {
   drafts
 }
 
-// Makes each draft a new entry or a revision, or else holds it.
-fn Portfolio.sort(edit self, drafts: [Draft], screen: Screen) {
-  claim gains_only(old @entries, @entries, drafts.map(draft => draft.text))
-  claim every text: List<u8> {
-    if @has_text(text) and not (old self).has_text(text) { not @may_be_stray(text, drafts) }
-  }
-
-  claim if @deadline is not none { keeps_judged_texts(old self, @entries) }
-  claim loses_no_judged_text(old @entries, @entries)
-  claim takes_none_away(old @entries, @entries, drafts)
-
-  // A text is only accepted as what the secretary ruled it to be, or on a guess that was sure.
-  claim before Portfolio.accept(_, draft, kinship) {
-    (old @rulings).get(digest_of(draft.text)) == kinship
-      or (last guess_kinship returned :sure(guessed) and guessed == kinship)
-  }
-
-  @held.clear()
-  var matcher = Matcher(replace(edit @likenesses, Map()))
-  if drafts.is_empty() { return }
-  var samples = @entries.map(entry => entry.drafts().map(draft => Sample(draft.text)))
-  for draft in drafts {
-    invariant gains_only(old @entries, @entries, drafts.map(each => each.text))
-    invariant every text: List<u8> {
-      if @has_text(text) and not (old self).has_text(text) { not @may_be_stray(text, drafts) }
-    }
-
-    // A draft is only accepted after the close if it was approved, and it displaces no other entry.
-    invariant if @deadline is not none { keeps_judged_texts(old self, @entries) }
-    invariant takes_none_away(old @entries, @entries, drafts)
-
-    if @has_text(draft.text) { continue }  // It's a copy of one that was just accepted.
-
-    var sample = Sample(draft.text)
-    digest = digest_of(draft.text)
-    guess: Guess = if @rulings.get(digest) is some(kinship) {
-      :sure(kinship)
-    } else {
-      @guess(draft.file, edit sample, edit samples, edit matcher)
-    }
-
-    var doubts = @open_doubts(draft.text, screen)
-    if @may_be_stray(draft.text, drafts) { doubts.push(:not_named_txt) }
-    missed_close = @missed_close(digest, not doubts.is_empty() or guess is :unsure(_))
-    is_free = doubts.is_empty() and missed_close is none
-    held = Held { file: draft.file, digest, arrival: draft.arrival, doubts, missed_close }
-    if is_free { _ = @rulings.swap_remove(digest) }
-    match guess {
-      :unsure(resembles) => @held.push(Held { ..held, resembles })
-      :sure(_) if not is_free => @held.push(held)
-      :sure(kinship) => {
-        @accept(draft, kinship)
-        match kinship {
-          :new_entry => samples.push([sample])
-          :revises(position) => samples[position].push(sample)
-        }
-      }
-    }
-  }
-
-  // The next round compares what's held with all that was accepted after it. Doing that now keeps
-  // a round with nothing new quick.
-  if @held.size < drafts.size and drafts.any(draft => is_bulky(draft.text)) {
-    for draft in drafts {
-      if @has_text(draft.text) { continue }
-      var sample = Sample(draft.text)
-      _ = @guess(draft.file, edit sample, edit samples, edit matcher)
-    }
-  }
-
-  @likenesses = matcher.answers
-}
-
-// `samples` has each entry's drafts.
-fn Portfolio.guess(
-  self,
-  file: Str,
-  edit poem: Sample,
-  edit samples: [List<Sample>],
-  edit matcher: Matcher,
-) -> Guess {
-  overwritten = @live_entry_named(file) else @live_entry_overwritten_by(poem.digest)
-  var likenesses = List<Likeness>()
-  for position, entry in @entries {
-    likenesses.push(
-      matcher.closest(edit poem, edit samples[position], entry.current.text, overwritten is none)
-    )
-  }
-
-  guess_kinship(likenesses, overwritten)
-}
-
-// An entry that was in is still in, with the same current draft or else one of `drafts`.
-spec fn takes_none_away(was: [Entry], now: [Entry], drafts: [Draft]) -> Bool {
-  now.size >= was.size and every position, entry in was {
-    entry.is_withdrawn
-      or (not now[position].is_withdrawn
-        and (now[position].current == entry.current or drafts.has(now[position].current)))
-  }
-}
-
 // Returns when the entries were closed, if that makes this text late.
 fn Portfolio.missed_close(self, digest: Str, has_other_reasons: Bool) -> Moment? {
   deadline = try @deadline
   if deadline.is_missed_by(digest, has_other_reasons) { deadline.at } else { none }
-}
-
-// A new text may be a log or the like, unless one of the files that have it is named as a poem.
-fn Portfolio.may_be_stray(self, text: [u8], drafts: [Draft]) -> Bool {
-  not drafts.any(draft => is_named_txt(draft.file) and draft.text == text)
-    and not @has_waived(text, :not_named_txt)
-}
-
-fn Portfolio.accept(edit self, draft: Draft, kinship: Kinship) {
-  claim identical(@rulings, old @rulings)
-
-  // A new entry never takes another's position, even a withdrawn one's.
-  claim if kinship is :new_entry { @entries == old @entries + [Entry { current: draft }] }
-  claim if kinship is :revises(revised) {
-    @entries.size == (old @entries).size and every position, entry in old @entries {
-      position == revised or @entries[position] == entry
-    }
-  }
-
-  claim if kinship is :revises(revised) {
-    @entries[revised].follows((old @entries)[revised], draft)
-  }
-
-  match kinship {
-    :new_entry => @entries.push(Entry { current: draft })
-    :revises(position) => @entries[position].add_draft(draft)
-  }
 }
 
 fn Portfolio.next_arrival(edit self) -> Int {
@@ -614,39 +485,8 @@ fn Portfolio.next_arrival(edit self) -> Int {
   @arrivals
 }
 
-fn is_named_txt(file: Str) -> Bool { file.lower_ascii().ends_with(".txt") }
-
 fn Portfolio.live_entry_named(self, file: Str) -> Position? {
   @entries.find_where(entry => {
     not entry.is_withdrawn and entry.has_draft(draft => draft.is_named(file))
   })
-}
-
-fn Portfolio.live_entry_overwritten_by(self, digest: Str) -> Position? {
-  @entries.find_where(entry => {
-    not entry.is_withdrawn and entry.has_draft(draft => draft.overwritten_by.has(digest))
-  })
-}
-
-// `likenesses` compares a text with each entry, and `overwritten` is the entry whose file it has
-// replaced. A wrong guess would lose a poem or enter one twice, so a near thing is left unsure.
-fn guess_kinship(likenesses: [Likeness], overwritten: Position?) -> Guess {
-  // A text never takes the number of a poem that it's unrelated to.
-  claim if result is :sure(:revises(revised)) {
-    likenesses.get(revised) is some(:related | :same_poem)
-  }
-
-  var same = List<Position>(), alike = List<Position>()
-  for position, likeness in likenesses {
-    if likeness is :same_poem { same.push(position) }
-    if likeness is not :unrelated or position == overwritten { alike.push(position) }
-  }
-
-  if overwritten is some(position) {
-    is_revision = same.has(position) or (same.is_empty() and likenesses[position] is :related)
-    return if is_revision { :sure(:revises(position)) } else { :unsure(alike) }
-  }
-
-  if same is [position] { return :sure(:revises(position)) }
-  if alike.is_empty() { :sure(:new_entry) } else { :unsure(alike) }
 }

@@ -225,7 +225,7 @@ test "a heading still counts when a file is overwritten" {
   expect portfolio.texts() == [headed_sail] and portfolio.held.is_empty()
 }
 
-test "drafts that were accepted aren't sorted again" {
+test "drafts that were accepted aren't compared again" {
   files: [(Str, Str)] = [("a", headed_wave), ("b", headed_sail)]
   var portfolio = with_files(files)
   portfolio.approve(copy portfolio.held[0], :revises(0))
@@ -349,7 +349,7 @@ test "files that go away and come back change nothing" (history: History) {
     stayed.see_all(files)
   }
 
-  // A held text is sorted again in each round, so the two get the same number of those.
+  // A held text is compared again in each round, so the two get the same number of those.
   var returned = copy stayed
   stayed.see_all(files)
   returned.see([])

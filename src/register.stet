@@ -4,8 +4,9 @@ import time
 import ./booklet { Archive }
 import ./competition { Competition, Rules }
 import ./entry { Upload }
+import ./kinship { Kinship }
 import ./ledger { EntryId, Ledger }
-import ./portfolio { Kinship, Portfolio, keeps_judged_texts, keeps_positions }
+import ./portfolio { Portfolio, keeps_judged_texts, keeps_positions }
 import ./renames { Stamps }
 import ./screening { Doubt, Screen }
 
