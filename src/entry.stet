@@ -30,6 +30,9 @@ pub spec fn Draft.has_trace(self, uploads: [Upload], unread: [Text]) -> Bool {
   unread.has(@file) or uploads.any(upload => upload.text == @text or upload.file == @file)
 }
 
+// Where an entry is in its portfolio.
+pub type Position = Size
+
 // A poem. A withdrawn one keeps its last drafts, so that they're known again if they come back.
 pub data Entry {
   current: Draft,

@@ -1,6 +1,6 @@
 // Which number each entry has, and which numbers each judge has been given.
 import bytes { Bytes }
-import ./portfolio { Position }
+import ./entry { Position }
 
 pub data EntryId { poet: Text, position: Position }
 

@@ -2,8 +2,8 @@
 // is. If it has been overwritten by a text that's held or can't be read, it goes with that file.
 import ./bulk { digest_of }
 import ./entry { Draft, Entry, Upload }
+import ./held { Held }
 import ./likeness { Fingerprint }
-import ./portfolio { Held }
 
 // What a rename leaves alone in each of a folder's files, by name. It tells one that can't be read.
 pub type Stamps = Map<Text, Text>

@@ -4,10 +4,11 @@ import zone { Zone }
 import ./booklet
 import ./competition { Competition }
 import ./copies { Trouble }
-import ./entry { Entry }
+import ./entry { Entry, Position }
+import ./held { Held }
 import ./inbox { Obstacle }
 import ./ledger { EntryId }
-import ./portfolio { Held, Portfolio, Position }
+import ./portfolio { Portfolio }
 import ./register { Register, Released }
 import ./screening { Doubt, Screen }
 
