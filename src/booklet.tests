@@ -56,7 +56,7 @@ test "a judge's own file has no pages" {
 }
 
 fn Archive.numbers_in(self, contents: [u8]) -> List<Int> {
-  Set.of(@poems_in(contents, Set.of([1, 2, 12, 48213])).map(page => page.number)).keys().sorted()
+  Set.of(@poems_in(contents, Set.of([1, 2, 12, 48213])).map(each => each.number)).keys().sorted()
 }
 
 test "a name in a poem only counts once the booklet has been changed" {
@@ -72,4 +72,21 @@ test "a name in a poem only counts once the booklet has been changed" {
 test "only an entry's name counts, whatever follows it" {
   expect Archive().numbers_in("poem-48214 poem-4821 poem-048213 48213 poem-") == []
   expect Archive().numbers_in("poem-poem-48213{"9".repeat(30)}, poem-123") == [1, 12, 48213]
+}
+
+// `recalled` and `fit` are two texts that poem 1 has had.
+fn is_recalled_in(contents: Str, recalled: Str, fit: Str) -> Bool {
+  var archive = Archive()
+  for text in [recalled, fit] { archive.add([poem(1, text)]) }
+  archive.recall(1, text => text == recalled)
+  archive.poems_in(contents, Set.of([1])).any(each => each.is_recalled)
+}
+
+test is_recalled_in {
+  "poem-1 7/10 un dau", "un", "dau"          => true
+  "poem-1 7/10 un dau", "dau", "un"          => false
+  "poem-1 7/10 un dau", "un dau", "un"       => true
+  "poem-1 7/10 un dau", "un", "un dau"       => false
+  "poem-1 7/10 un dau", "un dau", "un\n dau" => false
+  "un poem-1 7/10", "un", "dau"              => false
 }

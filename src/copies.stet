@@ -4,6 +4,7 @@ import file_details
 import io
 import system { FileTime }
 import ./booklet { Archive, Page }
+import ./naming { copy_name, is_copy_name }
 import ./office { Office }
 import ./register { Released }
 
@@ -19,15 +20,7 @@ const neutral_time = FileTime.from_seconds(946_728_000)
 // Something that couldn't be done in a judge's folder.
 pub data Trouble { judge: Text, error: io.Error }
 
-pub fn copy_name(number: Int) -> Text { "poem-{number}.txt" }
-
 fn folder_of(judge: Str) -> Text { "{judges_folder}/{judge}" }
-
-fn is_copy_name(name: Str) -> Bool {
-  name.strip_prefix("poem-")?.strip_suffix(".txt") is some(digits)
-    and not digits.is_empty()
-    and digits.bytes.all(byte => byte.is_digit())
-}
 
 // This includes the folders of those who are no longer listed as judges.
 fn judges_on_disk(top: io.Folder) -> List<Text> {
@@ -48,7 +41,7 @@ pub fn find(top: io.Folder, judge: Str, numbers: Set<Int>) -> Set<Int> {
 
 // Returns the names of the judge's copies that aren't among `known`, and the booklet's if it has a
 // page for such a copy.
-pub fn list_unknown(top: io.Folder, judge: Str, known: Set<Text>, printed: Archive) -> List<Text> {
+pub fn list_unknown(top: io.Folder, judge: Str, known: Set<Text>, archive: Archive) -> List<Text> {
   names = top.list_names(folder_of(judge)) catch e {
     // Nothing can have been delivered to what isn't a folder.
     if e.reason is :missing | :not_folder | :link | :invalid { return [] }
@@ -56,16 +49,16 @@ pub fn list_unknown(top: io.Folder, judge: Str, known: Set<Text>, printed: Archi
   }
 
   names.filter(name => if name == booklet.file_name {
-    not unknown_pages(top, judge, known, printed).is_empty()
+    not unknown_pages(top, judge, known, archive).is_empty()
   } else {
     is_copy_name(name) and not known.has(name)
   })
 }
 
 // As with a copy, a booklet that can't be read is the judge's own.
-fn unknown_pages(top: io.Folder, judge: Str, known: Set<Text>, printed: Archive) -> List<Page> {
-  contents = read_booklet(top, "{folder_of(judge)}/{booklet.file_name}", printed) else return []
-  printed.pages_of(contents).filter(page => not known.has(copy_name(page.number)))
+fn unknown_pages(top: io.Folder, judge: Str, known: Set<Text>, archive: Archive) -> List<Page> {
+  contents = read_booklet(top, "{folder_of(judge)}/{booklet.file_name}", archive) else return []
+  archive.pages_of(contents).filter(page => not known.has(copy_name(page.number)))
 }
 
 // Returns the paths of those of the judge's files that have exactly one of `texts`, under a number
@@ -76,12 +69,12 @@ pub fn find_texts(
   names: [Text],
   texts: Set<List<u8>>,
   known: Set<Text>,
-  printed: Archive,
+  archive: Archive,
 ) -> List<Text> {
   sizes = Set.of(texts.map(text => text.size))
   names.map(name => "{folder_of(judge)}/{name}").filter(path => {
     if path.ends_with(booklet.file_name) {
-      return unknown_pages(top, judge, known, printed).any(page => texts.has(page.text))
+      return unknown_pages(top, judge, known, archive).any(page => texts.has(page.text))
     }
 
     stat = top.stat(path) else return false
@@ -94,9 +87,9 @@ pub fn find_texts(
 }
 
 // Returns no bytes if there's no booklet, and none if there's no telling what's in it.
-fn read_booklet(folder: io.Folder, path: Str, printed: Archive) -> List<u8>? {
+fn read_booklet(folder: io.Folder, path: Str, archive: Archive) -> List<u8>? {
   if folder.stat(path)?.kind != :file { return [] }
-  folder.read(path, printed.largest_booklet()) catch e {
+  folder.read(path, archive.largest_booklet()) catch e {
     if e.reason is :denied | :too_large { return none }
     fail e
   }
@@ -109,7 +102,7 @@ fn read_booklet(folder: io.Folder, path: Str, printed: Archive) -> List<u8>? {
 pub fn take_back(
   top: io.Folder,
   released: [Released],
-  printed: Archive,
+  archive: Archive,
   issued: Set<Int>,
   office: Office,
   edit troubles: List<Trouble>,
@@ -117,7 +110,7 @@ pub fn take_back(
 ) {
   claim every trouble in old troubles { troubles.has(trouble) }
   claim before take_back_from(_, _, poems, texts, numbers, _, _) {
-    poems == released and identical(texts, printed) and identical(numbers, issued)
+    poems == released and identical(texts, archive) and identical(numbers, issued)
   }
 
   claim if succeeds {
@@ -133,7 +126,7 @@ pub fn take_back(
     }
 
     if unchecked.has(judge) { continue }
-    take_back_from(top, judge, released, printed, issued, office, edit troubles) catch e {
+    take_back_from(top, judge, released, archive, issued, office, edit troubles) catch e {
       troubles.push(Trouble { judge, error: e })
     }
   }
@@ -147,7 +140,7 @@ fn take_back_from(
   top: io.Folder,
   judge: Str,
   released: [Released],
-  printed: Archive,
+  archive: Archive,
   issued: Set<Int>,
   office: Office,
   edit troubles: List<Trouble>,
@@ -198,7 +191,7 @@ fn take_back_from(
   }
 
   if names.has(booklet.file_name) {
-    take_back_booklet(folder, judge, keep, printed, issued, office) catch e {
+    take_back_booklet(folder, judge, keep, archive, issued, office) catch e {
       troubles.push(Trouble { judge, error: e })
     }
   }
@@ -215,7 +208,7 @@ fn take_back_booklet(
   folder: io.Folder,
   judge: Str,
   keep: Set<Text>,
-  printed: Archive,
+  archive: Archive,
   issued: Set<Int>,
   office: Office,
 ) {
@@ -226,14 +219,14 @@ fn take_back_booklet(
   claim if succeeds {
     (io.Folder.remove returned _)
       != (last read_booklet returned some(contents)
-        and every page in printed.poems_in(contents, issued) {
-          keep.has(copy_name(page.number)) and not page.is_recalled
+        and every poem in archive.poems_in(contents, issued) {
+          keep.has(copy_name(poem.number)) and not poem.is_recalled
         })
   }
 
-  may_stay = read_booklet(folder, booklet.file_name, printed) is some(contents)
-    and printed.poems_in(contents, issued)
-      .all(page => keep.has(copy_name(page.number)) and not page.is_recalled)
+  may_stay = read_booklet(folder, booklet.file_name, archive) is some(contents)
+    and archive.poems_in(contents, issued)
+      .all(poem => keep.has(copy_name(poem.number)) and not poem.is_recalled)
   if may_stay { return }
 
   // The reminder comes first, so that a crash can't lose it.

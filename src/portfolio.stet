@@ -218,14 +218,14 @@ fn Portfolio.drop_missing_drafts(edit self, uploads: [Upload], undecided: [Text]
   for edit entry in @entries { entry.drop_missing_drafts(uploads, undecided, @deadline) }
 }
 
-// Remembers the findings for the texts that each round asks about, and forgets the rest. `printed`
-// has the poet's earlier drafts that a booklet may have.
-pub fn Portfolio.renew_findings(edit self, printed: [[u8]], screen: Screen) {
+// Remembers the findings for the texts that each round asks about, and forgets the rest.
+// `in_booklets` has the poet's earlier drafts that a booklet may have.
+pub fn Portfolio.renew_findings(edit self, in_booklets: [[u8]], screen: Screen) {
   claim identical(self, Portfolio { ..old self, findings: @findings })
 
   current =
     @entries.filter_map(entry => if entry.is_withdrawn { none } else { entry.current.text[..] })
-  @findings.renew(current + printed, @held.map(held => held.digest), screen)
+  @findings.renew(current + in_booklets, @held.map(held => held.digest), screen)
 }
 
 // Returns the entry that has this text as one of its drafts.

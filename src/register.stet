@@ -15,7 +15,7 @@ pub type Register {
   pub readonly portfolios: Map<Text, Portfolio> = Map(),
   pub readonly ledger: Ledger,
   pub readonly closed_at: Moment? = none,
-  pub readonly printed: Archive = Archive(),
+  pub readonly archive: Archive = Archive(),
 }
   // No poet's entries are dropped or reordered, and their numbers never change.
   claim every method {
@@ -51,7 +51,10 @@ spec fn Register.has(self, waiver: Waiver) -> Bool {
   @portfolios.get(waiver.poet) is some(portfolio) and portfolio.waives(waiver.digest, waiver.doubt)
 }
 
-pub Register is Bytes { is_saved = true }
+pub Register is Bytes {
+  is_saved = true
+  archive as "printed"
+}
 
 pub fn Register.new() -> Register {
   claim result.portfolios.is_empty()
@@ -125,7 +128,7 @@ pub fn Register.separate(edit self, poet: Str, file: Str) {
 
   // A booklet may have the other poem under this one's number, perhaps in a draft that's now gone.
   number = @ledger.numbers.get(EntryId { poet, position }) else return
-  @printed.recall(number, text => portfolio.position_of(text) != position)
+  @archive.recall(number, text => portfolio.position_of(text) != position)
 }
 
 pub data UnknownCode {}
@@ -169,19 +172,19 @@ pub fn Register.approve(edit self, competition: Competition, code: Str, ruling: 
   fail UnknownCode {}
 }
 
-pub fn Register.record_booklet(edit self, poems: [Released]) { @printed.add(poems) }
+pub fn Register.record_booklet(edit self, poems: [Released]) { @archive.add(poems) }
 
 // Screens each bulky text that the rest of a round asks about, unless that has been done.
 pub fn Register.renew_findings(edit self, competition: Competition) {
   for poet, entrant in competition.entrants {
     edit portfolio = @portfolios.get(poet) else continue
-    var printed = List<[u8]>()
+    var in_booklets = List<[u8]>()
     for position, entry in portfolio.entries {
       number = @ledger.numbers.get(EntryId { poet, position }) else continue
-      printed += @printed.unrecalled_texts(number).filter(text => text != entry.current.text)
+      in_booklets += @archive.unrecalled_texts(number).filter(text => text != entry.current.text)
     }
 
-    portfolio.renew_findings(printed, Screen(entrant))
+    portfolio.renew_findings(in_booklets, Screen(entrant))
   }
 }
 
@@ -192,7 +195,7 @@ pub fn Register.screen_booklets(edit self, competition: Competition) {
   for id, number in @ledger.numbers {
     portfolio = @portfolios.get(id.poet) else continue
     entrant = competition.entrants.get(id.poet) else continue
-    @printed.recall(number, text => {
+    @archive.recall(number, text => {
       portfolio.entries.get(id.position)?.current.text != text
         and not portfolio.is_cleared(text, Screen(entrant))
     })

@@ -8,6 +8,7 @@ import ./entry { Entry, Position }
 import ./held { Held }
 import ./inbox { Obstacle }
 import ./ledger { EntryId }
+import ./naming { copy_name }
 import ./portfolio { Portfolio }
 import ./register { Register, Released }
 import ./screening { Doubt, Screen }
@@ -153,7 +154,7 @@ fn describe_entry(id: EntryId, entry: Entry, number: Int?, status: Str) -> Text 
     line.add(" (revises {entry.earlier.map(draft => draft.file).join(", ")})")
   }
 
-  if number is some(issued) { line.add(" is {copies.copy_name(issued)}") }
+  if number is some(issued) { line.add(" is {copy_name(issued)}") }
   "{line}, {status}"
 }
 

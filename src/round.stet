@@ -117,7 +117,7 @@ pub fn run(folder: Path, inbox: Inbox, now: Moment, local: Zone, purpose: Purpos
 
   // Copies are taken back first, so that a full disk can't hold up a withdrawal.
   issued = Set.of(register.ledger.numbers.values())
-  copies.take_back(top, released, register.printed, issued, office, edit troubles, unchecked)
+  copies.take_back(top, released, register.archive, issued, office, edit troubles, unchecked)
   office.save(register)
 
   var has_sent_batch = false

@@ -3,6 +3,7 @@ import io
 import ./competition { Competition, Mistake }
 import ./copies { Trouble }
 import ./inbox { Inbox, peek }
+import ./naming { copy_name }
 import ./office
 import ./register { Register }
 import ./screening
@@ -22,9 +23,9 @@ pub fn check(
   claim if succeeds { result.is_empty() or troubles.size > (old troubles).size }
 
   var unknown = Map<Text, List<Text>>(), unchecked = Set<Text>()
-  known = Set.of(register.ledger.numbers.map((_, number) => copies.copy_name(number)))
+  known = Set.of(register.ledger.numbers.map((_, number) => copy_name(number)))
   for judge in competition.rules.judges {
-    names = copies.list_unknown(top, judge.folder, known, register.printed) catch e {
+    names = copies.list_unknown(top, judge.folder, known, register.archive) catch e {
       troubles.push(Trouble { judge: judge.folder, error: e })
       unchecked.add(judge.folder)
       continue
@@ -39,7 +40,7 @@ pub fn check(
   texts = unnumbered_texts(top, inbox, competition, loaded, register)
   var stale = List<Text>()
   for judge, names in unknown {
-    stale += copies.find_texts(top, judge, names, texts, known, register.printed) catch e {
+    stale += copies.find_texts(top, judge, names, texts, known, register.archive) catch e {
       troubles.push(Trouble { judge, error: e })
       unchecked.add(judge)
       continue
