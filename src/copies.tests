@@ -3,9 +3,11 @@ import io
 import system { FakeDisk, FileTime }
 import unix { Metadata }
 import ./booklet { Archive }
+import ./booklet_file { Booklets }
 import ./ledger { EntryId }
 import ./office { Office }
 import ./register { Released }
+import ./removal
 
 with Fs, Disk, FileInfo, FileControl = FakeDisk.new()
 
@@ -16,6 +18,14 @@ fn poem(number: Int, text: [u8], judges: [Text] = ["menna"]) -> Released {
 }
 
 fn names(judge: Str) -> List<Text> { top().list_names("judges/{judge}") }
+
+fn clear_all_but(poems: [Released]) -> List<Trouble> {
+  var troubles = List<Trouble>()
+  archive = Archive()
+  office = Office.open("c")
+  removal.take_back(top(), poems, Booklets { archive, issued: Set(), office }, edit troubles)
+  troubles
+}
 
 test "a copy has its poem's bytes, a neutral time and no write permission" (text: List<u8>) {
   deliver(top(), "menna", [poem(1, text), poem(2, "dau", ["alun"])])
@@ -64,8 +74,7 @@ test "no time tells a new or revised copy from the others, even after a failed d
   Fs.failing_changes = []
 
   Fs.time += 60_000_000_000
-  var troubles = List<Trouble>()
-  take_back(top(), poems, Archive(), Set(), Office.open("c"), edit troubles)
+  _ = clear_all_but(poems)
   deliver(top(), "menna", poems)
   for name in names("menna") {
     details = details_of("menna/{name}")
@@ -111,8 +120,7 @@ test "whatever its mode, a folder is closed to others before it gets a copy" (mo
   Fs.failing_changes = []
   expect details_of("menna").mode % 8 == 0 or not names("menna").has("poem-2.txt")
 
-  var troubles = List<Trouble>()
-  take_back(top(), poems, Archive(), Set(), Office.open("c"), edit troubles)
+  _ = clear_all_but(poems)
   deliver(top(), "menna", poems)
   expect details_of("menna").mode == set_group | (mode & 0o770)
 }
@@ -123,8 +131,7 @@ test "a full disk delivers none of a batch" {
   expect deliver(top(), "menna", [poem(1, "un"), poem(2, "dau")]) fails io.Error { .. }
   expect not any_exist(top())
 
-  var troubles = List<Trouble>()
-  take_back(top(), [], Archive(), Set(), Office.open("c"), edit troubles)
+  troubles = clear_all_but([])
   expect names("menna").is_empty() and troubles.is_empty()
 }
 
@@ -155,15 +162,7 @@ test "copies are taken back from every folder, even if one fails, and notes are 
 
   top().save("judges/menna/poem-1 notes.txt", "da iawn")
   file_details.chmod("c/judges/alun", 0o500)
-  var troubles = List<Trouble>()
-  take_back(
-    top(),
-    [poem(2, "dau", ["alun", "menna"])],
-    Archive(),
-    Set(),
-    Office.open("c"),
-    edit troubles,
-  )
+  troubles = clear_all_but([poem(2, "dau", ["alun", "menna"])])
   expect names("menna") == ["poem-1 notes.txt", "poem-2.txt"]
   expect troubles.map(trouble => (trouble.judge, trouble.error.reason)) == [("alun", :denied)]
 }

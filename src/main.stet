@@ -6,6 +6,7 @@ import system
 import tasks
 import unix { SignalKind }
 import zone { Zone }
+import ./booklet_file
 import ./competition { Competition }
 import ./copies
 import ./inbox { Inbox }
@@ -13,6 +14,7 @@ import ./kinship { Kinship }
 import ./office { Office }
 import ./portfolio { Portfolio, Refusal }
 import ./register { AlreadyClosed, NotClosed, Register, UnknownCode, UnknownPoet }
+import ./removal
 import ./report
 import ./round { NotAJudge, Printing, Purpose }
 import ./watcher
@@ -21,8 +23,8 @@ import ./watcher
 claim never uses Register.release except [round.run]
 claim never uses Register.confirm except [round.run]
 claim never uses copies.deliver except [round.run]
-claim never uses copies.take_back except [round.run]
-claim never uses copies.write_booklet except [round.run]
+claim never uses removal.take_back except [round.run]
+claim never uses booklet_file.write except [round.run]
 
 // Only the approve command approves anything.
 claim never uses Portfolio.approve except [approve]
@@ -38,8 +40,8 @@ claim never uses files except [
   files.read,
   io.Folder.open_to_edit,
   copies.deliver,
-  copies.take_back,
-  copies.write_booklet,
+  removal.take_back,
+  booklet_file.write,
   Office.add_reminder,
   Office.drop_reminder,
   Office.open,

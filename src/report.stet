@@ -3,10 +3,10 @@ import printf
 import zone { Zone }
 import ./booklet
 import ./competition { Competition }
-import ./copies { Trouble }
 import ./entry { Entry, Position }
 import ./held { Held }
 import ./inbox { Obstacle }
+import ./judge_folder { Trouble }
 import ./ledger { EntryId }
 import ./naming { copy_name }
 import ./portfolio { Portfolio }

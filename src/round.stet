@@ -2,11 +2,14 @@
 import io
 import system
 import zone { Zone }
+import ./booklet_file { Booklets }
 import ./competition { Competition }
-import ./copies { Trouble }
+import ./copies
 import ./inbox { Inbox }
+import ./judge_folder { Trouble }
 import ./office { Office }
 import ./register { Register, Released }
+import ./removal
 import ./report { Problem, Report, Tally }
 import ./screening { Screen }
 import ./staleness
@@ -49,7 +52,7 @@ pub fn run(folder: Path, inbox: Inbox, now: Moment, local: Zone, purpose: Purpos
   }
 
   // The judges' folders are made to match the decision.
-  claim before copies.take_back(_, poems, _, _, _, _, left) {
+  claim before removal.take_back(_, poems, _, _, left) {
     (last Register.release returned decided and decided == poems)
       and (last staleness.check returned skipped and identical(skipped, left))
   }
@@ -59,7 +62,7 @@ pub fn run(folder: Path, inbox: Inbox, now: Moment, local: Zone, purpose: Purpos
       and (last find_arrivals returned looked and looked.has(judge))
   }
 
-  claim if succeeds and result is not none { copies.take_back returned _ }
+  claim if succeeds and result is not none { removal.take_back returned _ }
 
   // No judge is passed over, unless their folder couldn't be checked.
   claim if succeeds and result is not none {
@@ -87,7 +90,7 @@ pub fn run(folder: Path, inbox: Inbox, now: Moment, local: Zone, purpose: Purpos
       and (last Register.release returned decided and decided == poems)
   }
 
-  claim before copies.write_booklet(_, name, _) { copies.deliver(judge: name) returned _ }
+  claim before booklet_file.write(_, name, _) { copies.deliver(judge: name) returned _ }
 
   // A batch doesn't count as given unless its delivery succeeded.
   claim before Register.confirm(_, judge) { copies.deliver(judge: judge) returned _ }
@@ -117,7 +120,8 @@ pub fn run(folder: Path, inbox: Inbox, now: Moment, local: Zone, purpose: Purpos
 
   // Copies are taken back first, so that a full disk can't hold up a withdrawal.
   issued = Set.of(register.ledger.numbers.values())
-  copies.take_back(top, released, register.archive, issued, office, edit troubles, unchecked)
+  booklets = Booklets { archive: register.archive, issued, office }
+  removal.take_back(top, released, booklets, edit troubles, unchecked)
   office.save(register)
 
   var has_sent_batch = false
@@ -178,7 +182,7 @@ fn print_booklet(
   proved require released.all_distinct(poem => poem.number)
 
   // It has each of the judge's poems once, lowest number first, and no others.
-  claim before copies.write_booklet(_, reader, chosen) {
+  claim before booklet_file.write(_, reader, chosen) {
     reader == judge
       and not chosen.is_empty()
       and (every poem in chosen { released.has(poem) and poem.judges.has(judge) })
@@ -188,8 +192,8 @@ fn print_booklet(
       and every trouble in old troubles { trouble.judge != judge }
   }
 
-  claim if succeeds { (result is :written(_)) == (copies.write_booklet returned _) }
-  claim before Office.drop_reminder(_, name) { copies.write_booklet(judge: name) returned _ }
+  claim if succeeds { (result is :written(_)) == (booklet_file.write returned _) }
+  claim before Office.drop_reminder(_, name) { booklet_file.write(judge: name) returned _ }
 
   if troubles.any(trouble => trouble.judge == judge) { return :prevented }
   poems = released.filter(poem => poem.judges.has(judge))
@@ -197,7 +201,7 @@ fn print_booklet(
 
   register.record_booklet(poems)
   office.save(register)
-  copies.write_booklet(top, judge, poems) catch e {
+  booklet_file.write(top, judge, poems) catch e {
     troubles.push(Trouble { judge, error: e })
     return :prevented
   }

@@ -1,9 +1,12 @@
 // Notices that an older register has been put back, from the copies that it doesn't know.
 import io
+import ./booklet { Archive, Page }
+import ./booklet_file
 import ./competition { Competition, Mistake }
-import ./copies { Trouble }
+import ./copies
 import ./inbox { Inbox, peek }
-import ./naming { copy_name }
+import ./judge_folder { Trouble }
+import ./naming { copy_name, is_copy_name }
 import ./office
 import ./register { Register }
 import ./screening
@@ -22,16 +25,16 @@ pub fn check(
   // New poems are never kept waiting in silence.
   claim if succeeds { result.is_empty() or troubles.size > (old troubles).size }
 
-  var unknown = Map<Text, List<Text>>(), unchecked = Set<Text>()
+  var unknown = Map<Text, Unknown>(), unchecked = Set<Text>()
   known = Set.of(register.ledger.numbers.map((_, number) => copy_name(number)))
   for judge in competition.rules.judges {
-    names = copies.list_unknown(top, judge.folder, known, register.archive) catch e {
+    found = find_unknown(top, judge.folder, known, register.archive) catch e {
       troubles.push(Trouble { judge: judge.folder, error: e })
       unchecked.add(judge.folder)
       continue
     }
 
-    if not names.is_empty() { unknown[judge.folder] = names }
+    if not found.is_empty() { unknown[judge.folder] = found }
   }
 
   // Nearly every round ends here, without reading the poets' files again.
@@ -39,8 +42,8 @@ pub fn check(
 
   texts = unnumbered_texts(top, inbox, competition, loaded, register)
   var stale = List<Text>()
-  for judge, names in unknown {
-    stale += copies.find_texts(top, judge, names, texts, known, register.archive) catch e {
+  for judge, found in unknown {
+    stale += found.paths_with(top, judge, texts) catch e {
       troubles.push(Trouble { judge, error: e })
       unchecked.add(judge)
       continue
@@ -49,6 +52,33 @@ pub fn check(
 
   if not stale.is_empty() { fail out_of_date(stale) }
   unchecked
+}
+
+// What a judge has under numbers that the register doesn't know.
+type Unknown { copy_names: List<Text>, pages: List<Page> }
+
+// `known` has the names of the copies of the register's entries.
+fn find_unknown(top: io.Folder, judge: Str, known: Set<Text>, archive: Archive) -> Unknown {
+  names = judge_folder.names_in(top, judge)
+  pages = if names.has(booklet.file_name) {
+    booklet_file.read_pages(top, judge, archive)
+  } else {
+    []
+  }
+
+  Unknown {
+    copy_names: names.filter(name => is_copy_name(name) and not known.has(name)),
+    pages: pages.filter(page => not known.has(copy_name(page.number))),
+  }
+}
+
+fn Unknown.is_empty(self) -> Bool { @copy_names.is_empty() and @pages.is_empty() }
+
+// Returns the paths of the judge's files that have exactly one of `texts`.
+fn Unknown.paths_with(self, top: io.Folder, judge: Str, texts: Set<List<u8>>) -> List<Text> {
+  var paths = List<Text>()
+  if @pages.any(page => texts.has(page.text)) { paths.push(booklet_file.path_of(judge)) }
+  paths + copies.find_texts(top, judge, @copy_names, texts)
 }
 
 // Blank texts are left out, since a judge could guess one.
