@@ -1,6 +1,6 @@
 // One poem and its drafts, and what becomes of it as those come and go.
-import ./bulk { digest_of }
 import ./deadline { Deadline }
+import ./digest { digest_of }
 
 // A file in the poet's folder.
 pub data Upload { file: Text, text: List<u8> }

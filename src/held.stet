@@ -1,5 +1,5 @@
 // A text that's waiting for the secretary, and the code by which they approve it.
-import ./bulk { digest_of }
+import ./digest { digest_of }
 import ./entry { Position }
 import ./screening { Doubt }
 

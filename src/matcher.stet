@@ -1,6 +1,7 @@
 // Compares new texts with a poet's drafts. What's held is compared again in every round, so the
 // answers for bulky files are kept from one round to the next.
-import ./bulk { digest_of, is_bulky }
+import ./bulk { Memo, Renewal, is_bulky, key_of }
+import ./digest { digest_of }
 import ./entry { Entry }
 import ./kinship { Kinship }
 import ./likeness { Fingerprint, Likeness }
@@ -17,17 +18,12 @@ fn Sample.fingerprint(edit self) -> edit Fingerprint {
   @taken else panic("it was just taken")
 }
 
-pub type Answers = Map<Text, Likeness>
-
-// `asked` has the answers that were needed in this round, and `earlier` those from the last.
-type Memory { earlier: Answers, asked: Answers = Map() }
-
 // `samples` has each entry's drafts.
-pub type Matcher { samples: List<List<Sample>>, memory: Memory }
+pub type Matcher { samples: List<List<Sample>>, renewal: Renewal<Likeness> }
 
-pub fn Matcher.new(entries: [Entry], take earlier: Answers) -> Matcher {
+pub fn Matcher.new(entries: [Entry], take memo: Memo<Likeness>) -> Matcher {
   samples = entries.map(entry => entry.drafts().map(draft => Sample(draft.text)))
-  Matcher { samples, memory: Memory { earlier } }
+  Matcher { samples, renewal: Renewal(memo) }
 }
 
 // Keeps the matcher in step with the entries, when a text has been accepted.
@@ -48,14 +44,14 @@ pub fn Matcher.compare(
   var likenesses = List<Likeness>()
   for position, entry in entries {
     edit drafts = @samples[position]
-    likenesses.push(closest(edit poem, edit drafts, entry.current.text, is_new_file, edit @memory))
+    likenesses.push(closest(edit poem, edit drafts, entry.current.text, is_new_file, edit @renewal))
   }
 
   likenesses
 }
 
 // Returns the answers to keep for the next round.
-pub fn Matcher.answers(take self) -> Answers { @memory.asked }
+pub fn Matcher.finish(take self) -> Memo<Likeness> { @renewal.finish() }
 
 // Returns the poem's closest match with any of an entry's `drafts`, of which one has the `current`
 // text.
@@ -64,27 +60,23 @@ fn closest(
   edit drafts: [Sample],
   current: [u8],
   is_new_file: Bool,
-  edit memory: Memory,
+  edit renewal: Renewal<Likeness>,
 ) -> Likeness {
   var best = Likeness.unrelated
   for edit draft in drafts {
     has_bulk = poem.is_bulky or draft.is_bulky
-    var likeness = memory.answer(
-      if has_bulk { "{poem.digest} {draft.digest}" } else { none },
-      () => { poem.fingerprint().likeness(draft.fingerprint()) },
-    )
+    var question: Text? = if has_bulk { "{poem.digest} {draft.digest}" } else { none }
+    var likeness =
+      answer(edit renewal, question, () => poem.fingerprint().likeness(draft.fingerprint()))
 
     if likeness is :same_poem and is_new_file {
-      question = if has_bulk or is_bulky(current) {
-        "{poem.digest} {draft.digest} {digest_of(current)}"
-      } else {
-        none
+      if has_bulk or is_bulky(current) {
+        question = "{poem.digest} {draft.digest} {digest_of(current)}"
       }
 
-      likeness = memory.answer(
-        question,
-        () => poem.fingerprint().likeness_as_new_file(draft.fingerprint(), current),
-      )
+      likeness = answer(edit renewal, question, () => {
+        poem.fingerprint().likeness_as_new_file(draft.fingerprint(), current)
+      })
     }
 
     match likeness {
@@ -98,9 +90,10 @@ fn closest(
 }
 
 // With no `question`, the answer isn't worth keeping.
-fn Memory.answer(edit self, question: Text?, work_out: fn() -> Likeness) -> Likeness {
-  key = bulk.key_of(question else return work_out())
-  likeness = @asked.get(key) else @earlier.get(key) else work_out()
-  @asked[key] = likeness
-  likeness
+fn answer(
+  edit renewal: Renewal<Likeness>,
+  question: Text?,
+  work_out: fn() -> Likeness,
+) -> Likeness {
+  renewal.answer(key_of(question else return work_out()), work_out)
 }

@@ -1,12 +1,14 @@
 // One poet's entries, and how they follow the files in that poet's folder.
 import bytes { Bytes }
-import ./bulk { digest_of, is_bulky }
+import ./bulk { Memo, is_bulky }
 import ./deadline { Deadline }
+import ./digest { digest_of }
 import ./entry { Draft, Entry, Position, Upload }
 import ./findings { Findings }
 import ./held { Held }
 import ./kinship { Guess, Kinship, guess_kinship }
-import ./matcher { Answers, Matcher, Sample }
+import ./likeness { Likeness }
+import ./matcher { Matcher, Sample }
 import ./renames { Stamps, Survey, is_renamed }
 import ./screening { Doubt, Screen }
 
@@ -19,7 +21,7 @@ pub type Portfolio {
   stamps: Stamps = Map(),  // from when the folder was last taken in
   // What it took long to work out about bulky texts.
   findings: Findings = Findings(),
-  likenesses: Answers = Map(),
+  likenesses: Memo<Likeness> = Map(),
   // The secretary's decisions, by the digests of their texts. A ruling is dropped once it's used.
   waived: Map<Text, List<Doubt>> = Map(),
   rulings: Map<Text, Kinship> = Map(),

@@ -1,6 +1,6 @@
 // Keeps each draft's file name up to date as the poet renames files. A draft goes wherever its text
 // is. If it has been overwritten by a text that's held or can't be read, it goes with that file.
-import ./bulk { digest_of }
+import ./digest { digest_of }
 import ./entry { Draft, Entry, Upload }
 import ./held { Held }
 import ./likeness { Fingerprint }

@@ -110,6 +110,8 @@ pub fn run(folder: Path, inbox: Inbox, now: Moment, local: Zone, purpose: Purpos
     }
   }
 
+  // This has to follow `take_in`, which decides the texts that are current or held. It has to come
+  // before the steps below, which only read the findings, and would each screen a bulky text again.
   register.renew_findings(competition)
   register.screen_booklets(competition)
   var troubles = List<Trouble>()

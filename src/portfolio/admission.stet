@@ -56,7 +56,7 @@ fn Portfolio.admit(edit self, drafts: [Draft], screen: Screen) {
   }
 
   @compare_ahead(drafts, edit matcher)
-  @likenesses = matcher.answers()
+  @likenesses = matcher.finish()
 }
 
 // An entry that was in is still in, with the same current draft or else one of `drafts`.
