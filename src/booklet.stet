@@ -1,8 +1,8 @@
 // The one file that a judge prints, where each poem starts a new page under its number.
 import bytes { Bytes }
+import ./analysis/screening
 import ./naming { copy_name, entry_name, name_prefix }
 import ./register { Released }
-import ./screening
 
 pub const file_name = "booklet.txt"
 

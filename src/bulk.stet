@@ -1,7 +1,7 @@
 // Which texts take too long to screen and compare in every round, and how the answers about them
 // are remembered. findings.stet and matcher.stet both do that with a Memo and a Renewal.
+import ./analysis/screening
 import ./digest { digest_of }
-import ./screening
 
 // A long awdl is smaller than this, so poems are screened afresh each time.
 const bulky_bytes = 16 << 10
@@ -10,11 +10,14 @@ pub fn is_bulky(text: [u8]) -> Bool {
   text.size >= bulky_bytes or not screening.is_plain_text(text)
 }
 
-// An answer is only good for the code that worked it out, since a later fix may find more.
-const screening_source: [u8] = embed "screening.stet"
-const words_source: [u8] = embed "words.stet"
-const likeness_source: [u8] = embed "likeness.stet"
-const edition: Text = digest_of(concat([screening_source, words_source, likeness_source]))
+// An answer is only good for the code that worked it out, since a later fix may find more. All of
+// that code is in analysis/, which a test keeps from importing the rest of the program.
+const analysis_files: [(Str, Str)] = embed "analysis/"
+const edition: Text = digest_of(analysis_sources().join(""))
+
+fn analysis_sources() -> List<Str> {
+  analysis_files.filter_map(((name, source)) => if name.ends_with(".stet") { source } else { none })
+}
 
 // Returns what an answer is filed under. `question` has to spell out all that the answer depends
 // on.

@@ -4,6 +4,7 @@ import csv
 import json { Json }
 import system
 import time
+import ./analysis/screening { Entrant }
 
 pub const rules_file = "competition.json"
 pub const entrants_file = "entrants.csv"
@@ -24,8 +25,6 @@ pub data Rules {
 }
 
 Rules is Json
-
-pub data Entrant { names: List<Text>, contacts: List<Text> }
 
 // The entrants are keyed by the names of their folders.
 pub data Competition { rules: Rules, entrants: Map<Text, Entrant> }

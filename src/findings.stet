@@ -1,9 +1,9 @@
 // Remembers what screening found in a poet's bulky files, such as photos. Screening a megabyte
 // takes some 300 times as long as hashing it.
 import bytes { Bytes }
+import ./analysis/screening { Doubt, Screen }
 import ./bulk { Memo, Renewal, is_bulky, key_of }
 import ./digest { digest_of }
-import ./screening { Doubt, Screen }
 
 pub type Findings { doubts: Memo<List<Doubt>> = Map() }
   // Nothing is remembered but what screening found, under the key of that text and those details.

@@ -1,5 +1,4 @@
-import ./competition { Entrant }
-import ./screening { Screen }
+import ./analysis/screening { Entrant, Screen }
 
 type Word = gwen | tomos | awen
 type Shape = poem | photo | long

@@ -1,7 +1,7 @@
 // A text that's waiting for the secretary, and the code by which they approve it.
+import ./analysis/screening { Doubt }
 import ./digest { digest_of }
 import ./entry { Position }
-import ./screening { Doubt }
 
 // `resembles` has the entries that it may or may not revise, and is empty if that's clear.
 pub data Held {

@@ -1,6 +1,6 @@
 // Tells a revision from a second entry, by how alike a new text is to each of its poet's entries.
+import ./analysis/likeness { Likeness }
 import ./entry { Position }
-import ./likeness { Likeness }
 
 pub type Kinship = new_entry | revises(position: Int)
 

@@ -1,10 +1,10 @@
 // Compares new texts with a poet's drafts. What's held is compared again in every round, so the
 // answers for bulky files are kept from one round to the next.
+import ./analysis/likeness { Fingerprint, Likeness }
 import ./bulk { Memo, Renewal, is_bulky, key_of }
 import ./digest { digest_of }
 import ./entry { Entry }
 import ./kinship { Kinship }
-import ./likeness { Fingerprint, Likeness }
 
 // A text whose fingerprint is only taken if it's needed.
 pub type Sample { text: List<u8>, pub readonly digest: Text, is_bulky: Bool, taken: Fingerprint? }

@@ -1,5 +1,7 @@
 // One poet's entries, and how they follow the files in that poet's folder.
 import bytes { Bytes }
+import ./analysis/likeness { Likeness }
+import ./analysis/screening { Doubt, Screen }
 import ./bulk { Memo, is_bulky }
 import ./deadline { Deadline }
 import ./digest { digest_of }
@@ -7,10 +9,8 @@ import ./entry { Draft, Entry, Position, Upload }
 import ./findings { Findings }
 import ./held { Held }
 import ./kinship { Guess, Kinship, guess_kinship }
-import ./likeness { Likeness }
 import ./matcher { Matcher, Sample }
 import ./renames { Stamps, Survey, is_renamed }
-import ./screening { Doubt, Screen }
 
 part portfolio/admission, portfolio/approvals, portfolio/closing
 

@@ -1,7 +1,6 @@
-import ./competition { Entrant }
+import ./analysis/screening { Entrant, Screen }
 import ./findings { Findings }
 import ./samples { heading, hill, sail, sea, sea_revised, sea_rewritten, verse, wave }
-import ./screening { Screen }
 
 const signed = "{sea}\nGwen"
 

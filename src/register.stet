@@ -1,6 +1,7 @@
 // All that's remembered about a competition, and the decision of what each judge should have.
 import bytes { Bytes }
 import time
+import ./analysis/screening { Doubt, Screen }
 import ./booklet { Archive }
 import ./competition { Competition, Rules }
 import ./entry { Upload }
@@ -8,7 +9,6 @@ import ./kinship { Kinship }
 import ./ledger { EntryId, Ledger }
 import ./portfolio { Portfolio, keeps_judged_texts, keeps_positions }
 import ./renames { Stamps }
-import ./screening { Doubt, Screen }
 
 // The portfolios are keyed by the names of the poets' folders.
 pub type Register {

@@ -1,9 +1,9 @@
 import bytes
 import time
-import ./competition { Competition, Entrant, Judge, Rules }
+import ./analysis/screening { Entrant, Screen }
+import ./competition { Competition, Judge, Rules }
 import ./entry { Upload }
 import ./samples { sea, sea_revised, verse }
-import ./screening { Screen }
 
 fn date(text: Str) -> time.Date { time.Date.read(text) else panic("that's a date") }
 

@@ -1,9 +1,9 @@
 // Keeps each draft's file name up to date as the poet renames files. A draft goes wherever its text
 // is. If it has been overwritten by a text that's held or can't be read, it goes with that file.
+import ./analysis/likeness { Fingerprint }
 import ./digest { digest_of }
 import ./entry { Draft, Entry, Upload }
 import ./held { Held }
-import ./likeness { Fingerprint }
 
 // What a rename leaves alone in each of a folder's files, by name. It tells one that can't be read.
 pub type Stamps = Map<Text, Text>

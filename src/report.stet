@@ -1,6 +1,7 @@
 // The secretary's report. It ties numbers to poets, so it's only ever saved in the private folder.
 import printf
 import zone { Zone }
+import ./analysis/screening { Doubt, Screen }
 import ./booklet
 import ./competition { Competition }
 import ./entry { Entry, Position }
@@ -11,7 +12,6 @@ import ./ledger { EntryId }
 import ./naming { copy_name }
 import ./portfolio { Portfolio }
 import ./register { Register, Released }
-import ./screening { Doubt, Screen }
 
 // Something in the poets' folders that wasn't taken in, or in a judge's that needs the secretary.
 pub type Problem =

@@ -2,6 +2,7 @@
 import io
 import system
 import zone { Zone }
+import ./analysis/screening { Screen }
 import ./booklet_file { Booklets }
 import ./competition { Competition }
 import ./copies
@@ -11,7 +12,6 @@ import ./office { Office }
 import ./register { Register, Released }
 import ./removal
 import ./report { Problem, Report, Tally }
-import ./screening { Screen }
 import ./staleness
 
 // A round can also close the entries, once what has settled has been taken in, or end by writing a

@@ -1,5 +1,6 @@
 // Notices that an older register has been put back, from the copies that it doesn't know.
 import io
+import ./analysis/screening
 import ./booklet { Archive, Page }
 import ./booklet_file
 import ./competition { Competition, Mistake }
@@ -9,7 +10,6 @@ import ./judge_folder { Trouble }
 import ./naming { copy_name, is_copy_name }
 import ./office
 import ./register { Register }
-import ./screening
 
 // Fails if a listed judge has a poem that has no number yet, under one that the register doesn't
 // know. Returns the judges whose folders couldn't be checked, and adds the reasons to `troubles`.

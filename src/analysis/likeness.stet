@@ -1,5 +1,7 @@
 // Measures how alike two poems are. Unrelated poems share many words, such as "y" and "yn", but
 // few pairs of neighboring words, so those are what's compared.
+//
+// Any edit here changes `bulk.edition`, so every bulky file is screened and compared again.
 import unicode
 import ./words { Words }
 

@@ -1,8 +1,12 @@
 // Looks in a poem for anything that could tell a judge who wrote it. A false alarm only costs the
 // secretary a minute, so every choice here leans toward raising a doubt.
+//
+// Any edit here changes `bulk.edition`, so every bulky file is screened and compared again.
 import unicode
-import ./competition { Entrant }
 import ./words { Words }
+
+// A poet's listed details.
+pub data Entrant { names: List<Text>, contacts: List<Text> }
 
 pub type Doubt =
   | name(Text)     // as it's listed

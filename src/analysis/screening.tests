@@ -1,6 +1,5 @@
 import unicode
-import ./competition { Entrant }
-import ./samples { Alphabet, LineBreak, nonsense }
+import ../samples { Alphabet, LineBreak, nonsense }
 
 fn doubts_in(poem: [u8]) -> List<Doubt> {
   entrant = Entrant {

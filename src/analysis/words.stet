@@ -1,4 +1,6 @@
 // Reduces a text to its words, so that case, accents, spacing and punctuation make no difference.
+//
+// Any edit here changes `bulk.edition`, so every bulky file is screened and compared again.
 import text_search
 import unicode
 

@@ -1,4 +1,4 @@
-import ./samples {
+import ../samples {
   Alphabet, LineBreak, heading, hill, nonsense, sail, sea, sea_revised, sea_rewritten, verse, wave,
 }
 
