@@ -3,6 +3,7 @@
 //
 // Any edit here changes `bulk.edition`, so every bulky file is screened and compared again.
 import unicode
+import ./web_address { is_in_address }
 import ./words { Words }
 
 // A poet's listed details.
@@ -154,10 +155,7 @@ fn first_and_last_words(name: Str) -> List<List<Text>> {
 
 // A contact gives the poet away, and so does each phone number, address or handle that's in it.
 fn contact_clue(contact: Str, doubt: Doubt) -> Clue {
-  var phrases = spellings_of(contact)
-    + email_spellings_in(contact)
-    + site_spellings_in(contact)
-    + path_spellings_in(contact)
+  var phrases = spellings_of(contact) + email_spellings_in(contact) + web_spellings_in(contact)
   parted = with_commas_around_postcodes(contact)
   if parted != contact { phrases.append(spellings_of(parted)) }
   Clue { doubt, phrases: with_mutations(phrases), numbers: numbers_in(contact) }
@@ -167,7 +165,7 @@ fn contact_clue(contact: Str, doubt: Doubt) -> Clue {
 // e-mail address.
 fn spellings_of(contact: Str) -> List<Text> {
   lowered = unicode.nfkc(contact).lower_ascii()
-  bare = lowered.trim_prefix("https://").trim_prefix("http://").trim_prefix("www.")
+  bare = web_address.without_prefixes(lowered)
   lines = unicode.split_where(bare, c => c == ',' or words.is_line_break(c))
   var phrases = (lines + lines.filter_map(line => line.cut(':').1)).map(line => Words(line).letters)
   phrases.push_unique(Words(bare).letters)
@@ -237,100 +235,12 @@ fn email_spellings_in(contact: Str) -> List<Text> {
   phrases
 }
 
-// Returns each handle, and the host of each web address.
-fn site_spellings_in(contact: Str) -> List<Text> {
-  text = unicode.nfkc(contact)
-  var phrases = List<Text>()
-  for word in unicode.split_where(text, c => not (is_in_address(c) or c == '@')) {
-    if word.cut('@') is (user, some(rest)) {
-      // An e-mail address's domain says nothing on its own.
-      is_email = user.char_list().last() is some(c) and words.is_in_word(c) and is_host(rest)
-      if not is_email { phrases.append(spellings_of(rest)) }
-    } else if is_host(word) {
-      phrases.append(spellings_of(word))
-    }
-  }
-
-  phrases
+fn web_spellings_in(contact: Str) -> List<Text> {
+  web_address.parts_in(contact).flat_map(part => match part {
+    :host(name) | :handle(name) => spellings_of(name)
+    :segment(segment) => [Words(segment).letters]
+  })
 }
-
-// Returns each part of a web address's path, as it's written and as its escapes spell it. An
-// address can have nearly any mark, so only a space ends one.
-fn path_spellings_in(contact: Str) -> List<Text> {
-  text = unicode.nfkc(contact)
-  var phrases = List<Text>()
-  for word in unicode.split_where(text, c => c.is_space()) {
-    pieces = word.split('/').list()
-    var is_in_path = false
-    for at, piece in pieces {
-      if is_in_path {
-        part = piece.cut('?').0.cut('#').0
-        for reading in [copy part] + words.readings(unescaped(part)) {
-          phrases.append(handles_in(reading))
-        }
-      }
-
-      follows_scheme = at >= 2 and pieces[at - 1].is_empty()
-      if follows_scheme or ends_with_host(piece) { is_in_path = true }
-    }
-  }
-
-  phrases
-}
-
-const port_digits = ascii_set("0123456789")
-
-// The host may have a port after it. An e-mail address's domain doesn't count.
-fn ends_with_host(text: Str) -> Bool {
-  before_port = text.trim_end_chars(port_digits).strip_suffix(":") else text
-  (before, host) = unicode.split_suffix_where(before_port, is_in_address)
-  is_numeric = host.count(".") == 3 and Words(host).letters.parse_digits(10) is not none
-  (is_host(host) or is_numeric) and not before.ends_with("@")
-}
-
-// A shorter part of a path, such as /in/ or /u/, is the site's own.
-const shortest_handle = 3
-
-// Returns a part of a path, and each start of it that ends at a mark, since in a list that may be
-// where the address ends.
-fn handles_in(part: Str) -> List<Text> {
-  var handles = List<Text>(), start = ""
-  for c in "{part} ".chars {
-    if is_in_address(c) {
-      start.push_char(c)
-    } else if start.size >= shortest_handle {
-      handles.push(Words(start).letters)
-    }
-  }
-
-  handles
-}
-
-// A % that starts no escape is left out, and a byte that isn't UTF-8 is read as Latin-1.
-fn unescaped(part: Str) -> Text {
-  pieces = part.split('%').list()
-  var bytes = copy pieces[0].bytes
-  for piece in pieces[1..] {
-    bytes.append("%{piece}".bytes.percent_decode() else copy piece.bytes)
-  }
-
-  var text = "", at = 0
-  while at < bytes.size {
-    (c, size) = bytes.decode_char(at) else (Char(bytes[at]), 1)
-    text.push_char(c)
-    at += size
-  }
-
-  text
-}
-
-// Initials, such as "P.O.", aren't a host.
-fn is_host(word: Str) -> Bool {
-  word.trim_chars(".").cut_last('.') is (_, some(ending)) and ending.size >= 2
-}
-
-// Other marks are legal in an address, but in a list they're far likelier to stand beside one.
-fn is_in_address(c: Char) -> Bool { words.is_in_word(c) or c is '.' | '_' | '-' | '+' | '\'' }
 
 const telling_digits = 6
 
