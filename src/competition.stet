@@ -1,6 +1,7 @@
 // What the secretary has written down: the rules and judges in competition.json, and the entrants
 // in entrants.csv.
 import csv
+import io
 import json { Json }
 import system
 import time
@@ -38,6 +39,11 @@ pub Mistake is Shown {
 
 data Row { folder: Text, names: Text, contacts: Text }
 Row is csv.Csv
+
+// Reads the settings as they are now. A round waits for them to settle, and so asks its Inbox.
+pub fn load(folder: Path) -> Competition {
+  parse(io.read("{folder}/competition.json"), io.read_text("{folder}/entrants.csv"))
+}
 
 pub fn parse(rules_json: [u8], entrants_csv: Str) -> Competition {
   entrants = parse_entrants(entrants_csv)

@@ -34,16 +34,17 @@ data Sighting {
   is_overdue: Bool = false,
 }
 
+// `patience` is how long something can go without settling, before the watcher reports that.
+pub type Mode = one_round | watching(patience: Duration)
+
 pub type Inbox {
   settle_time: Duration,
-  patience: Duration,  // how long something can go without settling, before that's reported
+  mode: Mode,
   settings: Sighting? = none,
   folders: Map<Text, Sighting> = Map(),
 }
 
-pub fn Inbox.new(settle_time: Duration, patience: Duration) -> Inbox {
-  Inbox { settle_time, patience }
-}
+pub fn Inbox.new(settle_time: Duration, mode: Mode) -> Inbox { Inbox { settle_time, mode } }
 
 // Notes what has changed, and returns whether anything has just settled or become overdue.
 pub fn Inbox.look(edit self, top: io.Folder) -> Bool {
@@ -65,9 +66,10 @@ pub fn Inbox.look(edit self, top: io.Folder) -> Bool {
 
 fn Inbox.sight(self, last: read Sighting?, take listing: Listing, edit has_news: Bool) -> Sighting {
   now = Clock.monotonic()
-  was = last else return Sighting { listing, since: now, due: now + @patience }
+  next_due = if @mode is :watching(patience) { now + patience } else { now }
+  was = last else return Sighting { listing, since: now, due: next_due }
   since = if was.listing == listing { was.since } else { now }
-  due = if was.is_settled { now + @patience } else { was.due }
+  due = if was.is_settled { next_due } else { was.due }
   is_settled = now - since >= @settle_time
   is_overdue = not is_settled and now >= due
   if (is_settled and not was.is_settled) or (is_overdue and not was.is_overdue) { has_news = true }
@@ -86,10 +88,10 @@ fn Sighting.next_news(self, settle_time: Duration) -> MonotonicTime? {
   if @is_overdue { @since + settle_time } else { min(@since + settle_time, @due) }
 }
 
-// Returns whether a folder that was found to be changing should be reported. With no patience, so
-// should one that only changed after the last look.
+// Returns whether a folder that was found to be changing should be reported. A single round has no
+// later chance, so it reports even one that only changed after the last look.
 pub fn Inbox.is_overdue(self, poet: Str) -> Bool {
-  @patience == 0s or @folders.get(poet)?.is_overdue == true
+  @mode is :one_round or @folders.get(poet)?.is_overdue == true
 }
 
 pub fn Inbox.are_settings_overdue(self) -> Bool { @settings?.is_overdue == true }

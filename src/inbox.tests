@@ -25,7 +25,7 @@ fn Inbox.look_after(edit self, time: Duration) -> Bool {
 }
 
 fn settled() -> Inbox {
-  var inbox = Inbox(30s, patience: 5m)
+  var inbox = Inbox(30s, :watching(5m))
   expect not inbox.look_after(0s)
   expect inbox.look_after(30s)
   inbox

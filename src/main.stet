@@ -1,22 +1,16 @@
 // blind-copies: passes a competition's poems to its judges under numbers. README.md is the manual.
 import cli
 import io
-import sockets
-import system
-import tasks
-import unix { SignalKind }
-import zone { Zone }
 import ./booklet_file
-import ./competition { Competition }
+import ./competition
 import ./copies
-import ./inbox { Inbox }
 import ./kinship { Kinship }
 import ./office { Office }
+import ./one_round
 import ./portfolio { Portfolio, Refusal }
-import ./register { AlreadyClosed, NotClosed, Register, UnknownCode, UnknownPoet }
+import ./register { NotClosed, Register, UnknownCode, UnknownPoet }
 import ./removal
-import ./report
-import ./round { NotAJudge, Printing, Purpose }
+import ./round
 import ./watcher
 
 // Only a round decides what the judges should have, and changes their folders.
@@ -93,94 +87,6 @@ fn Ruling.kinship(self) -> Kinship? {
   }
 }
 
-const stop_signals: List<SignalKind> = [:int, :term, :hup]
-
-// How long a round that's under way has to finish, after a signal.
-const grace = 1m
-
-fn watch(folder: Path, settle_time: Duration) -> u8 {
-  local = zone.local(system.time_zone())
-  _ = sockets.until_signal(stop_signals, grace, () => watcher.run(folder, settle_time, local))
-  0
-}
-
-fn run_once(folder: Path, settle_time: Duration, purpose: Purpose) -> u8 {
-  {
-    refuse_early(folder, purpose)
-    settle_and_run(folder, settle_time, purpose)
-  } catch e {
-    // A refusal is no sign that anything is wrong with the competition.
-    if e is not AlreadyClosed(_) | NotAJudge(_) { report_stoppage(folder, "{e}") }
-    fail e
-  }
-}
-
-// The round would refuse too, but only after the settling time, and if nothing else stopped it.
-fn refuse_early(folder: Path, purpose: Purpose) {
-  match purpose {
-    :routine => {}
-    :close => if is_closed(folder) { fail AlreadyClosed {} }
-    :booklet(name) => if not read_settings(folder).rules.is_judge(name) { fail NotAJudge { name } }
-  }
-}
-
-// With no report, there's none to mislead the secretary, and the folder may not be a competition.
-fn report_stoppage(folder: Path, reason: Str) {
-  // If the time zone is what's wrong, the reason says so.
-  local = zone.local(system.time_zone()) catch _ { Zone.new_utc() }
-  (if office.has_report(folder) { round.report_stoppage(folder, reason, local) }) catch e {
-    Log.line("blind-copies: the report can't be saved: {e}")
-  }
-}
-
-fn settle_and_run(folder: Path, settle_time: Duration, purpose: Purpose) -> u8 {
-  (exit_code, received) = sockets.until_signal(stop_signals, grace, () => {
-    var inbox = Inbox(settle_time, patience: 0s)
-    _ = inbox.look(io.Folder.open_to_read(folder))
-    if tasks.sleep(settle_time) is not :woke { return 1 }
-
-    // A signal mustn't leave the judges with part of a batch.
-    tasks.uncanceled(forever, () => run_round(folder, edit inbox, purpose))
-  })
-
-  if received is some(signal) { Signals.exit_with_signal(signal) }
-  exit_code
-}
-
-fn run_round(folder: Path, edit inbox: Inbox, purpose: Purpose) -> u8 {
-  local = zone.local(system.time_zone())
-  _ = inbox.look(io.Folder.open_to_read(folder))
-  outcome = round.run(folder, inbox, Clock.now(), local, purpose) else {
-    report_stoppage(folder, report.changing_settings)
-    return io.report(1, "blind-copies: the settings are being changed, so nothing was done")
-  }
-
-  Console.line("{outcome.tally}")
-  if purpose is :close { Console.line("entries are closed") }
-  for trouble in outcome.troubles { Log.line("blind-copies: {trouble.error}") }
-  if purpose is :booklet(judge) and outcome.booklet is some(printing) { announce(judge, printing) }
-  if outcome.troubles.is_empty() and outcome.booklet is none | some(:written(_)) { 0 } else { 1 }
-}
-
-fn announce(judge: Str, printing: Printing) {
-  match printing {
-    :written(count) =>
-      Console.print("booklet for {judge}: {count} {if count == 1 { "poem" } else { "poems" }}")
-    :no_poems => Log.line("blind-copies: {judge} has no poems")
-    :prevented => Log.line("blind-copies: trouble with the folder prevented a booklet for {judge}")
-  }
-}
-
-fn read_settings(folder: Path) -> Competition {
-  competition.parse(io.read("{folder}/competition.json"), io.read_text("{folder}/entrants.csv"))
-}
-
-fn is_closed(folder: Path) -> Bool {
-  var office = Office.open(folder)
-  office.sync()
-  office.load().closed_at is not none
-}
-
 fn reopen(folder: Path) -> u8 {
   var office = Office.open(folder)
   var register = office.load()
@@ -195,7 +101,7 @@ fn reopen(folder: Path) -> u8 {
 }
 
 fn approve(folder: Path, code: Str, ruling: Kinship?) -> u8 {
-  settings = read_settings(folder)
+  settings = competition.load(folder)
   var office = Office.open(folder)
   var register = office.load()
   path = register.approve(settings, code, ruling) catch e {
@@ -232,11 +138,11 @@ fn run(command: Command) -> u8 {
   }
 
   match command {
-    :watch(folder, timing) => watch(folder.path(), timing.settle)
-    :once(folder, timing) => run_once(folder.path(), timing.settle, :routine)
-    :close(folder, timing) => run_once(folder.path(), timing.settle, :close)
+    :watch(folder, timing) => watcher.run(folder.path(), timing.settle)
+    :once(folder, timing) => one_round.run(folder.path(), timing.settle, :routine)
+    :close(folder, timing) => one_round.run(folder.path(), timing.settle, :close)
     :reopen(folder) => reopen(folder.path())
-    :booklet(folder, judge, timing) => run_once(folder.path(), timing.settle, :booklet(judge))
+    :booklet(folder, judge, timing) => one_round.run(folder.path(), timing.settle, :booklet(judge))
     :approve(folder, code, ruling) => approve(folder.path(), code, ruling.kinship())
     :separate(folder, poet, file) => separate(folder.path(), poet, file)
   }

@@ -1,6 +1,7 @@
 // One round of work: take in what has settled, and bring the judges' folders up to date.
 import io
 import system
+import unix { SignalKind }
 import zone { Zone }
 import ./analysis/screening { Screen }
 import ./booklet_file { Booklets }
@@ -13,6 +14,11 @@ import ./register { Register, Released }
 import ./removal
 import ./report { Problem, Report, Tally }
 import ./staleness
+
+pub const stop_signals: List<SignalKind> = [:int, :term, :hup]
+
+// How long a round that's under way has to finish, after a signal.
+pub const grace = 1m
 
 // A round can also close the entries, once what has settled has been taken in, or end by writing a
 // judge's booklet.

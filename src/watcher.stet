@@ -2,6 +2,7 @@
 // a lost event delays the work but can't change it.
 import file_watch
 import io
+import sockets
 import system
 import tasks
 import zone { Zone }
@@ -29,17 +30,23 @@ type Watcher {
   last_logged: Text = "",
 }
 
-// Runs until the task is canceled, or the competition's folder goes away.
-pub fn run(folder: Path, settle_time: Duration, local: Zone) {
+// Runs until a signal stops it, or the competition's folder goes away. Returns the exit code.
+pub fn run(folder: Path, settle_time: Duration) -> u8 {
+  local = zone.local(system.time_zone())
+  _ = sockets.until_signal(round.stop_signals, round.grace, () => watch(folder, settle_time, local))
+  0
+}
+
+fn watch(folder: Path, settle_time: Duration, local: Zone) {
   // The watch begins before the first look, so that nothing can change unseen between the two.
   var events = file_watch.watch_tree_filtered(folder, ["/judges"], is_too_deep)
-  inbox = Inbox(settle_time, patience: settle_time * overdue_settling_times)
+  inbox = Inbox(settle_time, :watching(settle_time * overdue_settling_times))
   var watcher = Watcher { folder, local, inbox, next_round: Clock.monotonic() }
   Log.line("watching {folder.display()}")
 
   while not tasks.is_canceled() {
     // A signal mustn't leave the judges with part of a batch.
-    tasks.uncanceled(forever, () => watcher.work() catch e { watcher.report_failure("{e}") })
+    tasks.uncanceled(forever, () => watcher.work() catch e { watcher.hold_up("{e}") })
     _ = tasks.sleep(min(gathering_time, settle_time))
 
     wake = min(watcher.next_round, watcher.inbox.next_news() else watcher.next_round)
@@ -77,7 +84,7 @@ fn Watcher.work(edit self) {
   if not (has_news or is_due or has_recovered) { return }
 
   outcome = round.run(@folder, @inbox, Clock.now(), @local, :routine) else {
-    if @inbox.are_settings_overdue() { @report_failure(report.changing_settings) }
+    if @inbox.are_settings_overdue() { @hold_up(report.changing_settings) }
     return
   }
 
@@ -85,9 +92,10 @@ fn Watcher.work(edit self) {
   @log_if_new(lines.join("; "))
 }
 
-fn Watcher.report_failure(edit self, failure: Str) {
-  message = report.held_up(failure)
-  round.report_stoppage(@folder, failure, @local) catch e {
+// Says why there was no round, in the report and in the log.
+fn Watcher.hold_up(edit self, reason: Str) {
+  message = report.held_up(reason)
+  round.report_stoppage(@folder, reason, @local) catch e {
     return @log_if_new("{message}; nor can the report be saved: {e}")
   }
 
