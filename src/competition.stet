@@ -42,7 +42,7 @@ Row is csv.Csv
 
 // Reads the settings as they are now. A round waits for them to settle, and so asks its Inbox.
 pub fn load(folder: Path) -> Competition {
-  parse(io.read("{folder}/competition.json"), io.read_text("{folder}/entrants.csv"))
+  parse(io.read("{folder}/{rules_file}"), io.read_text("{folder}/{entrants_file}"))
 }
 
 pub fn parse(rules_json: [u8], entrants_csv: Str) -> Competition {

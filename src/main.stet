@@ -7,8 +7,8 @@ import ./copies
 import ./kinship { Kinship }
 import ./office { Office }
 import ./one_round
-import ./portfolio { Portfolio, Refusal }
-import ./register { NotClosed, Register, UnknownCode, UnknownPoet }
+import ./portfolio { Portfolio }
+import ./register { Register }
 import ./removal
 import ./round
 import ./watcher
@@ -90,9 +90,9 @@ fn Ruling.kinship(self) -> Kinship? {
 fn reopen(folder: Path) -> u8 {
   var office = Office.open(folder)
   var register = office.load()
-  register.reopen() catch NotClosed(_) {
+  register.reopen() catch e {
     office.sync()
-    return io.report(1, "blind-copies: the entries are not closed")
+    fail e
   }
 
   office.save(register)
@@ -104,13 +104,7 @@ fn approve(folder: Path, code: Str, ruling: Kinship?) -> u8 {
   settings = competition.load(folder)
   var office = Office.open(folder)
   var register = office.load()
-  path = register.approve(settings, code, ruling) catch e {
-    return match e {
-      UnknownCode(_) => io.report(1, "blind-copies: nothing is held as {code}, so see the report")
-      Refusal(refusal) => io.report(1, "blind-copies: {refusal.message}")
-    }
-  }
-
+  path = register.approve(settings, code, ruling)
   office.save(register)
   Console.line("approved {path}")
   0
@@ -119,13 +113,7 @@ fn approve(folder: Path, code: Str, ruling: Kinship?) -> u8 {
 fn separate(folder: Path, poet: Str, file: Str) -> u8 {
   var office = Office.open(folder)
   var register = office.load()
-  register.separate(poet, file) catch e {
-    return match e {
-      UnknownPoet(_) => io.report(1, "blind-copies: {poet} has no entries")
-      Refusal(refusal) => io.report(1, "blind-copies: {refusal.message}")
-    }
-  }
-
+  register.separate(poet, file)
   office.save(register)
   Console.line("{file} is now a separate entry")
   0

@@ -11,6 +11,12 @@ pub type Office { folder: Path, lock: io.Lock, saved: List<u8> = [] }
 
 pub const register_file = "secretary/register"
 
+// A constant counts as data in a path, where it can have no slash and its links are confined. So
+// this can't be built from `register_file`.
+fn register_path(folder: Path) -> Path { "{folder}/secretary/register" }
+
+expect register_path("c").display() == "c/{register_file}"
+
 pub fn Office.open(folder: Path) -> Office {
   // This fails if the competition's own folder is missing, and doesn't make it.
   if not io.exists("{folder}/secretary") {
@@ -23,7 +29,7 @@ pub fn Office.open(folder: Path) -> Office {
 pub fn Office.load(edit self) -> Register {
   claim before Register.new() { last copies.any_exist returned false }
 
-  @saved = io.read("{@folder}/secretary/register") catch io.Error { reason: :missing, .. } {
+  @saved = io.read(register_path(@folder)) catch io.Error { reason: :missing, .. } {
     // Starting afresh would give every poem a new number.
     if copies.any_exist(io.Folder.open_to_read(@folder)) {
       fail Mistake { file: register_file, problem: "it's missing, but the judges have copies" }
@@ -44,7 +50,7 @@ pub fn Office.save(edit self, register: Register) {
   }
 
   encoded = bytes.encode(register)
-  if encoded != @saved { io.save_private("{@folder}/secretary/register", encoded) }
+  if encoded != @saved { io.save_private(register_path(@folder), encoded) }
   @saved = encoded
   @sync()
 }

@@ -1,5 +1,6 @@
 // All that's remembered about a competition, and the decision of what each judge should have.
 import bytes { Bytes }
+import system
 import time
 import ./analysis/screening { Doubt, Screen }
 import ./booklet { Archive }
@@ -113,17 +114,29 @@ pub fn Register.close(edit self, now: Moment) {
 
 pub data NotClosed {}
 
+pub NotClosed is Shown {
+  fn text(self) -> LogLine { "the entries are not closed" }
+}
+
 pub fn Register.reopen(edit self) {
   if @closed_at is none { fail NotClosed {} }
   @closed_at = none
   for _, edit portfolio in @portfolios { portfolio.reopen() }
 }
 
-pub data UnknownPoet {}
+pub data UnknownPoet { poet: Text }
+
+pub UnknownPoet is Shown {
+  fn text(self) -> LogLine {
+    // A LogLine quotes even a plain word if that comes first, which the space prevents.
+    spaced: LogLine = " {@poet} has no entries"
+    system.unquoted_line(spaced.trim_prefix(" "))
+  }
+}
 
 // Makes a new entry of a file that was mistaken for a draft.
 pub fn Register.separate(edit self, poet: Str, file: Str) {
-  edit portfolio = @portfolios.get(poet) else fail UnknownPoet {}
+  edit portfolio = @portfolios.get(poet) else fail UnknownPoet { poet }
   position = portfolio.separate(file)
 
   // A booklet may have the other poem under this one's number, perhaps in a draft that's now gone.
@@ -131,7 +144,11 @@ pub fn Register.separate(edit self, poet: Str, file: Str) {
   @archive.recall(number, text => portfolio.position_of(text) != position)
 }
 
-pub data UnknownCode {}
+pub data UnknownCode { code: Text }
+
+pub UnknownCode is Shown {
+  fn text(self) -> LogLine { "nothing is held as {@code}, so see the report" }
+}
 
 // Approves the held text that has this code in the report, and returns its path.
 pub fn Register.approve(edit self, competition: Competition, code: Str, ruling: Kinship?) -> Text {
@@ -169,7 +186,7 @@ pub fn Register.approve(edit self, competition: Competition, code: Str, ruling: 
     return "{poet}/{held.file}"
   }
 
-  fail UnknownCode {}
+  fail UnknownCode { code }
 }
 
 pub fn Register.record_booklet(edit self, poems: [Released]) { @archive.add(poems) }

@@ -50,6 +50,10 @@ pub table Refusal | message: LogLine {
   not_a_draft     | "that file isn't one of several drafts of an entry"
 }
 
+pub Refusal is Shown {
+  fn text(self) -> LogLine { @message }
+}
+
 // Waives the doubts about a text from `questions`, and any lateness. The next `take_in` accepts it.
 pub fn Portfolio.approve(edit self, held: Held, ruling: Kinship?) {
   claim every digest: Text {

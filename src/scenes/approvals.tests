@@ -82,3 +82,17 @@ test "approvals that are made at the same time as a round are all kept" with sce
     expect has_exactly("alun", ["{sea}\nTegid", "{hill}\nMair"])
   })
 }
+
+test "a code or a poet that isn't known is refused by name" with scenarios {
+  with_competition(() => {
+    once()
+    (line, message) = each(
+      ("approve c 0123", "nothing is held as 0123, so see the report"),
+      ("separate c nest mor.txt", "nest has no entries"),
+      ("separate c llŷr mor.txt", "\"llŷr\" has no entries"),
+      ("separate c tegid mor.txt", "that file isn't one of several drafts of an entry"),
+    )
+
+    expect run_command(line) == CommandResult { exit_code: 1, stderr: "blind-copies: {message}\n" }
+  })
+}
