@@ -60,7 +60,7 @@ If the work is stopped, as by a mistake in the settings, `watch`, `once`, `close
 Closing day goes by the machine's time zone, or by TZ. From its first minute each poem goes out as soon as it settles, so a judge who watches can see that day's order of arrival. To avoid that, set `closing_day` to the day after the deadline. Closing day only ends the batching, so entries and revisions are still taken after it, until you run `close`.
 
 ## Closing the entries
-**The deadline is when `close` is run.** No date in competition.json closes or reopens anything, and files' dates don't matter. `close` waits for the settling time, does its round, and closes at that moment, which the report's second line then gives. If a poet's folder is changing or unreadable, what was last read from it stands, so keep the watcher running up to the deadline.
+**The deadline is when `close` is run.** No date in competition.json closes or reopens anything, and files' dates don't matter. `close` waits for the settling time, does its round, and closes at that moment, which the report's second line then gives. If a poet's folder is changing or unreadable, or a file is open for writing, what was last read from it stands. **A poem that was sent in time but never read is then held as late,** so keep the watcher running up to the deadline.
 
 The entries are closed if it prints "entries are closed", even when trouble with a judge's folder makes it exit with 1. If the work is stopped, as by a mistake in the settings, nothing is closed. After a crash or a disk error, run it again, and it either closes them or says "already closed".
 
@@ -74,16 +74,18 @@ Each entry's current draft at the close is its judged text, even if it's waiting
 | The judged text is renamed or copied, or a late revision that has overwritten it is renamed | Nothing |
 | A text that was held at the close is still held | It isn't late, and its code still works. If its reasons lapse without approval, it's late, and has a new code |
 
-Screening, conflicts, new judges, `separate` and batches go on as before, so a small batch still waits for closing day.
+Closing doesn't end the batching, so a small batch still waits for closing day.
 
 ## Booklets
 A booklet has the poems that the judge has at that moment, lowest number first. Each starts a new page, with a line such as "poem-48213", an empty line and its text. For a poem that isn't plain UTF-8 text, it has "See poem-48213.txt".
 
 Later batches and revisions don't alter it, so **run `booklet` again after the close** if you want it to have the judged texts. That replaces any booklet.txt that's there.
 
+**A booklet that's made after `close`, but before closing day, leaves out that judge's waiting share.** The minimum applies to each judge, so one with a conflict can still be waiting for poems that the others have. The round says "0 waiting" all the same, since that only counts poems with no number. So make the final booklets on or after closing day, or check that the report lists the judge beside each entry that they should have.
+
 **A booklet is removed when its judge may no longer have one of its poems,** as after a withdrawal, a conflict or a name that you list later, or when `separate` shows that it has one poem under another's number. Until you make a new one, the report has "menna: booklet.txt was removed, so run booklet again" for the secretary, whenever that judge is listed and has poems. Tell the judge too, if they've printed the old one.
 
-**Judges should keep their marks in another file,** since the whole booklet goes, marks and all. One that a judge has changed also counts as having each entry whose name, such as poem-48213, is anywhere in it. That's the limit: **a poem whose name the judge has deleted or altered can stay** after it's withdrawn.
+**Judges should keep their marks in another file,** since the whole booklet goes, marks and all. One that a judge has changed also counts as having each entry whose name, such as poem-48213, is anywhere in it. That's the limit: **a poem whose name the judge has deleted or altered can stay** after it's withdrawn. So can a name that you list later, if it's only in a draft that has since been revised, and the judge has written inside that draft.
 
 `booklet` writes no booklet, and exits with 1, if the judge isn't listed or has no poems, the work is stopped, or there's trouble with that judge's folder. Trouble with another judge's folder only makes it exit with 1, so the booklet is there if it prints "booklet for".
 
@@ -99,7 +101,9 @@ A text is never changed, so a poem that has a form feed takes more than one page
 
 The program keeps its files in secretary/ private, and closes each judge's folder to all but its owner and group. If it isn't allowed to close one, it reports that and delivers nothing there until you do, by `chmod o=`. The other permissions are yours to set: **give a judge their own folder and nothing else.**
 
-An editor's backups are ignored if their names end in ~, .bak, .backup, .old, .orig or .save, in any case. **A backup under any other name can count as a draft,** and be judged in place of the poem, or keep it from being withdrawn.
+**A file whose name begins with a dot is ignored, with no line in the report,** even if it's a poem that's named after its title, as in "...a'r môr.txt". An editor's backups are ignored if their names end in ~, .bak, .backup, .old, .orig or .save, in any case. **A backup under any other name can count as a draft,** and be judged in place of the poem, or keep it from being withdrawn.
+
+**Every folder in judges/ is taken for a judge's,** so keep no archive there. Any file in one that's named like a copy, such as poem-1.txt, is deleted with no line in the report unless it's one of that judge's copies. Subfolders aren't looked at, so a withdrawn poem stays if the judge has moved it into one.
 
 **Don't rename a poet's folder.** Their poems would be withdrawn, and entered again under new numbers.
 
@@ -126,12 +130,16 @@ A poem is held for these details of its own poet, whatever their case, accents, 
 | A name | Any word of it, mutated or not, and words of it that are run together, as in OBrien or ParryJones. All of a name of two or more words, or its first and last, mutated or not, even inside a longer word, as in gwentomospoetry.com | Any other part of it that has letters joined on, as in "gwenyn", or "gwenmairbardd" for Gwen Mair Tomos. A single letter, or a particle such as "ap". A nickname or a misspelling |
 | A phone number | Any six digits in a row from a contact | Fewer digits, unless they're the whole contact. A number that's written in words, or with letters among its digits |
 | An e-mail address | The address or the part before its @, whatever stands around it in the contact | Its domain alone. The part before the @ inside a longer word, or on its own if a label is joined to it in the list, as in e-bost-awen@example.org |
-| A web address or an @handle | The handle, the address's host or a part of its path, wherever it is in the contact and whatever else the address has. A part with % escapes is also found as the letters that they stand for | One that's inside a longer word, or has a label joined to it in the list. A part of a path that's under three letters. A query, such as ?user=awen. What follows a space or a semicolon, which end an address, so write those as %20 and %3B |
-| Any other contact | All of it, a whole British postcode, or a part between commas, line breaks or postcodes, with or without a label that ends in a colon | Anything less, such as half of a postcode, or a town that has no comma between it and the street |
+| A web address or an @handle | The handle, the address's host or a part of its path, wherever it is in the contact and whatever else the address has. A part with % escapes is also found as the letters that they stand for | One that's inside a longer word, or has a label joined to it in the list. A part of a host, such as "Bardd Llŷn" for barddllyn.wordpress.com. A part of a path that's under three letters. A query, such as ?user=awen. What follows a space or a semicolon, which end an address, so write those as %20 and %3B |
+| Any other contact | All of it, a whole British postcode, or a part between commas, line breaks or postcodes, with or without a label that ends in a colon | Anything less, such as half of a postcode, or a town that has no comma between it and the street. What follows a second label with no comma before it, as "Hafod Isaf" does in "Ffôn: 01632 960123 Cyfeiriad: Hafod Isaf" |
 
-Lookalike letters aren't found, such as small capitals or a Cyrillic "е" in a Latin name.
+**Leave titles out of the list.** A title counts as a name's first or last word, so "Mrs Gwen Tomos" or "Gwen Tomos MBE" lets "gwentomospoetry.com" through, where "Gwen Tomos" holds it.
+
+A poem that names another entrant isn't held. Lookalike letters aren't found, such as small capitals or a Cyrillic "е" in a Latin name.
 
 List each form of a name, and anything else that should be looked for, on its own between semicolons.
+
+A file is also held if it's blank, or isn't plain UTF-8 text, as RTF and HTML aren't. Most control characters count as not plain text, but **DEL and U+0080 to U+009F pass,** and so reach the copies and booklets.
 
 ## Revision or second entry?
 A new file revises an entry if it's a close match, and is held as "may revise entry 1" if that's doubtful. A heading or footer that two poems share doesn't make one a revision of the other, within these limits:
@@ -141,7 +149,11 @@ A new file revises an entry if it's a close match, and is held as "may revise en
 
 The report shows which file revises which, and `separate` undoes a wrong match, unless the file was overwritten. Drafts that have been accepted aren't sorted again.
 
-While a revision that overwrote its poem is held, the judges keep the last accepted text, even if the poet then renames the file.
+While a revision that overwrote its poem is held, the judges keep the last accepted text, even if the poet then renames the file. **Approving such a file with `--new` withdraws the first poem,** since that's no longer in the folder. If the poet meant to enter both, ask them to send the first again.
+
+Sending an earlier draft again changes nothing, even under a new name, and the report doesn't mention it. To go back to one, the poet has to remove the later drafts.
+
+Poems are only compared with their own poet's. So a poem that's in two poets' folders goes out twice, under two numbers, and the report doesn't point that out.
 
 ## What's proved
 A *round* reads the poets' folders, decides which poems are *assigned* to each judge, and makes the judges' folders match. Three gaps are shared by the rules below:
