@@ -3,9 +3,9 @@ import tasks
 import server/scenarios { CommandResult, move_clock, run_command, write_file }
 import ../main {
   approve_file, code_for, entrants, expect_round, has_exactly, once, only_gwen, report,
-  with_competition, with_entrants,
+  with_competition, with_entrants, write_rules,
 }
-import ../samples { hill, sail, sea, verse }
+import ../samples { hill, mist, sail, sea, tide, verse }
 
 test "an approved poem goes out unchanged, unless the poet has changed it since" with scenarios {
   with_competition(() => {
@@ -94,5 +94,27 @@ test "a code or a poet that isn't known is refused by name" with scenarios {
     )
 
     expect run_command(line) == CommandResult { exit_code: 1, stderr: "blind-copies: {message}\n" }
+  })
+}
+
+// The code is written out, since one in a secretary's report has to outlast an update.
+test "an approval and a separation together fill a batch" with scenarios {
+  niwl = "{mist}cysgod y cwm ar lwybr hen"
+  poems: [(Str, Str)] = [
+    ("gwen/mor.txt", "{tide}gan Gwen\n"),
+    ("gwen/gwag.txt", " \n"),
+    ("tegid/niwl.txt", "{niwl} fugail\n"),
+    ("tegid/niwl2.txt", "{niwl} borthmon\n"),
+  ]
+  with_entrants("{only_gwen}tegid,Tegid Huws,\n", poems, () => {
+    write_rules(minimum_batch: 2)
+    expect_round(released: 0, held: 2, waiting: 1)
+    expect run_command("approve c {"0".repeat(32)}").stderr.contains("nothing is held")
+    expect run_command("approve c 6e3ce2b0d2e3a562c4f8d855c2611300")
+      == CommandResult { stdout: "approved gwen/mor.txt\n" }
+    expect run_command("separate c tegid niwl2.txt")
+      == CommandResult { stdout: "\"niwl2.txt\" is now a separate entry\n" }
+    expect_round(released: 3, held: 1)
+    expect run_command("reopen c").stderr.contains("not closed")
   })
 }

@@ -57,6 +57,33 @@ test "a draft that's already in a backup counts as removed" with scenarios {
   })
 }
 
+// This was saved by an earlier version. A booklet was made of "un dau tri Awen", which was then
+// revised, and it remembers its answers about b.txt, which is held.
+const register_with_booklet = """
+  hN5KnOjw8lX9gbp9YhkGbqECvovY8wBQdW4gZGF1IHRyaSBBd2VuCmJEZ3dlbolyJiRLiUsdTg+gf6iVt1zsq+1kRWEu
+  dHh0WB45OTc4NDUxIDExIDE3OTk1MDk2MjMwMzI2ODY1MTRFYi50eHRYHTk5Nzg0NzAgNSAxNzk5NTA5NjIzMDMyNjg2
+  NTE0gSzrYlhAMDhkZWQ0NDhkMTQ5NGFjYjliZWRmYzYyYjdmYTFiY2QzZjQ0NGI1Yzk0YjI2OTE3YzQ0NmUzMGFhNDU4
+  ZmMwY2HAx6PgZFhAMDZiMzA3Yjc4YzRiNjQ4MDAzZTA4ZGY5ZTYzMGIxYTY4ZTk1MWU3ZGI5ZmNhN2I1M2I1OGI1NmY4
+  YThkNjU5NMCGL1hAODcxYWUxODlkNDhiM2U0NGFmYmI0OTBiY2EzYmQ1YzI0Njg4YzVmYzc1ODRhNjQ1M2FlOWEzODQ2
+  ZTdjOWRkY8CGL6EGbzrdQsqb+aws66n9QOADWEA3M2Q4NjQ5YTQ5Y2Y3ZTEzYzdkMjU3ZjU5YWM1NjM1YTQ2MWRmN2Uz
+  ZjBjNTgxNGZlMTgzZGJmMzg3NTgyMzQ2YcDHo0ViLnR4dGADYKEEWUe/Yi116qAAhUAMJ0fKm9jzqf1gAAJLdW4gZGF1
+  IHRyaQpFYS50eHQAYIS6OZ1OeFIddmKCklZF3URnd2VuABkGbmJFbWVubmFhGQZuYhkGboKSVkXdRGd3ZW4AYOA=
+  """
+
+test "an earlier register keeps its codes, and the drafts that are in its booklets" with scenarios {
+  with_entrants(only_gwen, [("gwen/a.txt", "un dau tri\n"), ("gwen/b.txt", "llun\0")], () => {
+    restore(codec.from_base64(register_with_booklet) else panic("that's base64"))
+    write_file("c/judges/menna/booklet.txt", "poem-28166\n\nun dau tri Awen\n")
+    expect run_command("approve c 6fb57e8950fc1e8e88dd778797fbfa15").exit_code == 0
+    expect_round(released: 2, held: 0)
+    expect name_of("un dau tri\n") == "poem-28166.txt" and booklet_of("menna") is not none
+
+    write_file("c/entrants.csv", only_gwen.replace("Tomos", "Awen"))
+    once()
+    expect booklet_of("menna") is none
+  })
+}
+
 test "a lost or damaged register doesn't renumber the poems" with scenarios {
   with_competition(() => {
     once()

@@ -1,7 +1,10 @@
 // What the report says about each poem.
 import server/scenarios { CommandResult, run_command, write_file }
-import ../main { code_for, entrants, name_of, once, report, rules, with_competition }
-import ../samples { hill, sea, sea_revised, verse }
+import ../main {
+  code_for, entrants, expect_round, gwen_and_tegid, name_of, once, report, rules, with_competition,
+  with_entrants, write_rules,
+}
+import ../samples { hill, mist, sea, sea_revised, tide, verse }
 
 test "the report says where each poem is, and what's held and why" with scenarios {
   with_competition(() => {
@@ -42,5 +45,18 @@ test "the report shows a poem that was taken back, and one that nobody may judge
     once()
     expect report().contains("tegid, entry 1: mor.txt is {name}, held\n")
     expect report().contains("gwen/a.txt: there's no judge who may read it\n")
+  })
+}
+
+test "a file over the limit, a subfolder and an unlisted poet are each reported" with scenarios {
+  poems: [(Str, Str)] = [
+    ("gwen/mor.txt", tide),
+    ("tegid/niwl.txt", "{mist.trim()}..\n"),
+    ("tegid/hen/dail.txt", "Dail yr hydref\n"),
+    ("nest/hwyr.txt", "Hwyr y dydd a haul ar fryn\n"),
+  ]
+  with_entrants(gwen_and_tegid, poems, () => {
+    write_rules(largest_poem_bytes: tide.size)
+    expect_round(released: 1, held: 3)
   })
 }

@@ -82,6 +82,14 @@ test "a mistake in the settings stops everything" with scenarios {
   })
 }
 
+test "a conflict with a misspelled poet stops the work" with scenarios {
+  with_competition(() => {
+    write_file("c/competition.json", rules.replace("gwen", "gwenn"))
+    result = run_command("once c")
+    expect result.exit_code == 1 and result.stdout == "" and result.stderr.contains("gwenn")
+  })
+}
+
 test "details in another column stop the work" with scenarios {
   list = "folder,names,contacts,email\ngwen,Gwen Tomos,,awen77@example.org\n"
   with_entrants(list, [("gwen/a.txt", "{tide}awen77@example.org\n")], () => {
