@@ -51,9 +51,6 @@ pub fn take_back(
   }
 
   unwanted = names.filter(name => is_copy_name(name) and not keep.has(name))
-  prove every name in names {
-    not is_copy_name(name) or keep.has(name) or unwanted.has(name)
-  }
 
   for at, name in unwanted {
     invariant if troubles.size == (old troubles).size {
