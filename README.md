@@ -160,7 +160,7 @@ List each form of a name, and anything else that should be looked for, on its ow
 
 A file is also held if it's blank, or isn't plain UTF-8 text, as RTF and HTML aren't. Most control characters count as not plain text, but **DEL and U+0080 to U+009F pass,** and so reach the copies and booklets.
 
-The register remembers what was found in a file of 16 KiB or more, or one that isn't plain text, since searching those is slow. With 300 photos of a megabyte each, the first round takes over a minute, and one with nothing new takes 2 to 5 seconds. They're searched again when their poet's listed details change, or when an update to the program changes the search.
+The register remembers what was found in a file of 16 KiB or more, or one that isn't plain text, since searching those is slow. With 300 photos of a megabyte each, the first round takes over a minute, and one with nothing new takes a few seconds. They're searched again when their poet's listed details change, or when an update to the program changes the search.
 
 ## Revision or second entry?
 A new file revises an entry if it's a close match, and is held as "may revise entry 1" if that's doubtful. A heading or footer that two poems share doesn't make one a revision of the other, within these limits:
